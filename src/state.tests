@@ -1,0 +1,20 @@
+// These tests break each rule in `State.rules` on purpose, which the routes never do.
+
+// Returns whether the rules let `user_id` make this edit to a State in which Olga organizes "cup".
+fn is_allowed(user_id: Str, make_edit: fn(edit State)) -> Bool {
+  var before = State {}
+  found(edit before, "cup", "olga")
+  var after = copy before, tx = saved_state.fake_tx(user_id, Moment.epoch())
+  make_edit(edit after)
+  saved_state.run_rules(before, after, edit tx)
+  tx.broken_rule is none
+}
+
+fn found(edit state: State, id: Str, founder: Str) {
+  state.championships.put(id, Private(id, Championship { founder, name: "Cup" }))
+}
+
+test "a member founds at most 50 championships" {
+  expect is_allowed("olga", state => for i in 1..50 { found(edit state, "{i}", "olga") })
+  expect not is_allowed("olga", state => for i in 1..51 { found(edit state, "{i}", "olga") })
+}
