@@ -8,14 +8,21 @@ import server/auth
 import server/config
 import server/http
 import server/members
+import server/private_rows
 import server/saved_state
+import ./access
 import ./routes/accounts
 import ./routes/championships
+import ./routes/roles
 import ./state { database }
+
+// A championship's rows can only be read for someone who has a role in it.
+claim never uses private_rows.read_as except [access.viewer, access.writer]
 
 fn add_routes(edit router: http.Router<Text>) {
   accounts.add_routes(edit router)
   championships.add_routes(edit router)
+  roles.add_routes(edit router)
   router.health("/healthz", () => true)
 }
 

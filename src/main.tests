@@ -2,15 +2,28 @@
 import server/access_test { Customer }
 import server/request_search
 import server/scenarios
-import ./scenes { sign_up, with_server }
+import ./scenes { found, with_server }
 
 // A customer is one championship. If a test can't make a route work, send that route a request
 // here.
-fn set_up_customer(name: Str) -> Customer { Customer { people: [sign_up(name)] } }
+fn set_up_customer(name: Str) -> Customer {
+  cup = found(name)
+  gate = cup.appoint("{name}gate", `"gate"`).client
+  spare = cup.appoint("{name}spare", `"organizer"`).client
+  Customer {
+    people: [cup.client, gate],
+    refused: [(gate, "POST PUT PATCH DELETE /championships/:championship/*")],
+    leavers: [(spare, cup.client.new_request("DELETE", "{cup.path}/roles/{name}spare", ""))],
+  }
+}
 
 test "each route keeps championships apart" with scenarios {
   set_time_limit(5m)
-  access_test.run(with_server, set_up_customer)
+
+  // Accounts belong to no championship, so an organizer may appoint any member by name.
+  access_test.run(with_server, set_up_customer, [
+    :shared_input("/championships/:championship/roles/:member", "member"),
+  ])
 }
 
 test "no sequence of requests breaks a rule" (seed: request_search.Seed) with scenarios {

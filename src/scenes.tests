@@ -1,9 +1,36 @@
 // Helpers for the tests that run the real server on a simulated network, disk and clock.
-import server/scenarios { TestClient, anonymous, as_user }
+import json
+import server/scenarios { Reply, TestClient, anonymous, as_user }
 import ./main
 
 pub fn with_server(scene: fn()) { scenarios.run(main.main, scene) }
 
 pub fn sign_up(name: Str) -> TestClient {
   as_user(name).with_login(anonymous().post("/join", "name={name}&password={name}+password", :form))
+}
+
+// One member's calls to one championship. The paths that its methods take are below `path`.
+pub data Desk { client: TestClient, path: Text }
+
+// Signs someone up, and has them found a championship.
+pub fn found(name: Str) -> Desk {
+  client = sign_up(name)
+  id = client.post("/championships", json.object().put("name", "{name} cup").finish()).text_at("id")
+  Desk { client, path: "/championships/{id}" }
+}
+
+pub fn Desk.by(self, client: TestClient) -> Desk { Desk { client, path: @path } }
+pub fn Desk.get(self, below: Str) -> Reply { @client.get(@path + below) }
+pub fn Desk.put(self, below: Str, body: Str) -> Reply { @client.put(@path + below, body) }
+pub fn Desk.patch(self, below: Str, body: Str) -> Reply { @client.patch(@path + below, body) }
+pub fn Desk.delete(self, below: Str) -> Reply { @client.delete(@path + below) }
+
+// A PUT that has to succeed.
+pub fn Desk.set(self, below: Str, body: Str) { expect @put(below, body).status() == 200 }
+
+// Signs someone up, and gives them a role, which is JSON.
+pub fn Desk.appoint(self, name: Str, role: Str) -> Desk {
+  client = sign_up(name)
+  @set("/roles/{name}", "\{\"role\":{role}}")
+  @by(client)
 }

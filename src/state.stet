@@ -1,10 +1,13 @@
 // The stored data, and the rules that every change to it has to pass.
+import json { Json }
 import server/private_rows { Private }
 import server/saved_state { Tx }
 import server/store
 import ./core/names { Name }
 
-pub data Championship { founder: Text, name: Name }
+pub data Settings is Json { name: Name }
+
+pub data Championship { founder: Text, settings: Settings }
 pub data ChampionshipIndexes { founder: store.Index<Text> }
 
 pub ChampionshipIndexes is store.Indexes<Text, Private<Championship>> {
@@ -13,23 +16,72 @@ pub ChampionshipIndexes is store.Indexes<Text, Private<Championship>> {
   }
 }
 
+pub type Role = organizer | gate
+pub Role is Json
+
+pub data RoleIndexes { member: store.Index<Text>, organizes: store.Index<Text> }
+
+pub RoleIndexes is store.Indexes<(Text, Text), Role> {
+  fn add_keys(edit self, key: (Text, Text), role: Role) {
+    (championship, member) = key
+    @member.add(member)
+    if role is :organizer { @organizes.add(championship) }
+  }
+}
+
 // Each key begins with a championship's id, which is also the owner of each `Private` row. Only
 // access.stet can look inside those.
 pub type State {
   pub championships: store.Table<Text, Private<Championship>, store.InMemory, ChampionshipIndexes> =
     store.Table(),
+  // By championship and member.
+  pub roles: store.Table<(Text, Text), Role, store.InMemory, RoleIndexes> = store.Table(),
 }
 
 pub State is store.Tables
 
 pub const database = saved_state.Database<State>.new()
 
+pub fn State.remove_championship(edit self, id: Str) {
+  // A new table won't compile until it's listed here.
+  State { championships: _, roles: _ } = self
+  @championships.remove(id)
+  _ = @roles.remove_range(:under(id))
+}
+
+// Whoever founds a championship writes its first rows before they have a role.
+fn State.may_organize(self, championship: Str, member: Str) -> Bool {
+  not @championships.has(championship) or @roles.get((championship, member)) == :organizer
+}
+
 pub State is saved_state.Stored {
   keeps_members = true
 
-  fn rules(_before: State, after: State, edit tx: Tx) {
+  fn rules(before: State, after: State, edit tx: Tx) {
     // A new table won't compile until it's listed here.
-    State { championships } = after
+    State { championships, roles } = after
+
+    by_organizer = championships.all_changes(
+      before.championships,
+      (id, _, _) => before.may_organize(id, tx.user_id),
+    ) and roles.all_changes(before.roles, ((id, _), _, _) => before.may_organize(id, tx.user_id))
+    tx.guard_rule("only its organizers change a championship", by_organizer)
+
+    has_organizer = roles.all_changes(before.roles, ((id, _), _, _) => {
+      not championships.has(id) or roles.count_by(it => it.organizes, id) > 0
+    })
+
+    tx.guard_rule(
+      "a championship keeps an organizer",
+      has_organizer,
+      message: "A championship needs an organizer.",
+    )
+
+    tx.guard_rule(
+      "a championship has at most 5,000 roles",
+      roles.all_changes(before.roles, ((id, _), _, _) => roles.count_under(id) <= 5_000),
+      message: "The championship has too many roles.",
+    )
 
     tx.guard_rule(
       "a member founds at most 50 championships",

@@ -11,10 +11,29 @@ fn is_allowed(user_id: Str, make_edit: fn(edit State)) -> Bool {
 }
 
 fn found(edit state: State, id: Str, founder: Str) {
-  state.championships.put(id, Private(id, Championship { founder, name: "Cup" }))
+  state.championships.put(id, Private(id, Championship {
+    founder,
+    settings: Settings { name: "Cup" },
+  }))
+
+  state.roles.put((id, founder), :organizer)
 }
 
 test "a member founds at most 50 championships" {
   expect is_allowed("olga", state => for i in 1..50 { found(edit state, "{i}", "olga") })
   expect not is_allowed("olga", state => for i in 1..51 { found(edit state, "{i}", "olga") })
+}
+
+test "only its organizers change a championship" {
+  expect is_allowed("olga", state => state.remove_championship("cup"))
+  expect not is_allowed("bo", state => state.championships.remove("cup"))
+  expect not is_allowed("bo", state => state.roles.put(("cup", "bo"), :organizer))
+}
+
+test "a championship has at most 5,000 roles" {
+  expect is_allowed("olga", state => for i in 1..5_000 { state.roles.put(("cup", "{i}"), :gate) })
+  expect not is_allowed(
+    "olga",
+    state => for i in 0..5_000 { state.roles.put(("cup", "{i}"), :gate) },
+  )
 }

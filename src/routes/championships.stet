@@ -1,21 +1,79 @@
 // Founding a championship, and its settings.
+import format { Flat }
 import json { Json }
 import server/http { Created, Reply, Request, Response, SignedIn }
 import server/private_rows { Private }
 import server/verbs { Verbs }
-import ../core/names { Name }
-import ../state { Championship, database }
+import ../access
+import ../state { Championship, Role, Settings, database }
 
-pub fn add_routes(edit router: http.Router<Text>) { router.write("POST /championships", create) }
+pub fn add_routes(edit router: http.Router<Text>) {
+  router.write("POST /championships", create)
+  router.read("GET /championships", list)
+  router.read("GET /championships/:championship", show)
+  router.write("PATCH /championships/:championship", change)
+  router.write("DELETE /championships/:championship", delete)
+}
 
-data Settings is Json { name: Name }
-data ChampionshipView is Json { id: Text, name: Text }
+data ChampionshipView is Json { id: Text, settings: Flat<Settings> }
+
+fn view(id: Str, settings: Settings) -> ChampionshipView {
+  ChampionshipView { id, settings: Flat(settings) }
+}
 
 fn create(caller: SignedIn<Text>, request: Request, settings: Settings) -> Response {
   database.write(request, caller, (state, tx) => {
     id = tx.new_id()
-    founded = Championship { founder: tx.user_id, name: settings.name }
-    state.championships.insert(id, Private(id, founded))
-    Created(ChampionshipView { id, name: founded.name }).respond()
+    state.championships.insert(id, Private(id, Championship { founder: tx.user_id, settings }))
+    state.roles.insert((id, tx.user_id), :organizer)
+    Created(view(id, settings)).respond()
+  })
+}
+
+data Wanted is http.Query { from: Text = "" }
+data Membership is Json { id: Text, name: Text, role: Role }
+data Memberships is Json { championships: List<Membership>, next: Text? }
+
+fn list(caller: SignedIn<Text>, request: Request, wanted: Wanted) -> Memberships {
+  database.read(request, state => {
+    roles = state.roles.all_with_key(it => it.member, caller.id)
+    page = roles.page(wanted.from, 100, ((id, _), role) => {
+      name = access.viewer(state, caller, id).championship(state).settings.name
+      Membership { id, name, role }
+    })
+
+    Memberships { championships: page.items, next: page.next }
+  })
+}
+
+fn show(caller: SignedIn<Text>, request: Request, championship: Str) -> ChampionshipView {
+  database.read(request, state => {
+    view(championship, access.viewer(state, caller, championship).championship(state).settings)
+  })
+}
+
+fn change(
+  caller: SignedIn<Text>,
+  request: Request,
+  championship: Str,
+  patch: http.Patch<Settings>,
+) -> Response {
+  database.write(request, caller, (state, tx) => {
+    current = access.organizer(state, tx, championship).championship(state)
+    settings = patch.applied_to(current.settings)
+    state.championships.put(championship, Private(championship, Championship {
+      ..current,
+      settings,
+    }))
+
+    http.json_of(200, view(championship, settings))
+  })
+}
+
+fn delete(caller: SignedIn<Text>, request: Request, championship: Str) -> Response {
+  database.write(request, caller, (state, tx) => {
+    _ = access.organizer(state, tx, championship)
+    state.remove_championship(championship)
+    http.empty(204)
   })
 }

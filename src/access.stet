@@ -1,0 +1,59 @@
+// Who may do what. Handlers look inside rows only through a Viewer, and don't test roles
+// themselves.
+import error
+import server/http { SignedIn }
+import server/private_rows { Private, Reader }
+import server/saved_state { Tx }
+import ./state { Championship, Role, State }
+
+// Someone who has a role in one championship.
+pub check Viewer { reader: Reader, role: Role }
+
+// Someone who has no role gets 404, as if the championship didn't exist.
+fn admit(state: State, championship: Str, member: Str) -> Viewer {
+  claim if succeeds {
+    result.reader.owner == championship and state.roles.get((championship, member)) == result.role
+  }
+
+  role = error.found(state.roles.get((championship, member)))
+  Viewer { reader: private_rows.read_as(championship), role }
+}
+
+pub fn viewer(state: State, caller: SignedIn<Text>, championship: Str) -> Viewer {
+  admit(state, championship, caller.id)
+}
+
+// Whoever a change is made for.
+pub fn writer(state: State, tx: Tx, championship: Str) -> Viewer {
+  admit(state, championship, tx.user_id)
+}
+
+pub fn organizer(state: State, tx: Tx, championship: Str) -> Viewer {
+  found = writer(state, tx, championship)
+  found.permit(:organize)
+  found
+}
+
+pub type Action = organize | check_passes
+
+table may(role: Role, action: Action) -> Bool {
+  :organizer | _             => true
+  :gate      | :check_passes => true
+  _          | _             => false
+}
+
+pub fn Viewer.permit(self, action: Action) {
+  if not may(@role, action) { fail not_allowed() }
+}
+
+fn not_allowed() -> error.Error {
+  error.forbidden("your role can't do that", code: "not_allowed")
+}
+
+fn Viewer.open<T: Copy + Owned>(self, stored: Private<T>) -> T {
+  stored.read(@reader) else panic("a row is owned by the championship in its key")
+}
+
+pub fn Viewer.championship(self, state: State) -> Championship {
+  @open(state.championships.get(@reader.owner) else panic("roles end with their championship"))
+}
