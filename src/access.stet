@@ -4,6 +4,7 @@ import error
 import server/http { SignedIn }
 import server/private_rows { Private, Reader }
 import server/saved_state { Tx }
+import ./core/site { Site }
 import ./state { Championship, Role, State }
 
 // Someone who has a role in one championship.
@@ -56,4 +57,14 @@ fn Viewer.open<T: Copy + Owned>(self, stored: Private<T>) -> T {
 
 pub fn Viewer.championship(self, state: State) -> Championship {
   @open(state.championships.get(@reader.owner) else panic("roles end with their championship"))
+}
+
+pub fn Viewer.site(self, state: State, code: Str) -> Site {
+  @open(error.found(state.sites.get((@reader.owner, code))))
+}
+
+pub fn Viewer.sites(self, state: State) -> Map<Text, Site> {
+  var sites = Map<Text, Site>()
+  for row in state.sites.all().under(@reader.owner) { sites[row.key().1] = @open(row.value()) }
+  sites
 }

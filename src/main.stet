@@ -14,6 +14,7 @@ import ./access
 import ./routes/accounts
 import ./routes/championships
 import ./routes/roles
+import ./routes/sites
 import ./state { database }
 
 // A championship's rows can only be read for someone who has a role in it.
@@ -23,6 +24,7 @@ fn add_routes(edit router: http.Router<Text>) {
   accounts.add_routes(edit router)
   championships.add_routes(edit router)
   roles.add_routes(edit router)
+  sites.add_routes(edit router)
   router.health("/healthz", () => true)
 }
 

@@ -4,6 +4,7 @@ import server/private_rows { Private }
 import server/saved_state { Tx }
 import server/store
 import ./core/names { Name }
+import ./core/site { Site }
 
 pub data Settings is Json { name: Name }
 
@@ -36,6 +37,7 @@ pub type State {
     store.Table(),
   // By championship and member.
   pub roles: store.Table<(Text, Text), Role, store.InMemory, RoleIndexes> = store.Table(),
+  pub sites: store.Table<(Text, Text), Private<Site>> = store.Table(),
 }
 
 pub State is store.Tables
@@ -44,9 +46,10 @@ pub const database = saved_state.Database<State>.new()
 
 pub fn State.remove_championship(edit self, id: Str) {
   // A new table won't compile until it's listed here.
-  State { championships: _, roles: _ } = self
+  State { championships: _, roles: _, sites: _ } = self
   @championships.remove(id)
   _ = @roles.remove_range(:under(id))
+  _ = @sites.remove_range(:under(id))
 }
 
 // Whoever founds a championship writes its first rows before they have a role.
@@ -59,12 +62,14 @@ pub State is saved_state.Stored {
 
   fn rules(before: State, after: State, edit tx: Tx) {
     // A new table won't compile until it's listed here.
-    State { championships, roles } = after
+    State { championships, roles, sites } = after
 
     by_organizer = championships.all_changes(
       before.championships,
       (id, _, _) => before.may_organize(id, tx.user_id),
-    ) and roles.all_changes(before.roles, ((id, _), _, _) => before.may_organize(id, tx.user_id))
+    )
+      and roles.all_changes(before.roles, ((id, _), _, _) => before.may_organize(id, tx.user_id))
+      and sites.all_changes(before.sites, ((id, _), _, _) => before.may_organize(id, tx.user_id))
     tx.guard_rule("only its organizers change a championship", by_organizer)
 
     has_organizer = roles.all_changes(before.roles, ((id, _), _, _) => {
@@ -81,6 +86,12 @@ pub State is saved_state.Stored {
       "a championship has at most 5,000 roles",
       roles.all_changes(before.roles, ((id, _), _, _) => roles.count_under(id) <= 5_000),
       message: "The championship has too many roles.",
+    )
+
+    tx.guard_rule(
+      "a championship has at most 100 sites",
+      sites.all_changes(before.sites, ((id, _), _, _) => sites.count_under(id) <= 100),
+      message: "The championship has too many sites.",
     )
 
     tx.guard_rule(

@@ -19,6 +19,10 @@ fn found(edit state: State, id: Str, founder: Str) {
   state.roles.put((id, founder), :organizer)
 }
 
+fn add_site(edit state: State, code: Str) {
+  state.sites.put(("cup", code), Private("cup", Site { name: "Arena", kind: :venue }))
+}
+
 test "a member founds at most 50 championships" {
   expect is_allowed("olga", state => for i in 1..50 { found(edit state, "{i}", "olga") })
   expect not is_allowed("olga", state => for i in 1..51 { found(edit state, "{i}", "olga") })
@@ -26,6 +30,7 @@ test "a member founds at most 50 championships" {
 
 test "only its organizers change a championship" {
   expect is_allowed("olga", state => state.remove_championship("cup"))
+  expect not is_allowed("bo", state => add_site(edit state, "arena"))
   expect not is_allowed("bo", state => state.championships.remove("cup"))
   expect not is_allowed("bo", state => state.roles.put(("cup", "bo"), :organizer))
 }
@@ -36,4 +41,9 @@ test "a championship has at most 5,000 roles" {
     "olga",
     state => for i in 0..5_000 { state.roles.put(("cup", "{i}"), :gate) },
   )
+}
+
+test "a championship has at most 100 sites" {
+  expect is_allowed("olga", state => for i in 0..100 { add_site(edit state, "{i}") })
+  expect not is_allowed("olga", state => for i in 0..101 { add_site(edit state, "{i}") })
 }
