@@ -4,6 +4,7 @@ import error
 import server/http { SignedIn }
 import server/private_rows { Private, Reader }
 import server/saved_state { Tx }
+import ./core/delegation { Delegation }
 import ./core/site { Site }
 import ./state { Championship, Role, State }
 
@@ -67,4 +68,27 @@ pub fn Viewer.sites(self, state: State) -> Map<Text, Site> {
   var sites = Map<Text, Site>()
   for row in state.sites.all().under(@reader.owner) { sites[row.key().1] = @open(row.value()) }
   sites
+}
+
+fn Viewer.speaks_for(self, delegation: Str) -> Bool {
+  match @role {
+    :organizer => true
+    :manager(own) => own == delegation
+    :gate => false
+  }
+}
+
+// The codes of the delegations that the viewer may open.
+pub fn Viewer.delegation_codes(self, state: State) -> List<Text> {
+  codes = state.delegations.all().under(@reader.owner).keys().map(key => key.1)
+  codes.filter(code => @speaks_for(code))
+}
+
+pub fn Viewer.delegation(self, state: State, code: Str) -> Delegation {
+  claim if succeeds {
+    @role is :organizer or (@role is :manager(own) and own == code)
+  }
+
+  if not @speaks_for(code) { fail not_allowed() }
+  @open(error.found(state.delegations.get((@reader.owner, code))))
 }

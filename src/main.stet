@@ -15,6 +15,7 @@ import ./routes/accounts
 import ./routes/championships
 import ./routes/roles
 import ./routes/sites
+import ./routes/delegations
 import ./state { database }
 
 // A championship's rows can only be read for someone who has a role in it.
@@ -25,6 +26,7 @@ fn add_routes(edit router: http.Router<Text>) {
   championships.add_routes(edit router)
   roles.add_routes(edit router)
   sites.add_routes(edit router)
+  delegations.add_routes(edit router)
   router.health("/healthz", () => true)
 }
 

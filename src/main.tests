@@ -2,16 +2,17 @@
 import server/access_test { Customer }
 import server/request_search
 import server/scenarios
-import ./scenes { found, with_server }
+import ./scenes { enter_teams, with_server }
 
 // A customer is one championship. If a test can't make a route work, send that route a request
 // here.
 fn set_up_customer(name: Str) -> Customer {
-  cup = found(name)
+  cup = enter_teams(name)
+  manager = cup.appoint("{name}manager", `{"manager":"nor"}`).client
   gate = cup.appoint("{name}gate", `"gate"`).client
   spare = cup.appoint("{name}spare", `"organizer"`).client
   Customer {
-    people: [cup.client, gate],
+    people: [cup.client, manager, gate],
     refused: [(gate, "POST PUT PATCH DELETE /championships/:championship/*")],
     leavers: [(spare, cup.client.new_request("DELETE", "{cup.path}/roles/{name}spare", ""))],
   }

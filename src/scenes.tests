@@ -34,3 +34,35 @@ pub fn Desk.appoint(self, name: Str, role: Str) -> Desk {
   @set("/roles/{name}", "\{\"role\":{role}}")
   @by(client)
 }
+
+pub const nations: List<Text> = ["nor", "den", "fra", "swe"]
+
+// A championship with its sites, and a delegation for each nation, whose one team has the same
+// code.
+pub fn enter_teams(organizer: Str) -> Desk {
+  cup = found(organizer)
+  for (code, kind) in [
+    ("hall", "venue"),
+    ("annex", "venue"),
+    ("arena", "venue"),
+    ("gym", "training_hall"),
+    ("village", "housing"),
+  ] {
+    cup.set(
+      "/sites/{code}",
+      json.object().put("name", "{organizer} {code}").put("kind", kind).finish(),
+    )
+  }
+
+  sites: List<Text> = ["gym", "village"]
+  for code in nations {
+    name = "{organizer} {code}"
+    cup.set("/delegations/{code}", json.object().put("name", name).finish())
+    cup.set(
+      "/delegations/{code}/teams/{code}",
+      json.object().put("name", name).put("sites", sites).finish(),
+    )
+  }
+
+  cup
+}

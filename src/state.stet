@@ -3,7 +3,8 @@ import json { Json }
 import server/private_rows { Private }
 import server/saved_state { Tx }
 import server/store
-import ./core/names { Name }
+import ./core/delegation { Delegation }
+import ./core/names { Code, Name }
 import ./core/site { Site }
 
 pub data Settings is Json { name: Name }
@@ -17,7 +18,8 @@ pub ChampionshipIndexes is store.Indexes<Text, Private<Championship>> {
   }
 }
 
-pub type Role = organizer | gate
+// A manager speaks for one delegation, and a gate checks passes.
+pub type Role = organizer | manager(Code) | gate
 pub Role is Json
 
 pub data RoleIndexes { member: store.Index<Text>, organizes: store.Index<Text> }
@@ -30,6 +32,20 @@ pub RoleIndexes is store.Indexes<(Text, Text), Role> {
   }
 }
 
+// Both are by championship and code.
+pub data DelegationIndexes { team: store.Index<(Text, Text)>, site: store.Index<(Text, Text)> }
+
+pub DelegationIndexes is store.Indexes<(Text, Text), Private<Delegation>> {
+  fn add_keys(edit self, key: (Text, Text), stored: Private<Delegation>) {
+    (championship, _) = key
+    delegation = stored.read_for_index(@team)
+    for code, team in delegation.teams {
+      @team.add_unique((championship, code))
+      for site in team.sites { @site.add((championship, site)) }
+    }
+  }
+}
+
 // Each key begins with a championship's id, which is also the owner of each `Private` row. Only
 // access.stet can look inside those.
 pub type State {
@@ -38,18 +54,31 @@ pub type State {
   // By championship and member.
   pub roles: store.Table<(Text, Text), Role, store.InMemory, RoleIndexes> = store.Table(),
   pub sites: store.Table<(Text, Text), Private<Site>> = store.Table(),
+  pub delegations: store.Table<(
+    Text,
+    Text,
+  ), Private<Delegation>, store.InMemory, DelegationIndexes> = store.Table(),
 }
 
 pub State is store.Tables
 
 pub const database = saved_state.Database<State>.new()
 
+pub fn State.has_team(self, championship: Str, team: Str) -> Bool {
+  @delegations.count_by(it => it.team, (championship, team)) > 0
+}
+
+pub fn State.save_delegation(edit self, championship: Str, code: Str, take delegation: Delegation) {
+  @delegations.put((championship, code), Private(championship, delegation))
+}
+
 pub fn State.remove_championship(edit self, id: Str) {
   // A new table won't compile until it's listed here.
-  State { championships: _, roles: _, sites: _ } = self
+  State { championships: _, roles: _, sites: _, delegations: _ } = self
   @championships.remove(id)
   _ = @roles.remove_range(:under(id))
   _ = @sites.remove_range(:under(id))
+  _ = @delegations.remove_range(:under(id))
 }
 
 // Whoever founds a championship writes its first rows before they have a role.
@@ -62,7 +91,7 @@ pub State is saved_state.Stored {
 
   fn rules(before: State, after: State, edit tx: Tx) {
     // A new table won't compile until it's listed here.
-    State { championships, roles, sites } = after
+    State { championships, roles, sites, delegations } = after
 
     by_organizer = championships.all_changes(
       before.championships,
@@ -71,6 +100,13 @@ pub State is saved_state.Stored {
       and roles.all_changes(before.roles, ((id, _), _, _) => before.may_organize(id, tx.user_id))
       and sites.all_changes(before.sites, ((id, _), _, _) => before.may_organize(id, tx.user_id))
     tx.guard_rule("only its organizers change a championship", by_organizer)
+
+    by_manager = delegations.all_changes(before.delegations, ((id, code), _, _) => {
+      before.may_organize(id, tx.user_id)
+        or (before.roles.get((id, tx.user_id)) is some(:manager(own)) and own == code)
+    })
+
+    tx.guard_rule("only organizers and its own managers change a delegation", by_manager)
 
     has_organizer = roles.all_changes(before.roles, ((id, _), _, _) => {
       not championships.has(id) or roles.count_by(it => it.organizes, id) > 0
@@ -92,6 +128,15 @@ pub State is saved_state.Stored {
       "a championship has at most 100 sites",
       sites.all_changes(before.sites, ((id, _), _, _) => sites.count_under(id) <= 100),
       message: "The championship has too many sites.",
+    )
+
+    tx.guard_rule(
+      "a championship has at most 300 delegations",
+      delegations.all_changes(
+        before.delegations,
+        ((id, _), _, _) => delegations.count_under(id) <= 300,
+      ),
+      message: "The championship has too many delegations.",
     )
 
     tx.guard_rule(

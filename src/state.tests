@@ -1,9 +1,11 @@
 // These tests break each rule in `State.rules` on purpose, which the routes never do.
 
-// Returns whether the rules let `user_id` make this edit to a State in which Olga organizes "cup".
+// Returns whether the rules let `user_id` make this edit to a State in which Olga organizes "cup"
+// and Nina manages "nor".
 fn is_allowed(user_id: Str, make_edit: fn(edit State)) -> Bool {
   var before = State {}
   found(edit before, "cup", "olga")
+  before.roles.put(("cup", "nina"), :manager("nor"))
   var after = copy before, tx = saved_state.fake_tx(user_id, Moment.epoch())
   make_edit(edit after)
   saved_state.run_rules(before, after, edit tx)
@@ -36,14 +38,28 @@ test "only its organizers change a championship" {
 }
 
 test "a championship has at most 5,000 roles" {
-  expect is_allowed("olga", state => for i in 1..5_000 { state.roles.put(("cup", "{i}"), :gate) })
+  expect is_allowed("olga", state => for i in 2..5_000 { state.roles.put(("cup", "{i}"), :gate) })
   expect not is_allowed(
     "olga",
-    state => for i in 0..5_000 { state.roles.put(("cup", "{i}"), :gate) },
+    state => for i in 2..5_001 { state.roles.put(("cup", "{i}"), :gate) },
   )
 }
 
 test "a championship has at most 100 sites" {
   expect is_allowed("olga", state => for i in 0..100 { add_site(edit state, "{i}") })
   expect not is_allowed("olga", state => for i in 0..101 { add_site(edit state, "{i}") })
+}
+
+fn add_delegation(edit state: State, code: Str) {
+  state.save_delegation("cup", code, Delegation { name: "Nation" })
+}
+
+test "only organizers and its own managers change a delegation" {
+  expect is_allowed(each("olga", "nina"), state => add_delegation(edit state, "nor"))
+  expect not is_allowed(each("bo", "nina"), state => add_delegation(edit state, "den"))
+}
+
+test "a championship has at most 300 delegations" {
+  expect is_allowed("olga", state => for i in 0..300 { add_delegation(edit state, "{i}") })
+  expect not is_allowed("olga", state => for i in 0..301 { add_delegation(edit state, "{i}") })
 }

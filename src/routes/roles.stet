@@ -41,6 +41,11 @@ fn grant(
   database.write(request, caller, (state, tx) => {
     _ = access.organizer(state, tx, championship)
     account = error.found(tx.members.by_name(member))
+    if body.role is :manager(delegation) {
+      exists = state.delegations.has((championship, delegation))
+      error.check(exists, "there's no such delegation", code: "unknown_delegation")
+    }
+
     key = (championship, account.id)
     if state.roles.get(key) is some(was) and was != body.role {
       tx.withhold_stored_responses(account.id)

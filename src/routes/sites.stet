@@ -11,6 +11,8 @@ import ../state { database }
 
 pub fn add_routes(edit router: http.Router<Text>) {
   router.read("GET /championships/:championship/sites", list)
+
+  // allow(mass-assignment): organizers set every field of a site
   router.write("PUT /championships/:championship/sites/:site", put)
   router.write("DELETE /championships/:championship/sites/:site", delete)
 }
@@ -49,6 +51,10 @@ fn delete(caller: SignedIn<Text>, request: Request, championship: Str, site: Cod
   database.write(request, caller, (state, tx) => {
     organizer = access.organizer(state, tx, championship)
     _ = organizer.site(state, site)
+    if state.delegations.count_by(it => it.site, (championship, site)) > 0 {
+      fail error.conflict("a team still uses the site", code: "in_use")
+    }
+
     state.sites.remove((championship, site))
     http.empty(204)
   })
