@@ -1,0 +1,43 @@
+// The bracket as organizers draw it, before any result.
+import json { Json }
+import ./names { Code }
+
+// Where a match gets a team from. A placement match is one that takes losers.
+pub type Source = team(Code) | winner_of(Code) | loser_of(Code)
+
+// One side of a match. With several sources it's still a choice, as for a lucky loser, a repechage
+// or a group's winner. Organizers settle it by drawing the match again with just one.
+pub type Side = List<Source> where 1 <= it.size <= 32, "must have 1 to 32 sources"
+
+pub data Fixture is Json { code: Code, venue: Code, starts: Moment, home: Side, away: Side }
+
+pub type Flaw = repeated_code | unknown_match | plays_itself
+
+// The match that has to be decided before this source has a team.
+pub fn Source.feeder(self) -> Str? {
+  match self {
+    :team(_) => none
+    :winner_of(code) | :loser_of(code) => code
+  }
+}
+
+pub fn Fixture.has_source(self, is_wanted: fn(Source) -> Bool) -> Bool {
+  @home.any(is_wanted) or @away.any(is_wanted)
+}
+
+// Returns the first flaw, with the position of its match. A match can only take teams from those
+// that are listed before it, so a draw has no cycles.
+pub fn first_flaw(fixtures: [Fixture]) -> (Int, Flaw)? {
+  var earlier = Set<Text>()
+  for at, fixture in fixtures {
+    if earlier.has(fixture.code) { return (at, :repeated_code) }
+    if fixture.has_source(source => source.feeder() is some(code) and not earlier.has(code)) {
+      return (at, :unknown_match)
+    }
+
+    if fixture.home.size == 1 and fixture.home == fixture.away { return (at, :plays_itself) }
+    earlier.add(fixture.code)
+  }
+
+  none
+}

@@ -1,0 +1,115 @@
+// How far each team has come. It's worked out from the results every time and never stored, so a
+// mistaken result leaves nothing behind.
+import ./draw { Fixture, Source }
+
+// Grace periods count from `at`.
+pub data Result { winner: Text, loser: Text, at: Moment }
+pub data Match { fixture: Fixture, result: Result? }
+
+pub type Standing = competing | out(since: Moment)
+
+pub type Progress {
+  // The results that count, by match. One doesn't while a correction further up has put another
+  // team in its match.
+  pub readonly decided: Map<Text, Result>,
+  contenders: Set<Text>,
+  exits: Map<Text, Moment>,
+  venues: Set<(Text, Text)>,  // team and venue
+}
+
+// `dropped` says when a change to the draw left a team with no match.
+pub fn Progress.new(matches: [Match], dropped: Map<Text, Moment>) -> Progress {
+  decided = counted_results(matches)
+  Progress {
+    decided,
+    contenders: find_contenders(matches, decided),
+    exits: exit_times(decided, dropped),
+    venues: venues_reached(matches, decided),
+  }
+}
+
+// A team that has never been drawn is still waiting for its first match.
+pub fn Progress.standing(self, team: Str) -> Standing {
+  if not @contenders.has(team) and @exits.get(team) is some(since) {
+    :out(since)
+  } else {
+    :competing
+  }
+}
+
+pub fn Progress.has_reached(self, team: Str, venue: Str) -> Bool { @venues.has((team, venue)) }
+
+pub fn Result.says(self, winner: Str, loser: Str) -> Bool { @winner == winner and @loser == loser }
+
+fn entrant(source: Source, decided: Map<Text, Result>) -> Str? {
+  match source {
+    :team(team) => team
+    :winner_of(code) => (try decided.get(code)).winner
+    :loser_of(code) => (try decided.get(code)).loser
+  }
+}
+
+// The team that is sure to play on this side, if that's known yet.
+pub fn seated(side: [Source], decided: Map<Text, Result>) -> Str? {
+  if side is [only] { entrant(only, decided) } else { none }
+}
+
+// Whether the match is known to be between these two teams, on either side.
+pub fn is_between(fixture: Fixture, decided: Map<Text, Result>, one: Str, other: Str) -> Bool {
+  (home, away) = (seated(fixture.home, decided), seated(fixture.away, decided))
+  (home == one and away == other) or (home == other and away == one)
+}
+
+fn counted_results(matches: [Match]) -> Map<Text, Result> {
+  var decided = Map<Text, Result>()
+  for game in matches {
+    entered = game.result else continue
+    if is_between(game.fixture, decided, entered.winner, entered.loser) {
+      decided[game.fixture.code] = entered
+    }
+  }
+
+  decided
+}
+
+// The teams that an undecided match has or may choose. Any way to a later match leads through one
+// of those, so there's no need to look further ahead.
+fn find_contenders(matches: [Match], decided: Map<Text, Result>) -> Set<Text> {
+  var contenders = Set<Text>()
+  for game in matches {
+    if decided.has(game.fixture.code) { continue }
+    add_entrants(edit contenders, game.fixture.home, decided)
+    add_entrants(edit contenders, game.fixture.away, decided)
+  }
+
+  contenders
+}
+
+fn add_entrants(edit teams: Set<Text>, side: [Source], decided: Map<Text, Result>) {
+  for source in side {
+    if entrant(source, decided) is some(team) { teams.add(team) }
+  }
+}
+
+// When each team went out, if it has: at its latest result, or when it was dropped.
+fn exit_times(decided: Map<Text, Result>, dropped: Map<Text, Moment>) -> Map<Text, Moment> {
+  var exits = dropped
+  for _, played in decided {
+    for team in [played.winner, played.loser] {
+      exits[team] = max(exits.get(team) else played.at, played.at)
+    }
+  }
+
+  exits
+}
+
+fn venues_reached(matches: [Match], decided: Map<Text, Result>) -> Set<(Text, Text)> {
+  var reached = Set<(Text, Text)>()
+  for game in matches {
+    Fixture { venue, home, away, .. } = game.fixture
+    if seated(home, decided) is some(team) { reached.add((team, venue)) }
+    if seated(away, decided) is some(team) { reached.add((team, venue)) }
+  }
+
+  reached
+}
