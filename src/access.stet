@@ -4,6 +4,7 @@ import error
 import server/http { SignedIn }
 import server/private_rows { Private, Reader }
 import server/saved_state { Tx }
+import ./core/bracket { Bracket }
 import ./core/delegation { Delegation }
 import ./core/site { Site }
 import ./state { Championship, Role, State }
@@ -68,6 +69,14 @@ pub fn Viewer.sites(self, state: State) -> Map<Text, Site> {
   var sites = Map<Text, Site>()
   for row in state.sites.all().under(@reader.owner) { sites[row.key().1] = @open(row.value()) }
   sites
+}
+
+pub fn Viewer.bracket(self, state: State) -> Bracket {
+  @open(state.brackets.get(@reader.owner) else panic("a championship is founded with its bracket"))
+}
+
+pub fn Viewer.has_team(self, state: State, team: Str) -> Bool {
+  state.delegations.count_by(it => it.team, (@reader.owner, team)) > 0
 }
 
 fn Viewer.speaks_for(self, delegation: Str) -> Bool {

@@ -16,6 +16,7 @@ import ./routes/championships
 import ./routes/roles
 import ./routes/sites
 import ./routes/delegations
+import ./routes/matches
 import ./state { database }
 
 // A championship's rows can only be read for someone who has a role in it.
@@ -27,6 +28,7 @@ fn add_routes(edit router: http.Router<Text>) {
   roles.add_routes(edit router)
   sites.add_routes(edit router)
   delegations.add_routes(edit router)
+  matches.add_routes(edit router)
   router.health("/healthz", () => true)
 }
 

@@ -2,12 +2,23 @@
 import server/access_test { Customer }
 import server/request_search
 import server/scenarios
-import ./scenes { enter_teams, with_server }
+import ./core/samples { knockout }
+import ./scenes { draw_body, enter_teams, with_server }
 
 // A customer is one championship. If a test can't make a route work, send that route a request
 // here.
 fn set_up_customer(name: Str) -> Customer {
   cup = enter_teams(name)
+  cup.set("/matches", draw_body(knockout()))
+
+  // Only what isn't in use can be deleted.
+  cup.set("/sites/spare", `{"name":"Spare","kind":"venue"}`)
+  cup.set("/delegations/isl", `{"name":"Iceland"}`)
+  cup.set("/delegations/isl/teams/isl", `{"name":"Iceland","sites":[]}`)
+  for path in ["/sites/spare", "/delegations/isl/teams/isl", "/delegations/isl"] {
+    expect cup.delete(path).status() == 204
+  }
+
   manager = cup.appoint("{name}manager", `{"manager":"nor"}`).client
   gate = cup.appoint("{name}gate", `"gate"`).client
   spare = cup.appoint("{name}spare", `"organizer"`).client

@@ -1,6 +1,7 @@
 // Helpers for the tests that run the real server on a simulated network, disk and clock.
 import json
 import server/scenarios { Reply, TestClient, anonymous, as_user }
+import ./core/draw { Fixture }
 import ./main
 
 pub fn with_server(scene: fn()) { scenarios.run(main.main, scene) }
@@ -65,4 +66,8 @@ pub fn enter_teams(organizer: Str) -> Desk {
   }
 
   cup
+}
+
+pub fn draw_body(fixtures: List<Fixture>) -> Text {
+  json.object().put("matches", fixtures).finish()
 }

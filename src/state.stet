@@ -3,6 +3,7 @@ import json { Json }
 import server/private_rows { Private }
 import server/saved_state { Tx }
 import server/store
+import ./core/bracket { Bracket }
 import ./core/delegation { Delegation }
 import ./core/names { Code, Name }
 import ./core/site { Site }
@@ -58,14 +59,15 @@ pub type State {
     Text,
     Text,
   ), Private<Delegation>, store.InMemory, DelegationIndexes> = store.Table(),
+  pub brackets: store.Table<Text, Private<Bracket>> = store.Table(),
 }
 
 pub State is store.Tables
 
 pub const database = saved_state.Database<State>.new()
 
-pub fn State.has_team(self, championship: Str, team: Str) -> Bool {
-  @delegations.count_by(it => it.team, (championship, team)) > 0
+pub fn State.save_bracket(edit self, championship: Str, take bracket: Bracket) {
+  @brackets.put(championship, Private(championship, bracket))
 }
 
 pub fn State.save_delegation(edit self, championship: Str, code: Str, take delegation: Delegation) {
@@ -74,11 +76,12 @@ pub fn State.save_delegation(edit self, championship: Str, code: Str, take deleg
 
 pub fn State.remove_championship(edit self, id: Str) {
   // A new table won't compile until it's listed here.
-  State { championships: _, roles: _, sites: _, delegations: _ } = self
+  State { championships: _, roles: _, sites: _, delegations: _, brackets: _ } = self
   @championships.remove(id)
   _ = @roles.remove_range(:under(id))
   _ = @sites.remove_range(:under(id))
   _ = @delegations.remove_range(:under(id))
+  @brackets.remove(id)
 }
 
 // Whoever founds a championship writes its first rows before they have a role.
@@ -91,7 +94,7 @@ pub State is saved_state.Stored {
 
   fn rules(before: State, after: State, edit tx: Tx) {
     // A new table won't compile until it's listed here.
-    State { championships, roles, sites, delegations } = after
+    State { championships, roles, sites, delegations, brackets } = after
 
     by_organizer = championships.all_changes(
       before.championships,
@@ -99,6 +102,7 @@ pub State is saved_state.Stored {
     )
       and roles.all_changes(before.roles, ((id, _), _, _) => before.may_organize(id, tx.user_id))
       and sites.all_changes(before.sites, ((id, _), _, _) => before.may_organize(id, tx.user_id))
+      and brackets.all_changes(before.brackets, (id, _, _) => before.may_organize(id, tx.user_id))
     tx.guard_rule("only its organizers change a championship", by_organizer)
 
     by_manager = delegations.all_changes(before.delegations, ((id, code), _, _) => {

@@ -12,7 +12,7 @@ pub type Progress {
   // The results that count, by match. One doesn't while a correction further up has put another
   // team in its match.
   pub readonly decided: Map<Text, Result>,
-  contenders: Set<Text>,
+  pub readonly contenders: Set<Text>,
   exits: Map<Text, Moment>,
   venues: Set<(Text, Text)>,  // team and venue
 }

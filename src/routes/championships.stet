@@ -5,6 +5,7 @@ import server/http { Created, Reply, Request, Response, SignedIn }
 import server/private_rows { Private }
 import server/verbs { Verbs }
 import ../access
+import ../core/bracket { Bracket }
 import ../state { Championship, Role, Settings, database }
 
 pub fn add_routes(edit router: http.Router<Text>) {
@@ -25,6 +26,7 @@ fn create(caller: SignedIn<Text>, request: Request, settings: Settings) -> Respo
   database.write(request, caller, (state, tx) => {
     id = tx.new_id()
     state.championships.insert(id, Private(id, Championship { founder: tx.user_id, settings }))
+    state.save_bracket(id, Bracket())
     state.roles.insert((id, tx.user_id), :organizer)
     Created(view(id, settings)).respond()
   })

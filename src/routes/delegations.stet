@@ -97,7 +97,7 @@ fn put_team(
       code: "unknown_site",
     )
 
-    if not entry.teams.has(team) and state.has_team(championship, team) {
+    if not entry.teams.has(team) and organizer.has_team(state, team) {
       fail error.conflict("another delegation has a team with that code", code: "taken")
     }
 
@@ -122,6 +122,13 @@ fn delete_team(
     organizer = access.organizer(state, tx, championship)
     var entry = organizer.delegation(state, delegation)
     _ = error.found(entry.teams.get(team))
+    var bracket = organizer.bracket(state)
+    if bracket.has_team(team) {
+      fail error.conflict("the team is in the draw", code: "in_use")
+    }
+
+    bracket.forget_team(team)
+    state.save_bracket(championship, bracket)
     entry.teams.retain((code, _) => code != team)
     state.save_delegation(championship, delegation, entry)
     http.empty(204)

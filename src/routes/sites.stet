@@ -55,6 +55,10 @@ fn delete(caller: SignedIn<Text>, request: Request, championship: Str, site: Cod
       fail error.conflict("a team still uses the site", code: "in_use")
     }
 
+    if organizer.bracket(state).matches.any(game => game.fixture.venue == site) {
+      fail error.conflict("a match is played at the site", code: "in_use")
+    }
+
     state.sites.remove((championship, site))
     http.empty(204)
   })

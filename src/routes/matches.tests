@@ -1,0 +1,33 @@
+import server/scenarios
+import ../core/samples { fixture, knockout }
+import ../scenes { draw_body, enter_teams, with_server }
+
+test "a draw is saved, and can be changed a match at a time" with scenarios {
+  with_server(() => {
+    cup = enter_teams("olga")
+    cup.set("/matches", draw_body(knockout()))
+    moved = fixture("semi1", "annex", 11, [:team("nor")], [:team("den")])
+    bronze = fixture("bronze", "hall", 36, [:loser_of("semi1")], [:loser_of("semi2")])
+    expect cup.patch("/matches", draw_body([bronze, moved])).status() == 200
+
+    shown = cup.get("/matches")
+    expect shown.text_at("matches.0.venue") == "annex"
+    expect shown.text_at("matches.0.home_team") == "nor"
+    expect shown.json_at("matches.3.home") == `[{"loser_of":"semi1"}]`
+    expect cup.delete("/sites/arena").status() == 409
+    expect cup.delete("/delegations/nor/teams/nor").status() == 409
+  })
+}
+
+test "a draw can only name venues, teams and matches that exist" with scenarios {
+  with_server(() => {
+    cup = enter_teams("olga")
+    for (bad, code) in [
+      (fixture("a", "gym", 0, [:team("nor")], [:team("den")]), "unknown_site"),
+      (fixture("a", "hall", 0, [:team("nor")], [:team("isl")]), "unknown_team"),
+      (fixture("a", "hall", 0, [:team("nor")], [:loser_of("b")]), "unknown_match"),
+    ] {
+      expect cup.put("/matches", draw_body([bad])).text_at("error") == code
+    }
+  })
+}
