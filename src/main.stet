@@ -17,6 +17,7 @@ import ./routes/roles
 import ./routes/sites
 import ./routes/delegations
 import ./routes/matches
+import ./routes/results
 import ./state { database }
 
 // A championship's rows can only be read for someone who has a role in it.
@@ -29,6 +30,7 @@ fn add_routes(edit router: http.Router<Text>) {
   sites.add_routes(edit router)
   delegations.add_routes(edit router)
   matches.add_routes(edit router)
+  results.add_routes(edit router)
   router.health("/healthz", () => true)
 }
 

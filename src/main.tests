@@ -2,14 +2,20 @@
 import server/access_test { Customer }
 import server/request_search
 import server/scenarios
-import ./core/samples { knockout }
+import ./core/samples { with_bronze }
 import ./scenes { draw_body, enter_teams, with_server }
 
 // A customer is one championship. If a test can't make a route work, send that route a request
 // here.
 fn set_up_customer(name: Str) -> Customer {
   cup = enter_teams(name)
-  cup.set("/matches", draw_body(knockout()))
+  manager = cup.appoint("{name}manager", `{"manager":"nor"}`).client
+  gate = cup.appoint("{name}gate", `"gate"`).client
+  spare = cup.appoint("{name}spare", `"organizer"`).client
+
+  cup.set("/matches", draw_body(with_bronze()))
+  expect cup.patch("/matches", draw_body(with_bronze())).status() == 200
+  expect cup.enter("semi2", "fra", "swe").status() == 200
 
   // Only what isn't in use can be deleted.
   cup.set("/sites/spare", `{"name":"Spare","kind":"venue"}`)
@@ -19,9 +25,6 @@ fn set_up_customer(name: Str) -> Customer {
     expect cup.delete(path).status() == 204
   }
 
-  manager = cup.appoint("{name}manager", `{"manager":"nor"}`).client
-  gate = cup.appoint("{name}gate", `"gate"`).client
-  spare = cup.appoint("{name}spare", `"organizer"`).client
   Customer {
     people: [cup.client, manager, gate],
     refused: [(gate, "POST PUT PATCH DELETE /championships/:championship/*")],

@@ -71,3 +71,7 @@ pub fn enter_teams(organizer: Str) -> Desk {
 pub fn draw_body(fixtures: List<Fixture>) -> Text {
   json.object().put("matches", fixtures).finish()
 }
+
+pub fn Desk.enter(self, code: Str, winner: Str, loser: Str) -> Reply {
+  @put("/matches/{code}/result", json.object().put("winner", winner).put("loser", loser).finish())
+}

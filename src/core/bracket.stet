@@ -1,11 +1,12 @@
 // A championship's matches and results, and the ways that they can change.
 import server/store
 import ./draw { Fixture, Flaw, first_flaw }
-import ./progress { Match, Progress }
+import ./progress { Match, Progress, Result, is_between }
 
 pub type Bracket {
   pub readonly matches: List<Match> = [],
-  dropped: Map<Text, Moment> = Map(),  // by team, when a new draw left it with no match
+  dropped: Map<Text, Moment> = Map(),     // by team, when a new draw left it with no match
+  overturned: Map<Text, Result> = Map(),  // by match, the result that its last correction replaced
 }
 
 pub Bracket is store.Row
@@ -13,6 +14,7 @@ pub Bracket is store.Row
 pub const max_matches = 2_000
 
 pub type DrawRefusal = flawed(Int, Flaw) | too_many_matches | undoes_result
+pub data WrongTeams {}
 
 pub fn Bracket.new() -> Bracket { Bracket {} }
 
@@ -39,7 +41,48 @@ pub fn Bracket.redrawn(self, fixtures: [Fixture], now: Moment) -> Bracket {
     if not after.contenders.has(team) { next.dropped[team] = now }
   }
 
+  next.overturned.retain((code, _) => fixtures.any(fixture => fixture.code == code))
   next
+}
+
+// Enters or corrects the result of the match at this position.
+pub fn Bracket.record(edit self, at: Size, winner: Str, loser: Str, now: Moment) {
+  require at < @matches.size
+
+  game = @matches[at]
+  if winner == loser or not is_between(game.fixture, @progress().decided, winner, loser) {
+    fail WrongTeams {}
+  }
+
+  entered = Result { winner, loser, at: @grace_start(game, winner, loser, now) }
+  if game.result is some(replaced) and not replaced.says(winner, loser) {
+    @overturned[game.fixture.code] = replaced
+  }
+
+  @matches[at].result = entered
+}
+
+// A result starts new grace periods only if it's news to a team that it puts out. Otherwise a
+// correction would reopen doors that the mistake never closed.
+fn Bracket.grace_start(self, game: Match, winner: Str, loser: Str, now: Moment) -> Moment {
+  current = game.result else return now
+  code = game.fixture.code
+  if current.says(winner, loser) { return current.at }
+  if @overturned.get(code) is some(earlier) and earlier.says(winner, loser) { return earlier.at }
+  if current.says(loser, winner) and not @leads_on(code) { current.at } else { now }
+}
+
+// Whether another match takes this one's winner or loser.
+pub fn Bracket.leads_on(self, code: Str) -> Bool {
+  @fixtures().any(fixture => fixture.has_source(source => source.feeder() == code))
+}
+
+// Makes the match at this position unplayed again.
+pub fn Bracket.withdraw(edit self, at: Size) {
+  require at < @matches.size
+
+  @matches[at].result = none
+  @overturned.swap_remove(@matches[at].fixture.code)
 }
 
 pub fn Bracket.has_team(self, team: Str) -> Bool {

@@ -1,8 +1,68 @@
-import ./samples { drawn, hour, knockout }
+import ./samples { drawn, hour, knockout, with_bronze }
 
 test "a team that a new draw leaves out is out from then, until it's drawn again" {
   smaller = drawn(knockout()).redrawn(knockout()[..1], hour(3))
   expect smaller.progress().standing("nor") == :competing
   expect smaller.progress().standing("fra") == :out(hour(3))
   expect smaller.redrawn(knockout(), hour(4)).progress().standing("fra") == :competing
+}
+
+// Norway beats Denmark, and then France.
+fn played_out() -> Bracket {
+  var cup = drawn(knockout())
+  cup.record(0, "nor", "den", hour(11))
+  cup.record(1, "fra", "swe", hour(13))
+  cup.record(2, "nor", "fra", hour(41))
+  cup
+}
+
+test "a new draw keeps the results, and can't undo one" {
+  cup = played_out()
+  larger = cup.redrawn(with_bronze(), hour(50)).progress()
+  expect larger.standing("fra") == :out(hour(41)) and larger.standing("den") == :competing
+  expect cup.redrawn(knockout()[..2], hour(50)) fails :undoes_result
+}
+
+test "when a placement match is canceled, grace counts from the cancellation" {
+  var cup = drawn(with_bronze())
+  cup.record(0, "nor", "den", hour(11))
+  expect cup.redrawn(knockout(), hour(30)).progress().standing("den") == :out(hour(30))
+}
+
+test "entering the same result again changes nothing" {
+  var cup = played_out()
+  cup.record(0, "nor", "den", hour(99))
+  expect cup == played_out()
+}
+
+test "a team that a correction puts out is out from the correction" {
+  var cup = drawn(knockout())
+  cup.record(0, "den", "nor", hour(11))
+  cup.record(0, "nor", "den", hour(20))
+  expect cup.progress().standing("nor") == :competing
+  expect cup.progress().standing("den") == :out(hour(20))
+}
+
+test "reversing a final lets neither team back in" {
+  var cup = played_out()
+  cup.record(2, "fra", "nor", hour(500))
+  expect cup.progress().standing(each("nor", "fra")) == :out(hour(41))
+}
+
+test "a correction suspends later results, and undoing it brings them back" {
+  var cup = played_out()
+  cup.record(0, "den", "nor", hour(50))
+  expect cup.progress().standing(each("den", "fra")) == :competing
+
+  cup.record(0, "nor", "den", hour(60))
+  expect cup.progress() == played_out().progress()
+}
+
+test "a result that was entered too early and withdrawn doesn't use up anyone's grace" {
+  var cup = drawn(knockout())
+  cup.record(0, "nor", "den", hour(1))
+  cup.record(0, "den", "nor", hour(2))
+  cup.withdraw(0)
+  cup.record(0, "nor", "den", hour(11))
+  expect cup.progress().standing("den") == :out(hour(11))
 }
