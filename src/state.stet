@@ -6,9 +6,10 @@ import server/store
 import ./core/bracket { Bracket }
 import ./core/delegation { Delegation }
 import ./core/names { Code, Name }
-import ./core/site { Site }
+import ./core/scale { Scale }
+import ./core/site { GraceHours, Site }
 
-pub data Settings is Json { name: Name }
+pub data Settings is Json { name: Name, scale: Scale = [], grace_hours: GraceHours = GraceHours {} }
 
 pub data Championship { founder: Text, settings: Settings }
 pub data ChampionshipIndexes { founder: store.Index<Text> }

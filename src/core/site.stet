@@ -4,3 +4,18 @@ import ./names { Name }
 
 pub type Kind = venue | training_hall | housing
 pub data Site is Json { name: Name, kind: Kind }
+
+pub type Hours = Int where 0 <= it <= 8_760
+
+// How long each kind of site stays open after elimination.
+pub data GraceHours is Json { venue: Hours = 4, training_hall: Hours = 24, housing: Hours = 48 }
+
+pub fn GraceHours.at(self, kind: Kind) -> Duration {
+  hours = match kind {
+    :venue => @venue
+    :training_hall => @training_hall
+    :housing => @housing
+  }
+
+  1h * hours
+}
