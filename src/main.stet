@@ -18,6 +18,8 @@ import ./routes/sites
 import ./routes/delegations
 import ./routes/matches
 import ./routes/results
+import ./routes/athletes
+import ./routes/staff
 import ./state { database }
 
 // A championship's rows can only be read for someone who has a role in it.
@@ -31,6 +33,8 @@ fn add_routes(edit router: http.Router<Text>) {
   delegations.add_routes(edit router)
   matches.add_routes(edit router)
   results.add_routes(edit router)
+  athletes.add_routes(edit router)
+  staff.add_routes(edit router)
   router.health("/healthz", () => true)
 }
 

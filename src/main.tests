@@ -17,6 +17,9 @@ fn set_up_customer(name: Str) -> Customer {
   expect cup.patch("/matches", draw_body(with_bronze())).status() == 200
   expect cup.enter("semi2", "fra", "swe").status() == 200
 
+  nor = cup.below("/delegations/nor")
+  _ = nor.post("/athletes", "\{\"name\":\"{name}\",\"teams\":[\"nor\"]}")
+
   // Only what isn't in use can be deleted.
   cup.set("/sites/spare", `{"name":"Spare","kind":"venue"}`)
   cup.set("/delegations/isl", `{"name":"Iceland"}`)

@@ -21,6 +21,8 @@ pub fn found(name: Str) -> Desk {
 }
 
 pub fn Desk.by(self, client: TestClient) -> Desk { Desk { client, path: @path } }
+pub fn Desk.below(self, path: Str) -> Desk { Desk { ..self, path: @path + path } }
+pub fn Desk.post(self, below: Str, body: Str) -> Reply { @client.post(@path + below, body) }
 pub fn Desk.get(self, below: Str) -> Reply { @client.get(@path + below) }
 pub fn Desk.put(self, below: Str, body: Str) -> Reply { @client.put(@path + below, body) }
 pub fn Desk.patch(self, below: Str, body: Str) -> Reply { @client.patch(@path + below, body) }

@@ -67,8 +67,8 @@ fn delete(
   database.write(request, caller, (state, tx) => {
     entry = access.organizer(state, tx, championship).delegation(state, delegation)
     has_managers = state.roles.all().under(championship).values().has(:manager(delegation))
-    if has_managers or entry.teams.size > 0 {
-      fail error.conflict("the delegation still has teams or managers", code: "in_use")
+    if has_managers or entry.teams.size > 0 or not entry.staff.ids().is_empty() {
+      fail error.conflict("the delegation still has teams, staff or managers", code: "in_use")
     }
 
     state.delegations.remove((championship, delegation))
@@ -122,6 +122,10 @@ fn delete_team(
     organizer = access.organizer(state, tx, championship)
     var entry = organizer.delegation(state, delegation)
     _ = error.found(entry.teams.get(team))
+    if entry.athletes.any(athlete => athlete.teams.has(team)) {
+      fail error.conflict("the team still has athletes", code: "in_use")
+    }
+
     var bracket = organizer.bracket(state)
     if bracket.has_team(team) {
       fail error.conflict("the team is in the draw", code: "in_use")

@@ -1,0 +1,93 @@
+// Organizers accredit a delegation's staff.
+import error
+import json { Json }
+import server/http { Created, Reply, Request, Response, SignedIn }
+import server/verbs { Verbs }
+import ../access
+import ../core/delegation { max_staff }
+import ../core/names { Code, Name }
+import ../core/staff_list { Staffer }
+import ../state { database }
+
+pub fn add_routes(edit router: http.Router<Text>) {
+  router.read("GET /championships/:championship/delegations/:delegation/staff", list)
+  router.write("POST /championships/:championship/delegations/:delegation/staff", add)
+  router.write("PUT /championships/:championship/delegations/:delegation/staff/:id", change)
+  router.write("DELETE /championships/:championship/delegations/:delegation/staff/:id", delete)
+}
+
+data StafferView is Json { id: Text, name: Text, transferable: Bool }
+data RankingView is Json { staff: List<StafferView> }
+
+fn view(staffer: Staffer) -> StafferView {
+  StafferView { id: staffer.id, name: staffer.name, transferable: staffer.transferable }
+}
+
+fn list(
+  caller: SignedIn<Text>,
+  request: Request,
+  championship: Str,
+  delegation: Code,
+) -> RankingView {
+  database.read(request, state => {
+    entry = access.viewer(state, caller, championship).delegation(state, delegation)
+    RankingView { staff: entry.staff.ranking().map(view) }
+  })
+}
+
+data SentStaffer is Json { name: Name, transferable: Bool = false }
+
+fn add(
+  caller: SignedIn<Text>,
+  request: Request,
+  championship: Str,
+  delegation: Code,
+  sent: SentStaffer,
+) -> Response {
+  database.write(request, caller, (state, tx) => {
+    var entry = access.organizer(state, tx, championship).delegation(state, delegation)
+    if entry.staff.ids().size >= max_staff {
+      fail error.conflict("a delegation has at most {max_staff} staff", code: "full")
+    }
+
+    staffer = Staffer { id: tx.new_id(), name: sent.name, transferable: sent.transferable }
+    entry.staff.put(staffer)
+    state.save_delegation(championship, delegation, entry)
+    Created(view(staffer)).respond()
+  })
+}
+
+fn change(
+  caller: SignedIn<Text>,
+  request: Request,
+  championship: Str,
+  delegation: Code,
+  id: Str,
+  sent: SentStaffer,
+) -> Response {
+  database.write(request, caller, (state, tx) => {
+    var entry = access.organizer(state, tx, championship).delegation(state, delegation)
+    _ = error.found(entry.staff.get(id))
+    staffer = Staffer { id, name: sent.name, transferable: sent.transferable }
+    entry.staff.put(staffer)
+    state.save_delegation(championship, delegation, entry)
+    http.json_of(200, view(staffer))
+  })
+}
+
+fn delete(
+  caller: SignedIn<Text>,
+  request: Request,
+  championship: Str,
+  delegation: Code,
+  id: Str,
+) -> Response {
+  database.write(request, caller, (state, tx) => {
+    var entry = access.organizer(state, tx, championship).delegation(state, delegation)
+    _ = error.found(entry.staff.get(id))
+    entry.staff.remove(id)
+    state.save_delegation(championship, delegation, entry)
+    tx.allow_when_full()
+    http.empty(204)
+  })
+}
