@@ -2,6 +2,11 @@
 import ./bracket { Bracket }
 import ./draw { Fixture, Side }
 import ./names { Code }
+import ./delegation { Athlete, Delegation, Team }
+import ./passes { Situation }
+import ./scale { Step }
+import ./site { GraceHours, Site }
+import ./staff_list { StaffList, Staffer }
 
 // Counts from 09:00 UTC on 2027-03-01, when a scene starts.
 pub fn hour(n: Int) -> Moment { Moment.from_seconds(1_803_891_600) + 1h * n }
@@ -24,3 +29,34 @@ pub fn with_bronze() -> List<Fixture> {
 }
 
 pub fn drawn(fixtures: [Fixture]) -> Bracket { Bracket().redrawn(fixtures, hour(0)) }
+
+// One delegation with two of the teams. Ada plays for "nor", Bea for "fra" and Cleo for both. Of
+// its staff, only the coach has a pass that can't be transferred.
+pub fn union() -> Delegation {
+  team = Team { name: "Team", sites: ["gym", "village"] }
+  var staff = StaffList()
+  for name in ["coach", "doctor", "physio", "cook"] {
+    staff.put(Staffer { id: name, name, transferable: name != "coach" })
+  }
+
+  Delegation {
+    name: "Union",
+    teams: Map.of_pairs([("nor", team), ("fra", team)]),
+    athletes: [
+      Athlete { id: "ada", name: "Ada", teams: ["nor"] },
+      Athlete { id: "bea", name: "Bea", teams: ["fra"] },
+      Athlete { id: "cleo", name: "Cleo", teams: ["nor", "fra"] },
+    ],
+    staff,
+  }
+}
+
+// The scale allows one of the staff for each athlete. Grace is 4, 24 and 48 hours.
+pub fn situation(cup: Bracket, at: Int) -> Situation {
+  var sites = Map<Text, Site>()
+  for name in ["hall", "annex", "arena"] { sites[name] = Site { name, kind: :venue } }
+  sites["gym"] = Site { name: "Gym", kind: :training_hall }
+  sites["village"] = Site { name: "Village", kind: :housing }
+  scale = [1, 2, 3].map(n => Step { athletes: n, staff: n })
+  Situation { progress: cup.progress(), sites, scale, grace: GraceHours {}, now: hour(at) }
+}

@@ -32,3 +32,8 @@ pub fn allowance(steps: [Step], athletes: Int) -> Headcount {
 
   most
 }
+
+// The fewest athletes whose allowance covers this place on the staff list, where the top one is 0.
+pub fn athletes_needed(steps: Scale, rank: Int) -> Headcount? {
+  steps.first_where(step => rank < step.staff)?.athletes
+}

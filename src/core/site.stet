@@ -19,3 +19,5 @@ pub fn GraceHours.at(self, kind: Kind) -> Duration {
 
   1h * hours
 }
+
+pub fn GraceHours.longest(self) -> Duration { 1h * max(@venue, max(@training_hall, @housing)) }

@@ -1,0 +1,130 @@
+// What each pass opens. This is worked out whenever it's asked for, so no job has to close a door,
+// and nothing has to be undone after a correction.
+import ./delegation { Athlete, Delegation }
+import ./progress { Progress, Standing }
+import ./scale { Headcount, Scale, allowance, athletes_needed }
+import ./site { GraceHours, Site }
+import ./staff_list { Staffer }
+
+// All that passes depend on, apart from their delegation.
+pub data Situation {
+  progress: Progress,
+  sites: Map<Text, Site>,
+  scale: Scale,
+  grace: GraceHours,
+  now: Moment,
+}
+
+pub type Status = active | grace | inactive
+
+// A site that a pass opens now. It has an `until` once it's winding down.
+pub data Door { site: Text, until: Moment? }
+
+pub data Pass { id: Text, name: Text, status: Status, doors: List<Door> }
+
+pub data Passes {
+  athletes_competing: Int,
+  allowance: Int,
+  athletes: List<Pass>,
+  staff: List<Pass>,  // by rank
+}
+
+pub fn Pass.opens(self, site: Str) -> Bool { @doors.any(door => door.site == site) }
+
+pub fn Situation.passes(self, delegation: Delegation) -> Passes {
+  strength = @strength(delegation.athletes)
+  reach = @reach(delegation, delegation.teams.keys())
+  ranking = delegation.staff.ranking()
+  Passes {
+    athletes_competing: strength.competing,
+    allowance: strength.allowance,
+    athletes: delegation.athletes.map(athlete => @athlete_pass(delegation, athlete)),
+    staff: List.filled_by(ranking.size, rank => @staff_pass(ranking[rank], rank, strength, reach)),
+  }
+}
+
+fn Situation.athlete_pass(self, delegation: Delegation, athlete: Athlete) -> Pass {
+  @issue(athlete.id, athlete.name, @last_standing(athlete.teams), @reach(delegation, athlete.teams))
+}
+
+fn Situation.staff_pass(
+  self,
+  staffer: Staffer,
+  rank: Int,
+  strength: Strength,
+  reach: [Reach],
+) -> Pass {
+  @issue(staffer.id, staffer.name, @staff_standing(rank, strength), reach)
+}
+
+// The standing of whichever of these teams lasts longest.
+fn Situation.last_standing(self, teams: [Text]) -> Standing? {
+  var latest: Moment? = none
+  for team in teams {
+    :out(since) = @progress.standing(team) else return :competing
+    latest = max(latest else since, since)
+  }
+
+  :out(try latest)
+}
+
+// How many of a delegation's athletes are competing, and when the others went out, latest first.
+data Strength { competing: Size, allowance: Headcount, exits: List<Moment> }
+
+fn Situation.strength(self, athletes: [Athlete]) -> Strength {
+  var competing: Size = 0, exits = List<Moment>()
+  for athlete in athletes {
+    match @last_standing(athlete.teams) {
+      some(:competing) => competing += 1
+      some(:out(since)) => exits.push(since)
+      none => {}
+    }
+  }
+
+  Strength { competing, allowance: allowance(@scale, competing), exits: exits.sorted().reversed() }
+}
+
+// A place on the staff list goes out with the athlete whose exit took the allowance below it. It
+// has no standing if even the whole delegation's allowance doesn't reach it. The top rank is 0.
+fn Situation.staff_standing(self, rank: Int, strength: Strength) -> Standing? {
+  if rank < strength.allowance { return :competing }
+  missing = (try athletes_needed(@scale, rank)) - strength.competing
+  :out(try strength.exits.get(missing - 1))
+}
+
+// A site that some teams use, with the standing of the one that lasts longest.
+data Reach { site: Text, grace: Duration, standing: Standing }
+
+fn Situation.reach(self, delegation: Delegation, teams: [Text]) -> List<Reach> {
+  @sites.filter_map((code, site) => {
+    users = teams.filter(team => match site.kind {
+      :venue => @progress.has_reached(team, code)
+      :training_hall | :housing =>
+        delegation.teams.get(team) is some(entry) and entry.sites.has(code)
+    })
+
+    Reach { site: code, grace: @grace.at(site.kind), standing: try @last_standing(users) }
+  })
+}
+
+fn Situation.issue(self, id: Str, name: Str, standing: Standing?, reach: [Reach]) -> Pass {
+  holder = standing else return Pass { id, name, status: :inactive, doors: [] }
+  if holder is :out(since) and @now >= since + @grace.longest() {
+    return Pass { id, name, status: :inactive, doors: [] }
+  }
+
+  status: Status = if holder is :competing { :active } else { :grace }
+  Pass { id, name, status, doors: reach.filter_map(place => @door(holder, place)) }
+}
+
+// A door starts to close when its holder goes out, or the last team that uses it does.
+fn Situation.door(self, holder: Standing, place: Reach) -> Door? {
+  since = match (holder, place.standing) {
+    (:competing, :competing) => return Door { site: place.site, until: none }
+    (:out(at), :competing) | (:competing, :out(at)) => at
+    (:out(one), :out(other)) => min(one, other)
+  }
+
+  until = since + place.grace
+  if @now < until { Door { site: place.site, until } } else { none }
+}
