@@ -6,6 +6,7 @@ import server/private_rows { Private, Reader }
 import server/saved_state { Tx }
 import ./core/bracket { Bracket }
 import ./core/delegation { Delegation }
+import ./core/passes { Pass, Situation }
 import ./core/site { Site }
 import ./state { Championship, Role, State }
 
@@ -100,4 +101,23 @@ pub fn Viewer.delegation(self, state: State, code: Str) -> Delegation {
 
   if not @speaks_for(code) { fail not_allowed() }
   @open(error.found(state.delegations.get((@reader.owner, code))))
+}
+
+pub fn Viewer.situation(self, state: State, now: Moment) -> Situation {
+  settings = @championship(state).settings
+  Situation {
+    progress: @bracket(state).progress(),
+    sites: @sites(state),
+    scale: settings.scale,
+    grace: settings.grace_hours,
+    now,
+  }
+}
+
+// A pass and its delegation's code. That's all that a gate may see of a delegation.
+pub fn Viewer.pass(self, state: State, id: Str, now: Moment) -> (Text, Pass) {
+  @permit(:check_passes)
+  ((_, code), stored) = error.found(state.delegations.find(it => it.pass, (@reader.owner, id)))
+  found = @situation(state, now).pass(@open(stored), id) else panic("the index found it there")
+  (code, found)
 }

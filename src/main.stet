@@ -20,6 +20,7 @@ import ./routes/matches
 import ./routes/results
 import ./routes/athletes
 import ./routes/staff
+import ./routes/passes
 import ./state { database }
 
 // A championship's rows can only be read for someone who has a role in it.
@@ -35,6 +36,7 @@ fn add_routes(edit router: http.Router<Text>) {
   results.add_routes(edit router)
   athletes.add_routes(edit router)
   staff.add_routes(edit router)
+  passes.add_routes(edit router)
   router.health("/healthz", () => true)
 }
 

@@ -2,6 +2,7 @@
 import json
 import server/scenarios { Reply, TestClient, anonymous, as_user }
 import ./core/draw { Fixture }
+import ./core/samples { knockout }
 import ./main
 
 pub fn with_server(scene: fn()) { scenarios.run(main.main, scene) }
@@ -76,4 +77,25 @@ pub fn draw_body(fixtures: List<Fixture>) -> Text {
 
 pub fn Desk.enter(self, code: Str, winner: Str, loser: Str) -> Reply {
   @put("/matches/{code}/result", json.object().put("winner", winner).put("loser", loser).finish())
+}
+
+// The ids of Norway's passes, with its staff in rank order.
+pub data Squad { athlete: Text, coach: Text, physio: Text, cook: Text }
+
+// Draws the knockout, and accredits Norway. Its allowance is two, so the cook waits. The coach's is
+// the only staff pass that can't be transferred.
+pub fn Desk.open_tournament(self) -> Squad {
+  @set("/matches", draw_body(knockout()))
+  expect @patch("", `{"scale":[{"athletes":1,"staff":2}]}`).status() == 200
+  nor = @below("/delegations/nor")
+  Squad {
+    athlete: nor.post("/athletes", `{"name":"Ada","teams":["nor"]}`).text_at("id"),
+    coach: nor.post("/staff", `{"name":"Coach"}`).text_at("id"),
+    physio: nor.post("/staff", `{"name":"Physio","transferable":true}`).text_at("id"),
+    cook: nor.post("/staff", `{"name":"Cook","transferable":true}`).text_at("id"),
+  }
+}
+
+pub fn Desk.admits(self, pass: Str, site: Str) -> Bool {
+  @get("/sites/{site}/passes/{pass}").json_at("admit") == "true"
 }

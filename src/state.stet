@@ -34,13 +34,19 @@ pub RoleIndexes is store.Indexes<(Text, Text), Role> {
   }
 }
 
-// Both are by championship and code.
-pub data DelegationIndexes { team: store.Index<(Text, Text)>, site: store.Index<(Text, Text)> }
+// Each is by championship and code.
+pub data DelegationIndexes {
+  team: store.Index<(Text, Text)>,
+  site: store.Index<(Text, Text)>,
+  pass: store.Index<(Text, Text)>,
+}
 
 pub DelegationIndexes is store.Indexes<(Text, Text), Private<Delegation>> {
   fn add_keys(edit self, key: (Text, Text), stored: Private<Delegation>) {
     (championship, _) = key
     delegation = stored.read_for_index(@team)
+    for athlete in delegation.athletes { @pass.add_unique((championship, athlete.id)) }
+    for id in delegation.staff.ids() { @pass.add_unique((championship, id)) }
     for code, team in delegation.teams {
       @team.add_unique((championship, code))
       for site in team.sites { @site.add((championship, site)) }

@@ -1,5 +1,6 @@
 // What each pass opens. This is worked out whenever it's asked for, so no job has to close a door,
 // and nothing has to be undone after a correction.
+import json { Json }
 import ./delegation { Athlete, Delegation }
 import ./progress { Progress, Standing }
 import ./scale { Headcount, Scale, allowance, athletes_needed }
@@ -22,7 +23,7 @@ pub data Door { site: Text, until: Moment? }
 
 pub data Pass { id: Text, name: Text, status: Status, doors: List<Door> }
 
-pub data Passes {
+pub data Passes is Json {
   athletes_competing: Int,
   allowance: Int,
   athletes: List<Pass>,
@@ -41,6 +42,18 @@ pub fn Situation.passes(self, delegation: Delegation) -> Passes {
     athletes: delegation.athletes.map(athlete => @athlete_pass(delegation, athlete)),
     staff: List.filled_by(ranking.size, rank => @staff_pass(ranking[rank], rank, strength, reach)),
   }
+}
+
+// One of `passes`, without the work of making the rest.
+pub fn Situation.pass(self, delegation: Delegation, id: Str) -> Pass? {
+  if delegation.athletes.first_where(it => it.id == id) is some(athlete) {
+    return @athlete_pass(delegation, athlete)
+  }
+
+  ranking = delegation.staff.ranking()
+  rank = try ranking.find_where(staffer => staffer.id == id)
+  reach = @reach(delegation, delegation.teams.keys())
+  @staff_pass(ranking[rank], rank, @strength(delegation.athletes), reach)
 }
 
 fn Situation.athlete_pass(self, delegation: Delegation, athlete: Athlete) -> Pass {

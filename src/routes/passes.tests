@@ -1,0 +1,60 @@
+import server/scenarios { move_clock, power_loss, start }
+import ../scenes { enter_teams, with_server }
+
+test "the gates follow a team through a win and a loss" with scenarios {
+  with_server(() => {
+    cup = enter_teams("olga")
+    (squad, gate) = (cup.open_tournament(), cup.appoint("gus", `"gate"`))
+    travelers = [squad.athlete, squad.coach, squad.physio]
+    expect travelers.all(id => gate.admits(id, "hall") and not gate.admits(id, "arena"))
+    expect not gate.admits(squad.cook, "village")
+
+    _ = cup.enter("semi1", "nor", "den")
+    expect travelers.all(id => gate.admits(id, "arena"))
+
+    _ = cup.enter("semi2", "fra", "swe")
+    _ = cup.enter("final", "fra", "nor")
+    move_clock(47h)
+    expect travelers.all(id => gate.admits(id, "village") and not gate.admits(id, "gym"))
+    move_clock(1h)
+    expect not travelers.any(id => gate.admits(id, "village"))
+  })
+}
+
+test "a correction restores every pass, even after grace has run out and the power has failed"
+    with scenarios {
+  with_server(() => {
+    cup = enter_teams("olga")
+    squad = cup.open_tournament()
+    _ = cup.below("/delegations/den").post("/athletes", `{"name":"Dan","teams":["den"]}`)
+    _ = cup.enter("semi1", "nor", "den")
+    move_clock(50h)
+    before = ["nor", "den"].map(code => cup.get("/delegations/{code}/passes").body)
+
+    _ = cup.enter("semi1", "den", "nor")
+    move_clock(50h)
+    expect not cup.admits(squad.coach, "village")
+    power_loss()
+    start([])
+
+    _ = cup.enter("semi1", "nor", "den")
+    expect ["nor", "den"].map(code => cup.get("/delegations/{code}/passes").body) == before
+  })
+}
+
+test "a gate sees one pass at a time, and a manager only their own delegation's" with scenarios {
+  with_server(() => {
+    cup = enter_teams("olga")
+    squad = cup.open_tournament()
+    (gate, dane) = (cup.appoint("gus", `"gate"`), cup.appoint("dan", `{"manager":"den"}`))
+    expect dane.get("/delegations/den/passes").int_at("allowance") == 0
+    expect dane.get("/sites/hall/passes/{squad.coach}").status() == 403
+    for part in ["passes", "athletes", "staff"] {
+      expect [gate, dane].all(desk => desk.get("/delegations/nor/{part}").status() == 403)
+    }
+
+    _ = cup.delete("/delegations/nor/staff/{squad.coach}")
+    expect gate.get("/sites/hall/passes/{squad.coach}").status() == 404
+    expect gate.admits(squad.cook, "hall")
+  })
+}
