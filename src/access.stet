@@ -40,14 +40,16 @@ pub fn organizer(state: State, tx: Tx, championship: Str) -> Viewer {
 
 pub type Action = organize | check_passes
 
-table may(role: Role, action: Action) -> Bool {
+table allows(role: Role, action: Action) -> Bool {
   :organizer | _             => true
   :gate      | :check_passes => true
   _          | _             => false
 }
 
+pub fn Viewer.may(self, action: Action) -> Bool { allows(@role, action) }
+
 pub fn Viewer.permit(self, action: Action) {
-  if not may(@role, action) { fail not_allowed() }
+  if not @may(action) { fail not_allowed() }
 }
 
 fn not_allowed() -> error.Error {

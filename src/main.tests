@@ -1,8 +1,9 @@
 // Tests of the whole server. Each finds every route by itself.
+import json
 import server/access_test { Customer }
 import server/request_search
 import server/scenarios
-import ./core/samples { with_bronze }
+import ./core/samples { fixture, with_bronze }
 import ./scenes { draw_body, enter_teams, with_server }
 
 // A customer is one championship. If a test can't make a route work, send that route a request
@@ -13,12 +14,23 @@ fn set_up_customer(name: Str) -> Customer {
   gate = cup.appoint("{name}gate", `"gate"`).client
   spare = cup.appoint("{name}spare", `"organizer"`).client
 
-  cup.set("/matches", draw_body(with_bronze()))
-  expect cup.patch("/matches", draw_body(with_bronze())).status() == 200
+  squad = cup.open_tournament()
+  open = fixture(
+    "fifth",
+    "hall",
+    50,
+    [:team("nor"), :winner_of("semi2"), :loser_of("semi1")],
+    [:team("fra"), :winner_of("semi1"), :loser_of("semi2")],
+  )
+  cup.set("/matches", draw_body(with_bronze() + [open]))
+  expect cup.patch("/matches", draw_body([open] + with_bronze())).status() == 200
   expect cup.enter("semi2", "fra", "swe").status() == 200
 
   nor = cup.below("/delegations/nor")
-  _ = nor.post("/athletes", "\{\"name\":\"{name}\",\"teams\":[\"nor\"]}")
+  teams: List<Text> = ["nor"]
+  nor.set("/athletes/{squad.athlete}", json.object().put("name", name).put("teams", teams).finish())
+  nor.set("/staff/{squad.coach}", json.object().put("name", name).finish())
+  expect cup.by(manager).rank([squad.physio, squad.coach, squad.cook]).status() == 200
 
   // Only what isn't in use can be deleted.
   cup.set("/sites/spare", `{"name":"Spare","kind":"venue"}`)

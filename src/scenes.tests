@@ -99,3 +99,8 @@ pub fn Desk.open_tournament(self) -> Squad {
 pub fn Desk.admits(self, pass: Str, site: Str) -> Bool {
   @get("/sites/{site}/passes/{pass}").json_at("admit") == "true"
 }
+
+// Ranks Norway's staff.
+pub fn Desk.rank(self, ids: List<Text>) -> Reply {
+  @put("/delegations/nor/ranking", json.object().put("staff", ids).finish())
+}

@@ -91,3 +91,7 @@ pub fn Bracket.has_team(self, team: Str) -> Bool {
 
 // For a team that's deleted, so that a new one with its code doesn't start as out.
 pub fn Bracket.forget_team(edit self, team: Str) { @dropped.swap_remove(team) }
+
+pub fn Bracket.has_begun(self, now: Moment) -> Bool {
+  @matches.any(game => game.fixture.starts <= now or game.result is not none)
+}

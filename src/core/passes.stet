@@ -56,6 +56,14 @@ pub fn Situation.pass(self, delegation: Delegation, id: Str) -> Pass? {
   @staff_pass(ranking[rank], rank, @strength(delegation.athletes), reach)
 }
 
+// Whether going from one staff list to the other would open a door that is shut to someone now.
+pub fn Situation.opens_staff_doors(self, before: Delegation, after: Delegation) -> Bool {
+  held = Map.of(@passes(before).staff, pass => (pass.id, pass))
+  @passes(after).staff.any(pass => {
+    not (held.get(pass.id) is some(was) and pass.doors.all(door => was.opens(door.site)))
+  })
+}
+
 fn Situation.athlete_pass(self, delegation: Delegation, athlete: Athlete) -> Pass {
   @issue(athlete.id, athlete.name, @last_standing(athlete.teams), @reach(delegation, athlete.teams))
 }

@@ -26,3 +26,11 @@ pub fn StaffList.put(edit self, take staffer: Staffer) {
 }
 
 pub fn StaffList.remove(edit self, id: Str) { @ranked.retain(staffer => staffer.id != id) }
+
+// Returns false, and changes nothing, unless `ids` names each of the staff once.
+pub fn StaffList.reorder(edit self, ids: [Text]) -> Bool {
+  if ids.sorted() != @ids().sorted() { return false }
+  places = Map.of_pairs(List.filled_by(ids.size, at => (ids[at], at)))
+  @ranked.sort_by(staffer => places.get(staffer.id) else panic("every id is listed"))
+  true
+}

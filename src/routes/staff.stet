@@ -1,4 +1,4 @@
-// Organizers accredit a delegation's staff.
+// Organizers accredit a delegation's staff, and the delegation ranks them.
 import error
 import json { Json }
 import server/http { Created, Reply, Request, Response, SignedIn }
@@ -14,6 +14,7 @@ pub fn add_routes(edit router: http.Router<Text>) {
   router.write("POST /championships/:championship/delegations/:delegation/staff", add)
   router.write("PUT /championships/:championship/delegations/:delegation/staff/:id", change)
   router.write("DELETE /championships/:championship/delegations/:delegation/staff/:id", delete)
+  router.write("PUT /championships/:championship/delegations/:delegation/ranking", rank)
 }
 
 data StafferView is Json { id: Text, name: Text, transferable: Bool }
@@ -89,5 +90,38 @@ fn delete(
     state.save_delegation(championship, delegation, entry)
     tx.allow_when_full()
     http.empty(204)
+  })
+}
+
+data SentRanking is Json { staff: List<Text> }
+
+fn rank(
+  caller: SignedIn<Text>,
+  request: Request,
+  championship: Str,
+  delegation: Code,
+  sent: SentRanking,
+) -> Response {
+  database.write(request, caller, (state, tx) => {
+    writer = access.writer(state, tx, championship)
+    before = writer.delegation(state, delegation)
+    var entry = before
+    error.check(
+      entry.staff.reorder(sent.staff),
+      "list each of the staff once",
+      code: "incomplete_ranking",
+    )
+
+    // Otherwise a new ranking would transfer any pass, at any hour.
+    is_free = writer.may(:organize) or not writer.bracket(state).has_begun(tx.now)
+    if not is_free and writer.situation(state, tx.now).opens_staff_doors(before, entry) {
+      fail error.conflict(
+        "once play has begun, a ranking can't give anyone more access",
+        code: "needs_transfer",
+      )
+    }
+
+    state.save_delegation(championship, delegation, entry)
+    http.json_of(200, RankingView { staff: entry.staff.ranking().map(view) })
   })
 }
