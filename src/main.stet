@@ -21,6 +21,7 @@ import ./routes/results
 import ./routes/athletes
 import ./routes/staff
 import ./routes/passes
+import ./routes/transfers
 import ./state { database }
 
 // A championship's rows can only be read for someone who has a role in it.
@@ -37,6 +38,7 @@ fn add_routes(edit router: http.Router<Text>) {
   athletes.add_routes(edit router)
   staff.add_routes(edit router)
   passes.add_routes(edit router)
+  transfers.add_routes(edit router)
   router.health("/healthz", () => true)
 }
 

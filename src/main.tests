@@ -31,6 +31,7 @@ fn set_up_customer(name: Str) -> Customer {
   nor.set("/athletes/{squad.athlete}", json.object().put("name", name).put("teams", teams).finish())
   nor.set("/staff/{squad.coach}", json.object().put("name", name).finish())
   expect cup.by(manager).rank([squad.physio, squad.coach, squad.cook]).status() == 200
+  expect cup.by(manager).transfer(squad.physio, squad.cook).status() == 201
 
   // Only what isn't in use can be deleted.
   cup.set("/sites/spare", `{"name":"Spare","kind":"venue"}`)

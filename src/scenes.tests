@@ -104,3 +104,8 @@ pub fn Desk.admits(self, pass: Str, site: Str) -> Bool {
 pub fn Desk.rank(self, ids: List<Text>) -> Reply {
   @put("/delegations/nor/ranking", json.object().put("staff", ids).finish())
 }
+
+// Books a transfer for Norway.
+pub fn Desk.transfer(self, from: Str, to: Str) -> Reply {
+  @post("/delegations/nor/transfers", json.object().put("from", from).put("to", to).finish())
+}

@@ -1,15 +1,23 @@
 // The stored data, and the rules that every change to it has to pass.
 import json { Json }
+import time
 import server/private_rows { Private }
 import server/saved_state { Tx }
 import server/store
 import ./core/bracket { Bracket }
+import ./core/changeover { ZoneName }
 import ./core/delegation { Delegation }
 import ./core/names { Code, Name }
 import ./core/scale { Scale }
 import ./core/site { GraceHours, Site }
 
-pub data Settings is Json { name: Name, scale: Scale = [], grace_hours: GraceHours = GraceHours {} }
+pub data Settings is Json {
+  name: Name,
+  scale: Scale = [],
+  grace_hours: GraceHours = GraceHours {},
+  time_zone: ZoneName = "UTC",
+  changeover_hour: time.Hour = 4,
+}
 
 pub data Championship { founder: Text, settings: Settings }
 pub data ChampionshipIndexes { founder: store.Index<Text> }

@@ -35,7 +35,7 @@ pub fn Pass.opens(self, site: Str) -> Bool { @doors.any(door => door.site == sit
 pub fn Situation.passes(self, delegation: Delegation) -> Passes {
   strength = @strength(delegation.athletes)
   reach = @reach(delegation, delegation.teams.keys())
-  ranking = delegation.staff.ranking()
+  ranking = delegation.staff.ranking(@now)
   Passes {
     athletes_competing: strength.competing,
     allowance: strength.allowance,
@@ -44,13 +44,17 @@ pub fn Situation.passes(self, delegation: Delegation) -> Passes {
   }
 }
 
+pub fn Situation.allowance(self, delegation: Delegation) -> Int {
+  @strength(delegation.athletes).allowance
+}
+
 // One of `passes`, without the work of making the rest.
 pub fn Situation.pass(self, delegation: Delegation, id: Str) -> Pass? {
   if delegation.athletes.first_where(it => it.id == id) is some(athlete) {
     return @athlete_pass(delegation, athlete)
   }
 
-  ranking = delegation.staff.ranking()
+  ranking = delegation.staff.ranking(@now)
   rank = try ranking.find_where(staffer => staffer.id == id)
   reach = @reach(delegation, delegation.teams.keys())
   @staff_pass(ranking[rank], rank, @strength(delegation.athletes), reach)

@@ -36,7 +36,7 @@ pub fn union() -> Delegation {
   team = Team { name: "Team", sites: ["gym", "village"] }
   var staff = StaffList()
   for name in ["coach", "doctor", "physio", "cook"] {
-    staff.put(Staffer { id: name, name, transferable: name != "coach" })
+    staff.put(Staffer { id: name, name, transferable: name != "coach" }, hour(0))
   }
 
   Delegation {

@@ -30,9 +30,10 @@ fn list(
   championship: Str,
   delegation: Code,
 ) -> RankingView {
+  now = Clock.now()
   database.read(request, state => {
     entry = access.viewer(state, caller, championship).delegation(state, delegation)
-    RankingView { staff: entry.staff.ranking().map(view) }
+    RankingView { staff: entry.staff.ranking(now).map(view) }
   })
 }
 
@@ -52,7 +53,7 @@ fn add(
     }
 
     staffer = Staffer { id: tx.new_id(), name: sent.name, transferable: sent.transferable }
-    entry.staff.put(staffer)
+    entry.staff.put(staffer, tx.now)
     state.save_delegation(championship, delegation, entry)
     Created(view(staffer)).respond()
   })
@@ -70,7 +71,7 @@ fn change(
     var entry = access.organizer(state, tx, championship).delegation(state, delegation)
     _ = error.found(entry.staff.get(id))
     staffer = Staffer { id, name: sent.name, transferable: sent.transferable }
-    entry.staff.put(staffer)
+    entry.staff.put(staffer, tx.now)
     state.save_delegation(championship, delegation, entry)
     http.json_of(200, view(staffer))
   })
@@ -86,7 +87,7 @@ fn delete(
   database.write(request, caller, (state, tx) => {
     var entry = access.organizer(state, tx, championship).delegation(state, delegation)
     _ = error.found(entry.staff.get(id))
-    entry.staff.remove(id)
+    entry.staff.remove(id, tx.now)
     state.save_delegation(championship, delegation, entry)
     tx.allow_when_full()
     http.empty(204)
@@ -107,7 +108,7 @@ fn rank(
     before = writer.delegation(state, delegation)
     var entry = before
     error.check(
-      entry.staff.reorder(sent.staff),
+      entry.staff.reorder(sent.staff, tx.now),
       "list each of the staff once",
       code: "incomplete_ranking",
     )
@@ -122,6 +123,6 @@ fn rank(
     }
 
     state.save_delegation(championship, delegation, entry)
-    http.json_of(200, RankingView { staff: entry.staff.ranking().map(view) })
+    http.json_of(200, RankingView { staff: entry.staff.ranking(tx.now).map(view) })
   })
 }

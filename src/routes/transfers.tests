@@ -1,0 +1,43 @@
+import tasks
+import server/scenarios { kill, move_clock, start }
+import ../scenes { Squad, enter_teams, with_server }
+
+test "a pass changes hands at the local changeover, even if the server is down then"
+    with scenarios {
+  with_server(() => {
+    cup = enter_teams("olga")
+    Squad { coach, physio, cook, .. } = cup.open_tournament()
+    nina = cup.appoint("nina", `{"manager":"nor"}`)
+    expect cup.patch("", `{"time_zone":"Mars/Olympus"}`).status() == 400
+    expect cup.patch("", `{"time_zone":"Europe/Oslo"}`).status() == 200
+    expect nina.transfer(coach, cook).text_at("error") == "not_transferable"
+    expect cup.appoint("dan", `{"manager":"den"}`).transfer(physio, cook).status() == 403
+
+    booked = nina.transfer(physio, cook)
+    expect booked.text_at("due") == "2027-03-02T03:00:00.000Z"
+    move_clock(17h)
+    expect cup.admits(physio, "hall") and not cup.admits(cook, "hall")
+
+    kill()
+    move_clock(1h)
+    start([])
+    expect cup.admits(cook, "hall") and not cup.admits(physio, "hall")
+    expect nina.get("/delegations/nor/transfers").int_at("transfers.size") == 0
+    expect nina.delete("/delegations/nor/transfers/{booked.text_at("id")}").status() == 404
+  })
+}
+
+test "of two requests for one pass only one is booked, and it can be canceled" with scenarios {
+  with_server(() => {
+    cup = enter_teams("olga")
+    Squad { physio, cook, .. } = cup.open_tournament()
+    statuses =
+      simulate(only: [], () => tasks.map_index(2, _ => cup.transfer(physio, cook).status()))
+    expect statuses.sorted() == [201, 409]
+
+    id = cup.get("/delegations/nor/transfers").text_at("transfers.0.id")
+    expect cup.delete("/delegations/nor/transfers/{id}").status() == 204
+    move_clock(24h)
+    expect cup.admits(physio, "hall") and not cup.admits(cook, "hall")
+  })
+}
