@@ -22,6 +22,7 @@ import ./routes/athletes
 import ./routes/staff
 import ./routes/passes
 import ./routes/transfers
+import ./routes/previews
 import ./state { database }
 
 // A championship's rows can only be read for someone who has a role in it.
@@ -39,6 +40,7 @@ fn add_routes(edit router: http.Router<Text>) {
   staff.add_routes(edit router)
   passes.add_routes(edit router)
   transfers.add_routes(edit router)
+  previews.add_routes(edit router)
   router.health("/healthz", () => true)
 }
 

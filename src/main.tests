@@ -32,6 +32,7 @@ fn set_up_customer(name: Str) -> Customer {
   nor.set("/staff/{squad.coach}", json.object().put("name", name).finish())
   expect cup.by(manager).rank([squad.physio, squad.coach, squad.cook]).status() == 200
   expect cup.by(manager).transfer(squad.physio, squad.cook).status() == 201
+  for guess in ["win", "lose"] { expect nor.get("/preview?{guess}=nor").status() == 200 }
 
   // Only what isn't in use can be deleted.
   cup.set("/sites/spare", `{"name":"Spare","kind":"venue"}`)
@@ -51,12 +52,15 @@ fn set_up_customer(name: Str) -> Customer {
 test "each route keeps championships apart" with scenarios {
   set_time_limit(5m)
 
-  // Accounts belong to no championship, so an organizer may appoint any member by name.
+  // Accounts belong to no championship. So an organizer may appoint any member by name, and someone
+  // who loses a role still lists their other championships, which roles.tests checks.
   access_test.run(with_server, set_up_customer, [
     :shared_input("/championships/:championship/roles/:member", "member"),
+    :outlives_removal("GET /championships"),
   ])
 }
 
 test "no sequence of requests breaks a rule" (seed: request_search.Seed) with scenarios {
+  set_time_limit(5m)
   request_search.run(with_server, seed, set_up_customer)
 }

@@ -1,7 +1,8 @@
 // A championship's matches and results, and the ways that they can change.
 import server/store
-import ./draw { Fixture, Flaw, first_flaw }
+import ./draw { Fixture, Flaw, Side, first_flaw }
 import ./progress { Match, Progress, Result, is_between }
+import ./names { Code }
 
 pub type Bracket {
   pub readonly matches: List<Match> = [],
@@ -94,4 +95,21 @@ pub fn Bracket.forget_team(edit self, team: Str) { @dropped.swap_remove(team) }
 
 pub fn Bracket.has_begun(self, now: Moment) -> Bool {
   @matches.any(game => game.fixture.starts <= now or game.result is not none)
+}
+
+// For a preview. Puts a stand-in on one side of the match at this position. Those who might have
+// been there get a match of their own against it, so that they stay in.
+internal fn Bracket.seat_stand_in(edit self, at: Size, stand_in: Code, plays_home: Bool) {
+  require at < @matches.size
+
+  edit fixture = @matches[at].fixture
+  alone: Side = [:team(stand_in)]
+  displaced = if plays_home {
+    replace(edit fixture.home, alone)
+  } else {
+    replace(edit fixture.away, alone)
+  }
+
+  waiting = Fixture { ..fixture, code: stand_in, home: alone, away: displaced }
+  @matches.push(Match { fixture: waiting, result: none })
 }

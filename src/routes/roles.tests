@@ -12,7 +12,10 @@ test "a role opens a championship until it's revoked" with scenarios {
     expect cup.get("/roles").int_at("roles.size") == 2
     expect cup.by(gus).put("/roles/gus", `{"role":"organizer"}`).status() == 403
 
+    own = gus.post("/championships", `{"name":"Own"}`).text_at("id")
     expect cup.delete("/roles/gus").status() == 204
+    left = gus.get("/championships")
+    expect left.int_at("championships.size") == 1 and left.text_at("championships.0.id") == own
     expect gus.get(cup.path).status() == 404
   })
 }

@@ -1,0 +1,69 @@
+// Plays teams' next matches on a copy of the bracket.
+import ./bracket { Bracket }
+import ./draw { Fixture }
+import ./names { Code }
+import ./progress { Match, Result, seated }
+
+pub data Guess { team: Text, wins: Bool }
+
+// `at` is when the last of `matches` is played.
+pub data Outlook { bracket: Bracket, matches: List<Text>, at: Moment }
+
+pub type PreviewRefusal = no_next_match | contradiction
+
+// Each result is entered as its match starts, or now if that has passed. `stand_in` is a code that
+// no team or match has, for an opponent who isn't known yet.
+pub fn play(real: Bracket, guesses: [Guess], stand_in: Code, now: Moment) -> Outlook {
+  decided = real.progress().decided
+  var planned = List<(Size, Guess)>()
+  for guess in guesses {
+    at = next_match(real.matches, decided, guess.team) else fail PreviewRefusal.no_next_match
+    planned.push((at, guess))
+  }
+
+  // In the bracket's order, since one guess may decide the opponent in another.
+  var outlook = Outlook { bracket: real, matches: [], at: now }
+  for (at, guess) in planned.sorted_by(plan => plan.0) {
+    fixture = real.matches[at].fixture
+    played = max(now, fixture.starts)
+    enter(edit outlook.bracket, at, guess, stand_in, played)
+    _ = outlook.matches.push_unique(fixture.code)
+    outlook.at = max(outlook.at, played)
+  }
+
+  outlook
+}
+
+// The position of the earliest undecided match that the team is sure to play.
+fn next_match(matches: [Match], decided: Map<Text, Result>, team: Str) -> Size? {
+  var earliest: Size? = none
+  for at, game in matches {
+    Fixture { code, starts, home, away, .. } = game.fixture
+    if decided.has(code) or (seated(home, decided) != team and seated(away, decided) != team) {
+      continue
+    }
+
+    if not (earliest is some(other) and matches[other].fixture.starts <= starts) { earliest = at }
+  }
+
+  earliest
+}
+
+fn enter(edit cup: Bracket, at: Size, guess: Guess, stand_in: Code, played: Moment) {
+  decided = cup.progress().decided
+  fixture = cup.matches[at].fixture
+  if decided.get(fixture.code) is some(guessed) {
+    if (guessed.winner == guess.team) != guess.wins { fail PreviewRefusal.contradiction }
+    return
+  }
+
+  is_home = seated(fixture.home, decided) == guess.team
+  known = if is_home { seated(fixture.away, decided) } else { seated(fixture.home, decided) }
+  opponent: Text = known else stand_in
+  if known is none { cup.seat_stand_in(at, stand_in, plays_home: not is_home) }
+
+  (winner, loser) = if guess.wins { (guess.team, opponent) } else { (opponent, guess.team) }
+  cup.record(at, winner, loser, played) catch _ {
+    fail PreviewRefusal.contradiction  // The draw has the team playing itself.
+  }
+}

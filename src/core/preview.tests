@@ -1,0 +1,35 @@
+import ./samples { drawn, fixture, hour, knockout }
+
+fn wins(team: Str) -> Guess { Guess { team, wins: true } }
+fn loses(team: Str) -> Guess { Guess { team, wins: false } }
+
+test "a guess is about the match that starts first, wherever it's listed" {
+  group = drawn([
+    fixture("late", "hall", 30, [:team("nor")], [:team("den")]),
+    fixture("early", "hall", 20, [:team("fra")], [:team("nor")]),
+  ])
+  outlook = play(group, [loses("nor")], "x", hour(0))
+  expect outlook.matches == ["early"] and outlook.at == hour(20)
+  expect play(group, [loses("nor")], "x", hour(25)).at == hour(25)
+}
+
+test "a match can be previewed before its opponent is known, and the candidates stay in" {
+  cup = drawn([fixture("playoff", "hall", 20, [:team("den"), :team("fra")], [:team("nor")])])
+  after = play(cup, [loses("nor")], "x", hour(0)).bracket.progress()
+  expect after.standing("nor") == :out(hour(20)) and after.contenders.has("fra")
+}
+
+test "one guess can decide another's opponent" {
+  var cup = drawn(knockout())
+  cup.record(0, "nor", "den", hour(11))
+  outlook = play(cup, [wins("nor"), wins("fra")], "x", hour(11))
+  expect outlook.bracket.matches[2].result == Result { winner: "nor", loser: "fra", at: hour(40) }
+}
+
+test "guesses have to be possible" {
+  cup = drawn(knockout())
+  expect play(cup, [wins("nor"), loses("den")], "x", hour(0)).matches == ["semi1"]
+  expect play(cup, [wins("nor"), wins("den")], "x", hour(0)) fails :contradiction
+  expect play(cup, [wins("nor"), loses("nor")], "x", hour(0)) fails :contradiction
+  expect play(cup, [wins("isl")], "x", hour(0)) fails :no_next_match
+}

@@ -1,0 +1,37 @@
+import server/scenarios { move_clock }
+import ../scenes { enter_teams, with_server }
+
+test "a preview of tomorrow's loss has tonight's transfer, and changes nothing" with scenarios {
+  with_server(() => {
+    cup = enter_teams("olga")
+    squad = cup.open_tournament()
+    nor = cup.appoint("nina", `{"manager":"nor"}`).below("/delegations/nor")
+    _ = cup.enter("semi1", "nor", "den")
+    _ = cup.transfer(squad.physio, squad.cook)
+    real = (cup.get("/matches").body, nor.get("/passes").body)
+
+    loss = nor.get("/preview?lose=nor")
+    expect loss.json_at("matches") == `["final"]`
+    expect (loss.int_at("before.allowance"), loss.int_at("after.allowance")) == (2, 0)
+    expect loss.json_at("changed") == json.encode([squad.athlete, squad.coach, squad.cook])
+    expect loss.json_at("after.staff.1.doors.3")
+      == `{"site":"village","until":"2027-03-05T01:00:00.000Z"}`
+    expect (cup.get("/matches").body, nor.get("/passes").body) == real
+  })
+}
+
+test "a win does what its preview showed" with scenarios {
+  with_server(() => {
+    cup = enter_teams("olga")
+    _ = cup.open_tournament()
+    nor = cup.below("/delegations/nor")
+    expect nor.get("/preview").status() == 400
+    expect nor.get("/preview?win=den").status() == 400
+
+    win = nor.get("/preview?win=nor")
+    expect win.int_at("changed.size") == 3
+    move_clock(10h)
+    _ = cup.enter("semi1", "nor", "den")
+    expect nor.get("/passes").body == win.json_at("after")
+  })
+}
