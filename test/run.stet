@@ -1,30 +1,163 @@
-// Runs the built server, with real sockets and files.
+// Runs the largest delegation and bracket through the built server, and kills it along the way.
 import exec
-import json { Json }
+import json
 import settings
 import unix
 import web
 
-data Login is Json { name: Text, password: Text }
-data Joined is Json { token: Text }
-data Made is Json { id: Text }
+const venues = 50
+const lodgings = 50
+const teams = 200
+const people = 1_000
+const matches = 2_000
 
 // Starts the server, and waits until it says that it's ready.
 fn start() -> exec.Child {
   program = settings.program("PROGRAM") else panic("PROGRAM isn't set")
-  options = exec.Start { output: :pipe, error: :inherit, overrides: exec.any_environment() }
+  options = exec.Start { output: :pipe, overrides: exec.any_environment() }
   :started(server) = exec.start(program, options) else panic("the server didn't start")
   if Exec.stream(server, :output)?.next() is none { panic("the server didn't start") }
   server
 }
 
+// Fails unless the reply is a 2xx. Slow calls are printed.
+fn call(api: web.Client, method: Str, path: Url, body: Str = "") -> json.Doc {
+  began = Clock.monotonic()
+  reply = api.request(path, web.Request { method, body: :bytes("application/json", body) })
+  took = Clock.monotonic() - began
+  if took > 100ms {
+    Console.print("{method} {Str(path).first_bytes(100)} took {took}")
+  }
+
+  json.parse(reply.body)
+}
+
+fn sign_up(url: Url, name: Str) -> web.Client {
+  var api = web.Client { site: web.site(url) }
+  joined = call(
+    api,
+    "POST",
+    "/join",
+    json.object().put("name", name).put("password", "a long password").finish(),
+  )
+  api.auth = web.bearer_from_secret(copy joined.at("token").text(), url)
+  api
+}
+
+fn named() -> json.Writer { json.object().put("name", "n".repeat(200)) }
+
+// Returns the ids of the staff.
+fn accredit(api: web.Client, cup: Str) -> List<Text> {
+  for i in 0..venues {
+    _ = call(api, "PUT", "/championships/{cup}/sites/v{i}", named().put("kind", "venue").finish())
+  }
+
+  for i in 0..lodgings {
+    _ = call(api, "PUT", "/championships/{cup}/sites/h{i}", named().put("kind", "housing").finish())
+  }
+
+  _ = call(api, "PUT", "/championships/{cup}/delegations/big", named().finish())
+  for i in 0..teams {
+    team = named().put("sites", List.filled_by(10, n => "h{(i + n) % lodgings}")).finish()
+    _ = call(api, "PUT", "/championships/{cup}/delegations/big/teams/t{i}", team)
+  }
+
+  var staff = List<Text>()
+  for i in 0..people {
+    athlete = named().put("teams", List.filled_by(20, n => "t{(i + n * 7) % teams}")).finish()
+    _ = call(api, "POST", "/championships/{cup}/delegations/big/athletes", athlete)
+    staffer = named().put("transferable", true).finish()
+    staff.push(
+      call(api, "POST", "/championships/{cup}/delegations/big/staff", staffer).at("id").text()
+    )
+  }
+
+  staff
+}
+
+// Each team has one sure match. Every side of the rest is a choice of `width` sources.
+fn draw(width: Int) -> Text {
+  fixtures = List.filled_by(matches, i => {
+    sides = [0, 1].map(side => {
+      sources = List.filled_by(if i < teams / 2 { 1 } else { width }, n => {
+        json.object().put("team", "t{(i * 2 + side + n) % teams}").finish()
+      })
+
+      sources.join(",")
+    })
+
+    """
+      \{"code":"m{i}","venue":"v{i / 7 % venues}","starts":"2020-01-01T00:00:00Z",
+      "home":[{sides[0]}],"away":[{sides[1]}]}
+      """
+  })
+
+  "\{\"matches\":[{fixtures.join(",")}]}"
+}
+
 fn main() {
   url = settings.url("URL") else panic("URL isn't set")
-  var api = web.Client { site: web.site(url) }, server = start()
-  login = Login { name: "ann", password: "a long password" }
-  token = api.post_json<Joined>("/join", json.encode(login)).token
-  api.auth = web.bearer_from_secret(copy token, url)
-  _ = api.post_json<Made>("/championships", `{"name":"Cup"}`)
+  var server = start()
+  api = sign_up(url, "olga")
+  cup: Text = call(
+    api,
+    "POST",
+    "/championships",
+    `{"name":"Cup","scale":[{"athletes":1,"staff":999}]}`,
+  )
+    .at("id")
+    .text()
+  staff = accredit(api, cup).reversed()
+  _ = call(
+    api,
+    "PUT",
+    "/championships/{cup}/delegations/big/ranking",
+    json.object().put("staff", staff).finish(),
+  )
+
+  for width in [1, 32] {
+    _ = call(api, "PUT", "/championships/{cup}/matches", draw(width))
+    _ = call(api, "PATCH", "/championships/{cup}/matches", draw(width))
+    _ = call(api, "GET", "/championships/{cup}/delegations/big/preview?lose=t2&win=t4")
+    _ = call(api, "PUT", "/championships/{cup}/matches/m0/result", `{"winner":"t0","loser":"t1"}`)
+  }
+
+  var every_team: Url = "/championships/{cup}/delegations/big/preview"
+  for i in 2..teams by 2 {
+    every_team = every_team.add_query_param("win", "t{i}").add_query_param("lose", "t{i + 1}")
+  }
+
+  _ = call(api, "GET", every_team)
+
+  before = call(api, "GET", "/championships/{cup}/delegations/big/passes")
+  _ = exec.stop(server, :kill, 0s)
+  server = start()
+  after = call(api, "GET", "/championships/{cup}/delegations/big/passes")
+  if after.root().json() != before.root().json() { panic("the passes changed in a restart") }
+
+  (first, last) = (staff[0], staff[people - 1])
+  for (id, is_welcome) in [(first, true), (last, false)] {
+    verdict = call(api, "GET", "/championships/{cup}/sites/v0/passes/{id}")
+    if verdict.at("admit").bool() != is_welcome { panic("the gate ignores the allowance") }
+  }
+
+  _ = call(
+    api,
+    "POST",
+    "/championships/{cup}/delegations/big/transfers",
+    json.object().put("from", first).put("to", last).finish(),
+  )
+
+  // A manager's ranking is checked against every door, which an organizer's isn't.
+  nina = sign_up(url, "nina")
+  _ = call(api, "PUT", "/championships/{cup}/roles/nina", `{"role":{"manager":"big"}}`)
+  _ = call(
+    nina,
+    "PUT",
+    "/championships/{cup}/delegations/big/ranking",
+    json.object().put("staff", staff).finish(),
+  )
+  _ = api.request("/championships/{cup}", web.Request { method: "DELETE" })
 
   // On Windows, :term is a kill.
   stopped = exec.stop(server, :term, 10s)

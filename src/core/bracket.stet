@@ -1,7 +1,7 @@
 // A championship's matches and results, and the ways that they can change.
 import server/store
 import ./draw { Fixture, Flaw, Side, first_flaw }
-import ./progress { Match, Progress, Result, is_between }
+import ./progress { Match, Progress, Result, counted_results, is_between }
 import ./names { Code }
 
 pub type Bracket {
@@ -20,6 +20,8 @@ pub data WrongTeams {}
 pub fn Bracket.new() -> Bracket { Bracket {} }
 
 pub fn Bracket.progress(self) -> Progress { Progress(@matches, @dropped) }
+
+pub fn Bracket.decided(self) -> Map<Text, Result> { counted_results(@matches) }
 
 pub fn Bracket.fixtures(self) -> List<Fixture> { @matches.map(game => game.fixture) }
 
@@ -51,7 +53,7 @@ pub fn Bracket.record(edit self, at: Size, winner: Str, loser: Str, now: Moment)
   require at < @matches.size
 
   game = @matches[at]
-  if winner == loser or not is_between(game.fixture, @progress().decided, winner, loser) {
+  if winner == loser or not is_between(game.fixture, @decided(), winner, loser) {
     fail WrongTeams {}
   }
 

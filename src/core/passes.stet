@@ -34,14 +34,18 @@ pub fn Pass.opens(self, site: Str) -> Bool { @doors.any(door => door.site == sit
 
 pub fn Situation.passes(self, delegation: Delegation) -> Passes {
   strength = @strength(delegation.athletes)
-  reach = @reach(delegation, delegation.teams.keys())
-  ranking = delegation.staff.ranking(@now)
   Passes {
     athletes_competing: strength.competing,
     allowance: strength.allowance,
     athletes: delegation.athletes.map(athlete => @athlete_pass(delegation, athlete)),
-    staff: List.filled_by(ranking.size, rank => @staff_pass(ranking[rank], rank, strength, reach)),
+    staff: @staff_passes(delegation, strength),
   }
+}
+
+fn Situation.staff_passes(self, delegation: Delegation, strength: Strength) -> List<Pass> {
+  reach = @reach(delegation, delegation.teams.keys())
+  ranking = delegation.staff.ranking(@now)
+  List.filled_by(ranking.size, rank => @staff_pass(ranking[rank], rank, strength, reach))
 }
 
 pub fn Situation.allowance(self, delegation: Delegation) -> Int {
@@ -62,8 +66,8 @@ pub fn Situation.pass(self, delegation: Delegation, id: Str) -> Pass? {
 
 // Whether going from one staff list to the other would open a door that is shut to someone now.
 pub fn Situation.opens_staff_doors(self, before: Delegation, after: Delegation) -> Bool {
-  held = Map.of(@passes(before).staff, pass => (pass.id, pass))
-  @passes(after).staff.any(pass => {
+  held = Map.of(@staff_passes(before, @strength(before.athletes)), pass => (pass.id, pass))
+  @staff_passes(after, @strength(after.athletes)).any(pass => {
     not (held.get(pass.id) is some(was) and pass.doors.all(door => was.opens(door.site)))
   })
 }

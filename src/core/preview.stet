@@ -14,7 +14,7 @@ pub type PreviewRefusal = no_next_match | contradiction
 // Each result is entered as its match starts, or now if that has passed. `stand_in` is a code that
 // no team or match has, for an opponent who isn't known yet.
 pub fn play(real: Bracket, guesses: [Guess], stand_in: Code, now: Moment) -> Outlook {
-  decided = real.progress().decided
+  decided = real.decided()
   var planned = List<(Size, Guess)>()
   for guess in guesses {
     at = next_match(real.matches, decided, guess.team) else fail PreviewRefusal.no_next_match
@@ -50,7 +50,7 @@ fn next_match(matches: [Match], decided: Map<Text, Result>, team: Str) -> Size? 
 }
 
 fn enter(edit cup: Bracket, at: Size, guess: Guess, stand_in: Code, played: Moment) {
-  decided = cup.progress().decided
+  decided = cup.decided()
   fixture = cup.matches[at].fixture
   if decided.get(fixture.code) is some(guessed) {
     if (guessed.winner == guess.team) != guess.wins { fail PreviewRefusal.contradiction }

@@ -60,7 +60,7 @@ pub fn is_between(fixture: Fixture, decided: Map<Text, Result>, one: Str, other:
   (home == one and away == other) or (home == other and away == one)
 }
 
-fn counted_results(matches: [Match]) -> Map<Text, Result> {
+pub fn counted_results(matches: [Match]) -> Map<Text, Result> {
   var decided = Map<Text, Result>()
   for game in matches {
     entered = game.result else continue

@@ -12,7 +12,7 @@ import ../state { State, database }
 
 pub fn add_routes(edit router: http.Router<Text>) {
   router.read("GET /championships/:championship/matches", list)
-  router.with(http.Options { max_body: 2_000_000 }, group => {
+  router.with(http.Options { max_body: 8_000_000, cpu: 2s }, group => {
     // allow(mass-assignment): organizers set every field of a fixture
     group.write("PUT /championships/:championship/matches", draw_all)
 
