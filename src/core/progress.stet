@@ -19,6 +19,8 @@ pub type Progress {
 
 // `dropped` says when a change to the draw left a team with no match.
 pub fn Progress.new(matches: [Match], dropped: Map<Text, Moment>) -> Progress {
+  claim covers(result.contenders, matches, result.decided)
+
   decided = counted_results(matches)
   Progress {
     decided,
@@ -75,6 +77,8 @@ pub fn counted_results(matches: [Match]) -> Map<Text, Result> {
 // The teams that an undecided match has or may choose. Any way to a later match leads through one
 // of those, so there's no need to look further ahead.
 fn find_contenders(matches: [Match], decided: Map<Text, Result>) -> Set<Text> {
+  claim covers(result, matches, decided)
+
   var contenders = Set<Text>()
   for game in matches {
     if decided.has(game.fixture.code) { continue }
@@ -86,6 +90,9 @@ fn find_contenders(matches: [Match], decided: Map<Text, Result>) -> Set<Text> {
 }
 
 fn add_entrants(edit teams: Set<Text>, side: [Source], decided: Map<Text, Result>) {
+  claim every team in old teams { teams.has(team) }
+  claim has_entrants(teams, side, decided)
+
   for source in side {
     if entrant(source, decided) is some(team) { teams.add(team) }
   }
@@ -112,4 +119,68 @@ fn venues_reached(matches: [Match], decided: Map<Text, Result>) -> Set<(Text, Te
   }
 
   reached
+}
+
+spec fn has_entrants(teams: Set<Text>, side: [Source], decided: Map<Text, Result>) -> Bool {
+  every source in side {
+    if entrant(source, decided) is some(team) { teams.has(team) }
+  }
+}
+
+spec fn covers(teams: Set<Text>, matches: [Match], decided: Map<Text, Result>) -> Bool {
+  every game in matches {
+    decided.has(game.fixture.code)
+      or (has_entrants(teams, game.fixture.home, decided)
+        and has_entrants(teams, game.fixture.away, decided))
+  }
+}
+
+// Whether some run of results and choices could still have the team play the match at this
+// position.
+pub spec fn may_play(matches: [Match], decided: Map<Text, Result>, at: Int, team: Text) -> Bool {
+  decreases max(at, 0)
+
+  if not (0 <= at < matches.size) or decided.has(matches[at].fixture.code) { return false }
+  any source in matches[at].fixture.home + matches[at].fixture.away {
+    is_sent = match source {
+      :team(code) => code == team
+      :winner_of(code) => decided.get(code) is some(played) and played.winner == team
+      :loser_of(code) => decided.get(code) is some(played) and played.loser == team
+    }
+
+    is_sent or any earlier in 0..at {
+      source.feeder() == matches[earlier].fixture.code and may_play(matches, decided, earlier, team)
+    }
+  }
+}
+
+pub proof fn nobody_is_out_while_a_match_is_possible(
+  matches: [Match],
+  dropped: Map<Text, Moment>,
+  at: Int,
+  team: Text,
+) {
+  claim if may_play(matches, Progress(matches, dropped).decided, at, team) {
+    Progress(matches, dropped).standing(team) is :competing
+  }
+
+  progress = Progress(matches, dropped)
+  possible_teams_contend(progress.contenders, matches, progress.decided, at + 1, team)
+}
+
+proof fn possible_teams_contend(
+  teams: Set<Text>,
+  matches: [Match],
+  decided: Map<Text, Result>,
+  count: Int,
+  team: Text,
+) {
+  require covers(teams, matches, decided)
+  claim every at in 0..count {
+    if may_play(matches, decided, at, team) { teams.has(team) }
+  }
+
+  if count > 0 {
+    possible_teams_contend(teams, matches, decided, count - 1, team)
+  }
 }
