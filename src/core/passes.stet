@@ -32,7 +32,38 @@ pub data Passes is Json {
 
 pub fn Pass.opens(self, site: Str) -> Bool { @doors.any(door => door.site == site) }
 
+spec fn Situation.is_competing(self, athlete: Athlete) -> Bool {
+  athlete.teams.any(team => @progress.standing(team) is :competing)
+}
+
+spec fn Situation.is_past_grace(self, athletes: [Athlete]) -> Bool {
+  every athlete in athletes {
+    every team in athlete.teams {
+      if @progress.standing(team) is :out(since) { since + @grace.longest() <= @now }
+    }
+  }
+}
+
 pub fn Situation.passes(self, delegation: Delegation) -> Passes {
+  claim result.athletes_competing == delegation.athletes.count(athlete => @is_competing(athlete))
+  claim result.allowance == allowance(@scale, result.athletes_competing)
+
+  // An athlete's pass is active just while one of their teams is in.
+  claim result.athletes.size == delegation.athletes.size
+  claim every at, athlete in delegation.athletes {
+    (result.athletes[at].status is :active) == @is_competing(athlete)
+  }
+
+  // The staff with active passes are exactly those at the top of the list.
+  claim result.staff.map(pass => pass.id)
+    == delegation.staff.ranking(@now).map(staffer => staffer.id)
+  claim every rank, pass in result.staff { (pass.status is :active) == (rank < result.allowance) }
+
+  // Outside grace periods, nobody below them gets through any door.
+  claim if @is_past_grace(delegation.athletes) {
+    every rank, pass in result.staff { rank < result.allowance or pass.doors.is_empty() }
+  }
+
   strength = @strength(delegation.athletes)
   Passes {
     athletes_competing: strength.competing,
@@ -54,6 +85,11 @@ pub fn Situation.allowance(self, delegation: Delegation) -> Int {
 
 // One of `passes`, without the work of making the rest.
 pub fn Situation.pass(self, delegation: Delegation, id: Str) -> Pass? {
+  claim if result is some(pass) {
+    pass.id == id
+      and (@passes(delegation).athletes.has(pass) or @passes(delegation).staff.has(pass))
+  }
+
   if delegation.athletes.first_where(it => it.id == id) is some(athlete) {
     return @athlete_pass(delegation, athlete)
   }
@@ -88,6 +124,11 @@ fn Situation.staff_pass(
 
 // The standing of whichever of these teams lasts longest.
 fn Situation.last_standing(self, teams: [Text]) -> Standing? {
+  claim (result is some(:competing)) == teams.any(team => @progress.standing(team) is :competing)
+  claim if result is some(:out(since)) {
+    teams.any(team => @progress.standing(team) == :out(since))
+  }
+
   var latest: Moment? = none
   for team in teams {
     :out(since) = @progress.standing(team) else return :competing
@@ -101,6 +142,12 @@ fn Situation.last_standing(self, teams: [Text]) -> Standing? {
 data Strength { competing: Size, allowance: Headcount, exits: List<Moment> }
 
 fn Situation.strength(self, athletes: [Athlete]) -> Strength {
+  claim result.competing == athletes.count(athlete => @is_competing(athlete))
+  claim result.allowance == allowance(@scale, result.competing)
+  claim if @is_past_grace(athletes) {
+    every since in result.exits { since + @grace.longest() <= @now }
+  }
+
   var competing: Size = 0, exits = List<Moment>()
   for athlete in athletes {
     match @last_standing(athlete.teams) {

@@ -20,4 +20,9 @@ pub fn GraceHours.at(self, kind: Kind) -> Duration {
   1h * hours
 }
 
-pub fn GraceHours.longest(self) -> Duration { 1h * max(@venue, max(@training_hall, @housing)) }
+pub fn GraceHours.longest(self) -> Duration {
+  claim every kind: Kind { @at(kind) <= result }
+  claim result == @at(:venue) or result == @at(:training_hall) or result == @at(:housing)
+
+  1h * max(@venue, max(@training_hall, @housing))
+}
