@@ -1,4 +1,6 @@
 // A championship's matches and results, and the ways that they can change.
+part corrections
+
 import server/store
 import ./draw { Fixture, Flaw, Side, first_flaw }
 import ./progress { Match, Progress, Result, counted_results, is_between }
@@ -52,14 +54,26 @@ pub fn Bracket.redrawn(self, fixtures: [Fixture], now: Moment) -> Bracket {
 pub fn Bracket.record(edit self, at: Size, winner: Str, loser: Str, now: Moment) {
   require at < @matches.size
 
+  claim if succeeds {
+    @matches[at].result is some(saved) and saved.winner == winner and saved.loser == loser
+  }
+
+  claim succeeds
+    == (winner != loser
+      and is_between(old @matches[at].fixture, (old self).decided(), winner, loser))
+  claim if fails { identical(self, old self) }
+
   game = @matches[at]
   if winner == loser or not is_between(game.fixture, @decided(), winner, loser) {
     fail WrongTeams {}
   }
 
   entered = Result { winner, loser, at: @grace_start(game, winner, loser, now) }
-  if game.result is some(replaced) and not replaced.says(winner, loser) {
-    @overturned[game.fixture.code] = replaced
+  match game.result {
+    none => @overturned.swap_remove(game.fixture.code)  // A withdrawn result's history is over.
+    some(replaced) => if not replaced.says(winner, loser) {
+      @overturned[game.fixture.code] = replaced
+    }
   }
 
   @matches[at].result = entered
@@ -85,7 +99,6 @@ pub fn Bracket.withdraw(edit self, at: Size) {
   require at < @matches.size
 
   @matches[at].result = none
-  @overturned.swap_remove(@matches[at].fixture.code)
 }
 
 pub fn Bracket.has_team(self, team: Str) -> Bool {

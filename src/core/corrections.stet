@@ -1,0 +1,61 @@
+// Proofs that a corrected mistake leaves no trace. Nothing calls these. Passes depend on a bracket
+// only through its Progress, so the same Progress means the same doors and deadlines for everyone.
+part of bracket
+
+// A result is entered the wrong way round, and then put right. That's as if only the right one had
+// been entered: at the correction, or at the mistake if the match leads nowhere.
+pub fn correcting_leaves_no_trace(
+  start: Bracket,
+  at: Size,
+  winner: Str,
+  loser: Str,
+  mistaken: Moment,
+  corrected: Moment,
+) -> (Bracket, Bracket) {
+  require at < start.matches.size and start.matches[at].result is none
+  claim if succeeds { identical(result.0.progress(), result.1.progress()) }
+
+  var mended = copy start, clean = copy start
+  mended.record(at, loser, winner, mistaken)
+  mended.record(at, winner, loser, corrected)
+  is_news = start.leads_on(start.matches[at].fixture.code)
+  clean.record(at, winner, loser, if is_news { corrected } else { mistaken })
+  prove identical(mended.matches, clean.matches)
+  (mended, clean)
+}
+
+// A right result is reversed by mistake, and then put back.
+pub fn reinstating_leaves_no_trace(
+  start: Bracket,
+  at: Size,
+  right: Result,
+  mistaken: Moment,
+  corrected: Moment,
+) -> Bracket {
+  require at < start.matches.size and start.matches[at].result == right
+  claim if succeeds { identical(result.progress(), start.progress()) }
+
+  var mended = copy start
+  mended.record(at, right.loser, right.winner, mistaken)
+  mended.record(at, right.winner, right.loser, corrected)
+  prove identical(mended.matches, start.matches)
+  mended
+}
+
+// A result is entered for a match that hasn't been played, and then withdrawn.
+pub fn withdrawing_leaves_no_trace(
+  start: Bracket,
+  at: Size,
+  winner: Str,
+  loser: Str,
+  mistaken: Moment,
+) -> Bracket {
+  require at < start.matches.size and start.matches[at].result is none
+  claim if succeeds { identical(result.progress(), start.progress()) }
+
+  var mended = copy start
+  mended.record(at, winner, loser, mistaken)
+  mended.withdraw(at)
+  prove identical(mended.matches, start.matches)
+  mended
+}
