@@ -25,6 +25,14 @@ pub StaffList is store.Row
 pub fn StaffList.new() -> StaffList { StaffList {} }
 
 pub fn StaffList.ranking(self, now: Moment) -> List<Staffer> {
+  // Transfers add and lose nobody, move only transferable passes, and do nothing until they're due.
+  claim is_permutation(result, @ranked)
+  claim every rank, staffer in @ranked { staffer.transferable or result[rank] == staffer }
+  claim every rank, staffer in @ranked {
+    result[rank] == staffer
+      or @transfers.any(transfer => transfer.due <= now and transfer.involves(staffer.id))
+  }
+
   var ranked = @ranked
   for transfer in @transfers {
     if transfer.due <= now { transfer.apply(edit ranked) }
