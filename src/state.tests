@@ -32,6 +32,7 @@ test "a member founds at most 50 championships" {
 
 test "only its organizers change a championship" {
   expect is_allowed("olga", state => state.remove_championship("cup"))
+  expect not is_allowed("nina", state => state.save_bracket("cup", Bracket()))
   expect not is_allowed("bo", state => add_site(edit state, "arena"))
   expect not is_allowed("bo", state => state.championships.remove("cup"))
   expect not is_allowed("bo", state => state.roles.put(("cup", "bo"), :organizer))

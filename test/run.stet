@@ -72,7 +72,25 @@ fn accredit(api: web.Client, cup: Str) -> List<Text> {
     )
   }
 
+  expect_full(
+    api,
+    "PUT",
+    "/championships/{cup}/delegations/big/teams/extra",
+    `{"name":"n","sites":[]}`,
+  )
+  expect_full(
+    api,
+    "POST",
+    "/championships/{cup}/delegations/big/athletes",
+    `{"name":"n","teams":["t0"]}`,
+  )
+  expect_full(api, "POST", "/championships/{cup}/delegations/big/staff", `{"name":"n"}`)
   staff
+}
+
+fn expect_full(api: web.Client, method: Str, path: Url, body: Str) {
+  sent = api.send(path, web.Request { method, body: :bytes("application/json", body) })
+  if not (sent is :response(reply) and reply.status == 409) { panic("a full delegation took more") }
 }
 
 // Each team has one sure match. Every side of the rest is a choice of `width` sources.

@@ -1,4 +1,4 @@
-import ./samples { drawn, hour, knockout, with_bronze }
+import ./samples { drawn, fixture, hour, knockout, with_bronze }
 
 test "a team that a new draw leaves out is out from then, until it's drawn again" {
   smaller = drawn(knockout()).redrawn(knockout()[..1], hour(3))
@@ -65,4 +65,15 @@ test "a result that was entered too early and withdrawn doesn't use up anyone's 
   cup.withdraw(0)
   cup.record(0, "nor", "den", hour(11))
   expect cup.progress().standing("den") == :out(hour(11))
+}
+
+test "a deleted team's code starts afresh" {
+  var cup = drawn(knockout()).redrawn([], hour(3))
+  cup.forget_team("nor")
+  expect cup.progress().standing("nor") == :competing
+}
+
+test "a draw has at most 2,000 matches" {
+  many = List.filled_by(2_001, i => fixture("m{i}", "hall", 0, [:team("nor")], [:team("den")]))
+  expect drawn(many) fails :too_many_matches
 }

@@ -1,15 +1,17 @@
 import server/scenarios { stored_rows }
-import ../scenes { found, with_server }
+import ../scenes { enter_teams, found, with_server }
 
-test "a championship is renamed, and deleted with its roles" with scenarios {
+test "a championship is renamed, and deleted with all of its rows" with scenarios {
   with_server(() => {
-    cup = found("olga")
+    cup = enter_teams("olga")
     expect cup.patch("", `{"name":"Worlds"}`).status() == 200
     expect cup.get("").text_at("name") == "Worlds"
 
     expect cup.delete("").status() == 204
     expect cup.get("").status() == 404
-    expect stored_rows("roles").is_empty()
+    for name in ["championships", "roles", "sites", "delegations", "brackets"] {
+      expect stored_rows(name).is_empty()
+    }
   })
 }
 
