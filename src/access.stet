@@ -24,11 +24,19 @@ fn admit(state: State, championship: Str, member: Str) -> Viewer {
 }
 
 pub fn viewer(state: State, caller: SignedIn<Text>, championship: Str) -> Viewer {
+  claim if succeeds {
+    state.roles.get((result.reader.owner, caller.id)) == result.role
+  }
+
   admit(state, championship, caller.id)
 }
 
 // Whoever a change is made for.
 pub fn writer(state: State, tx: Tx, championship: Str) -> Viewer {
+  claim if succeeds {
+    state.roles.get((result.reader.owner, tx.user_id)) == result.role
+  }
+
   admit(state, championship, tx.user_id)
 }
 
