@@ -1,7 +1,7 @@
 # Notes
 
 ## Open questions
-- **When does grace begin after a correction?** A team that a correction puts out gets its full grace from then. A team that is out either way, as after a final, keeps its deadlines. Going back to an earlier result brings back that result's deadlines, even if they have passed, since the spec says "exactly". To give fresh grace instead, withdraw the result and enter it again.
+- **When does grace begin after a correction?** A team that a correction puts out gets its full grace from then. Reversing a match that leads nowhere, such as a final, keeps both teams' deadlines. Going back to an earlier result brings back that result's deadlines, even if they have passed, since the spec says "exactly". To give fresh grace instead, withdraw the result and enter it again.
 - **What does "transfer certain passes overnight" mean?** Here organizers mark staff passes as transferable. A delegation asks at any hour, and at the next nightly changeover two such people swap places on its ranked list.
 - **Does the champion stay?** Here a team with no match left is out, whether it won or lost, and its access winds down like any other's.
 
@@ -13,3 +13,20 @@
 5. A transfer moves only transferable passes, only overnight, and never makes an extra pass.
 6. A preview shows what the result would really do, and changes nothing.
 7. Only organizers run a championship, and no delegation sees or changes another's people.
+
+## Other rules
+- A venue opens to a team once it's sure to play there, and stays open until the team is out. Staff get every site that one of their delegation's teams has.
+- Grace counts from when a result is entered, or from the change to the draw that left a team with no match. So enter the later rounds before the results that lead to them. A team that has never been drawn counts as competing.
+- An athlete in several teams counts once, until the last of them is out. With no athletes competing, the allowance is 0.
+- Changes to the scale, the grace hours or the athletes apply at once, with no grace of their own.
+- A result can be entered before its match starts, as for a walkover. A match can't end in a tie.
+- If a correction puts another team in a later match, that match's result is kept but doesn't count (`"counts":false`), so its teams are in again. It counts again if the correction is undone.
+- A new draw is refused if it would undo a result that counts.
+- New staff join the bottom of the list. Deleting someone ends their pass at once, and moves up those below.
+- Once the first match has started or has a result, a manager's ranking is refused if it would open a door that is shut to someone. An organizer's isn't.
+- A transfer goes from an active pass to one that isn't, and each person can have one waiting. Its time is fixed when it's booked. It's dropped if either person is deleted or stops being transferable, and does nothing if the receiver ranks higher by then.
+- A correction doesn't undo rankings or transfers that were made meanwhile. The restored places go to whoever holds them now.
+- A preview plays each team's earliest unplayed match, even against an unknown opponent, as if the result came at its start. The real deadlines are later by the length of the match.
+- A site can't change its kind. Sites, teams and delegations can't be deleted while in use. Team codes are unique in a championship.
+- A member has one role in a championship, and a championship always has an organizer. A member's name can't be an email address.
+- Quotas: a member founds 50 championships. Each has 5,000 roles, 100 sites, 300 delegations, 1,000 steps in its scale and 2,000 matches, with 32 sources a side. A delegation has 200 teams, 1,000 athletes and 1,000 staff. A team has 10 sites, and an athlete 20 teams. Grace is at most a year.

@@ -1,3 +1,80 @@
 # Accreditation Until Elimination
 
-An HTTP service for championship passes. Teams' access follows the bracket, and each delegation's staff passes shrink as its athletes go out.
+An HTTP service for championship passes. Organizers enter the bracket, the results and a scale that links staff to athletes. Venues open as teams advance, access winds down after elimination, and each delegation's ranked list decides which staff stay. Delegations can transfer passes overnight, and preview a win or a loss. [NOTES.md](NOTES.md) has the finer rules.
+
+## Running it
+
+    stet build && tmp/main
+
+It listens on `HOST` (127.0.0.1) and `PORT` (8080), and saves to the folder `DATA` (data). Anyone who can reach it can sign up and found championships, so expose it only to the event's own people. With it running:
+
+```sh
+field() { python3 -c "import json,sys; print(json.load(sys.stdin)['$1'])"; }
+api() { curl -s -X "$1" "127.0.0.1:8080$2" -H "Authorization: Bearer $TOKEN" ${3:+--json "$3"}; echo; }
+TOKEN=$(curl -s 127.0.0.1:8080/join --json '{"name":"olga","password":"a long password"}' | field token)
+C=/championships/$(api POST /championships '{"name":"Worlds","scale":[{"athletes":1,"staff":2}]}' | field id)
+
+api PUT $C/sites/arena '{"name":"Arena","kind":"venue"}'
+api PUT $C/sites/village '{"name":"Village","kind":"housing"}'
+for d in nor den; do
+  api PUT $C/delegations/$d "{\"name\":\"$d\"}"
+  api PUT $C/delegations/$d/teams/$d-women '{"name":"Women","sites":["village"]}'
+done
+api POST $C/delegations/nor/athletes '{"name":"Ada","teams":["nor-women"]}'
+COACH=$(api POST $C/delegations/nor/staff '{"name":"Kari"}' | field id)
+api PUT $C/matches '{"matches":[{"code":"final","venue":"arena","starts":"2030-06-01T18:00:00Z",
+  "home":[{"team":"nor-women"}],"away":[{"team":"den-women"}]}]}'
+
+api GET "$C/delegations/nor/preview?lose=nor-women"
+api PUT $C/matches/final/result '{"winner":"den-women","loser":"nor-women"}'
+api GET $C/sites/village/passes/$COACH
+# {"admit":true,"name":"Kari","delegation":"nor","status":"grace"}
+```
+
+## The API
+
+`POST /join` and `/login` take a `name` and a `password`, and give a bearer token, which `POST /logout` ends. `GET /championships` lists yours (send its `next` as `?from=` for more). `POST /championships` founds one with you as its organizer, from these settings:
+
+| Setting | Default | Meaning |
+|-|-|-|
+| `name` | | |
+| `scale` | `[]` | Rising steps. `{"athletes":4,"staff":3}` allows 3 staff while at least 4 athletes compete |
+| `grace_hours` | `{"venue":4,"training_hall":24,"housing":48}` | How long each kind of site stays open after elimination |
+| `time_zone`, `changeover_hour` | `"UTC"`, `4` | When transfers take effect each night |
+
+The other routes are below `/championships/ID`, and `D` stands for `/delegations/CODE`. Organizers may use them all. You choose each code, from lower-case letters, digits, `-` and `_`. A person's id is their pass.
+
+| Route | Body or purpose | Also open to |
+|-|-|-|
+| `GET`, `PATCH`, `DELETE` the championship | The settings | any role, to read |
+| `GET /roles`; `PUT`, `DELETE /roles/NAME` | `role`: `"organizer"`, `"gate"` or `{"manager":"nor"}` | |
+| `GET /sites`; `PUT`, `DELETE /sites/CODE` | `name`, and `kind`: `venue`, `training_hall` or `housing` | any role, to read |
+| `GET /delegations`; `PUT`, `DELETE D` | `name` | its managers, to read |
+| `PUT`, `DELETE D/teams/CODE` | `name`, and `sites`: its training halls and housing | |
+| `GET`, `POST D/athletes`; `PUT`, `DELETE D/athletes/ID` | `name`, `teams` | its managers, to read |
+| `GET`, `POST D/staff`; `PUT`, `DELETE D/staff/ID` | `name`, `transferable` | its managers, to read |
+| `GET`, `PUT`, `PATCH /matches` | `matches`. PUT replaces the draw; PATCH replaces or appends some | any role, to read |
+| `PUT`, `DELETE /matches/CODE/result` | `winner`, `loser`. PUT again to correct it | |
+| `GET D/passes` | The allowance, and each pass's `status` (`active`, `grace`, `inactive`) and `doors` | its managers |
+| `PUT D/ranking` | `staff`: every id, with those who stay longest first | its managers |
+| `GET`, `POST D/transfers`; `DELETE D/transfers/ID` | `from`, `to` | its managers |
+| `GET D/preview?win=TEAM&lose=TEAM` | The passes `before` and `after` those teams' next matches, and which `changed` | its managers |
+| `GET /sites/CODE/passes/ID` | Whether to `admit` the holder now | gates |
+
+A match's `home` and `away` each list sources: `{"team":CODE}`, or `{"winner_of":CODE}` or `{"loser_of":CODE}` for a match listed earlier. So a bronze match takes the `loser_of` each semifinal. Several sources on a side are an open choice, such as a lucky loser or a group's winner. They all stay in until you PATCH that side down to one.
+
+A refusal is `{"error":CODE,"message":TEXT}`.
+
+## What's proved, and what isn't
+
+Proved, of the functions in src/core:
+- A team is never out while any run of results and choices could still give it a match, and an athlete's pass is active just while one of their teams is in. Which results count after a correction further up the bracket is only tested.
+- The allowance is the scale's number for the athletes still competing, and the active staff passes are exactly that many from the top of the list, or all of a shorter one. Once the delegation's grace periods have ended, no other staff pass opens a door. Any pass that a gate's lookup finds is the same as in the delegation's list.
+- Reversing a wrong result leaves every team's standing, venues and time of exit as if only the right one had been entered. Putting back a result that was wrongly reversed, or withdrawing one that was wrongly entered, leaves them as they were before. That the correction is accepted, and mistakes with other changes in between, are only tested.
+- Applying transfers adds and loses nobody, moves only transferable passes, and moves nobody before their transfer is due. Booking one, and when it's due, are only tested.
+
+Also proved: a championship's rows are opened only for someone with a role in it, and the lookup of a delegation refuses all but organizers and its own managers.
+
+Checked on every write: only organizers change a championship, apart from managers changing their own delegation.
+
+Only tested: which doors a pass opens and when they close (by examples, and against a plain model on random tournaments), previews, the limits on a new ranking, the routes that feed the core, and surviving crashes and simultaneous requests.
