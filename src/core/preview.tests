@@ -33,3 +33,14 @@ test "guesses have to be possible" {
   expect play(cup, [wins("nor"), loses("nor")], "x", hour(0)) fails :contradiction
   expect play(cup, [wins("isl")], "x", hour(0)) fails :no_next_match
 }
+
+test "a preview of several matches is as of the one that starts last, wherever it's listed" {
+  late = fixture("late", "hall", 30, [:team("nor")], [:team("den")])
+  early = fixture("early", "hall", 20, [:team("fra")], [:team("swe")])
+  outlook =
+    play(drawn(each([late, early], [early, late])), [loses("nor"), loses("fra")], "x", hour(0))
+  expect outlook.at == hour(30)
+
+  after = outlook.bracket.progress()
+  expect after.standing("nor") == :out(hour(30)) and after.standing("fra") == :out(hour(20))
+}

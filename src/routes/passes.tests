@@ -58,3 +58,21 @@ test "a gate sees one pass at a time, and a manager only their own delegation's"
     expect gate.admits(squad.cook, "hall")
   })
 }
+
+test "a pass doesn't open another team's housing or training hall" with scenarios {
+  with_server(() => {
+    cup = enter_teams("olga")
+    squad = cup.open_tournament()
+    cup.set("/sites/hotel", `{"name":"Hotel","kind":"housing"}`)
+    cup.set("/sites/pool", `{"name":"Pool","kind":"training_hall"}`)
+    cup.set("/delegations/den/teams/den", `{"name":"Denmark","sites":["hotel","pool"]}`)
+    for id in [squad.athlete, squad.coach] {
+      expect cup.admits(id, "village") and cup.admits(id, "gym")
+      expect not cup.admits(id, "hotel") and not cup.admits(id, "pool")
+    }
+
+    // Staff serve all of their delegation's teams, but an athlete has only their own.
+    cup.set("/delegations/nor/teams/nor-b", `{"name":"Norway B","sites":["hotel"]}`)
+    expect cup.admits(squad.coach, "hotel") and not cup.admits(squad.athlete, "hotel")
+  })
+}

@@ -41,3 +41,14 @@ test "a ranking lists each of the staff once, and comes from their own delegatio
     expect cup.appoint("dan", `{"manager":"den"}`).rank([cook, physio, coach]).status() == 403
   })
 }
+
+test "a walkover begins play, though no match has started" with scenarios {
+  with_server(() => {
+    cup = enter_teams("olga")
+    Squad { coach, physio, cook, .. } = cup.open_tournament()
+    nina = cup.appoint("nina", `{"manager":"nor"}`)
+    expect cup.enter("semi2", "fra", "swe").status() == 200
+    expect nina.rank([cook, coach, physio]).text_at("error") == "needs_transfer"
+    expect not cup.admits(cook, "village")
+  })
+}
