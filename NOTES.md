@@ -21,6 +21,7 @@
 - Changes to the scale, the grace hours or the athletes apply at once, with no grace of their own.
 - A result can be entered before its match starts, as for a walkover. A match can't end in a tie.
 - If a correction puts another team in a later match, that match's result is kept but doesn't count (`"counts":false`), so its teams are in again. It counts again if the correction is undone.
+- If a new draw passes over a match's winner or loser, that applies to whichever team it turns out to be after a correction. A side that was settled by naming a team keeps that team, until it's drawn again.
 - A new draw is refused if it would undo a result that counts.
 - New staff join the bottom of the list. Deleting someone ends their pass at once, and moves up those below.
 - Once the first match has started or has a result, a manager's ranking is refused if it would open a door that is shut to someone. An organizer's isn't.

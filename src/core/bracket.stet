@@ -2,17 +2,36 @@
 part corrections
 
 import server/store
-import ./draw { Fixture, Flaw, Side, first_flaw }
+import ./draw { Fixture, Flaw, Side, Source, first_flaw }
 import ./progress { Match, Progress, Result, counted_results, is_between }
 import ./names { Code }
 
 pub type Bracket {
   pub readonly matches: List<Match> = [],
-  dropped: Map<Text, Moment> = Map(),     // by team, when a new draw left it with no match
+  // When a new draw last took each source out of an undecided match. It isn't kept by team, since
+  // a correction may change which team that was.
+  dropped: Map<Source, Moment> = Map(),
   overturned: Map<Text, Result> = Map(),  // by match, the result that its last correction replaced
 }
 
-pub Bracket is store.Row
+pub Bracket is store.Row {
+  version = 2
+
+  fn upgrade(take old: BracketV1) -> Bracket {
+    // Each of these teams came from a draw, so it has a Code.
+    dropped = old.dropped.filter_map((team, at) => (Source.team(try Code.of(team)), at))
+    Bracket { matches: old.matches, dropped: Map.of_pairs(dropped), overturned: old.overturned }
+  }
+}
+
+// The first version kept `dropped` by team.
+data BracketV1 {
+  matches: List<Match> = [],
+  dropped: Map<Text, Moment> = Map(),
+  overturned: Map<Text, Result> = Map(),
+}
+
+pub BracketV1 is store.Row
 
 pub const max_matches = 2_000
 
@@ -39,15 +58,36 @@ pub fn Bracket.redrawn(self, fixtures: [Fixture], now: Moment) -> Bracket {
   earlier = Map.of(@matches, game => (game.fixture.code, game))
   matches = fixtures.map(fixture => Match { fixture, result: earlier.get(fixture.code)?.result })
   var next = Bracket { ..self, matches }
-  (before, after) = (@progress(), next.progress())
-  if before.decided.any((code, _) => not after.decided.has(code)) { fail DrawRefusal.undoes_result }
+  (before, after) = (@decided(), next.decided())
+  if before.any((code, _) => not after.has(code)) { fail DrawRefusal.undoes_result }
 
-  for team in before.contenders {
-    if not after.contenders.has(team) { next.dropped[team] = now }
+  drawn = Map.of(fixtures, fixture => (fixture.code, fixture))
+  next.dropped.retain((source, _) => not (source.feeder() is some(code) and not drawn.has(code)))
+  for game in @matches {
+    code = game.fixture.code
+    if before.has(code) { continue }
+
+    // A new draw can also decide a match, by making its suspended result count again.
+    waiting = if after.has(code) { none } else { drawn.get(code) }
+    drop_sources(edit next.dropped, game.fixture, waiting, now)
   }
 
-  next.overturned.retain((code, _) => fixtures.any(fixture => fixture.code == code))
+  next.overturned.retain((code, _) => drawn.has(code))
   next
+}
+
+// Notes the sources that an undecided match has lost. If it's no longer `waiting`, that's all of
+// them.
+fn drop_sources(
+  edit dropped: Map<Source, Moment>,
+  was: Fixture,
+  waiting: read Fixture?,
+  now: Moment,
+) {
+  if waiting == was { return }
+  for source in was.home + was.away {
+    if not (waiting is some(fixture) and fixture.takes(source)) { dropped[source] = now }
+  }
 }
 
 // Enters or corrects the result of the match at this position.
@@ -106,7 +146,7 @@ pub fn Bracket.has_team(self, team: Str) -> Bool {
 }
 
 // For a team that's deleted, so that a new one with its code doesn't start as out.
-pub fn Bracket.forget_team(edit self, team: Str) { @dropped.swap_remove(team) }
+pub fn Bracket.forget_team(edit self, team: Code) { @dropped.swap_remove(:team(team)) }
 
 pub fn Bracket.has_begun(self, now: Moment) -> Bool {
   @matches.any(game => game.fixture.starts <= now or game.result is not none)

@@ -77,3 +77,41 @@ test "a draw has at most 2,000 matches" {
   many = List.filled_by(2_001, i => fixture("m{i}", "hall", 0, [:team("nor")], [:team("den")]))
   expect drawn(many) fails :too_many_matches
 }
+
+// The knockout, with a match for Iceland against one of these.
+fn with_lucky_loser(candidates: Side) -> List<Fixture> {
+  knockout() + [fixture("lucky", "hall", 36, [:team("isl")], candidates)]
+}
+
+test "a team that was passed over during a mistake gets its grace once that's put right" {
+  var cup = drawn(with_lucky_loser([:loser_of("semi1"), :loser_of("semi2")]))
+  cup.record(0, "nor", "den", hour(11))
+  cup.record(0, "den", "nor", hour(20))
+  cup = cup.redrawn(with_lucky_loser([:loser_of("semi2")]), hour(100))
+  cup.record(0, "nor", "den", hour(101))
+  expect cup.progress().standing("den") == :out(hour(100))
+}
+
+test "the real winner of a heat is out from when its winner was passed over" {
+  heat = fixture("heat", "hall", 10, [:team("nor")], [:team("den")])
+  open = fixture("final", "arena", 120, [:team("fra")], [:winner_of("heat"), :team("swe")])
+  var cup = drawn([heat, open])
+  cup.record(0, "den", "nor", hour(11))
+  cup = cup.redrawn([heat, Fixture { ..open, away: [:team("swe")] }], hour(100))
+  cup.record(0, "nor", "den", hour(101))
+  expect cup.progress().standing("nor") == :out(hour(100))
+  expect cup.progress().standing("den") == :out(hour(11))
+}
+
+test "a draw that makes a suspended result count again puts its teams out from then" {
+  var cup = played_out()
+  cup.record(0, "den", "nor", hour(50))
+  final = Fixture { ..knockout()[2], home: [:team("nor")] }
+  after = cup.redrawn(knockout()[..2] + [final], hour(100)).progress()
+  expect after.standing(each("den", "fra")) == :out(hour(100))
+}
+
+test "a team that the first version dropped is still out" {
+  saved = BracketV1 { dropped: Map.of_pairs([("nor", hour(3))]) }
+  expect Bracket.upgrade(saved).progress().standing("nor") == :out(hour(3))
+}

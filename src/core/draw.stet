@@ -25,6 +25,8 @@ pub fn Fixture.has_source(self, is_wanted: fn(Source) -> Bool) -> Bool {
   @home.any(is_wanted) or @away.any(is_wanted)
 }
 
+pub fn Fixture.takes(self, source: Source) -> Bool { @home.has(source) or @away.has(source) }
+
 // Returns the first flaw, with the position of its match. A match can only take teams from those
 // that are listed before it, so a draw has no cycles.
 pub fn first_flaw(fixtures: [Fixture]) -> (Int, Flaw)? {

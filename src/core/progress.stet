@@ -17,8 +17,8 @@ pub type Progress {
   venues: Set<(Text, Text)>,  // team and venue
 }
 
-// `dropped` says when a change to the draw left a team with no match.
-pub fn Progress.new(matches: [Match], dropped: Map<Text, Moment>) -> Progress {
+// `dropped` says when a change to the draw took each source out of a match.
+pub fn Progress.new(matches: [Match], dropped: Map<Source, Moment>) -> Progress {
   claim covers(result.contenders, matches, result.decided)
 
   decided = counted_results(matches)
@@ -99,8 +99,12 @@ fn add_entrants(edit teams: Set<Text>, side: [Source], decided: Map<Text, Result
 }
 
 // When each team went out, if it has: at its latest result, or when it was dropped.
-fn exit_times(decided: Map<Text, Result>, dropped: Map<Text, Moment>) -> Map<Text, Moment> {
-  var exits = dropped
+fn exit_times(decided: Map<Text, Result>, dropped: Map<Source, Moment>) -> Map<Text, Moment> {
+  var exits = Map<Text, Moment>()
+  for source, at in dropped {
+    if entrant(source, decided) is some(team) { exits[team] = max(exits.get(team) else at, at) }
+  }
+
   for _, played in decided {
     for team in [played.winner, played.loser] {
       exits[team] = max(exits.get(team) else played.at, played.at)
@@ -156,7 +160,7 @@ pub spec fn may_play(matches: [Match], decided: Map<Text, Result>, at: Int, team
 
 pub proof fn nobody_is_out_while_a_match_is_possible(
   matches: [Match],
-  dropped: Map<Text, Moment>,
+  dropped: Map<Source, Moment>,
   at: Int,
   team: Text,
 ) {
