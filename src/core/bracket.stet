@@ -3,7 +3,7 @@ part corrections
 
 import server/store
 import ./draw { Fixture, Flaw, Side, Source, first_flaw }
-import ./progress { Match, Progress, Result, counted_results, is_between }
+import ./progress { Match, Progress, Result, counted_results, is_between, seated }
 import ./names { Code }
 
 pub type Bracket {
@@ -152,19 +152,23 @@ pub fn Bracket.has_begun(self, now: Moment) -> Bool {
   @matches.any(game => game.fixture.starts <= now or game.result is not none)
 }
 
-// For a preview. Puts a stand-in on one side of the match at this position. Those who might have
-// been there get a match of their own against it, so that they stay in.
-internal fn Bracket.seat_stand_in(edit self, at: Size, stand_in: Code, plays_home: Bool) {
+// For a preview. Puts a stand-in opposite `team` in the match at this position. Those who might
+// have been there get a match of their own against it, so that they stay in.
+internal fn Bracket.seat_stand_in(edit self, at: Size, stand_in: Code, team: Str) {
   require at < @matches.size
 
+  decided = @decided()
   edit fixture = @matches[at].fixture
   alone: Side = [:team(stand_in)]
-  displaced = if plays_home {
-    replace(edit fixture.home, alone)
-  } else {
+  displaced = if seated(fixture.home, decided) == team {
     replace(edit fixture.away, alone)
+  } else {
+    replace(edit fixture.home, alone)
   }
 
-  waiting = Fixture { ..fixture, code: stand_in, home: alone, away: displaced }
+  // An open choice may list the team too, but it can't be its own opponent.
+  others: Side =
+    displaced.map(source => if seated([source], decided) == team { alone[0] } else { source })
+  waiting = Fixture { ..fixture, code: stand_in, home: alone, away: others }
   @matches.push(Match { fixture: waiting, result: none })
 }

@@ -60,7 +60,7 @@ fn enter(edit cup: Bracket, at: Size, guess: Guess, stand_in: Code, played: Mome
   is_home = seated(fixture.home, decided) == guess.team
   known = if is_home { seated(fixture.away, decided) } else { seated(fixture.home, decided) }
   opponent: Text = known else stand_in
-  if known is none { cup.seat_stand_in(at, stand_in, plays_home: not is_home) }
+  if known is none { cup.seat_stand_in(at, stand_in, guess.team) }
 
   (winner, loser) = if guess.wins { (guess.team, opponent) } else { (opponent, guess.team) }
   cup.record(at, winner, loser, played) catch _ {

@@ -44,3 +44,13 @@ test "a preview of several matches is as of the one that starts last, wherever i
   after = outlook.bracket.progress()
   expect after.standing("nor") == :out(hour(30)) and after.standing("fra") == :out(hour(20))
 }
+
+test "a team isn't kept in as a candidate to be its own opponent" {
+  semis = knockout()[..2]
+  lucky =
+    fixture("lucky", "hall", 30, [:loser_of("semi1")], [:loser_of("semi1"), :loser_of("semi2")])
+  var cup = drawn(semis + [lucky])
+  cup.record(0, "den", "nor", hour(11))
+  after = play(cup, [loses("nor")], "x", hour(11)).bracket.progress()
+  expect after.standing("nor") == :out(hour(30))
+}
