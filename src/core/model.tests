@@ -1,148 +1,181 @@
-// Plays random tournaments, and compares the passes with a slow, plain reading of the spec.
-import random
-import ./bracket { Bracket }
-import ./draw { Fixture, Side, Source }
-import ./names { Code }
-import ./preview { Guess }
-import ./progress { Match }
-import ./samples { drawn, fixture, hour, situation, union }
+// A slow, plain reading of SPEC.md and NOTES.md. It keeps its own records, and calls none of the
+// code that it checks. tournaments.tests compares the two.
+import ./delegation { Athlete, Team }
+import ./draw { Fixture, Source }
+import ./passes { Door, Pass, Passes, Status }
+import ./progress { Result }
+import ./scale { Step }
+import ./staff_list { Staffer }
 
-const teams: List<Code> = ["nor", "den", "fra", "swe"]
+pub data Party { teams: Map<Text, Team>, athletes: List<Athlete>, staff: List<Staffer> }
 
-const grace_by_site: List<(Text, Int)> = [
-  ("hall", 4),
-  ("annex", 4),
-  ("arena", 4),
-  ("gym", 24),
-  ("village", 48),
-]
-
-// The model reads only the draw and the results as they were entered.
-data Model { games: List<Match>, now: Moment }
-
-fn Model.is_played(self, game: Match) -> Bool {
-  entered = game.result else return false
-  players = @sure(game.fixture.home) + @sure(game.fixture.away)
-  players.has(entered.winner) and players.has(entered.loser)
+pub data Model {
+  now: Moment,
+  scale: List<Step>,
+  grace_by_site: List<(Text, Int)>,  // in hours
+  parties: List<Party>,
+  draw: List<Fixture> = [],
+  entered: Map<Text, List<Result>> = Map(),  // by match, since it was last withdrawn
+  passed_over: List<(Source, Moment)> = [],
 }
 
-fn Model.game(self, code: Str) -> Match {
-  @games.first_where(game => game.fixture.code == code) else panic("the draw is valid")
+fn Model.game(self, code: Str) -> Fixture? { @draw.first_where(game => game.code == code) }
+
+// The match's result, if it counts.
+pub fn Model.outcome(self, game: Fixture) -> Result? {
+  entered = try (try @entered.get(game.code)).last()
+  players = @players(game)
+  if players.has(entered.winner) and players.has(entered.loser) { entered } else { none }
 }
 
 // The teams that a source gives. If it `looks_ahead`, that's in any future.
 fn Model.gives(self, source: Source, looks_ahead: Bool) -> List<Text> {
   feeder = match source {
     :team(team) => return [team]
-    :winner_of(code) | :loser_of(code) => @game(code)
+    :winner_of(code) | :loser_of(code) => @game(code) else return []
   }
 
-  if @is_played(feeder) and feeder.result is some(entered) {
+  if @outcome(feeder) is some(entered) {
     return [if source is :winner_of(_) { entered.winner } else { entered.loser }]
   }
 
   if looks_ahead { @possible(feeder) } else { [] }
 }
 
-fn Model.sure(self, side: [Source]) -> List<Text> {
+pub fn Model.sure(self, side: [Source]) -> List<Text> {
   if side.size == 1 { @gives(side[0], false) } else { [] }
 }
 
-fn Model.possible(self, game: Match) -> List<Text> {
-  game.fixture.home.flat_map(source => @gives(source, true))
-    + game.fixture.away.flat_map(source => @gives(source, true))
+pub fn Model.players(self, game: Fixture) -> List<Text> { @sure(game.home) + @sure(game.away) }
+
+fn Model.possible(self, game: Fixture) -> List<Text> {
+  (game.home + game.away).flat_map(source => @gives(source, true))
 }
 
-// Whether the team is in, or went out less than this many hours ago.
-fn Model.lingers(self, team: Str, hours: Int) -> Bool {
-  if @games.any(game => not @is_played(game) and @possible(game).has(team)) { return true }
-  results = @games.filter(game => @is_played(game)).filter_map(game => game.result)
-  own = results.filter(entered => entered.winner == team or entered.loser == team)
-  own.is_empty() or own.any(entered => @now < entered.at + 1h * hours)
-}
+pub fn Model.unplayed(self) -> List<Fixture> { @draw.filter(game => @outcome(game) is none) }
 
-fn Model.is_open_to(self, team: Str, site: Str, hours: Int) -> Bool {
-  plays_there = @games.any(game => {
-    game.fixture.venue == site and (@sure(game.fixture.home) + @sure(game.fixture.away)).has(team)
+// This and the other changes return false if they're refused.
+pub fn Model.record(edit self, game: Fixture, winner: Str, loser: Str) -> Bool {
+  players = @players(game)
+  if winner == loser or not players.has(winner) or not players.has(loser) { return false }
+
+  history = @entered.get(game.code) else []
+  leads_on = @draw.any(other => {
+    sources = other.home + other.away
+    sources.has(:winner_of(game.code)) or sources.has(:loser_of(game.code))
   })
 
-  (plays_there or site == "gym" or site == "village") and @lingers(team, hours)
+  at = match history.reversed() {
+    [latest, ..] if latest.winner == winner and latest.loser == loser => return true
+    [_, earlier, ..] if earlier.winner == winner and earlier.loser == loser => earlier.at
+    [latest, ..] if latest.winner == loser and latest.loser == winner and not leads_on => latest.at
+    else => @now
+  }
+
+  @entered.get_or_insert(game.code, []).push(Result { winner, loser, at })
+  true
 }
 
-fn expect_agreement(cup: Bracket, at: Int) {
-  (model, entry, real) = (Model { games: cup.matches, now: hour(at) }, union(), situation(cup, at))
-  all = real.passes(entry)
-  for pass in all.athletes + all.staff { expect real.pass(entry, pass.id) == pass }
-  for (site, hours) in grace_by_site {
-    welcome = entry.teams.keys().filter(team => model.is_open_to(team, site, hours))
-    for i, athlete in entry.athletes {
-      expect all.athletes[i].opens(site) == athlete.teams.any(team => welcome.has(team))
+pub fn Model.redraw(edit self, draw: List<Fixture>) -> Bool {
+  if draw.any(game => game.home.size == 1 and game.home == game.away) { return false }
+
+  var next = Model { ..self, draw }
+  for game in @draw {
+    if @outcome(game) is not none {
+      if next.outcome(next.game(game.code) else return false) is none { return false }
+      continue
     }
 
-    // The sample scale is one to one.
-    allowed = entry.athletes.count(athlete => athlete.teams.any(team => model.lingers(team, hours)))
-    for rank, pass in all.staff {
-      expect pass.opens(site) == (rank < allowed and not welcome.is_empty())
+    kept = next.unplayed().filter(it => it.code == game.code).flat_map(it => it.home + it.away)
+    for source in game.home + game.away {
+      if not kept.has(source) { next.passed_over.push((source, @now)) }
     }
   }
+
+  self = next
+  true
 }
 
-fn random_source(edit rng: random.Rng, earlier: Int) -> Source {
-  if earlier == 0 or rng.below(2) == 0 { return :team(teams[rng.below(teams.size)]) }
-  code: Code = "m{rng.below(earlier)}"
-  if rng.below(2) == 0 { :winner_of(code) } else { :loser_of(code) }
+// When the team went out, if it has.
+pub fn Model.exit(self, team: Str) -> Moment? {
+  if @unplayed().any(game => @possible(game).has(team)) { return none }
+  results = @draw.filter_map(game => @outcome(game))
+  own = results.filter(entered => entered.winner == team or entered.loser == team)
+  drops = @passed_over.filter(((source, _)) => @gives(source, false).has(team))
+  (own.map(entered => entered.at) + drops.map(((_, at)) => at)).max()
 }
 
-fn random_side(edit rng: random.Rng, earlier: Int) -> Side {
-  first = random_source(edit rng, earlier)
-  if rng.below(10) == 0 { [first, random_source(edit rng, earlier)] } else { [first] }
+fn Party.strength(self, teams: [Text]) -> Int {
+  @athletes.count(athlete => athlete.teams.any(team => teams.has(team)))
 }
 
-fn random_draw(edit rng: random.Rng) -> Bracket {
-  venues: List<Code> = ["hall", "annex", "arena"]
-  var fixtures = List<Fixture>()
-  for at in 0..=rng.below(5) {
-    (home, away) = (random_side(edit rng, at), random_side(edit rng, at))
-    if home == away { break }
-    fixtures.push(fixture("m{at}", venues[rng.below(3)], 0, home, away))
-  }
-
-  drawn(fixtures)
+fn Model.allowance(self, athletes: Int) -> Int {
+  @scale.last_where(step => step.athletes <= athletes)?.staff else 0
 }
 
-// Previews the team's next match, and compares that with entering the result.
-fn expect_true_preview(cup: Bracket, guess: Guess, now: Int) {
-  // A random draw may have the team playing itself.
-  outlook = preview.play(cup, [guess], "x", hour(now)) catch :contradiction { return }
-  at = cup.position(outlook.matches[0]) else panic("the match is real")
-  for opponent in teams {
-    var real = copy cup
-    (winner, loser) = if guess.wins { (guess.team, opponent) } else { (opponent, guess.team) }
-    real.record(at, winner, loser, hour(now)) catch _ { continue }
-    expect outlook.bracket.matches == real.matches
-  }
+fn Model.uses(self, party: Party, team: Str, site: Str) -> Bool {
+  party.teams[team].sites.has(site)
+    or @draw.any(game => game.venue == site and @players(game).has(team))
 }
 
-test "passes agree with the model through results, corrections and withdrawals" (seed: u64) {
-  var rng = random.new(seed), now = 0
-  var cup = random_draw(edit rng)
-  for _ in 0..cup.matches.size * 4 {
-    at = rng.below(cup.matches.size)
-    model = Model { games: cup.matches, now: hour(now) }
-    var players =
-      model.sure(cup.matches[at].fixture.home) + model.sure(cup.matches[at].fixture.away)
-    rng.shuffle(edit players)
-    if rng.below(8) == 0 {
-      cup.withdraw(at)
-    } else if players is [winner, loser] and winner != loser {
-      if not model.is_played(cup.matches[at]) {
-        expect_true_preview(cup, Guess { team: winner, wins: rng.below(2) == 0 }, now)
-      }
+// The teams that were still in at this time, or will be if nothing more happens.
+fn teams_in(exits: [(Text, Moment?)], at: Moment) -> List<Text> {
+  exits.filter_map(((team, exit)) => if exit is some(since) and since <= at { none } else { team })
+}
 
-      cup.record(at, winner, loser, hour(now))
+// A site admits those whom it would have admitted one grace period ago, if there were no grace.
+// `is_entitled` says whether the holder has a place while just those teams are in.
+fn Model.pass(
+  self,
+  id: Str,
+  exits: [(Text, Moment?)],
+  users: fn(Str) -> List<Text>,
+  is_entitled: fn([Text]) -> Bool,
+) -> Pass {
+  var doors = List<Door>()
+  var status: Status = :inactive
+  for (site, hours) in @grace_by_site {
+    if is_entitled(teams_in(exits, @now - 1h * hours)) { status = :grace }
+
+    own = users(site)
+    var shuts: Moment? = none
+    for ahead in reverse 0..=hours {
+      teams = teams_in(exits, @now + 1h * (ahead - hours))
+      if not (is_entitled(teams) and own.any(team => teams.has(team))) { shuts = @now + 1h * ahead }
     }
 
-    now += rng.below(6) * 4
-    expect_agreement(cup, now)
+    if shuts != @now { doors.push(Door { site, until: shuts }) }
   }
+
+  if is_entitled(teams_in(exits, @now)) { status = :active }
+  Pass { id, name: id, status, doors }
+}
+
+pub fn Model.passes(self, party: Party) -> Passes {
+  exits = party.teams.keys().map(team => (team, @exit(team)))
+  users = Map.of(@grace_by_site, ((site, _)) => {
+    (site, party.teams.keys().filter(team => @uses(party, team, site)))
+  })
+
+  athletes = party.athletes.map(
+    athlete => @pass(
+      athlete.id,
+      exits,
+      site => users[site].filter(team => athlete.teams.has(team)),
+      teams => athlete.teams.any(team => teams.has(team)),
+    )
+  )
+
+  staff = List.filled_by(
+    party.staff.size,
+    rank => @pass(
+      party.staff[rank].id,
+      exits,
+      site => users[site],
+      teams => rank < @allowance(party.strength(teams)),
+    ),
+  )
+
+  athletes_competing = party.strength(teams_in(exits, @now))
+  Passes { athletes_competing, allowance: @allowance(athletes_competing), athletes, staff }
 }

@@ -1,0 +1,93 @@
+// Random championships. They're small, so that their parts often overlap.
+import random { Rng }
+import ./delegation { Athlete, Team }
+import ./draw { Fixture, Side, Source }
+import ./model { Party }
+import ./names { Code }
+import ./samples { fixture }
+import ./scale { Scale, Step }
+import ./staff_list { Staffer }
+
+pub const teams: List<Code> = ["nor1", "nor2", "nor3", "den1", "den2", "fra"]
+pub const venues: List<Code> = ["hall", "annex", "arena"]
+pub const training_halls: List<Text> = ["gym", "pool"]
+pub const housing: List<Text> = ["village", "hotel"]
+
+pub fn one_of<T: Copy>(edit rng: Rng, choices: [T]) -> T { choices[rng.below(choices.size)] }
+
+// A step may be several athletes wide, and add several staff or none.
+pub fn random_scale(edit rng: Rng) -> Scale {
+  var steps = List<Step>(), athletes = 0, staff = 0
+  for _ in 0..=rng.below(3) {
+    athletes += 1 + rng.below(3)
+    staff += rng.below(4)
+    steps.push(Step { athletes, staff })
+  }
+
+  steps
+}
+
+pub fn random_staffer(edit rng: Rng, id: Str) -> Staffer {
+  Staffer { id, name: id, transferable: rng.below(4) > 0 }
+}
+
+pub fn random_party(edit rng: Rng, codes: [Code]) -> Party {
+  var party = Party { teams: Map(), athletes: [], staff: [] }
+  for code in codes {
+    sites = (training_halls + housing).filter(_ => rng.below(2) == 0)
+    party.teams[code] = Team { name: code, sites }
+  }
+
+  for n in 0..rng.below(8) {
+    own: List<Text> = List.filled_by(1 + rng.below(2), _ => one_of(edit rng, codes))
+    party.athletes.push(Athlete { id: "a{n}", name: "a{n}", teams: own })
+  }
+
+  for n in 0..rng.below(8) { party.staff.push(random_staffer(edit rng, "s{n}")) }
+  party
+}
+
+fn random_source(edit rng: Rng, earlier: Int) -> Source {
+  if earlier == 0 or rng.below(2) == 0 { return :team(one_of(edit rng, teams)) }
+  code: Code = "m{rng.below(earlier)}"
+  if rng.below(2) == 0 { :winner_of(code) } else { :loser_of(code) }
+}
+
+fn random_side(edit rng: Rng, earlier: Int) -> Side {
+  first = random_source(edit rng, earlier)
+  if rng.below(5) == 0 { [first, random_source(edit rng, earlier)] } else { [first] }
+}
+
+// Matches needn't start in the order that they're listed, and may start together.
+fn random_fixture(edit rng: Rng, at: Int) -> Fixture {
+  (home, away) = (random_side(edit rng, at), random_side(edit rng, at))
+  fixture("m{at}", one_of(edit rng, venues), rng.below(6) * 30, home, away)
+}
+
+pub fn random_draw(edit rng: Rng) -> List<Fixture> {
+  size = 1 + rng.below(6)
+  var draw = List<Fixture>()
+  while draw.size < size {
+    game = random_fixture(edit rng, draw.size)
+    if game.home != game.away { draw.push(game) }
+  }
+
+  draw
+}
+
+// Adds, cancels or replaces a match, or settles a choice. The new draw may have to be refused.
+pub fn changed_draw(edit rng: Rng, take draw: List<Fixture>) -> List<Fixture> {
+  at = rng.below(draw.size)
+  match rng.below(6) {
+    0 if draw.size < 7 => draw.push(random_fixture(edit rng, draw.size))
+    1 if draw.size > 1 => draw.truncate(draw.size - 1)
+    2 => draw[at] = random_fixture(edit rng, at)
+    3 => draw[at].home = [:team(one_of(edit rng, teams))]
+    else => if edit draw.first_where(game => game.home.size + game.away.size > 2) is some(game) {
+      game.home = [one_of(edit rng, game.home)]
+      game.away = [one_of(edit rng, game.away)]
+    }
+  }
+
+  draw
+}

@@ -1,0 +1,136 @@
+// Plays random tournaments, and compares every pass with the model's after each step.
+import arrays
+import random { Rng }
+import ./bracket { Bracket }
+import ./chance { changed_draw, one_of, random_draw, random_party, random_scale, teams }
+import ./delegation { Delegation }
+import ./draw { Fixture }
+import ./model { Model }
+import ./passes { Situation }
+import ./preview { Guess }
+import ./samples { hour }
+import ./site { GraceHours, Kind, Site }
+import ./staff_list { StaffList }
+
+// The real records, and the model that has been through the same steps.
+data Tournament {
+  cup: Bracket,
+  delegations: List<Delegation>,
+  sites: Map<Text, Site>,
+  grace: GraceHours,
+  model: Model,
+}
+
+fn random_tournament(edit rng: Rng) -> Tournament {
+  [venue, training_hall, housing] =
+    arrays.map([4, 24, 48], usual => one_of(edit rng, [usual, usual, 0, 30]))
+  places: List<(Text, Kind, Int)> = chance.venues.map(code => (Text(code), Kind.venue, venue))
+    + chance.training_halls.map(code => (code, Kind.training_hall, training_hall))
+    + chance.housing.map(code => (code, Kind.housing, housing))
+
+  parties = [teams[..3], teams[3..5], teams[5..]].map(codes => random_party(edit rng, codes))
+  delegations = parties.map(party => {
+    var staff = StaffList()
+    for staffer in party.staff { staff.put(staffer, hour(0)) }
+    Delegation { name: "Nation", teams: party.teams, athletes: party.athletes, staff }
+  })
+
+  grace_by_site = places.map(((code, _, hours)) => (code, hours))
+  var tournament = Tournament {
+    cup: Bracket(),
+    delegations,
+    sites: Map.of(places, ((code, kind, _)) => (code, Site { name: code, kind })),
+    grace: GraceHours { venue, training_hall, housing },
+    model: Model { now: hour(0), scale: random_scale(edit rng), grace_by_site, parties },
+  }
+
+  tournament.redraw(random_draw(edit rng))
+  tournament
+}
+
+fn is_accepted<E>(change: fn() fails E) -> Bool {
+  change() catch _ { return false }
+  true
+}
+
+fn Tournament.situation(self) -> Situation {
+  Situation {
+    progress: @cup.progress(),
+    sites: @sites,
+    scale: @model.scale,
+    grace: @grace,
+    now: @model.now,
+  }
+}
+
+fn Tournament.redraw(edit self, draw: List<Fixture>) {
+  now = @model.now
+  expect is_accepted(() => @cup = @cup.redrawn(draw, now)) == @model.redraw(draw)
+}
+
+fn Tournament.record(edit self, at: Size, winner: Str, loser: Str) {
+  (game, now) = (@model.draw[at], @model.now)
+  expect is_accepted(() => @cup.record(at, winner, loser, now))
+    == @model.record(game, winner, loser)
+}
+
+fn Tournament.withdraw(edit self, at: Size) {
+  @cup.withdraw(at)
+  @model.entered.swap_remove(@model.draw[at].code)
+}
+
+// Enters, repeats, corrects or withdraws a result. Sometimes it names the wrong teams.
+fn Tournament.change_result(edit self, edit rng: Rng) {
+  at = rng.below(@model.draw.size)
+  var players = @model.players(@model.draw[at])
+  rng.shuffle(edit players)
+  match (rng.below(10), players) {
+    (0, _) => @withdraw(at)
+    (2..=9, [winner, loser]) => @record(at, winner, loser)
+    else => @record(at, one_of(edit rng, teams), one_of(edit rng, teams))
+  }
+}
+
+fn Tournament.step(edit self, edit rng: Rng) {
+  if rng.below(4) == 0 {
+    @redraw(changed_draw(edit rng, @model.draw))
+  } else {
+    @change_result(edit rng)
+  }
+
+  @model.now += 4h * rng.below(6)
+}
+
+fn Tournament.expect_agreement(self) {
+  real = @situation()
+  for at, entry in @delegations {
+    all = real.passes(entry)
+    expect all == @model.passes(@model.parties[at])
+    for pass in all.athletes + all.staff { expect real.pass(entry, pass.id) == pass }
+  }
+}
+
+// Previews the team's next match, and compares that with entering the result.
+fn Tournament.expect_true_preview(self, guess: Guess) {
+  // A random draw may have the team playing itself.
+  outlook = preview.play(@cup, [guess], "x", @model.now) catch :contradiction { return }
+  at = @cup.position(outlook.matches[0]) else panic("the match is real")
+  for opponent in teams {
+    var real = copy @cup
+    (winner, loser) = if guess.wins { (guess.team, opponent) } else { (opponent, guess.team) }
+    real.record(at, winner, loser, outlook.at) catch _ { continue }
+    expect outlook.bracket.matches == real.matches
+  }
+}
+
+test "passes agree with the model through results, corrections and new draws" (seed: u64) {
+  var rng = random.new(seed)
+  var tournament = random_tournament(edit rng)
+  for _ in 0..24 {
+    tournament.step(edit rng)
+    tournament.expect_agreement()
+    for team in tournament.model.unplayed().flat_map(game => tournament.model.players(game)) {
+      tournament.expect_true_preview(Guess { team, wins: rng.below(2) == 0 })
+    }
+  }
+}
