@@ -5,9 +5,14 @@ import ./draw { Fixture, Source }
 import ./passes { Door, Pass, Passes, Status }
 import ./progress { Result }
 import ./scale { Step }
-import ./staff_list { Staffer }
+import ./staff_list { Staffer, Transfer }
 
-pub data Party { teams: Map<Text, Team>, athletes: List<Athlete>, staff: List<Staffer> }
+pub data Party {
+  teams: Map<Text, Team>,
+  athletes: List<Athlete>,
+  staff: List<Staffer>,
+  waiting: List<Transfer> = [],
+}
 
 pub data Model {
   now: Moment,
@@ -111,6 +116,48 @@ fn Party.strength(self, teams: [Text]) -> Int {
 
 fn Model.allowance(self, athletes: Int) -> Int {
   @scale.last_where(step => step.athletes <= athletes)?.staff else 0
+}
+
+fn Party.rank(self, id: Str) -> Size? { @staff.find_where(staffer => staffer.id == id) }
+
+fn Party.drop_transfers(edit self, id: Str) { @waiting.retain(it => it.from != id and it.to != id) }
+
+pub fn Party.put(edit self, staffer: Staffer) {
+  if @rank(staffer.id) is some(at) { @staff[at] = staffer } else { @staff.push(staffer) }
+  if not staffer.transferable { @drop_transfers(staffer.id) }
+}
+
+pub fn Party.remove(edit self, id: Str) {
+  @staff.retain(staffer => staffer.id != id)
+  @drop_transfers(id)
+}
+
+pub fn Model.book(edit self, at: Size, transfer: Transfer) -> Bool {
+  party = @parties[at]
+  giver = party.rank(transfer.from) else return false
+  receiver = party.rank(transfer.to) else return false
+  busy = party.waiting.map(it => it.from) + party.waiting.map(it => it.to)
+  are_free =
+    [party.staff[giver], party.staff[receiver]].all(it => it.transferable and not busy.has(it.id))
+  if not (are_free and giver < @passes(party).allowance <= receiver) { return false }
+
+  @parties[at].waiting.push(transfer)
+  true
+}
+
+// Makes each transfer as its time comes, as a nightly job would.
+pub fn Model.wait(edit self, time: Duration) {
+  @now += time
+  now = @now
+  for edit party in @parties {
+    for transfer in party.waiting.filter(it => it.due <= now) {
+      giver = party.rank(transfer.from) else panic("a transfer ends with its giver")
+      receiver = party.rank(transfer.to) else panic("a transfer ends with its receiver")
+      if giver < receiver { party.staff.swap(giver, receiver) }
+    }
+
+    party.waiting.retain(it => it.due > now)
+  }
 }
 
 fn Model.uses(self, party: Party, team: Str, site: Str) -> Bool {

@@ -2,7 +2,9 @@
 import arrays
 import random { Rng }
 import ./bracket { Bracket }
-import ./chance { changed_draw, one_of, random_draw, random_party, random_scale, teams }
+import ./chance {
+  changed_draw, one_of, random_draw, random_party, random_scale, random_staffer, teams,
+}
 import ./delegation { Delegation }
 import ./draw { Fixture }
 import ./model { Model }
@@ -10,7 +12,7 @@ import ./passes { Situation }
 import ./preview { Guess }
 import ./samples { hour }
 import ./site { GraceHours, Kind, Site }
-import ./staff_list { StaffList }
+import ./staff_list { StaffList, Transfer }
 
 // The real records, and the model that has been through the same steps.
 data Tournament {
@@ -91,14 +93,50 @@ fn Tournament.change_result(edit self, edit rng: Rng) {
   }
 }
 
+// Most of the transfers that this asks for are refused, so it mostly asks for those.
+fn Tournament.change_staff(edit self, edit rng: Rng, at: Size) {
+  (id, other, now) = ("s{rng.below(8)}", "s{rng.below(8)}", @model.now)
+  edit staff = @delegations[at].staff
+  match rng.below(30) {
+    0 | 1 => {
+      staffer = random_staffer(edit rng, id)
+      staff.put(staffer, now)
+      @model.parties[at].put(staffer)
+    }
+    2 => {
+      staff.remove(id, now)
+      @model.parties[at].remove(id)
+    }
+    3 | 4 => {
+      rng.shuffle(edit @model.parties[at].staff)
+      expect staff.reorder(@model.parties[at].staff.map(it => it.id), now)
+    }
+    5 | 6 => {
+      expect staff.cancel(id, now) == @model.parties[at].waiting.any(it => it.id == id)
+      @model.parties[at].waiting.retain(it => it.id != id)
+    }
+    else => @book(at, Transfer { id, from: id, to: other, due: now + 4h * (1 + rng.below(6)) })
+  }
+}
+
+fn Tournament.book(edit self, at: Size, transfer: Transfer) {
+  (allowance, now) = (@situation().allowance(@delegations[at]), @model.now)
+  expect is_accepted(() => @delegations[at].staff.book(transfer, allowance, now))
+    == @model.book(at, transfer)
+}
+
 fn Tournament.step(edit self, edit rng: Rng) {
+  for at in 0..@delegations.size {
+    for _ in 0..rng.below(5) { @change_staff(edit rng, at) }
+  }
+
   if rng.below(4) == 0 {
     @redraw(changed_draw(edit rng, @model.draw))
   } else {
     @change_result(edit rng)
   }
 
-  @model.now += 4h * rng.below(6)
+  @model.wait(4h * rng.below(6))
 }
 
 fn Tournament.expect_agreement(self) {
@@ -106,6 +144,7 @@ fn Tournament.expect_agreement(self) {
   for at, entry in @delegations {
     all = real.passes(entry)
     expect all == @model.passes(@model.parties[at])
+    expect entry.staff.pending(@model.now) == @model.parties[at].waiting
     for pass in all.athletes + all.staff { expect real.pass(entry, pass.id) == pass }
   }
 }
@@ -123,7 +162,9 @@ fn Tournament.expect_true_preview(self, guess: Guess) {
   }
 }
 
-test "passes agree with the model through results, corrections and new draws" (seed: u64) {
+test "passes agree with the model through results, corrections, new draws and transfers" (
+  seed: u64,
+) {
   var rng = random.new(seed)
   var tournament = random_tournament(edit rng)
   for _ in 0..24 {
