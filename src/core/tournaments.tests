@@ -149,19 +149,6 @@ fn Tournament.expect_agreement(self) {
   }
 }
 
-// Previews the team's next match, and compares that with entering the result.
-fn Tournament.expect_true_preview(self, guess: Guess) {
-  // A random draw may have the team playing itself.
-  outlook = preview.play(@cup, [guess], "x", @model.now) catch :contradiction { return }
-  at = @cup.position(outlook.matches[0]) else panic("the match is real")
-  for opponent in teams {
-    var real = copy @cup
-    (winner, loser) = if guess.wins { (guess.team, opponent) } else { (opponent, guess.team) }
-    real.record(at, winner, loser, outlook.at) catch _ { continue }
-    expect outlook.bracket.matches == real.matches
-  }
-}
-
 test "passes agree with the model through results, corrections, new draws and transfers" (
   seed: u64,
 ) {
@@ -170,8 +157,77 @@ test "passes agree with the model through results, corrections, new draws and tr
   for _ in 0..24 {
     tournament.step(edit rng)
     tournament.expect_agreement()
-    for team in tournament.model.unplayed().flat_map(game => tournament.model.players(game)) {
-      tournament.expect_true_preview(Guess { team, wins: rng.below(2) == 0 })
+  }
+}
+
+// Waits for the match at this position to start, and enters the guess as its result. If the
+// opponent isn't known, a guest is drawn in their place.
+fn Tournament.play_out(edit self, at: Size, guess: Guess) {
+  var draw = copy @model.draw
+  @model.now = max(@model.now, draw[at].starts)
+  if @model.sure(draw[at].home).is_empty() { draw[at].home = [:team("guest")] }
+  if @model.sure(draw[at].away).is_empty() { draw[at].away = [:team("guest")] }
+  @redraw(draw)
+
+  opponent = @model.players(draw[at]).first_where(team => team != guess.team) else return
+  if guess.wins { @record(at, guess.team, opponent) } else { @record(at, opponent, guess.team) }
+}
+
+fn Tournament.next_match(self, team: Str) -> Size? {
+  own = @model.unplayed().filter(game => @model.players(game).has(team))
+  @model.draw.find(try own.min_by(game => game.starts))
+}
+
+// Previews the guesses, and compares that with really playing them.
+fn Tournament.expect_true_preview(self, guesses: [Guess]) {
+  plans =
+    guesses.filter_map(guess => (try @next_match(guess.team), guess)).sorted_by(plan => plan.0)
+  if plans.size < guesses.size {
+    expect preview.play(@cup, guesses, "guest", @model.now) fails :no_next_match
+    return
+  }
+
+  var real = copy self, times: List<Moment> = [@model.now]
+  for (at, guess) in plans {
+    real.model.now = @model.now
+    if real.model.outcome(real.model.draw[at]) is none { real.play_out(at, guess) }
+    times.push(@model.draw[at].starts)
+
+    played = real.model.outcome(real.model.draw[at])
+    if (if guess.wins { played?.winner } else { played?.loser }) != guess.team {
+      expect preview.play(@cup, guesses, "guest", @model.now) fails :contradiction
+      return
     }
+  }
+
+  outlook = preview.play(@cup, guesses, "guest", @model.now)
+  expect outlook.at == times.max()
+  expect Set.of(outlook.matches) == Set.of(plans.map(((at, _)) => Text(@model.draw[at].code)))
+  expect outlook.bracket.decided() == real.cup.decided()
+
+  (shown, actual) = (outlook.bracket.progress(), real.cup.progress())
+  if real.model.draw == @model.draw {
+    expect shown == actual and outlook.bracket.matches == real.cup.matches
+  } else if guesses is [guess] {
+    // The guest has really put the other candidates out, but a preview keeps them in.
+    expect shown.standing(guess.team) == actual.standing(guess.team)
+    expect chance.venues.all(
+      it => shown.has_reached(guess.team, it) == actual.has_reached(guess.team, it)
+    )
+  }
+}
+
+test "a preview of one match or several shows what playing them does" (seed: u64) {
+  var rng = random.new(seed)
+  var tournament = random_tournament(edit rng)
+  for _ in 0..16 {
+    tournament.step(edit rng)
+    guesses = teams.map(team => Guess { team, wins: rng.below(2) == 0 })
+    for guess in guesses { tournament.expect_true_preview([guess]) }
+
+    var several =
+      guesses.filter(it => tournament.next_match(it.team) is not none and rng.below(2) == 0)
+    rng.shuffle(edit several)
+    tournament.expect_true_preview(several)
   }
 }
