@@ -43,6 +43,12 @@ test "a team that a correction puts out is out from the correction" {
   expect cup.progress().standing("den") == :out(hour(20))
 }
 
+test "a team that went out in a later round has new grace if a correction puts it out earlier" {
+  var cup = played_out()
+  cup.record(1, "swe", "fra", hour(500))
+  expect cup.progress().standing("fra") == :out(hour(500))
+}
+
 test "reversing a final lets neither team back in" {
   var cup = played_out()
   cup.record(2, "fra", "nor", hour(500))

@@ -1,0 +1,88 @@
+// Runs each tournament twice, with a mistaken result and without, and compares the two once it has
+// been put right. Unlike the model, this knows nothing of how a correction is worked out.
+import random { Rng }
+import ./bracket { Bracket }
+import ./chance { changed_draw, random_draw, teams, venues }
+import ./progress { seated }
+import ./samples { drawn, hour }
+
+data Twins { clean: Bracket, mended: Bracket, now: Moment }
+
+// A winner and a loser for the match at this position, if its teams are known.
+fn pick_result(edit rng: Rng, cup: Bracket, at: Size) -> (Text, Text)? {
+  (game, decided) = (cup.matches[at].fixture, cup.decided())
+  (home, away) = (try seated(game.home, decided), try seated(game.away, decided))
+  if home == away { return none }
+  if rng.below(2) == 0 { (home, away) } else { (away, home) }
+}
+
+// Makes one random change in both, unless either refuses it or it's to the result at `spared`.
+fn Twins.step(edit self, edit rng: Rng, spared: Size?) {
+  @now += 20h
+  (at, now) = (rng.below(@clean.matches.size), @now)
+  var clean = copy @clean, mended = copy @mended
+  if rng.below(3) == 0 {
+    draw = changed_draw(edit rng, clean.fixtures())
+
+    // Drawing a played match again starts grace periods of its own, as NOTES.md says.
+    if mended.matches.any(game => game.result is not none and not draw.has(game.fixture)) { return }
+    clean = clean.redrawn(draw, now) catch _ { return }
+    mended = mended.redrawn(draw, now)
+  } else if at == spared {
+    return
+  } else if rng.below(8) == 0 {
+    clean.withdraw(at)
+    mended.withdraw(at)
+  } else {
+    (winner, loser) = pick_result(edit rng, clean, at) else return
+    clean.record(at, winner, loser, now)
+    mended.record(at, winner, loser, now) catch _ { return }
+  }
+
+  self = Twins { clean, mended, now }
+}
+
+type Mistake = entered_backward | reversed_later | entered_unplayed
+
+fn try_mistake(edit rng: Rng, mistake: Mistake) {
+  start = drawn(random_draw(edit rng))
+  var twins = Twins { clean: start, mended: start, now: hour(0) }
+  for _ in 0..rng.below(10) { twins.step(edit rng, none) }
+
+  (at, played) = (rng.below(twins.clean.matches.size), twins.now)
+  (winner, loser) = pick_result(edit rng, twins.clean, at) else return
+  twins.clean.withdraw(at)
+  twins.mended.withdraw(at)
+  if mistake is not :entered_unplayed { twins.clean.record(at, winner, loser, played) }
+  if mistake is :reversed_later {
+    twins.mended.record(at, winner, loser, played)
+    for _ in 0..=rng.below(6) { twins.step(edit rng, at) }
+  }
+
+  twins.mended.record(at, loser, winner, twins.now) catch _ { return }
+  for _ in 0..rng.below(10) { twins.step(edit rng, at) }
+
+  corrected = twins.now + 1h
+  if mistake is :entered_unplayed {
+    twins.mended.withdraw(at)
+  } else if twins.clean.decided().has(twins.clean.matches[at].fixture.code) {
+    twins.mended.record(at, winner, loser, corrected)
+  }
+
+  (clean, mended) = (twins.clean.progress(), twins.mended.progress())
+  for team in teams {
+    expect venues.all(venue => mended.has_reached(team, venue) == clean.has_reached(team, venue))
+    if mended.standing(team) == clean.standing(team) { continue }
+
+    // All that may differ is that a team's grace begins when it hears the right result.
+    expect mistake is :entered_backward and (team == winner or team == loser)
+    expect clean.standing(team) is :out(_) and mended.standing(team) == :out(corrected)
+  }
+}
+
+test "a mistake leaves no trace, whatever was entered or settled before it was found" (seed: u64) {
+  var rng = random.new(seed)
+  for _ in 0..10 {
+    for mistake in Mistake.all { try_mistake(edit rng, mistake) }
+  }
+}
