@@ -1,5 +1,7 @@
 // What each pass opens. This is worked out whenever it's asked for, so no job has to close a door,
 // and nothing has to be undone after a correction.
+part doors
+
 import json { Json }
 import ./delegation { Athlete, Delegation }
 import ./progress { Progress, Standing }
@@ -64,6 +66,13 @@ pub fn Situation.passes(self, delegation: Delegation) -> Passes {
     every rank, pass in result.staff { rank < result.allowance or pass.doors.is_empty() }
   }
 
+  // Each pass opens exactly the doors that doors.stet gives it, and says truly when they shut.
+  claim every at, athlete in delegation.athletes {
+    @has_athlete_doors(result.athletes[at], delegation, athlete)
+  }
+
+  claim every rank, pass in result.staff { @has_staff_doors(pass, delegation, rank) }
+
   strength = @strength(delegation.athletes)
   Passes {
     athletes_competing: strength.competing,
@@ -90,6 +99,9 @@ pub fn Situation.pass(self, delegation: Delegation, id: Str) -> Pass? {
       and (@passes(delegation).athletes.has(pass) or @passes(delegation).staff.has(pass))
   }
 
+  claim (result is not none)
+    == (delegation.athletes.any(it => it.id == id) or delegation.staff.ids().has(id))
+
   if delegation.athletes.first_where(it => it.id == id) is some(athlete) {
     return @athlete_pass(delegation, athlete)
   }
@@ -109,6 +121,8 @@ pub fn Situation.opens_staff_doors(self, before: Delegation, after: Delegation) 
 }
 
 fn Situation.athlete_pass(self, delegation: Delegation, athlete: Athlete) -> Pass {
+  claim @has_athlete_doors(result, delegation, athlete)
+
   @issue(athlete.id, athlete.name, @last_standing(athlete.teams), @reach(delegation, athlete.teams))
 }
 
@@ -127,6 +141,10 @@ fn Situation.last_standing(self, teams: [Text]) -> Standing? {
   claim (result is some(:competing)) == teams.any(team => @progress.standing(team) is :competing)
   claim if result is some(:out(since)) {
     teams.any(team => @progress.standing(team) == :out(since))
+  }
+
+  claim every grace: Duration, time: Moment {
+    lasts(result, grace, time) == @any_lasts(teams, grace, time)
   }
 
   var latest: Moment? = none
@@ -148,6 +166,12 @@ fn Situation.strength(self, athletes: [Athlete]) -> Strength {
     every since in result.exits { since + @grace.longest() <= @now }
   }
 
+  claim is_latest_first(result.exits)
+  claim every grace: Duration, time: Moment {
+    result.with_grace(grace, time)
+      == athletes.count(athlete => @any_lasts(athlete.teams, grace, time))
+  }
+
   var competing: Size = 0, exits = List<Moment>()
   for athlete in athletes {
     match @last_standing(athlete.teams) {
@@ -163,6 +187,24 @@ fn Situation.strength(self, athletes: [Athlete]) -> Strength {
 // A place on the staff list goes out with the athlete whose exit took the allowance below it. It
 // has no standing if even the whole delegation's allowance doesn't reach it. The top rank is 0.
 fn Situation.staff_standing(self, rank: Int, strength: Strength) -> Standing? {
+  claim if rank >= 0
+      and strength.allowance == allowance(@scale, strength.competing)
+      and is_latest_first(strength.exits) {
+    every grace: Duration, time: Moment {
+      lasts(result, grace, time) == (rank < allowance(@scale, strength.with_grace(grace, time)))
+    }
+  }
+
+  prove every grace: Duration, time: Moment {
+    if is_latest_first(strength.exits) {
+      every at, since in strength.exits {
+        (time < since + grace) == (strength.competing + at < strength.with_grace(grace, time))
+      }
+    }
+  } by {
+    latest_exits_last_longest(strength.exits, grace, time)
+  }
+
   if rank < strength.allowance { return :competing }
   missing = (try athletes_needed(@scale, rank)) - strength.competing
   :out(try strength.exits.get(missing - 1))
@@ -172,6 +214,16 @@ fn Situation.staff_standing(self, rank: Int, strength: Strength) -> Standing? {
 data Reach { site: Text, grace: Duration, standing: Standing }
 
 fn Situation.reach(self, delegation: Delegation, teams: [Text]) -> List<Reach> {
+  claim every place in result {
+    @sites.get(place.site) is some(site) and place.grace == @grace.at(site.kind)
+  }
+
+  claim every code: Text, time: Moment {
+    @is_open_to(delegation, teams, code, time) == any place in result {
+      place.site == code and lasts(place.standing, place.grace, time)
+    }
+  }
+
   @sites.filter_map((code, site) => {
     users = teams.filter(team => match site.kind {
       :venue => @progress.has_reached(team, code)
@@ -184,6 +236,19 @@ fn Situation.reach(self, delegation: Delegation, teams: [Text]) -> List<Reach> {
 }
 
 fn Situation.issue(self, id: Str, name: Str, standing: Standing?, reach: [Reach]) -> Pass {
+  claim every code: Text { result.opens(code) == result.promises(code, @now) }
+  claim if every place in reach { place.grace <= @grace.longest() } {
+    every code: Text, time: Moment {
+      if time >= @now {
+        result.promises(code, time) == any place in reach {
+          place.site == code
+            and lasts(place.standing, place.grace, time)
+            and lasts(standing, place.grace, time)
+        }
+      }
+    }
+  }
+
   holder = standing else return Pass { id, name, status: :inactive, doors: [] }
   if holder is :out(since) and @now >= since + @grace.longest() {
     return Pass { id, name, status: :inactive, doors: [] }

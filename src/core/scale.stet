@@ -35,5 +35,11 @@ pub fn allowance(steps: [Step], athletes: Int) -> Headcount {
 
 // The fewest athletes whose allowance covers this place on the staff list, where the top one is 0.
 pub fn athletes_needed(steps: Scale, rank: Int) -> Headcount? {
+  claim if rank >= 0 {
+    every athletes: Int {
+      (rank < allowance(steps, athletes)) == (result is some(needed) and needed <= athletes)
+    }
+  }
+
   steps.first_where(step => rank < step.staff)?.athletes
 }

@@ -11,6 +11,10 @@ pub type Hours = Int where 0 <= it <= 8_760
 pub data GraceHours is Json { venue: Hours = 4, training_hall: Hours = 24, housing: Hours = 48 }
 
 pub fn GraceHours.at(self, kind: Kind) -> Duration {
+  claim if kind is :venue { result == 1h * @venue }
+  claim if kind is :training_hall { result == 1h * @training_hall }
+  claim if kind is :housing { result == 1h * @housing }
+
   hours = match kind {
     :venue => @venue
     :training_hall => @training_hall

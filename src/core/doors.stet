@@ -1,0 +1,162 @@
+// Which doors a pass opens, and until when, in the spec's terms. Nothing here runs.
+part of passes
+
+// Whether someone with this standing is in at this time, or still has some of this much grace.
+spec fn lasts(standing: Standing?, grace: Duration, time: Moment) -> Bool {
+  standing is some(:competing) or (standing is some(:out(since)) and time < since + grace)
+}
+
+spec fn Situation.any_lasts(self, teams: [Text], grace: Duration, time: Moment) -> Bool {
+  any team in teams { lasts(@progress.standing(team), grace, time) }
+}
+
+spec fn Situation.is_site_of(
+  self,
+  delegation: Delegation,
+  team: Text,
+  code: Text,
+  site: Site,
+) -> Bool {
+  if site.kind is :venue { return @progress.has_reached(team, code) }
+  delegation.teams.get(team) is some(entry) and entry.sites.has(code)
+}
+
+// Whether one of these teams has the site, and is in or within that site's grace.
+spec fn Situation.is_open_to(
+  self,
+  delegation: Delegation,
+  teams: [Text],
+  code: Text,
+  time: Moment,
+) -> Bool {
+  site = @sites.get(code) else return false
+  any team in teams {
+    @is_site_of(delegation, team, code, site)
+      and lasts(@progress.standing(team), @grace.at(site.kind), time)
+  }
+}
+
+// The allowance, if athletes counted as competing for this long after they went out.
+spec fn Situation.allowance_with_grace(
+  self,
+  athletes: [Athlete],
+  grace: Duration,
+  time: Moment,
+) -> Int {
+  allowance(@scale, athletes.count(athlete => @any_lasts(athlete.teams, grace, time)))
+}
+
+spec fn Situation.is_open_to_rank(
+  self,
+  delegation: Delegation,
+  rank: Int,
+  code: Text,
+  time: Moment,
+) -> Bool {
+  site = @sites.get(code) else return false
+  rank < @allowance_with_grace(delegation.athletes, @grace.at(site.kind), time)
+    and @is_open_to(delegation, delegation.teams.keys(), code, time)
+}
+
+// Whether the pass says that it will still open the site at this time.
+spec fn Pass.promises(self, code: Text, time: Moment) -> Bool {
+  any door in @doors {
+    door.site == code and not (door.until is some(until) and until <= time)
+  }
+}
+
+spec fn Situation.has_athlete_doors(
+  self,
+  pass: Pass,
+  delegation: Delegation,
+  athlete: Athlete,
+) -> Bool {
+  every code: Text {
+    pass.opens(code) == @is_open_to(delegation, athlete.teams, code, @now) and every time: Moment {
+      time < @now or pass.promises(code, time) == @is_open_to(delegation, athlete.teams, code, time)
+    }
+  }
+}
+
+spec fn Situation.has_staff_doors(self, pass: Pass, delegation: Delegation, rank: Int) -> Bool {
+  every code: Text {
+    pass.opens(code) == @is_open_to_rank(delegation, rank, code, @now) and every time: Moment {
+      time < @now or pass.promises(code, time) == @is_open_to_rank(delegation, rank, code, time)
+    }
+  }
+}
+
+// The harms that must never happen, stated without the definitions above.
+pub proof fn no_athlete_is_locked_out_or_let_in_elsewhere(
+  situation: Situation,
+  delegation: Delegation,
+  at: Size,
+  code: Text,
+) {
+  require at < delegation.athletes.size
+  require situation.sites.get(code) is some(site) and site.kind is not :venue
+
+  claim every team in delegation.athletes[at].teams {
+    if situation.progress.standing(team) is :competing and lodges_at(delegation, team, code) {
+      situation.passes(delegation).athletes[at].opens(code)
+    }
+  }
+
+  claim if situation.passes(delegation).athletes[at].opens(code) {
+    any team in delegation.athletes[at].teams { lodges_at(delegation, team, code) }
+  }
+}
+
+spec fn lodges_at(delegation: Delegation, team: Text, code: Text) -> Bool {
+  delegation.teams.has(team) and delegation.teams[team].sites.has(code)
+}
+
+// This holds once the site's own grace has ended, even if another kind of site's hasn't.
+pub proof fn no_site_admits_staff_beyond_the_allowance(
+  situation: Situation,
+  delegation: Delegation,
+  code: Text,
+  site: Site,
+) {
+  require situation.sites.get(code) == site
+  require every athlete in delegation.athletes {
+    every team in athlete.teams {
+      if situation.progress.standing(team) is :out(since) {
+        since + situation.grace.at(site.kind) <= situation.now
+      }
+    }
+  }
+
+  claim if situation.passes(delegation) returns all {
+    every rank, pass in all.staff { rank < all.allowance or not pass.opens(code) }
+  }
+
+  grace = situation.grace.at(site.kind)
+  count_same(
+    delegation.athletes,
+    athlete => situation.any_lasts(athlete.teams, grace, situation.now),
+    athlete => situation.is_competing(athlete),
+  )
+}
+
+spec fn is_latest_first(times: [Moment]) -> Bool {
+  every i in 0..times.size {
+    every j in i..times.size { times[j] <= times[i] }
+  }
+}
+
+spec fn Strength.with_grace(self, grace: Duration, time: Moment) -> Int {
+  @competing + @exits.count(since => time < since + grace)
+}
+
+// Those who are still within their grace are the first on the list.
+proof fn latest_exits_last_longest(exits: [Moment], grace: Duration, time: Moment) {
+  require is_latest_first(exits)
+  claim every at, exit in exits {
+    (time < exit + grace) == (at < exits.count(since => time < since + grace))
+  }
+
+  if exits.size > 0 {
+    latest_exits_last_longest(exits[..exits.size - 1], grace, time)
+  }
+}
