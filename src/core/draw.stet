@@ -30,8 +30,17 @@ pub fn Fixture.takes(self, source: Source) -> Bool { @home.has(source) or @away.
 // Returns the first flaw, with the position of its match. A match can only take teams from those
 // that are listed before it, so a draw has no cycles.
 pub fn first_flaw(fixtures: [Fixture]) -> (Int, Flaw)? {
+  claim if result is none { is_in_order(fixtures) }
+
   var earlier = Set<Text>()
   for at, fixture in fixtures {
+    invariant every i in 0..at { earlier.has(fixtures[i].code) }
+    invariant every i in 0..at {
+      not fixtures[i].has_source(source => source.feeder() is some(code) and not earlier.has(code))
+    }
+
+    invariant is_in_order(fixtures[..at])
+
     if earlier.has(fixture.code) { return (at, :repeated_code) }
     if fixture.has_source(source => source.feeder() is some(code) and not earlier.has(code)) {
       return (at, :unknown_match)
@@ -42,4 +51,15 @@ pub fn first_flaw(fixtures: [Fixture]) -> (Int, Flaw)? {
   }
 
   none
+}
+
+// Whether no two matches share a code, and none takes a team from itself or a later one.
+pub spec fn is_in_order(fixtures: [Fixture]) -> Bool {
+  every at, fixture in fixtures {
+    every later in at..fixtures.size {
+      code = fixtures[later].code
+      (later == at or fixture.code != code)
+        and not fixture.has_source(source => source.feeder() == code)
+    }
+  }
 }

@@ -1,6 +1,8 @@
 // How far each team has come. It's worked out from the results every time and never stored, so a
 // mistaken result leaves nothing behind.
-import ./draw { Fixture, Source }
+part standings
+
+import ./draw { Fixture, Source, is_in_order }
 
 // Grace periods count from `at`.
 pub data Result { winner: Text, loser: Text, at: Moment }
@@ -20,6 +22,22 @@ pub type Progress {
 // `dropped` says when a change to the draw took each source out of a match.
 pub fn Progress.new(matches: [Match], dropped: Map<Source, Moment>) -> Progress {
   claim covers(result.contenders, matches, result.decided)
+  claim identical(result.decided, counted_results(matches))
+
+  // A team has a venue just if it's sure to play there, or has.
+  claim every team: Text, venue: Text {
+    result.has_reached(team, venue) == plays_at(matches, result.decided, team, venue)
+  }
+
+  // A team with no match left is out from its latest result, or from when it was last passed over.
+  claim every team: Text {
+    match result.standing(team) {
+      :competing => is_awaited(matches, result.decided, team)
+        or is_last_end(result.decided, dropped, team, none)
+      :out(since) => not is_awaited(matches, result.decided, team)
+        and is_last_end(result.decided, dropped, team, since)
+    }
+  }
 
   decided = counted_results(matches)
   Progress {
@@ -63,8 +81,31 @@ pub fn is_between(fixture: Fixture, decided: Map<Text, Result>, one: Str, other:
 }
 
 pub fn counted_results(matches: [Match]) -> Map<Text, Result> {
+  // A result counts just if the results that count have put its two teams in its match.
+  claim every code, counted in result {
+    any game in matches { game.fixture.code == code and game.result == counted }
+  }
+
+  claim if is_in_order(matches.map(game => game.fixture)) {
+    every game in matches {
+      result.has(game.fixture.code) == has_fitting_result(game, result)
+    }
+  }
+
   var decided = Map<Text, Result>()
-  for game in matches {
+  for at, game in matches {
+    invariant every code, counted in decided {
+      any i in 0..at {
+        matches[i].fixture.code == code and matches[i].result == counted
+      }
+    }
+
+    invariant if is_in_order(matches.map(it => it.fixture)) {
+      every i in 0..at {
+        decided.has(matches[i].fixture.code) == has_fitting_result(matches[i], decided)
+      }
+    }
+
     entered = game.result else continue
     if is_between(game.fixture, decided, entered.winner, entered.loser) {
       decided[game.fixture.code] = entered
@@ -78,6 +119,7 @@ pub fn counted_results(matches: [Match]) -> Map<Text, Result> {
 // of those, so there's no need to look further ahead.
 fn find_contenders(matches: [Match], decided: Map<Text, Result>) -> Set<Text> {
   claim covers(result, matches, decided)
+  claim every team in result { is_awaited(matches, decided, team) }
 
   var contenders = Set<Text>()
   for game in matches {
@@ -92,6 +134,7 @@ fn find_contenders(matches: [Match], decided: Map<Text, Result>) -> Set<Text> {
 fn add_entrants(edit teams: Set<Text>, side: [Source], decided: Map<Text, Result>) {
   claim every team in old teams { teams.has(team) }
   claim has_entrants(teams, side, decided)
+  claim every team in teams { (old teams).has(team) or lists(side, decided, team) }
 
   for source in side {
     if entrant(source, decided) is some(team) { teams.add(team) }
@@ -100,21 +143,37 @@ fn add_entrants(edit teams: Set<Text>, side: [Source], decided: Map<Text, Result
 
 // When each team went out, if it has: at its latest result, or when it was dropped.
 fn exit_times(decided: Map<Text, Result>, dropped: Map<Source, Moment>) -> Map<Text, Moment> {
+  claim every team, at in result { is_end(decided, dropped, team, at) }
+  claim every source, at in dropped {
+    if entrant(source, decided) is some(team) { stays_until(result, team, at) }
+  }
+
+  claim every _, played in decided {
+    stays_until(result, played.winner, played.at) and stays_until(result, played.loser, played.at)
+  }
+
   var exits = Map<Text, Moment>()
   for source, at in dropped {
-    if entrant(source, decided) is some(team) { exits[team] = max(exits.get(team) else at, at) }
+    if entrant(source, decided) is some(team) { keep_latest(edit exits, team, at) }
   }
 
   for _, played in decided {
-    for team in [played.winner, played.loser] {
-      exits[team] = max(exits.get(team) else played.at, played.at)
-    }
+    keep_latest(edit exits, played.winner, played.at)
+    keep_latest(edit exits, played.loser, played.at)
   }
 
   exits
 }
 
+fn keep_latest(edit exits: Map<Text, Moment>, team: Str, at: Moment) {
+  exits[team] = max(exits.get(team) else at, at)
+}
+
 fn venues_reached(matches: [Match], decided: Map<Text, Result>) -> Set<(Text, Text)> {
+  claim every team: Text, venue: Text {
+    result.has((team, venue)) == plays_at(matches, decided, team, venue)
+  }
+
   var reached = Set<(Text, Text)>()
   for game in matches {
     Fixture { venue, home, away, .. } = game.fixture
@@ -146,13 +205,7 @@ pub spec fn may_play(matches: [Match], decided: Map<Text, Result>, at: Int, team
 
   if not (0 <= at < matches.size) or decided.has(matches[at].fixture.code) { return false }
   any source in matches[at].fixture.home + matches[at].fixture.away {
-    is_sent = match source {
-      :team(code) => code == team
-      :winner_of(code) => decided.get(code) is some(played) and played.winner == team
-      :loser_of(code) => decided.get(code) is some(played) and played.loser == team
-    }
-
-    is_sent or any earlier in 0..at {
+    sends(source, decided, team) or any earlier in 0..at {
       source.feeder() == matches[earlier].fixture.code and may_play(matches, decided, earlier, team)
     }
   }

@@ -1,0 +1,77 @@
+// The terms that progress.stet's claims use. They share no code with what they describe.
+part of progress
+
+spec fn sends(source: Source, decided: Map<Text, Result>, team: Text) -> Bool {
+  match source {
+    :team(code) => code == team
+    :winner_of(code) => decided.get(code) is some(played) and played.winner == team
+    :loser_of(code) => decided.get(code) is some(played) and played.loser == team
+  }
+}
+
+spec fn lists(side: [Source], decided: Map<Text, Result>, team: Text) -> Bool {
+  any source in side { sends(source, decided, team) }
+}
+
+spec fn seats(side: [Source], decided: Map<Text, Result>, team: Text) -> Bool {
+  side.size == 1 and sends(side[0], decided, team)
+}
+
+spec fn has_fitting_result(game: Match, decided: Map<Text, Result>) -> Bool {
+  entered = game.result else return false
+  (home, away) = (game.fixture.home, game.fixture.away)
+  (seats(home, decided, entered.winner) and seats(away, decided, entered.loser))
+    or (seats(away, decided, entered.winner) and seats(home, decided, entered.loser))
+}
+
+spec fn plays_at(matches: [Match], decided: Map<Text, Result>, team: Text, venue: Text) -> Bool {
+  any game in matches {
+    game.fixture.venue == venue
+      and (seats(game.fixture.home, decided, team) or seats(game.fixture.away, decided, team))
+  }
+}
+
+spec fn is_awaited(matches: [Match], decided: Map<Text, Result>, team: Text) -> Bool {
+  any game in matches {
+    not decided.has(game.fixture.code)
+      and (lists(game.fixture.home, decided, team) or lists(game.fixture.away, decided, team))
+  }
+}
+
+// Whether `end` is the last time that the team had a result or was passed over, or none if it never
+// has.
+spec fn is_last_end(
+  decided: Map<Text, Result>,
+  dropped: Map<Source, Moment>,
+  team: Text,
+  end: Moment?,
+) -> Bool {
+  follows_results = every _, played in decided {
+    if played.winner == team or played.loser == team { end is some(last) and played.at <= last }
+  }
+
+  follows_drops = every source, at in dropped {
+    if sends(source, decided, team) { end is some(last) and at <= last }
+  }
+
+  follows_results
+    and follows_drops
+    and not (end is some(last) and not is_end(decided, dropped, team, last))
+}
+
+spec fn is_end(
+  decided: Map<Text, Result>,
+  dropped: Map<Source, Moment>,
+  team: Text,
+  end: Moment,
+) -> Bool {
+  is_result = any _, played in decided {
+    (played.winner == team or played.loser == team) and end == played.at
+  }
+
+  is_result or any source, at in dropped { sends(source, decided, team) and end == at }
+}
+
+spec fn stays_until(exits: Map<Text, Moment>, team: Str, at: Moment) -> Bool {
+  exits.get(team) is some(last) and at <= last
+}
