@@ -1,8 +1,8 @@
 // A championship's matches and results, and the ways that they can change.
-part corrections
+part corrections, drops
 
 import server/store
-import ./draw { Fixture, Flaw, Side, Source, first_flaw }
+import ./draw { Fixture, Flaw, Side, Source, first_flaw, is_in_order }
 import ./progress { Match, Progress, Result, counted_results, is_between, seated }
 import ./names { Code }
 
@@ -52,6 +52,26 @@ pub fn Bracket.position(self, code: Str) -> Size? {
 
 // Returns this bracket with another draw. Each match keeps the result that its code had.
 pub fn Bracket.redrawn(self, fixtures: [Fixture], now: Moment) -> Bracket {
+  claim if succeeds { is_in_order(fixtures) and @carries_over(result, fixtures) }
+  claim if succeeds {
+    every code, _ in @decided() { result.decided().has(code) }
+  }
+
+  // Grace begins now for each source that an undecided match has lost, and for no other.
+  claim if succeeds {
+    every source: Source {
+      is_lost = loses(@matches, @decided(), fixtures, result.decided(), source)
+      result.dropped.get(source)
+        == if is_lost {
+          now
+        } else if is_drawn(source, fixtures) {
+          @dropped.get(source)
+        } else {
+          none
+        }
+    }
+  }
+
   if fixtures.size > max_matches { fail DrawRefusal.too_many_matches }
   if first_flaw(fixtures) is some((at, flaw)) { fail DrawRefusal.flawed(at, flaw) }
 
@@ -61,32 +81,20 @@ pub fn Bracket.redrawn(self, fixtures: [Fixture], now: Moment) -> Bracket {
   (before, after) = (@decided(), next.decided())
   if before.any((code, _) => not after.has(code)) { fail DrawRefusal.undoes_result }
 
-  drawn = Map.of(fixtures, fixture => (fixture.code, fixture))
-  next.dropped.retain((source, _) => not (source.feeder() is some(code) and not drawn.has(code)))
-  for game in @matches {
-    code = game.fixture.code
-    if before.has(code) { continue }
-
-    // A new draw can also decide a match, by making its suspended result count again.
-    waiting = if after.has(code) { none } else { drawn.get(code) }
-    drop_sources(edit next.dropped, game.fixture, waiting, now)
-  }
-
-  next.overturned.retain((code, _) => drawn.has(code))
+  note_drops(edit next.dropped, @matches, before, fixtures, after, now)
+  next.overturned.retain((code, _) => fixtures.any(fixture => fixture.code == code))
   next
 }
 
-// Notes the sources that an undecided match has lost. If it's no longer `waiting`, that's all of
-// them.
-fn drop_sources(
-  edit dropped: Map<Source, Moment>,
-  was: Fixture,
-  waiting: read Fixture?,
-  now: Moment,
-) {
-  if waiting == was { return }
-  for source in was.home + was.away {
-    if not (waiting is some(fixture) and fixture.takes(source)) { dropped[source] = now }
+// Whether `next` has these fixtures, each with the result and the history that its code has here.
+spec fn Bracket.carries_over(self, next: Bracket, fixtures: [Fixture]) -> Bool {
+  next.matches.size == fixtures.size and every at, game in next.matches {
+    code = game.fixture.code
+    is_kept = any was in @matches { was.fixture.code == code and was.result == game.result }
+    is_new = game.result is none and every was in @matches { was.fixture.code != code }
+    game.fixture == fixtures[at]
+      and (is_kept or is_new)
+      and next.overturned.get(code) == @overturned.get(code)
   }
 }
 
