@@ -1,5 +1,5 @@
 // A championship's matches and results, and the ways that they can change.
-part corrections, drops
+part corrections, drops, late_corrections
 
 import server/store
 import ./draw { Fixture, Flaw, Side, Source, first_flaw, is_in_order }
@@ -57,6 +57,12 @@ pub fn Bracket.redrawn(self, fixtures: [Fixture], now: Moment) -> Bracket {
     every code, _ in @decided() { result.decided().has(code) }
   }
 
+  claim if succeeds {
+    every code, _ in result.overturned {
+      any fixture in fixtures { fixture.code == code }
+    }
+  }
+
   // Grace begins now for each source that an undecided match has lost, and for no other.
   claim if succeeds {
     every source: Source {
@@ -77,7 +83,7 @@ pub fn Bracket.redrawn(self, fixtures: [Fixture], now: Moment) -> Bracket {
 
   earlier = Map.of(@matches, game => (game.fixture.code, game))
   matches = fixtures.map(fixture => Match { fixture, result: earlier.get(fixture.code)?.result })
-  var next = Bracket { ..self, matches }
+  var next = Bracket { ..copy self, matches }
   (before, after) = (@decided(), next.decided())
   if before.any((code, _) => not after.has(code)) { fail DrawRefusal.undoes_result }
 
@@ -139,6 +145,10 @@ fn Bracket.grace_start(self, game: Match, winner: Str, loser: Str, now: Moment) 
 
 // Whether another match takes this one's winner or loser.
 pub fn Bracket.leads_on(self, code: Str) -> Bool {
+  claim result == any game in @matches {
+    game.fixture.has_source(source => source is :winner_of(fed) | :loser_of(fed) and fed == code)
+  }
+
   @fixtures().any(fixture => fixture.has_source(source => source.feeder() == code))
 }
 

@@ -121,3 +121,23 @@ test "a team that the first version dropped is still out" {
   saved = BracketV1 { dropped: Map.of_pairs([("nor", hour(3))]) }
   expect Bracket.upgrade(saved).progress().standing("nor") == :out(hour(3))
 }
+
+test "the proofs of late corrections cover other results and a settled choice" {
+  var cup = drawn(with_lucky_loser([:loser_of("semi1"), :loser_of("semi2")]))
+  right = Result { winner: "nor", loser: "den", at: hour(11) }
+  changes: List<Change> = [
+    :entry(1, "swe", "fra", hour(13)),
+    :withdrawal(1),
+    :entry(1, "fra", "swe", hour(14)),
+    :draw(with_lucky_loser([:loser_of("semi2")]), hour(20)),
+    :entry(3, "isl", "swe", hour(37)),
+  ]
+
+  corrected = correcting_late_leaves_no_trace(cup, 0, right, changes, hour(38))
+  expect corrected.mended.progress().standing("den") == :out(hour(38))
+  expect withdrawing_late_leaves_no_trace(cup, 0, right, changes) succeeds
+
+  cup.record(0, "nor", "den", hour(11))
+  reinstated = reinstating_late_leaves_no_trace(cup, 0, right, hour(12), changes, hour(38))
+  expect reinstated.mended.progress().standing("den") == :out(hour(20))
+}

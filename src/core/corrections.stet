@@ -57,3 +57,20 @@ pub fn withdrawing_leaves_no_trace(
   prove identical(mended.matches, start.matches)
   mended
 }
+
+// However far the bracket has gone since, a result that counts can be reversed.
+pub fn reversing_is_never_refused(
+  take cup: Bracket,
+  at: Size,
+  wrong: Result,
+  now: Moment,
+) -> Bracket {
+  require at < cup.matches.size and cup.matches[at].result == wrong and wrong.winner != wrong.loser
+  claim if is_in_order((old cup).fixtures())
+      and (old cup).decided().has((old cup).matches[at].fixture.code) {
+    succeeds
+  }
+
+  cup.record(at, wrong.loser, wrong.winner, now)
+  cup
+}
