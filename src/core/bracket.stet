@@ -167,6 +167,11 @@ pub fn Bracket.has_team(self, team: Str) -> Bool {
 pub fn Bracket.forget_team(edit self, team: Code) { @dropped.swap_remove(:team(team)) }
 
 pub fn Bracket.has_begun(self, now: Moment) -> Bool {
+  claim result == any game in @matches { game.fixture.starts <= now or game.result is not none }
+
+  // A ranking is never free once a result may have put someone out.
+  claim every code: Text { result or not @decided().has(code) }
+
   @matches.any(game => game.fixture.starts <= now or game.result is not none)
 }
 

@@ -114,6 +114,12 @@ pub fn Situation.pass(self, delegation: Delegation, id: Str) -> Pass? {
 
 // Whether going from one staff list to the other would open a door that is shut to someone now.
 pub fn Situation.opens_staff_doors(self, before: Delegation, after: Delegation) -> Bool {
+  claim result or every pass in @passes(after).staff {
+    any was in @passes(before).staff {
+      was.id == pass.id and every door in pass.doors { was.opens(door.site) }
+    }
+  }
+
   held = Map.of(@staff_passes(before, @strength(before.athletes)), pass => (pass.id, pass))
   @staff_passes(after, @strength(after.athletes)).any(pass => {
     not (held.get(pass.id) is some(was) and pass.doors.all(door => was.opens(door.site)))

@@ -85,6 +85,9 @@ pub fn StaffList.remove(edit self, id: Str, now: Moment) {
 
 // Returns false, and changes nothing, unless `ids` names each of the staff once.
 pub fn StaffList.reorder(edit self, ids: [Text], now: Moment) -> Bool {
+  claim result or identical(self, old self)
+  claim is_permutation(@ranked, old @ranked)
+
   if ids.sorted() != @ids().sorted() { return false }
   @settle(now)
   places = Map.of_pairs(List.filled_by(ids.size, at => (ids[at], at)))
@@ -94,6 +97,32 @@ pub fn StaffList.reorder(edit self, ids: [Text], now: Moment) -> Bool {
 
 // `allowance` is how many of the top places have active passes.
 pub fn StaffList.book(edit self, take transfer: Transfer, allowance: Int, now: Moment) {
+  // It goes from a transferable pass that's active to one that isn't, and neither has another
+  // waiting.
+  claim if succeeds {
+    any rank, giver in (old self).ranking(now) {
+      giver.id == transfer.from and giver.transferable and rank < allowance
+    }
+  }
+
+  claim if succeeds {
+    any rank, receiver in (old self).ranking(now) {
+      receiver.id == transfer.to and receiver.transferable and rank >= allowance
+    }
+  }
+
+  claim if succeeds {
+    every other in (old self).pending(now) {
+      every id in [transfer.from, transfer.to] { other.from != id and other.to != id }
+    }
+  }
+
+  // Booking it moves nobody yet.
+  claim if succeeds and now < transfer.due {
+    @ranking(now) == (old self).ranking(now)
+      and @pending(now) == (old self).pending(now) + [transfer]
+  }
+
   @settle(now)
   giver = @ranked.find_where(it => it.id == transfer.from) else fail TransferRefusal.unknown_staff
   receiver = @ranked.find_where(it => it.id == transfer.to) else fail TransferRefusal.unknown_staff

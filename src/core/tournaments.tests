@@ -107,16 +107,25 @@ fn Tournament.change_staff(edit self, edit rng: Rng, at: Size) {
       staff.remove(id, now)
       @model.parties[at].remove(id)
     }
-    3 | 4 => {
-      rng.shuffle(edit @model.parties[at].staff)
-      expect staff.reorder(@model.parties[at].staff.map(it => it.id), now)
-    }
+    3 | 4 => @rank(edit rng, at)
     5 | 6 => {
       expect staff.cancel(id, now) == @model.parties[at].waiting.any(it => it.id == id)
       @model.parties[at].waiting.retain(it => it.id != id)
     }
     else => @book(at, Transfer { id, from: id, to: other, due: now + 4h * (1 + rng.below(6)) })
   }
+}
+
+fn Tournament.rank(edit self, edit rng: Rng, at: Size) {
+  (before, held) = (@delegations[at], @model.passes(@model.parties[at]).staff)
+  rng.shuffle(edit @model.parties[at].staff)
+  expect @delegations[at].staff.reorder(@model.parties[at].staff.map(it => it.id), @model.now)
+
+  lets_someone_in = @model.passes(@model.parties[at]).staff.any(pass => {
+    held.any(was => was.id == pass.id and pass.doors.any(door => not was.opens(door.site)))
+  })
+
+  expect @situation().opens_staff_doors(before, @delegations[at]) == lets_someone_in
 }
 
 fn Tournament.book(edit self, at: Size, transfer: Transfer) {
