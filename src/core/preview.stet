@@ -14,16 +14,51 @@ pub type PreviewRefusal = no_next_match | contradiction
 // Each result is entered as its match starts, or now if that has passed. `stand_in` is a code that
 // no team or match has, for an opponent who isn't known yet.
 pub fn play(real: Bracket, guesses: [Guess], stand_in: Code, now: Moment) -> Outlook {
+  // It's as of the start of the last of those matches, or now if that's later.
+  claim if succeeds {
+    now <= result.at and every guess in guesses {
+      next_match(real.matches, real.decided(), guess.team) is some(at)
+        and real.matches[at].fixture.starts <= result.at
+    }
+  }
+
+  claim if succeeds {
+    result.at == now or any guess in guesses {
+      next_match(real.matches, real.decided(), guess.team) is some(at)
+        and real.matches[at].fixture.starts == result.at
+    }
+  }
+
   decided = real.decided()
   var planned = List<(Size, Guess)>()
-  for guess in guesses {
+  for done, guess in guesses {
+    invariant planned.size == done
+    invariant every i in 0..done {
+      next_match(real.matches, decided, guesses[i].team) == planned[i].0
+    }
+
     at = next_match(real.matches, decided, guess.team) else fail PreviewRefusal.no_next_match
     planned.push((at, guess))
   }
 
   // In the bracket's order, since one guess may decide the opponent in another.
   var outlook = Outlook { bracket: real, matches: [], at: now }
-  for (at, guess) in planned.sorted_by(plan => plan.0) {
+  spec unsorted = planned
+  plans = planned.sorted_by(plan => plan.0)
+  prove every i in 0..guesses.size {
+    any plan in plans { plan.0 == unsorted[i].0 }
+  }
+
+  prove every plan in plans {
+    any i in 0..guesses.size { plan.0 == unsorted[i].0 }
+  }
+
+  for done, (at, guess) in plans {
+    invariant now <= outlook.at
+    invariant every i in 0..done { real.matches[plans[i].0].fixture.starts <= outlook.at }
+    invariant outlook.at == now
+      or any plan in plans { real.matches[plan.0].fixture.starts == outlook.at }
+
     fixture = real.matches[at].fixture
     played = max(now, fixture.starts)
     enter(edit outlook.bracket, at, guess, stand_in, played)
@@ -36,6 +71,16 @@ pub fn play(real: Bracket, guesses: [Guess], stand_in: Code, now: Moment) -> Out
 
 // The position of the earliest undecided match that the team is sure to play.
 fn next_match(matches: [Match], decided: Map<Text, Result>, team: Str) -> Size? {
+  claim if result is some(at) {
+    at < matches.size and awaits(matches[at].fixture, decided, team)
+  }
+
+  claim every game in matches {
+    if awaits(game.fixture, decided, team) {
+      result is some(at) and matches[at].fixture.starts <= game.fixture.starts
+    }
+  }
+
   var earliest: Size? = none
   for at, game in matches {
     Fixture { code, starts, home, away, .. } = game.fixture
@@ -47,6 +92,11 @@ fn next_match(matches: [Match], decided: Map<Text, Result>, team: Str) -> Size? 
   }
 
   earliest
+}
+
+spec fn awaits(fixture: Fixture, decided: Map<Text, Result>, team: Str) -> Bool {
+  not decided.has(fixture.code)
+    and (seated(fixture.home, decided) == team or seated(fixture.away, decided) == team)
 }
 
 fn enter(edit cup: Bracket, at: Size, guess: Guess, stand_in: Code, played: Moment) {

@@ -1,5 +1,6 @@
 import server/scenarios { move_clock }
-import ../scenes { enter_teams, with_server }
+import ../core/samples { fixture }
+import ../scenes { draw_body, enter_teams, with_server }
 
 test "a preview of tomorrow's loss has tonight's transfer, and changes nothing" with scenarios {
   with_server(() => {
@@ -33,5 +34,23 @@ test "a win does what its preview showed" with scenarios {
     move_clock(10h)
     _ = cup.enter("semi1", "nor", "den")
     expect nor.get("/passes").body == win.json_at("after")
+  })
+}
+
+test "a preview of two matches is as of the later, when the first loser's grace has partly run"
+    with scenarios {
+  with_server(() => {
+    cup = enter_teams("olga")
+    _ = cup.open_tournament()
+    nor = cup.below("/delegations/nor")
+    nor.set("/teams/nor-b", `{"name":"Norway B","sites":["village"]}`)
+    _ = nor.post("/athletes", `{"name":"Bea","teams":["nor-b"]}`)
+    opener = fixture("opener", "annex", 2, [:team("nor-b")], [:team("swe")])
+    expect cup.patch("/matches", draw_body([opener])).status() == 200
+
+    losses = nor.get("/preview?lose=nor&lose=nor-b")
+    expect losses.text_at("at") == "2027-03-01T19:00:00.000Z"
+    expect losses.json_at("after.athletes.1.doors")
+      == `[{"site":"village","until":"2027-03-03T11:00:00.000Z"}]`
   })
 }
