@@ -42,9 +42,20 @@ fn set_up_customer(name: Str) -> Customer {
     expect cup.delete(path).status() == 204
   }
 
+  below = "/championships/:championship"
+  delegation = "{below}/delegations/:delegation"
   Customer {
     people: [cup.client, manager, gate],
-    refused: [(gate, "POST PUT PATCH DELETE /championships/:championship/*")],
+    refused: [
+      (gate, "POST PUT PATCH DELETE {below}/*"),
+      (gate, "GET {delegation}/*"),
+      (gate, "GET {below}/roles"),
+      (
+        manager,
+        "POST PUT PATCH DELETE {below}/* except {delegation}/ranking {delegation}/transfers/*",
+      ),
+      (manager, "GET {below}/roles"),
+    ],
     leavers: [(spare, cup.client.new_request("DELETE", "{cup.path}/roles/{name}spare", ""))],
   }
 }
