@@ -4,7 +4,7 @@ import ./core/samples { fixture }
 import ./scenes { draw_body, found, with_server }
 
 // Each word of this scene is tried in each input of each route, so it uses as few as it can.
-test "a manager can't tell what another delegation does with its people" with scenarios {
+test "a manager can't tell whom another delegation has brought" with scenarios {
   set_time_limit(5m)
   two_worlds.run(with_server, worlds => {
     cup = found("nor")
@@ -18,17 +18,12 @@ test "a manager can't tell what another delegation does with its people" with sc
     cup.set("/matches", draw_body([fixture("nor", "nor", 10, [:team("nor")], [:team("den")])]))
     dane = cup.appoint("den", `{"manager":"den"}`)
 
-    _ = worlds.secretly(owner: cup.client, outsiders: [dane.client], () => {
-      nor = cup.below("/delegations/nor")
-      ids = List.filled_by(
-        2,
-        _ => nor.post("/staff", `{"name":"nor","transferable":true}`).text_at("id"),
-      )
-      athlete = nor.post("/athletes", `{"name":"nor","teams":["nor"]}`)
-      expect cup.transfer(ids[0], ids[1]).status() == 201
-      athlete
+    staffer = worlds.secretly(owner: cup.client, outsiders: [dane.client], () => {
+      expect cup.post("/delegations/nor/athletes", `{"name":"nor","teams":["nor"]}`).status() == 201
+      cup.post("/delegations/nor/staff", `{"name":"nor"}`)
     })
 
+    expect dane.transfer(staffer.text_at("id"), staffer.text_at("id")).status() == 403
     for path in ["/sites/nor", "/delegations/nor", "/delegations/nor/teams/nor"] {
       expect dane.delete(path).status() == 403
     }

@@ -41,3 +41,16 @@ test "of two requests for one pass only one is booked, and it can be canceled" w
     expect cup.admits(physio, "hall") and not cup.admits(cook, "hall")
   })
 }
+
+test "another delegation's transfer changes nothing that a manager is told" with scenarios {
+  with_server(() => {
+    cup = enter_teams("olga")
+    Squad { physio, cook, .. } = cup.open_tournament()
+    dane = cup.appoint("dan", `{"manager":"den"}`)
+    paths = ["nor", "den"].map(code => "/delegations/{code}/transfers")
+    before = paths.map(path => (dane.get(path).body, dane.delete("{path}/none").body))
+
+    id = cup.transfer(physio, cook).text_at("id")
+    expect paths.map(path => (dane.get(path).body, dane.delete("{path}/{id}").body)) == before
+  })
+}
