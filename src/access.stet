@@ -1,5 +1,7 @@
 // Who may do what. Handlers look inside rows only through a Viewer, and don't test roles
 // themselves.
+part privacy
+
 import error
 import server/http { SignedIn }
 import server/private_rows { Private, Reader }

@@ -118,14 +118,17 @@ pub State is saved_state.Stored {
       and roles.all_changes(before.roles, ((id, _), _, _) => before.may_organize(id, tx.user_id))
       and sites.all_changes(before.sites, ((id, _), _, _) => before.may_organize(id, tx.user_id))
       and brackets.all_changes(before.brackets, (id, _, _) => before.may_organize(id, tx.user_id))
-    tx.guard_rule("only its organizers change a championship", by_organizer)
+    kept_by_organizer = tx.keeps_rule("only its organizers change a championship", by_organizer)
+    proved require kept_by_organizer
 
     by_manager = delegations.all_changes(before.delegations, ((id, code), _, _) => {
       before.may_organize(id, tx.user_id)
         or (before.roles.get((id, tx.user_id)) is some(:manager(own)) and own == code)
     })
 
-    tx.guard_rule("only organizers and its own managers change a delegation", by_manager)
+    kept_by_manager =
+      tx.keeps_rule("only organizers and its own managers change a delegation", by_manager)
+    proved require kept_by_manager
 
     has_organizer = roles.all_changes(before.roles, ((id, _), _, _) => {
       not championships.has(id) or roles.count_by(it => it.organizes, id) > 0
