@@ -1,5 +1,6 @@
 import server/scenarios { move_clock, power_loss, start }
-import ../scenes { enter_teams, with_server }
+import ../core/samples { fixture }
+import ../scenes { draw_body, enter_teams, with_server }
 
 test "the gates follow a team through a win and a loss" with scenarios {
   with_server(() => {
@@ -74,5 +75,65 @@ test "a pass doesn't open another team's housing or training hall" with scenario
     // Staff serve all of their delegation's teams, but an athlete has only their own.
     cup.set("/delegations/nor/teams/nor-b", `{"name":"Norway B","sites":["hotel"]}`)
     expect cup.admits(squad.coach, "hotel") and not cup.admits(squad.athlete, "hotel")
+  })
+}
+
+test "a correction after a choice was settled gives the grace to the team that was passed over"
+    with scenarios {
+  with_server(() => {
+    cup = enter_teams("olga")
+    squad = cup.open_tournament()
+    var final = fixture("final", "arena", 200, [:team("fra")], [:winner_of("semi1"), :team("swe")])
+    expect cup.patch("/matches", draw_body([final])).status() == 200
+    _ = cup.enter("semi1", "den", "nor")
+    move_clock(100h)
+    final.away = [:team("swe")]
+    expect cup.patch("/matches", draw_body([final])).status() == 200
+    expect not cup.admits(squad.coach, "village")
+    power_loss()
+    start([])
+
+    _ = cup.enter("semi1", "nor", "den")
+    move_clock(47h)
+    expect cup.admits(squad.coach, "village")
+    move_clock(1h)
+    expect not cup.admits(squad.coach, "village")
+  })
+}
+
+test "changes to the scale, the athletes and the grace hours reach the gates at once"
+    with scenarios {
+  with_server(() => {
+    cup = enter_teams("olga")
+    squad = cup.open_tournament()
+    staff = [squad.coach, squad.physio, squad.cook]
+    expect cup.patch("", `{"scale":[{"athletes":1,"staff":1},{"athletes":2,"staff":3}]}`).status()
+      == 200
+    expect staff.map(id => cup.admits(id, "hall")) == [true, false, false]
+
+    bea = cup.post("/delegations/nor/athletes", `{"name":"Bea","teams":["nor"]}`).text_at("id")
+    expect staff.all(id => cup.admits(id, "hall"))
+    expect cup.delete("/delegations/nor/athletes/{bea}").status() == 204
+    expect cup.get("/sites/hall/passes/{bea}").status() == 404
+    expect staff.map(id => cup.admits(id, "hall")) == [true, false, false]
+
+    _ = cup.enter("semi1", "den", "nor")
+    move_clock(5h)
+    expect cup.admits(squad.coach, "village") and not cup.admits(squad.coach, "hall")
+    expect cup.patch("", `{"grace_hours":{"venue":6,"housing":5}}`).status() == 200
+    expect cup.admits(squad.coach, "hall") and not cup.admits(squad.coach, "village")
+  })
+}
+
+test "a team that's deleted and entered again isn't still out" with scenarios {
+  with_server(() => {
+    cup = enter_teams("olga")
+    _ = cup.open_tournament()
+    cup.set("/matches", draw_body([]))
+    den = cup.below("/delegations/den")
+    expect den.delete("/teams/den").status() == 204
+    den.set("/teams/den", `{"name":"Denmark","sites":[]}`)
+    _ = den.post("/athletes", `{"name":"Dora","teams":["den"]}`)
+    expect den.get("/passes").text_at("athletes.0.status") == "active"
   })
 }

@@ -54,3 +54,21 @@ test "another delegation's transfer changes nothing that a manager is told" with
     expect paths.map(path => (dane.get(path).body, dane.delete("{path}/{id}").body)) == before
   })
 }
+
+test "a transfer goes by the current changeover hour, allowance and transferable passes"
+    with scenarios {
+  with_server(() => {
+    cup = enter_teams("olga")
+    Squad { coach, physio, cook, .. } = cup.open_tournament()
+    expect cup.patch("", `{"changeover_hour":23}`).status() == 200
+    cup.set("/delegations/nor/staff/{physio}", `{"name":"Physio"}`)
+    cup.set("/delegations/nor/staff/{coach}", `{"name":"Coach","transferable":true}`)
+    expect cup.transfer(physio, cook).text_at("error") == "not_transferable"
+    expect cup.transfer(coach, cook).text_at("due") == "2027-03-01T23:00:00.000Z"
+
+    move_clock(14h)
+    expect cup.get("/delegations/nor/staff").text_at("staff.0.id") == cook
+    _ = cup.enter("semi1", "den", "nor")
+    expect cup.transfer(cook, coach).text_at("error") == "not_active"
+  })
+}
