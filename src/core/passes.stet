@@ -73,6 +73,11 @@ pub fn Situation.passes(self, delegation: Delegation) -> Passes {
 
   claim every rank, pass in result.staff { @has_staff_doors(pass, delegation, rank) }
 
+  // A pass that's shown as inactive opens nothing.
+  claim every pass in result.athletes + result.staff {
+    pass.status is not :inactive or pass.doors.is_empty()
+  }
+
   strength = @strength(delegation.athletes)
   Passes {
     athletes_competing: strength.competing,

@@ -96,8 +96,9 @@ fn Tournament.change_result(edit self, edit rng: Rng) {
 // Most of the transfers that this asks for are refused, so it mostly asks for those.
 fn Tournament.change_staff(edit self, edit rng: Rng, at: Size) {
   (id, other, now) = ("s{rng.below(8)}", "s{rng.below(8)}", @model.now)
+  booking = "t{rng.below(2)}"  // so few that a cancellation often names a real one
   edit staff = @delegations[at].staff
-  match rng.below(30) {
+  match rng.below(40) {
     0 | 1 => {
       staffer = random_staffer(edit rng, id)
       staff.put(staffer, now)
@@ -108,11 +109,13 @@ fn Tournament.change_staff(edit self, edit rng: Rng, at: Size) {
       @model.parties[at].remove(id)
     }
     3 | 4 => @rank(edit rng, at)
-    5 | 6 => {
-      expect staff.cancel(id, now) == @model.parties[at].waiting.any(it => it.id == id)
-      @model.parties[at].waiting.retain(it => it.id != id)
+    5..=12 => {
+      expect staff.cancel(booking, now) == @model.parties[at].waiting.any(it => it.id == booking)
+      @model.parties[at].waiting.retain(it => it.id != booking)
     }
-    else => @book(at, Transfer { id, from: id, to: other, due: now + 4h * (1 + rng.below(6)) })
+    else => if not @model.parties[at].waiting.any(it => it.id == booking) {
+      @book(at, Transfer { id: booking, from: id, to: other, due: now + 4h * (1 + rng.below(6)) })
+    }
   }
 }
 
@@ -136,7 +139,7 @@ fn Tournament.book(edit self, at: Size, transfer: Transfer) {
 
 fn Tournament.step(edit self, edit rng: Rng) {
   for at in 0..@delegations.size {
-    for _ in 0..rng.below(5) { @change_staff(edit rng, at) }
+    for _ in 0..rng.below(10) { @change_staff(edit rng, at) }
   }
 
   if rng.below(4) == 0 {
