@@ -235,15 +235,30 @@ fn Situation.reach(self, delegation: Delegation, teams: [Text]) -> List<Reach> {
     }
   }
 
-  @sites.filter_map((code, site) => {
-    users = teams.filter(team => match site.kind {
-      :venue => @progress.has_reached(team, code)
-      :training_hall | :housing =>
-        delegation.teams.get(team) is some(entry) and entry.sites.has(code)
-    })
+  @sites.filter_map((code, site) => @reach_at(delegation, teams, code, site))
+}
 
-    Reach { site: code, grace: @grace.at(site.kind), standing: try @last_standing(users) }
+fn Situation.reach_at(
+  self,
+  delegation: Delegation,
+  teams: [Text],
+  code: Text,
+  site: Site,
+) -> Reach? {
+  claim if result is some(place) { place.site == code and place.grace == @grace.at(site.kind) }
+  claim every time: Moment {
+    (result is some(place) and lasts(place.standing, place.grace, time)) == any team in teams {
+      @is_site_of(delegation, team, code, site)
+        and lasts(@progress.standing(team), @grace.at(site.kind), time)
+    }
+  }
+
+  users = teams.filter(team => match site.kind {
+    :venue => @progress.has_reached(team, code)
+    :training_hall | :housing => delegation.teams.get(team) is some(entry) and entry.sites.has(code)
   })
+
+  Reach { site: code, grace: @grace.at(site.kind), standing: try @last_standing(users) }
 }
 
 fn Situation.issue(self, id: Str, name: Str, standing: Standing?, reach: [Reach]) -> Pass {
