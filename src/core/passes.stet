@@ -206,6 +206,7 @@ fn Situation.staff_standing(self, rank: Int, strength: Strength) -> Standing? {
     }
   }
 
+  // The nth latest exit is within its grace just while n exits are, so one lookup does for a count.
   prove every grace: Duration, time: Moment {
     if is_latest_first(strength.exits) {
       every at, since in strength.exits {

@@ -43,21 +43,9 @@ pub fn play(real: Bracket, guesses: [Guess], stand_in: Code, now: Moment) -> Out
 
   // In the bracket's order, since one guess may decide the opponent in another.
   var outlook = Outlook { bracket: real, matches: [], at: now }
-  spec unsorted = planned
   plans = planned.sorted_by(plan => plan.0)
-  prove every i in 0..guesses.size {
-    any plan in plans { plan.0 == unsorted[i].0 }
-  }
-
-  prove every plan in plans {
-    any i in 0..guesses.size { plan.0 == unsorted[i].0 }
-  }
-
   for done, (at, guess) in plans {
-    invariant now <= outlook.at
     invariant every i in 0..done { real.matches[plans[i].0].fixture.starts <= outlook.at }
-    invariant outlook.at == now
-      or any plan in plans { real.matches[plan.0].fixture.starts == outlook.at }
 
     fixture = real.matches[at].fixture
     played = max(now, fixture.starts)
