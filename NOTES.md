@@ -3,6 +3,7 @@
 ## Open questions
 - **When does grace begin after a correction?** A team that a correction puts out gets its full grace from then, even if it had already gone out in a later round that no longer counts. Reversing a match that leads nowhere, such as a final, starts no new grace. Going back to the result that the last correction replaced brings back that result's deadlines, even if they have passed, since the spec says "exactly". To give fresh grace instead, withdraw the result and enter it again.
 - **What does "transfer certain passes overnight" mean?** Here organizers mark staff passes as transferable. A delegation asks at any hour, and at the next nightly changeover two such people swap places on its ranked list.
+- **May a manager change who stays during grace?** Here a ranking is refused only if it opens a door that is shut. So until the first of a departing staff member's doors shuts, a manager can swap them with an active one, transferable or not.
 - **Does the champion stay?** Here a team with no match left is out, whether it won or lost, and its access winds down like any other's.
 
 ## Rules that must always hold
