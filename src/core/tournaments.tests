@@ -1,5 +1,4 @@
 // Plays random tournaments, and compares every pass with the model's after each step.
-import arrays
 import random { Rng }
 import ./bracket { Bracket }
 import ./chance {
@@ -24,8 +23,9 @@ data Tournament {
 }
 
 fn random_tournament(edit rng: Rng) -> Tournament {
-  [venue, training_hall, housing] =
-    arrays.map([4, 24, 48], usual => one_of(edit rng, [usual, usual, 0, 30]))
+  venue = one_of(edit rng, [4, 4, 0, 30])
+  training_hall = one_of(edit rng, [24, 24, 0, 30])
+  housing = one_of(edit rng, [48, 48, 0, 30])
   places: List<(Text, Kind, Int)> = chance.venues.map(code => (Text(code), Kind.venue, venue))
     + chance.training_halls.map(code => (code, Kind.training_hall, training_hall))
     + chance.housing.map(code => (code, Kind.housing, housing))
