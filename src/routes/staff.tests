@@ -1,5 +1,6 @@
 import server/scenarios { move_clock }
-import ../scenes { Squad, enter_teams, with_server }
+import ../core/samples { fixture }
+import ../scenes { Squad, draw_body, enter_teams, with_server }
 
 test "new staff join the bottom of the list, and an edit keeps their place" with scenarios {
   with_server(() => {
@@ -50,5 +51,49 @@ test "a walkover begins play, though no match has started" with scenarios {
     expect cup.enter("semi2", "fra", "swe").status() == 200
     expect nina.rank([cook, coach, physio]).text_at("error") == "needs_transfer"
     expect not cup.admits(cook, "village")
+  })
+}
+
+test "a ranking can't hand an active pass to someone who is in grace" with scenarios {
+  with_server(() => {
+    cup = enter_teams("olga")
+    Squad { coach, physio, cook, .. } = cup.open_tournament()
+    nina = cup.appoint("nina", `{"manager":"nor"}`)
+    _ = cup.patch("", `{"scale":[{"athletes":1,"staff":1},{"athletes":2,"staff":2}]}`)
+    cup.set("/delegations/nor/teams/nor-b", `{"name":"Norway B","sites":["village"]}`)
+    _ = cup.post("/delegations/nor/athletes", `{"name":"Bea","teams":["nor-b"]}`)
+    _ = cup.enter("semi1", "den", "nor")
+
+    expect nina.transfer(coach, physio).text_at("error") == "not_transferable"
+    expect nina.rank([physio, coach, cook]).status() == 409
+    move_clock(48h)
+    expect cup.admits(coach, "village") and not cup.admits(physio, "village")
+  })
+}
+
+test "a ranking can't hand on a pass that has no doors yet" with scenarios {
+  with_server(() => {
+    cup = enter_teams("olga")
+    Squad { coach, physio, cook, .. } = cup.open_tournament()
+    nina = cup.appoint("nina", `{"manager":"nor"}`)
+    cup.set("/delegations/nor/teams/nor", `{"name":"The hosts","sites":[]}`)
+    open = fixture("playoff", "hall", 0, [:team("den")], [:team("nor"), :team("swe")])
+    cup.set("/matches", draw_body([open]))
+    expect nina.rank([cook, physio, coach]).status() == 409
+  })
+}
+
+test "a ranking can't change whose passes a correction restores" with scenarios {
+  with_server(() => {
+    cup = enter_teams("olga")
+    Squad { coach, physio, cook, .. } = cup.open_tournament()
+    nina = cup.appoint("nina", `{"manager":"nor"}`)
+    _ = cup.enter("semi1", "den", "nor")
+    move_clock(48h)
+    expect nina.rank([physio, coach, cook]).status() == 200
+    expect nina.rank([physio, cook, coach]).status() == 409
+
+    _ = cup.enter("semi1", "nor", "den")
+    expect cup.admits(coach, "arena") and not cup.admits(cook, "arena")
   })
 }
