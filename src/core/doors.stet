@@ -46,6 +46,14 @@ spec fn Situation.allowance_with_grace(
   allowance(@scale, athletes.count(athlete => @any_lasts(athlete.teams, grace, time)))
 }
 
+// Whether the allowance reaches both of these ranks or neither, however far back exits are ignored.
+spec fn Situation.last_alike(self, athletes: [Athlete], one: Int, other: Int) -> Bool {
+  every grace: Duration, time: Moment {
+    allowed = @allowance_with_grace(athletes, grace, time)
+    (one < allowed) == (other < allowed)
+  }
+}
+
 spec fn Situation.is_open_to_rank(
   self,
   delegation: Delegation,

@@ -125,6 +125,15 @@ pub fn Situation.opens_staff_doors(self, before: Delegation, after: Delegation) 
     }
   }
 
+  // Otherwise nobody crosses the allowance, as it is now or as it was before any team went out.
+  claim if not result and before.athletes == after.athletes {
+    every rank, staffer in after.staff.ranking(@now) {
+      any was, same in before.staff.ranking(@now) {
+        same.id == staffer.id and @last_alike(before.athletes, was, rank)
+      }
+    }
+  }
+
   held = Map.of(@staff_passes(before, @strength(before.athletes)), pass => (pass.id, pass))
   @staff_passes(after, @strength(after.athletes)).any(pass => {
     not (held.get(pass.id) is some(was) and pass.doors.all(door => was.opens(door.site)))
