@@ -3,7 +3,6 @@
 ## Open questions
 - **When does grace begin after a correction?** A team that a correction puts out gets its full grace from then, even if it had already gone out in a later round that no longer counts. Reversing a match that leads nowhere, such as a final, starts no new grace. Going back to the result that the last correction replaced brings back that result's deadlines, even if they have passed, since the spec says "exactly". To give fresh grace instead, withdraw the result and enter it again.
 - **What does "transfer certain passes overnight" mean?** Here organizers mark staff passes as transferable. A delegation asks at any hour, and at the next nightly changeover two such people swap places on its ranked list.
-- **May a manager change who stays during grace?** Here a ranking is refused only if it opens a door that is shut. So until the first of a departing staff member's doors shuts, a manager can swap them with an active one, transferable or not.
 - **Does the champion stay?** Here a team with no match left is out, whether it won or lost, and its access winds down like any other's.
 
 ## Rules that must always hold
@@ -11,7 +10,7 @@
 2. Outside grace periods, a delegation never has more working staff passes than its allowance.
 3. Correcting a result restores exactly the access that the mistaken result removed.
 4. The staff who stay are those at the top of their delegation's list.
-5. A transfer moves only transferable passes, only overnight, and never makes an extra pass.
+5. Once play has begun, a delegation moves a pass only by a transfer. That moves only transferable passes, only overnight, and never makes an extra pass.
 6. A preview shows what the result would really do, and changes nothing.
 7. Only organizers run a championship, and no delegation sees or changes another's people.
 
@@ -25,7 +24,7 @@
 - If a new draw passes over a match's winner or loser, that applies to whichever team it turns out to be after a correction. A side that was settled by naming a team keeps that team, until it's drawn again.
 - A new draw is refused if it would undo a result that counts.
 - New staff join the bottom of the list. Deleting someone ends their pass at once, and moves up those below.
-- Once the first match has started or has a result, a manager's ranking is refused if it would open a door that is shut to someone. An organizer's isn't.
+- Once the first match has started or has a result, a manager can only reorder staff within a group: those who are active, those whose places went out at the same time, or those whom even the full delegation's allowance doesn't reach. An organizer can rank freely.
 - A transfer goes from an active pass to one that isn't, and each person can have one waiting. Its time is fixed when it's booked. It's dropped if either person is deleted or stops being transferable, and does nothing if the receiver ranks higher by then.
 - A correction doesn't undo rankings or transfers that were made meanwhile. The restored places go to whoever holds them now.
 - A preview plays each team's earliest unplayed match, even against an unknown opponent, as if the result came at its start. The real deadlines are later by the length of the match.

@@ -74,7 +74,7 @@ Proved, of the functions in src/core:
 - **Gates.** Each door's `until` is exactly when it shuts, unless there's a transfer or another change first. An inactive pass opens nothing. A lookup in a delegation finds each of its passes, as its list has them. Whether a pass that isn't active is called `grace` or `inactive` is otherwise only tested.
 - **Corrections.** A result that counts can always be reversed. Reversing a wrong result leaves every team's standing, venues and time of exit as if only the right one had been entered: at the correction, or at the mistake if the match leads nowhere. Putting back a result that was wrongly reversed, or withdrawing one that was wrongly entered, leaves them as if there had been no mistake. Any number of other results, corrections, withdrawals and new draws may come in between, such as one that settles an open choice, if each would be accepted both with the mistake and without. The proof leaves out a draw that changes a played match or makes a suspended result count, and a result that only the mistake made possible. Those are only tested.
 - **Transfers.** Applying them adds and loses nobody, moves only transferable passes, and moves nobody before their transfer is due. One is booked only from a transferable pass within the allowance to one outside it, if neither has another waiting. That a fair one is booked, that it's due at the changeover, and that the two then swap are only tested.
-- **Rankings.** Play has begun just if a match has started or has a result. A ranking adds and loses nobody, and one that passes the check for managers opens no door that was shut to its holder. That the route makes that check, and accepts a harmless ranking, is only tested.
+- **Rankings.** Play has begun just if a match has started or has a result. A ranking adds and loses nobody. One that passes the check for managers changes nobody's doors, and takes nobody across the allowance, as it is now or as it was before any of the exits. That the route makes that check, accepts a harmless ranking and saves the order that was sent is only tested.
 - **Previews.** A team's next match is the earliest undecided one that it's sure to play, and a preview is as of the start of the last of those, or now if that's later. That it shows what the results would do is only tested.
 
 Proved, of the server:

@@ -166,7 +166,7 @@ fn main() {
     json.object().put("from", first).put("to", last).finish(),
   )
 
-  // A manager's ranking is checked against every door, which an organizer's isn't.
+  // A manager's ranking is checked against every place's standing, which an organizer's isn't.
   nina = sign_up(url, "nina")
   _ = call(api, "PUT", "/championships/{cup}/roles/nina", `{"role":{"manager":"big"}}`)
   _ = call(

@@ -170,6 +170,16 @@ fn teams_in(exits: [(Text, Moment?)], at: Moment) -> List<Text> {
   exits.filter_map(((team, exit)) => if exit is some(since) and since <= at { none } else { team })
 }
 
+// Whether this order would have given the passes to other people, now or just before any exit.
+pub fn Model.moves_passes(self, party: Party, order: [Staffer]) -> Bool {
+  exits = party.teams.keys().map(team => (team, @exit(team)))
+  times = exits.filter_map(((_, exit)) => (try exit) - 1s) + [@now]
+  times.any(time => {
+    allowed = @allowance(party.strength(teams_in(exits, time)))
+    not order.first_items(allowed).all(staffer => party.staff.first_items(allowed).has(staffer))
+  })
+}
+
 // A site admits those whom it would have admitted one grace period ago, if there were no grace.
 // `is_entitled` says whether the holder has a place while just those teams are in.
 fn Model.pass(

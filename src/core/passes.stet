@@ -117,27 +117,39 @@ pub fn Situation.pass(self, delegation: Delegation, id: Str) -> Pass? {
   @staff_pass(ranking[rank], rank, @strength(delegation.athletes), reach)
 }
 
-// Whether going from one staff list to the other would open a door that is shut to someone now.
-pub fn Situation.opens_staff_doors(self, before: Delegation, after: Delegation) -> Bool {
-  claim result or every pass in @passes(after).staff {
-    any was in @passes(before).staff {
-      was.id == pass.id and every door in pass.doors { was.opens(door.site) }
+// Whether this new order for the staff would put anyone in a place with another standing. Shut
+// places differ too, since a correction may open them again.
+pub fn Situation.moves_passes(self, delegation: Delegation, order: [Staffer]) -> Bool {
+  // If not, nobody crosses the allowance, as it is now or as it was before any team went out.
+  claim result or every rank, staffer in order {
+    any was, same in delegation.staff.ranking(@now) {
+      same.id == staffer.id and @last_alike(delegation.athletes, was, rank)
     }
   }
 
-  // Otherwise nobody crosses the allowance, as it is now or as it was before any team went out.
-  claim if not result and before.athletes == after.athletes {
-    every rank, staffer in after.staff.ranking(@now) {
-      any was, same in before.staff.ranking(@now) {
-        same.id == staffer.id and @last_alike(before.athletes, was, rank)
+  // So nobody gains or loses a door, now or later.
+  claim result or every rank, staffer in order {
+    any was, same in delegation.staff.ranking(@now) {
+      same.id == staffer.id and every code: Text, time: Moment {
+        @is_open_to_rank(delegation, was, code, time)
+          == @is_open_to_rank(delegation, rank, code, time)
       }
     }
   }
 
-  held = Map.of(@staff_passes(before, @strength(before.athletes)), pass => (pass.id, pass))
-  @staff_passes(after, @strength(after.athletes)).any(pass => {
-    not (held.get(pass.id) is some(was) and pass.doors.all(door => was.opens(door.site)))
-  })
+  strength = @strength(delegation.athletes)
+  ranking = delegation.staff.ranking(@now)
+  for rank, staffer in order {
+    invariant every at in 0..rank {
+      ranking.find_where(same => same.id == order[at].id) is some(place)
+        and @last_alike(delegation.athletes, place, at)
+    }
+
+    was = ranking.find_where(same => same.id == staffer.id) else panic("a ranking adds nobody")
+    if @staff_standing(was, strength) != @staff_standing(rank, strength) { return true }
+  }
+
+  false
 }
 
 fn Situation.athlete_pass(self, delegation: Delegation, athlete: Athlete) -> Pass {

@@ -120,15 +120,12 @@ fn Tournament.change_staff(edit self, edit rng: Rng, at: Size) {
 }
 
 fn Tournament.rank(edit self, edit rng: Rng, at: Size) {
-  (before, held) = (@delegations[at], @model.passes(@model.parties[at]).staff)
+  (before, party) = (@delegations[at], @model.parties[at])
   rng.shuffle(edit @model.parties[at].staff)
   expect @delegations[at].staff.reorder(@model.parties[at].staff.map(it => it.id), @model.now)
 
-  lets_someone_in = @model.passes(@model.parties[at]).staff.any(pass => {
-    held.any(was => was.id == pass.id and pass.doors.any(door => not was.opens(door.site)))
-  })
-
-  expect @situation().opens_staff_doors(before, @delegations[at]) == lets_someone_in
+  order = @model.parties[at].staff
+  expect @situation().moves_passes(before, order) == @model.moves_passes(party, order)
 }
 
 fn Tournament.book(edit self, at: Size, transfer: Transfer) {

@@ -114,15 +114,16 @@ fn rank(
     )
 
     // Otherwise a new ranking would transfer any pass, at any hour.
+    order = entry.staff.ranking(tx.now)
     is_free = writer.may(:organize) or not writer.bracket(state).has_begun(tx.now)
-    if not is_free and writer.situation(state, tx.now).opens_staff_doors(before, entry) {
+    if not is_free and writer.situation(state, tx.now).moves_passes(before, order) {
       fail error.conflict(
-        "once play has begun, a ranking can't give anyone more access",
+        "once play has begun, a ranking can't hand one person's pass to another",
         code: "needs_transfer",
       )
     }
 
     state.save_delegation(championship, delegation, entry)
-    http.json_of(200, RankingView { staff: entry.staff.ranking(tx.now).map(view) })
+    http.json_of(200, RankingView { staff: order.map(view) })
   })
 }
