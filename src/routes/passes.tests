@@ -137,3 +137,22 @@ test "a team that's deleted and entered again isn't still out" with scenarios {
     expect den.get("/passes").text_at("athletes.0.status") == "active"
   })
 }
+
+test "a correction doesn't let in a team that had already gone out in a later round"
+    with scenarios {
+  with_server(() => {
+    cup = enter_teams("olga")
+    squad = cup.open_tournament()
+    _ = cup.enter("semi1", "nor", "den")
+    _ = cup.enter("semi2", "fra", "swe")
+    _ = cup.enter("final", "fra", "nor")
+    move_clock(500h)
+    expect cup.enter("semi1", "den", "nor").status() == 200
+    power_loss()
+    start([])
+
+    for id in [squad.athlete, squad.coach] {
+      expect not cup.admits(id, "hall") and not cup.admits(id, "village")
+    }
+  })
+}
