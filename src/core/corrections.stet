@@ -23,6 +23,29 @@ pub fn correcting_leaves_no_trace(
   (mended, clean)
 }
 
+// A result is reversed at one time or at another. That makes no difference to a team that was
+// already out, so a late correction can't let it in again.
+pub fn reversing_restarts_no_grace(
+  start: Bracket,
+  at: Size,
+  wrong: Result,
+  one_time: Moment,
+  other_time: Moment,
+) -> (Bracket, Bracket) {
+  require at < start.matches.size and start.matches[at].result == wrong
+  claim if succeeds and is_in_order(start.fixtures()) {
+    every team: Text {
+      start.progress().standing(team) is :competing
+        or result.0.progress().standing(team) == result.1.progress().standing(team)
+    }
+  }
+
+  var one = copy start, other = copy start
+  one.record(at, wrong.loser, wrong.winner, one_time)
+  other.record(at, wrong.loser, wrong.winner, other_time)
+  (one, other)
+}
+
 // A right result is reversed by mistake, and then put back.
 pub fn reinstating_leaves_no_trace(
   start: Bracket,

@@ -86,3 +86,24 @@ test "a mistake leaves no trace, whatever was entered or settled before it was f
     for mistake in Mistake.all { try_mistake(edit rng, mistake) }
   }
 }
+
+test "however many mistakes overlap, a reversal starts no grace for a team that was out" (
+  seed: u64,
+) {
+  var rng = random.new(seed)
+  start = drawn(random_draw(edit rng))
+  var twins = Twins { clean: start, mended: start, now: hour(0) }
+  for _ in 0..20 {
+    twins.step(edit rng, none)
+    (before, corrected) = (twins.clean.progress(), twins.now + 1h)
+    for at, game in twins.clean.matches {
+      wrong = before.decided.get(game.fixture.code) else continue
+      var cup = copy twins.clean
+      cup.record(at, wrong.loser, wrong.winner, corrected)
+      after = cup.progress()
+      for team in teams {
+        expect before.standing(team) is :competing or after.standing(team) != :out(corrected)
+      }
+    }
+  }
+}
