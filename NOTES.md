@@ -1,7 +1,7 @@
 # Notes
 
 ## Open questions
-- **When does grace begin after a correction?** A team that a correction puts out gets its full grace from then, even if it had already gone out in a later round that no longer counts. Reversing a match that leads nowhere, such as a final, starts no new grace. Going back to the result that the last correction replaced brings back that result's deadlines, even if they have passed, since the spec says "exactly". To give fresh grace instead, withdraw the result and enter it again.
+- **When does grace begin after a correction?** A team that a correction puts out gets its full grace from then, and one that was already out keeps the deadlines that it had. The alternative is to count from the mistake, which could lock the real loser out of its housing at once. Two cases do go back to old deadlines, even if those have passed, since the spec says "exactly": reversing a match that leads nowhere, such as a final, and going back to the result that the last correction replaced. To give fresh grace instead, withdraw the result and enter it again. So a result that's withdrawn by mistake can't be put back with its old deadlines.
 - **What does "transfer certain passes overnight" mean?** Here organizers mark staff passes as transferable. A delegation asks at any hour, and at the next nightly changeover two such people swap places on its ranked list.
 - **Does the champion stay?** Here a team with no match left is out, whether it won or lost, and its access winds down like any other's.
 

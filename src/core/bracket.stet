@@ -3,7 +3,7 @@ part corrections, drops, late_corrections
 
 import server/store
 import ./draw { Fixture, Flaw, Side, Source, first_flaw, is_in_order }
-import ./progress { Match, Progress, Result, counted_results, is_between, seated }
+import ./progress { Match, Progress, Result, Standing, counted_results, is_between, seated }
 import ./names { Code }
 
 pub type Bracket {
@@ -122,7 +122,7 @@ pub fn Bracket.record(edit self, at: Size, winner: Str, loser: Str, now: Moment)
     fail WrongTeams {}
   }
 
-  entered = Result { winner, loser, at: @grace_start(game, winner, loser, now) }
+  entered = @dated_result(game, winner, loser, now)
   match game.result {
     none => @overturned.swap_remove(game.fixture.code)  // A withdrawn result's history is over.
     some(replaced) => if not replaced.says(winner, loser) {
@@ -135,12 +135,17 @@ pub fn Bracket.record(edit self, at: Size, winner: Str, loser: Str, now: Moment)
 
 // A result starts new grace periods only if it's news to a team that it puts out. Otherwise a
 // correction would reopen doors that the mistake never closed.
-fn Bracket.grace_start(self, game: Match, winner: Str, loser: Str, now: Moment) -> Moment {
-  current = game.result else return now
+fn Bracket.dated_result(self, game: Match, winner: Str, loser: Str, now: Moment) -> Result {
+  fresh = Result { winner, loser, at: now }
+  current = game.result else return fresh
   code = game.fixture.code
-  if current.says(winner, loser) { return current.at }
-  if @overturned.get(code) is some(earlier) and earlier.says(winner, loser) { return earlier.at }
-  if current.says(loser, winner) and not @leads_on(code) { current.at } else { now }
+  if current.says(winner, loser) { return current }
+  if @overturned.get(code) is some(earlier) and earlier.says(winner, loser) { return earlier }
+  if not current.says(loser, winner) { return fresh }
+  if not @leads_on(code) { return Result { ..fresh, at: current.at } }
+
+  mistaken = @progress()
+  Result { ..fresh, winner_exit: mistaken.exit(winner), loser_exit: mistaken.exit(loser) }
 }
 
 // Whether another match takes this one's winner or loser.

@@ -43,10 +43,22 @@ test "a team that a correction puts out is out from the correction" {
   expect cup.progress().standing("den") == :out(hour(20))
 }
 
-test "a team that went out in a later round has new grace if a correction puts it out earlier" {
+test "a team that went out in a later round keeps its grace if a correction puts it out earlier" {
   var cup = played_out()
-  cup.record(1, "swe", "fra", hour(500))
-  expect cup.progress().standing("fra") == :out(hour(500))
+  cup.record(1, "swe", "fra", hour(each(42, 500)))
+  expect cup.progress().standing("fra") == :out(hour(41))
+
+  cup.record(2, "nor", "swe", hour(600))
+  expect cup.progress().standing("fra") == :out(hour(41))
+}
+
+test "a correction can start one team's grace and leave the other's ended" {
+  var cup = played_out()
+  cup.withdraw(1)
+  cup.record(1, "swe", "fra", hour(50))
+  cup.record(1, "fra", "swe", hour(500))
+  expect cup.progress().standing("swe") == :out(hour(500))
+  expect cup.progress().standing("fra") == :out(hour(50))
 }
 
 test "reversing a final lets neither team back in" {
@@ -133,11 +145,11 @@ test "the proofs of late corrections cover other results and a settled choice" {
     :entry(3, "isl", "swe", hour(37)),
   ]
 
-  corrected = correcting_late_leaves_no_trace(cup, 0, right, changes, hour(38))
-  expect corrected.mended.progress().standing("den") == :out(hour(38))
+  (_, corrected) = correcting_late_leaves_no_trace(cup, 0, right, changes, hour(38))
+  expect corrected.standing("den") == :out(hour(38))
   expect withdrawing_late_leaves_no_trace(cup, 0, right, changes) succeeds
 
   cup.record(0, "nor", "den", hour(11))
-  reinstated = reinstating_late_leaves_no_trace(cup, 0, right, hour(12), changes, hour(38))
-  expect reinstated.mended.progress().standing("den") == :out(hour(20))
+  (_, reinstated) = reinstating_late_leaves_no_trace(cup, 0, right, hour(12), changes, hour(38))
+  expect reinstated.standing("den") == :out(hour(20))
 }

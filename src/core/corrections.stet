@@ -3,7 +3,7 @@
 part of bracket
 
 // A result is entered the wrong way round, and then put right. That's as if only the right one had
-// been entered: at the correction, or at the mistake if the match leads nowhere.
+// been entered, except that it's `heard_late` if the match leads on.
 pub fn correcting_leaves_no_trace(
   start: Bracket,
   at: Size,
@@ -17,33 +17,53 @@ pub fn correcting_leaves_no_trace(
 
   var mended = copy start, clean = copy start
   mended.record(at, loser, winner, mistaken)
+  clean.record(at, winner, loser, mistaken)
+  if start.leads_on(start.matches[at].fixture.code) {
+    clean.matches[at].result = heard_late(winner, loser, mended.progress(), corrected)
+  }
+
   mended.record(at, winner, loser, corrected)
-  is_news = start.leads_on(start.matches[at].fixture.code)
-  clean.record(at, winner, loser, if is_news { corrected } else { mistaken })
   (mended, clean)
 }
 
+// A result whose grace counts from the correction, or for a team that was out by then, from its
+// exit.
+fn heard_late(winner: Str, loser: Str, mistaken: Progress, corrected: Moment) -> Result {
+  Result {
+    winner,
+    loser,
+    at: corrected,
+    winner_exit: mistaken.exit(winner),
+    loser_exit: mistaken.exit(loser),
+  }
+}
+
 // A result is reversed at one time or at another. That makes no difference to a team that was
-// already out, so a late correction can't let it in again.
+// already out, so a late correction can't let it in again. Returns its standing before, and after
+// each.
 pub fn reversing_restarts_no_grace(
   start: Bracket,
   at: Size,
   wrong: Result,
   one_time: Moment,
   other_time: Moment,
-) -> (Bracket, Bracket) {
+  team: Text,
+) -> (Standing, Standing, Standing) {
   require at < start.matches.size and start.matches[at].result == wrong
-  claim if succeeds and is_in_order(start.fixtures()) {
-    every team: Text {
-      start.progress().standing(team) is :competing
-        or result.0.progress().standing(team) == result.1.progress().standing(team)
-    }
+  claim if succeeds and is_in_order(start.fixtures()) and result.0 is :out(_) {
+    result.1 == result.2
   }
 
   var one = copy start, other = copy start
   one.record(at, wrong.loser, wrong.winner, one_time)
   other.record(at, wrong.loser, wrong.winner, other_time)
-  (one, other)
+  before = start.progress().standing(team)
+  (first, second) = (one.progress().standing(team), other.progress().standing(team))
+  prove if is_in_order(start.fixtures()) and before is :out(_) { first == second } by {
+    progress.only_own_times_matter(team, one.matches, other.matches, start.dropped)
+  }
+
+  (before, first, second)
 }
 
 // A right result is reversed by mistake, and then put back.

@@ -14,31 +14,34 @@ pub data NotCovered {}
 pub data Twins { clean: Bracket, mended: Bracket, at: Size }
 
 // A result is entered the wrong way round, and put right after any number of other changes. That's
-// as if the right one had been entered, except that its grace may count from the correction.
+// as if the right one had been entered, except that it's `heard_late` if the match leads on.
 pub fn correcting_late_leaves_no_trace(
   start: Bracket,
   at: Size,
   right: Result,
   changes: [Change],
   corrected: Moment,
-) -> Twins {
+) -> (Progress, Progress) {
   require at < start.matches.size and start.matches[at].result is none
-  claim if succeeds and start.has_unique_codes() {
-    give_same_access(result.clean.progress(), result.mended.progress())
-  }
+  claim if succeeds and start.has_unique_codes() { give_same_access(result.0, result.1) }
 
   var twins = Twins { clean: start, mended: start, at }
   twins.clean.record(at, right.winner, right.loser, right.at)
   twins.mended.record(at, right.loser, right.winner, right.at)
   twins.make_all(changes)
-  is_news = twins.mended.leads_on(start.matches[at].fixture.code)
-  twins.mended.record(twins.at, right.winner, right.loser, corrected)
-  if is_news {
-    twins.clean.matches[twins.at].result = Result { ..right, at: corrected }
+  if twins.mended.leads_on(start.matches[at].fixture.code) {
+    twins.clean.matches[twins.at].result =
+      heard_late(right.winner, right.loser, twins.mended.progress(), corrected)
   }
 
-  proof same_records_give_same_access(twins.clean, twins.mended)
-  twins
+  twins.mended.record(twins.at, right.winner, right.loser, corrected)
+  prove if start.has_unique_codes() { have_same_drops(twins.clean, twins.mended) }
+  prove if start.has_unique_codes() {
+    twins.clean.matches[twins.at] == twins.mended.matches[twins.at]
+  }
+
+  prove if start.has_unique_codes() { twins.clean.matches == twins.mended.matches }
+  twins.outcomes()
 }
 
 // A right result is reversed by mistake, and put back after any number of other changes.
@@ -49,18 +52,21 @@ pub fn reinstating_late_leaves_no_trace(
   mistaken: Moment,
   changes: [Change],
   corrected: Moment,
-) -> Twins {
+) -> (Progress, Progress) {
   require at < start.matches.size and start.matches[at].result == right
-  claim if succeeds and start.has_unique_codes() {
-    give_same_access(result.clean.progress(), result.mended.progress())
-  }
+  claim if succeeds and start.has_unique_codes() { give_same_access(result.0, result.1) }
 
   var twins = Twins { clean: start, mended: start, at }
   twins.mended.record(at, right.loser, right.winner, mistaken)
   twins.make_all(changes)
   twins.mended.record(twins.at, right.winner, right.loser, corrected)
-  proof same_records_give_same_access(twins.clean, twins.mended)
-  twins
+  prove if start.has_unique_codes() { have_same_drops(twins.clean, twins.mended) }
+  prove if start.has_unique_codes() {
+    twins.clean.matches[twins.at] == twins.mended.matches[twins.at]
+  }
+
+  prove if start.has_unique_codes() { twins.clean.matches == twins.mended.matches }
+  twins.outcomes()
 }
 
 // A result is entered for an unplayed match, and withdrawn after any number of other changes.
@@ -69,18 +75,21 @@ pub fn withdrawing_late_leaves_no_trace(
   at: Size,
   wrong: Result,
   changes: [Change],
-) -> Twins {
+) -> (Progress, Progress) {
   require at < start.matches.size and start.matches[at].result is none
-  claim if succeeds and start.has_unique_codes() {
-    give_same_access(result.clean.progress(), result.mended.progress())
-  }
+  claim if succeeds and start.has_unique_codes() { give_same_access(result.0, result.1) }
 
   var twins = Twins { clean: start, mended: start, at }
   twins.mended.record(at, wrong.winner, wrong.loser, wrong.at)
   twins.make_all(changes)
   twins.mended.withdraw(twins.at)
-  proof same_records_give_same_access(twins.clean, twins.mended)
-  twins
+  prove if start.has_unique_codes() { have_same_drops(twins.clean, twins.mended) }
+  prove if start.has_unique_codes() {
+    twins.clean.matches[twins.at] == twins.mended.matches[twins.at]
+  }
+
+  prove if start.has_unique_codes() { twins.clean.matches == twins.mended.matches }
+  twins.outcomes()
 }
 
 spec fn give_same_access(one: Progress, other: Progress) -> Bool {
@@ -90,10 +99,12 @@ spec fn give_same_access(one: Progress, other: Progress) -> Bool {
   }
 }
 
-proof fn same_records_give_same_access(one: Bracket, other: Bracket) {
-  claim if one.matches == other.matches and have_same_drops(one, other) {
-    give_same_access(one.progress(), other.progress())
+fn Twins.outcomes(self) -> (Progress, Progress) {
+  claim if @clean.matches == @mended.matches and have_same_drops(@clean, @mended) {
+    give_same_access(result.0, result.1)
   }
+
+  (@clean.progress(), @mended.progress())
 }
 
 spec fn have_same_drops(one: Bracket, other: Bracket) -> Bool {
@@ -155,6 +166,15 @@ fn Twins.record(edit self, at: Size, winner: Str, loser: Str, now: Moment) {
   claim if succeeds and (old self).differ_only_in_mistake() { @follow(old self) }
 
   if at == @at { fail NotCovered {} }
+
+  // A reversal keeps its teams' exits, even those that the mistake gave them.
+  if @clean.matches[at].result is some(was) and was.says(loser, winner) {
+    (clean, mended) = (@clean.progress(), @mended.progress())
+    if clean.exit(winner) != mended.exit(winner) or clean.exit(loser) != mended.exit(loser) {
+      fail NotCovered {}
+    }
+  }
+
   @clean.record(at, winner, loser, now)
   @mended.record(at, winner, loser, now)
 }

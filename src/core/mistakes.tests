@@ -6,7 +6,9 @@ import ./chance { changed_draw, random_draw, teams, venues }
 import ./progress { seated }
 import ./samples { drawn, hour }
 
-data Twins { clean: Bracket, mended: Bracket, now: Moment }
+// If another result is reversed meanwhile, its teams keep the exits that they have then, which the
+// mistake may have changed. `kept` has each such team, with the earlier and the later of the two.
+data Twins { clean: Bracket, mended: Bracket, now: Moment, kept: List<(Text, Moment, Moment)> = [] }
 
 // A winner and a loser for the match at this position, if its teams are known.
 fn pick_result(edit rng: Rng, cup: Bracket, at: Size) -> (Text, Text)? {
@@ -37,9 +39,16 @@ fn Twins.step(edit self, edit rng: Rng, spared: Size?) {
     (winner, loser) = pick_result(edit rng, clean, at) else return
     clean.record(at, winner, loser, now)
     mended.record(at, winner, loser, now) catch _ { return }
+    if @clean.matches[at].result is some(was) and was.says(loser, winner) {
+      for team in [winner, loser] {
+        (one, other) =
+          (@clean.progress().exit(team) else now, @mended.progress().exit(team) else now)
+        @kept.push((team, min(one, other), max(one, other)))
+      }
+    }
   }
 
-  self = Twins { clean, mended, now }
+  self = Twins { ..self, clean, mended }
 }
 
 type Mistake = entered_backward | reversed_later | entered_unplayed
@@ -62,7 +71,7 @@ fn try_mistake(edit rng: Rng, mistake: Mistake) {
   twins.mended.record(at, loser, winner, twins.now) catch _ { return }
   for _ in 0..rng.below(10) { twins.step(edit rng, at) }
 
-  corrected = twins.now + 1h
+  (mistaken, corrected) = (twins.mended.progress(), twins.now + 1h)
   if mistake is :entered_unplayed {
     twins.mended.withdraw(at)
   } else if twins.clean.decided().has(twins.clean.matches[at].fixture.code) {
@@ -74,9 +83,17 @@ fn try_mistake(edit rng: Rng, mistake: Mistake) {
     expect venues.all(venue => mended.has_reached(team, venue) == clean.has_reached(team, venue))
     if mended.standing(team) == clean.standing(team) { continue }
 
-    // All that may differ is that a team's grace begins when it hears the right result.
+    exits = [clean, mended].filter_map(progress => progress.exit(team))
+    expect exits.size == 2
+    if twins.kept.any(
+      ((code, first, last)) => code == team and exits.all(it => first <= it <= last)
+    ) {
+      continue
+    }
+
+    // All else that may differ is that a team's grace begins when it first hears that it's out.
     expect mistake is :entered_backward and (team == winner or team == loser)
-    expect clean.standing(team) is :out(_) and mended.standing(team) == :out(corrected)
+    expect exits[0] < exits[1] and exits[1] == (mistaken.exit(team) else corrected)
   }
 }
 

@@ -3,7 +3,6 @@
 import ./delegation { Athlete, Team }
 import ./draw { Fixture, Source }
 import ./passes { Door, Pass, Passes, Status }
-import ./progress { Result }
 import ./scale { Step }
 import ./staff_list { Staffer, Transfer }
 
@@ -14,20 +13,23 @@ pub data Party {
   waiting: List<Transfer> = [],
 }
 
+// A result. `heard` is when each team's grace begins, if it has no more matches.
+pub data Entry { winner: Text, loser: Text, heard: Map<Text, Moment> }
+
 pub data Model {
   now: Moment,
   scale: List<Step>,
   grace_by_site: List<(Text, Int)>,  // in hours
   parties: List<Party>,
   draw: List<Fixture> = [],
-  entered: Map<Text, List<Result>> = Map(),  // by match, since it was last withdrawn
+  entered: Map<Text, List<Entry>> = Map(),  // by match, since it was last withdrawn
   passed_over: List<(Source, Moment)> = [],
 }
 
 fn Model.game(self, code: Str) -> Fixture? { @draw.first_where(game => game.code == code) }
 
 // The match's result, if it counts.
-pub fn Model.outcome(self, game: Fixture) -> Result? {
+pub fn Model.outcome(self, game: Fixture) -> Entry? {
   entered = try (try @entered.get(game.code)).last()
   players = @players(game)
   if players.has(entered.winner) and players.has(entered.loser) { entered } else { none }
@@ -70,14 +72,22 @@ pub fn Model.record(edit self, game: Fixture, winner: Str, loser: Str) -> Bool {
     sources.has(:winner_of(game.code)) or sources.has(:loser_of(game.code))
   })
 
-  at = match history.reversed() {
+  entered = match history.reversed() {
     [latest, ..] if latest.winner == winner and latest.loser == loser => return true
-    [_, earlier, ..] if earlier.winner == winner and earlier.loser == loser => earlier.at
-    [latest, ..] if latest.winner == loser and latest.loser == winner and not leads_on => latest.at
-    else => @now
+    [_, earlier, ..] if earlier.winner == winner and earlier.loser == loser => earlier
+    [latest, ..] if latest.winner == loser and latest.loser == winner => Entry {
+      winner,
+      loser,
+      heard: if leads_on {
+        Map.of(players, team => (team, @exit(team) else @now))
+      } else {
+        latest.heard
+      },
+    }
+    else => Entry { winner, loser, heard: Map.of(players, team => (team, @now)) }
   }
 
-  @entered.get_or_insert(game.code, []).push(Result { winner, loser, at })
+  @entered.get_or_insert(game.code, []).push(entered)
   true
 }
 
@@ -105,9 +115,9 @@ pub fn Model.redraw(edit self, draw: List<Fixture>) -> Bool {
 pub fn Model.exit(self, team: Str) -> Moment? {
   if @unplayed().any(game => @possible(game).has(team)) { return none }
   results = @draw.filter_map(game => @outcome(game))
-  own = results.filter(entered => entered.winner == team or entered.loser == team)
+  own = results.filter(entered => entered.heard.has(team))
   drops = @passed_over.filter(((source, _)) => @gives(source, false).has(team))
-  (own.map(entered => entered.at) + drops.map(((_, at)) => at)).max()
+  (own.map(entered => entered.heard[team]) + drops.map(((_, at)) => at)).max()
 }
 
 fn Party.strength(self, teams: [Text]) -> Int {

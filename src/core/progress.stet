@@ -1,11 +1,19 @@
 // How far each team has come. It's worked out from the results every time and never stored, so a
 // mistaken result leaves nothing behind.
-part standings
+part standings, timing
 
 import ./draw { Fixture, Source, is_in_order }
 
-// Grace periods count from `at`.
-pub data Result { winner: Text, loser: Text, at: Moment }
+// Grace periods count from `at`, except for a team that was already out when this reversed another
+// result. That team keeps the exit that it had.
+pub data Result {
+  winner: Text,
+  loser: Text,
+  at: Moment,
+  winner_exit: Moment? = none,
+  loser_exit: Moment? = none,
+}
+
 pub data Match { fixture: Fixture, result: Result? }
 
 pub type Standing = competing | out(since: Moment)
@@ -55,6 +63,10 @@ pub fn Progress.standing(self, team: Str) -> Standing {
   } else {
     :competing
   }
+}
+
+pub fn Progress.exit(self, team: Str) -> Moment? {
+  if @standing(team) is :out(since) { since } else { none }
 }
 
 pub fn Progress.has_reached(self, team: Str, venue: Str) -> Bool { @venues.has((team, venue)) }
@@ -149,7 +161,8 @@ fn exit_times(decided: Map<Text, Result>, dropped: Map<Source, Moment>) -> Map<T
   }
 
   claim every _, played in decided {
-    stays_until(result, played.winner, played.at) and stays_until(result, played.loser, played.at)
+    stays_until(result, played.winner, played.winner_exit else played.at)
+      and stays_until(result, played.loser, played.loser_exit else played.at)
   }
 
   var exits = Map<Text, Moment>()
@@ -158,8 +171,8 @@ fn exit_times(decided: Map<Text, Result>, dropped: Map<Source, Moment>) -> Map<T
   }
 
   for _, played in decided {
-    keep_latest(edit exits, played.winner, played.at)
-    keep_latest(edit exits, played.loser, played.at)
+    keep_latest(edit exits, played.winner, played.winner_exit else played.at)
+    keep_latest(edit exits, played.loser, played.loser_exit else played.at)
   }
 
   exits

@@ -47,7 +47,9 @@ spec fn is_last_end(
   end: Moment?,
 ) -> Bool {
   follows_results = every _, played in decided {
-    if played.winner == team or played.loser == team { end is some(last) and played.at <= last }
+    (played.winner != team or (end is some(last) and (played.winner_exit else played.at) <= last))
+      and (played.loser != team
+        or (end is some(last) and (played.loser_exit else played.at) <= last))
   }
 
   follows_drops = every source, at in dropped {
@@ -66,7 +68,8 @@ spec fn is_end(
   end: Moment,
 ) -> Bool {
   is_result = any _, played in decided {
-    (played.winner == team or played.loser == team) and end == played.at
+    (played.winner == team and end == (played.winner_exit else played.at))
+      or (played.loser == team and end == (played.loser_exit else played.at))
   }
 
   is_result or any source, at in dropped { sends(source, decided, team) and end == at }

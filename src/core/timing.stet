@@ -1,0 +1,78 @@
+// Proves that a team's standing doesn't depend on the times that results have for other teams.
+part of progress
+
+// Whether these have the same winner and loser, and the same time for this team.
+spec fn agree_for(team: Text, one: Result?, other: Result?) -> Bool {
+  first = one else return other is none
+  second = other else return false
+  first.winner == second.winner
+    and first.loser == second.loser
+    and (first.winner != team
+      or (first.winner_exit else first.at) == (second.winner_exit else second.at))
+    and (first.loser != team
+      or (first.loser_exit else first.at) == (second.loser_exit else second.at))
+}
+
+pub spec fn all_agree_for(team: Text, one: [Match], other: [Match]) -> Bool {
+  one.size == other.size and every at, game in one {
+    game.fixture == other[at].fixture and agree_for(team, game.result, other[at].result)
+  }
+}
+
+pub proof fn only_own_times_matter(
+  team: Text,
+  one: [Match],
+  other: [Match],
+  dropped: Map<Source, Moment>,
+) {
+  require is_in_order(one.map(game => game.fixture)) and all_agree_for(team, one, other)
+  claim Progress(one, dropped).standing(team) == Progress(other, dropped).standing(team)
+
+  (first, second) = (counted_results(one), counted_results(other))
+  prove is_in_order(other.map(game => game.fixture))
+  same_results_count(team, one, other, first, second, one.size)
+  prove every code: Text { agree_for(team, first.get(code), second.get(code)) }
+  prove every source: Source { sends(source, first, team) == sends(source, second, team) }
+  prove is_awaited(one, first, team) == is_awaited(other, second, team)
+  prove every end: Moment {
+    is_end(first, dropped, team, end) == is_end(second, dropped, team, end)
+  }
+}
+
+spec fn are_counted(decided: Map<Text, Result>, matches: [Match]) -> Bool {
+  are_drawn = every code, _ in decided {
+    any game in matches { game.fixture.code == code }
+  }
+
+  are_drawn and every game in matches {
+    decided.get(game.fixture.code)
+      == if has_fitting_result(game, decided) { game.result } else { none }
+  }
+}
+
+proof fn same_results_count(
+  team: Text,
+  one: [Match],
+  other: [Match],
+  first: Map<Text, Result>,
+  second: Map<Text, Result>,
+  count: Int,
+) {
+  require is_in_order(one.map(game => game.fixture)) and all_agree_for(team, one, other)
+  require are_counted(first, one) and are_counted(second, other) and count <= one.size
+  claim every at in 0..count {
+    agree_for(team, first.get(one[at].fixture.code), second.get(one[at].fixture.code))
+  }
+
+  if count > 0 {
+    same_results_count(team, one, other, first, second, count - 1)
+    fixture = one[count - 1].fixture
+    prove every source: Source {
+      if fixture.takes(source) and source.feeder() is some(code) {
+        agree_for(team, first.get(code), second.get(code))
+      }
+    }
+
+    prove has_fitting_result(one[count - 1], first) == has_fitting_result(other[count - 1], second)
+  }
+}
