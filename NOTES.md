@@ -20,7 +20,7 @@
 - An athlete in several teams counts once, until the last of them is out. With no athletes competing, the allowance is 0.
 - Changes to the scale, the grace hours or the athletes apply at once, with no grace of their own.
 - A result can be entered before its match starts, as for a walkover. A match can't end in a tie.
-- If a correction puts another team in a later match, that match's result is kept but doesn't count (`"counts":false`), so its teams are in again. It counts again if the correction is undone. If that match is drawn again meanwhile, grace counts from the new draw for the teams that this leaves with no match.
+- If a correction puts another team in a later match, that match's result is kept but doesn't count (`"counts":false`), so its teams are in again. It counts again if the correction is undone, unless its match was canceled meanwhile. If that match is drawn again meanwhile, grace counts from the new draw for the teams that this leaves with no match.
 - If a new draw passes over a match's winner or loser, that applies to whichever team it turns out to be after a correction. A side that was settled by naming a team keeps that team, until it's drawn again.
 - A new draw is refused if it would undo a result that counts.
 - New staff join the bottom of the list. Deleting someone ends their pass at once, and moves up those below.

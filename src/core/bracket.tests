@@ -76,6 +76,14 @@ test "a correction suspends later results, and undoing it brings them back" {
   expect cup.progress() == played_out().progress()
 }
 
+test "a suspended result ends with its match, even if that code is drawn again" {
+  var cup = played_out()
+  cup.record(0, "den", "nor", hour(50))
+  cup = cup.redrawn(knockout()[..2], hour(51))
+  cup.record(0, "nor", "den", hour(52))
+  expect cup.redrawn(knockout(), hour(53)).progress().standing(each("nor", "fra")) == :competing
+}
+
 test "a result that was entered too early and withdrawn doesn't use up anyone's grace" {
   var cup = drawn(knockout())
   cup.record(0, "nor", "den", hour(1))

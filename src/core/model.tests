@@ -95,6 +95,7 @@ pub fn Model.redraw(edit self, draw: List<Fixture>) -> Bool {
   if draw.any(game => game.home.size == 1 and game.home == game.away) { return false }
 
   var next = Model { ..self, draw }
+  next.entered.retain((code, _) => draw.any(game => game.code == code))
   for game in @draw {
     if @outcome(game) is not none {
       if next.outcome(next.game(game.code) else return false) is none { return false }
