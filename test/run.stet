@@ -4,45 +4,13 @@ import json
 import settings
 import unix
 import web
+import ./driver { call, sign_up, start }
 
 const venues = 50
 const lodgings = 50
 const teams = 200
 const people = 1_000
 const matches = 2_000
-
-// Starts the server, and waits until it says that it's ready.
-fn start() -> exec.Child {
-  program = settings.program("PROGRAM") else panic("PROGRAM isn't set")
-  options = exec.Start { output: :pipe, overrides: exec.any_environment() }
-  :started(server) = exec.start(program, options) else panic("the server didn't start")
-  if Exec.stream(server, :output)?.next() is none { panic("the server didn't start") }
-  server
-}
-
-// Fails unless the reply is a 2xx. Slow calls are printed.
-fn call(api: web.Client, method: Str, path: Url, body: Str = "") -> json.Doc {
-  began = Clock.monotonic()
-  reply = api.request(path, web.Request { method, body: :bytes("application/json", body) })
-  took = Clock.monotonic() - began
-  if took > 100ms {
-    Console.print("{method} {Str(path).first_bytes(100)} took {took}")
-  }
-
-  json.parse(reply.body)
-}
-
-fn sign_up(url: Url, name: Str) -> web.Client {
-  var api = web.Client { site: web.site(url) }
-  joined = call(
-    api,
-    "POST",
-    "/join",
-    json.object().put("name", name).put("password", "a long password").finish(),
-  )
-  api.auth = web.bearer_from_secret(copy joined.at("token").text(), url)
-  api
-}
 
 fn named() -> json.Writer { json.object().put("name", "n".repeat(200)) }
 
