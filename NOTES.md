@@ -4,6 +4,7 @@
 - **When does grace begin after a correction?** A team that a correction puts out gets its full grace from then, and one that was already out keeps the deadlines that it had. The alternative is to count from the mistake, which could lock the real loser out of its housing at once. Two cases do go back to old deadlines, even if those have passed, since the spec says "exactly": reversing a match that leads nowhere, such as a final, and going back to the result that the last correction replaced. To give fresh grace instead, withdraw the result and enter it again. So a result that's withdrawn by mistake can't be put back with its old deadlines.
 - **What does "transfer certain passes overnight" mean?** Here organizers mark staff passes as transferable. A delegation asks at any hour, and at the next nightly changeover two such people swap places on its ranked list.
 - **Does the champion stay?** Here a team with no match left is out, whether it won or lost, and its access winds down like any other's.
+- **Who may found a championship?** Here anyone who can reach the server. The quotas let one member fill 512 MB in about ten seconds, which stops everyone's draws, accreditations and transfers. The alternative is a list of approved founders.
 
 ## Rules that must always hold
 1. Nobody is treated as eliminated while a placement match, or any other, remains possible for them.
@@ -30,4 +31,5 @@
 - A preview plays each team's earliest unplayed match, even against an unknown opponent, as if the result came at its start. The real deadlines are later by the length of the match.
 - A site can't change its kind. Sites, teams and delegations can't be deleted while in use. Team codes are unique in a championship.
 - A member has one role in a championship, and a championship always has an organizer. A member's name can't be an email address.
+- When the server's memory is nearly full, other changes get 507, but a small reserve still lets organizers enter, correct and withdraw results, and delete people and roles.
 - Quotas: a member founds 50 championships. Each has 5,000 roles, 100 sites, 300 delegations, 1,000 steps in its scale and 2,000 matches, with 32 sources a side. A delegation has 200 teams, 1,000 athletes and 1,000 staff. A team has 10 sites, and an athlete 20 teams. Grace is at most a year.

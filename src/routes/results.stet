@@ -33,6 +33,7 @@ fn record(
     }
 
     state.save_bracket(championship, drawn)
+    tx.allow_when_full()
     http.json_of(200, matches.view(drawn.matches[at], drawn.progress()))
   })
 }
@@ -42,6 +43,7 @@ fn withdraw(caller: SignedIn<Text>, request: Request, championship: Str, code: C
     var drawn = access.organizer(state, tx, championship).bracket(state)
     drawn.withdraw(error.found(drawn.position(code)))
     state.save_bracket(championship, drawn)
+    tx.allow_when_full()
     http.empty(204)
   })
 }
