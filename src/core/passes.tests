@@ -1,5 +1,5 @@
 import ./bracket { Bracket }
-import ./samples { drawn, hour, knockout, situation, union, with_bronze }
+import ./samples { drawn, fixture, hour, knockout, situation, union, with_bronze }
 
 // A pass's status and doors, each with the hour that it closes.
 fn describe(pass: Pass) -> Text {
@@ -55,4 +55,17 @@ test "a placement match keeps everyone's access, however long it waits" {
   cup.record(0, "den", "nor", hour(11))
   expect athletes(cup, 9_999)[0] == "active hall annex gym village"
   expect situation(cup, 9_999).passes(union()).allowance == 3
+}
+
+// This is an open question in NOTES.md.
+test "if a correction swaps two of a delegation's teams, the staff for both get grace" {
+  var cup = drawn([
+    fixture("derby", "hall", 10, [:team("nor")], [:team("fra")]),
+    fixture("final", "hall", 900, [:winner_of("derby")], [:team("den")]),
+  ])
+  cup.record(0, "fra", "nor", hour(11))
+  expect staff(cup, 100)[2] == "inactive"
+
+  cup.record(0, "nor", "fra", hour(100))
+  expect staff(cup, 100)[2..] == ["grace hall<104 gym<124 village<148", "inactive"]
 }
