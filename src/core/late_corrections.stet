@@ -36,10 +36,6 @@ pub fn correcting_late_leaves_no_trace(
 
   twins.mended.record(twins.at, right.winner, right.loser, corrected)
   prove if start.has_unique_codes() { have_same_drops(twins.clean, twins.mended) }
-  prove if start.has_unique_codes() {
-    twins.clean.matches[twins.at] == twins.mended.matches[twins.at]
-  }
-
   prove if start.has_unique_codes() { twins.clean.matches == twins.mended.matches }
   twins.outcomes()
 }
@@ -61,10 +57,6 @@ pub fn reinstating_late_leaves_no_trace(
   twins.make_all(changes)
   twins.mended.record(twins.at, right.winner, right.loser, corrected)
   prove if start.has_unique_codes() { have_same_drops(twins.clean, twins.mended) }
-  prove if start.has_unique_codes() {
-    twins.clean.matches[twins.at] == twins.mended.matches[twins.at]
-  }
-
   prove if start.has_unique_codes() { twins.clean.matches == twins.mended.matches }
   twins.outcomes()
 }
@@ -84,10 +76,6 @@ pub fn withdrawing_late_leaves_no_trace(
   twins.make_all(changes)
   twins.mended.withdraw(twins.at)
   prove if start.has_unique_codes() { have_same_drops(twins.clean, twins.mended) }
-  prove if start.has_unique_codes() {
-    twins.clean.matches[twins.at] == twins.mended.matches[twins.at]
-  }
-
   prove if start.has_unique_codes() { twins.clean.matches == twins.mended.matches }
   twins.outcomes()
 }
@@ -99,6 +87,7 @@ spec fn give_same_access(one: Progress, other: Progress) -> Bool {
   }
 }
 
+// How far the teams have come without the mistake, and with it.
 fn Twins.outcomes(self) -> (Progress, Progress) {
   claim if @clean.matches == @mended.matches and have_same_drops(@clean, @mended) {
     give_same_access(result.0, result.1)
@@ -152,6 +141,7 @@ fn Twins.make_all(edit self, changes: [Change]) {
   claim if succeeds and (old self).differ_only_in_mistake() { @follow(old self) }
 
   for change in changes {
+    // After each change, the mistake is still all that tells the two apart.
     invariant if (old self).differ_only_in_mistake() { @follow(old self) }
 
     match change {
