@@ -1,10 +1,7 @@
 # Notes
 
 ## Open questions
-- **When does grace begin after a correction?** A team that a correction puts out gets its full grace from then, and one that was already out keeps the deadlines that it had. The alternative is to count from the mistake, which could lock the real loser out of its housing at once. Two cases do go back to old deadlines, even if those have passed, since the spec says "exactly": reversing a match that leads nowhere, such as a final, and going back to the result that the last correction replaced. To give fresh grace instead, withdraw the result and enter it again. So a result that's withdrawn by mistake can't be put back with its old deadlines.
 - **How many staff get grace if a correction puts out one of a delegation's teams and brings back another?** Here, as many as both teams' athletes allow, since all of those can get in. So a staff pass that had ended works for one more grace period, which is more than "exactly". The alternative is to count only athletes who were in at the same time.
-- **What does "transfer certain passes overnight" mean?** Here organizers mark staff passes as transferable. A delegation asks at any hour, and at the next nightly changeover two such people swap places on its ranked list.
-- **Does the champion stay?** Here a team with no match left is out, whether it won or lost, and its access winds down like any other's.
 - **Who may found a championship?** Here anyone who can reach the server. The quotas let one member fill 512 MB in about ten seconds, which stops everyone's draws, accreditations and transfers. The alternative is a list of approved founders.
 
 ## Rules that must always hold
@@ -19,14 +16,19 @@
 ## Other rules
 - A venue opens to a team once it's sure to play a particular match there, and stays open until the team is out. Staff get every site that one of their delegation's teams has.
 - Grace counts from when a result is entered, or from the change to the draw that left a team with no match. So enter the later rounds before the results that lead to them. A team that has never been drawn counts as competing.
+- A team with no match left is out, whether it won or lost. So the champion's access winds down like any other's.
 - An athlete in several teams counts once, until the last of them is out. With no athletes competing, the allowance is 0.
 - Changes to the scale, the grace hours or the athletes apply at once, with no grace of their own.
 - A result can be entered before its match starts, as for a walkover. A match can't end in a tie.
+- A team that a correction puts out gets its full grace from then, and one that was already out keeps the deadlines that it had.
+- Two corrections go back to old deadlines instead, even if those have passed: reversing a match that leads nowhere, such as a final, and putting back the result that the last correction replaced.
+- A result that's withdrawn and entered again gives fresh grace, even if it was withdrawn by mistake.
 - If a correction puts another team in a later match, that match's result is kept but doesn't count (`"counts":false`), so its teams are in again. It counts again if the correction is undone, unless its match was canceled meanwhile. If that match is drawn again meanwhile, grace counts from the new draw for the teams that this leaves with no match.
 - If a new draw passes over a match's winner or loser, that applies to whichever team it turns out to be after a correction. A side that was settled by naming a team keeps that team, until it's drawn again.
 - A new draw is refused if it would undo a result that counts.
 - New staff join the bottom of the list. Deleting someone ends their pass at once, and moves up those below.
 - Once the first match has started or has a result, a manager can only reorder staff within a group: those who are active, those whose places went out at the same time, or those whom even the full delegation's allowance doesn't reach. An organizer can rank freely.
+- Organizers mark staff passes as transferable. A delegation asks for a transfer at any hour, and at the next nightly changeover two such people swap places on its ranked list.
 - A transfer goes from an active pass to one that isn't, and each person can have one waiting. Its time is fixed when it's booked. It's dropped if either person is deleted or stops being transferable, and does nothing if the receiver ranks higher by then. If the giver's place has gone out meanwhile, the receiver gets what's left of its grace.
 - A correction doesn't undo rankings or transfers that were made meanwhile. The restored places go to whoever holds them now.
 - A preview plays each team's earliest unplayed match, even against an unknown opponent, as if the result came at its start. The real deadlines are later by the length of the match.
