@@ -1,4 +1,4 @@
-import ./samples { drawn, fixture, hour, knockout, with_bronze }
+import ./samples { drawn, fixture, hour, knockout, two_ways, with_bronze }
 
 test "a team that a new draw leaves out is out from then, until it's drawn again" {
   smaller = drawn(knockout()).redrawn(knockout()[..1], hour(3))
@@ -160,4 +160,16 @@ test "the proofs of late corrections cover other results and a settled choice" {
   cup.record(0, "nor", "den", hour(11))
   (_, reinstated) = reinstating_late_leaves_no_trace(cup, 0, right, hour(12), changes, hour(38))
   expect reinstated.standing("den") == :out(hour(20))
+}
+
+test "a team that only a mistake kept in is out from when another of its results was reversed" {
+  var cup = drawn(two_ways())
+  cup.record(0, "b", "a", hour(0))
+  cup.record(0, "a", "b", hour(5))
+  cup.record(2, "a", "c", hour(10))
+  cup.record(3, "d", "a", hour(20))
+  cup.record(2, "c", "a", hour(30))
+  cup.record(0, "b", "a", hour(40))
+  expect cup.progress().standing("a") == :out(hour(30))
+  expect cup.progress().standing(each("b", "c", "d")) == :competing
 }

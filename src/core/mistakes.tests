@@ -3,12 +3,17 @@
 import random { Rng }
 import ./bracket { Bracket }
 import ./chance { changed_draw, random_draw, teams, venues }
-import ./progress { seated }
+import ./progress { Progress, Standing, seated }
 import ./samples { drawn, hour }
 
-// If another result is reversed meanwhile, its teams keep the exits that they have then, which the
-// mistake may have changed. `kept` has each such team, with the earlier and the later of the two.
-data Twins { clean: Bracket, mended: Bracket, now: Moment, kept: List<(Text, Moment, Moment)> = [] }
+// If another result is reversed meanwhile, its teams keep the exits that they really have then,
+// which the mistake may have changed. `reversals` has how they stood, by the time and the winner.
+data Twins {
+  clean: Bracket,
+  mended: Bracket,
+  now: Moment,
+  reversals: Map<(Moment, Text), Progress> = Map(),
+}
 
 // A winner and a loser for the match at this position, if its teams are known.
 fn pick_result(edit rng: Rng, cup: Bracket, at: Size) -> (Text, Text)? {
@@ -40,15 +45,25 @@ fn Twins.step(edit self, edit rng: Rng, spared: Size?) {
     clean.record(at, winner, loser, now)
     mended.record(at, winner, loser, now) catch _ { return }
     if @clean.matches[at].result is some(was) and was.says(loser, winner) {
-      for team in [winner, loser] {
-        (one, other) =
-          (@clean.progress().exit(team) else now, @mended.progress().exit(team) else now)
-        @kept.push((team, min(one, other), max(one, other)))
-      }
+      @reversals[(now, winner)] = @mended.progress()
     }
   }
 
   self = Twins { ..self, clean, mended }
+}
+
+// The team's standing without the mistake, if each of its reversals is dated from the exit that it
+// really had then, or from the reversal if it was still in.
+fn Twins.expected(self, team: Str) -> Standing {
+  var cup = copy @clean
+  for code, played in @clean.decided() {
+    real = @reversals.get((played.at, played.winner)) else continue
+    at = cup.position(code) else panic("a result that counts has a match")
+    cup.withdraw(at)
+    cup.record(at, played.winner, played.loser, real.exit(team) else played.at)
+  }
+
+  cup.progress().standing(team)
 }
 
 type Mistake = entered_backward | reversed_later | entered_unplayed
@@ -57,6 +72,7 @@ fn try_mistake(edit rng: Rng, mistake: Mistake) {
   start = drawn(random_draw(edit rng))
   var twins = Twins { clean: start, mended: start, now: hour(0) }
   for _ in 0..rng.below(10) { twins.step(edit rng, none) }
+  twins.reversals.clear()  // No mistake has touched these.
 
   (at, played) = (rng.below(twins.clean.matches.size), twins.now)
   (winner, loser) = pick_result(edit rng, twins.clean, at) else return
@@ -81,19 +97,13 @@ fn try_mistake(edit rng: Rng, mistake: Mistake) {
   (clean, mended) = (twins.clean.progress(), twins.mended.progress())
   for team in teams {
     expect venues.all(venue => mended.has_reached(team, venue) == clean.has_reached(team, venue))
-    if mended.standing(team) == clean.standing(team) { continue }
-
-    exits = [clean, mended].filter_map(progress => progress.exit(team))
-    expect exits.size == 2
-    if twins.kept.any(
-      ((code, first, last)) => code == team and exits.all(it => first <= it <= last)
-    ) {
-      continue
-    }
+    expected = twins.expected(team)
+    if mended.standing(team) == expected { continue }
 
     // All else that may differ is that a team's grace begins when it first hears that it's out.
+    heard = mistaken.exit(team) else corrected
     expect mistake is :entered_backward and (team == winner or team == loser)
-    expect exits[0] < exits[1] and exits[1] == (mistaken.exit(team) else corrected)
+    expect expected is :out(since) and since < heard and mended.standing(team) == :out(heard)
   }
 }
 

@@ -28,6 +28,16 @@ pub fn with_bronze() -> List<Fixture> {
   knockout() + [fixture("bronze", "annex", 36, [:loser_of("semi1")], [:loser_of("semi2")])]
 }
 
+// "a" has two ways to go on: by beating "b", and by beating "c" to meet "d" in the final.
+pub fn two_ways() -> List<Fixture> {
+  [
+    fixture("heat", "hall", 0, [:team("a")], [:team("b")]),
+    fixture("next", "hall", 900, [:winner_of("heat")], [:team("den")]),
+    fixture("semi", "hall", 10, [:team("a")], [:team("c")]),
+    fixture("final", "hall", 20, [:winner_of("semi")], [:team("d")]),
+  ]
+}
+
 pub fn drawn(fixtures: [Fixture]) -> Bracket { Bracket().redrawn(fixtures, hour(0)) }
 
 // One delegation with two of the teams. Ada plays for "nor", Bea for "fra" and Cleo for both. Of
