@@ -153,12 +153,12 @@ test "the proofs of late corrections cover other results and a settled choice" {
     :entry(3, "isl", "swe", hour(37)),
   ]
 
-  (_, corrected) = correcting_late_leaves_no_trace(cup, 0, right, changes, hour(38))
+  corrected = correcting_late_leaves_no_trace(cup, 0, right, changes, hour(38)).mended
   expect corrected.standing("den") == :out(hour(38))
   expect withdrawing_late_leaves_no_trace(cup, 0, right, changes) succeeds
 
   cup.record(0, "nor", "den", hour(11))
-  (_, reinstated) = reinstating_late_leaves_no_trace(cup, 0, right, hour(12), changes, hour(38))
+  reinstated = reinstating_late_leaves_no_trace(cup, 0, right, hour(12), changes, hour(38)).mended
   expect reinstated.standing("den") == :out(hour(20))
 }
 
@@ -172,4 +172,19 @@ test "a team that only a mistake kept in is out from when another of its results
   cup.record(0, "b", "a", hour(40))
   expect cup.progress().standing("a") == :out(hour(30))
   expect cup.progress().standing(each("b", "c", "d")) == :competing
+}
+
+test "the proofs of late corrections cover that, and make an exception of no other team" {
+  var cup = drawn(two_ways())
+  cup.record(0, "b", "a", hour(0))
+  right = Result { winner: "b", loser: "a", at: hour(0) }
+  changes: List<Change> = [
+    :entry(2, "a", "c", hour(10)),
+    :entry(3, "d", "a", hour(20)),
+    :entry(2, "c", "a", hour(30)),
+  ]
+
+  outcomes = reinstating_late_leaves_no_trace(cup, 0, right, hour(5), changes, hour(40))
+  expect outcomes.kept.keys() == ["a"]
+  expect outcomes.clean.exit("a") == hour(30) and outcomes.plain.exit("a") == hour(20)
 }

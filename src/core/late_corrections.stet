@@ -1,5 +1,5 @@
-// Proofs about a mistake that's found only after other changes. Each makes those changes to two
-// brackets, with the mistake and without, and fails if either refuses one. Only tests call these.
+// Proofs about a mistake that's found only after other changes. Each makes those changes to
+// brackets with the mistake and without, and fails if any refuses one. Only tests call these.
 part of bracket
 
 pub type Change =
@@ -10,8 +10,17 @@ pub type Change =
 // A change that these proofs don't cover.
 pub data NotCovered {}
 
-// The bracket without the mistake in the match at `at`, and the one with it.
-pub data Twins { clean: Bracket, mended: Bracket, at: Size }
+// `mended` has the mistake, in the match at `at`, and the other two don't. If a second result is
+// reversed, its teams keep the exits that they really have, which the mistake may have changed.
+// `clean` is given those exits. `plain` isn't, and `kept` has the teams for which they differ.
+data Twins { clean: Bracket, mended: Bracket, plain: Bracket, kept: Set<Text>, at: Size }
+
+// How far the teams have come in each of the Twins.
+pub data Outcomes { clean: Progress, mended: Progress, plain: Progress, kept: Set<Text> }
+
+fn Twins.new(start: Bracket, at: Size) -> Twins {
+  Twins { clean: start, mended: start, plain: start, kept: Set(), at }
+}
 
 // A result is entered the wrong way round, and put right after any number of other changes. That's
 // as if the right one had been entered, except that it's `heard_late` if the match leads on.
@@ -21,17 +30,20 @@ pub fn correcting_late_leaves_no_trace(
   right: Result,
   changes: [Change],
   corrected: Moment,
-) -> (Progress, Progress) {
+) -> Outcomes {
   require at < start.matches.size and start.matches[at].result is none
-  claim if succeeds and start.has_unique_codes() { give_same_access(result.0, result.1) }
+  claim if succeeds and start.has_unique_codes() { give_same_access(result.clean, result.mended) }
+  claim if succeeds and is_in_order(start.fixtures()) { result.spare_other_teams() }
 
-  var twins = Twins { clean: start, mended: start, at }
+  var twins = Twins(start, at)
   twins.clean.record(at, right.winner, right.loser, right.at)
+  twins.plain = twins.clean
   twins.mended.record(at, right.loser, right.winner, right.at)
   twins.make_all(changes)
   if twins.mended.leads_on(start.matches[at].fixture.code) {
-    twins.clean.matches[twins.at].result =
-      heard_late(right.winner, right.loser, twins.mended.progress(), corrected)
+    heard = heard_late(right.winner, right.loser, twins.mended.progress(), corrected)
+    twins.clean.matches[twins.at].result = heard
+    twins.plain.matches[twins.at].result = heard
   }
 
   twins.mended.record(twins.at, right.winner, right.loser, corrected)
@@ -48,11 +60,12 @@ pub fn reinstating_late_leaves_no_trace(
   mistaken: Moment,
   changes: [Change],
   corrected: Moment,
-) -> (Progress, Progress) {
+) -> Outcomes {
   require at < start.matches.size and start.matches[at].result == right
-  claim if succeeds and start.has_unique_codes() { give_same_access(result.0, result.1) }
+  claim if succeeds and start.has_unique_codes() { give_same_access(result.clean, result.mended) }
+  claim if succeeds and is_in_order(start.fixtures()) { result.spare_other_teams() }
 
-  var twins = Twins { clean: start, mended: start, at }
+  var twins = Twins(start, at)
   twins.mended.record(at, right.loser, right.winner, mistaken)
   twins.make_all(changes)
   twins.mended.record(twins.at, right.winner, right.loser, corrected)
@@ -67,11 +80,12 @@ pub fn withdrawing_late_leaves_no_trace(
   at: Size,
   wrong: Result,
   changes: [Change],
-) -> (Progress, Progress) {
+) -> Outcomes {
   require at < start.matches.size and start.matches[at].result is none
-  claim if succeeds and start.has_unique_codes() { give_same_access(result.0, result.1) }
+  claim if succeeds and start.has_unique_codes() { give_same_access(result.clean, result.mended) }
+  claim if succeeds and is_in_order(start.fixtures()) { result.spare_other_teams() }
 
-  var twins = Twins { clean: start, mended: start, at }
+  var twins = Twins(start, at)
   twins.mended.record(at, wrong.winner, wrong.loser, wrong.at)
   twins.make_all(changes)
   twins.mended.withdraw(twins.at)
@@ -87,13 +101,36 @@ spec fn give_same_access(one: Progress, other: Progress) -> Bool {
   }
 }
 
-// How far the teams have come without the mistake, and with it.
-fn Twins.outcomes(self) -> (Progress, Progress) {
+spec fn Outcomes.spare_other_teams(self) -> Bool {
+  every team: Text {
+    @kept.has(team) or @clean.standing(team) == @plain.standing(team)
+  }
+}
+
+fn Twins.outcomes(self) -> Outcomes {
   claim if @clean.matches == @mended.matches and have_same_drops(@clean, @mended) {
-    give_same_access(result.0, result.1)
+    give_same_access(result.clean, result.mended)
   }
 
-  (@clean.progress(), @mended.progress())
+  claim if @differ_only_in_kept_exits() { result.spare_other_teams() }
+
+  (clean, mended, plain) = (@clean.progress(), @mended.progress(), @plain.progress())
+  prove if @clean.matches == @mended.matches { identical(clean.decided, mended.decided) }
+  prove if @clean.matches == @mended.matches and have_same_drops(@clean, @mended) {
+    every team: Text { clean.standing(team) == mended.standing(team) }
+  }
+
+  prove every team: Text {
+    if @differ_only_in_kept_exits() and not @kept.has(team) {
+      clean.standing(team) == plain.standing(team)
+    }
+  } by {
+    progress.only_own_times_matter(
+      team, @clean.matches, @plain.matches, @clean.dropped, @plain.dropped,
+    )
+  }
+
+  Outcomes { clean, mended, plain, kept: @kept }
 }
 
 spec fn have_same_drops(one: Bracket, other: Bracket) -> Bool {
@@ -131,6 +168,28 @@ spec fn same_history(one: Bracket, i: Int, other: Bracket, j: Int) -> Bool {
     and one.overturned.get(code) == other.overturned.get(code)
 }
 
+spec fn Twins.differ_only_in_kept_exits(self) -> Bool {
+  is_in_order(@clean.matches.map(game => game.fixture))
+    and @clean.matches.size == @plain.matches.size
+    and have_same_drops(@clean, @plain)
+    and every code: Text {
+      @agree(@clean.overturned.get(code), @plain.overturned.get(code))
+    }
+    and every at, game in @clean.matches {
+      game.fixture == @plain.matches[at].fixture and @agree(game.result, @plain.matches[at].result)
+    }
+}
+
+// Whether these are the same, apart from the exits of the teams in `kept`.
+spec fn Twins.agree(self, one: Result?, other: Result?) -> Bool {
+  first = one else return other is none
+  second = other else return false
+  second.says(first.winner, first.loser)
+    and first.at == second.at
+    and (@kept.has(first.winner) or first.winner_exit == second.winner_exit)
+    and (@kept.has(first.loser) or first.loser_exit == second.loser_exit)
+}
+
 spec fn Twins.follow(self, earlier: Twins) -> Bool {
   @differ_only_in_mistake()
     and same_history(@clean, @at, earlier.clean, earlier.at)
@@ -139,10 +198,12 @@ spec fn Twins.follow(self, earlier: Twins) -> Bool {
 
 fn Twins.make_all(edit self, changes: [Change]) {
   claim if succeeds and (old self).differ_only_in_mistake() { @follow(old self) }
+  claim if succeeds and (old self).differ_only_in_kept_exits() { @differ_only_in_kept_exits() }
 
   for change in changes {
     // After each change, the mistake is still all that tells the two apart.
     invariant if (old self).differ_only_in_mistake() { @follow(old self) }
+    invariant if (old self).differ_only_in_kept_exits() { @differ_only_in_kept_exits() }
 
     match change {
       :entry(at, winner, loser, now) => @record(at, winner, loser, now)
@@ -154,37 +215,83 @@ fn Twins.make_all(edit self, changes: [Change]) {
 
 fn Twins.record(edit self, at: Size, winner: Str, loser: Str, now: Moment) {
   claim if succeeds and (old self).differ_only_in_mistake() { @follow(old self) }
+  claim if succeeds and (old self).differ_only_in_kept_exits() { @differ_only_in_kept_exits() }
 
   if at == @at { fail NotCovered {} }
 
-  // A reversal keeps its teams' exits, even those that the mistake gave them.
-  if @clean.matches[at].result is some(was) and was.says(loser, winner) {
-    (clean, mended) = (@clean.progress(), @mended.progress())
-    if clean.exit(winner) != mended.exit(winner) or clean.exit(loser) != mended.exit(loser) {
-      fail NotCovered {}
+  (real, plain) = (@mended.progress(), @plain.progress())
+  if @clean.is_heard_late(at, winner, loser) {
+    if real.exit(winner) != plain.exit(winner) { @kept.add(winner) }
+    if real.exit(loser) != plain.exit(loser) { @kept.add(loser) }
+  }
+
+  @clean.record_keeping_exits(at, winner, loser, now, real)
+  @mended.record(at, winner, loser, now)
+  @plain.record(at, winner, loser, now)
+  prove every i, game in @clean.matches {
+    game.fixture == (old self).clean.matches[i].fixture
+      and (i == at or game.result == (old self).clean.matches[i].result)
+  }
+
+  prove every i, game in @plain.matches {
+    game.fixture == (old self).plain.matches[i].fixture
+      and (i == at or game.result == (old self).plain.matches[i].result)
+  }
+
+  prove if (old self).differ_only_in_kept_exits() {
+    every code: Text {
+      @agree(@clean.overturned.get(code), @plain.overturned.get(code))
     }
   }
 
-  @clean.record(at, winner, loser, now)
-  @mended.record(at, winner, loser, now)
+  prove if (old self).differ_only_in_kept_exits() {
+    @agree(@clean.matches[at].result, @plain.matches[at].result)
+  }
+}
+
+// Whether this reverses a result, and doesn't go back to old deadlines.
+fn Bracket.is_heard_late(self, at: Size, winner: Str, loser: Str) -> Bool {
+  Match { fixture, result: entered } = @matches[at]
+  entered is some(was)
+    and was.says(loser, winner)
+    and @leads_on(fixture.code)
+    and not (@overturned.get(fixture.code) is some(earlier) and earlier.says(winner, loser))
+}
+
+fn Bracket.record_keeping_exits(
+  edit self,
+  at: Size,
+  winner: Str,
+  loser: Str,
+  now: Moment,
+  real: Progress,
+) {
+  is_heard_late = @is_heard_late(at, winner, loser)
+  @record(at, winner, loser, now)
+  if is_heard_late { @matches[at].result = heard_late(winner, loser, real, now) }
 }
 
 fn Twins.withdraw(edit self, at: Size) {
   claim if succeeds and (old self).differ_only_in_mistake() { @follow(old self) }
+  claim if succeeds and (old self).differ_only_in_kept_exits() { @differ_only_in_kept_exits() }
 
   if at == @at { fail NotCovered {} }
   @clean.withdraw(at)
   @mended.withdraw(at)
+  @plain.withdraw(at)
 }
 
 // The draw may add, move, settle or cancel any unplayed match. It has to leave alone those whose
 // results count in either bracket, and can't make a suspended result count.
 fn Twins.redrawn(self, fixtures: [Fixture], now: Moment) -> Twins {
   claim if succeeds and @differ_only_in_mistake() { result.follow(self) }
+  claim if succeeds and @differ_only_in_kept_exits() { result.differ_only_in_kept_exits() }
 
   (clean, mended) = (@clean.redrawn(fixtures, now), @mended.redrawn(fixtures, now))
+  plain = @plain.redrawn(fixtures, now)
   if not (@clean.is_spared(fixtures, clean.decided())
-      and @mended.is_spared(fixtures, mended.decided())) {
+      and @mended.is_spared(fixtures, mended.decided())
+      and @plain.is_spared(fixtures, plain.decided())) {
     fail NotCovered {}
   }
 
@@ -196,7 +303,14 @@ fn Twins.redrawn(self, fixtures: [Fixture], now: Moment) -> Twins {
   }
 
   prove if @differ_only_in_mistake() { have_same_drops(clean, mended) }
-  Twins { clean, mended, at }
+  prove if @differ_only_in_kept_exits() {
+    every source: Source {
+      is_removed(@clean.matches, fixtures, source) == is_removed(@plain.matches, fixtures, source)
+    }
+  }
+
+  prove if @differ_only_in_kept_exits() { have_same_drops(clean, plain) }
+  Twins { clean, mended, plain, kept: copy @kept, at }
 }
 
 fn Bracket.is_spared(self, fixtures: [Fixture], after: Map<Text, Result>) -> Bool {

@@ -24,9 +24,11 @@ pub proof fn only_own_times_matter(
   one: [Match],
   other: [Match],
   dropped: Map<Source, Moment>,
+  also_dropped: Map<Source, Moment>,
 ) {
   require is_in_order(one.map(game => game.fixture)) and all_agree_for(team, one, other)
-  claim Progress(one, dropped).standing(team) == Progress(other, dropped).standing(team)
+  require every source: Source { dropped.get(source) == also_dropped.get(source) }
+  claim Progress(one, dropped).standing(team) == Progress(other, also_dropped).standing(team)
 
   (first, second) = (counted_results(one), counted_results(other))
   prove is_in_order(other.map(game => game.fixture))
@@ -35,7 +37,7 @@ pub proof fn only_own_times_matter(
   prove every source: Source { sends(source, first, team) == sends(source, second, team) }
   prove is_awaited(one, first, team) == is_awaited(other, second, team)
   prove every end: Moment {
-    is_end(first, dropped, team, end) == is_end(second, dropped, team, end)
+    is_end(first, dropped, team, end) == is_end(second, also_dropped, team, end)
   }
 }
 
