@@ -57,8 +57,7 @@ test "a placement match keeps everyone's access, however long it waits" {
   expect situation(cup, 9_999).passes(union()).allowance == 3
 }
 
-// This is an open question in NOTES.md.
-test "if a correction swaps two of a delegation's teams, the staff for both get grace" {
+test "a correction that swaps two of a delegation's teams gives no more staff their grace" {
   var cup = drawn([
     fixture("derby", "hall", 10, [:team("nor")], [:team("fra")]),
     fixture("final", "hall", 900, [:winner_of("derby")], [:team("den")]),
@@ -67,5 +66,5 @@ test "if a correction swaps two of a delegation's teams, the staff for both get 
   expect staff(cup, 100)[2] == "inactive"
 
   cup.record(0, "nor", "fra", hour(100))
-  expect staff(cup, 100)[2..] == ["grace hall<104 gym<124 village<148", "inactive"]
+  expect staff(cup, 100)[2..] == ["inactive", "inactive"]
 }

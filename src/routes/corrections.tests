@@ -1,0 +1,164 @@
+// What a correction does to Norway's staff. The scale gives one pass for each athlete.
+import json
+import time
+import server/scenarios { move_clock, power_loss, start }
+import ../core/draw { Fixture }
+import ../core/names { Code }
+import ../core/samples { fixture, hour }
+import ../scenes { Desk, draw_body, enter_teams, with_server }
+
+// Gives Norway these teams, each with this many athletes, and four staff, whose ids it returns.
+fn Desk.field(self, teams: [(Str, Size)], draw: List<Fixture>) -> List<Text> {
+  scale = [1, 2, 3, 4].map(n => "\{\"athletes\":{n},\"staff\":{n}}").join(",")
+  expect @patch("", "\{\"scale\":[{scale}]}").status() == 200
+  nor = @below("/delegations/nor")
+  for (team, athletes) in teams {
+    nor.set("/teams/{team}", `{"name":"Norway","sites":["village"]}`)
+    for _ in 0..athletes {
+      expect nor.post("/athletes", "\{\"name\":\"Ada\",\"teams\":[\"{team}\"]}").status() == 201
+    }
+  }
+
+  @set("/matches", draw_body(draw))
+  [1, 2, 3, 4].map(n => nor.post("/staff", "\{\"name\":\"s{n}\"}").text_at("id"))
+}
+
+fn Desk.enter_at(self, at: Int, code: Str, winner: Str, loser: Str) {
+  move_clock(hour(at) + 30m - Clock.now())  // at half past, clear of the hour's edges
+  expect @enter(code, winner, loser).status() == 200
+}
+
+// Each pass's status, or for one in grace, the hour at which the village shuts.
+fn stays(passes: json.Node) -> List<Text> {
+  passes.items().map(pass => {
+    (status, doors) = (pass.at("status").text(), pass.at("doors").items().list())
+    village = doors.first_where(door => door.at("site").text() == "village")
+    expect (status == "inactive") == doors.is_empty()
+    if status == "grace" and village is some(door) {
+      until = time.parse(door.at("until").text()) else panic("that isn't a time")
+      "{(until - hour(0)) / 1h}"
+    } else {
+      Text(status)
+    }
+  })
+}
+
+fn Desk.stays(self, people: Str) -> List<Text> {
+  stays(json.parse(@get("/delegations/nor/passes").body).at(people))
+}
+
+fn semifinal(home: Code, away: Code) -> List<Fixture> {
+  [
+    fixture("semi", "hall", 0, [:team(home)], [:team(away)]),
+    fixture("final", "hall", 900, [:winner_of("semi")], [:team("den")]),
+  ]
+}
+
+fn only_match() -> List<Fixture> { [fixture("only", "hall", 10, [:team("c")], [:team("swe")])] }
+
+test "a correction that swaps two teams lets in no staff who had left" with scenarios {
+  with_server(() => {
+    cup = enter_teams("olga")
+    staff = cup.field([("a", 1), ("b", 1)], semifinal("a", "b"))
+    cup.enter_at(0, "semi", "b", "a")
+    cup.enter_at(100, "semi", "a", "b")
+    expect cup.stays("athletes") == ["active", "148"]
+    expect cup.stays("staff") == ["active", "inactive", "inactive", "inactive"]
+    expect cup.admits(staff[0], "village") and not cup.admits(staff[1], "village")
+  })
+}
+
+test "staff who are in grace at such a correction keep their deadline" with scenarios {
+  with_server(() => {
+    cup = enter_teams("olga")
+    _ = cup.field([("a", 1), ("b", 1)], semifinal("a", "b"))
+    cup.enter_at(0, "semi", "b", "a")
+    cup.enter_at(1, "semi", "a", "b")
+    expect cup.stays("athletes") == ["active", "49"]
+    expect cup.stays("staff") == ["active", "48", "inactive", "inactive"]
+  })
+}
+
+test "staff get the deadlines of the right result where those are later, even after a restart"
+    with scenarios {
+  with_server(() => {
+    cup = enter_teams("olga")
+    _ = cup.field([("a", 2), ("b", 1), ("c", 1)], semifinal("a", "b") + only_match())
+    cup.enter_at(0, "semi", "b", "a")
+    cup.enter_at(10, "only", "swe", "c")
+    cup.enter_at(20, "semi", "a", "b")
+    expect cup.stays("staff") == ["active", "active", "58", "48"]
+
+    power_loss()
+    start([])
+    expect cup.stays("staff") == ["active", "active", "58", "48"]
+  })
+}
+
+test "only a place that a correction puts out counts from it, in rankings and previews too"
+    with scenarios {
+  with_server(() => {
+    cup = enter_teams("olga")
+    staff = cup.field([("a", 1), ("b", 2), ("c", 1)], semifinal("a", "b") + only_match())
+    nina = cup.appoint("nina", `{"manager":"nor"}`)
+    cup.enter_at(0, "semi", "b", "a")
+    cup.enter_at(10, "only", "swe", "c")
+    cup.enter_at(20, "semi", "a", "b")
+    expect cup.stays("staff") == ["active", "68", "58", "48"]
+
+    move_clock(1h)
+    refused = nina.rank([staff[0], staff[2], staff[1], staff[3]])
+    expect refused.status() == 409 and refused.text_at("error") == "needs_transfer"
+
+    final = fixture("final", "hall", 30, [:winner_of("semi")], [:team("den")])
+    expect cup.patch("/matches", draw_body([final])).status() == 200
+    shown = json.parse(nina.get("/delegations/nor/preview?lose=a").body)
+    expect stays(shown.at("before").at("staff")) == ["active", "68", "58", "48"]
+    expect stays(shown.at("after").at("staff")) == ["78", "68", "58", "48"]
+  })
+}
+
+test "a correction that brings a team back from a later round lets in no staff who had left"
+    with scenarios {
+  with_server(() => {
+    cup = enter_teams("olga")
+    _ = cup.field(
+      [("b", 1), ("d", 1)],
+      [
+        fixture("quarter", "hall", 0, [:team("b")], [:team("fra")]),
+        fixture("semi", "hall", 10, [:winner_of("quarter")], [:team("d")]),
+        fixture("final", "hall", 900, [:winner_of("semi")], [:team("den")]),
+      ],
+    )
+    cup.enter_at(0, "quarter", "b", "fra")
+    cup.enter_at(10, "semi", "b", "d")
+    cup.enter_at(100, "quarter", "fra", "b")
+    expect cup.stays("athletes") == ["148", "active"]
+    expect cup.stays("staff") == ["active", "inactive", "inactive", "inactive"]
+  })
+}
+
+test "a correction gives back the grace that the mistake cut short" with scenarios {
+  with_server(() => {
+    cup = enter_teams("olga")
+    _ = cup.field([("a", 1), ("c", 1)], semifinal("a", "fra") + only_match())
+    cup.enter_at(0, "semi", "fra", "a")
+    cup.enter_at(10, "only", "swe", "c")
+    cup.enter_at(20, "semi", "a", "fra")
+    expect cup.stays("staff") == ["active", "58", "inactive", "inactive"]
+  })
+}
+
+test "later changes to the scale and the athletes apply at once to those deadlines" with scenarios {
+  with_server(() => {
+    cup = enter_teams("olga")
+    _ = cup.field([("a", 1), ("b", 1)], semifinal("a", "b"))
+    cup.enter_at(0, "semi", "b", "a")
+    cup.enter_at(20, "semi", "a", "b")
+    _ = cup.post("/delegations/nor/athletes", `{"name":"Bea","teams":["b"]}`)
+    expect cup.stays("staff") == ["active", "68", "48", "inactive"]
+
+    _ = cup.patch("", `{"scale":[{"athletes":1,"staff":1},{"athletes":3,"staff":4}]}`)
+    expect cup.stays("staff") == ["active", "48", "48", "48"]
+  })
+}
