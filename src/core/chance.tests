@@ -1,9 +1,11 @@
 // Random championships. They're small, so that their parts often overlap.
 import random { Rng }
+import ./bracket { Bracket }
 import ./delegation { Athlete, Team }
 import ./draw { Fixture, Side, Source }
 import ./model { Party }
 import ./names { Code }
+import ./progress { seated }
 import ./samples { fixture }
 import ./scale { Scale, Step }
 import ./staff_list { Staffer }
@@ -90,4 +92,12 @@ pub fn changed_draw(edit rng: Rng, take draw: List<Fixture>) -> List<Fixture> {
   }
 
   draw
+}
+
+// A winner and a loser for the match at this position, if its teams are known.
+pub fn pick_result(edit rng: Rng, cup: Bracket, at: Size) -> (Text, Text)? {
+  (game, decided) = (cup.matches[at].fixture, cup.decided())
+  (home, away) = (try seated(game.home, decided), try seated(game.away, decided))
+  if home == away { return none }
+  if rng.below(2) == 0 { (home, away) } else { (away, home) }
 }

@@ -2,8 +2,8 @@
 // been put right. Unlike the model, this knows nothing of how a correction is worked out.
 import random { Rng }
 import ./bracket { Bracket }
-import ./chance { changed_draw, random_draw, teams, venues }
-import ./progress { Progress, Standing, seated }
+import ./chance { changed_draw, pick_result, random_draw, teams, venues }
+import ./progress { Progress, Standing }
 import ./samples { drawn, hour }
 
 // If another result is reversed meanwhile, its teams keep the exits that they really have then,
@@ -13,14 +13,6 @@ data Twins {
   mended: Bracket,
   now: Moment,
   reversals: Map<(Moment, Text), Progress> = Map(),
-}
-
-// A winner and a loser for the match at this position, if its teams are known.
-fn pick_result(edit rng: Rng, cup: Bracket, at: Size) -> (Text, Text)? {
-  (game, decided) = (cup.matches[at].fixture, cup.decided())
-  (home, away) = (try seated(game.home, decided), try seated(game.away, decided))
-  if home == away { return none }
-  if rng.below(2) == 0 { (home, away) } else { (away, home) }
 }
 
 // Makes one random change in both, unless either refuses it or it's to the result at `spared`.

@@ -1,0 +1,155 @@
+// What corrections do to the time from which each staff place's grace counts. These read the times
+// from the passes, and know nothing of how they're worked out.
+import random { Rng }
+import ./bracket { Bracket }
+import ./chance { changed_draw, pick_result, random_draw, random_party, random_scale, teams }
+import ./delegation { Delegation, Team }
+import ./passes { Situation }
+import ./progress { Standing }
+import ./samples { drawn, hour, situation }
+import ./scale { Scale }
+import ./site { GraceHours }
+import ./staff_list { StaffList }
+
+// A delegation with all but one of the teams. The village is always open to it, and has a year's
+// grace, so every place that has gone out shows when.
+data Nation { delegation: Delegation, scale: Scale }
+
+fn random_nation(edit rng: Rng) -> Nation {
+  var party = random_party(edit rng, teams[1..]), staff = StaffList()
+  party.teams["undrawn"] = Team { name: "Undrawn", sites: ["village"] }
+  for n in 0..8 { staff.put(chance.random_staffer(edit rng, "s{n}"), hour(0)) }
+  Nation {
+    delegation: Delegation { name: "Nation", teams: party.teams, athletes: party.athletes, staff },
+    scale: random_scale(edit rng),
+  }
+}
+
+// How each place stands that the whole delegation's allowance reaches.
+fn Nation.places(self, cup: Bracket, now: Moment) -> List<Standing> {
+  grace = GraceHours { housing: 8_760 }
+  all = Situation { ..situation(cup, 0), scale: @scale, grace, now }.passes(@delegation)
+  all.staff.filter_map(pass => {
+    village = try pass.doors.first_where(door => door.site == "village")
+    if village.until is some(until) { Standing.out(until - 8_760h) } else { Standing.competing }
+  })
+}
+
+// The ticket's rule, from how a place stood before the correction and would without the mistake.
+fn after_correction(before: Standing, right: Standing, corrected: Moment) -> Standing {
+  :out(due) = right else return :competing
+  if before is :out(since) { :out(max(since, due)) } else { :out(corrected) }
+}
+
+// One tournament, with the mistake in the match at `at` and without.
+data Twins { clean: Bracket, real: Bracket, now: Moment }
+
+// Enters a first result, in the real bracket and if it fits in the clean one, or changes the draw.
+fn Twins.play(edit self, edit rng: Rng, spared: Size?) {
+  @now += 10h
+  (at, now) = (rng.below(@real.matches.size), @now)
+  if rng.below(5) == 0 {
+    draw = changed_draw(edit rng, @real.fixtures())
+    if @real.matches.any(game => game.result is not none and not draw.has(game.fixture)) { return }
+    @clean = @clean.redrawn(draw, now) catch _ { return }
+    @real = @real.redrawn(draw, now)
+  } else if at != spared and not @real.decided().has(@real.matches[at].fixture.code) {
+    (winner, loser) = pick_result(edit rng, @real, at) else return
+    if @clean.decided().has(@clean.matches[at].fixture.code) { return }
+    @real.record(at, winner, loser, now)
+    @clean.record(at, winner, loser, now) catch _ {}
+  }
+}
+
+// Enters a result the wrong way round, plays on, and corrects it.
+fn Twins.try_wrong_entry(edit self, edit rng: Rng, nation: Nation, at: Size) {
+  (winner, loser) = pick_result(edit rng, @real, at) else return
+  @clean.record(at, winner, loser, @now)
+  @real.record(at, loser, winner, @now)
+  for _ in 0..rng.below(8) { @play(edit rng, at) }
+
+  @now += 10h
+  before = nation.places(@real, @now)
+  @real.record(at, winner, loser, @now)
+  right = nation.places(@clean, @now)
+  expect nation.places(@real, @now)
+    == if @real.leads_on(@real.matches[at].fixture.code) {
+      List.filled_by(right.size, rank => after_correction(before[rank], right[rank], @now))
+    } else {
+      right
+    }
+}
+
+// Reverses a right result, and later puts it back.
+fn Twins.try_wrong_reversal(edit self, edit rng: Rng, nation: Nation, at: Size) {
+  right = @real.decided().get(@real.matches[at].fixture.code) else return
+  @real.record(at, right.loser, right.winner, @now)
+  @now += 10h * (1 + rng.below(3))
+  @real.record(at, right.winner, right.loser, @now)
+  expect nation.places(@real, @now) == nation.places(@clean, @now)
+}
+
+test "one mistake after another, staff get just the grace that they had or should have had" (
+  seed: u64,
+) {
+  var rng = random.new(seed)
+  for _ in 0..4 {
+    (nation, start) = (random_nation(edit rng), drawn(random_draw(edit rng)))
+    var twins = Twins { clean: start, real: start, now: hour(0) }
+    for _ in 0..10 {
+      twins = Twins { clean: twins.real, real: twins.real, now: twins.now + 10h }
+      at = rng.below(twins.real.matches.size)
+      if twins.real.matches[at].result is none {
+        twins.try_wrong_entry(edit rng, nation, at)
+      } else {
+        twins.try_wrong_reversal(edit rng, nation, at)
+      }
+    }
+  }
+}
+
+// The bracket, if each result that counts had been entered at the time that `first` has for it.
+fn all_right(cup: Bracket, first: Map<Moment, Moment>) -> Bracket {
+  var right = copy cup
+  for at, game in cup.matches {
+    played = cup.decided().get(game.fixture.code) else continue
+    right.withdraw(at)
+    right.record(at, played.winner, played.loser, first[played.at])
+  }
+
+  right
+}
+
+test "however mistakes overlap, staff who were out get no new grace, and lose none that was due" (
+  seed: u64,
+) {
+  var rng = random.new(seed)
+  nation = random_nation(edit rng)
+  var cup = drawn(random_draw(edit rng))
+  var first = Map<Moment, Moment>()  // for a result's time, when its match was first entered
+  var corrected = Map<Size, (Text, Moment)>()  // the winner that was last replaced, and when
+  for step in 1..60 {
+    (at, now) = (rng.below(cup.matches.size), hour(step))
+    (winner, loser) = pick_result(edit rng, cup, at) else continue
+    (before, was) = (nation.places(cup, now), cup.decided().get(cup.matches[at].fixture.code))
+    cup.record(at, winner, loser, now)
+    first[now] = first.get(was?.at else now) else now
+    if was?.winner != loser { continue }
+
+    // Putting a result back may go back to deadlines from before the mistake.
+    mistaken = if corrected.get(at) is some((team, time)) and team == winner {
+      time
+    } else {
+      hour(0)
+    }
+
+    corrected[at] = (loser, now)
+    right = nation.places(all_right(cup, first), now)
+    for rank, place in nation.places(cup, now) {
+      expect (place is :competing) == (right[rank] is :competing)
+      (:out(since), :out(due)) = (place, right[rank]) else continue
+      expect due <= since
+      if before[rank] is :out(had) { expect since <= max(due, max(had, mistaken)) }
+    }
+  }
+}
