@@ -1,13 +1,12 @@
 # Notes
 
 ## Open questions
-- **How many staff get grace if a correction puts out one of a delegation's teams and brings back another?** Here, as many as both teams' athletes allow, since all of those can get in. So a staff pass that had ended works for one more grace period, which is more than "exactly". The alternative is to count only athletes who were in at the same time.
 - **Who may found a championship?** Here anyone who can reach the server. The quotas let one member fill 512 MB in about ten seconds, which stops everyone's draws, accreditations and transfers. The alternative is a list of approved founders.
 
 ## Rules that must always hold
 1. Nobody is treated as eliminated while a placement match, or any other, remains possible for them.
 2. Outside grace periods, a delegation never has more working staff passes than its allowance.
-3. Correcting a result restores exactly the access that the mistaken result removed. It starts grace only for a team that it puts out, and the staff places that count on that team.
+3. Correcting a result restores exactly the access that the mistaken result removed. It starts grace only for a team that it puts out and a staff place that it takes outside the allowance, and never for a place that was already outside.
 4. The staff who stay are those at the top of their delegation's list.
 5. Once play has begun, a delegation moves a pass only by a transfer. That moves only transferable passes, only overnight, and never makes an extra pass.
 6. A preview shows what the result would really do, and changes nothing.
@@ -21,7 +20,11 @@
 - Changes to the scale, the grace hours or the athletes apply at once, with no grace of their own.
 - A result can be entered before its match starts, as for a walkover. A match can't end in a tie.
 - A team that a correction puts out gets its full grace from then, and one that was already out keeps the deadlines that it had.
-- Two corrections go back to old deadlines instead, even if those have passed: reversing a match that leads nowhere, such as a final, and putting back the result that the last correction replaced.
+- A staff place that a correction takes outside the allowance gets its grace from then too. One that was already outside counts from the later of the time that it had, and the time that it would have had if the right result had been entered in the first place.
+- Where mistakes overlap, a staff place counts from the last time that it was within the allowance, either as the results really stood then, or if all of them had been right in the first place. So two teams count together only if they were in together, or should have been. A team that a withdrawal or a new draw brings back counts as if it hadn't left.
+- A correction that makes a suspended result count again puts that result's teams out from its old time, along with the staff places that count on them.
+- Corrections that were saved before staff grace followed these rules keep their deadlines.
+- Two corrections go back to old deadlines, for athletes and staff, even if those have passed: reversing a match that leads nowhere, such as a final, and putting back the result that the last correction replaced.
 - A result that's withdrawn and entered again gives fresh grace, even if it was withdrawn by mistake.
 - If a correction puts another team in a later match, that match's result is kept but doesn't count (`"counts":false`), so its teams are in again. It counts again if the correction is undone, unless its match was canceled meanwhile. If that match is drawn again meanwhile, grace counts from the new draw for the teams that this leaves with no match.
 - If a new draw passes over a match's winner or loser, that applies to whichever team it turns out to be after a correction. A side that was settled by naming a team keeps that team, until it's drawn again.

@@ -117,8 +117,10 @@ pub fn Viewer.delegation(self, state: State, code: Str) -> Delegation {
 
 pub fn Viewer.situation(self, state: State, now: Moment) -> Situation {
   settings = @championship(state).settings
+  drawn = @bracket(state)
   Situation {
-    progress: @bracket(state).progress(),
+    progress: drawn.progress(),
+    absences: drawn.absences,
     sites: @sites(state),
     scale: settings.scale,
     grace: settings.grace_hours,

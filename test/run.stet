@@ -81,6 +81,37 @@ fn draw(width: Int) -> Text {
   "\{\"matches\":[{fixtures.join(",")}]}"
 }
 
+// Enters and then reverses a match for each team, and cancels the round that those led to. Every
+// staff place has then gone out, in a delegation whose every team a correction has touched.
+fn correct_every_team(api: web.Client, cup: Str) {
+  venue = `"venue":"v0","starts":"2020-01-01T00:00:00Z"`
+  heats = List.filled_by(teams / 2, i => {
+    """
+      \{"code":"m{i}",{venue},"home":[\{"team":"t{i * 2}"}],"away":[\{"team":"t{i * 2 + 1}"}]}
+      """
+  })
+
+  finals = List.filled_by(teams / 4, i => {
+    """
+      \{"code":"f{i}",{venue},
+      "home":[\{"winner_of":"m{i * 2}"}],"away":[\{"winner_of":"m{i * 2 + 1}"}]}
+      """
+  })
+
+  path: Url = "/championships/{cup}/matches"
+  _ = call(api, "PUT", path, "\{\"matches\":[{(heats + finals).join(",")}]}")
+  for side in [0, 1] {
+    for i in 0..teams / 2 {
+      sent = json.object().put("winner", "t{i * 2 + side}").put("loser", "t{i * 2 + 1 - side}")
+      _ = call(api, "PUT", "/championships/{cup}/matches/m{i}/result", sent.finish())
+    }
+  }
+
+  _ = call(api, "PUT", path, "\{\"matches\":[{heats.join(",")}]}")
+  passes = call(api, "GET", "/championships/{cup}/delegations/big/passes")
+  if passes.at("staff").item(0).at("status").text() != "grace" { panic("the staff have no grace") }
+}
+
 fn main() {
   url = settings.url("URL") else panic("URL isn't set")
   var server = start()
@@ -143,6 +174,8 @@ fn main() {
     "/championships/{cup}/delegations/big/ranking",
     json.object().put("staff", staff).finish(),
   )
+
+  correct_every_team(api, cup)
   _ = api.request("/championships/{cup}", web.Request { method: "DELETE" })
 
   // On Windows, :term is a kill.

@@ -2,6 +2,7 @@
 part corrections, drops, late_corrections
 
 import server/store
+import ./absences { Absences, note_absences }
 import ./draw { Fixture, Flaw, Side, Source, first_flaw, is_in_order }
 import ./progress { Match, Progress, Result, Standing, counted_results, is_between, seated }
 import ./names { Code }
@@ -12,6 +13,8 @@ pub type Bracket {
   // a correction may change which team that was.
   dropped: Map<Source, Moment> = Map(),
   overturned: Map<Text, Result> = Map(),  // by match, the result that its last correction replaced
+  reversed: Map<Text, Moment> = Map(),    // by match, when its result was last reversed
+  pub readonly absences: Absences = Map(),
 }
 
 pub Bracket is store.Row {
@@ -89,6 +92,7 @@ pub fn Bracket.redrawn(self, fixtures: [Fixture], now: Moment) -> Bracket {
 
   note_drops(edit next.dropped, @matches, before, fixtures, after, now)
   next.overturned.retain((code, _) => fixtures.any(fixture => fixture.code == code))
+  next.reversed.retain((code, _) => fixtures.any(fixture => fixture.code == code))
   next
 }
 
@@ -123,6 +127,7 @@ pub fn Bracket.record(edit self, at: Size, winner: Str, loser: Str, now: Moment)
   }
 
   entered = @dated_result(game, winner, loser, now)
+  @note_reversal(at, entered, now)
   match game.result {
     none => @overturned.swap_remove(game.fixture.code)  // A withdrawn result's history is over.
     some(replaced) => if not replaced.says(winner, loser) {
@@ -133,6 +138,25 @@ pub fn Bracket.record(edit self, at: Size, winner: Str, loser: Str, now: Moment)
   @matches[at].result = entered
 }
 
+// If `entered` is about to reverse the result at this position, notes whom that one had out.
+fn Bracket.note_reversal(edit self, at: Size, entered: Result, now: Moment) {
+  require at < @matches.size
+
+  if not (@matches[at].result is some(was) and was.says(entered.loser, entered.winner)) { return }
+
+  var corrected = copy @matches
+  corrected[at].result = entered
+  code = corrected[at].fixture.code
+  began = if @puts_back(code, entered.winner, entered.loser) { @reversed.get(code) } else { none }
+  note_absences(edit @absences, @progress(), Progress(corrected, @dropped), began, now)
+  @reversed[code] = now
+}
+
+// Whether this is the result that the match's last correction replaced.
+pub fn Bracket.puts_back(self, code: Str, winner: Str, loser: Str) -> Bool {
+  @overturned.get(code) is some(earlier) and earlier.says(winner, loser)
+}
+
 // A result starts new grace periods only if it's news to a team that it puts out. Otherwise a
 // correction would reopen doors that the mistake never closed.
 fn Bracket.dated_result(self, game: Match, winner: Str, loser: Str, now: Moment) -> Result {
@@ -140,12 +164,19 @@ fn Bracket.dated_result(self, game: Match, winner: Str, loser: Str, now: Moment)
   current = game.result else return fresh
   code = game.fixture.code
   if current.says(winner, loser) { return current }
-  if @overturned.get(code) is some(earlier) and earlier.says(winner, loser) { return earlier }
+  if @puts_back(code, winner, loser) { return @overturned[code] }
   if not current.says(loser, winner) { return fresh }
-  if not @leads_on(code) { return Result { ..fresh, at: current.at } }
+  if not @leads_on(code) {
+    return Result { ..fresh, at: current.at, first_entered: current.first_entered }
+  }
 
   mistaken = @progress()
-  Result { ..fresh, winner_exit: mistaken.exit(winner), loser_exit: mistaken.exit(loser) }
+  Result {
+    ..fresh,
+    winner_exit: mistaken.exit(winner),
+    loser_exit: mistaken.exit(loser),
+    first_entered: current.first_entered else current.at,
+  }
 }
 
 // Whether another match takes this one's winner or loser.
@@ -169,7 +200,10 @@ pub fn Bracket.has_team(self, team: Str) -> Bool {
 }
 
 // For a team that's deleted, so that a new one with its code doesn't start as out.
-pub fn Bracket.forget_team(edit self, team: Code) { @dropped.swap_remove(:team(team)) }
+pub fn Bracket.forget_team(edit self, team: Code) {
+  @dropped.swap_remove(:team(team))
+  @absences.swap_remove(team)
+}
 
 pub fn Bracket.has_begun(self, now: Moment) -> Bool {
   claim result == any game in @matches { game.fixture.starts <= now or game.result is not none }

@@ -1,5 +1,6 @@
-// Proofs that a corrected mistake leaves no trace. Nothing calls these. Passes depend on a bracket
-// only through its Progress, so the same Progress means the same doors and deadlines for everyone.
+// Proofs that a corrected mistake leaves no trace. Nothing calls these. Athletes' passes depend on
+// a bracket only through its Progress, so the same Progress means the same doors and deadlines.
+// Staff passes also depend on its absences.
 part of bracket
 
 // A result is entered the wrong way round, and then put right. That's as if only the right one had
@@ -19,7 +20,7 @@ pub fn correcting_leaves_no_trace(
   mended.record(at, loser, winner, mistaken)
   clean.record(at, winner, loser, mistaken)
   if start.leads_on(start.matches[at].fixture.code) {
-    clean.matches[at].result = heard_late(winner, loser, mended.progress(), corrected)
+    clean.matches[at].result = heard_late(winner, loser, mistaken, mended.progress(), corrected)
   }
 
   mended.record(at, winner, loser, corrected)
@@ -28,13 +29,20 @@ pub fn correcting_leaves_no_trace(
 
 // A result whose grace counts from the correction, or for a team that was out by then, from its
 // exit.
-fn heard_late(winner: Str, loser: Str, mistaken: Progress, corrected: Moment) -> Result {
+fn heard_late(
+  winner: Str,
+  loser: Str,
+  first: Moment,
+  mistaken: Progress,
+  corrected: Moment,
+) -> Result {
   Result {
     winner,
     loser,
     at: corrected,
     winner_exit: mistaken.exit(winner),
     loser_exit: mistaken.exit(loser),
+    first_entered: first,
   }
 }
 

@@ -6,10 +6,6 @@ spec fn lasts(standing: Standing?, grace: Duration, time: Moment) -> Bool {
   standing is some(:competing) or (standing is some(:out(since)) and time < since + grace)
 }
 
-spec fn Situation.any_lasts(self, teams: [Text], grace: Duration, time: Moment) -> Bool {
-  any team in teams { lasts(@progress.standing(team), grace, time) }
-}
-
 spec fn Situation.is_site_of(
   self,
   delegation: Delegation,
@@ -36,21 +32,37 @@ spec fn Situation.is_open_to(
   }
 }
 
-// The allowance, if athletes counted as competing for this long after they went out.
-spec fn Situation.allowance_with_grace(
-  self,
-  athletes: [Athlete],
-  grace: Duration,
-  time: Moment,
-) -> Int {
-  allowance(@scale, athletes.count(athlete => @any_lasts(athlete.teams, grace, time)))
+// How many athletes would be in or within this much grace, if every result had been right in the
+// first place.
+spec fn Situation.count_due(self, athletes: [Athlete], grace: Duration, time: Moment) -> Int {
+  athletes.count(athlete => any team in athlete.teams {
+    lasts(@progress.due_standing(team), grace, time)
+  })
 }
 
-// Whether the allowance reaches both of these ranks or neither, however far back exits are ignored.
+// How many athletes really counted as competing just before this time.
+spec fn Situation.count_real(self, athletes: [Athlete], time: Moment) -> Int {
+  athletes.count(athlete => any team in athlete.teams { was_in(@progress, @absences, team, time) })
+}
+
+// Whether the allowance reached this rank less than `grace` before `time`, by the right results or
+// as they really stood.
+spec fn Situation.holds_place(
+  self,
+  athletes: [Athlete],
+  rank: Int,
+  grace: Duration,
+  time: Moment,
+) -> Bool {
+  rank < allowance(@scale, @count_due(athletes, grace, time)) or any end: Moment {
+    time < end + grace and rank < allowance(@scale, @count_real(athletes, end))
+  }
+}
+
+// Whether both of these places are held or neither, however long grace is.
 spec fn Situation.last_alike(self, athletes: [Athlete], one: Int, other: Int) -> Bool {
   every grace: Duration, time: Moment {
-    allowed = @allowance_with_grace(athletes, grace, time)
-    (one < allowed) == (other < allowed)
+    @holds_place(athletes, one, grace, time) == @holds_place(athletes, other, grace, time)
   }
 }
 
@@ -62,7 +74,7 @@ spec fn Situation.is_open_to_rank(
   time: Moment,
 ) -> Bool {
   site = @sites.get(code) else return false
-  rank < @allowance_with_grace(delegation.athletes, @grace.at(site.kind), time)
+  @holds_place(delegation.athletes, rank, @grace.at(site.kind), time)
     and @is_open_to(delegation, delegation.teams.keys(), code, time)
 }
 
@@ -140,11 +152,32 @@ pub proof fn no_site_admits_staff_beyond_the_allowance(
   }
 
   grace = situation.grace.at(site.kind)
-  count_same(
-    delegation.athletes,
-    athlete => situation.any_lasts(athlete.teams, grace, situation.now),
-    athlete => situation.is_competing(athlete),
-  )
+  places_end_with_their_athletes(situation, delegation.athletes, grace)
+}
+
+// Once every athlete's grace has ended, only the places within the allowance are held.
+proof fn places_end_with_their_athletes(
+  situation: Situation,
+  athletes: [Athlete],
+  grace: Duration,
+) {
+  require every athlete in athletes {
+    every team in athlete.teams {
+      if situation.progress.standing(team) is :out(since) { since + grace <= situation.now }
+    }
+  }
+
+  claim every rank: Int {
+    if situation.holds_place(athletes, rank, grace, situation.now) {
+      rank < allowance(situation.scale, athletes.count(athlete => situation.is_competing(athlete)))
+    }
+  }
+
+  competing = athletes.count(athlete => situation.is_competing(athlete))
+  prove situation.count_due(athletes, grace, situation.now) <= competing
+  prove every end: Moment {
+    if situation.now < end + grace { situation.count_real(athletes, end) <= competing }
+  }
 }
 
 spec fn is_latest_first(times: [Moment]) -> Bool {
@@ -155,6 +188,52 @@ spec fn is_latest_first(times: [Moment]) -> Bool {
 
 spec fn Strength.with_grace(self, grace: Duration, time: Moment) -> Int {
   @competing + @exits.count(since => time < since + grace)
+}
+
+spec fn Situation.has_place(
+  self,
+  strength: Strength,
+  rank: Int,
+  grace: Duration,
+  time: Moment,
+) -> Bool {
+  rank < allowance(@scale, strength.with_grace(grace, time)) or any tally in strength.tallies {
+    time < tally.end + grace and rank < allowance(@scale, tally.athletes)
+  }
+}
+
+spec fn Situation.gives_places(self, strength: Strength, athletes: [Athlete]) -> Bool {
+  is_true = every rank: Int, grace: Duration, time: Moment {
+    @has_place(strength, rank, grace, time) == @holds_place(athletes, rank, grace, time)
+  }
+
+  is_true
+    and strength.allowance == allowance(@scale, strength.competing)
+    and is_latest_first(strength.exits)
+}
+
+proof fn strength_gives_places(situation: Situation, strength: Strength, athletes: [Athlete]) {
+  require situation.are_tallies_of(strength.tallies, athletes)
+  require every grace: Duration, time: Moment {
+    strength.with_grace(grace, time) == situation.count_due(athletes, grace, time)
+  }
+
+  claim every rank: Int, grace: Duration, time: Moment {
+    situation.has_place(strength, rank, grace, time)
+      == situation.holds_place(athletes, rank, grace, time)
+  }
+}
+
+// Whether these are true, and cover every time that the right results don't.
+spec fn Situation.are_tallies_of(self, tallies: [Tally], athletes: [Athlete]) -> Bool {
+  are_true = every tally in tallies { tally.athletes == @count_real(athletes, tally.end) }
+  are_true and every end: Moment, grace: Duration, time: Moment {
+    if time < end + grace {
+      @count_real(athletes, end) <= @count_due(athletes, grace, time) or any tally in tallies {
+        end <= tally.end and @count_real(athletes, end) <= tally.athletes
+      }
+    }
+  }
 }
 
 // Those who are still within their grace are the first on the list.

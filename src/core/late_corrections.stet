@@ -41,7 +41,7 @@ pub fn correcting_late_leaves_no_trace(
   twins.mended.record(at, right.loser, right.winner, right.at)
   twins.make_all(changes)
   if twins.mended.leads_on(start.matches[at].fixture.code) {
-    heard = heard_late(right.winner, right.loser, twins.mended.progress(), corrected)
+    heard = heard_late(right.winner, right.loser, right.at, twins.mended.progress(), corrected)
     twins.clean.matches[twins.at].result = heard
     twins.plain.matches[twins.at].result = heard
   }
@@ -97,6 +97,7 @@ pub fn withdrawing_late_leaves_no_trace(
 spec fn give_same_access(one: Progress, other: Progress) -> Bool {
   every team: Text, venue: Text {
     one.standing(team) == other.standing(team)
+      and one.due_standing(team) == other.due_standing(team)
       and one.has_reached(team, venue) == other.has_reached(team, venue)
   }
 }
@@ -115,9 +116,14 @@ fn Twins.outcomes(self) -> Outcomes {
   claim if @differ_only_in_kept_exits() { result.spare_other_teams() }
 
   (clean, mended, plain) = (@clean.progress(), @mended.progress(), @plain.progress())
-  prove if @clean.matches == @mended.matches { identical(clean.decided, mended.decided) }
-  prove if @clean.matches == @mended.matches and have_same_drops(@clean, @mended) {
-    every team: Text { clean.standing(team) == mended.standing(team) }
+  prove if @clean.matches == @mended.matches { identical(@clean.matches, @mended.matches) }
+  prove every team: Text {
+    if @clean.matches == @mended.matches and have_same_drops(@clean, @mended) {
+      clean.standing(team) == mended.standing(team)
+        and clean.due_standing(team) == mended.due_standing(team)
+    }
+  } by {
+    progress.order_of_drops_is_ignored(@clean.matches, @clean.dropped, @mended.dropped, team)
   }
 
   prove every team: Text {
@@ -255,7 +261,7 @@ fn Bracket.is_heard_late(self, at: Size, winner: Str, loser: Str) -> Bool {
   entered is some(was)
     and was.says(loser, winner)
     and @leads_on(fixture.code)
-    and not (@overturned.get(fixture.code) is some(earlier) and earlier.says(winner, loser))
+    and not @puts_back(fixture.code, winner, loser)
 }
 
 fn Bracket.record_keeping_exits(
@@ -268,7 +274,10 @@ fn Bracket.record_keeping_exits(
 ) {
   is_heard_late = @is_heard_late(at, winner, loser)
   @record(at, winner, loser, now)
-  if is_heard_late { @matches[at].result = heard_late(winner, loser, real, now) }
+  if is_heard_late and edit @matches[at].result is some(saved) {
+    saved.winner_exit = real.exit(winner)
+    saved.loser_exit = real.exit(loser)
+  }
 }
 
 fn Twins.withdraw(edit self, at: Size) {

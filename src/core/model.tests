@@ -3,6 +3,7 @@
 import ./delegation { Athlete, Team }
 import ./draw { Fixture, Source }
 import ./passes { Door, Pass, Passes, Status }
+import ./samples { hour }
 import ./scale { Step }
 import ./staff_list { Staffer, Transfer }
 
@@ -13,8 +14,9 @@ pub data Party {
   waiting: List<Transfer> = [],
 }
 
-// A result. `heard` is when each team's grace begins, if it has no more matches.
-pub data Entry { winner: Text, loser: Text, heard: Map<Text, Moment> }
+// A result. `heard` is when each team's grace begins, if it has no more matches. `played` is when
+// these two teams' result was first entered, whichever way round.
+pub data Entry { winner: Text, loser: Text, heard: Map<Text, Moment>, played: Moment }
 
 pub data Model {
   now: Moment,
@@ -24,6 +26,8 @@ pub data Model {
   draw: List<Fixture> = [],
   entered: Map<Text, List<Entry>> = Map(),  // by match, since it was last withdrawn
   passed_over: List<(Source, Moment)> = [],
+  corrected: Map<Text, Moment> = Map(),            // by match, when its result was last reversed
+  wrongly_out: List<(Text, Moment, Moment)> = [],  // a team, from when and until when
 }
 
 fn Model.game(self, code: Str) -> Fixture? { @draw.first_where(game => game.code == code) }
@@ -66,7 +70,7 @@ pub fn Model.record(edit self, game: Fixture, winner: Str, loser: Str) -> Bool {
   players = @players(game)
   if winner == loser or not players.has(winner) or not players.has(loser) { return false }
 
-  history = @entered.get(game.code) else []
+  history = copy @entered.get(game.code) else []
   leads_on = @draw.any(other => {
     sources = other.home + other.away
     sources.has(:winner_of(game.code)) or sources.has(:loser_of(game.code))
@@ -83,12 +87,44 @@ pub fn Model.record(edit self, game: Fixture, winner: Str, loser: Str) -> Bool {
       } else {
         latest.heard
       },
+      played: latest.played,
     }
-    else => Entry { winner, loser, heard: Map.of(players, team => (team, @now)) }
+    else => Entry { winner, loser, heard: Map.of(players, team => (team, @now)), played: @now }
   }
 
+  before = copy self
   @entered.get_or_insert(game.code, []).push(entered)
+  if history.last()?.winner == loser and history.last()?.loser == winner {
+    is_put_back = history.reversed() is [_, earlier, ..] and earlier == entered
+    @note_returns(before, if is_put_back { @corrected.get(game.code) } else { none })
+    @corrected[game.code] = @now
+  }
+
   true
+}
+
+// A team that a correction gives more time was wrongly out until now, but not before a mistaken
+// reversal was made.
+fn Model.note_returns(edit self, before: Model, reversed: Moment?) {
+  for team in @parties.flat_map(party => party.teams.keys()) {
+    exit = before.exit(team) else continue
+    if (@exit(team) else @now) > exit {
+      @wrongly_out.push((team, max(exit, reversed else exit), @now))
+    }
+  }
+}
+
+// The same tournament, if every result had been right in the first place.
+fn Model.all_right(self) -> Model {
+  var right = copy self
+  for code, history in @entered {
+    right.entered[code] = history.map(it => Entry {
+      ..it,
+      heard: Map.of([it.winner, it.loser], team => (team, it.played)),
+    })
+  }
+
+  right
 }
 
 pub fn Model.redraw(edit self, draw: List<Fixture>) -> Bool {
@@ -181,41 +217,59 @@ fn teams_in(exits: [(Text, Moment?)], at: Moment) -> List<Text> {
   exits.filter_map(((team, exit)) => if exit is some(since) and since <= at { none } else { team })
 }
 
+// The allowance at each hour from now back to before the start, by the right results or as they
+// really stood. Each is raised to any later one, since a place that's held later hasn't gone out.
+fn Model.allowances(self, party: Party) -> List<Int> {
+  right = @all_right()
+  exits = party.teams.keys().map(team => (team, @exit(team)))
+  due = party.teams.keys().map(team => (team, right.exit(team)))
+  var hours = List<Int>(), time = @now, most = 0
+  while time >= hour(-1) {
+    real = teams_in(exits, time).filter(team => {
+      not @wrongly_out.any(((code, from, until)) => code == team and from <= time < until)
+    })
+
+    most = max(most, @allowance(max(party.strength(real), party.strength(teams_in(due, time)))))
+    hours.push(most)
+    time -= 1h
+  }
+
+  hours
+}
+
 // Whether this order would have given the passes to other people, now or just before any exit.
 pub fn Model.moves_passes(self, party: Party, order: [Staffer]) -> Bool {
-  exits = party.teams.keys().map(team => (team, @exit(team)))
-  times = exits.filter_map(((_, exit)) => (try exit) - 1s) + [@now]
-  times.any(time => {
-    allowed = @allowance(party.strength(teams_in(exits, time)))
+  @allowances(party).any(allowed => {
     not order.first_items(allowed).all(staffer => party.staff.first_items(allowed).has(staffer))
   })
 }
 
 // A site admits those whom it would have admitted one grace period ago, if there were no grace.
-// `is_entitled` says whether the holder has a place while just those teams are in.
+// `is_entitled` says whether the holder had a place at that time.
 fn Model.pass(
   self,
   id: Str,
   exits: [(Text, Moment?)],
   users: fn(Str) -> List<Text>,
-  is_entitled: fn([Text]) -> Bool,
+  is_entitled: fn(Moment) -> Bool,
 ) -> Pass {
   var doors = List<Door>()
   var status: Status = :inactive
   for (site, hours) in @grace_by_site {
-    if is_entitled(teams_in(exits, @now - 1h * hours)) { status = :grace }
+    if is_entitled(@now - 1h * hours) { status = :grace }
 
     own = users(site)
     var shuts: Moment? = none
     for ahead in reverse 0..=hours {
-      teams = teams_in(exits, @now + 1h * (ahead - hours))
-      if not (is_entitled(teams) and own.any(team => teams.has(team))) { shuts = @now + 1h * ahead }
+      time = @now + 1h * (ahead - hours)
+      teams = teams_in(exits, time)
+      if not (is_entitled(time) and own.any(team => teams.has(team))) { shuts = @now + 1h * ahead }
     }
 
     if shuts != @now { doors.push(Door { site, until: shuts }) }
   }
 
-  if is_entitled(teams_in(exits, @now)) { status = :active }
+  if is_entitled(@now) { status = :active }
   Pass { id, name: id, status, doors }
 }
 
@@ -230,17 +284,18 @@ pub fn Model.passes(self, party: Party) -> Passes {
       athlete.id,
       exits,
       site => users[site].filter(team => athlete.teams.has(team)),
-      teams => athlete.teams.any(team => teams.has(team)),
+      time => teams_in(exits, time).any(team => athlete.teams.has(team)),
     )
   )
 
+  allowances = @allowances(party)
   staff = List.filled_by(
     party.staff.size,
     rank => @pass(
       party.staff[rank].id,
       exits,
       site => users[site],
-      teams => rank < @allowance(party.strength(teams)),
+      time => rank < allowances[min((@now - time) / 1h, allowances.size - 1)],
     ),
   )
 

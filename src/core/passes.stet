@@ -1,17 +1,19 @@
 // What each pass opens. This is worked out whenever it's asked for, so no job has to close a door,
 // and nothing has to be undone after a correction.
-part doors
+part doors, tallies
 
 import json { Json }
+import ./absences { Absences, was_in }
 import ./delegation { Athlete, Delegation }
 import ./progress { Progress, Standing }
 import ./scale { Headcount, Scale, allowance, athletes_needed }
-import ./site { GraceHours, Site }
+import ./site { GraceHours, Kind, Site }
 import ./staff_list { Staffer }
 
 // All that passes depend on, apart from their delegation.
 pub data Situation {
   progress: Progress,
+  absences: Absences,
   sites: Map<Text, Site>,
   scale: Scale,
   grace: GraceHours,
@@ -79,15 +81,34 @@ pub fn Situation.passes(self, delegation: Delegation) -> Passes {
   }
 
   strength = @strength(delegation.athletes)
+  proof strength_gives_places(self, strength, delegation.athletes)
+  prove @gives_places(strength, delegation.athletes)
+  prove every rank: Int, kind: Kind {
+    if @is_past_grace(delegation.athletes) and rank >= strength.allowance {
+      not @holds_place(delegation.athletes, rank, @grace.at(kind), @now)
+    }
+  } by {
+    places_end_with_their_athletes(self, delegation.athletes, @grace.at(kind))
+  }
+
+  staff = @staff_passes(delegation, strength)
+  prove every rank, pass in staff {
+    if pass.doors is [first, ..] { @is_open_to_rank(delegation, rank, first.site, @now) }
+  }
+
   Passes {
     athletes_competing: strength.competing,
     allowance: strength.allowance,
     athletes: delegation.athletes.map(athlete => @athlete_pass(delegation, athlete)),
-    staff: @staff_passes(delegation, strength),
+    staff,
   }
 }
 
 fn Situation.staff_passes(self, delegation: Delegation, strength: Strength) -> List<Pass> {
+  claim if @gives_places(strength, delegation.athletes) {
+    every rank, pass in result { @has_staff_doors(pass, delegation, rank) }
+  }
+
   reach = @reach(delegation, delegation.teams.keys())
   ranking = delegation.staff.ranking(@now)
   List.filled_by(ranking.size, rank => @staff_pass(ranking[rank], rank, strength, reach))
@@ -138,6 +159,7 @@ pub fn Situation.moves_passes(self, delegation: Delegation, order: [Staffer]) ->
   }
 
   strength = @strength(delegation.athletes)
+  proof strength_gives_places(self, strength, delegation.athletes)
   ranking = delegation.staff.ranking(@now)
   for rank, staffer in order {
     invariant every at in 0..rank {
@@ -155,7 +177,12 @@ pub fn Situation.moves_passes(self, delegation: Delegation, order: [Staffer]) ->
 fn Situation.athlete_pass(self, delegation: Delegation, athlete: Athlete) -> Pass {
   claim @has_athlete_doors(result, delegation, athlete)
 
-  @issue(athlete.id, athlete.name, @last_standing(athlete.teams), @reach(delegation, athlete.teams))
+  @issue(
+    athlete.id,
+    athlete.name,
+    last_standing(athlete.teams, team => @progress.standing(team)),
+    @reach(delegation, athlete.teams),
+  )
 }
 
 fn Situation.staff_pass(
@@ -169,61 +196,61 @@ fn Situation.staff_pass(
 }
 
 // The standing of whichever of these teams lasts longest.
-fn Situation.last_standing(self, teams: [Text]) -> Standing? {
-  claim (result is some(:competing)) == teams.any(team => @progress.standing(team) is :competing)
-  claim if result is some(:out(since)) {
-    teams.any(team => @progress.standing(team) == :out(since))
-  }
+fn last_standing(teams: [Text], standing: pure fn(Str) -> Standing) -> Standing? {
+  claim (result is some(:competing)) == teams.any(team => standing(team) is :competing)
+  claim if result is some(:out(since)) { teams.any(team => standing(team) == :out(since)) }
 
   claim every grace: Duration, time: Moment {
-    lasts(result, grace, time) == @any_lasts(teams, grace, time)
+    lasts(result, grace, time) == any team in teams { lasts(standing(team), grace, time) }
   }
 
   var latest: Moment? = none
   for team in teams {
-    :out(since) = @progress.standing(team) else return :competing
+    :out(since) = standing(team) else return :competing
     latest = max(latest else since, since)
   }
 
   :out(try latest)
 }
 
-// How many of a delegation's athletes are competing, and when the others went out, latest first.
-data Strength { competing: Size, allowance: Headcount, exits: List<Moment> }
+// How many of a delegation's athletes are competing, and when the others would have gone out if
+// every result had been right in the first place, latest first.
+data Strength { competing: Size, allowance: Headcount, exits: List<Moment>, tallies: List<Tally> }
 
 fn Situation.strength(self, athletes: [Athlete]) -> Strength {
   claim result.competing == athletes.count(athlete => @is_competing(athlete))
   claim result.allowance == allowance(@scale, result.competing)
-  claim if @is_past_grace(athletes) {
-    every since in result.exits { since + @grace.longest() <= @now }
-  }
-
-  claim is_latest_first(result.exits)
+  claim is_latest_first(result.exits) and @are_tallies_of(result.tallies, athletes)
   claim every grace: Duration, time: Moment {
-    result.with_grace(grace, time)
-      == athletes.count(athlete => @any_lasts(athlete.teams, grace, time))
+    result.with_grace(grace, time) == @count_due(athletes, grace, time)
   }
 
   var competing: Size = 0, exits = List<Moment>()
   for athlete in athletes {
-    match @last_standing(athlete.teams) {
+    match last_standing(athlete.teams, team => @progress.due_standing(team)) {
       some(:competing) => competing += 1
       some(:out(since)) => exits.push(since)
       none => {}
     }
   }
 
-  Strength { competing, allowance: allowance(@scale, competing), exits: exits.sorted().reversed() }
+  Strength {
+    competing,
+    allowance: allowance(@scale, competing),
+    exits: exits.sorted().reversed(),
+    tallies: @tallies(athletes),
+  }
 }
 
-// A place on the staff list goes out with the athlete whose exit took the allowance below it. It
-// has no standing if even the whole delegation's allowance doesn't reach it. The top rank is 0.
+// A place on the staff list goes out with the athlete whose exit took the allowance below it, by
+// the right results or as they really stood, whichever is later. It has no standing if even the
+// whole delegation's allowance doesn't reach it. The top rank is 0.
 fn Situation.staff_standing(self, rank: Int, strength: Strength) -> Standing? {
   claim if rank >= 0
       and strength.allowance == allowance(@scale, strength.competing)
       and is_latest_first(strength.exits) {
     every grace: Duration, time: Moment {
-      lasts(result, grace, time) == (rank < allowance(@scale, strength.with_grace(grace, time)))
+      lasts(result, grace, time) == @has_place(strength, rank, grace, time)
     }
   }
 
@@ -239,8 +266,13 @@ fn Situation.staff_standing(self, rank: Int, strength: Strength) -> Standing? {
   }
 
   if rank < strength.allowance { return :competing }
-  missing = (try athletes_needed(@scale, rank)) - strength.competing
-  :out(try strength.exits.get(missing - 1))
+  needed = try athletes_needed(@scale, rank)
+  due = strength.exits.get(needed - strength.competing - 1)
+  held = strength.tallies.filter(tally => needed <= tally.athletes).map(tally => tally.end).max()
+  match (due, held) {
+    (some(one), some(other)) => :out(max(one, other))
+    else => :out(try (due else held))
+  }
 }
 
 // A site that some teams use, with the standing of the one that lasts longest.
@@ -280,7 +312,11 @@ fn Situation.reach_at(
     :training_hall | :housing => delegation.teams.get(team) is some(entry) and entry.sites.has(code)
   })
 
-  Reach { site: code, grace: @grace.at(site.kind), standing: try @last_standing(users) }
+  Reach {
+    site: code,
+    grace: @grace.at(site.kind),
+    standing: try last_standing(users, team => @progress.standing(team)),
+  }
 }
 
 fn Situation.issue(self, id: Str, name: Str, standing: Standing?, reach: [Reach]) -> Pass {

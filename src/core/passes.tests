@@ -1,4 +1,5 @@
 import ./bracket { Bracket }
+import ./progress { Result }
 import ./samples { drawn, fixture, hour, knockout, situation, union, with_bronze }
 
 // A pass's status and doors, each with the hour that it closes.
@@ -67,4 +68,54 @@ test "a correction that swaps two of a delegation's teams gives no more staff th
 
   cup.record(0, "nor", "fra", hour(100))
   expect staff(cup, 100)[2..] == ["inactive", "inactive"]
+}
+
+// Two semifinals, each with one of the union's teams, and a final.
+fn both_semifinals(first: (Str, Str), second: (Str, Str)) -> Bracket {
+  var cup = drawn(knockout())
+  cup.record(0, first.0, first.1, hour(0))
+  cup.record(1, second.0, second.1, hour(0))
+  cup
+}
+
+test "a second correction leaves the grace that the first began" {
+  var cup = both_semifinals(("nor", "den"), ("fra", "swe"))
+  cup.record(0, "den", "nor", hour(100))
+  cup.record(1, "swe", "fra", hour(110))
+  expect staff(cup, 140)[..3] == ["grace village<158", "grace village<158", "grace village<148"]
+}
+
+test "two teams count together only if they were in together, or should have been" {
+  var cup = both_semifinals(("nor", "den"), ("swe", "fra"))
+  cup.record(0, "den", "nor", hour(100))
+  cup.record(1, "fra", "swe", hour(110))
+  expect staff(cup, 110)[2] == "inactive"
+}
+
+test "putting a result back doesn't count its team with one that only the mistake kept in" {
+  var cup = both_semifinals(("nor", "den"), ("fra", "swe"))
+  cup.record(2, "nor", "fra", hour(20))
+  cup.record(0, "den", "nor", hour(25))
+  cup.record(1, "swe", "fra", hour(100))
+  cup.record(0, "nor", "den", hour(110))
+  expect staff(cup, 110)[2] == "inactive"
+}
+
+test "a correction that's undone and made again leaves the grace of the ones between" {
+  var cup = drawn(knockout())
+  cup.record(0, "den", "nor", hour(0))
+  cup.record(0, "nor", "den", hour(100))
+  cup.record(1, "fra", "swe", hour(102))
+  cup.record(1, "swe", "fra", hour(105))
+  cup.record(0, "den", "nor", hour(110))
+  cup.record(0, "nor", "den", hour(120))
+  expect staff(cup, 140)[2] == "grace village<153"
+}
+
+test "a correction that an earlier release saved keeps its deadlines" {
+  cup = drawn(knockout())
+  var matches = copy cup.matches
+  matches[0].result = Result { winner: "den", loser: "nor", at: hour(100) }
+  saved = Situation { ..situation(cup, 140), progress: Progress(matches, Map()) }
+  expect describe(saved.passes(union()).staff[2]) == "grace village<148"
 }

@@ -5,13 +5,15 @@ part standings, timing
 import ./draw { Fixture, Source, is_in_order }
 
 // Grace periods count from `at`, except for a team that was already out when this reversed another
-// result. That team keeps the exit that it had.
+// result. That team keeps the exit that it had. If this did reverse another, `first_entered` is
+// when it should have been entered in the first place.
 pub data Result {
   winner: Text,
   loser: Text,
   at: Moment,
   winner_exit: Moment? = none,
   loser_exit: Moment? = none,
+  first_entered: Moment? = none,
 }
 
 pub data Match { fixture: Fixture, result: Result? }
@@ -23,7 +25,8 @@ pub type Progress {
   // team in its match.
   pub readonly decided: Map<Text, Result>,
   pub readonly contenders: Set<Text>,
-  exits: Map<Text, Moment>,
+  pub readonly exits: Map<Text, Moment>,  // which only apply to teams that aren't contenders
+  due_exits: Map<Text, Moment>,
   venues: Set<(Text, Text)>,  // team and venue
 }
 
@@ -47,11 +50,17 @@ pub fn Progress.new(matches: [Match], dropped: Map<Source, Moment>) -> Progress 
     }
   }
 
+  // Its due exit is worked out in the same way, from when each result was first entered.
+  claim every team: Text {
+    is_last_end(backdated(result.decided), dropped, team, result.due_exits.get(team))
+  }
+
   decided = counted_results(matches)
   Progress {
     decided,
     contenders: find_contenders(matches, decided),
     exits: exit_times(decided, dropped),
+    due_exits: exit_times(backdated(decided), dropped),
     venues: venues_reached(matches, decided),
   }
 }
@@ -63,6 +72,24 @@ pub fn Progress.standing(self, team: Str) -> Standing {
   } else {
     :competing
   }
+}
+
+// The team's standing if every result had been right in the first place. Its exit is never later
+// for that, even if the clock has been set back.
+pub fn Progress.due_standing(self, team: Str) -> Standing {
+  match (@standing(team), @due_exits.get(team)) {
+    (:out(since), some(due)) => :out(min(since, due))
+    (standing, _) => standing
+  }
+}
+
+fn backdated(decided: Map<Text, Result>) -> Map<Text, Result> {
+  Map.of_pairs(decided.map((code, played) => (code, played.backdated())))
+}
+
+fn Result.backdated(self) -> Result {
+  at = @first_entered else return self
+  Result { winner: @winner, loser: @loser, at, first_entered: none }
 }
 
 pub fn Progress.exit(self, team: Str) -> Moment? {

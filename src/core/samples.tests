@@ -68,5 +68,12 @@ pub fn situation(cup: Bracket, at: Int) -> Situation {
   sites["gym"] = Site { name: "Gym", kind: :training_hall }
   sites["village"] = Site { name: "Village", kind: :housing }
   scale = [1, 2, 3].map(n => Step { athletes: n, staff: n })
-  Situation { progress: cup.progress(), sites, scale, grace: GraceHours {}, now: hour(at) }
+  Situation {
+    progress: cup.progress(),
+    absences: cup.absences,
+    sites,
+    scale,
+    grace: GraceHours {},
+    now: hour(at),
+  }
 }

@@ -41,6 +41,28 @@ pub proof fn only_own_times_matter(
   }
 }
 
+pub proof fn order_of_drops_is_ignored(
+  matches: [Match],
+  dropped: Map<Source, Moment>,
+  also_dropped: Map<Source, Moment>,
+  team: Text,
+) {
+  require every source: Source { dropped.get(source) == also_dropped.get(source) }
+  claim Progress(matches, dropped).standing(team) == Progress(matches, also_dropped).standing(team)
+  claim Progress(matches, dropped).due_standing(team)
+    == Progress(matches, also_dropped).due_standing(team)
+
+  decided = counted_results(matches)
+  prove every end: Moment {
+    is_end(decided, dropped, team, end) == is_end(decided, also_dropped, team, end)
+  }
+
+  dated = backdated(decided)
+  prove every end: Moment {
+    is_end(dated, dropped, team, end) == is_end(dated, also_dropped, team, end)
+  }
+}
+
 spec fn are_counted(decided: Map<Text, Result>, matches: [Match]) -> Bool {
   are_drawn = every code, _ in decided {
     any game in matches { game.fixture.code == code }

@@ -58,6 +58,7 @@ fn is_accepted<E>(change: fn() fails E) -> Bool {
 fn Tournament.situation(self) -> Situation {
   Situation {
     progress: @cup.progress(),
+    absences: @cup.absences,
     sites: @sites,
     scale: @model.scale,
     grace: @grace,
