@@ -2,7 +2,7 @@
 part corrections, drops, late_corrections
 
 import server/store
-import ./absences { Absences, note_absences }
+import ./absences { Absences, note_absences, was_in }
 import ./draw { Fixture, Flaw, Side, Source, first_flaw, is_in_order }
 import ./progress { Match, Progress, Result, Standing, counted_results, is_between, seated }
 import ./names { Code }

@@ -85,6 +85,15 @@ pub fn reinstating_leaves_no_trace(
   require at < start.matches.size and start.matches[at].result == right
   claim if succeeds { identical(result.progress(), start.progress()) }
 
+  // For staff, each team counts just as it did at every time up to the mistake.
+  claim if succeeds {
+    every team: Text, time: Moment {
+      time > mistaken
+        or was_in(start.progress(), result.absences, team, time)
+          == was_in(start.progress(), start.absences, team, time)
+    }
+  }
+
   var mended = copy start
   mended.record(at, right.loser, right.winner, mistaken)
   mended.record(at, right.winner, right.loser, corrected)
@@ -101,6 +110,7 @@ pub fn withdrawing_leaves_no_trace(
 ) -> Bracket {
   require at < start.matches.size and start.matches[at].result is none
   claim if succeeds { identical(result.progress(), start.progress()) }
+  claim if succeeds { identical(result.absences, start.absences) }
 
   var mended = copy start
   mended.record(at, winner, loser, mistaken)

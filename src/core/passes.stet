@@ -1,11 +1,12 @@
 // What each pass opens. This is worked out whenever it's asked for, so no job has to close a door,
 // and nothing has to be undone after a correction.
-part doors, tallies
+part doors, staff_corrections, tallies
 
 import json { Json }
 import ./absences { Absences, was_in }
+import ./bracket { Bracket }
 import ./delegation { Athlete, Delegation }
-import ./progress { Progress, Standing }
+import ./progress { Progress, Result, Standing }
 import ./scale { Headcount, Scale, allowance, athletes_needed }
 import ./site { GraceHours, Kind, Site }
 import ./staff_list { Staffer }
