@@ -1,5 +1,7 @@
-import server/scenarios { stored_rows }
-import ../scenes { enter_teams, found, with_server }
+import json
+import server/scenarios { TestClient, anonymous, as_user, start, stored_rows }
+import ../main
+import ../scenes { enter_teams, found, sign_up, with_server }
 
 test "a championship is renamed, and deleted with all of its rows" with scenarios {
   with_server(() => {
@@ -31,5 +33,59 @@ test "organizers set the scale and the grace periods" with scenarios {
 
     expect cup.get("").json_at("scale") == `[{"athletes":1,"staff":2}]`
     expect cup.get("").json_at("grace_hours") == `{"venue":1,"training_hall":24,"housing":72}`
+  })
+}
+
+fn with_founders(names: Str, scene: fn()) {
+  scenarios.run(main.main, settings: ["FOUNDERS={names}"], scene)
+}
+
+fn founds(client: TestClient) -> Int { client.post("/championships", `{"name":"Cup"}`).status() }
+
+test "only those named in FOUNDERS found a championship, whatever role others have" with scenarios {
+  with_founders("olga, petra", () => {
+    cup = enter_teams("olga")
+    expect founds(cup.client) == 201 and founds(sign_up("petra")) == 201
+    expect founds(anonymous()) == 401
+
+    eve = sign_up("eve")
+    for body in [`{"name":"Cup"}`, `{"name":""}`] {
+      refused = eve.post("/championships", body)
+      expect refused.status() == 403 and refused.text_at("error") == "not_allowed"
+    }
+
+    expect eve.get("/championships").int_at("championships.size") == 0
+    expect stored_rows("championships").size == 3
+
+    _ = cup.open_tournament()
+    cup.set("/roles/eve", `{"role":"organizer"}`)
+    expect cup.by(eve).enter("semi1", "nor", "den").status() == 200
+    expect founds(eve) == 403
+  })
+}
+
+test "if FOUNDERS names nobody, nobody founds one, and the others go on" with scenarios {
+  with_server(() => {
+    (cup, olga) = (enter_teams("eve"), sign_up("olga"))
+    start(["FOUNDERS={each("", " , ")}"])
+    expect founds(cup.client) == 403 and founds(olga) == 403
+
+    _ = cup.open_tournament()
+    expect cup.enter("semi1", "nor", "den").status() == 200
+    expect cup.delete("").status() == 204
+  })
+}
+
+fn credentials(name: Str) -> Text {
+  json.object().put("name", name).put("password", "a long password").finish()
+}
+
+test "a founder's name matches just if it would log in as that member" with scenarios {
+  name = each("Åse Berg", "åSE BERG", " Åse Berg ", "Åse", "Ase Berg", "Åse Bergen", "Åse  Berg")
+  with_founders("olga,{name},", () => {
+    joined = anonymous().post("/join", credentials("Åse Berg"))
+    logs_in = anonymous().post("/login", credentials(name.trim())).status() == 200
+    expect logs_in == ["Åse Berg", "åSE BERG"].has(name.trim())
+    expect founds(as_user("ase").with_login(joined)) == if logs_in { 201 } else { 403 }
   })
 }
