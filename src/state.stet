@@ -10,6 +10,7 @@ import ./core/delegation { Delegation }
 import ./core/names { Code, Name }
 import ./core/scale { Scale }
 import ./core/site { GraceHours, Site }
+import ./founders { may_found }
 
 pub data Settings is Json {
   name: Name,
@@ -110,6 +111,14 @@ pub State is saved_state.Stored {
   fn rules(before: State, after: State, edit tx: Tx) {
     // A new table won't compile until it's listed here.
     State { championships, roles, sites, delegations, brackets } = after
+
+    by_founder = championships.all_changes(
+      before.championships,
+      (id, _, _) => before.championships.has(id) or may_found(tx.members, tx.user_id),
+    )
+
+    kept_by_founder = tx.keeps_rule("only the founders found a championship", by_founder)
+    proved require kept_by_founder
 
     by_organizer = championships.all_changes(
       before.championships,

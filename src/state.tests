@@ -1,14 +1,19 @@
 // These tests break each rule in `State.rules` on purpose, which the routes never do.
+import settings
+import ./founders { Founders }
 
 // Returns whether the rules let `user_id` make this edit to a State in which Olga organizes "cup"
 // and Nina manages "nor".
-fn is_allowed(user_id: Str, make_edit: fn(edit State)) -> Bool {
+fn is_allowed(user_id: Str, make_edit: fn(edit State), names: List<Text>? = none) -> Bool {
   var before = State {}
   found(edit before, "cup", "olga")
   before.roles.put(("cup", "nina"), :manager("nor"))
   var after = copy before, tx = saved_state.fake_tx(user_id, Moment.epoch())
   make_edit(edit after)
-  saved_state.run_rules(before, after, edit tx)
+  with settings.Given = settings.give(Founders { names }) {
+    saved_state.run_rules(before, after, edit tx)
+  }
+
   tx.broken_rule is none
 }
 
@@ -23,6 +28,12 @@ fn found(edit state: State, id: Str, founder: Str) {
 
 fn add_site(edit state: State, code: Str) {
   state.sites.put(("cup", code), Private("cup", Site { name: "Arena", kind: :venue }))
+}
+
+test "only the founders found a championship, but any organizer changes theirs" {
+  names: List<Text> = each([], ["petra"])
+  expect not is_allowed(each("olga", "bo"), state => found(edit state, "new", "olga"), names)
+  expect is_allowed("olga", state => state.remove_championship("cup"), names)
 }
 
 test "a member founds at most 50 championships" {
