@@ -1,7 +1,7 @@
 # Notes
 
 ## Open questions
-- **Who may found a championship?** Here anyone who can reach the server. The quotas let one member fill 512 MB in about ten seconds, which stops everyone's draws, accreditations and transfers. The alternative is a list of approved founders.
+None.
 
 ## Rules that must always hold
 1. Nobody is treated as eliminated while a placement match, or any other, remains possible for them.
@@ -11,6 +11,7 @@
 5. Once play has begun, a delegation moves a pass only by a transfer. That moves only transferable passes, only overnight, and never makes an extra pass.
 6. A preview shows what the result would really do, and changes nothing.
 7. Only organizers run a championship, and no delegation sees or changes another's people.
+8. With `FOUNDERS` set, nobody else founds a championship.
 
 ## Other rules
 - A venue opens to a team once it's sure to play a particular match there, and stays open until the team is out. Staff get every site that one of their delegation's teams has.
@@ -36,6 +37,7 @@
 - A correction doesn't undo rankings or transfers that were made meanwhile. The restored places go to whoever holds them now.
 - A preview plays each team's earliest unplayed match, even against an unknown opponent, as if the result came at its start. The real deadlines are later by the length of the match.
 - A site can't change its kind. Sites, teams and delegations can't be deleted while in use. Team codes are unique in a championship.
+- Someone who isn't a founder gets 403 for founding a championship even if its settings are invalid.
 - A member has one role in a championship, and a championship always has an organizer. A member's name can't be an email address.
 - When the server's memory is nearly full, other changes get 507, but a small reserve still lets organizers enter, correct and withdraw results, and delete people and roles.
 - Quotas: a member founds 50 championships. Each has 5,000 roles, 100 sites, 300 delegations, 1,000 steps in its scale and 2,000 matches, with 32 sources a side. A delegation has 200 teams, 1,000 athletes and 1,000 staff. A team has 10 sites, and an athlete 20 teams. Grace is at most a year.

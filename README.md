@@ -6,7 +6,11 @@ An HTTP service for championship passes. Organizers enter the bracket, the resul
 
     stet build && tmp/main
 
-It listens on `HOST` (127.0.0.1) and `PORT` (8080), and saves to the folder `DATA` (data). Anyone who can reach it can sign up and found championships, so expose it only to the event's own people. With it running:
+It listens on `HOST` (127.0.0.1) and `PORT` (8080), and saves to the folder `DATA` (data). Anyone who can reach it can sign up.
+
+`FOUNDERS` names the members who may found a championship, with commas between them, as in `FOUNDERS="olga, petra"`. Spaces around a name are ignored, and so is its case, as at login. Anyone else gets 403 `not_allowed`, and if it's set but names nobody, everyone does. If it's unset, any member may, and one of them can then fill the server's memory in seconds. **Have the founders sign up before anyone else can reach the server,** since a name goes to whoever takes it first.
+
+With it running:
 
 ```sh
 field() { python3 -c "import json,sys; print(json.load(sys.stdin)['$1'])"; }
@@ -79,6 +83,7 @@ Proved, of the functions in src/core:
 - **Previews.** A team's next match is the earliest undecided one that it's sure to play, and a preview is as of the start of the last of those, or now if that's later. That it shows what the results would do is only tested.
 
 Proved, of the server:
+- With `FOUNDERS` set, no route founds a championship for a member whom none of its names finds. Reading the setting, matching a name as login does, and that a founder is let through are only tested.
 - A championship's rows are opened only for someone with a role in it.
 - No route lets anyone but its organizers change a championship, apart from managers changing their own delegation. That a manager can change only its ranking and transfers is tested, on every route.
 - The lookup of a delegation refuses all but organizers and its own managers. For a manager, neither that lookup nor a gate's depends on what's saved for another delegation, even in a refusal. That whole replies don't is tested, by running the server with another delegation's people and without. Neither covers how long a reply takes.

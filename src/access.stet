@@ -10,6 +10,7 @@ import ./core/bracket { Bracket }
 import ./core/delegation { Delegation }
 import ./core/passes { Pass, Situation }
 import ./core/site { Site }
+import ./founders { may_found }
 import ./state { Championship, Role, State }
 
 // Someone who has a role in one championship.
@@ -46,6 +47,12 @@ pub fn organizer(state: State, tx: Tx, championship: Str) -> Viewer {
   found = writer(state, tx, championship)
   found.permit(:organize)
   found
+}
+
+pub fn permit_founding(tx: Tx) {
+  if not may_found(tx.members, tx.user_id) {
+    fail error.forbidden("you aren't one of this server's founders", code: "not_allowed")
+  }
 }
 
 pub type Action = organize | check_passes

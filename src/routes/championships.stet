@@ -22,8 +22,10 @@ fn view(id: Str, settings: Settings) -> ChampionshipView {
   ChampionshipView { id, settings: Flat(settings) }
 }
 
-fn create(caller: SignedIn<Text>, request: Request, settings: Settings) -> Response {
+fn create(caller: SignedIn<Text>, request: Request, sent: http.Later<Settings>) -> Response {
   database.write(request, caller, (state, tx) => {
+    access.permit_founding(tx)
+    settings = sent.read()
     id = tx.new_id()
     state.championships.insert(id, Private(id, Championship { founder: tx.user_id, settings }))
     state.save_bracket(id, Bracket())

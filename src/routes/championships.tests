@@ -67,7 +67,9 @@ test "only those named in FOUNDERS found a championship, whatever role others ha
 test "if FOUNDERS names nobody, nobody founds one, and the others go on" with scenarios {
   with_server(() => {
     (cup, olga) = (enter_teams("eve"), sign_up("olga"))
-    start(["FOUNDERS={each("", " , ")}"])
+
+    // A scene can't set it to "", so test/founders.stet does.
+    start(["FOUNDERS={each(" ", " , ")}"])
     expect founds(cup.client) == 403 and founds(olga) == 403
 
     _ = cup.open_tournament()
