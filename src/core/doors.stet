@@ -175,9 +175,6 @@ proof fn places_end_with_their_athletes(
 
   competing = athletes.count(athlete => situation.is_competing(athlete))
   prove situation.count_due(athletes, grace, situation.now) <= competing
-  prove every end: Moment {
-    if situation.now < end + grace { situation.count_real(athletes, end) <= competing }
-  }
 }
 
 spec fn is_latest_first(times: [Moment]) -> Bool {

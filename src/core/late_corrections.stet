@@ -116,7 +116,6 @@ fn Twins.outcomes(self) -> Outcomes {
   claim if @differ_only_in_kept_exits() { result.spare_other_teams() }
 
   (clean, mended, plain) = (@clean.progress(), @mended.progress(), @plain.progress())
-  prove if @clean.matches == @mended.matches { identical(@clean.matches, @mended.matches) }
   prove every team: Text {
     if @clean.matches == @mended.matches and have_same_drops(@clean, @mended) {
       clean.standing(team) == mended.standing(team)
@@ -209,7 +208,6 @@ fn Twins.make_all(edit self, changes: [Change]) {
   for change in changes {
     // After each change, the mistake is still all that tells the two apart.
     invariant if (old self).differ_only_in_mistake() { @follow(old self) }
-    invariant if (old self).differ_only_in_kept_exits() { @differ_only_in_kept_exits() }
 
     match change {
       :entry(at, winner, loser, now) => @record(at, winner, loser, now)

@@ -227,7 +227,13 @@ fn Situation.strength(self, athletes: [Athlete]) -> Strength {
   }
 
   var competing: Size = 0, exits = List<Moment>()
-  for athlete in athletes {
+  for at, athlete in athletes {
+    // Each athlete so far is counted as competing, or by their exit.
+    invariant every grace: Duration, time: Moment {
+      competing + exits.count(since => time < since + grace)
+        == @count_due(athletes[..at], grace, time)
+    }
+
     match last_standing(athlete.teams, team => @progress.due_standing(team)) {
       some(:competing) => competing += 1
       some(:out(since)) => exits.push(since)
