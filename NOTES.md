@@ -1,7 +1,7 @@
 # Notes
 
 ## Open questions
-None.
+- **When does staff grace begin if a correction makes a suspended result count again?** That takes overlapping mistakes, as when a semifinal is withdrawn after the final, entered the wrong way round, and then corrected. Here the final's teams are out from its old time, and so are the staff places that count on them, though they were active just before. The alternative is to count those places from the correction, so that they'd outlast their athletes.
 
 ## Rules that must always hold
 1. Nobody is treated as eliminated while a placement match, or any other, remains possible for them.
@@ -23,8 +23,7 @@ None.
 - A team that a correction puts out gets its full grace from then, and one that was already out keeps the deadlines that it had.
 - A staff place that a correction takes outside the allowance gets its grace from then too. One that was already outside counts from the later of the time that it had, and the time that it would have had if the right result had been entered in the first place.
 - Where mistakes overlap, a staff place counts from the last time that it was within the allowance, either as the results really stood then, or if all of them had been right in the first place. So two teams count together only if they were in together, or should have been. A team that a withdrawal or a new draw brings back counts as if it hadn't left.
-- A correction that makes a suspended result count again puts that result's teams out from its old time, along with the staff places that count on them.
-- Corrections that were saved before staff grace followed these rules keep their deadlines.
+- A correction that an earlier release saved keeps the staff deadlines that it had.
 - Two corrections go back to old deadlines, for athletes and staff, even if those have passed: reversing a match that leads nowhere, such as a final, and putting back the result that the last correction replaced.
 - A result that's withdrawn and entered again gives fresh grace, even if it was withdrawn by mistake.
 - If a correction puts another team in a later match, that match's result is kept but doesn't count (`"counts":false`), so its teams are in again. It counts again if the correction is undone, unless its match was canceled meanwhile. If that match is drawn again meanwhile, grace counts from the new draw for the teams that this leaves with no match.

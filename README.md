@@ -79,7 +79,7 @@ Proved, of the functions in src/core:
 - **Corrections.** A result that counts can always be reversed. Reversing a wrong result leaves every team's standing, venues and time of exit as if only the right one had been entered: at the mistake if the match leads nowhere, and otherwise at the correction or, for a team that was out by then, when it went out. So how late a result is reversed makes no difference to a team that's already out. Putting back a result that was wrongly reversed, or withdrawing one that was wrongly entered, leaves them as if there had been no mistake. Any number of other results, corrections, withdrawals and new draws may come in between, such as one that settles an open choice, if each would be accepted both with the mistake and without. If one of those reverses another result, for a team whose exit the mistake had changed, that result is dated for that team by the exit that it really had, and no other team is affected. The proof leaves out a draw that changes a played match or makes a suspended result count, and a result that only the mistake made possible. Those are only tested. All of this is about teams.
 - **Staff after a correction.** However many mistakes overlap, reversing a result lets no staff place be held for longer than it would have been without the correction, unless the right results give it that long. The proof leaves out putting a result back, and a clock that has been set back. If a result is wrongly reversed and put back with nothing in between, each team counts for staff as it did up to the mistake. That each place gets exactly the time that NOTES.md says, and so all that's due to it, is only tested.
 - **Transfers.** Applying them adds and loses nobody, moves only transferable passes, and moves nobody before their transfer is due. One is booked only from a transferable pass within the allowance to one outside it, if neither has another waiting. That a fair one is booked, that it's due at the changeover, and that the two then swap are only tested.
-- **Rankings.** Play has begun just if a match has started or has a result. A ranking adds and loses nobody. One that passes the check for managers changes nobody's doors, and takes nobody across the allowance, as it is now or as it was before any of the exits. That the route makes that check, accepts a harmless ranking and saves the order that was sent is only tested.
+- **Rankings.** Play has begun just if a match has started or has a result. A ranking adds and loses nobody. One that passes the check for managers changes nobody's doors, and takes nobody across the allowance, as it is now or as it was before any place went out. That the route makes that check, accepts a harmless ranking and saves the order that was sent is only tested.
 - **Previews.** A team's next match is the earliest undecided one that it's sure to play, and a preview is as of the start of the last of those, or now if that's later. That it shows what the results would do is only tested.
 
 Proved, of the server:
