@@ -1,25 +1,28 @@
 # Notes
 
 ## Open questions
-- **When does staff grace begin if a correction makes a suspended result count again?** That takes overlapping mistakes, as when a semifinal is withdrawn after the final, entered the wrong way round, and then corrected. Here the final's teams are out from its old time, and so are the staff places that count on them, though they were active just before. The alternative is to count those places from the correction, so that they'd outlast their athletes.
+- **Should a group correction date a team that's only in by another mistake?** Say that a wrong correction brings n back at hour 70, another of its group's results is corrected at 80, and the first is put back at 90. Here n is out from 80, when it was really still in, just as a team is whose own knockout match is reversed during a mistake. The alternative is its exit from before 70, but then a team that the second correction would have put out gets no grace from it.
+- **Should a match be able to take the winner or loser of a group match?** The ticket doesn't forbid it, so it can. After a tie that source gives nobody, and keeps nobody in.
 
 ## Rules that must always hold
 1. Nobody is treated as eliminated while a placement match, or any other, remains possible for them.
 2. Outside grace periods, a delegation never has more working staff passes than its allowance.
-3. Correcting a result restores exactly the access that the mistaken result removed. It starts grace only for a team that it puts out and a staff place that it takes outside the allowance, and never for a place that was already outside.
+3. Correcting a result or a group's order restores exactly the access that the mistake removed. It starts grace only for a team that it puts out and a staff place that it takes outside the allowance, and never for a team or a place that was already out.
 4. The staff who stay are those at the top of their delegation's list.
 5. Once play has begun, a delegation moves a pass only by a transfer. That moves only transferable passes, only overnight, and never makes an extra pass.
 6. A preview shows what the result would really do, and changes nothing.
 7. Only organizers run a championship, and no delegation sees or changes another's people.
 8. With `FOUNDERS` set, nobody else founds a championship.
+9. However a group's remaining matches and its order turn out, each team finishes between its best and worst place.
+10. No two teams fill one place in a group.
 
 ## Other rules
 - A venue opens to a team once it's sure to play a particular match there, and stays open until the team is out. Staff get every site that one of their delegation's teams has.
-- Grace counts from when a result is entered, or from the change to the draw that left a team with no match. So enter the later rounds before the results that lead to them. A team that has never been drawn counts as competing.
+- Grace counts from the result, the order or the change to the draw that put a team out, even if that's a result between two other teams of its group. So enter the later rounds before the results that lead to them. A team that has never been drawn counts as competing.
 - A team with no match left is out, whether it won or lost. So the champion's access winds down like any other's.
 - An athlete in several teams counts once, until the last of them is out. With no athletes competing, the allowance is 0.
 - Changes to the scale, the grace hours or the athletes apply at once, with no grace of their own.
-- A result can be entered before its match starts, as for a walkover. A match can't end in a tie.
+- A result can be entered before its match starts, as for a walkover. Only a group match can end in a tie.
 - A team that a correction puts out gets its full grace from then, and one that was already out keeps the deadlines that it had.
 - A staff place that a correction takes outside the allowance gets its grace from then too. One that was already outside counts from the later of the time that it had, and the time that it would have had if the right result had been entered in the first place.
 - Where mistakes overlap, a staff place counts from the last time that it was within the allowance, either as the results really stood then, or if all of them had been right in the first place. So two teams count together only if they were in together, or should have been. A team that a withdrawal or a new draw brings back counts as if it hadn't left.
@@ -27,6 +30,7 @@
 - Two corrections go back to old deadlines, for athletes and staff, even if those have passed: reversing a match that leads nowhere, such as a final, and putting back the result that the last correction replaced.
 - A result that's withdrawn and entered again gives fresh grace, even if it was withdrawn by mistake.
 - If a correction puts another team in a later match, that match's result is kept but doesn't count (`"counts":false`), so its teams are in again. It counts again if the correction is undone, unless its match was canceled meanwhile. If that match is drawn again meanwhile, grace counts from the new draw for the teams that this leaves with no match.
+- When a suspended result counts again, staff go back to its time with their athletes, though they were active just before.
 - If a new draw passes over a match's winner or loser, that applies to whichever team it turns out to be after a correction. A side that was settled by naming a team keeps that team, until it's drawn again.
 - A new draw is refused if it would undo a result that counts.
 - New staff join the bottom of the list. Deleting someone ends their pass at once, and moves up those below.
@@ -38,5 +42,15 @@
 - A site can't change its kind. Sites, teams and delegations can't be deleted while in use. Team codes are unique in a championship.
 - Someone who isn't a founder gets 403 for founding a championship even if its settings are invalid.
 - A member has one role in a championship, and a championship always has an organizer. A member's name can't be an email address.
-- When the server's memory is nearly full, other changes get 507, but a small reserve still lets organizers enter, correct and withdraw results, and delete people and roles.
-- Quotas: a member founds 50 championships. Each has 5,000 roles, 100 sites, 300 delegations, 1,000 steps in its scale and 2,000 matches, with 32 sources a side. A delegation has 200 teams, 1,000 athletes and 1,000 staff. A team has 10 sites, and an athlete 20 teams. Grace is at most a year.
+- When the server's memory is nearly full, other changes get 507, but a small reserve still lets organizers enter, correct and withdraw results and orders, and delete people and roles.
+- Quotas: a member founds 50 championships. Each has 5,000 roles, 100 sites, 300 delegations, 1,000 steps in its scale and 2,000 matches, with 32 sources a side and 32 teams a group. A delegation has 200 teams, 1,000 athletes and 1,000 staff. A team has 10 sites, and an athlete 20 teams. Grace is at most a year.
+
+### Groups
+- A group's teams are those in its matches, each of whose sides is one named team. A match can take only a place that a group has, and is listed after all of that group's matches.
+- A team is in while an undecided match takes any place from its best to its worst. It fills a place once that's both, and only then is it sure to play there.
+- The points can't change while a group match has a result. Sending the same ones again is no change.
+- An order is kept until it's withdrawn or replaced, or its group has no matches. It counts only while the group is finished, with the teams and points that it was given for.
+- A new draw undoes a result, and so is refused, if it takes a tie out of every group, or leaves a team unsure of the place that it played a match in.
+- Changing a group result, or an order that counts, is a correction for all of the group's teams and their staff, and every rule above applies to it. It leads somewhere if any match takes one of the group's places. An order that replaces one that doesn't count is a new one, and gives fresh grace.
+- If a mistake put a team out sooner than the right result or order would have, correcting it gives the team that later time.
+- If a new draw passes over a place, that applies to whichever teams could still take it then, even after a correction. A draw that takes a new place, or changes a group's matches, leaves the deadlines of those who stay out.
