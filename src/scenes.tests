@@ -79,6 +79,11 @@ pub fn Desk.enter(self, code: Str, winner: Str, loser: Str) -> Reply {
   @put("/matches/{code}/result", json.object().put("winner", winner).put("loser", loser).finish())
 }
 
+pub fn Desk.tie(self, code: Str, one: Str, other: Str) -> Reply {
+  teams: List<Text> = [one, other]
+  @put("/matches/{code}/result", json.object().put("tied", teams).finish())
+}
+
 // The ids of Norway's passes, with its staff in rank order.
 pub data Squad { athlete: Text, coach: Text, physio: Text, cook: Text }
 

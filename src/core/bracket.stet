@@ -39,7 +39,7 @@ pub BracketV1 is store.Row
 pub const max_matches = 2_000
 
 pub type DrawRefusal = flawed(Int, Flaw) | too_many_matches | undoes_result
-pub data WrongTeams {}
+pub type ResultRefusal = wrong_teams | no_tie
 
 pub fn Bracket.new() -> Bracket { Bracket {} }
 
@@ -109,63 +109,72 @@ spec fn Bracket.carries_over(self, next: Bracket, fixtures: [Fixture]) -> Bool {
 }
 
 // Enters or corrects the result of the match at this position.
-pub fn Bracket.record(edit self, at: Size, winner: Str, loser: Str, now: Moment) {
+pub fn Bracket.record(
+  edit self,
+  at: Size,
+  winner: Str,
+  loser: Str,
+  now: Moment,
+  is_tie: Bool = false,
+) {
   require at < @matches.size
 
   claim if succeeds {
-    @matches[at].result is some(saved) and saved.winner == winner and saved.loser == loser
+    @matches[at].result is some(saved)
+      and saved.is_tie == is_tie
+      and ((saved.winner == winner and saved.loser == loser)
+        or (is_tie and saved.winner == loser and saved.loser == winner))
   }
 
   claim succeeds
     == (winner != loser
+      and not (is_tie and old @matches[at].fixture.group is none)
       and is_between(old @matches[at].fixture, (old self).decided(), winner, loser))
   claim if fails { identical(self, old self) }
 
   game = @matches[at]
+  if is_tie and game.fixture.group is none { fail ResultRefusal.no_tie }
   if winner == loser or not is_between(game.fixture, @decided(), winner, loser) {
-    fail WrongTeams {}
+    fail ResultRefusal.wrong_teams
   }
 
-  entered = @dated_result(game, winner, loser, now)
+  entered = @dated_result(game, Result { winner, loser, at: now, is_tie })
   @note_reversal(at, entered, now)
   match game.result {
     none => @overturned.swap_remove(game.fixture.code)  // A withdrawn result's history is over.
-    some(replaced) => if not replaced.says(winner, loser) {
-      @overturned[game.fixture.code] = replaced
-    }
+    some(replaced) => if not entered.repeats(replaced) { @overturned[game.fixture.code] = replaced }
   }
 
   @matches[at].result = entered
 }
 
-// If `entered` is about to reverse the result at this position, notes whom that one had out.
+// If `entered` is about to correct the result at this position, notes whom that one had out.
 fn Bracket.note_reversal(edit self, at: Size, entered: Result, now: Moment) {
   require at < @matches.size
 
-  if not (@matches[at].result is some(was) and was.says(entered.loser, entered.winner)) { return }
+  if not (@matches[at].result is some(was) and entered.corrects(was)) { return }
 
   var corrected = copy @matches
   corrected[at].result = entered
   code = corrected[at].fixture.code
-  began = if @puts_back(code, entered.winner, entered.loser) { @reversed.get(code) } else { none }
+  began = if @puts_back(code, entered) { @reversed.get(code) } else { none }
   note_absences(edit @absences, @progress(), Progress(corrected, @dropped), began, now)
   @reversed[code] = now
 }
 
 // Whether this is the result that the match's last correction replaced.
-pub fn Bracket.puts_back(self, code: Str, winner: Str, loser: Str) -> Bool {
-  @overturned.get(code) is some(earlier) and earlier.says(winner, loser)
+pub fn Bracket.puts_back(self, code: Str, entered: Result) -> Bool {
+  @overturned.get(code) is some(earlier) and entered.repeats(earlier)
 }
 
 // A result starts new grace periods only if it's news to a team that it puts out. Otherwise a
 // correction would reopen doors that the mistake never closed.
-fn Bracket.dated_result(self, game: Match, winner: Str, loser: Str, now: Moment) -> Result {
-  fresh = Result { winner, loser, at: now }
+fn Bracket.dated_result(self, game: Match, fresh: Result) -> Result {
   current = game.result else return fresh
   code = game.fixture.code
-  if current.says(winner, loser) { return current }
-  if @puts_back(code, winner, loser) { return @overturned[code] }
-  if not current.says(loser, winner) { return fresh }
+  if fresh.repeats(current) { return current }
+  if @puts_back(code, fresh) { return @overturned[code] }
+  if not fresh.corrects(current) { return fresh }
   if not @leads_on(code) {
     return Result { ..fresh, at: current.at, first_entered: current.first_entered }
   }
@@ -173,8 +182,8 @@ fn Bracket.dated_result(self, game: Match, winner: Str, loser: Str, now: Moment)
   mistaken = @progress()
   Result {
     ..fresh,
-    winner_exit: mistaken.exit(winner),
-    loser_exit: mistaken.exit(loser),
+    winner_exit: mistaken.exit(fresh.winner),
+    loser_exit: mistaken.exit(fresh.loser),
     first_entered: current.first_entered else current.at,
   }
 }

@@ -9,9 +9,18 @@ pub type Source = team(Code) | winner_of(Code) | loser_of(Code)
 // or a group's winner. Organizers settle it by drawing the match again with just one.
 pub type Side = List<Source> where 1 <= it.size <= 32, "must have 1 to 32 sources"
 
-pub data Fixture is Json { code: Code, venue: Code, starts: Moment, home: Side, away: Side }
+pub data Fixture is Json {
+  code: Code,
+  venue: Code,
+  starts: Moment,
+  home: Side,
+  away: Side,
+  group: Code? = none,
+}
 
-pub type Flaw = repeated_code | unknown_match | plays_itself
+pub const max_group_size = 32
+
+pub type Flaw = repeated_code | unknown_match | plays_itself | unnamed_in_group | group_too_large
 
 // The match that has to be decided before this source has a team.
 pub fn Source.feeder(self) -> Str? {
@@ -27,10 +36,17 @@ pub fn Fixture.has_source(self, is_wanted: fn(Source) -> Bool) -> Bool {
 
 pub fn Fixture.takes(self, source: Source) -> Bool { @home.has(source) or @away.has(source) }
 
+// The home and away teams, if each side names one.
+pub fn Fixture.named_teams(self) -> (Str, Str)? {
+  if @home is [:team(home)] and @away is [:team(away)] { (home, away) } else { none }
+}
+
 // Returns the first flaw, with the position of its match. A match can only take teams from those
 // that are listed before it, so a draw has no cycles.
 pub fn first_flaw(fixtures: [Fixture]) -> (Int, Flaw)? {
   claim if result is none { is_in_order(fixtures) }
+
+  if first_group_flaw(fixtures) is some(found) { return found }
 
   var earlier = Set<Text>()
   for at, fixture in fixtures {
@@ -48,6 +64,20 @@ pub fn first_flaw(fixtures: [Fixture]) -> (Int, Flaw)? {
 
     if fixture.home.size == 1 and fixture.home == fixture.away { return (at, :plays_itself) }
     earlier.add(fixture.code)
+  }
+
+  none
+}
+
+fn first_group_flaw(fixtures: [Fixture]) -> (Int, Flaw)? {
+  var members = Map<Text, Set<Text>>()
+  for at, fixture in fixtures {
+    group = fixture.group else continue
+    (home, away) = fixture.named_teams() else return (at, :unnamed_in_group)
+    edit teams = members.get_or_insert(group, Set())
+    teams.add(home)
+    teams.add(away)
+    if teams.size > max_group_size { return (at, :group_too_large) }
   }
 
   none

@@ -189,7 +189,7 @@ spec fn Twins.differ_only_in_kept_exits(self) -> Bool {
 spec fn Twins.agree(self, one: Result?, other: Result?) -> Bool {
   first = one else return other is none
   second = other else return false
-  second.says(first.winner, first.loser)
+  (first.winner, first.loser, first.is_tie) == (second.winner, second.loser, second.is_tie)
     and first.at == second.at
     and (@kept.has(first.winner) or first.winner_exit == second.winner_exit)
     and (@kept.has(first.loser) or first.loser_exit == second.loser_exit)
@@ -256,10 +256,9 @@ fn Twins.record(edit self, at: Size, winner: Str, loser: Str, now: Moment) {
 // Whether this reverses a result, and doesn't go back to old deadlines.
 fn Bracket.is_heard_late(self, at: Size, winner: Str, loser: Str) -> Bool {
   Match { fixture, result: entered } = @matches[at]
-  entered is some(was)
-    and was.says(loser, winner)
-    and @leads_on(fixture.code)
-    and not @puts_back(fixture.code, winner, loser)
+  was = entered else return false
+  next = Result { winner, loser, at: was.at }
+  next.corrects(was) and @leads_on(fixture.code) and not @puts_back(fixture.code, next)
 }
 
 fn Bracket.record_keeping_exits(

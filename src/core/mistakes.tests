@@ -36,7 +36,7 @@ fn Twins.step(edit self, edit rng: Rng, spared: Size?) {
     (winner, loser) = pick_result(edit rng, clean, at) else return
     clean.record(at, winner, loser, now)
     mended.record(at, winner, loser, now) catch _ { return }
-    if @clean.matches[at].result is some(was) and was.says(loser, winner) {
+    if @clean.matches[at].result is some(was) and was.winner == loser and was.loser == winner {
       @reversals[(now, winner)] = @mended.progress()
     }
   }

@@ -14,6 +14,7 @@ pub data Result {
   winner_exit: Moment? = none,
   loser_exit: Moment? = none,
   first_entered: Moment? = none,
+  is_tie: Bool = false,  // If so, `winner` and `loser` are just its two teams.
 }
 
 pub data Match { fixture: Fixture, result: Result? }
@@ -89,7 +90,7 @@ fn backdated(decided: Map<Text, Result>) -> Map<Text, Result> {
 
 fn Result.backdated(self) -> Result {
   at = @first_entered else return self
-  Result { winner: @winner, loser: @loser, at, first_entered: none }
+  Result { winner: @winner, loser: @loser, at, is_tie: @is_tie }
 }
 
 pub fn Progress.exit(self, team: Str) -> Moment? {
@@ -98,13 +99,30 @@ pub fn Progress.exit(self, team: Str) -> Moment? {
 
 pub fn Progress.has_reached(self, team: Str, venue: Str) -> Bool { @venues.has((team, venue)) }
 
-pub fn Result.says(self, winner: Str, loser: Str) -> Bool { @winner == winner and @loser == loser }
+// Whether the two say the same, whenever they were entered.
+pub fn Result.repeats(self, other: Result) -> Bool {
+  @has_teams(other.winner, other.loser)
+    and @is_tie == other.is_tie
+    and (@is_tie or @winner == other.winner)
+}
+
+// Whether this is another outcome for the same two teams.
+pub fn Result.corrects(self, other: Result) -> Bool {
+  @has_teams(other.winner, other.loser) and not @repeats(other)
+}
+
+pub fn Result.has_teams(self, one: Str, other: Str) -> Bool {
+  (@winner == one and @loser == other) or (@winner == other and @loser == one)
+}
 
 fn entrant(source: Source, decided: Map<Text, Result>) -> Str? {
   match source {
     :team(team) => team
-    :winner_of(code) => (try decided.get(code)).winner
-    :loser_of(code) => (try decided.get(code)).loser
+    :winner_of(code) | :loser_of(code) => {
+      played = try decided.get(code)
+      if played.is_tie { return none }
+      if source is :winner_of(_) { played.winner } else { played.loser }
+    }
   }
 }
 
@@ -146,6 +164,7 @@ pub fn counted_results(matches: [Match]) -> Map<Text, Result> {
     }
 
     entered = game.result else continue
+    if entered.is_tie and game.fixture.group is none { continue }
     if is_between(game.fixture, decided, entered.winner, entered.loser) {
       decided[game.fixture.code] = entered
     }

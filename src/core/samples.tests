@@ -38,6 +38,21 @@ pub fn two_ways() -> List<Fixture> {
   ]
 }
 
+pub fn in_group(code: Code, starts: Int, home: Code, away: Code) -> Fixture {
+  Fixture { ..fixture(code, "hall", starts, [:team(home)], [:team(away)]), group: "g" }
+}
+
+pub fn round_robin() -> List<Fixture> {
+  [
+    in_group("g1", 10, "x", "n"),
+    in_group("g2", 20, "y", "z"),
+    in_group("g3", 30, "n", "y"),
+    in_group("g4", 40, "x", "z"),
+    in_group("g5", 50, "n", "z"),
+    in_group("g6", 60, "x", "y"),
+  ]
+}
+
 pub fn drawn(fixtures: [Fixture]) -> Bracket { Bracket().redrawn(fixtures, hour(0)) }
 
 // One delegation with two of the teams. Ada plays for "nor", Bea for "fra" and Cleo for both. Of

@@ -2,17 +2,19 @@
 // Nothing calls these.
 part of passes
 
-// A result is reversed, and that doesn't put back the one before. Returns how things stand before
+// A result is corrected, and that doesn't put back the one before. Returns how things stand before
 // and after.
 pub fn correcting_starts_no_staff_grace(
   start: Bracket,
   at: Size,
-  wrong: Result,
+  right: Result,
   setting: Situation,
   athletes: [Athlete],
 ) -> (Situation, Situation) {
-  require at < start.matches.size and start.matches[at].result == wrong
-  require not start.puts_back(start.matches[at].fixture.code, wrong.loser, wrong.winner)
+  require at < start.matches.size
+    and start.matches[at].result is some(wrong)
+    and right.corrects(wrong)
+  require not start.puts_back(start.matches[at].fixture.code, right)
 
   // With any length of grace, a place is held afterward only if it would have been without the
   // correction, or if the right results give it.
@@ -26,7 +28,7 @@ pub fn correcting_starts_no_staff_grace(
   }
 
   var cup = copy start
-  cup.record(at, wrong.loser, wrong.winner, setting.now)
+  cup.record(at, right.winner, right.loser, setting.now, right.is_tie)
   before = Situation { ..setting, progress: start.progress(), absences: start.absences }
   after = Situation { ..setting, progress: cup.progress(), absences: cup.absences }
   prove every team: Text, end: Moment {

@@ -4,8 +4,10 @@ part of progress
 spec fn sends(source: Source, decided: Map<Text, Result>, team: Text) -> Bool {
   match source {
     :team(code) => code == team
-    :winner_of(code) => decided.get(code) is some(played) and played.winner == team
-    :loser_of(code) => decided.get(code) is some(played) and played.loser == team
+    :winner_of(code) =>
+      decided.get(code) is some(played) and not played.is_tie and played.winner == team
+    :loser_of(code) =>
+      decided.get(code) is some(played) and not played.is_tie and played.loser == team
   }
 }
 
@@ -19,6 +21,7 @@ spec fn seats(side: [Source], decided: Map<Text, Result>, team: Text) -> Bool {
 
 spec fn has_fitting_result(game: Match, decided: Map<Text, Result>) -> Bool {
   entered = game.result else return false
+  if entered.is_tie and game.fixture.group is none { return false }
   (home, away) = (game.fixture.home, game.fixture.away)
   (seats(home, decided, entered.winner) and seats(away, decided, entered.loser))
     or (seats(away, decided, entered.winner) and seats(home, decided, entered.loser))

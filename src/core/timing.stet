@@ -1,12 +1,13 @@
 // Proves that a team's standing doesn't depend on the times that results have for other teams.
 part of progress
 
-// Whether these have the same winner and loser, and the same time for this team.
+// Whether these have the same outcome, and the same time for this team.
 spec fn agree_for(team: Text, one: Result?, other: Result?) -> Bool {
   first = one else return other is none
   second = other else return false
   first.winner == second.winner
     and first.loser == second.loser
+    and first.is_tie == second.is_tie
     and (first.winner != team
       or (first.winner_exit else first.at) == (second.winner_exit else second.at))
     and (first.loser != team

@@ -6,7 +6,7 @@ import server/http { Request, Response, SignedIn }
 import server/verbs { Verbs }
 import ../access { Viewer }
 import ../core/bracket { Bracket, DrawRefusal, max_matches }
-import ../core/draw { Fixture }
+import ../core/draw { Fixture, max_group_size }
 import ../core/progress { Match, Progress, seated }
 import ../state { State, database }
 
@@ -21,7 +21,13 @@ pub fn add_routes(edit router: http.Router<Text>) {
   })
 }
 
-data ResultView { winner: Text, loser: Text, at: Moment, counts: Bool }
+data ResultView {
+  winner: Text? = none,
+  loser: Text? = none,
+  tied: (Text, Text)? = none,
+  at: Moment,
+  counts: Bool,
+}
 
 pub data MatchView is Json {
   fixture: Flat<Fixture>,
@@ -38,11 +44,10 @@ pub fn view(game: Match, reached: Progress) -> MatchView {
     fixture: Flat(game.fixture),
     home_team: seated(game.fixture.home, reached.decided),
     away_team: seated(game.fixture.away, reached.decided),
-    result: game.result.map(it => ResultView {
-      winner: it.winner,
-      loser: it.loser,
-      at: it.at,
-      counts,
+    result: game.result.map(it => if it.is_tie {
+      ResultView { tied: (it.winner, it.loser), at: it.at, counts }
+    } else {
+      ResultView { winner: it.winner, loser: it.loser, at: it.at, counts }
     }),
   }
 }
@@ -117,6 +122,14 @@ fn explain(refusal: DrawRefusal) -> error.Error {
     )
     :flawed(at, :plays_itself) =>
       error.bad_request("matches[{at}] has one team on both sides", code: "plays_itself")
+    :flawed(at, :unnamed_in_group) => error.bad_request(
+      "matches[{at}] is in a group, so each side has to be one named team",
+      code: "bad_group",
+    )
+    :flawed(at, :group_too_large) => error.bad_request(
+      "matches[{at}] gives its group more than {max_group_size} teams",
+      code: "bad_group",
+    )
     :too_many_matches =>
       error.conflict("a championship has at most {max_matches} matches", code: "full")
     :undoes_result => error.conflict(

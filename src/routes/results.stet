@@ -4,7 +4,7 @@ import json { Json }
 import server/http { Request, Response, SignedIn }
 import server/verbs { Verbs }
 import ../access
-import ../core/bracket { WrongTeams }
+import ../core/bracket { ResultRefusal }
 import ../core/names { Code }
 import ../state { database }
 import ./matches
@@ -16,7 +16,14 @@ pub fn add_routes(edit router: http.Router<Text>) {
 
 // The loser is named too, so that a result can't land on a team that a correction has just put in
 // the match.
-data SentResult is Json { winner: Code, loser: Code }
+data SentResult is Json { winner: Code?, loser: Code?, tied: (Code, Code)? }
+  where (winner is none) == (loser is none) and (winner is none) != (tied is none),
+    "must have either a winner and a loser, or two tied teams"
+
+fn SentResult.teams(self) -> (Code, Code) {
+  if @winner is some(winner) and @loser is some(loser) { return (winner, loser) }
+  @tied else panic("a result with no winner is a tie")
+}
 
 fn record(
   caller: SignedIn<Text>,
@@ -28,14 +35,22 @@ fn record(
   database.write(request, caller, (state, tx) => {
     var drawn = access.organizer(state, tx, championship).bracket(state)
     at = error.found(drawn.position(code))
-    drawn.record(at, sent.winner, sent.loser, tx.now) catch WrongTeams(_) {
-      fail error.conflict("the match isn't between those two teams", code: "wrong_teams")
+    (winner, loser) = sent.teams()
+    drawn.record(at, winner, loser, tx.now, is_tie: sent.tied is not none) catch refusal {
+      fail explain(refusal)
     }
 
     state.save_bracket(championship, drawn)
     tx.allow_when_full()
     http.json_of(200, matches.view(drawn.matches[at], drawn.progress()))
   })
+}
+
+fn explain(refusal: ResultRefusal) -> error.Error {
+  match refusal {
+    :wrong_teams => error.conflict("the match isn't between those two teams", code: "wrong_teams")
+    :no_tie => error.conflict("only a group match can end in a tie", code: "no_tie")
+  }
 }
 
 fn withdraw(caller: SignedIn<Text>, request: Request, championship: Str, code: Code) -> Response {

@@ -1,6 +1,6 @@
 import tasks
 import server/scenarios
-import ../core/samples { knockout }
+import ../core/samples { in_group, knockout }
 import ../scenes { draw_body, enter_teams, with_server }
 
 test "a result moves its winner on, until it's corrected or withdrawn" with scenarios {
@@ -17,6 +17,33 @@ test "a result moves its winner on, until it's corrected or withdrawn" with scen
 
     expect cup.delete("/matches/semi1/result").status() == 204
     expect not cup.get("/matches").json_at("matches.2").contains("home_team")
+  })
+}
+
+test "a group match can end in a tie, and no other can" with scenarios {
+  with_server(() => {
+    cup = enter_teams("olga")
+    cup.set("/matches", draw_body([in_group("semi1", 0, "nor", "den")] + knockout()[1..]))
+    expect cup.tie("semi2", "fra", "swe").text_at("error") == "no_tie"
+    for other in ["nor", "fra"] {
+      expect cup.tie("semi1", "nor", other).text_at("error") == "wrong_teams"
+    }
+
+    tie = cup.tie("semi1", "den", "nor")
+    expect tie.json_at("result").starts_with(`{"tied":["den","nor"],"at":`)
+    expect cup.tie("semi1", "nor", "den").body == tie.body
+    expect not cup.get("/matches").json_at("matches.2").contains("home_team")
+    expect cup.put("/matches", draw_body(knockout())).text_at("error") == "undoes_result"
+
+    for bad in [
+      `{}`,
+      `{"winner":"nor"}`,
+      `{"tied":["nor"]}`,
+      `{"tied":["nor","den","fra"]}`,
+      `{"tied":["nor","den"],"winner":"nor","loser":"den"}`,
+    ] {
+      expect cup.put("/matches/semi1/result", bad).status() == 400
+    }
   })
 }
 
