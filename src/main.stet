@@ -19,6 +19,7 @@ import ./routes/sites
 import ./routes/delegations
 import ./routes/matches
 import ./routes/results
+import ./routes/groups
 import ./routes/athletes
 import ./routes/staff
 import ./routes/passes
@@ -37,6 +38,7 @@ fn add_routes(edit router: http.Router<Text>) {
   delegations.add_routes(edit router)
   matches.add_routes(edit router)
   results.add_routes(edit router)
+  groups.add_routes(edit router)
   athletes.add_routes(edit router)
   staff.add_routes(edit router)
   passes.add_routes(edit router)

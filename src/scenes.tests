@@ -1,8 +1,9 @@
 // Helpers for the tests that run the real server on a simulated network, disk and clock.
 import json
-import server/scenarios { Reply, TestClient, anonymous, as_user }
+import time
+import server/scenarios { Reply, TestClient, anonymous, as_user, move_clock }
 import ./core/draw { Fixture }
-import ./core/samples { knockout }
+import ./core/samples { hour, knockout }
 import ./main
 
 pub fn with_server(scene: fn()) { scenarios.run(main.main, scene) }
@@ -82,6 +83,29 @@ pub fn Desk.enter(self, code: Str, winner: Str, loser: Str) -> Reply {
 pub fn Desk.tie(self, code: Str, one: Str, other: Str) -> Reply {
   teams: List<Text> = [one, other]
   @put("/matches/{code}/result", json.object().put("tied", teams).finish())
+}
+
+// Goes to half past, clear of the hour's edges.
+pub fn wait_until(at: Int) { move_clock(hour(at) + 30m - Clock.now()) }
+
+pub fn Desk.enter_at(self, at: Int, code: Str, winner: Str, loser: Str) {
+  wait_until(at)
+  expect @enter(code, winner, loser).status() == 200
+}
+
+// Each pass's status, or for one in grace, the hour at which the village shuts.
+pub fn stays(passes: json.Node) -> List<Text> {
+  passes.items().map(pass => {
+    (status, doors) = (pass.at("status").text(), pass.at("doors").items().list())
+    village = doors.first_where(door => door.at("site").text() == "village")
+    expect (status == "inactive") == doors.is_empty()
+    if status == "grace" and village is some(door) {
+      until = time.parse(door.at("until").text()) else panic("that isn't a time")
+      "{(until - hour(0)) / 1h}"
+    } else {
+      Text(status)
+    }
+  })
 }
 
 // The ids of Norway's passes, with its staff in rank order.

@@ -7,6 +7,7 @@ import server/store
 import ./core/bracket { Bracket }
 import ./core/changeover { ZoneName }
 import ./core/delegation { Delegation }
+import ./core/group_table { Points }
 import ./core/names { Code, Name }
 import ./core/scale { Scale }
 import ./core/site { GraceHours, Site }
@@ -18,6 +19,7 @@ pub data Settings is Json {
   grace_hours: GraceHours = GraceHours {},
   time_zone: ZoneName = "UTC",
   changeover_hour: time.Hour = 4,
+  points: Points = Points {},  // The bracket has these too, and changes with them.
 }
 
 pub data Championship { founder: Text, settings: Settings }

@@ -4,6 +4,8 @@ part corrections, drops, late_corrections
 import server/store
 import ./absences { Absences, note_absences, was_in }
 import ./draw { Fixture, Flaw, Side, Source, first_flaw, is_in_order }
+import ./group_table { Points, Table }
+import ./groups { Groups }
 import ./progress { Match, Progress, Result, Standing, counted_results, is_between, seated }
 import ./names { Code }
 
@@ -15,6 +17,7 @@ pub type Bracket {
   overturned: Map<Text, Result> = Map(),  // by match, the result that its last correction replaced
   reversed: Map<Text, Moment> = Map(),    // by match, when its result was last reversed
   pub readonly absences: Absences = Map(),
+  pub readonly groups: Groups = Groups {},
 }
 
 pub Bracket is store.Row {
@@ -40,8 +43,9 @@ pub const max_matches = 2_000
 
 pub type DrawRefusal = flawed(Int, Flaw) | too_many_matches | undoes_result
 pub type ResultRefusal = wrong_teams | no_tie
+pub data PointsInUse {}
 
-pub fn Bracket.new() -> Bracket { Bracket {} }
+pub fn Bracket.new(points: Points = Points {}) -> Bracket { Bracket { groups: Groups { points } } }
 
 pub fn Bracket.progress(self) -> Progress { Progress(@matches, @dropped) }
 
@@ -51,6 +55,16 @@ pub fn Bracket.fixtures(self) -> List<Fixture> { @matches.map(game => game.fixtu
 
 pub fn Bracket.position(self, code: Str) -> Size? {
   @matches.find_where(game => game.fixture.code == code)
+}
+
+pub fn Bracket.table(self, group: Str) -> Table? { @groups.table(@groups.games(@matches), group) }
+
+pub fn Bracket.change_points(edit self, points: Points) {
+  if @matches.any(game => game.fixture.group is not none and game.result is not none) {
+    fail PointsInUse {}
+  }
+
+  @groups.points = points
 }
 
 // Returns this bracket with another draw. Each match keeps the result that its code had.

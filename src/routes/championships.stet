@@ -1,11 +1,12 @@
 // Founding a championship, and its settings.
+import error
 import format { Flat }
 import json { Json }
 import server/http { Created, Reply, Request, Response, SignedIn }
 import server/private_rows { Private }
 import server/verbs { Verbs }
 import ../access
-import ../core/bracket { Bracket }
+import ../core/bracket { Bracket, PointsInUse }
 import ../state { Championship, Role, Settings, database }
 
 pub fn add_routes(edit router: http.Router<Text>) {
@@ -28,7 +29,7 @@ fn create(caller: SignedIn<Text>, request: Request, sent: http.Later<Settings>) 
     settings = sent.read()
     id = tx.new_id()
     state.championships.insert(id, Private(id, Championship { founder: tx.user_id, settings }))
-    state.save_bracket(id, Bracket())
+    state.save_bracket(id, Bracket(settings.points))
     state.roles.insert((id, tx.user_id), :organizer)
     Created(view(id, settings)).respond()
   })
@@ -63,8 +64,21 @@ fn change(
   patch: http.Patch<Settings>,
 ) -> Response {
   database.write(request, caller, (state, tx) => {
-    current = access.organizer(state, tx, championship).championship(state)
+    organizer = access.organizer(state, tx, championship)
+    current = organizer.championship(state)
     settings = patch.applied_to(current.settings)
+    if settings.points != current.settings.points {
+      var drawn = organizer.bracket(state)
+      drawn.change_points(settings.points) catch PointsInUse(_) {
+        fail error.conflict(
+          "the points can't change while a group match has a result",
+          code: "in_use",
+        )
+      }
+
+      state.save_bracket(championship, drawn)
+    }
+
     state.championships.put(championship, Private(championship, Championship {
       ..current,
       settings,

@@ -1,11 +1,10 @@
 // What a correction does to Norway's staff. The scale gives one pass for each athlete.
 import json
-import time
 import server/scenarios { move_clock, power_loss, start }
 import ../core/draw { Fixture }
 import ../core/names { Code }
-import ../core/samples { fixture, hour }
-import ../scenes { Desk, draw_body, enter_teams, with_server }
+import ../core/samples { fixture }
+import ../scenes { Desk, draw_body, enter_teams, stays, with_server }
 
 // Gives Norway these teams, each with this many athletes, and four staff, whose ids it returns.
 fn Desk.field(self, teams: [(Str, Size)], draw: List<Fixture>) -> List<Text> {
@@ -21,26 +20,6 @@ fn Desk.field(self, teams: [(Str, Size)], draw: List<Fixture>) -> List<Text> {
 
   @set("/matches", draw_body(draw))
   [1, 2, 3, 4].map(n => nor.post("/staff", "\{\"name\":\"s{n}\"}").text_at("id"))
-}
-
-fn Desk.enter_at(self, at: Int, code: Str, winner: Str, loser: Str) {
-  move_clock(hour(at) + 30m - Clock.now())  // at half past, clear of the hour's edges
-  expect @enter(code, winner, loser).status() == 200
-}
-
-// Each pass's status, or for one in grace, the hour at which the village shuts.
-fn stays(passes: json.Node) -> List<Text> {
-  passes.items().map(pass => {
-    (status, doors) = (pass.at("status").text(), pass.at("doors").items().list())
-    village = doors.first_where(door => door.at("site").text() == "village")
-    expect (status == "inactive") == doors.is_empty()
-    if status == "grace" and village is some(door) {
-      until = time.parse(door.at("until").text()) else panic("that isn't a time")
-      "{(until - hour(0)) / 1h}"
-    } else {
-      Text(status)
-    }
-  })
 }
 
 fn Desk.stays(self, people: Str) -> List<Text> {

@@ -1,0 +1,61 @@
+// A group's table, and the places that each of its teams can still finish in.
+import json { Json }
+
+pub type Award = Int where 0 <= it <= 100
+
+// What a group match gives. A loss gives nothing.
+pub data Points is Json { win: Award = 3, tie: Award = 1 }
+  where tie < win, "must give more for a win than for a tie"
+
+// A group match. Its outcome has each side's points, and when its result was first entered.
+pub data Game { group: Text, code: Text, home: Text, away: Text, outcome: Outcome? }
+pub data Outcome { home: Award, away: Award, at: Moment }
+
+// One team's matches, and its points from those that it has played.
+pub data Score { played: Size = 0, left: Size = 0, points: Size = 0 }
+
+pub type Scores = Map<Text, Score>  // by team
+
+pub fn scores(games: [Game]) -> Scores {
+  var all: Scores = Map()
+  for game in games { add_game(edit all, game) }
+  all
+}
+
+pub fn add_game(edit all: Scores, game: Game) {
+  all.get_or_insert(game.home, Score {}).add(game.outcome?.home)
+  all.get_or_insert(game.away, Score {}).add(game.outcome?.away)
+}
+
+fn Score.add(edit self, award: Award?) {
+  if award is some(points) {
+    @played += 1
+    @points += points
+  } else {
+    @left += 1
+  }
+}
+
+fn Score.is_surely_above(self, other: Score, points: Points) -> Bool {
+  @points > other.points + other.left * points.win
+}
+
+pub data Row is Json { team: Text, played: Int, points: Int, best: Int, worst: Int }
+
+pub type Table { pub readonly rows: Map<Text, Row> }  // by team
+
+pub fn Table.new(all: Scores, points: Points) -> Table {
+  var rows = Map<Text, Row>()
+  others = all.values()
+  for team, own in all {
+    best = 1 + others.count(other => other.is_surely_above(own, points))
+    worst = others.size - others.count(other => own.is_surely_above(other, points))
+    rows[team] = Row { team, played: own.played, points: own.points, best, worst }
+  }
+
+  Table { rows }
+}
+
+pub fn Table.ranked(self) -> List<Row> {
+  @rows.values().sorted_by(row => (-row.points, row.best, row.team[..]))
+}
