@@ -6,7 +6,7 @@ import ./absences { Absences, note_absences, was_in }
 import ./draw { Fixture, Flaw, Side, Source, first_flaw, is_in_order }
 import ./group_table { Points, Table }
 import ./groups { Groups }
-import ./progress { Match, Progress, Result, Standing, counted_results, is_between, seated }
+import ./progress { Decided, Match, Progress, Result, Standing, decide, is_between, seated }
 import ./names { Code }
 
 pub type Bracket {
@@ -47,9 +47,9 @@ pub data PointsInUse {}
 
 pub fn Bracket.new(points: Points = Points {}) -> Bracket { Bracket { groups: Groups { points } } }
 
-pub fn Bracket.progress(self) -> Progress { Progress(@matches, @dropped) }
+pub fn Bracket.progress(self) -> Progress { Progress(@matches, @dropped, @groups) }
 
-pub fn Bracket.decided(self) -> Map<Text, Result> { counted_results(@matches) }
+pub fn Bracket.decided(self) -> Decided { decide(@matches, @groups) }
 
 pub fn Bracket.fixtures(self) -> List<Fixture> { @matches.map(game => game.fixture) }
 
@@ -57,7 +57,9 @@ pub fn Bracket.position(self, code: Str) -> Size? {
   @matches.find_where(game => game.fixture.code == code)
 }
 
-pub fn Bracket.table(self, group: Str) -> Table? { @groups.table(@groups.games(@matches), group) }
+pub fn Bracket.table(self, group: Str) -> Table? {
+  copy try @groups.tables(@groups.games(@matches)).get(group)
+}
 
 pub fn Bracket.change_points(edit self, points: Points) {
   if @matches.any(game => game.fixture.group is not none and game.result is not none) {
@@ -71,7 +73,7 @@ pub fn Bracket.change_points(edit self, points: Points) {
 pub fn Bracket.redrawn(self, fixtures: [Fixture], now: Moment) -> Bracket {
   claim if succeeds { is_in_order(fixtures) and @carries_over(result, fixtures) }
   claim if succeeds {
-    every code, _ in @decided() { result.decided().has(code) }
+    every code, _ in @decided().results { result.decided().has(code) }
   }
 
   claim if succeeds {
@@ -102,7 +104,7 @@ pub fn Bracket.redrawn(self, fixtures: [Fixture], now: Moment) -> Bracket {
   matches = fixtures.map(fixture => Match { fixture, result: earlier.get(fixture.code)?.result })
   var next = Bracket { ..copy self, matches }
   (before, after) = (@decided(), next.decided())
-  if before.any((code, _) => not after.has(code)) { fail DrawRefusal.undoes_result }
+  if before.results.any((code, _) => not after.has(code)) { fail DrawRefusal.undoes_result }
 
   note_drops(edit next.dropped, @matches, before, fixtures, after, now)
   next.overturned.retain((code, _) => fixtures.any(fixture => fixture.code == code))
@@ -172,7 +174,7 @@ fn Bracket.note_reversal(edit self, at: Size, entered: Result, now: Moment) {
   corrected[at].result = entered
   code = corrected[at].fixture.code
   began = if @puts_back(code, entered) { @reversed.get(code) } else { none }
-  note_absences(edit @absences, @progress(), Progress(corrected, @dropped), began, now)
+  note_absences(edit @absences, @progress(), Progress(corrected, @dropped, @groups), began, now)
   @reversed[code] = now
 }
 

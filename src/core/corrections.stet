@@ -68,7 +68,9 @@ pub fn reversing_restarts_no_grace(
   before = start.progress().standing(team)
   (first, second) = (one.progress().standing(team), other.progress().standing(team))
   prove if is_in_order(start.fixtures()) and before is :out(_) { first == second } by {
-    progress.only_own_times_matter(team, one.matches, other.matches, start.dropped, start.dropped)
+    progress.only_own_times_matter(
+      team, one.matches, other.matches, start.dropped, start.dropped, start.groups,
+    )
   }
 
   (before, first, second)

@@ -3,10 +3,13 @@ import json { Json }
 import ./names { Code }
 
 // Where a match gets a team from. A placement match is one that takes losers.
-pub type Source = team(Code) | winner_of(Code) | loser_of(Code)
+pub type Source = team(Code) | winner_of(Code) | loser_of(Code) | place(Place)
 
-// One side of a match. With several sources it's still a choice, as for a lucky loser, a repechage
-// or a group's winner. Organizers settle it by drawing the match again with just one.
+// Whoever finishes at this rank in a group, where the top one is 1.
+pub data Place is Json { group: Code, rank: Int }
+
+// One side of a match. With several sources it's still a choice, as for a lucky loser or a
+// repechage. Organizers settle it by drawing the match again with just one.
 pub type Side = List<Source> where 1 <= it.size <= 32, "must have 1 to 32 sources"
 
 pub data Fixture is Json {
@@ -20,12 +23,19 @@ pub data Fixture is Json {
 
 pub const max_group_size = 32
 
-pub type Flaw = repeated_code | unknown_match | plays_itself | unnamed_in_group | group_too_large
+pub type Flaw =
+  | repeated_code
+  | unknown_match
+  | plays_itself
+  | unnamed_in_group
+  | group_too_large
+  | unknown_place
+  | late_for_group
 
 // The match that has to be decided before this source has a team.
 pub fn Source.feeder(self) -> Str? {
   match self {
-    :team(_) => none
+    :team(_) | :place(_) => none
     :winner_of(code) | :loser_of(code) => code
   }
 }
@@ -35,6 +45,20 @@ pub fn Fixture.has_source(self, is_wanted: fn(Source) -> Bool) -> Bool {
 }
 
 pub fn Fixture.takes(self, source: Source) -> Bool { @home.has(source) or @away.has(source) }
+
+// The places in groups that the match takes or may choose.
+pub fn Fixture.places(self) -> List<Place> {
+  var places = List<Place>()
+  for source in @home {
+    if source is :place(place) { places.push(place) }
+  }
+
+  for source in @away {
+    if source is :place(place) { places.push(place) }
+  }
+
+  places
+}
 
 // The home and away teams, if each side names one.
 pub fn Fixture.named_teams(self) -> (Str, Str)? {
@@ -70,10 +94,20 @@ pub fn first_flaw(fixtures: [Fixture]) -> (Int, Flaw)? {
 }
 
 fn first_group_flaw(fixtures: [Fixture]) -> (Int, Flaw)? {
-  var members = Map<Text, Set<Text>>()
+  var members = Map<Text, Set<Text>>(), closed = Set<Text>()
   for at, fixture in fixtures {
+    for place in fixture.places() {
+      if not (members.get(place.group) is some(teams) and 1 <= place.rank <= teams.size) {
+        return (at, :unknown_place)
+      }
+
+      closed.add(place.group)
+    }
+
     group = fixture.group else continue
     (home, away) = fixture.named_teams() else return (at, :unnamed_in_group)
+    if closed.has(group) { return (at, :late_for_group) }
+
     edit teams = members.get_or_insert(group, Set())
     teams.add(home)
     teams.add(away)

@@ -4,9 +4,9 @@ part of bracket
 // `before` and `after` are the results that count in the old draw and in the new.
 spec fn loses(
   was: [Match],
-  before: Map<Text, Result>,
+  before: Decided,
   fixtures: [Fixture],
-  after: Map<Text, Result>,
+  after: Decided,
   source: Source,
 ) -> Bool {
   any game in was {
@@ -17,15 +17,17 @@ spec fn loses(
 }
 
 spec fn is_drawn(source: Source, fixtures: [Fixture]) -> Bool {
-  source is :team(_) or any fixture in fixtures { source.feeder() == fixture.code }
+  source is :team(_) or any fixture in fixtures {
+    source.feeder() == fixture.code or (source is :place(place) and fixture.group == place.group)
+  }
 }
 
 fn note_drops(
   edit dropped: Map<Source, Moment>,
   was: [Match],
-  before: Map<Text, Result>,
+  before: Decided,
   fixtures: [Fixture],
-  after: Map<Text, Result>,
+  after: Decided,
   now: Moment,
 ) {
   proved require is_in_order(fixtures)
@@ -42,7 +44,13 @@ fn note_drops(
   }
 
   drawn = Map.of(fixtures, fixture => (fixture.code, fixture))
-  dropped.retain((source, _) => not (source.feeder() is some(code) and not drawn.has(code)))
+  group_codes = Set.of(fixtures.filter_map(fixture => fixture.group))
+  dropped.retain((source, _) => match source {
+    :team(_) => true
+    :winner_of(code) | :loser_of(code) => drawn.has(code)
+    :place(place) => group_codes.has(place.group)
+  })
+
   spec kept = dropped
   prove every fixture in fixtures { drawn.get(fixture.code) == fixture }
   for at, game in was {

@@ -16,12 +16,6 @@ pub data Score { played: Size = 0, left: Size = 0, points: Size = 0 }
 
 pub type Scores = Map<Text, Score>  // by team
 
-pub fn scores(games: [Game]) -> Scores {
-  var all: Scores = Map()
-  for game in games { add_game(edit all, game) }
-  all
-}
-
 pub fn add_game(edit all: Scores, game: Game) {
   all.get_or_insert(game.home, Score {}).add(game.outcome?.home)
   all.get_or_insert(game.away, Score {}).add(game.outcome?.away)
@@ -58,4 +52,15 @@ pub fn Table.new(all: Scores, points: Points) -> Table {
 
 pub fn Table.ranked(self) -> List<Row> {
   @rows.values().sorted_by(row => (-row.points, row.best, row.team[..]))
+}
+
+pub fn Row.may_finish(self, rank: Int) -> Bool { @best <= rank <= @worst }
+
+// The team that's sure to finish at this rank.
+pub fn Table.holder(self, rank: Int) -> Str? {
+  for team, row in @rows {
+    if row.best == rank and row.worst == rank { return team }
+  }
+
+  none
 }

@@ -1,5 +1,5 @@
 // What a championship's groups need, apart from their matches.
-import ./group_table { Game, Outcome, Points, Table, scores }
+import ./group_table { Award, Game, Outcome, Points, Scores, Table, add_game }
 import ./progress { Match, Result }
 
 pub data Groups { points: Points = Points {} }
@@ -22,12 +22,16 @@ fn as_game(game: Match, points: Points) -> Game? {
   Game { group, code: game.fixture.code, home, away, outcome }
 }
 
-fn award(played: Result, team: Str, points: Points) -> group_table.Award {
+fn award(played: Result, team: Str, points: Points) -> Award {
   if played.is_tie { points.tie } else if played.winner == team { points.win } else { 0 }
 }
 
-// A group that has no matches has no table.
-pub fn Groups.table(self, games: [Game], group: Str) -> Table? {
-  own = games.filter(game => game.group == group)
-  if own.is_empty() { none } else { Table(scores(own), @points) }
+// By group. One that has no matches has no table.
+pub fn Groups.tables(self, games: [Game]) -> Map<Text, Table> {
+  var all = Map<Text, Scores>()
+  for game in games { add_game(edit all.get_or_insert(game.group, Map()), game) }
+
+  var tables = Map<Text, Table>()
+  for group, scores in all { tables[group] = Table(scores, @points) }
+  tables
 }

@@ -122,7 +122,9 @@ fn Twins.outcomes(self) -> Outcomes {
         and clean.due_standing(team) == mended.due_standing(team)
     }
   } by {
-    progress.order_of_drops_is_ignored(@clean.matches, @clean.dropped, @mended.dropped, team)
+    progress.order_of_drops_is_ignored(
+      @clean.matches, @clean.dropped, @mended.dropped, @clean.groups, team,
+    )
   }
 
   prove every team: Text {
@@ -131,7 +133,7 @@ fn Twins.outcomes(self) -> Outcomes {
     }
   } by {
     progress.only_own_times_matter(
-      team, @clean.matches, @plain.matches, @clean.dropped, @plain.dropped,
+      team, @clean.matches, @plain.matches, @clean.dropped, @plain.dropped, @clean.groups,
     )
   }
 
@@ -319,7 +321,7 @@ fn Twins.redrawn(self, fixtures: [Fixture], now: Moment) -> Twins {
   Twins { clean, mended, plain, kept: copy @kept, at }
 }
 
-fn Bracket.is_spared(self, fixtures: [Fixture], after: Map<Text, Result>) -> Bool {
+fn Bracket.is_spared(self, fixtures: [Fixture], after: Decided) -> Bool {
   // So which sources the draw drops doesn't depend on the results.
   claim if result {
     every source: Source {

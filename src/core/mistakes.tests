@@ -48,7 +48,7 @@ fn Twins.step(edit self, edit rng: Rng, spared: Size?) {
 // really had then, or from the reversal if it was still in.
 fn Twins.expected(self, team: Str) -> Standing {
   var cup = copy @clean
-  for code, played in @clean.decided() {
+  for code, played in @clean.decided().results {
     real = @reversals.get((played.at, played.winner)) else continue
     at = cup.position(code) else panic("a result that counts has a match")
     cup.withdraw(at)

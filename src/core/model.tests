@@ -44,6 +44,7 @@ fn Model.gives(self, source: Source, looks_ahead: Bool) -> List<Text> {
   feeder = match source {
     :team(team) => return [team]
     :winner_of(code) | :loser_of(code) => @game(code) else return []
+    :place(_) => panic("no random draw has groups yet")
   }
 
   if @outcome(feeder) is some(entered) {

@@ -116,6 +116,6 @@ test "a correction that an earlier release saved keeps its deadlines" {
   cup = drawn(knockout())
   var matches = copy cup.matches
   matches[0].result = Result { winner: "den", loser: "nor", at: hour(100) }
-  saved = Situation { ..situation(cup, 140), progress: Progress(matches, Map()) }
+  saved = Situation { ..situation(cup, 140), progress: Progress(matches, Map(), cup.groups) }
   expect describe(saved.passes(union()).staff[2]) == "grace village<148"
 }

@@ -2,7 +2,7 @@
 import ./bracket { Bracket }
 import ./draw { Fixture }
 import ./names { Code }
-import ./progress { Match, Result, seated }
+import ./progress { Decided, Match, Result, seated }
 
 pub data Guess { team: Text, wins: Bool }
 
@@ -58,7 +58,7 @@ pub fn play(real: Bracket, guesses: [Guess], stand_in: Code, now: Moment) -> Out
 }
 
 // The position of the earliest undecided match that the team is sure to play.
-fn next_match(matches: [Match], decided: Map<Text, Result>, team: Str) -> Size? {
+fn next_match(matches: [Match], decided: Decided, team: Str) -> Size? {
   claim if result is some(at) {
     at < matches.size and awaits(matches[at].fixture, decided, team)
   }
@@ -82,7 +82,7 @@ fn next_match(matches: [Match], decided: Map<Text, Result>, team: Str) -> Size? 
   earliest
 }
 
-spec fn awaits(fixture: Fixture, decided: Map<Text, Result>, team: Str) -> Bool {
+spec fn awaits(fixture: Fixture, decided: Decided, team: Str) -> Bool {
   not decided.has(fixture.code)
     and (seated(fixture.home, decided) == team or seated(fixture.away, decided) == team)
 }

@@ -2,7 +2,9 @@
 // mistaken result leaves nothing behind.
 part standings, timing
 
-import ./draw { Fixture, Source, is_in_order }
+import ./draw { Fixture, Place, Source, is_in_order }
+import ./group_table { Table }
+import ./groups { Groups }
 
 // Grace periods count from `at`, except for a team that was already out when this reversed another
 // result. That team keeps the exit that it had. If this did reverse another, `first_entered` is
@@ -21,10 +23,19 @@ pub data Match { fixture: Fixture, result: Result? }
 
 pub type Standing = competing | out(since: Moment)
 
-pub type Progress {
+pub data Decided {
   // The results that count, by match. One doesn't while a correction further up has put another
   // team in its match.
-  pub readonly decided: Map<Text, Result>,
+  results: Map<Text, Result>,
+  tables: Map<Text, Table>,  // by group
+}
+
+pub fn Decided.has(self, code: Str) -> Bool { @results.has(code) }
+
+pub fn Decided.get(self, code: Str) -> read Result? { @results.get(code) }
+
+pub type Progress {
+  pub readonly decided: Decided,
   pub readonly contenders: Set<Text>,
   pub readonly exits: Map<Text, Moment>,  // which only apply to teams that aren't contenders
   due_exits: Map<Text, Moment>,
@@ -32,9 +43,9 @@ pub type Progress {
 }
 
 // `dropped` says when a change to the draw took each source out of a match.
-pub fn Progress.new(matches: [Match], dropped: Map<Source, Moment>) -> Progress {
+pub fn Progress.new(matches: [Match], dropped: Map<Source, Moment>, stage: Groups) -> Progress {
   claim covers(result.contenders, matches, result.decided)
-  claim identical(result.decided, counted_results(matches))
+  claim identical(result.decided, decide(matches, stage))
 
   // A team has a venue just if it's sure to play there, or has.
   claim every team: Text, venue: Text {
@@ -56,7 +67,7 @@ pub fn Progress.new(matches: [Match], dropped: Map<Source, Moment>) -> Progress 
     is_last_end(backdated(result.decided), dropped, team, result.due_exits.get(team))
   }
 
-  decided = counted_results(matches)
+  decided = decide(matches, stage)
   Progress {
     decided,
     contenders: find_contenders(matches, decided),
@@ -84,8 +95,9 @@ pub fn Progress.due_standing(self, team: Str) -> Standing {
   }
 }
 
-fn backdated(decided: Map<Text, Result>) -> Map<Text, Result> {
-  Map.of_pairs(decided.map((code, played) => (code, played.backdated())))
+fn backdated(decided: Decided) -> Decided {
+  results = Map.of_pairs(decided.results.map((code, played) => (code, played.backdated())))
+  Decided { results, tables: decided.tables }
 }
 
 fn Result.backdated(self) -> Result {
@@ -115,7 +127,7 @@ pub fn Result.has_teams(self, one: Str, other: Str) -> Bool {
   (@winner == one and @loser == other) or (@winner == other and @loser == one)
 }
 
-fn entrant(source: Source, decided: Map<Text, Result>) -> Str? {
+fn entrant(source: Source, decided: Decided) -> Str? {
   match source {
     :team(team) => team
     :winner_of(code) | :loser_of(code) => {
@@ -123,23 +135,30 @@ fn entrant(source: Source, decided: Map<Text, Result>) -> Str? {
       if played.is_tie { return none }
       if source is :winner_of(_) { played.winner } else { played.loser }
     }
+    :place(place) => (try decided.tables.get(place.group)).holder(place.rank)
   }
 }
 
 // The team that is sure to play on this side, if that's known yet.
-pub fn seated(side: [Source], decided: Map<Text, Result>) -> Str? {
+pub fn seated(side: [Source], decided: Decided) -> Str? {
   if side is [only] { entrant(only, decided) } else { none }
 }
 
 // Whether the match is known to be between these two teams, on either side.
-pub fn is_between(fixture: Fixture, decided: Map<Text, Result>, one: Str, other: Str) -> Bool {
+pub fn is_between(fixture: Fixture, decided: Decided, one: Str, other: Str) -> Bool {
   (home, away) = (seated(fixture.home, decided), seated(fixture.away, decided))
   (home == one and away == other) or (home == other and away == one)
 }
 
-pub fn counted_results(matches: [Match]) -> Map<Text, Result> {
+pub fn decide(matches: [Match], stage: Groups) -> Decided {
+  counted_results(matches, stage.tables(stage.games(matches)))
+}
+
+fn counted_results(matches: [Match], take tables: Map<Text, Table>) -> Decided {
+  claim identical(result.tables, old tables)
+
   // A result counts just if the results that count have put its two teams in its match.
-  claim every code, counted in result {
+  claim every code, counted in result.results {
     any game in matches { game.fixture.code == code and game.result == counted }
   }
 
@@ -149,9 +168,9 @@ pub fn counted_results(matches: [Match]) -> Map<Text, Result> {
     }
   }
 
-  var decided = Map<Text, Result>()
+  var decided = Decided { results: Map(), tables }
   for at, game in matches {
-    invariant every code, counted in decided {
+    invariant every code, counted in decided.results {
       any i in 0..at {
         matches[i].fixture.code == code and matches[i].result == counted
       }
@@ -166,7 +185,7 @@ pub fn counted_results(matches: [Match]) -> Map<Text, Result> {
     entered = game.result else continue
     if entered.is_tie and game.fixture.group is none { continue }
     if is_between(game.fixture, decided, entered.winner, entered.loser) {
-      decided[game.fixture.code] = entered
+      decided.results[game.fixture.code] = entered
     }
   }
 
@@ -175,7 +194,7 @@ pub fn counted_results(matches: [Match]) -> Map<Text, Result> {
 
 // The teams that an undecided match has or may choose. Any way to a later match leads through one
 // of those, so there's no need to look further ahead.
-fn find_contenders(matches: [Match], decided: Map<Text, Result>) -> Set<Text> {
+fn find_contenders(matches: [Match], decided: Decided) -> Set<Text> {
   claim covers(result, matches, decided)
   claim every team in result { is_awaited(matches, decided, team) }
 
@@ -186,10 +205,28 @@ fn find_contenders(matches: [Match], decided: Map<Text, Result>) -> Set<Text> {
     add_entrants(edit contenders, game.fixture.away, decided)
   }
 
+  if decided.tables.is_empty() { return contenders }
+  for place in awaited_places(matches, decided) { add_candidates(edit contenders, place, decided) }
   contenders
 }
 
-fn add_entrants(edit teams: Set<Text>, side: [Source], decided: Map<Text, Result>) {
+fn awaited_places(matches: [Match], decided: Decided) -> Set<Place> {
+  var places = Set<Place>()
+  for game in matches {
+    if not decided.has(game.fixture.code) { places.extend(game.fixture.places()) }
+  }
+
+  places
+}
+
+fn add_candidates(edit teams: Set<Text>, place: Place, decided: Decided) {
+  standings = decided.tables.get(place.group) else return
+  for team, row in standings.rows {
+    if row.may_finish(place.rank) { teams.add(team) }
+  }
+}
+
+fn add_entrants(edit teams: Set<Text>, side: [Source], decided: Decided) {
   claim every team in old teams { teams.has(team) }
   claim has_entrants(teams, side, decided)
   claim every team in teams { (old teams).has(team) or lists(side, decided, team) }
@@ -200,13 +237,13 @@ fn add_entrants(edit teams: Set<Text>, side: [Source], decided: Map<Text, Result
 }
 
 // When each team went out, if it has: at its latest result, or when it was dropped.
-fn exit_times(decided: Map<Text, Result>, dropped: Map<Source, Moment>) -> Map<Text, Moment> {
+fn exit_times(decided: Decided, dropped: Map<Source, Moment>) -> Map<Text, Moment> {
   claim every team, at in result { is_end(decided, dropped, team, at) }
   claim every source, at in dropped {
     if entrant(source, decided) is some(team) { stays_until(result, team, at) }
   }
 
-  claim every _, played in decided {
+  claim every _, played in decided.results {
     stays_until(result, played.winner, played.winner_exit else played.at)
       and stays_until(result, played.loser, played.loser_exit else played.at)
   }
@@ -216,7 +253,7 @@ fn exit_times(decided: Map<Text, Result>, dropped: Map<Source, Moment>) -> Map<T
     if entrant(source, decided) is some(team) { keep_latest(edit exits, team, at) }
   }
 
-  for _, played in decided {
+  for _, played in decided.results {
     keep_latest(edit exits, played.winner, played.winner_exit else played.at)
     keep_latest(edit exits, played.loser, played.loser_exit else played.at)
   }
@@ -228,7 +265,7 @@ fn keep_latest(edit exits: Map<Text, Moment>, team: Str, at: Moment) {
   exits[team] = max(exits.get(team) else at, at)
 }
 
-fn venues_reached(matches: [Match], decided: Map<Text, Result>) -> Set<(Text, Text)> {
+fn venues_reached(matches: [Match], decided: Decided) -> Set<(Text, Text)> {
   claim every team: Text, venue: Text {
     result.has((team, venue)) == plays_at(matches, decided, team, venue)
   }
@@ -243,28 +280,28 @@ fn venues_reached(matches: [Match], decided: Map<Text, Result>) -> Set<(Text, Te
   reached
 }
 
-spec fn has_entrants(teams: Set<Text>, side: [Source], decided: Map<Text, Result>) -> Bool {
+spec fn has_entrants(teams: Set<Text>, side: [Source], decided: Decided) -> Bool {
   every source in side {
     if entrant(source, decided) is some(team) { teams.has(team) }
   }
 }
 
-spec fn covers(teams: Set<Text>, matches: [Match], decided: Map<Text, Result>) -> Bool {
+spec fn covers(teams: Set<Text>, matches: [Match], decided: Decided) -> Bool {
   every game in matches {
-    decided.has(game.fixture.code)
-      or (has_entrants(teams, game.fixture.home, decided)
-        and has_entrants(teams, game.fixture.away, decided))
+    decided.has(game.fixture.code) or every source: Source, team: Text {
+      if game.fixture.takes(source) and may_send(source, decided, team) { teams.has(team) }
+    }
   }
 }
 
 // Whether some run of results and choices could still have the team play the match at this
 // position.
-pub spec fn may_play(matches: [Match], decided: Map<Text, Result>, at: Int, team: Text) -> Bool {
+pub spec fn may_play(matches: [Match], decided: Decided, at: Int, team: Text) -> Bool {
   decreases max(at, 0)
 
   if not (0 <= at < matches.size) or decided.has(matches[at].fixture.code) { return false }
   any source in matches[at].fixture.home + matches[at].fixture.away {
-    sends(source, decided, team) or any earlier in 0..at {
+    may_send(source, decided, team) or any earlier in 0..at {
       source.feeder() == matches[earlier].fixture.code and may_play(matches, decided, earlier, team)
     }
   }
@@ -273,21 +310,22 @@ pub spec fn may_play(matches: [Match], decided: Map<Text, Result>, at: Int, team
 pub proof fn nobody_is_out_while_a_match_is_possible(
   matches: [Match],
   dropped: Map<Source, Moment>,
+  stage: Groups,
   at: Int,
   team: Text,
 ) {
-  claim if may_play(matches, Progress(matches, dropped).decided, at, team) {
-    Progress(matches, dropped).standing(team) is :competing
+  claim if may_play(matches, Progress(matches, dropped, stage).decided, at, team) {
+    Progress(matches, dropped, stage).standing(team) is :competing
   }
 
-  progress = Progress(matches, dropped)
+  progress = Progress(matches, dropped, stage)
   possible_teams_contend(progress.contenders, matches, progress.decided, at + 1, team)
 }
 
 proof fn possible_teams_contend(
   teams: Set<Text>,
   matches: [Match],
-  decided: Map<Text, Result>,
+  decided: Decided,
   count: Int,
   team: Text,
 ) {

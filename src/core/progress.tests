@@ -10,7 +10,7 @@ fn after(fixtures: [Fixture], results: [(Str, Str, Str)]) -> Progress {
     }
   })
 
-  Progress(matches, Map())
+  Progress(matches, Map(), Groups {})
 }
 
 test "the winner reaches the next venue, and the loser is out" {

@@ -1,6 +1,6 @@
 // Small tournaments that several modules' tests share.
 import ./bracket { Bracket }
-import ./draw { Fixture, Side }
+import ./draw { Fixture, Place, Side, Source }
 import ./names { Code }
 import ./delegation { Athlete, Delegation, Team }
 import ./passes { Situation }
@@ -51,6 +51,12 @@ pub fn round_robin() -> List<Fixture> {
     in_group("g5", 50, "n", "z"),
     in_group("g6", 60, "x", "y"),
   ]
+}
+
+pub fn place(rank: Int, group: Code = "g") -> Source { :place(Place { group, rank }) }
+
+pub fn with_final() -> List<Fixture> {
+  round_robin() + [fixture("final", "arena", 900, [place(1)], [place(2)])]
 }
 
 pub fn drawn(fixtures: [Fixture]) -> Bracket { Bracket().redrawn(fixtures, hour(0)) }

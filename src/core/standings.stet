@@ -1,25 +1,42 @@
 // The terms that progress.stet's claims use. They share no code with what they describe.
 part of progress
 
-spec fn sends(source: Source, decided: Map<Text, Result>, team: Text) -> Bool {
+spec fn sends(source: Source, decided: Decided, team: Text) -> Bool {
   match source {
     :team(code) => code == team
     :winner_of(code) =>
       decided.get(code) is some(played) and not played.is_tie and played.winner == team
     :loser_of(code) =>
       decided.get(code) is some(played) and not played.is_tie and played.loser == team
+    :place(place) => decided.tables.get(place.group) is some(standings)
+      and standings.rows.get(team) is some(row)
+      and row.best == place.rank
+      and row.worst == place.rank
   }
 }
 
-spec fn lists(side: [Source], decided: Map<Text, Result>, team: Text) -> Bool {
+spec fn may_take(place: Place, decided: Decided, team: Text) -> Bool {
+  standings = decided.tables.get(place.group) else return false
+  standings.rows.get(team) is some(row) and row.best <= place.rank <= row.worst
+}
+
+spec fn may_send(source: Source, decided: Decided, team: Text) -> Bool {
+  if source is :place(place) {
+    may_take(place, decided, team)
+  } else {
+    sends(source, decided, team)
+  }
+}
+
+spec fn lists(side: [Source], decided: Decided, team: Text) -> Bool {
   any source in side { sends(source, decided, team) }
 }
 
-spec fn seats(side: [Source], decided: Map<Text, Result>, team: Text) -> Bool {
+spec fn seats(side: [Source], decided: Decided, team: Text) -> Bool {
   side.size == 1 and sends(side[0], decided, team)
 }
 
-spec fn has_fitting_result(game: Match, decided: Map<Text, Result>) -> Bool {
+spec fn has_fitting_result(game: Match, decided: Decided) -> Bool {
   entered = game.result else return false
   if entered.is_tie and game.fixture.group is none { return false }
   (home, away) = (game.fixture.home, game.fixture.away)
@@ -27,29 +44,30 @@ spec fn has_fitting_result(game: Match, decided: Map<Text, Result>) -> Bool {
     or (seats(away, decided, entered.winner) and seats(home, decided, entered.loser))
 }
 
-spec fn plays_at(matches: [Match], decided: Map<Text, Result>, team: Text, venue: Text) -> Bool {
+spec fn plays_at(matches: [Match], decided: Decided, team: Text, venue: Text) -> Bool {
   any game in matches {
     game.fixture.venue == venue
       and (seats(game.fixture.home, decided, team) or seats(game.fixture.away, decided, team))
   }
 }
 
-spec fn is_awaited(matches: [Match], decided: Map<Text, Result>, team: Text) -> Bool {
+spec fn is_awaited(matches: [Match], decided: Decided, team: Text) -> Bool {
   any game in matches {
-    not decided.has(game.fixture.code)
-      and (lists(game.fixture.home, decided, team) or lists(game.fixture.away, decided, team))
+    not decided.has(game.fixture.code) and any source: Source {
+      game.fixture.takes(source) and may_send(source, decided, team)
+    }
   }
 }
 
 // Whether `end` is the last time that the team had a result or was passed over, or none if it never
 // has.
 spec fn is_last_end(
-  decided: Map<Text, Result>,
+  decided: Decided,
   dropped: Map<Source, Moment>,
   team: Text,
   end: Moment?,
 ) -> Bool {
-  follows_results = every _, played in decided {
+  follows_results = every _, played in decided.results {
     (played.winner != team or (end is some(last) and (played.winner_exit else played.at) <= last))
       and (played.loser != team
         or (end is some(last) and (played.loser_exit else played.at) <= last))
@@ -64,13 +82,8 @@ spec fn is_last_end(
     and not (end is some(last) and not is_end(decided, dropped, team, last))
 }
 
-spec fn is_end(
-  decided: Map<Text, Result>,
-  dropped: Map<Source, Moment>,
-  team: Text,
-  end: Moment,
-) -> Bool {
-  is_result = any _, played in decided {
+spec fn is_end(decided: Decided, dropped: Map<Source, Moment>, team: Text, end: Moment) -> Bool {
+  is_result = any _, played in decided.results {
     (played.winner == team and end == (played.winner_exit else played.at))
       or (played.loser == team and end == (played.loser_exit else played.at))
   }

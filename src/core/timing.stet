@@ -26,12 +26,14 @@ pub proof fn only_own_times_matter(
   other: [Match],
   dropped: Map<Source, Moment>,
   also_dropped: Map<Source, Moment>,
+  stage: Groups,
 ) {
   require is_in_order(one.map(game => game.fixture)) and all_agree_for(team, one, other)
   require every source: Source { dropped.get(source) == also_dropped.get(source) }
-  claim Progress(one, dropped).standing(team) == Progress(other, also_dropped).standing(team)
+  claim Progress(one, dropped, stage).standing(team)
+    == Progress(other, also_dropped, stage).standing(team)
 
-  (first, second) = (counted_results(one), counted_results(other))
+  (first, second) = (decide(one, stage), decide(other, stage))
   prove is_in_order(other.map(game => game.fixture))
   same_results_count(team, one, other, first, second, one.size)
   prove every code: Text { agree_for(team, first.get(code), second.get(code)) }
@@ -46,14 +48,16 @@ pub proof fn order_of_drops_is_ignored(
   matches: [Match],
   dropped: Map<Source, Moment>,
   also_dropped: Map<Source, Moment>,
+  stage: Groups,
   team: Text,
 ) {
   require every source: Source { dropped.get(source) == also_dropped.get(source) }
-  claim Progress(matches, dropped).standing(team) == Progress(matches, also_dropped).standing(team)
-  claim Progress(matches, dropped).due_standing(team)
-    == Progress(matches, also_dropped).due_standing(team)
+  claim Progress(matches, dropped, stage).standing(team)
+    == Progress(matches, also_dropped, stage).standing(team)
+  claim Progress(matches, dropped, stage).due_standing(team)
+    == Progress(matches, also_dropped, stage).due_standing(team)
 
-  decided = counted_results(matches)
+  decided = decide(matches, stage)
   prove every end: Moment {
     is_end(decided, dropped, team, end) == is_end(decided, also_dropped, team, end)
   }
@@ -64,8 +68,8 @@ pub proof fn order_of_drops_is_ignored(
   }
 }
 
-spec fn are_counted(decided: Map<Text, Result>, matches: [Match]) -> Bool {
-  are_drawn = every code, _ in decided {
+spec fn are_counted(decided: Decided, matches: [Match]) -> Bool {
+  are_drawn = every code, _ in decided.results {
     any game in matches { game.fixture.code == code }
   }
 
@@ -79,8 +83,8 @@ proof fn same_results_count(
   team: Text,
   one: [Match],
   other: [Match],
-  first: Map<Text, Result>,
-  second: Map<Text, Result>,
+  first: Decided,
+  second: Decided,
   count: Int,
 ) {
   require is_in_order(one.map(game => game.fixture)) and all_agree_for(team, one, other)

@@ -3,8 +3,8 @@
 import json
 import server/scenarios
 import ../core/draw { Fixture }
-import ../core/samples { round_robin }
-import ../scenes { Desk, draw_body, enter_teams, wait_until, with_server }
+import ../core/samples { fixture, in_group, place, round_robin, with_final }
+import ../scenes { Desk, draw_body, enter_teams, stays, wait_until, with_server }
 
 // Denmark has the teams that Norway doesn't.
 fn open_group(draw: List<Fixture>, norwegian: [Str] = ["n"]) -> Desk {
@@ -52,6 +52,36 @@ fn Desk.rows(self) -> List<Text> {
   })
 }
 
+// How long n, x, y, z, s1 and s2 stay.
+fn Desk.stays(self) -> Text {
+  var shown = Map<Text, Text>()
+  for nation in ["nor", "den"] {
+    all = json.parse(@get("/delegations/{nation}/passes").body)
+    for people in ["athletes", "staff"] {
+      for at, stay in stays(all.at(people)) {
+        shown[all.at(people).item(at).at("name").text()] = stay
+      }
+    }
+  }
+
+  ["n", "x", "y", "z", "s1", "s2"].map(name => shown[name]).join(" ")
+}
+
+// Those whom the site's gate admits.
+fn Desk.admitted(self, site: Str) -> Text {
+  var names = List<Text>()
+  for nation in ["nor", "den"] {
+    all = json.parse(@get("/delegations/{nation}/passes").body)
+    for pass in all.at("athletes").items().list() + all.at("staff").items().list() {
+      if @admits(pass.at("id").text(), site) { names.push(pass.at("name").text()) }
+    }
+  }
+
+  names.sorted().join(" ")
+}
+
+fn refusal(reply: scenarios.Reply) -> Text { "{reply.status()} {reply.text_at("error")}" }
+
 test "any role can read a group's table" with scenarios {
   with_server(() => {
     cup = after_g5(round_robin())
@@ -75,9 +105,45 @@ test "the points can be set until a group match has a result" with scenarios {
     cup.play_to_g4()
     cup.tie_at(50, "g5", "n", "z")
     cup.enter_at(60, "g6", "x", "y")
-    refused = cup.patch("", `{"points":{"win":3}}`)
-    expect refused.status() == 409 and refused.text_at("error") == "in_use"
+    expect refusal(cup.patch("", `{"points":{"win":3}}`)) == "409 in_use"
     expect cup.patch("", `{"name":"Worlds","points":{"win":2,"tie":1}}`).status() == 200
     expect cup.rows() == ["x 3 6 1 1", "n 3 3 2 2", "y 3 2 3 3", "z 3 1 4 4"]
+  })
+}
+
+test "a team is in while a match takes one of its places, and has the venue once it fills it"
+    with scenarios {
+  with_server(() => {
+    cup = after_g5(with_final() + [fixture("bronze", "annex", 800, [place(3)], [place(4)])])
+    expect cup.stays() == "active active active active active inactive"
+    expect cup.admitted("annex") == "z"
+
+    cup.enter_at(60, "g6", "y", "x")
+    expect cup.stays() == "active active active active active inactive"
+    expect cup.admitted("annex") == "n s1 z" and cup.admitted("arena") == ""
+    expect refusal(cup.enter("final", "x", "y")) == "409 wrong_teams"
+  })
+}
+
+test "a draw takes only places that a group has, after its matches, and can't unseat a finalist"
+    with scenarios {
+  with_server(() => {
+    cup = after_g5(with_final())
+    cup.enter_at(60, "g6", "x", "y")
+    (pool, final) = (round_robin(), with_final()[6])
+    for bad in [
+      pool + [Fixture { ..final, away: [place(5)] }],
+      pool + [Fixture { ..final, away: [place(0)] }],
+      pool + [Fixture { ..final, away: [place(1, "h")] }],
+      pool[..5] + [final, pool[5]],
+      pool + [Fixture { ..in_group("g7", 70, "y", "z"), home: [:winner_of("g1")] }, final],
+    ] {
+      expect refusal(cup.put("/matches", draw_body(bad))) == "400 bad_group"
+    }
+
+    expect refusal(cup.tie("final", "x", "n")) == "409 no_tie"
+    cup.enter_at(70, "final", "x", "n")
+    longer = pool + [in_group("g7", 70, "y", "z"), final]
+    expect refusal(cup.put("/matches", draw_body(longer))) == "409 undoes_result"
   })
 }

@@ -130,6 +130,14 @@ fn explain(refusal: DrawRefusal) -> error.Error {
       "matches[{at}] gives its group more than {max_group_size} teams",
       code: "bad_group",
     )
+    :flawed(at, :unknown_place) => error.bad_request(
+      "matches[{at}] takes a place that no group listed before it has",
+      code: "bad_group",
+    )
+    :flawed(at, :late_for_group) => error.bad_request(
+      "matches[{at}] is listed after a match that takes one of its group's places",
+      code: "bad_group",
+    )
     :too_many_matches =>
       error.conflict("a championship has at most {max_matches} matches", code: "full")
     :undoes_result => error.conflict(
