@@ -107,6 +107,7 @@ pub fn Bracket.redrawn(self, fixtures: [Fixture], now: Moment) -> Bracket {
   if before.results.any((code, _) => not after.has(code)) { fail DrawRefusal.undoes_result }
 
   note_drops(edit next.dropped, @matches, before, fixtures, after, now)
+  next.groups.note_draw(@matches, before, next.matches, next.dropped, now)
   next.overturned.retain((code, _) => fixtures.any(fixture => fixture.code == code))
   next.reversed.retain((code, _) => fixtures.any(fixture => fixture.code == code))
   next
@@ -228,6 +229,7 @@ pub fn Bracket.has_team(self, team: Str) -> Bool {
 pub fn Bracket.forget_team(edit self, team: Code) {
   @dropped.swap_remove(:team(team))
   @absences.swap_remove(team)
+  @groups.forget_team(team)
 }
 
 pub fn Bracket.has_begun(self, now: Moment) -> Bool {

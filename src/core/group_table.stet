@@ -17,17 +17,35 @@ pub data Score { played: Size = 0, left: Size = 0, points: Size = 0 }
 pub type Scores = Map<Text, Score>  // by team
 
 pub fn add_game(edit all: Scores, game: Game) {
-  all.get_or_insert(game.home, Score {}).add(game.outcome?.home)
-  all.get_or_insert(game.away, Score {}).add(game.outcome?.away)
+  add_side(edit all, game.home, game.outcome?.home)
+  add_side(edit all, game.away, game.outcome?.away)
 }
 
-fn Score.add(edit self, award: Award?) {
+fn add_side(edit all: Scores, team: Str, award: Award?) {
+  edit score = all.get_or_insert(team, Score {})
   if award is some(points) {
-    @played += 1
-    @points += points
+    score.played += 1
+    score.points += points
   } else {
-    @left += 1
+    score.left += 1
   }
+}
+
+pub fn remove_game(edit all: Scores, game: Game) {
+  remove_side(edit all, game.home, game.outcome?.home)
+  remove_side(edit all, game.away, game.outcome?.away)
+}
+
+fn remove_side(edit all: Scores, team: Str, award: Award?) {
+  edit score = all[team]
+  if award is some(points) {
+    score.played -= 1
+    score.points -= points
+  } else {
+    score.left -= 1
+  }
+
+  if score.played + score.left == 0 { all.swap_remove(team) }
 }
 
 fn Score.is_surely_above(self, other: Score, points: Points) -> Bool {

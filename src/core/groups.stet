@@ -1,8 +1,13 @@
 // What a championship's groups need, apart from their matches.
+import ./draw { Place, Source }
+import ./group_history { History }
 import ./group_table { Award, Game, Outcome, Points, Scores, Table, add_game }
-import ./progress { Match, Result }
+import ./progress { Decided, Match, Result, keep_latest }
 
-pub data Groups { points: Points = Points {} }
+pub data Groups {
+  points: Points = Points {},
+  histories: Map<Text, History> = Map(),  // by group
+}
 
 // The matches that are in groups. These name their teams, so no other result affects them.
 pub fn Groups.games(self, matches: [Match]) -> List<Game> {
@@ -34,4 +39,75 @@ pub fn Groups.tables(self, games: [Game]) -> Map<Text, Table> {
   var tables = Map<Text, Table>()
   for group, scores in all { tables[group] = Table(scores, @points) }
   tables
+}
+
+// By team, when it last lost its chance of a place, if every result had been right in the first
+// place.
+pub fn Groups.due_ends(self, games: [Game]) -> Map<Text, Moment> {
+  var ends = Map<Text, Moment>()
+  by_group = games.group_by(game => game.group)
+  for group, history in @histories {
+    for team, at in history.ends(by_group.get(group) else [], @points) {
+      keep_latest(edit ends, team, at)
+    }
+  }
+
+  ends
+}
+
+// A new draw replaces the matches in `was`, of which `decided` had been. `dropped` already has the
+// places that it passes over.
+pub fn Groups.note_draw(
+  edit self,
+  was: [Match],
+  decided: Decided,
+  matches: [Match],
+  dropped: Map<Source, Moment>,
+  now: Moment,
+) {
+  before = @games(was).group_by(game => game.group)
+  after = @games(matches).group_by(game => game.group)
+  if before.is_empty() and after.is_empty() { return }
+
+  awaited = last_awaited(was, decided, dropped)
+  taken = Set.of(matches.flat_map(game => game.fixture.places()))
+    .keys()
+    .group_by(place => Text(place.group))
+  for group in Set.of(before.keys() + after.keys()) {
+    @histories.get_or_insert(group, History()).note_draw(
+      before.get(group) else [],
+      after.get(group) else [],
+      (taken.get(group) else []).map(place => place.rank),
+      rank => awaited.get((group, rank))
+        else panic("a place that's let go was played or passed over"),
+      now,
+    )
+  }
+
+  @histories.retain((_, history) => not history.is_empty())
+}
+
+// By group and rank, when a match that took the place was last played, or passed it over.
+fn last_awaited(
+  matches: [Match],
+  decided: Decided,
+  dropped: Map<Source, Moment>,
+) -> Map<(Text, Int), Moment> {
+  var times = Map<(Text, Int), Moment>()
+  for game in matches {
+    played = decided.get(game.fixture.code).map(it => it.first_entered else it.at)
+    for place in game.fixture.places() {
+      for time in [played, dropped.get(:place(place))] {
+        at = time else continue
+        edit latest = times.get_or_insert((place.group, place.rank), at)
+        latest = max(latest, at)
+      }
+    }
+  }
+
+  times
+}
+
+pub fn Groups.forget_team(edit self, team: Str) {
+  for _, edit history in @histories { history.forget_team(team) }
 }

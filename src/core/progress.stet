@@ -52,27 +52,31 @@ pub fn Progress.new(matches: [Match], dropped: Map<Source, Moment>, stage: Group
     result.has_reached(team, venue) == plays_at(matches, result.decided, team, venue)
   }
 
-  // A team with no match left is out from its latest result, or from when it was last passed over.
+  // A team with no match left is out from its latest result, from when it was last passed over, or
+  // from when it lost its chance of a place in a group.
   claim every team: Text {
+    unplaced = stage.due_ends(stage.games(matches)).get(team)
     match result.standing(team) {
       :competing => is_awaited(matches, result.decided, team)
-        or is_last_end(result.decided, dropped, team, none)
+        or is_last_end(result.decided, dropped, unplaced, team, none)
       :out(since) => not is_awaited(matches, result.decided, team)
-        and is_last_end(result.decided, dropped, team, since)
+        and is_last_end(result.decided, dropped, unplaced, team, since)
     }
   }
 
   // Its due exit is worked out in the same way, from when each result was first entered.
   claim every team: Text {
-    is_last_end(backdated(result.decided), dropped, team, result.due_exits.get(team))
+    unplaced = stage.due_ends(stage.games(matches)).get(team)
+    is_last_end(backdated(result.decided), dropped, unplaced, team, result.due_exits.get(team))
   }
 
   decided = decide(matches, stage)
+  due_ends = stage.due_ends(stage.games(matches))
   Progress {
     decided,
     contenders: find_contenders(matches, decided),
-    exits: exit_times(decided, dropped),
-    due_exits: exit_times(backdated(decided), dropped),
+    exits: with_later(exit_times(decided, dropped), due_ends),
+    due_exits: with_later(exit_times(backdated(decided), dropped), due_ends),
     venues: venues_reached(matches, decided),
   }
 }
@@ -261,7 +265,17 @@ fn exit_times(decided: Decided, dropped: Map<Source, Moment>) -> Map<Text, Momen
   exits
 }
 
-fn keep_latest(edit exits: Map<Text, Moment>, team: Str, at: Moment) {
+// Each team's later time.
+pub fn with_later(take exits: Map<Text, Moment>, others: Map<Text, Moment>) -> Map<Text, Moment> {
+  claim every team: Text {
+    result.get(team) == later((old exits).get(team), others.get(team))
+  }
+
+  for team, at in others { keep_latest(edit exits, team, at) }
+  exits
+}
+
+pub fn keep_latest(edit exits: Map<Text, Moment>, team: Str, at: Moment) {
   exits[team] = max(exits.get(team) else at, at)
 }
 

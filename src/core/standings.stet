@@ -59,11 +59,12 @@ spec fn is_awaited(matches: [Match], decided: Decided, team: Text) -> Bool {
   }
 }
 
-// Whether `end` is the last time that the team had a result or was passed over, or none if it never
-// has.
+// Whether `end` is the last time that the team had a result, was passed over or was `unplaced` in a
+// group, or none if it never has.
 spec fn is_last_end(
   decided: Decided,
   dropped: Map<Source, Moment>,
+  unplaced: Moment?,
   team: Text,
   end: Moment?,
 ) -> Bool {
@@ -79,7 +80,8 @@ spec fn is_last_end(
 
   follows_results
     and follows_drops
-    and not (end is some(last) and not is_end(decided, dropped, team, last))
+    and later(end, unplaced) == end
+    and not (end is some(last) and end != unplaced and not is_end(decided, dropped, team, last))
 }
 
 spec fn is_end(decided: Decided, dropped: Map<Source, Moment>, team: Text, end: Moment) -> Bool {
@@ -93,4 +95,10 @@ spec fn is_end(decided: Decided, dropped: Map<Source, Moment>, team: Text, end: 
 
 spec fn stays_until(exits: Map<Text, Moment>, team: Str, at: Moment) -> Bool {
   exits.get(team) is some(last) and at <= last
+}
+
+spec fn later(one: Moment?, other: Moment?) -> Moment? {
+  first = one else return other
+  second = other else return one
+  max(first, second)
 }

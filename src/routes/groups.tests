@@ -147,3 +147,51 @@ test "a draw takes only places that a group has, after its matches, and can't un
     expect refusal(cup.put("/matches", draw_body(longer))) == "409 undoes_result"
   })
 }
+
+test "grace counts from the result that leaves a team no place" with scenarios {
+  with_server(() => {
+    cup = after_g5(with_final())
+    expect cup.stays() == "active active active 98 active inactive" and cup.admitted("arena") == ""
+
+    cup.enter_at(60, "g6", "x", "y")
+    shown = cup.get("/matches")
+    expect (shown.text_at("matches.6.home_team"), shown.text_at("matches.6.away_team"))
+      == ("x", "n")
+    expect cup.stays() == "active active 108 98 active inactive"
+    expect cup.admitted("arena") == "n s1 x"
+  })
+}
+
+test "that may be a result between two other teams" with scenarios {
+  with_server(() => {
+    cup = after_g5(with_final())
+    cup.enter_at(60, "g6", "y", "x")
+    expect cup.stays() == "108 active active 98 108 inactive" and cup.admitted("arena") == ""
+    expect cup.rows()[..2] == ["x 3 6 1 2", "y 3 6 1 2"]
+    expect refusal(cup.enter("final", "x", "y")) == "409 wrong_teams"
+  })
+}
+
+test "or it may be the draw that cancels a group match" with scenarios {
+  with_server(() => {
+    cup = after_g5(with_final())
+    wait_until(55)
+    cup.set("/matches", draw_body(with_final().filter(game => game.code != "g6")))
+    expect cup.stays() == "active active 103 98 active inactive"
+    expect cup.admitted("arena") == "n s1 x"
+  })
+}
+
+test "a place in an open choice keeps its team in until it's passed over" with scenarios {
+  with_server(() => {
+    playoff = fixture("playoff", "annex", 800, [:team("swe")], [place(3), :team("w")])
+    cup = after_g5(with_final() + [playoff])
+    cup.enter_at(60, "g6", "x", "y")
+    expect cup.stays() == "active active active 98 active inactive" and cup.admitted("annex") == ""
+
+    wait_until(70)
+    expect cup.patch("/matches", draw_body([Fixture { ..playoff, away: [:team("w")] }])).status()
+      == 200
+    expect cup.stays() == "active active 118 98 active inactive"
+  })
+}

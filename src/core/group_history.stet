@@ -1,0 +1,129 @@
+// Works out when each of a group's teams lost its last chance of a place, by playing the group
+// again in order of time. Only how it was drawn is saved, so a mistaken result leaves no time
+// behind.
+import server/store
+import ./group_table { Game, Points, Scores, Table, add_game, remove_game }
+
+data Spell<T> { item: T, from: Moment, until: Moment }
+
+pub type History {
+  joined: Map<Text, Moment> = Map(),  // when each of its matches was drawn, by code
+  former: List<Spell<Game>> = [],     // the matches that have left it, as they were then
+  taken: Map<Int, Moment> = Map(),    // since when a match has taken each place, by rank
+  released: List<Spell<Int>> = [],    // the earlier times that a place was taken
+}
+
+pub History is store.Row
+
+pub fn History.new() -> History { History {} }
+
+// A new draw changes the group's matches from `was` to `games`, and takes the places in `ranks`.
+// `last_awaited` says when an undecided match last took a place.
+pub fn History.note_draw(
+  edit self,
+  was: [Game],
+  games: [Game],
+  ranks: [Int],
+  last_awaited: fn(Int) -> Moment,
+  now: Moment,
+) {
+  drawn = Map.of(games, game => (game.code, game))
+  for game in was {
+    if drawn.get(game.code) == game { continue }
+    from = @joined.swap_remove(game.code) else panic("each match joins its group by a draw")
+    @former.push(Spell { item: game, from, until: now })
+  }
+
+  for rank, from in @taken {
+    if not ranks.has(rank) {
+      @released.push(Spell { item: rank, from, until: last_awaited(rank) })
+    }
+  }
+
+  @joined = Map.of(games, game => (game.code, @joined.get(game.code) else now))
+  @taken = Map.of(ranks, rank => (rank, @taken.get(rank) else now))
+
+  // Until there's a result, each team is in for its own matches, and the places don't matter.
+  if games.all(game => game.outcome is none) and @former.all(it => it.item.outcome is none) {
+    @former.clear()
+    @released.clear()
+  }
+}
+
+pub fn History.is_empty(self) -> Bool { @joined.is_empty() and @former.is_empty() }
+
+// A team that has no outcome here gets no time from this.
+pub fn History.forget_team(edit self, team: Str) {
+  for edit spell in @former {
+    if spell.item.home == team or spell.item.away == team { spell.item.outcome = none }
+  }
+}
+
+type Step = add(Game) | remove(Game) | open(rank: Int) | close(rank: Int)
+
+// By team, the last time that it stopped being in line for a place that a match took, with none of
+// its own group matches left.
+pub fn History.ends(self, games: [Game], points: Points) -> Map<Text, Moment> {
+  var ends = Map<Text, Moment>()
+  var scores: Scores = Map(), ranks = List<Int>(), in_line = Set<Text>()
+  steps = @steps(games)
+  for together in steps.chunks_by(step => step.0) {
+    for (_, step) in together {
+      match step {
+        :add(game) => add_game(edit scores, game)
+        :remove(game) => remove_game(edit scores, game)
+        :open(rank) => ranks.push(rank)
+        :close(rank) => _ = ranks.remove(ranks.find(rank) else panic("a place opens first"))
+      }
+    }
+
+    still = teams_in_line(scores, ranks, points)
+    for team in in_line {
+      if not still.has(team) { ends[team] = together[0].0 }
+    }
+
+    in_line = still
+  }
+
+  ends
+}
+
+fn teams_in_line(scores: Scores, ranks: [Int], points: Points) -> Set<Text> {
+  var teams = Set<Text>()
+  if ranks.is_empty() or scores.all((_, score) => score.left > 0) { return teams }
+
+  for team, row in Table(scores, points).rows {
+    if scores[team].left == 0 and ranks.any(rank => row.may_finish(rank)) { teams.add(team) }
+  }
+
+  teams
+}
+
+// In order of time. Nothing ends before it begins, even if the clock has been set back.
+fn History.steps(self, games: [Game]) -> List<(Moment, Step)> {
+  var steps = List<(Moment, Step)>()
+  for game in games { _ = add_steps(edit steps, game, @joined[game.code]) }
+  for spell in @former {
+    latest = add_steps(edit steps, spell.item, spell.from)
+    steps.push((max(latest, spell.until), :remove(spell.item)))
+  }
+
+  for rank, from in @taken { steps.push((from, :open(rank))) }
+  for spell in @released {
+    steps.push((spell.from, :open(spell.item)))
+    steps.push((max(spell.from, spell.until), :close(spell.item)))
+  }
+
+  steps.sort_by(step => step.0)
+  steps
+}
+
+// The match joins the group, and then gets its outcome. Returns the time of the last step.
+fn add_steps(edit steps: List<(Moment, Step)>, game: Game, joined: Moment) -> Moment {
+  unplayed = Game { ..game, outcome: none }
+  steps.push((joined, :add(unplayed)))
+  played = max(joined, (game.outcome else return joined).at)
+  steps.push((played, :add(game)))
+  steps.push((played, :remove(unplayed)))
+  played
+}

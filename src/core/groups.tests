@@ -1,0 +1,77 @@
+import ./bracket { Bracket }
+import ./draw { Fixture }
+import ./samples { drawn, fixture, hour, in_group, place, round_robin, with_final }
+
+fn after_g5(draw: [Fixture]) -> Bracket {
+  var cup = drawn(draw)
+  cup.record(0, "x", "n", hour(10))
+  cup.record(1, "y", "z", hour(20))
+  cup.record(2, "n", "y", hour(30))
+  cup.record(3, "x", "z", hour(40))
+  cup.record(4, "n", "z", hour(50), is_tie: true)
+  cup
+}
+
+// The hours at which n, x, y and z went out.
+fn Bracket.exits(self) -> Text {
+  reached = @progress()
+  hours = ["n", "x", "y", "z"].map(
+    team => reached.exit(team).map(at => "{(at - hour(0)) / 1h}") else "in"
+  )
+  hours.join(" ")
+}
+
+test "a final that's drawn late gives no grace to a team that can't reach it" {
+  var cup = after_g5(round_robin())
+  cup.record(5, "y", "x", hour(60))
+  expect cup.exits() == "50 60 60 50"
+
+  cup = cup.redrawn(with_final(), hour(70))
+  expect cup.exits() == "50 in in 50"
+  expect cup.redrawn(round_robin(), hour(80)).exits() == "50 80 80 50"
+}
+
+test "a place that's passed over before it's filled puts out all who could have filled it" {
+  var cup = after_g5(with_final()).redrawn(round_robin(), hour(55))
+  cup.record(5, "y", "x", hour(60))
+  expect cup.exits() == "55 60 60 50"
+  expect cup.redrawn(with_final(), hour(70)).exits() == "55 in in 50"
+}
+
+test "a new draw leaves the deadlines of those who stay out" {
+  var cup = after_g5(with_final())
+  cup.record(5, "y", "x", hour(60))
+  replay = round_robin() + [in_group("g7", 80, "x", "y"), with_final()[6]]
+  renamed = round_robin().map(game => Fixture { ..game, group: "h" })
+    + [fixture("final", "arena", 900, [:team("x")], [:team("y")])]
+  expect cup.redrawn(each(replay, renamed), hour(70)).exits() == "60 in in 50"
+}
+
+test "naming the teams of a final that has been played gives them no new grace" {
+  var cup = after_g5(with_final())
+  cup.record(5, "x", "y", hour(60))
+  cup.record(6, "x", "n", hour(70))
+  final = fixture("final", "arena", 900, [:team("x")], [:team("n")])
+  expect cup.redrawn(round_robin() + [final], hour(200)).exits() == "70 70 60 50"
+}
+
+test "a withdrawn result puts nobody out, and gives fresh grace when it's entered again" {
+  var cup = after_g5(with_final())
+  cup.record(5, "y", "x", hour(60))
+  cup.withdraw(5)
+  expect cup.exits() == "in in in 50"
+
+  cup.record(5, "y", "x", hour(80))
+  expect cup.exits() == "80 in in 50"
+}
+
+test "a group leaves nothing behind if it's canceled unplayed, or for a deleted team" {
+  expect drawn(with_final()).redrawn([], hour(1)).groups == Groups {}
+
+  var cup = after_g5(with_final())
+  cup = cup.redrawn(round_robin().map(game => Fixture { ..game, group: "h" }), hour(55))
+  for at in 0..5 { cup.withdraw(at) }
+  cup = cup.redrawn([], hour(56))
+  cup.forget_team("n")
+  expect cup.exits() == "in 56 56 56"
+}
