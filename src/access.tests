@@ -29,6 +29,7 @@ test "a manager can't tell whom another delegation has brought" with scenarios {
     }
 
     expect dane.enter("nor", "nor", "den").status() == 403 and dane.rank([]).status() == 403
+    expect dane.put("/groups/nor/order", `{"teams":["nor"]}`).status() == 403
     worlds.also_get(["{cup.path}/delegations/den/preview?lose=den"])
   })
 }

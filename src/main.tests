@@ -3,7 +3,7 @@ import json
 import server/access_test { Customer }
 import server/request_search
 import server/scenarios
-import ./core/samples { fixture, in_group, place, with_bronze }
+import ./core/samples { fixture, place, with_bronze }
 import ./scenes { draw_body, enter_teams, with_server }
 
 // A customer is one championship. If a test can't make a route work, send that route a request
@@ -22,12 +22,13 @@ fn set_up_customer(name: Str) -> Customer {
     [:team("nor"), :winner_of("semi2"), :loser_of("semi1"), place(1)],
     [:team("fra"), :winner_of("semi1"), :loser_of("semi2"), place(2)],
   )
-  pool = in_group("g1", 5, "nor", "den")
-  cup.set("/matches", draw_body(with_bronze() + [pool, open]))
-  expect cup.patch("/matches", draw_body([open, pool] + with_bronze())).status() == 200
-  expect cup.tie("g1", "nor", "den").status() == 200 and cup.get("/groups/g").status() == 200
-  expect cup.delete("/matches/g1/result").status() == 204
+  var draw = with_bronze()
+  draw[1].group = "g"
+  cup.set("/matches", draw_body(draw + [open]))
+  expect cup.patch("/matches", draw_body([open] + draw)).status() == 200
+  expect cup.tie("semi2", "fra", "swe").status() == 200
   expect cup.enter("semi2", "fra", "swe").status() == 200
+  expect cup.order(["fra", "swe"]).status() == 200 and cup.get("/groups/g").status() == 200
 
   nor = cup.below("/delegations/nor")
   teams: List<Text> = ["nor"]

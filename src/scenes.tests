@@ -85,6 +85,11 @@ pub fn Desk.tie(self, code: Str, one: Str, other: Str) -> Reply {
   @put("/matches/{code}/result", json.object().put("tied", teams).finish())
 }
 
+// Gives group g's order.
+pub fn Desk.order(self, teams: List<Text>) -> Reply {
+  @put("/groups/g/order", json.object().put("teams", teams).finish())
+}
+
 // Goes to half past, clear of the hour's edges.
 pub fn wait_until(at: Int) { move_clock(hour(at) + 30m - Clock.now()) }
 

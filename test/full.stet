@@ -1,4 +1,5 @@
-// One member fills the built server's memory, and another's results still have to get through.
+// One member fills the built server's memory, and another's results and orders still have to get
+// through.
 import exec
 import settings
 import web
@@ -21,13 +22,15 @@ fn found(api: web.Client) -> Text {
   cup
 }
 
-// Draws this many matches, with `width` sources a side, and returns the reply's status.
+// Draws this many matches, with `width` sources a side, and returns the reply's status. If the
+// first can be, it's in a group.
 fn draw(api: web.Client, cup: Str, matches: Size, width: Size) -> Int {
   home = List.filled(width, `{"team":"nor"}`).join(",")
   away = List.filled(width, `{"team":"den"}`).join(",")
   fixtures = List.filled_by(matches, i => {
+    group = if i == 0 and width == 1 { `"group":"g",` } else { "" }
     """
-      \{"code":"m{i}","venue":"hall","starts":"2020-01-01T00:00:00Z",
+      \{"code":"m{i}",{group}"venue":"hall","starts":"2020-01-01T00:00:00Z",
       "home":[{home}],"away":[{away}]}
       """
   })
@@ -66,6 +69,9 @@ fn main() {
   path: Url = "/championships/{cup}/matches/m0/result"
   _ = call(olga, "PUT", path, `{"winner":"den","loser":"nor"}`)
   _ = call(olga, "PUT", path, `{"winner":"nor","loser":"den"}`)
+  order: Url = "/championships/{cup}/groups/g/order"
+  _ = call(olga, "PUT", order, `{"teams":["nor","den"]}`)
+  _ = olga.request(order, web.Request { method: "DELETE" })
   _ = olga.request(path, web.Request { method: "DELETE" })
   _ = exec.stop(server, :term, 10s)
 }

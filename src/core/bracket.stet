@@ -221,6 +221,16 @@ pub fn Bracket.withdraw(edit self, at: Size) {
   @matches[at].result = none
 }
 
+// Gives or corrects the final order of a group that's in the draw.
+pub fn Bracket.give_order(edit self, group: Str, teams: [Text], now: Moment) {
+  standings = @table(group) else panic("the group is in the draw")
+  fresh = standings.order(teams, now)
+  if standings.is_ordered and @groups.orders[group].teams == teams { return }
+  @groups.orders[group] = fresh
+}
+
+pub fn Bracket.withdraw_order(edit self, group: Str) { @groups.orders.swap_remove(group) }
+
 pub fn Bracket.has_team(self, team: Str) -> Bool {
   @matches.any(game => game.fixture.has_source(source => source is :team(code) and code == team))
 }

@@ -2,7 +2,7 @@
 // again in order of time. Only how it was drawn is saved, so a mistaken result leaves no time
 // behind.
 import server/store
-import ./group_table { Game, Points, Scores, Table, add_game, remove_game }
+import ./group_table { Game, Order, Points, Scores, Table, add_game, remove_game }
 
 data Spell<T> { item: T, from: Moment, until: Moment }
 
@@ -59,14 +59,14 @@ pub fn History.forget_team(edit self, team: Str) {
   }
 }
 
-type Step = add(Game) | remove(Game) | open(rank: Int) | close(rank: Int)
+type Step = add(Game) | remove(Game) | open(rank: Int) | close(rank: Int) | give_order
 
 // By team, the last time that it stopped being in line for a place that a match took, with none of
 // its own group matches left.
-pub fn History.ends(self, games: [Game], points: Points) -> Map<Text, Moment> {
+pub fn History.ends(self, games: [Game], points: Points, order: read Order?) -> Map<Text, Moment> {
   var ends = Map<Text, Moment>()
-  var scores: Scores = Map(), ranks = List<Int>(), in_line = Set<Text>()
-  steps = @steps(games)
+  var scores: Scores = Map(), ranks = List<Int>(), is_given = false, in_line = Set<Text>()
+  steps = @steps(games, order?.at)
   for together in steps.chunks_by(step => step.0) {
     for (_, step) in together {
       match step {
@@ -74,10 +74,11 @@ pub fn History.ends(self, games: [Game], points: Points) -> Map<Text, Moment> {
         :remove(game) => remove_game(edit scores, game)
         :open(rank) => ranks.push(rank)
         :close(rank) => _ = ranks.remove(ranks.find(rank) else panic("a place opens first"))
+        :give_order => is_given = true
       }
     }
 
-    still = teams_in_line(scores, ranks, points)
+    still = teams_in_line(scores, ranks, points, if is_given { order } else { none })
     for team in in_line {
       if not still.has(team) { ends[team] = together[0].0 }
     }
@@ -88,11 +89,11 @@ pub fn History.ends(self, games: [Game], points: Points) -> Map<Text, Moment> {
   ends
 }
 
-fn teams_in_line(scores: Scores, ranks: [Int], points: Points) -> Set<Text> {
+fn teams_in_line(scores: Scores, ranks: [Int], points: Points, order: read Order?) -> Set<Text> {
   var teams = Set<Text>()
   if ranks.is_empty() or scores.all((_, score) => score.left > 0) { return teams }
 
-  for team, row in Table(scores, points).rows {
+  for team, row in Table(scores, points, order).rows {
     if scores[team].left == 0 and ranks.any(rank => row.may_finish(rank)) { teams.add(team) }
   }
 
@@ -100,7 +101,7 @@ fn teams_in_line(scores: Scores, ranks: [Int], points: Points) -> Set<Text> {
 }
 
 // In order of time. Nothing ends before it begins, even if the clock has been set back.
-fn History.steps(self, games: [Game]) -> List<(Moment, Step)> {
+fn History.steps(self, games: [Game], ordered: Moment?) -> List<(Moment, Step)> {
   var steps = List<(Moment, Step)>()
   for game in games { _ = add_steps(edit steps, game, @joined[game.code]) }
   for spell in @former {
@@ -114,6 +115,7 @@ fn History.steps(self, games: [Game]) -> List<(Moment, Step)> {
     steps.push((max(spell.from, spell.until), :close(spell.item)))
   }
 
+  if ordered is some(at) { steps.push((at, :give_order)) }
   steps.sort_by(step => step.0)
   steps
 }

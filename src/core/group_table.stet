@@ -54,18 +54,57 @@ fn Score.is_surely_above(self, other: Score, points: Points) -> Bool {
 
 pub data Row is Json { team: Text, played: Int, points: Int, best: Int, worst: Int }
 
-pub type Table { pub readonly rows: Map<Text, Row> }  // by team
+// The organizers' final order, with each team's points when they gave it.
+pub data Order { teams: List<Text>, points: Map<Text, Int>, at: Moment }
 
-pub fn Table.new(all: Scores, points: Points) -> Table {
+pub type OrderRefusal = group_unfinished | wrong_order
+
+pub type Table {
+  pub readonly rows: Map<Text, Row>,  // by team
+  is_finished: Bool,
+  pub readonly is_ordered: Bool,  // whether the group's order counts
+}
+
+pub fn Table.new(all: Scores, points: Points, order: read Order?) -> Table {
+  is_finished = all.all((_, score) => score.left == 0)
+  fixed = if is_finished and order is some(given) and given.fits(all) { order } else { none }
+
   var rows = Map<Text, Row>()
   others = all.values()
   for team, own in all {
-    best = 1 + others.count(other => other.is_surely_above(own, points))
-    worst = others.size - others.count(other => own.is_surely_above(other, points))
+    (best, worst) = if fixed is some(given) {
+      rank = 1 + (given.teams.find(team) else panic("an order lists each of its teams"))
+      (rank, rank)
+    } else {
+      own.span(others, points)
+    }
+
     rows[team] = Row { team, played: own.played, points: own.points, best, worst }
   }
 
-  Table { rows }
+  Table { rows, is_finished, is_ordered: fixed is not none }
+}
+
+// The best and worst place among these scores, which include this one.
+fn Score.span(self, all: [Score], points: Points) -> (Int, Int) {
+  above = all.count(other => other.is_surely_above(self, points))
+  below = all.count(other => @is_surely_above(other, points))
+  (1 + above, all.size - below)
+}
+
+fn Order.fits(self, all: Scores) -> Bool {
+  @points.size == all.size and all.all((team, score) => @points.get(team) == score.points)
+}
+
+// Checks an order against this table.
+pub fn Table.order(self, teams: [Text], now: Moment) -> Order {
+  if not @is_finished { fail OrderRefusal.group_unfinished }
+  if teams.size != @rows.size or @rows.any((team, _) => not teams.has(team)) {
+    fail OrderRefusal.wrong_order
+  }
+
+  if not teams.map(team => -@rows[team].points).is_sorted() { fail OrderRefusal.wrong_order }
+  Order { teams, points: Map.of(teams, team => (team, @rows[team].points)), at: now }
 }
 
 pub fn Table.ranked(self) -> List<Row> {

@@ -1,12 +1,14 @@
 // What a championship's groups need, apart from their matches.
 import ./draw { Place, Source }
 import ./group_history { History }
-import ./group_table { Award, Game, Outcome, Points, Scores, Table, add_game }
+import ./group_table { Award, Game, Order, Outcome, Points, Scores, Table, add_game }
 import ./progress { Decided, Match, Result, keep_latest }
 
 pub data Groups {
   points: Points = Points {},
-  histories: Map<Text, History> = Map(),  // by group
+  // The rest are by group.
+  histories: Map<Text, History> = Map(),
+  orders: Map<Text, Order> = Map(),
 }
 
 // The matches that are in groups. These name their teams, so no other result affects them.
@@ -37,7 +39,7 @@ pub fn Groups.tables(self, games: [Game]) -> Map<Text, Table> {
   for game in games { add_game(edit all.get_or_insert(game.group, Map()), game) }
 
   var tables = Map<Text, Table>()
-  for group, scores in all { tables[group] = Table(scores, @points) }
+  for group, scores in all { tables[group] = Table(scores, @points, @orders.get(group)) }
   tables
 }
 
@@ -47,7 +49,7 @@ pub fn Groups.due_ends(self, games: [Game]) -> Map<Text, Moment> {
   var ends = Map<Text, Moment>()
   by_group = games.group_by(game => game.group)
   for group, history in @histories {
-    for team, at in history.ends(by_group.get(group) else [], @points) {
+    for team, at in history.ends(by_group.get(group) else [], @points, @orders.get(group)) {
       keep_latest(edit ends, team, at)
     }
   }
@@ -85,6 +87,7 @@ pub fn Groups.note_draw(
   }
 
   @histories.retain((_, history) => not history.is_empty())
+  @orders.retain((group, _) => @histories.has(group))
 }
 
 // By group and rank, when a match that took the place was last played, or passed it over.

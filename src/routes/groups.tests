@@ -1,7 +1,8 @@
 // Group g has n, which is Norway's, and x, y and z. Each team has one athlete, and the scale gives
 // one staff pass for each athlete.
 import json
-import server/scenarios
+import tasks
+import server/scenarios { power_loss, start }
 import ../core/draw { Fixture }
 import ../core/samples { fixture, in_group, place, round_robin, with_final }
 import ../scenes { Desk, draw_body, enter_teams, stays, wait_until, with_server }
@@ -193,5 +194,78 @@ test "a place in an open choice keeps its team in until it's passed over" with s
     expect cup.patch("/matches", draw_body([Fixture { ..playoff, away: [:team("w")] }])).status()
       == 200
     expect cup.stays() == "active active 118 98 active inactive"
+  })
+}
+
+test "an organizer orders level teams once their group has finished" with scenarios {
+  with_server(() => {
+    cup = after_g5(with_final())
+    wait_until(55)
+    expect refusal(cup.order(["x", "y", "n", "z"])) == "409 group_unfinished"
+
+    cup.tie_at(60, "g6", "x", "y")
+    expect cup.rows() == ["x 3 7 1 1", "n 3 4 2 3", "y 3 4 2 3", "z 3 1 4 4"]
+    expect cup.stays() == "active active active 98 active inactive" and cup.admitted("arena") == "x"
+    for bad in ["x z n y", "x y n", "x y y z", "x y n w", "x y n z z", ""] {
+      expect refusal(cup.order(bad.words().map(team => Text(team)))) == "409 wrong_order"
+    }
+
+    nina = cup.appoint("nina", `{"manager":"nor"}`)
+    expect nina.order(["x", "n", "y", "z"]).status() == 403
+    expect cup.put("/groups/h/order", `{"teams":[]}`).status() == 404
+
+    wait_until(70)
+    expect cup.order(["x", "y", "n", "z"]).status() == 200
+    for _ in 0..2 {
+      expect cup.get("/groups/g").json_at("order") == `{"teams":["x","y","n","z"],"counts":true}`
+      expect cup.rows() == ["x 3 7 1 1", "y 3 4 2 2", "n 3 4 3 3", "z 3 1 4 4"]
+      expect cup.stays() == "118 active active 98 118 inactive" and cup.admitted("arena") == "x y"
+      power_loss()
+      start([])
+    }
+  })
+}
+
+// x and y tie at hour 60, and y is put above n at hour 70.
+fn ordered(norwegian: [Str] = ["n"]) -> Desk {
+  cup = after_g5(with_final(), norwegian)
+  cup.tie_at(60, "g6", "x", "y")
+  cup.order_at(70, ["x", "y", "n", "z"])
+  cup
+}
+
+fn Desk.order_at(self, at: Int, teams: List<Text>) {
+  wait_until(at)
+  expect @order(teams).status() == 200
+}
+
+test "an order gives fresh grace only if it's withdrawn before it's given again" with scenarios {
+  with_server(() => {
+    cup = ordered()
+    cup.order_at(75, ["x", "y", "n", "z"])
+    expect cup.stays() == "118 active active 98 118 inactive"
+
+    expect cup.delete("/groups/g/order").status() == 204
+      and not cup.get("/groups/g").body.contains("order")
+    expect cup.stays() == "active active active 98 active inactive" and cup.admitted("arena") == "x"
+
+    cup.order_at(80, ["x", "y", "n", "z"])
+    expect cup.stays() == "128 active active 98 128 inactive"
+  })
+}
+
+test "an order that's sent along with a correction never counts for the wrong points"
+    with scenarios {
+  with_server(() => {
+    cup = after_g5(with_final())
+    cup.tie_at(60, "g6", "x", "y")
+    replies = simulate(() => tasks.map_index(2, i => {
+      if i == 0 { cup.order(["x", "y", "n", "z"]) } else { cup.tie("g2", "y", "z") }
+    }))
+
+    is_corrected = cup.get("/matches").json_at("matches.1.result").contains("tied")
+    counts = cup.get("/groups/g").body.contains(`"counts":true`)
+    if replies[1].end is :status(200) { expect is_corrected }
+    if is_corrected { expect not counts } else if replies[0].end is :status(200) { expect counts }
   })
 }
