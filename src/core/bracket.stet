@@ -1,11 +1,11 @@
 // A championship's matches and results, and the ways that they can change.
-part corrections, drops, late_corrections
+part corrections, drops, late_corrections, orders
 
 import server/store
 import ./absences { Absences, note_absences, was_in }
 import ./draw { Fixture, Flaw, Side, Source, first_flaw, is_in_order }
 import ./group_table { Points, Table }
-import ./groups { Groups }
+import ./groups { Groups, Overturned }
 import ./progress { Decided, Match, Progress, Result, Standing, decide, is_between, seated }
 import ./names { Code }
 
@@ -155,7 +155,7 @@ pub fn Bracket.record(
     fail ResultRefusal.wrong_teams
   }
 
-  entered = @dated_result(game, Result { winner, loser, at: now, is_tie })
+  entered = @dated_result(at, Result { winner, loser, at: now, is_tie })
   @note_reversal(at, entered, now)
   match game.result {
     none => @overturned.swap_remove(game.fixture.code)  // A withdrawn result's history is over.
@@ -171,12 +171,18 @@ fn Bracket.note_reversal(edit self, at: Size, entered: Result, now: Moment) {
 
   if not (@matches[at].result is some(was) and entered.corrects(was)) { return }
 
+  code = @matches[at].fixture.code
+  began = if @puts_back(code, entered) { @reversed.get(code) } else { none }
+  note_absences(edit @absences, @progress(), @progress_with(at, entered), began, now)
+  @reversed[code] = now
+}
+
+fn Bracket.progress_with(self, at: Size, entered: Result) -> Progress {
+  require at < @matches.size
+
   var corrected = copy @matches
   corrected[at].result = entered
-  code = corrected[at].fixture.code
-  began = if @puts_back(code, entered) { @reversed.get(code) } else { none }
-  note_absences(edit @absences, @progress(), Progress(corrected, @dropped, @groups), began, now)
-  @reversed[code] = now
+  Progress(corrected, @dropped, @groups)
 }
 
 // Whether this is the result that the match's last correction replaced.
@@ -186,14 +192,24 @@ pub fn Bracket.puts_back(self, code: Str, entered: Result) -> Bool {
 
 // A result starts new grace periods only if it's news to a team that it puts out. Otherwise a
 // correction would reopen doors that the mistake never closed.
-fn Bracket.dated_result(self, game: Match, fresh: Result) -> Result {
+fn Bracket.dated_result(self, at: Size, fresh: Result) -> Result {
+  require at < @matches.size
+
+  game = @matches[at]
   current = game.result else return fresh
   code = game.fixture.code
   if fresh.repeats(current) { return current }
   if @puts_back(code, fresh) { return @overturned[code] }
   if not fresh.corrects(current) { return fresh }
-  if not @leads_on(code) {
-    return Result { ..fresh, at: current.at, first_entered: current.first_entered }
+  if not @leads_on(game.fixture) {
+    return Result {
+      ..fresh,
+      at: current.at,
+      winner_exit: current.group_exits.get(fresh.winner),
+      loser_exit: current.group_exits.get(fresh.loser),
+      first_entered: current.first_entered,
+      group_exits: current.group_exits,
+    }
   }
 
   mistaken = @progress()
@@ -202,16 +218,20 @@ fn Bracket.dated_result(self, game: Match, fresh: Result) -> Result {
     winner_exit: mistaken.exit(fresh.winner),
     loser_exit: mistaken.exit(fresh.loser),
     first_entered: current.first_entered else current.at,
+    group_exits: @result_exits(at, fresh),
   }
 }
 
-// Whether another match takes this one's winner or loser.
-pub fn Bracket.leads_on(self, code: Str) -> Bool {
+// Whether another match takes this one's winner or loser, or a place in its group.
+pub fn Bracket.leads_on(self, feeder: Fixture) -> Bool {
   claim result == any game in @matches {
-    game.fixture.has_source(source => source is :winner_of(fed) | :loser_of(fed) and fed == code)
+    game.fixture.has_source(
+      source => source is :winner_of(fed) | :loser_of(fed) and fed == feeder.code
+    ) or game.fixture.has_source(source => source is :place(place) and feeder.group == place.group)
   }
 
-  @fixtures().any(fixture => fixture.has_source(source => source.feeder() == code))
+  @fixtures().any(fixture => fixture.has_source(source => source.feeder() == feeder.code))
+    or (feeder.group is some(group) and @takes_place_in(group))
 }
 
 // Makes the match at this position unplayed again.
@@ -220,16 +240,6 @@ pub fn Bracket.withdraw(edit self, at: Size) {
 
   @matches[at].result = none
 }
-
-// Gives or corrects the final order of a group that's in the draw.
-pub fn Bracket.give_order(edit self, group: Str, teams: [Text], now: Moment) {
-  standings = @table(group) else panic("the group is in the draw")
-  fresh = standings.order(teams, now)
-  if standings.is_ordered and @groups.orders[group].teams == teams { return }
-  @groups.orders[group] = fresh
-}
-
-pub fn Bracket.withdraw_order(edit self, group: Str) { @groups.orders.swap_remove(group) }
 
 pub fn Bracket.has_team(self, team: Str) -> Bool {
   @matches.any(game => game.fixture.has_source(source => source is :team(code) and code == team))

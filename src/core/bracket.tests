@@ -142,6 +142,10 @@ test "a team that the first version dropped is still out" {
   expect Bracket.upgrade(saved).progress().standing("nor") == :out(hour(3))
 }
 
+fn reversed(right: Result) -> Result {
+  Result { ..right, winner: right.loser, loser: right.winner }
+}
+
 test "the proofs of late corrections cover other results and a settled choice" {
   var cup = drawn(with_lucky_loser([:loser_of("semi1"), :loser_of("semi2")]))
   right = Result { winner: "nor", loser: "den", at: hour(11) }
@@ -153,12 +157,21 @@ test "the proofs of late corrections cover other results and a settled choice" {
     :entry(3, "isl", "swe", hour(37)),
   ]
 
-  corrected = correcting_late_leaves_no_trace(cup, 0, right, changes, hour(38)).mended
+  corrected =
+    correcting_late_leaves_no_trace(cup, 0, reversed(right), right, changes, hour(38)).mended
   expect corrected.standing("den") == :out(hour(38))
   expect withdrawing_late_leaves_no_trace(cup, 0, right, changes) succeeds
 
   cup.record(0, "nor", "den", hour(11))
-  reinstated = reinstating_late_leaves_no_trace(cup, 0, right, hour(12), changes, hour(38)).mended
+  reinstated = reinstating_late_leaves_no_trace(
+    cup,
+    0,
+    right,
+    reversed(right),
+    hour(12),
+    changes,
+    hour(38),
+  ).mended
   expect reinstated.standing("den") == :out(hour(20))
 }
 
@@ -184,7 +197,8 @@ test "the proofs of late corrections cover that, and make an exception of no oth
     :entry(2, "c", "a", hour(30)),
   ]
 
-  outcomes = reinstating_late_leaves_no_trace(cup, 0, right, hour(5), changes, hour(40))
+  outcomes =
+    reinstating_late_leaves_no_trace(cup, 0, right, reversed(right), hour(5), changes, hour(40))
   expect outcomes.kept.keys() == ["a"]
   expect outcomes.clean.exit("a") == hour(30) and outcomes.plain.exit("a") == hour(20)
 }

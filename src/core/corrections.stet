@@ -3,68 +3,73 @@
 // Staff passes also depend on its absences.
 part of bracket
 
-// A result is entered the wrong way round, and then put right. That's as if only the right one had
-// been entered, except that it's `heard_late` if the match leads on.
+fn Bracket.enter(edit self, at: Size, outcome: Result, now: Moment) {
+  require at < @matches.size
+
+  @record(at, outcome.winner, outcome.loser, now, outcome.is_tie)
+}
+
+// A wrong result is entered, and then put right. That's as if only the right one had been entered,
+// except that it's `heard_late` if the match leads on.
 pub fn correcting_leaves_no_trace(
   start: Bracket,
   at: Size,
-  winner: Str,
-  loser: Str,
+  wrong: Result,
+  right: Result,
   mistaken: Moment,
   corrected: Moment,
 ) -> (Bracket, Bracket) {
-  require at < start.matches.size and start.matches[at].result is none
+  require at < start.matches.size and start.matches[at].result is none and right.corrects(wrong)
   claim if succeeds { identical(result.0.progress(), result.1.progress()) }
 
   var mended = copy start, clean = copy start
-  mended.record(at, loser, winner, mistaken)
-  clean.record(at, winner, loser, mistaken)
-  if start.leads_on(start.matches[at].fixture.code) {
-    clean.matches[at].result = heard_late(winner, loser, mistaken, mended.progress(), corrected)
+  mended.enter(at, wrong, mistaken)
+  clean.enter(at, right, mistaken)
+  if start.leads_on(start.matches[at].fixture) {
+    clean.matches[at].result = mended.heard_late(at, right, mistaken, corrected)
   }
 
-  mended.record(at, winner, loser, corrected)
+  mended.enter(at, right, corrected)
   (mended, clean)
 }
 
 // A result whose grace counts from the correction, or for a team that was out by then, from its
 // exit.
-fn heard_late(
-  winner: Str,
-  loser: Str,
-  first: Moment,
-  mistaken: Progress,
-  corrected: Moment,
-) -> Result {
+fn Bracket.heard_late(self, at: Size, right: Result, first: Moment, corrected: Moment) -> Result {
+  require at < @matches.size
+
+  Result { winner, loser, is_tie, .. } = right
+  fresh = Result { winner, loser, at: corrected, is_tie }
   Result {
-    winner,
-    loser,
-    at: corrected,
-    winner_exit: mistaken.exit(winner),
-    loser_exit: mistaken.exit(loser),
+    ..fresh,
+    winner_exit: @progress().exit(winner),
+    loser_exit: @progress().exit(loser),
     first_entered: first,
+    group_exits: @result_exits(at, fresh),
   }
 }
 
-// A result is reversed at one time or at another. That makes no difference to a team that was
+// A result is corrected at one time or at another. That makes no difference to a team that was
 // already out, so a late correction can't let it in again. Returns its standing before, and after
 // each.
 pub fn reversing_restarts_no_grace(
   start: Bracket,
   at: Size,
-  wrong: Result,
+  right: Result,
   one_time: Moment,
   other_time: Moment,
   team: Text,
 ) -> (Standing, Standing, Standing) {
-  require at < start.matches.size and start.matches[at].result == wrong
+  require at < start.matches.size
+    and start.matches[at].result is some(wrong)
+    and right.corrects(wrong)
   claim if succeeds and is_in_order(start.fixtures()) and result.0 is :out(_) {
     result.1 == result.2
   }
 
   var one = copy start, other = copy start
-  one.record(at, wrong.loser, wrong.winner, one_time)
-  other.record(at, wrong.loser, wrong.winner, other_time)
+  one.enter(at, right, one_time)
+  other.enter(at, right, other_time)
   before = start.progress().standing(team)
   (first, second) = (one.progress().standing(team), other.progress().standing(team))
   prove if is_in_order(start.fixtures()) and before is :out(_) { first == second } by {
@@ -76,15 +81,16 @@ pub fn reversing_restarts_no_grace(
   (before, first, second)
 }
 
-// A right result is reversed by mistake, and then put back.
+// A right result is changed by mistake, and then put back.
 pub fn reinstating_leaves_no_trace(
   start: Bracket,
   at: Size,
   right: Result,
+  wrong: Result,
   mistaken: Moment,
   corrected: Moment,
 ) -> Bracket {
-  require at < start.matches.size and start.matches[at].result == right
+  require at < start.matches.size and start.matches[at].result == right and wrong.corrects(right)
   claim if succeeds { identical(result.progress(), start.progress()) }
 
   // For staff, each team counts just as it did at every time up to the mistake.
@@ -97,8 +103,8 @@ pub fn reinstating_leaves_no_trace(
   }
 
   var mended = copy start
-  mended.record(at, right.loser, right.winner, mistaken)
-  mended.record(at, right.winner, right.loser, corrected)
+  mended.enter(at, wrong, mistaken)
+  mended.enter(at, right, corrected)
   mended
 }
 
@@ -106,8 +112,7 @@ pub fn reinstating_leaves_no_trace(
 pub fn withdrawing_leaves_no_trace(
   start: Bracket,
   at: Size,
-  winner: Str,
-  loser: Str,
+  wrong: Result,
   mistaken: Moment,
 ) -> Bracket {
   require at < start.matches.size and start.matches[at].result is none
@@ -115,7 +120,7 @@ pub fn withdrawing_leaves_no_trace(
   claim if succeeds { identical(result.absences, start.absences) }
 
   var mended = copy start
-  mended.record(at, winner, loser, mistaken)
+  mended.enter(at, wrong, mistaken)
   mended.withdraw(at)
   mended
 }

@@ -55,7 +55,12 @@ fn Score.is_surely_above(self, other: Score, points: Points) -> Bool {
 pub data Row is Json { team: Text, played: Int, points: Int, best: Int, worst: Int }
 
 // The organizers' final order, with each team's points when they gave it.
-pub data Order { teams: List<Text>, points: Map<Text, Int>, at: Moment }
+pub data Order {
+  teams: List<Text>,
+  points: Map<Text, Int>,
+  at: Moment,                        // when it was given, or the first one that it corrects
+  exits: Map<Text, Moment> = Map(),  // if it's a correction, the time that it gives each team
+}
 
 pub type OrderRefusal = group_unfinished | wrong_order
 

@@ -2,14 +2,18 @@
 import ./draw { Place, Source }
 import ./group_history { History }
 import ./group_table { Award, Game, Order, Outcome, Points, Scores, Table, add_game }
-import ./progress { Decided, Match, Result, keep_latest }
+import ./progress { Decided, Match, Result, with_later }
 
 pub data Groups {
   points: Points = Points {},
   // The rest are by group.
   histories: Map<Text, History> = Map(),
   orders: Map<Text, Order> = Map(),
+  overturned: Map<Text, Overturned> = Map(),
 }
+
+// The order that a group's last correction replaced, and when.
+pub data Overturned { order: Order, at: Moment }
 
 // The matches that are in groups. These name their teams, so no other result affects them.
 pub fn Groups.games(self, matches: [Match]) -> List<Game> {
@@ -49,12 +53,20 @@ pub fn Groups.due_ends(self, games: [Game]) -> Map<Text, Moment> {
   var ends = Map<Text, Moment>()
   by_group = games.group_by(game => game.group)
   for group, history in @histories {
-    for team, at in history.ends(by_group.get(group) else [], @points, @orders.get(group)) {
-      keep_latest(edit ends, team, at)
-    }
+    ends = with_later(ends, history.ends(by_group.get(group) else [], @points, @orders.get(group)))
   }
 
   ends
+}
+
+// By team, the time that it has from corrected orders that count.
+pub fn Groups.order_exits(self, tables: Map<Text, Table>) -> Map<Text, Moment> {
+  var exits = Map<Text, Moment>()
+  for group, order in @orders {
+    if tables.get(group)?.is_ordered == true { exits = with_later(exits, order.exits) }
+  }
+
+  exits
 }
 
 // A new draw replaces the matches in `was`, of which `decided` had been. `dropped` already has the
@@ -88,6 +100,7 @@ pub fn Groups.note_draw(
 
   @histories.retain((_, history) => not history.is_empty())
   @orders.retain((group, _) => @histories.has(group))
+  @overturned.retain((group, _) => @histories.has(group))
 }
 
 // By group and rank, when a match that took the place was last played, or passed it over.

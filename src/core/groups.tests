@@ -75,3 +75,52 @@ test "a group leaves nothing behind if it's canceled unplayed, or for a deleted 
   cup.forget_team("n")
   expect cup.exits() == "in 56 56 56"
 }
+
+test "a team that a mistake put out too soon gets its right time, and one that it put out late keeps that" {
+  var cup = drawn(round_robin() + [fixture("final", "arena", 900, [place(1)], [:team("w")])])
+  cup.record(0, "x", "n", hour(10))
+  cup.record(2, "n", "y", hour(20), is_tie: true)
+  cup.record(4, "n", "z", hour(30))
+  cup.record(3, "x", "z", hour(40))
+  cup.record(5, "x", "y", hour(50))
+  expect cup.exits() == "40 in in in"
+
+  cup.record(2, "n", "y", hour(200))
+  expect cup.exits() == "50 in in in"
+  cup.record(2, "y", "n", hour(300))
+  expect cup.exits() == "50 in in in"
+}
+
+test "a beaten finalist keeps its time if a result between two others takes its place away" {
+  var cup = after_g5(with_final())
+  cup.record(5, "x", "y", hour(60))
+  cup.record(6, "x", "n", hour(70))
+  cup.record(5, "y", "x", hour(200))
+  expect cup.exits() == "70 in in 50"
+
+  cup.record(5, "x", "y", hour(300))
+  expect cup.exits() == "70 70 60 50"
+}
+
+test "a finalist goes back to the final's time when a corrected order makes it count again" {
+  var cup = after_g5(with_final())
+  cup.record(5, "x", "y", hour(60), is_tie: true)
+  cup.give_order("g", ["x", "n", "y", "z"], hour(65))
+  cup.record(6, "x", "n", hour(70))
+  cup.withdraw_order("g")
+  cup.give_order("g", ["x", "y", "n", "z"], hour(90))
+  cup.give_order("g", ["x", "n", "y", "z"], hour(100))
+  expect cup.exits() == "90 70 100 50"
+}
+
+test "correcting a group that leads nowhere lets nobody back in, even after an earlier correction" {
+  var cup = after_g5(with_final())
+  cup.record(5, "x", "y", hour(60))
+  cup.record(1, "y", "z", hour(100), is_tie: true)
+  cup = cup.redrawn(round_robin(), hour(110))
+  cup.record(1, "z", "y", hour(120))
+  expect cup.exits() == "110 110 60 110"
+
+  cup.record(4, "n", "z", hour(130))
+  expect cup.exits() == "110 110 60 50"
+}

@@ -4,6 +4,7 @@ part of bracket
 
 pub type Change =
   | entry(at: Size, winner: Text, loser: Text, now: Moment)
+  | tie(at: Size, one: Text, other: Text, now: Moment)
   | withdrawal(at: Size)
   | draw(fixtures: List<Fixture>, now: Moment)
 
@@ -11,8 +12,9 @@ pub type Change =
 pub data NotCovered {}
 
 // `mended` has the mistake, in the match at `at`, and the other two don't. If a second result is
-// reversed, its teams keep the exits that they really have, which the mistake may have changed.
-// `clean` is given those exits. `plain` isn't, and `kept` has the teams for which they differ.
+// corrected, its teams and its group's keep the exits that they really have, which the mistake may
+// have changed. `clean` is given those exits. `plain` isn't, and `kept` has the teams for which
+// they differ.
 data Twins { clean: Bracket, mended: Bracket, plain: Bracket, kept: Set<Text>, at: Size }
 
 // How far the teams have come in each of the Twins.
@@ -22,53 +24,55 @@ fn Twins.new(start: Bracket, at: Size) -> Twins {
   Twins { clean: start, mended: start, plain: start, kept: Set(), at }
 }
 
-// A result is entered the wrong way round, and put right after any number of other changes. That's
+// A wrong result is entered, and put right after any number of other changes. That's
 // as if the right one had been entered, except that it's `heard_late` if the match leads on.
 pub fn correcting_late_leaves_no_trace(
   start: Bracket,
   at: Size,
+  wrong: Result,
   right: Result,
   changes: [Change],
   corrected: Moment,
 ) -> Outcomes {
-  require at < start.matches.size and start.matches[at].result is none
+  require at < start.matches.size and start.matches[at].result is none and right.corrects(wrong)
   claim if succeeds and start.has_unique_codes() { give_same_access(result.clean, result.mended) }
   claim if succeeds and is_in_order(start.fixtures()) { result.spare_other_teams() }
 
   var twins = Twins(start, at)
-  twins.clean.record(at, right.winner, right.loser, right.at)
+  twins.clean.enter(at, right, right.at)
   twins.plain = twins.clean
-  twins.mended.record(at, right.loser, right.winner, right.at)
+  twins.mended.enter(at, wrong, right.at)
   twins.make_all(changes)
-  if twins.mended.leads_on(start.matches[at].fixture.code) {
-    heard = heard_late(right.winner, right.loser, right.at, twins.mended.progress(), corrected)
+  if twins.mended.leads_on(twins.mended.matches[twins.at].fixture) {
+    heard = twins.mended.heard_late(twins.at, right, right.at, corrected)
     twins.clean.matches[twins.at].result = heard
     twins.plain.matches[twins.at].result = heard
   }
 
-  twins.mended.record(twins.at, right.winner, right.loser, corrected)
+  twins.mended.enter(twins.at, right, corrected)
   prove if start.has_unique_codes() { have_same_drops(twins.clean, twins.mended) }
   prove if start.has_unique_codes() { twins.clean.matches == twins.mended.matches }
   twins.outcomes()
 }
 
-// A right result is reversed by mistake, and put back after any number of other changes.
+// A right result is changed by mistake, and put back after any number of other changes.
 pub fn reinstating_late_leaves_no_trace(
   start: Bracket,
   at: Size,
   right: Result,
+  wrong: Result,
   mistaken: Moment,
   changes: [Change],
   corrected: Moment,
 ) -> Outcomes {
-  require at < start.matches.size and start.matches[at].result == right
+  require at < start.matches.size and start.matches[at].result == right and wrong.corrects(right)
   claim if succeeds and start.has_unique_codes() { give_same_access(result.clean, result.mended) }
   claim if succeeds and is_in_order(start.fixtures()) { result.spare_other_teams() }
 
   var twins = Twins(start, at)
-  twins.mended.record(at, right.loser, right.winner, mistaken)
+  twins.mended.enter(at, wrong, mistaken)
   twins.make_all(changes)
-  twins.mended.record(twins.at, right.winner, right.loser, corrected)
+  twins.mended.enter(twins.at, right, corrected)
   prove if start.has_unique_codes() { have_same_drops(twins.clean, twins.mended) }
   prove if start.has_unique_codes() { twins.clean.matches == twins.mended.matches }
   twins.outcomes()
@@ -86,7 +90,7 @@ pub fn withdrawing_late_leaves_no_trace(
   claim if succeeds and is_in_order(start.fixtures()) { result.spare_other_teams() }
 
   var twins = Twins(start, at)
-  twins.mended.record(at, wrong.winner, wrong.loser, wrong.at)
+  twins.mended.enter(at, wrong, wrong.at)
   twins.make_all(changes)
   twins.mended.withdraw(twins.at)
   prove if start.has_unique_codes() { have_same_drops(twins.clean, twins.mended) }
@@ -193,8 +197,16 @@ spec fn Twins.agree(self, one: Result?, other: Result?) -> Bool {
   second = other else return false
   (first.winner, first.loser, first.is_tie) == (second.winner, second.loser, second.is_tie)
     and first.at == second.at
-    and (@kept.has(first.winner) or first.winner_exit == second.winner_exit)
-    and (@kept.has(first.loser) or first.loser_exit == second.loser_exit)
+    and first.first_entered == second.first_entered
+    and have_same_exits(@kept, first, second)
+}
+
+spec fn have_same_exits(except: Set<Text>, one: Result, other: Result) -> Bool {
+  (except.has(one.winner) or one.winner_exit == other.winner_exit)
+    and (except.has(one.loser) or one.loser_exit == other.loser_exit)
+    and every team: Text {
+      except.has(team) or one.group_exits.get(team) == other.group_exits.get(team)
+    }
 }
 
 spec fn Twins.follow(self, earlier: Twins) -> Bool {
@@ -212,28 +224,28 @@ fn Twins.make_all(edit self, changes: [Change]) {
     invariant if (old self).differ_only_in_mistake() { @follow(old self) }
 
     match change {
-      :entry(at, winner, loser, now) => @record(at, winner, loser, now)
+      :entry(at, winner, loser, now) => @record(at, Result { winner, loser, at: now })
+      :tie(at, winner, loser, now) => @record(at, Result { winner, loser, at: now, is_tie: true })
       :withdrawal(at) => @withdraw(at)
       :draw(fixtures, now) => self = @redrawn(fixtures, now)
     }
   }
 }
 
-fn Twins.record(edit self, at: Size, winner: Str, loser: Str, now: Moment) {
+fn Twins.record(edit self, at: Size, fresh: Result) {
   claim if succeeds and (old self).differ_only_in_mistake() { @follow(old self) }
   claim if succeeds and (old self).differ_only_in_kept_exits() { @differ_only_in_kept_exits() }
 
   if at == @at { fail NotCovered {} }
 
-  (real, plain) = (@mended.progress(), @plain.progress())
-  if @clean.is_heard_late(at, winner, loser) {
-    if real.exit(winner) != plain.exit(winner) { @kept.add(winner) }
-    if real.exit(loser) != plain.exit(loser) { @kept.add(loser) }
+  real = @mended.heard_late(at, fresh, fresh.at, fresh.at)
+  if @clean.is_heard_late(at, fresh) {
+    add_differing(edit @kept, real, @plain.heard_late(at, fresh, fresh.at, fresh.at))
   }
 
-  @clean.record_keeping_exits(at, winner, loser, now, real)
-  @mended.record(at, winner, loser, now)
-  @plain.record(at, winner, loser, now)
+  @clean.record_keeping_exits(at, real)
+  @mended.enter(at, fresh, fresh.at)
+  @plain.enter(at, fresh, fresh.at)
   prove every i, game in @clean.matches {
     game.fixture == (old self).clean.matches[i].fixture
       and (i == at or game.result == (old self).clean.matches[i].result)
@@ -255,27 +267,38 @@ fn Twins.record(edit self, at: Size, winner: Str, loser: Str, now: Moment) {
   }
 }
 
-// Whether this reverses a result, and doesn't go back to old deadlines.
-fn Bracket.is_heard_late(self, at: Size, winner: Str, loser: Str) -> Bool {
+// Whether this corrects a result, and doesn't go back to old deadlines.
+fn Bracket.is_heard_late(self, at: Size, fresh: Result) -> Bool {
   Match { fixture, result: entered } = @matches[at]
-  was = entered else return false
-  next = Result { winner, loser, at: was.at }
-  next.corrects(was) and @leads_on(fixture.code) and not @puts_back(fixture.code, next)
+  entered is some(was)
+    and fresh.corrects(was)
+    and @leads_on(fixture)
+    and not @puts_back(fixture.code, fresh)
 }
 
-fn Bracket.record_keeping_exits(
-  edit self,
-  at: Size,
-  winner: Str,
-  loser: Str,
-  now: Moment,
-  real: Progress,
-) {
-  is_heard_late = @is_heard_late(at, winner, loser)
-  @record(at, winner, loser, now)
+fn Bracket.record_keeping_exits(edit self, at: Size, real: Result) {
+  is_heard_late = @is_heard_late(at, real)
+  @enter(at, real, real.at)
   if is_heard_late and edit @matches[at].result is some(saved) {
-    saved.winner_exit = real.exit(winner)
-    saved.loser_exit = real.exit(loser)
+    saved.winner_exit = real.winner_exit
+    saved.loser_exit = real.loser_exit
+    saved.group_exits = real.group_exits
+  }
+}
+
+// Adds the teams to which these give different exits.
+fn add_differing(edit teams: Set<Text>, one: Result, other: Result) {
+  claim every team in old teams { teams.has(team) }
+  claim have_same_exits(teams, one, other)
+
+  if one.winner_exit != other.winner_exit { teams.add(one.winner) }
+  if one.loser_exit != other.loser_exit { teams.add(one.loser) }
+  for team, at in one.group_exits {
+    if other.group_exits.get(team) != at { teams.add(team) }
+  }
+
+  for team, _ in other.group_exits {
+    if not one.group_exits.has(team) { teams.add(team) }
   }
 }
 

@@ -17,6 +17,8 @@ pub data Result {
   loser_exit: Moment? = none,
   first_entered: Moment? = none,
   is_tie: Bool = false,  // If so, `winner` and `loser` are just its two teams.
+  // If this corrected a group's result, the time that it gives each of the group's teams.
+  group_exits: Map<Text, Moment> = Map(),
 }
 
 pub data Match { fixture: Fixture, result: Result? }
@@ -55,7 +57,10 @@ pub fn Progress.new(matches: [Match], dropped: Map<Source, Moment>, stage: Group
   // A team with no match left is out from its latest result, from when it was last passed over, or
   // from when it lost its chance of a place in a group.
   claim every team: Text {
-    unplaced = stage.due_ends(stage.games(matches)).get(team)
+    unplaced = later(
+      stage.due_ends(stage.games(matches)).get(team),
+      stage.order_exits(result.decided.tables).get(team),
+    )
     match result.standing(team) {
       :competing => is_awaited(matches, result.decided, team)
         or is_last_end(result.decided, dropped, unplaced, team, none)
@@ -72,10 +77,11 @@ pub fn Progress.new(matches: [Match], dropped: Map<Source, Moment>, stage: Group
 
   decided = decide(matches, stage)
   due_ends = stage.due_ends(stage.games(matches))
+  ends = with_later(stage.order_exits(decided.tables), due_ends)
   Progress {
     decided,
     contenders: find_contenders(matches, decided),
-    exits: with_later(exit_times(decided, dropped), due_ends),
+    exits: with_later(exit_times(decided, dropped), ends),
     due_exits: with_later(exit_times(backdated(decided), dropped), due_ends),
     venues: venues_reached(matches, decided),
   }
@@ -106,7 +112,7 @@ fn backdated(decided: Decided) -> Decided {
 
 fn Result.backdated(self) -> Result {
   at = @first_entered else return self
-  Result { winner: @winner, loser: @loser, at, is_tie: @is_tie }
+  Result { winner: @winner, loser: @loser, at, is_tie: @is_tie, group_exits: Map() }
 }
 
 pub fn Progress.exit(self, team: Str) -> Moment? {
@@ -252,6 +258,10 @@ fn exit_times(decided: Decided, dropped: Map<Source, Moment>) -> Map<Text, Momen
       and stays_until(result, played.loser, played.loser_exit else played.at)
   }
 
+  claim every _, played in decided.results {
+    every team, at in played.group_exits { stays_until(result, team, at) }
+  }
+
   var exits = Map<Text, Moment>()
   for source, at in dropped {
     if entrant(source, decided) is some(team) { keep_latest(edit exits, team, at) }
@@ -260,6 +270,7 @@ fn exit_times(decided: Decided, dropped: Map<Source, Moment>) -> Map<Text, Momen
   for _, played in decided.results {
     keep_latest(edit exits, played.winner, played.winner_exit else played.at)
     keep_latest(edit exits, played.loser, played.loser_exit else played.at)
+    exits = with_later(exits, played.group_exits)
   }
 
   exits
@@ -275,7 +286,7 @@ pub fn with_later(take exits: Map<Text, Moment>, others: Map<Text, Moment>) -> M
   exits
 }
 
-pub fn keep_latest(edit exits: Map<Text, Moment>, team: Str, at: Moment) {
+fn keep_latest(edit exits: Map<Text, Moment>, team: Str, at: Moment) {
   exits[team] = max(exits.get(team) else at, at)
 }
 

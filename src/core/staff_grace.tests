@@ -73,7 +73,7 @@ fn Twins.try_wrong_entry(edit self, edit rng: Rng, nation: Nation, at: Size) {
   @real.record(at, winner, loser, @now)
   right = nation.places(@clean, @now)
   expect nation.places(@real, @now)
-    == if @real.leads_on(@real.matches[at].fixture.code) {
+    == if @real.leads_on(@real.matches[at].fixture) {
       List.filled_by(right.size, rank => after_correction(before[rank], right[rank], @now))
     } else {
       right

@@ -72,6 +72,7 @@ spec fn is_last_end(
     (played.winner != team or (end is some(last) and (played.winner_exit else played.at) <= last))
       and (played.loser != team
         or (end is some(last) and (played.loser_exit else played.at) <= last))
+      and later(end, played.group_exits.get(team)) == end
   }
 
   follows_drops = every source, at in dropped {
@@ -88,6 +89,7 @@ spec fn is_end(decided: Decided, dropped: Map<Source, Moment>, team: Text, end: 
   is_result = any _, played in decided.results {
     (played.winner == team and end == (played.winner_exit else played.at))
       or (played.loser == team and end == (played.loser_exit else played.at))
+      or played.group_exits.get(team) == end
   }
 
   is_result or any source, at in dropped { sends(source, decided, team) and end == at }

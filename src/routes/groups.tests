@@ -269,3 +269,47 @@ test "an order that's sent along with a correction never counts for the wrong po
     if is_corrected { expect not counts } else if replies[0].end is :status(200) { expect counts }
   })
 }
+
+test "a correction suspends an order, putting it back restores it, and an order can be corrected"
+    with scenarios {
+  with_server(() => {
+    cup = ordered()
+    cup.tie_at(80, "g2", "y", "z")
+    expect cup.get("/groups/g").json_at("order") == `{"teams":["x","y","n","z"],"counts":false}`
+    expect cup.stays() == "active active 128 98 active inactive"
+      and cup.admitted("arena") == "n s1 x"
+
+    cup.enter_at(90, "g2", "y", "z")
+    expect cup.get("/groups/g").json_at("order.counts") == "true"
+    expect cup.stays() == "118 active active 98 118 inactive"
+
+    cup.order_at(95, ["x", "n", "y", "z"])
+    expect cup.stays() == "active active 143 98 active inactive"
+
+    power_loss()
+    start([])
+    expect cup.stays() == "active active 143 98 active inactive"
+    cup.order_at(97, ["x", "y", "n", "z"])
+    expect cup.stays() == "118 active active 98 118 inactive"
+  })
+}
+
+test "a late correction in a group lets in nobody who had left" with scenarios {
+  with_server(() => {
+    cup = after_g5(with_final(), ["n", "y"])
+    cup.enter_at(60, "g6", "y", "x")
+    expect cup.stays() == "108 active active 98 active 108"
+
+    cup.enter_at(200, "g6", "x", "y")
+    expect cup.stays() == "active active 248 inactive active inactive"
+    expect cup.admitted("arena") == "n s1 x" and cup.admitted("village") == "n s1 w x y"
+  })
+}
+
+test "nor does a late correction of its order" with scenarios {
+  with_server(() => {
+    cup = ordered(["n", "y"])
+    cup.order_at(200, ["x", "n", "y", "z"])
+    expect cup.stays() == "active active 248 inactive active inactive"
+  })
+}
