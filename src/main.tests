@@ -23,6 +23,7 @@ fn set_up_customer(name: Str) -> Customer {
     [:team("fra"), :winner_of("semi1"), :loser_of("semi2"), place(2)],
   )
   var draw = with_bronze()
+  draw[0].group = "h"
   draw[1].group = "g"
   cup.set("/matches", draw_body(draw + [open]))
   expect cup.patch("/matches", draw_body([open] + draw)).status() == 200
@@ -36,7 +37,7 @@ fn set_up_customer(name: Str) -> Customer {
   nor.set("/staff/{squad.coach}", json.object().put("name", name).finish())
   expect cup.by(manager).rank([squad.physio, squad.coach, squad.cook]).status() == 200
   expect cup.by(manager).transfer(squad.physio, squad.cook).status() == 201
-  for guess in ["win", "lose"] { expect nor.get("/preview?{guess}=nor").status() == 200 }
+  for guess in ["win", "lose", "tie"] { expect nor.get("/preview?{guess}=nor").status() == 200 }
 
   // Only what isn't in use can be deleted.
   cup.set("/sites/spare", `{"name":"Spare","kind":"venue"}`)

@@ -3,7 +3,7 @@ part corrections, drops, late_corrections, orders
 
 import server/store
 import ./absences { Absences, note_absences, was_in }
-import ./draw { Fixture, Flaw, Side, Source, first_flaw, is_in_order }
+import ./draw { Fixture, Flaw, Side, Source, first_flaw, is_in_order, max_sources }
 import ./group_table { Points, Table }
 import ./groups { Groups, Overturned }
 import ./progress { Decided, Match, Progress, Result, Standing, decide, is_between, seated }
@@ -275,9 +275,22 @@ internal fn Bracket.seat_stand_in(edit self, at: Size, stand_in: Code, team: Str
     replace(edit fixture.home, alone)
   }
 
-  // An open choice may list the team too, but it can't be its own opponent.
-  others: Side =
-    displaced.map(source => if seated([source], decided) == team { alone[0] } else { source })
-  waiting = Fixture { ..fixture, code: stand_in, home: alone, away: others }
-  @matches.push(Match { fixture: waiting, result: none })
+  waiting = Fixture { ..fixture, code: stand_in, home: alone }
+  others = Set.of(displaced.flat_map(source => rivals(source, decided, team))).keys()
+  for away in others.chunks(max_sources) {
+    @matches.push(Match { fixture: Fixture { ..waiting, away }, result: none })
+  }
+}
+
+// A source may give the team itself, but that can't be its own opponent.
+fn rivals(source: Source, decided: Decided, team: Str) -> List<Source> {
+  if source is :place(place)
+      and decided.tables.get(place.group) is some(standings)
+      and standings.rows.get(team) is some(own)
+      and own.may_finish(place.rank) {
+    others = standings.rows.values().filter(row => row.team != team and row.may_finish(place.rank))
+    return others.map(row => Source.team(row.team))
+  }
+
+  if seated([source], decided) == team { [] } else { [source] }
 }

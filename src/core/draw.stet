@@ -10,7 +10,7 @@ pub data Place is Json { group: Code, rank: Int }
 
 // One side of a match. With several sources it's still a choice, as for a lucky loser or a
 // repechage. Organizers settle it by drawing the match again with just one.
-pub type Side = List<Source> where 1 <= it.size <= 32, "must have 1 to 32 sources"
+pub type Side = List<Source> where 1 <= it.size <= max_sources, "must have 1 to 32 sources"
 
 pub data Fixture is Json {
   code: Code,
@@ -21,6 +21,7 @@ pub data Fixture is Json {
   group: Code? = none,
 }
 
+pub const max_sources = 32
 pub const max_group_size = 32
 
 pub type Flaw =

@@ -4,7 +4,8 @@ import ./draw { Fixture }
 import ./names { Code }
 import ./progress { Decided, Match, Result, seated }
 
-pub data Guess { team: Text, wins: Bool }
+pub type Ending = win | loss | tie
+pub data Guess { team: Text, ending: Ending }
 
 // `at` is when the last of `matches` is played.
 pub data Outlook { bracket: Bracket, matches: List<Text>, at: Moment }
@@ -91,7 +92,15 @@ fn enter(edit cup: Bracket, at: Size, guess: Guess, stand_in: Code, played: Mome
   decided = cup.decided()
   fixture = cup.matches[at].fixture
   if decided.get(fixture.code) is some(guessed) {
-    if (guessed.winner == guess.team) != guess.wins { fail PreviewRefusal.contradiction }
+    ending: Ending = if guessed.is_tie {
+      :tie
+    } else if guessed.winner == guess.team {
+      :win
+    } else {
+      :loss
+    }
+
+    if ending != guess.ending { fail PreviewRefusal.contradiction }
     return
   }
 
@@ -100,8 +109,14 @@ fn enter(edit cup: Bracket, at: Size, guess: Guess, stand_in: Code, played: Mome
   opponent: Text = known else stand_in
   if known is none { cup.seat_stand_in(at, stand_in, guess.team) }
 
-  (winner, loser) = if guess.wins { (guess.team, opponent) } else { (opponent, guess.team) }
-  cup.record(at, winner, loser, played) catch _ {
-    fail PreviewRefusal.contradiction  // The draw has the team playing itself.
+  (winner, loser) = if guess.ending is :loss {
+    (opponent, guess.team)
+  } else {
+    (guess.team, opponent)
+  }
+
+  cup.record(at, winner, loser, played, is_tie: guess.ending is :tie) catch _ {
+    // It can't be a tie, or the draw has the team playing itself.
+    fail PreviewRefusal.contradiction
   }
 }

@@ -1,7 +1,8 @@
-import ./samples { drawn, fixture, hour, knockout }
+import ./samples { drawn, fixture, hour, in_group, knockout, place, round_robin }
 
-fn wins(team: Str) -> Guess { Guess { team, wins: true } }
-fn loses(team: Str) -> Guess { Guess { team, wins: false } }
+fn wins(team: Str) -> Guess { Guess { team, ending: :win } }
+fn loses(team: Str) -> Guess { Guess { team, ending: :loss } }
+fn ties(team: Str) -> Guess { Guess { team, ending: :tie } }
 
 test "a guess is about the match that starts first, wherever it's listed" {
   group = drawn([
@@ -53,4 +54,29 @@ test "a team isn't kept in as a candidate to be its own opponent" {
   cup.record(0, "den", "nor", hour(11))
   after = play(cup, [loses("nor")], "x", hour(11)).bracket.progress()
   expect after.standing("nor") == :out(hour(30))
+}
+
+test "nor is it kept in as a candidate for its opponent's place, though the others are" {
+  var cup = drawn([
+    in_group("g1", 10, "nor", "den"),
+    fixture("final", "arena", 30, [:team("nor")], [place(1)]),
+  ])
+  cup.record(0, "nor", "den", hour(10), is_tie: true)
+  after = play(cup, [loses("nor")], "x", hour(11)).bracket.progress()
+  expect after.standing("nor") == :out(hour(30)) and after.standing("den") == :competing
+}
+
+test "a tie has to be in a group, and for both teams" {
+  cup = drawn(round_robin())
+  expect play(cup, [ties("n"), ties("x")], "guest", hour(0)).matches == ["g1"]
+  for other in [wins("x"), loses("x")] {
+    expect play(
+      cup,
+      each([ties("n"), other], [other, ties("n")]),
+      "guest",
+      hour(0),
+    ) fails :contradiction
+  }
+
+  expect play(drawn(knockout()), [ties("nor")], "guest", hour(0)) fails :contradiction
 }

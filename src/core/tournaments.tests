@@ -180,7 +180,11 @@ fn Tournament.play_out(edit self, at: Size, guess: Guess) {
   @redraw(draw)
 
   opponent = @model.players(draw[at]).first_where(team => team != guess.team) else return
-  if guess.wins { @record(at, guess.team, opponent) } else { @record(at, opponent, guess.team) }
+  if guess.ending is :win {
+    @record(at, guess.team, opponent)
+  } else {
+    @record(at, opponent, guess.team)
+  }
 }
 
 fn Tournament.next_match(self, team: Str) -> Size? {
@@ -204,7 +208,7 @@ fn Tournament.expect_true_preview(self, guesses: [Guess]) {
     times.push(@model.draw[at].starts)
 
     played = real.model.outcome(real.model.draw[at])
-    if (if guess.wins { played?.winner } else { played?.loser }) != guess.team {
+    if (if guess.ending is :win { played?.winner } else { played?.loser }) != guess.team {
       expect preview.play(@cup, guesses, "guest", @model.now) fails :contradiction
       return
     }
@@ -232,7 +236,8 @@ test "a preview of one match or several shows what playing them does" (seed: u64
   var tournament = random_tournament(edit rng)
   for _ in 0..16 {
     tournament.step(edit rng)
-    guesses = teams.map(team => Guess { team, wins: rng.below(2) == 0 })
+    guesses =
+      teams.map(team => Guess { team, ending: if rng.below(2) == 0 { :win } else { :loss } })
     for guess in guesses { tournament.expect_true_preview([guess]) }
 
     var several =

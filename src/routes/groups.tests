@@ -313,3 +313,19 @@ test "nor does a late correction of its order" with scenarios {
     expect cup.stays() == "active active 248 inactive active inactive"
   })
 }
+
+test "a preview follows the table, and can be of a tie" with scenarios {
+  with_server(() => {
+    cup = open_group(round_robin() + [fixture("final", "arena", 900, [place(1)], [:team("w")])])
+    cup.play_to_g4()
+    wait_until(45)
+    for guess in ["lose", "tie"] {
+      after = json.parse(cup.get("/delegations/nor/preview?{guess}=n").json_at("after"))
+      expect stays(after.at("athletes")) == ["98"]
+        and stays(after.at("staff")) == ["98", "inactive"]
+    }
+
+    expect cup.get("/delegations/nor/preview?win=n").json_at("changed") == "[]"
+    expect refusal(cup.get("/delegations/den/preview?tie=w")) == "400 contradiction"
+  })
+}

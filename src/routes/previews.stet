@@ -1,4 +1,4 @@
-// What a win or a loss would do to a delegation's passes.
+// What a win, a loss or a tie would do to a delegation's passes.
 import codec
 import error
 import json { Json }
@@ -15,8 +15,8 @@ pub fn add_routes(edit router: http.Router<Text>) {
   router.read("GET /championships/:championship/delegations/:delegation/preview", show)
 }
 
-// The teams that win their next match, and those that lose it.
-data Guesses is http.Query { win: List<Code> = [], lose: List<Code> = [] }
+// The teams that win their next match, those that lose it and those that tie it.
+data Guesses is http.Query { win: List<Code> = [], lose: List<Code> = [], tie: List<Code> = [] }
 
 // Both sets of passes are as of `at`, so both have the transfers that are due by then.
 data Preview is Json {
@@ -36,12 +36,16 @@ fn show(
 ) -> Preview {
   now = Clock.now()
   stand_in: Code = codec.hex(Random.bytes(16))
-  guesses = sent.win.map(team => Guess { team, wins: true })
-    + sent.lose.map(team => Guess { team, wins: false })
+  guesses = sent.win.map(team => Guess { team, ending: :win })
+    + sent.lose.map(team => Guess { team, ending: :loss })
+    + sent.tie.map(team => Guess { team, ending: :tie })
   database.read(request, state => {
     viewer = access.viewer(state, caller, championship)
     entry = viewer.delegation(state, delegation)
-    error.check(1 <= guesses.size <= max_teams, "name 1 to {max_teams} teams with win= or lose=")
+    error.check(
+      1 <= guesses.size <= max_teams,
+      "name 1 to {max_teams} teams with win=, lose= or tie=",
+    )
     are_own = guesses.all(guess => entry.teams.has(guess.team))
     error.check(are_own, "the teams have to be the delegation's", code: "unknown_team")
 
