@@ -2,6 +2,7 @@
 // code that it checks. tournaments.tests compares the two.
 import ./delegation { Athlete, Team }
 import ./draw { Fixture, Source }
+import ./group_table { Points, Row }
 import ./passes { Door, Pass, Passes, Status }
 import ./samples { hour }
 import ./scale { Step }
@@ -16,7 +17,24 @@ pub data Party {
 
 // A result. `heard` is when each team's grace begins, if it has no more matches. `played` is when
 // these two teams' result was first entered, whichever way round.
-pub data Entry { winner: Text, loser: Text, heard: Map<Text, Moment>, played: Moment }
+pub data Entry { winner: Text, loser: Text, is_tie: Bool, heard: Map<Text, Moment>, played: Moment }
+
+fn Entry.teams(self) -> Set<Text> { Set.of([@winner, @loser]) }
+
+fn Entry.score(self) -> (Set<Text>, Text?) {
+  (@teams(), if @is_tie { none } else { @winner })
+}
+
+// A group's order, which has times as a result does.
+pub data Ruling {
+  teams: List<Text>,
+  points: Map<Text, Int>,
+  heard: Map<Text, Moment>,
+  given: Moment,
+}
+
+// A draw that has been replaced, with the last results of the matches that have left its groups.
+pub data OldDraw { draw: List<Fixture>, until: Moment, left: Map<Text, List<Entry>> = Map() }
 
 pub data Model {
   now: Moment,
@@ -26,8 +44,11 @@ pub data Model {
   draw: List<Fixture> = [],
   entered: Map<Text, List<Entry>> = Map(),  // by match, since it was last withdrawn
   passed_over: List<(Source, Moment)> = [],
-  corrected: Map<Text, Moment> = Map(),            // by match, when its result was last reversed
+  corrected: Map<Text, Moment> = Map(),            // by match or group, its last correction
   wrongly_out: List<(Text, Moment, Moment)> = [],  // a team, from when and until when
+  points: Points = Points {},
+  rulings: Map<Text, List<Ruling>> = Map(),  // by group, an order and its corrections
+  old_draws: List<OldDraw> = [],
 }
 
 fn Model.game(self, code: Str) -> Fixture? { @draw.first_where(game => game.code == code) }
@@ -35,6 +56,7 @@ fn Model.game(self, code: Str) -> Fixture? { @draw.first_where(game => game.code
 // The match's result, if it counts.
 pub fn Model.outcome(self, game: Fixture) -> Entry? {
   entered = try (try @entered.get(game.code)).last()
+  if entered.is_tie and game.group is none { return none }
   players = @players(game)
   if players.has(entered.winner) and players.has(entered.loser) { entered } else { none }
 }
@@ -44,10 +66,14 @@ fn Model.gives(self, source: Source, looks_ahead: Bool) -> List<Text> {
   feeder = match source {
     :team(team) => return [team]
     :winner_of(code) | :loser_of(code) => @game(code) else return []
-    :place(_) => panic("no random draw has groups yet")
+    :place(place) => {
+      rows = @table(place.group).filter(row => row.best <= place.rank <= row.worst)
+      return rows.filter(row => looks_ahead or row.best == row.worst).map(row => row.team)
+    }
   }
 
   if @outcome(feeder) is some(entered) {
+    if entered.is_tie { return [] }
     return [if source is :winner_of(_) { entered.winner } else { entered.loser }]
   }
 
@@ -66,41 +92,143 @@ fn Model.possible(self, game: Fixture) -> List<Text> {
 
 pub fn Model.unplayed(self) -> List<Fixture> { @draw.filter(game => @outcome(game) is none) }
 
+fn Model.games(self, group: Str) -> List<Fixture> { @draw.filter(game => game.group == group) }
+
+fn Model.members(self, group: Str) -> List<Text> {
+  Set.of(@games(group).flat_map(game => @players(game))).keys()
+}
+
+fn Model.remaining(self, group: Str, team: Str) -> Int {
+  @games(group).count(game => @players(game).has(team) and @outcome(game) is none)
+}
+
+fn Model.totals(self, group: Str) -> Map<Text, Int> {
+  results = @games(group).filter_map(game => @outcome(game))
+  Map.of(@members(group), team => {
+    wins = results.count(it => not it.is_tie and it.winner == team)
+    ties = results.count(it => it.is_tie and it.teams().has(team))
+    (team, wins * @points.win + ties * @points.tie)
+  })
+}
+
+fn Model.is_finished(self, group: Str) -> Bool {
+  @games(group).all(game => @outcome(game) is not none)
+}
+
+// The group's order, if it counts.
+fn Model.ruling(self, group: Str) -> Ruling? {
+  latest = try (try @rulings.get(group)).last()
+  if @is_finished(group) and latest.points == @totals(group) { latest } else { none }
+}
+
+pub fn Model.table(self, group: Str) -> List<Row> {
+  (totals, ruling) = (@totals(group), @ruling(group))
+  most = Map.of(totals.keys(), team => (team, totals[team] + @points.win * @remaining(group, team)))
+  rows = totals.map((team, points) => {
+    fixed = ruling?.teams.find(team).map(at => at + 1)
+    Row {
+      team,
+      played: @games(group).count(game => @outcome(game)?.teams().has(team) == true),
+      points,
+      best: fixed else (1 + totals.count((_, other) => other > most[team])),
+      worst: fixed else (totals.size - most.count((_, other) => points > other)),
+    }
+  })
+
+  rows.sorted_by(row => (-row.points, row.best, row.team[..]))
+}
+
+fn Model.takes_place_in(self, group: Str?) -> Bool {
+  @draw.any(game => (game.home + game.away).any(it => it is :place(place) and group == place.group))
+}
+
+fn Model.is_suspended(self, team: Str) -> Bool {
+  @unplayed().any(game => @entered.get(game.code)?.last()?.teams().has(team) == true)
+}
+
+// The times that a correction gives these teams of a group, which leaves things as in `after`.
+fn Model.hear(self, teams: [Text], after: Model) -> Map<Text, Moment> {
+  Map.of_pairs(teams.filter_map(team => {
+    is_left_out = after.is_suspended(team) and not after.is_in(team)
+    goes_back = @is_in(team) and @is_suspended(team) and not is_left_out
+    if goes_back { none } else { (team, @exit(team) else @now) }
+  }))
+}
+
 // This and the other changes return false if they're refused.
-pub fn Model.record(edit self, game: Fixture, winner: Str, loser: Str) -> Bool {
+pub fn Model.record(edit self, game: Fixture, winner: Str, loser: Str, is_tie: Bool) -> Bool {
   players = @players(game)
   if winner == loser or not players.has(winner) or not players.has(loser) { return false }
+  if is_tie and game.group is none { return false }
 
   history = copy @entered.get(game.code) else []
-  leads_on = @draw.any(other => {
+  leads_on = @takes_place_in(game.group) or @draw.any(other => {
     sources = other.home + other.away
     sources.has(:winner_of(game.code)) or sources.has(:loser_of(game.code))
   })
 
+  fresh = Entry {
+    winner,
+    loser,
+    is_tie,
+    heard: Map.of(players, team => (team, @now)),
+    played: @now,
+  }
+
   entered = match history.reversed() {
-    [latest, ..] if latest.winner == winner and latest.loser == loser => return true
-    [_, earlier, ..] if earlier.winner == winner and earlier.loser == loser => earlier
-    [latest, ..] if latest.winner == loser and latest.loser == winner => Entry {
-      winner,
-      loser,
-      heard: if leads_on {
-        Map.of(players, team => (team, @exit(team) else @now))
-      } else {
-        latest.heard
-      },
+    [latest, ..] if latest.score() == fresh.score() => return true
+    [_, earlier, ..] if earlier.score() == fresh.score() => earlier
+    [latest, ..] if latest.teams() == fresh.teams() => Entry {
+      ..fresh,
+      heard: if leads_on { @hear_result(game, fresh) } else { latest.heard },
       played: latest.played,
     }
-    else => Entry { winner, loser, heard: Map.of(players, team => (team, @now)), played: @now }
+    else => fresh
   }
 
   before = copy self
   @entered.get_or_insert(game.code, []).push(entered)
-  if history.last()?.winner == loser and history.last()?.loser == winner {
+  if history.last()?.teams() == fresh.teams() {
     is_put_back = history.reversed() is [_, earlier, ..] and earlier == entered
     @note_returns(before, if is_put_back { @corrected.get(game.code) } else { none })
     @corrected[game.code] = @now
   }
 
+  true
+}
+
+fn Model.hear_result(self, game: Fixture, fresh: Entry) -> Map<Text, Moment> {
+  var after = copy self
+  after.entered[game.code].push(fresh)
+  var heard = @hear(game.group.map(group => @members(group)) else [], after)
+  for team in fresh.teams() { heard[team] = @exit(team) else @now }
+  heard
+}
+
+pub fn Model.give_order(edit self, group: Str, teams: List<Text>) -> Bool {
+  points = @totals(group)
+  if not @is_finished(group) or teams.sorted() != points.keys().sorted() { return false }
+  if not teams.reversed().map(team => points[team]).is_sorted() { return false }
+
+  latest = @ruling(group) else {
+    @rulings[group] = [Ruling { teams, points, heard: Map(), given: @now }]
+    return true
+  }
+
+  if latest.teams == teams { return true }
+  before = copy self
+  if before.rulings[group].reversed() is [_, earlier, ..] and earlier.teams == teams {
+    @rulings[group].push(earlier)
+    @note_returns(before, @corrected.get(group))
+  } else {
+    var after = copy self
+    after.rulings[group].push(Ruling { ..latest, teams })
+    heard = if @takes_place_in(group) { @hear(teams, after) } else { latest.heard }
+    @rulings[group].push(Ruling { ..latest, teams, heard })
+    @note_returns(before, none)
+  }
+
+  @corrected[group] = @now
   true
 }
 
@@ -125,6 +253,10 @@ fn Model.all_right(self) -> Model {
     })
   }
 
+  for _, edit history in right.rulings {
+    for edit ruling in history { ruling.heard.clear() }
+  }
+
   right
 }
 
@@ -132,6 +264,8 @@ pub fn Model.redraw(edit self, draw: List<Fixture>) -> Bool {
   if draw.any(game => game.home.size == 1 and game.home == game.away) { return false }
 
   var next = Model { ..self, draw }
+  if not next.is_well_drawn() { return false }
+
   next.entered.retain((code, _) => draw.any(game => game.code == code))
   for game in @draw {
     if @outcome(game) is not none {
@@ -145,17 +279,99 @@ pub fn Model.redraw(edit self, draw: List<Fixture>) -> Bool {
     }
   }
 
+  next.old_draws.push(OldDraw { draw: @draw, until: @now })
+  for game in @draw.filter(it => it.group is not none) {
+    if next.game(game.code) is some(it)
+        and (it.group, it.home, it.away) == (game.group, game.home, game.away) {
+      continue
+    }
+
+    for edit earlier in next.old_draws {
+      _ = earlier.left.get_or_insert(game.code, @entered.get(game.code) else [])
+    }
+  }
+
   self = next
   true
 }
 
+// Whether each source comes from matches that are all listed earlier.
+fn Model.is_well_drawn(self) -> Bool {
+  for game in @draw {
+    if game.group is not none and not (game.home is [:team(_)] and game.away is [:team(_)]) {
+      return false
+    }
+  }
+
+  for at, game in @draw {
+    are_known = (game.home + game.away).all(source => match source {
+      :team(_) => true
+      :winner_of(code) | :loser_of(code) => @draw[..at].any(it => it.code == code)
+      :place(place) =>
+        place.rank <= @members(place.group).size and @draw[at..].all(it => it.group != place.group)
+    })
+
+    if not are_known { return false }
+  }
+
+  true
+}
+
+fn Model.is_in(self, team: Str) -> Bool { @unplayed().any(game => @possible(game).has(team)) }
+
 // When the team went out, if it has.
 pub fn Model.exit(self, team: Str) -> Moment? {
-  if @unplayed().any(game => @possible(game).has(team)) { return none }
-  results = @draw.filter_map(game => @outcome(game))
-  own = results.filter(entered => entered.heard.has(team))
+  if @is_in(team) { return none }
+  results = @draw.filter_map(game => (try @outcome(game)).heard.get(team))
+  orders = @rulings.keys().filter_map(group => (try @ruling(group)).heard.get(team))
   drops = @passed_over.filter(((source, _)) => @gives(source, false).has(team))
-  (own.map(entered => entered.heard[team]) + drops.map(((_, at)) => at)).max()
+  (results + orders + drops.map(((_, at)) => at) + @lost_places(team)).max()
+}
+
+// How the draw and the groups stood at this time, if their results and orders had all been right.
+fn Model.as_at(self, time: Moment) -> Model {
+  var then = Model {
+    now: time,
+    scale: [],
+    grace_by_site: [],
+    parties: [],
+    draw: @draw,
+    entered: @entered,
+    points: @points,
+    rulings: @rulings,
+  }
+
+  if @old_draws.first_where(it => time < it.until) is some(earlier) {
+    then.draw = earlier.draw
+    for code, history in earlier.left { then.entered[code] = history }
+  }
+
+  then.entered.retain((_, history) => history.last() is some(latest) and latest.played <= time)
+  then.rulings.retain((_, history) => history[0].given <= time)
+  then
+}
+
+// The matches that take a place that the team may finish in.
+fn Model.takers(self, group: Str, team: Str) -> List<Fixture> {
+  if not @members(group).has(team) { return [] }
+  row = copy @table(group).first_where(it => it.team == team) else panic("a member has a row")
+  @draw.filter(game => (game.home + game.away).any(source => {
+    source is :place(place) and place.group == group and row.best <= place.rank <= row.worst
+  }))
+}
+
+// Each time that the team had finished its matches in a group, and lost its last place there.
+fn Model.lost_places(self, team: Str) -> List<Moment> {
+  groups = Set.of((@draw + @old_draws.flat_map(it => it.draw)).filter_map(game => game.group))
+  times = @entered.values().flat_map(history => history.map(it => it.played))
+    + @rulings.values().map(history => history[0].given)
+    + @old_draws.map(it => it.until)
+  Set.of(times).keys().filter(time => groups.any(group => {
+    before = @as_at(time - 1ms)
+    before.remaining(group, team) == 0
+      and before.takers(group, team).any(game => before.outcome(game) is none)
+      and @as_at(time).takers(group, team).is_empty()
+  }))
 }
 
 fn Party.strength(self, teams: [Text]) -> Int {

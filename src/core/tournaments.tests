@@ -2,13 +2,15 @@
 import random { Rng }
 import ./bracket { Bracket }
 import ./chance {
-  changed_draw, one_of, random_draw, random_party, random_scale, random_staffer, teams,
+  changed_draw, changed_group_draw, one_of, random_draw, random_group_draw, random_party,
+  random_scale, random_staffer, teams,
 }
 import ./delegation { Delegation }
 import ./draw { Fixture }
+import ./group_table { Points }
 import ./model { Model }
 import ./passes { Situation }
-import ./preview { Guess }
+import ./preview { Ending, Guess }
 import ./samples { hour }
 import ./site { GraceHours, Kind, Site }
 import ./staff_list { StaffList, Transfer }
@@ -20,9 +22,10 @@ data Tournament {
   sites: Map<Text, Site>,
   grace: GraceHours,
   model: Model,
+  has_groups: Bool,
 }
 
-fn random_tournament(edit rng: Rng) -> Tournament {
+fn random_tournament(edit rng: Rng, has_groups: Bool) -> Tournament {
   venue = one_of(edit rng, [4, 4, 0, 30])
   training_hall = one_of(edit rng, [24, 24, 0, 30])
   housing = one_of(edit rng, [48, 48, 0, 30])
@@ -38,15 +41,17 @@ fn random_tournament(edit rng: Rng) -> Tournament {
   })
 
   grace_by_site = places.map(((code, _, hours)) => (code, hours))
+  points = one_of(edit rng, [Points {}, Points { win: 2 }, Points { win: 1, tie: 0 }])
   var tournament = Tournament {
-    cup: Bracket(),
+    cup: Bracket(points),
     delegations,
     sites: Map.of(places, ((code, kind, _)) => (code, Site { name: code, kind })),
     grace: GraceHours { venue, training_hall, housing },
-    model: Model { now: hour(0), scale: random_scale(edit rng), grace_by_site, parties },
+    model: Model { now: hour(0), scale: random_scale(edit rng), grace_by_site, parties, points },
+    has_groups,
   }
 
-  tournament.redraw(random_draw(edit rng))
+  tournament.redraw(if has_groups { random_group_draw(edit rng) } else { random_draw(edit rng) })
   tournament
 }
 
@@ -71,10 +76,10 @@ fn Tournament.redraw(edit self, draw: List<Fixture>) {
   expect is_accepted(() => @cup = @cup.redrawn(draw, now)) == @model.redraw(draw)
 }
 
-fn Tournament.record(edit self, at: Size, winner: Str, loser: Str) {
+fn Tournament.record(edit self, at: Size, winner: Str, loser: Str, is_tie: Bool = false) {
   (game, now) = (@model.draw[at], @model.now)
-  expect is_accepted(() => @cup.record(at, winner, loser, now))
-    == @model.record(game, winner, loser)
+  expect is_accepted(() => @cup.record(at, winner, loser, now, is_tie))
+    == @model.record(game, winner, loser, is_tie)
 }
 
 fn Tournament.withdraw(edit self, at: Size) {
@@ -84,14 +89,36 @@ fn Tournament.withdraw(edit self, at: Size) {
 
 // Enters, repeats, corrects or withdraws a result. Sometimes it names the wrong teams.
 fn Tournament.change_result(edit self, edit rng: Rng) {
-  at = rng.below(@model.draw.size)
+  var at = rng.below(@model.draw.size)
+
+  // Otherwise few groups would finish.
+  if @has_groups and rng.below(2) == 0 {
+    at = @model.draw.find_where(it => @model.outcome(it) is none) else at
+  }
+
   var players = @model.players(@model.draw[at])
   rng.shuffle(edit players)
   match (rng.below(10), players) {
     (0, _) => @withdraw(at)
-    (2..=9, [winner, loser]) => @record(at, winner, loser)
+    (2..=9, [winner, loser]) => @record(at, winner, loser, @has_groups and rng.below(3) == 0)
     else => @record(at, one_of(edit rng, teams), one_of(edit rng, teams))
   }
+}
+
+// Gives, repeats, corrects or withdraws an order. Sometimes it ignores the points.
+fn Tournament.change_order(edit self, edit rng: Rng, group: Str) {
+  var rows = @model.table(group)
+  if rows.is_empty() { return }
+  if rng.below(10) == 0 {
+    @cup.withdraw_order(group)
+    @model.rulings.swap_remove(group)
+    return
+  }
+
+  rng.shuffle(edit rows)
+  if rng.below(8) > 0 { rows.sort_by(row => -row.points) }
+  (order, now) = (rows.map(row => row.team), @model.now)
+  expect is_accepted(() => @cup.give_order(group, order, now)) == @model.give_order(group, order)
 }
 
 // Most of the transfers that this asks for are refused, so it mostly asks for those.
@@ -141,7 +168,15 @@ fn Tournament.step(edit self, edit rng: Rng) {
   }
 
   if rng.below(4) == 0 {
-    @redraw(changed_draw(edit rng, @model.draw))
+    @redraw(
+      if @has_groups {
+        changed_group_draw(edit rng, @model.draw)
+      } else {
+        changed_draw(edit rng, @model.draw)
+      }
+    )
+  } else if @has_groups and rng.below(3) == 0 {
+    for group in chance.groups { @change_order(edit rng, group) }
   } else {
     @change_result(edit rng)
   }
@@ -150,6 +185,10 @@ fn Tournament.step(edit self, edit rng: Rng) {
 }
 
 fn Tournament.expect_agreement(self) {
+  for group in chance.groups {
+    expect (@cup.table(group)?.ranked() else []) == @model.table(group)
+  }
+
   real = @situation()
   for at, entry in @delegations {
     all = real.passes(entry)
@@ -162,8 +201,16 @@ fn Tournament.expect_agreement(self) {
 test "passes agree with the model through results, corrections, new draws and transfers" (
   seed: u64,
 ) {
+  compare_passes(seed, has_groups: false)
+}
+
+test "so do passes and tables with groups, ties and orders" (seed: u64) {
+  compare_passes(seed, has_groups: true)
+}
+
+fn compare_passes(seed: u64, has_groups: Bool) {
   var rng = random.new(seed)
-  var tournament = random_tournament(edit rng)
+  var tournament = random_tournament(edit rng, has_groups)
   for _ in 0..24 {
     tournament.step(edit rng)
     tournament.expect_agreement()
@@ -180,8 +227,8 @@ fn Tournament.play_out(edit self, at: Size, guess: Guess) {
   @redraw(draw)
 
   opponent = @model.players(draw[at]).first_where(team => team != guess.team) else return
-  if guess.ending is :win {
-    @record(at, guess.team, opponent)
+  if guess.ending is not :loss {
+    @record(at, guess.team, opponent, guess.ending is :tie)
   } else {
     @record(at, opponent, guess.team)
   }
@@ -208,7 +255,13 @@ fn Tournament.expect_true_preview(self, guesses: [Guess]) {
     times.push(@model.draw[at].starts)
 
     played = real.model.outcome(real.model.draw[at])
-    if (if guess.ending is :win { played?.winner } else { played?.loser }) != guess.team {
+    is_as_guessed = played is some(it) and match guess.ending {
+      :win => not it.is_tie and it.winner == guess.team
+      :loss => not it.is_tie and it.loser == guess.team
+      :tie => it.is_tie
+    }
+
+    if not is_as_guessed {
       expect preview.play(@cup, guesses, "guest", @model.now) fails :contradiction
       return
     }
@@ -232,12 +285,23 @@ fn Tournament.expect_true_preview(self, guesses: [Guess]) {
 }
 
 test "a preview of one match or several shows what playing them does" (seed: u64) {
+  compare_previews(seed, has_groups: false)
+}
+
+test "so does a preview with groups and ties" (seed: u64) {
+  compare_previews(seed, has_groups: true)
+}
+
+fn compare_previews(seed: u64, has_groups: Bool) {
   var rng = random.new(seed)
-  var tournament = random_tournament(edit rng)
+  var tournament = random_tournament(edit rng, has_groups)
   for _ in 0..16 {
     tournament.step(edit rng)
-    guesses =
-      teams.map(team => Guess { team, ending: if rng.below(2) == 0 { :win } else { :loss } })
+    guesses = teams.map(team => Guess {
+      team,
+      ending: Ending.all[rng.below(if has_groups { 3 } else { 2 })],
+    })
+
     for guess in guesses { tournament.expect_true_preview([guess]) }
 
     var several =
