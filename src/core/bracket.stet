@@ -82,12 +82,15 @@ pub fn Bracket.redrawn(self, fixtures: [Fixture], now: Moment) -> Bracket {
     }
   }
 
-  // Grace begins now for each source that an undecided match has lost, and for no other.
+  // Grace begins now for each source that an undecided match has lost, and for no other. That
+  // leaves out places in groups.
   claim if succeeds {
     every source: Source {
       is_lost = loses(@matches, @decided(), fixtures, result.decided(), source)
       result.dropped.get(source)
-        == if is_lost {
+        == if source is :place(_) {
+          none
+        } else if is_lost {
           now
         } else if is_drawn(source, fixtures) {
           @dropped.get(source)
@@ -107,7 +110,12 @@ pub fn Bracket.redrawn(self, fixtures: [Fixture], now: Moment) -> Bracket {
   if before.results.any((code, _) => not after.has(code)) { fail DrawRefusal.undoes_result }
 
   note_drops(edit next.dropped, @matches, before, fixtures, after, now)
-  next.groups.note_draw(@matches, before, next.matches, next.dropped, now)
+
+  // Whom a place kept in depends on the table at the time, so its group keeps track of that.
+  passed_over = Set.of(next.dropped.keys().filter_map(source => source.as_place()))
+  next.dropped.retain((source, _) => source is not :place(_))
+  next.groups.note_draw(@matches, before, next.matches, passed_over, now)
+
   next.overturned.retain((code, _) => fixtures.any(fixture => fixture.code == code))
   next.reversed.retain((code, _) => fixtures.any(fixture => fixture.code == code))
   next

@@ -41,6 +41,10 @@ pub fn Source.feeder(self) -> Str? {
   }
 }
 
+pub fn Source.as_place(self) -> Place? {
+  if self is :place(place) { place } else { none }
+}
+
 pub fn Fixture.has_source(self, is_wanted: fn(Source) -> Bool) -> Bool {
   @home.any(is_wanted) or @away.any(is_wanted)
 }
@@ -49,16 +53,7 @@ pub fn Fixture.takes(self, source: Source) -> Bool { @home.has(source) or @away.
 
 // The places in groups that the match takes or may choose.
 pub fn Fixture.places(self) -> List<Place> {
-  var places = List<Place>()
-  for source in @home {
-    if source is :place(place) { places.push(place) }
-  }
-
-  for source in @away {
-    if source is :place(place) { places.push(place) }
-  }
-
-  places
+  @home.filter_map(source => source.as_place()) + @away.filter_map(source => source.as_place())
 }
 
 // The home and away teams, if each side names one.

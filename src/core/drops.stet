@@ -17,9 +17,7 @@ spec fn loses(
 }
 
 spec fn is_drawn(source: Source, fixtures: [Fixture]) -> Bool {
-  source is :team(_) or any fixture in fixtures {
-    source.feeder() == fixture.code or (source is :place(place) and fixture.group == place.group)
-  }
+  source.feeder() is none or any fixture in fixtures { source.feeder() == fixture.code }
 }
 
 fn note_drops(
@@ -44,13 +42,7 @@ fn note_drops(
   }
 
   drawn = Map.of(fixtures, fixture => (fixture.code, fixture))
-  group_codes = Set.of(fixtures.filter_map(fixture => fixture.group))
-  dropped.retain((source, _) => match source {
-    :team(_) => true
-    :winner_of(code) | :loser_of(code) => drawn.has(code)
-    :place(place) => group_codes.has(place.group)
-  })
-
+  dropped.retain((source, _) => not (source.feeder() is some(code) and not drawn.has(code)))
   spec kept = dropped
   prove every fixture in fixtures { drawn.get(fixture.code) == fixture }
   for at, game in was {

@@ -2,7 +2,7 @@
 // again in order of time. Only how it was drawn is saved, so a mistaken result leaves no time
 // behind.
 import server/store
-import ./group_table { Game, Order, Points, Scores, Table, add_game, remove_game }
+import ./group_table { Game, Order, Points, Row, Scores, Table, add_game, remove_game }
 
 data Spell<T> { item: T, from: Moment, until: Moment }
 
@@ -11,22 +11,26 @@ pub type History {
   former: List<Spell<Game>> = [],     // the matches that have left it, as they were then
   taken: Map<Int, Moment> = Map(),    // since when a match has taken each place, by rank
   released: List<Spell<Int>> = [],    // the earlier times that a place was taken
+  replaced: List<Spell<Order>> = [],  // the orders that had stopped counting when another was given
 }
 
 pub History is store.Row
 
 pub fn History.new() -> History { History {} }
 
-// A new draw changes the group's matches from `was` to `games`, and takes the places in `ranks`.
-// `last_awaited` says when an undecided match last took a place.
-pub fn History.note_draw(
-  edit self,
-  was: [Game],
-  games: [Game],
-  ranks: [Int],
-  last_awaited: fn(Int) -> Moment,
-  now: Moment,
-) {
+// A match takes the place at this rank, if none did already.
+pub fn History.offer(edit self, rank: Int, now: Moment) { _ = @taken.get_or_insert(rank, now) }
+
+pub fn History.release(edit self, rank: Int, until: Moment) {
+  from = @taken.swap_remove(rank) else panic("only a place that was taken is released")
+  @released.push(Spell { item: rank, from, until })
+}
+
+pub fn History.retire(edit self, order: Order, now: Moment) {
+  @replaced.push(Spell { item: order, from: order.at, until: now })
+}
+
+pub fn History.change_games(edit self, was: [Game], games: [Game], now: Moment) {
   drawn = Map.of(games, game => (game.code, game))
   for game in was {
     if drawn.get(game.code) == game { continue }
@@ -34,19 +38,13 @@ pub fn History.note_draw(
     @former.push(Spell { item: game, from, until: now })
   }
 
-  for rank, from in @taken {
-    if not ranks.has(rank) {
-      @released.push(Spell { item: rank, from, until: last_awaited(rank) })
-    }
-  }
-
   @joined = Map.of(games, game => (game.code, @joined.get(game.code) else now))
-  @taken = Map.of(ranks, rank => (rank, @taken.get(rank) else now))
 
   // Until there's a result, each team is in for its own matches, and the places don't matter.
   if games.all(game => game.outcome is none) and @former.all(it => it.item.outcome is none) {
     @former.clear()
     @released.clear()
+    @replaced.clear()
   }
 }
 
@@ -59,14 +57,14 @@ pub fn History.forget_team(edit self, team: Str) {
   }
 }
 
-type Step = add(Game) | remove(Game) | open(rank: Int) | close(rank: Int) | give_order
+type Step = add(Game) | remove(Game) | open(rank: Int) | close(rank: Int) | give(Order?)
 
-// By team, the last time that it stopped being in line for a place that a match took, with none of
-// its own group matches left.
+// By team, the last time that it was in line for a place that a match took, with none of its own
+// group matches left, and then lost its last such place or had one released.
 pub fn History.ends(self, games: [Game], points: Points, order: read Order?) -> Map<Text, Moment> {
   var ends = Map<Text, Moment>()
-  var scores: Scores = Map(), ranks = List<Int>(), is_given = false, in_line = Set<Text>()
-  steps = @steps(games, order?.at)
+  var scores: Scores = Map(), ranks = List<Int>(), given: Order? = none, in_line = Map<Text, Row>()
+  steps = @steps(games, order)
   for together in steps.chunks_by(step => step.0) {
     for (_, step) in together {
       match step {
@@ -74,13 +72,14 @@ pub fn History.ends(self, games: [Game], points: Points, order: read Order?) -> 
         :remove(game) => remove_game(edit scores, game)
         :open(rank) => ranks.push(rank)
         :close(rank) => _ = ranks.remove(ranks.find(rank) else panic("a place opens first"))
-        :give_order => is_given = true
+        :give(next) => given = next
       }
     }
 
-    still = teams_in_line(scores, ranks, points, if is_given { order } else { none })
-    for team in in_line {
-      if not still.has(team) { ends[team] = together[0].0 }
+    still = teams_in_line(scores, ranks, points, given)
+    for team, row in in_line {
+      is_released = together.any(((_, step)) => step is :close(rank) and row.may_finish(rank))
+      if is_released or not still.has(team) { ends[team] = together[0].0 }
     }
 
     in_line = still
@@ -89,19 +88,21 @@ pub fn History.ends(self, games: [Game], points: Points, order: read Order?) -> 
   ends
 }
 
-fn teams_in_line(scores: Scores, ranks: [Int], points: Points, order: read Order?) -> Set<Text> {
-  var teams = Set<Text>()
-  if ranks.is_empty() or scores.all((_, score) => score.left > 0) { return teams }
+fn teams_in_line(
+  scores: Scores,
+  ranks: [Int],
+  points: Points,
+  order: read Order?,
+) -> Map<Text, Row> {
+  if ranks.is_empty() or scores.all((_, score) => score.left > 0) { return Map() }
 
-  for team, row in Table(scores, points, order).rows {
-    if scores[team].left == 0 and ranks.any(rank => row.may_finish(rank)) { teams.add(team) }
-  }
-
-  teams
+  var rows = copy Table(scores, points, order).rows
+  rows.retain((team, row) => scores[team].left == 0 and ranks.any(rank => row.may_finish(rank)))
+  rows
 }
 
 // In order of time. Nothing ends before it begins, even if the clock has been set back.
-fn History.steps(self, games: [Game], ordered: Moment?) -> List<(Moment, Step)> {
+fn History.steps(self, games: [Game], order: read Order?) -> List<(Moment, Step)> {
   var steps = List<(Moment, Step)>()
   for game in games { _ = add_steps(edit steps, game, @joined[game.code]) }
   for spell in @former {
@@ -115,7 +116,12 @@ fn History.steps(self, games: [Game], ordered: Moment?) -> List<(Moment, Step)> 
     steps.push((max(spell.from, spell.until), :close(spell.item)))
   }
 
-  if ordered is some(at) { steps.push((at, :give_order)) }
+  for spell in @replaced {
+    steps.push((spell.from, :give(spell.item)))
+    steps.push((max(spell.from, spell.until), :give(none)))
+  }
+
+  if order is some(latest) { steps.push((latest.at, :give(latest))) }
   steps.sort_by(step => step.0)
   steps
 }

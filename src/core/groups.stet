@@ -1,11 +1,13 @@
 // What a championship's groups need, apart from their matches.
-import ./draw { Place, Source }
+import ./draw { Place }
 import ./group_history { History }
 import ./group_table { Award, Game, Order, Outcome, Points, Scores, Table, add_game }
 import ./progress { Decided, Match, Result, with_later }
 
 pub data Groups {
   points: Points = Points {},
+  // By team, the time that it had from a corrected order when a new draw stopped that counting.
+  kept_exits: Map<Text, Moment> = Map(),
   // The rest are by group.
   histories: Map<Text, History> = Map(),
   orders: Map<Text, Order> = Map(),
@@ -59,43 +61,56 @@ pub fn Groups.due_ends(self, games: [Game]) -> Map<Text, Moment> {
   ends
 }
 
-// By team, the time that it has from corrected orders that count.
+// By team, the time that it has from corrected orders that count, or did until a new draw.
 pub fn Groups.order_exits(self, tables: Map<Text, Table>) -> Map<Text, Moment> {
-  var exits = Map<Text, Moment>()
+  var exits = copy @kept_exits
   for group, order in @orders {
-    if tables.get(group)?.is_ordered == true { exits = with_later(exits, order.exits) }
+    if is_ordered(tables, group) { exits = with_later(exits, order.exits) }
   }
 
   exits
 }
 
-// A new draw replaces the matches in `was`, of which `decided` had been. `dropped` already has the
-// places that it passes over.
+fn is_ordered(tables: Map<Text, Table>, group: Str) -> Bool {
+  tables.get(group)?.is_ordered == true
+}
+
+// A new draw replaces the matches in `was`, which had left things as `decided`.
 pub fn Groups.note_draw(
   edit self,
   was: [Match],
   decided: Decided,
   matches: [Match],
-  dropped: Map<Source, Moment>,
+  passed_over: Set<Place>,
   now: Moment,
 ) {
   before = @games(was).group_by(game => game.group)
-  after = @games(matches).group_by(game => game.group)
+  games = @games(matches)
+  after = games.group_by(game => game.group)
   if before.is_empty() and after.is_empty() { return }
 
-  awaited = last_awaited(was, decided, dropped)
   taken = Set.of(matches.flat_map(game => game.fixture.places()))
-    .keys()
-    .group_by(place => Text(place.group))
+  for place in passed_over { @histories[place.group].release(place.rank, now) }
+
+  // Naming the team that has played in a place mustn't start its grace again.
+  for place, at in last_played(was, decided) {
+    if not taken.has(place) and not passed_over.has(place) {
+      @histories[place.group].release(place.rank, at)
+    }
+  }
+
   for group in Set.of(before.keys() + after.keys()) {
-    @histories.get_or_insert(group, History()).note_draw(
-      before.get(group) else [],
-      after.get(group) else [],
-      (taken.get(group) else []).map(place => place.rank),
-      rank => awaited.get((group, rank))
-        else panic("a place that's let go was played or passed over"),
-      now,
-    )
+    edit history = @histories.get_or_insert(group, History())
+    history.change_games(before.get(group) else [], after.get(group) else [], now)
+  }
+
+  for place in taken { @histories[place.group].offer(place.rank, now) }
+
+  tables = @tables(games)
+  for group, order in @orders {
+    if is_ordered(decided.tables, group) and not is_ordered(tables, group) {
+      @kept_exits = with_later(@kept_exits, order.exits)
+    }
   }
 
   @histories.retain((_, history) => not history.is_empty())
@@ -103,27 +118,19 @@ pub fn Groups.note_draw(
   @overturned.retain((group, _) => @histories.has(group))
 }
 
-// By group and rank, when a match that took the place was last played, or passed it over.
-fn last_awaited(
-  matches: [Match],
-  decided: Decided,
-  dropped: Map<Source, Moment>,
-) -> Map<(Text, Int), Moment> {
-  var times = Map<(Text, Int), Moment>()
+// For each place, when the last result was first entered of a match that took it.
+fn last_played(matches: [Match], decided: Decided) -> Map<Place, Moment> {
+  var times = Map<Place, Moment>()
   for game in matches {
-    played = decided.get(game.fixture.code).map(it => it.first_entered else it.at)
-    for place in game.fixture.places() {
-      for time in [played, dropped.get(:place(place))] {
-        at = time else continue
-        edit latest = times.get_or_insert((place.group, place.rank), at)
-        latest = max(latest, at)
-      }
-    }
+    played = decided.get(game.fixture.code) else continue
+    at = played.first_entered else played.at
+    for place in game.fixture.places() { times[place] = max(times.get(place) else at, at) }
   }
 
   times
 }
 
 pub fn Groups.forget_team(edit self, team: Str) {
+  @kept_exits.swap_remove(team)
   for _, edit history in @histories { history.forget_team(team) }
 }

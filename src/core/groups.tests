@@ -124,3 +124,43 @@ test "correcting a group that leads nowhere lets nobody back in, even after an e
   cup.record(4, "n", "z", hour(130))
   expect cup.exits() == "110 110 60 50"
 }
+
+test "a place that was passed over gives nothing to a team that a later draw moves into it" {
+  var cup = after_g5(with_final())
+  cup.record(5, "x", "y", hour(60))
+  cup = cup.redrawn(round_robin(), hour(70))
+  var split = round_robin().map(game => Fixture { ..game, group: "h" })
+  split[1].group = "g"
+  expect cup.redrawn(split, hour(80)).exits() == "70 70 60 50"
+}
+
+test "a team keeps the time that it had from an order, after a new draw ends that" {
+  playoff = fixture("playoff", "arena", 900, [place(1)], [:team("w")])
+  pool = [in_group("g1", 10, "x", "z"), in_group("g2", 20, "n", "x")]
+  var cup = drawn(pool + [playoff])
+  cup.record(0, "x", "z", hour(10))
+  cup.record(1, "n", "x", hour(20))
+  cup.give_order("g", ["n", "x", "z"], hour(30))
+  cup.record(2, "w", "n", hour(40))
+  cup.give_order("g", ["x", "n", "z"], hour(50))
+  cup = cup.redrawn(pool + [in_group("g3", 70, "x", "z")], hour(60))
+  expect cup.exits() == "40 in in in"
+
+  cup.record(2, "x", "z", hour(70))
+  cup.give_order("g", ["x", "n", "z"], hour(80))
+  expect cup.exits() == "40 70 in 70"
+}
+
+test "an order that was replaced has no effect after that" {
+  var cup = after_g5(with_final())
+  cup.record(5, "x", "y", hour(60), is_tie: true)
+  cup.give_order("g", ["x", "y", "n", "z"], hour(70))
+  cup.record(1, "y", "z", hour(80), is_tie: true)
+  cup.give_order("g", ["x", "n", "y", "z"], hour(85))
+  cup.record(1, "y", "z", hour(90))
+  if each(false, true) { cup.withdraw_order("g") }
+  expect cup.exits() == "in in in 50"
+
+  cup.give_order("g", ["x", "y", "n", "z"], hour(95))
+  expect cup.exits() == "95 in in 50"
+}

@@ -49,6 +49,7 @@ pub data Model {
   points: Points = Points {},
   rulings: Map<Text, List<Ruling>> = Map(),  // by group, an order and its corrections
   old_draws: List<OldDraw> = [],
+  old_rulings: List<(Text, Ruling, Moment)> = [],  // a group, an order, and when it was replaced
 }
 
 fn Model.game(self, code: Str) -> Fixture? { @draw.first_where(game => game.code == code) }
@@ -211,6 +212,7 @@ pub fn Model.give_order(edit self, group: Str, teams: List<Text>) -> Bool {
   if not teams.reversed().map(team => points[team]).is_sorted() { return false }
 
   latest = @ruling(group) else {
+    if @rulings.get(group)?.last() is some(stale) { @old_rulings.push((group, stale, @now)) }
     @rulings[group] = [Ruling { teams, points, heard: Map(), given: @now }]
     return true
   }
@@ -324,7 +326,15 @@ pub fn Model.exit(self, team: Str) -> Moment? {
   if @is_in(team) { return none }
   results = @draw.filter_map(game => (try @outcome(game)).heard.get(team))
   orders = @rulings.keys().filter_map(group => (try @ruling(group)).heard.get(team))
-  drops = @passed_over.filter(((source, _)) => @gives(source, false).has(team))
+  drops = @passed_over.filter(((source, at)) => if source is :place(place) {
+    then = @as_at(at - 1ms)
+    then.gives(source, true).has(team)
+      and then.remaining(place.group, team) == 0
+      and then.draw.any(game => (game.home + game.away).has(source))
+  } else {
+    @gives(source, false).has(team)
+  })
+
   (results + orders + drops.map(((_, at)) => at) + @lost_places(team)).max()
 }
 
@@ -348,6 +358,10 @@ fn Model.as_at(self, time: Moment) -> Model {
 
   then.entered.retain((_, history) => history.last() is some(latest) and latest.played <= time)
   then.rulings.retain((_, history) => history[0].given <= time)
+  for (group, ruling, until) in @old_rulings {
+    if ruling.given <= time < until { then.rulings[group] = [ruling] }
+  }
+
   then
 }
 
@@ -365,6 +379,7 @@ fn Model.lost_places(self, team: Str) -> List<Moment> {
   groups = Set.of((@draw + @old_draws.flat_map(it => it.draw)).filter_map(game => game.group))
   times = @entered.values().flat_map(history => history.map(it => it.played))
     + @rulings.values().map(history => history[0].given)
+    + @old_rulings.map(((_, ruling, _)) => ruling.given)
     + @old_draws.map(it => it.until)
   Set.of(times).keys().filter(time => groups.any(group => {
     before = @as_at(time - 1ms)

@@ -6,6 +6,7 @@ pub fn Bracket.give_order(edit self, group: Str, teams: [Text], now: Moment) {
   standings = @table(group) else panic("the group is in the draw")
   fresh = standings.order(teams, now)
   if not standings.is_ordered {
+    if @groups.orders.get(group) is some(stale) { @groups.histories[group].retire(stale, now) }
     @groups.overturned.swap_remove(group)
     @groups.orders[group] = fresh
   } else if @groups.orders[group].teams != teams {

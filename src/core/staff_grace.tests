@@ -13,9 +13,9 @@ import ./staff_list { StaffList }
 
 // A delegation with all but one of the teams. The village is always open to it, and has a year's
 // grace, so every place that has gone out shows when.
-data Nation { delegation: Delegation, scale: Scale }
+pub data Nation { delegation: Delegation, scale: Scale }
 
-fn random_nation(edit rng: Rng) -> Nation {
+pub fn random_nation(edit rng: Rng) -> Nation {
   var party = random_party(edit rng, teams[1..]), staff = StaffList()
   party.teams["undrawn"] = Team { name: "Undrawn", sites: ["village"] }
   for n in 0..8 { staff.put(chance.random_staffer(edit rng, "s{n}"), hour(0)) }
@@ -26,7 +26,7 @@ fn random_nation(edit rng: Rng) -> Nation {
 }
 
 // How each place stands that the whole delegation's allowance reaches.
-fn Nation.places(self, cup: Bracket, now: Moment) -> List<Standing> {
+pub fn Nation.places(self, cup: Bracket, now: Moment) -> List<Standing> {
   grace = GraceHours { housing: 8_760 }
   all = Situation { ..situation(cup, 0), scale: @scale, grace, now }.passes(@delegation)
   all.staff.filter_map(pass => {
@@ -36,7 +36,7 @@ fn Nation.places(self, cup: Bracket, now: Moment) -> List<Standing> {
 }
 
 // The ticket's rule, from how a place stood before the correction and would without the mistake.
-fn after_correction(before: Standing, right: Standing, corrected: Moment) -> Standing {
+pub fn after_correction(before: Standing, right: Standing, corrected: Moment) -> Standing {
   :out(due) = right else return :competing
   if before is :out(since) { :out(max(since, due)) } else { :out(corrected) }
 }
