@@ -1,4 +1,4 @@
-// Runs the largest delegation and bracket through the built server, and kills it along the way.
+// Runs the largest delegation, bracket and group through the built server, and kills it on the way.
 import exec
 import json
 import settings
@@ -112,6 +112,67 @@ fn correct_every_team(api: web.Client, cup: Str) {
   if passes.at("staff").item(0).at("status").text() != "grace" { panic("the staff have no grace") }
 }
 
+const group_size = 32
+
+fn fixture(code: Str, home: Str, away: Str) -> Text {
+  """
+    "code":"{code}","venue":"v0","starts":"2020-01-01T00:00:00Z","home":[{home}],"away":[{away}]
+    """
+}
+
+// Plays out a group of the largest size, in which every match is a tie, and orders and corrects it.
+// The rest of the draw is filled with matches that take its first two places.
+fn play_largest_group(api: web.Client, cup: Str) {
+  for i in 0..teams / 2 {
+    _ = api.request("/championships/{cup}/matches/m{i}/result", web.Request { method: "DELETE" })
+  }
+
+  var pairs = List<(Text, Text)>()
+  for i in 0..group_size {
+    for j in 0..i { pairs.push(("t{j}", "t{i}")) }
+  }
+
+  places = [1, 2].map(rank => "\{\"place\":\{\"group\":\"g\",\"rank\":{rank}}}")
+  fixtures = List.filled_by(matches, i => if pairs.get(i) is some((home, away)) {
+    `"group":"g",` + fixture("g{i}", "\{\"team\":\"{home}\"}", "\{\"team\":\"{away}\"}")
+  } else {
+    fixture("f{i}", places[0], places[1])
+  })
+
+  _ = call(
+    api,
+    "PUT",
+    "/championships/{cup}/matches",
+    "\{\"matches\":[\{{fixtures.join("},\{")}}]}",
+  )
+  _ = call(api, "GET", "/championships/{cup}/delegations/big/preview?tie=t0&win=t31")
+  for i, (home, away) in pairs {
+    _ = call(
+      api,
+      "PUT",
+      "/championships/{cup}/matches/g{i}/result",
+      "\{\"tied\":[\"{home}\",\"{away}\"]}",
+    )
+  }
+
+  order = List.filled_by(group_size, i => "t{i}")
+  for sent in [order, order.reversed()] {
+    _ = call(
+      api,
+      "PUT",
+      "/championships/{cup}/groups/g/order",
+      json.object().put("teams", sent).finish(),
+    )
+  }
+
+  _ = call(api, "PUT", "/championships/{cup}/matches/g0/result", `{"winner":"t1","loser":"t0"}`)
+  top = call(api, "GET", "/championships/{cup}/groups/g")
+  if top.at("table").item(0).at("team").text() != "t1" { panic("the winner doesn't lead") }
+
+  passes = call(api, "GET", "/championships/{cup}/delegations/big/passes")
+  if passes.at("staff").item(0).at("status").text() != "active" { panic("the staff are out") }
+}
+
 fn main() {
   url = settings.url("URL") else panic("URL isn't set")
   var server = start()
@@ -176,6 +237,7 @@ fn main() {
   )
 
   correct_every_team(api, cup)
+  play_largest_group(api, cup)
   _ = api.request("/championships/{cup}", web.Request { method: "DELETE" })
 
   // On Windows, :term is a kill.

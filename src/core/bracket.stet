@@ -226,7 +226,7 @@ fn Bracket.dated_result(self, at: Size, fresh: Result) -> Result {
     winner_exit: mistaken.exit(fresh.winner),
     loser_exit: mistaken.exit(fresh.loser),
     first_entered: current.first_entered else current.at,
-    group_exits: @result_exits(at, fresh),
+    group_exits: @result_exits(at, fresh, mistaken),
   }
 }
 

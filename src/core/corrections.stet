@@ -40,12 +40,13 @@ fn Bracket.heard_late(self, at: Size, right: Result, first: Moment, corrected: M
 
   Result { winner, loser, is_tie, .. } = right
   fresh = Result { winner, loser, at: corrected, is_tie }
+  mistaken = @progress()
   Result {
     ..fresh,
-    winner_exit: @progress().exit(winner),
-    loser_exit: @progress().exit(loser),
+    winner_exit: mistaken.exit(winner),
+    loser_exit: mistaken.exit(loser),
     first_entered: first,
-    group_exits: @result_exits(at, fresh),
+    group_exits: @result_exits(at, fresh, mistaken),
   }
 }
 

@@ -41,11 +41,11 @@ fn Bracket.takes_place_in(self, group: Str) -> Bool {
 }
 
 // The times that this correction of the result at this position gives its group's teams, if any.
-fn Bracket.result_exits(self, at: Size, fresh: Result) -> Map<Text, Moment> {
+fn Bracket.result_exits(self, at: Size, fresh: Result, mistaken: Progress) -> Map<Text, Moment> {
   require at < @matches.size
 
   group = @matches[at].fixture.group else return Map()
-  group_exits(@matches, group, @progress(), @progress_with(at, fresh), fresh.at)
+  group_exits(@matches, group, mistaken, @progress_with(at, fresh), fresh.at)
 }
 
 // A team that's out keeps its exit, and the others count from now. But one with a suspended result

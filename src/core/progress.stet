@@ -270,7 +270,7 @@ fn exit_times(decided: Decided, dropped: Map<Source, Moment>) -> Map<Text, Momen
   for _, played in decided.results {
     keep_latest(edit exits, played.winner, played.winner_exit else played.at)
     keep_latest(edit exits, played.loser, played.loser_exit else played.at)
-    exits = with_later(exits, played.group_exits)
+    for team, at in played.group_exits { keep_latest(edit exits, team, at) }
   }
 
   exits

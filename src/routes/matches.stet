@@ -7,7 +7,7 @@ import server/verbs { Verbs }
 import ../access { Viewer }
 import ../core/bracket { Bracket, DrawRefusal, max_matches }
 import ../core/draw { Fixture, max_group_size }
-import ../core/progress { Match, Progress, seated }
+import ../core/progress { Decided, Match, seated }
 import ../state { State, database }
 
 pub fn add_routes(edit router: http.Router<Text>) {
@@ -38,12 +38,12 @@ pub data MatchView is Json {
 
 data MatchList is Json { matches: List<MatchView> }
 
-pub fn view(game: Match, reached: Progress) -> MatchView {
-  counts = reached.decided.has(game.fixture.code)
+pub fn view(game: Match, decided: Decided) -> MatchView {
+  counts = decided.has(game.fixture.code)
   MatchView {
     fixture: Flat(game.fixture),
-    home_team: seated(game.fixture.home, reached.decided),
-    away_team: seated(game.fixture.away, reached.decided),
+    home_team: seated(game.fixture.home, decided),
+    away_team: seated(game.fixture.away, decided),
     result: game.result.map(it => if it.is_tie {
       ResultView { tied: (it.winner, it.loser), at: it.at, counts }
     } else {
@@ -53,8 +53,8 @@ pub fn view(game: Match, reached: Progress) -> MatchView {
 }
 
 fn view_all(drawn: Bracket) -> MatchList {
-  reached = drawn.progress()
-  MatchList { matches: drawn.matches.map(game => view(game, reached)) }
+  decided = drawn.decided()
+  MatchList { matches: drawn.matches.map(game => view(game, decided)) }
 }
 
 fn list(caller: SignedIn<Text>, request: Request, championship: Str) -> MatchList {

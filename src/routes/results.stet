@@ -10,7 +10,11 @@ import ../state { database }
 import ./matches
 
 pub fn add_routes(edit router: http.Router<Text>) {
-  router.write("PUT /championships/:championship/matches/:code/result", record)
+  // A correction plays every group again, several times.
+  router.with(http.Options { cpu: 2s }, group => {
+    group.write("PUT /championships/:championship/matches/:code/result", record)
+  })
+
   router.write("DELETE /championships/:championship/matches/:code/result", withdraw)
 }
 
@@ -42,7 +46,7 @@ fn record(
 
     state.save_bracket(championship, drawn)
     tx.allow_when_full()
-    http.json_of(200, matches.view(drawn.matches[at], drawn.progress()))
+    http.json_of(200, matches.view(drawn.matches[at], drawn.decided()))
   })
 }
 
