@@ -5,7 +5,7 @@ import server/store
 import ./absences { Absences, note_absences, was_in }
 import ./draw { Fixture, Flaw, Side, Source, first_flaw, is_in_order, max_sources }
 import ./group_table { Points, Table }
-import ./groups { Groups, Overturned }
+import ./groups { Groups, Overturned, has_groups }
 import ./progress { Decided, Match, Progress, Result, Standing, decide, is_between, seated }
 import ./names { Code }
 
@@ -82,6 +82,10 @@ pub fn Bracket.redrawn(self, fixtures: [Fixture], now: Moment) -> Bracket {
     }
   }
 
+  claim if succeeds and not has_groups(@matches) and not has_groups(result.matches) {
+    identical(result.groups, @groups)
+  }
+
   // Grace begins now for each source that an undecided match has lost, and for no other. That
   // leaves out places in groups.
   claim if succeeds {
@@ -106,6 +110,7 @@ pub fn Bracket.redrawn(self, fixtures: [Fixture], now: Moment) -> Bracket {
   earlier = Map.of(@matches, game => (game.fixture.code, game))
   matches = fixtures.map(fixture => Match { fixture, result: earlier.get(fixture.code)?.result })
   var next = Bracket { ..copy self, matches }
+  next.groups.end_orders(@matches, next.matches, now)
   (before, after) = (@decided(), next.decided())
   if before.results.any((code, _) => not after.has(code)) { fail DrawRefusal.undoes_result }
 
@@ -125,11 +130,14 @@ pub fn Bracket.redrawn(self, fixtures: [Fixture], now: Moment) -> Bracket {
 spec fn Bracket.carries_over(self, next: Bracket, fixtures: [Fixture]) -> Bool {
   next.matches.size == fixtures.size and every at, game in next.matches {
     code = game.fixture.code
-    is_kept = any was in @matches { was.fixture.code == code and was.result == game.result }
+    is_kept = any was in @matches {
+      was.fixture.code == code and identical(was.result, game.result)
+    }
+
     is_new = game.result is none and every was in @matches { was.fixture.code != code }
     game.fixture == fixtures[at]
       and (is_kept or is_new)
-      and next.overturned.get(code) == @overturned.get(code)
+      and identical(next.overturned.get(code), @overturned.get(code))
   }
 }
 
@@ -156,6 +164,13 @@ pub fn Bracket.record(
       and not (is_tie and old @matches[at].fixture.group is none)
       and is_between(old @matches[at].fixture, (old self).decided(), winner, loser))
   claim if fails { identical(self, old self) }
+
+  // No other match changes, and nor does what's known of the draw.
+  claim identical(@dropped, old @dropped) and identical(@groups, old @groups)
+  claim @matches.size == old @matches.size and every i, game in @matches {
+    game.fixture == (old @matches)[i].fixture
+      and (i == at or identical(game.result, (old @matches)[i].result))
+  }
 
   game = @matches[at]
   if is_tie and game.fixture.group is none { fail ResultRefusal.no_tie }
@@ -209,16 +224,7 @@ fn Bracket.dated_result(self, at: Size, fresh: Result) -> Result {
   if fresh.repeats(current) { return current }
   if @puts_back(code, fresh) { return @overturned[code] }
   if not fresh.corrects(current) { return fresh }
-  if not @leads_on(game.fixture) {
-    return Result {
-      ..fresh,
-      at: current.at,
-      winner_exit: current.group_exits.get(fresh.winner),
-      loser_exit: current.group_exits.get(fresh.loser),
-      first_entered: current.first_entered,
-      group_exits: current.group_exits,
-    }
-  }
+  if not @leads_on(game.fixture) { return fresh.dated_as(current) }
 
   mistaken = @progress()
   Result {
@@ -264,7 +270,9 @@ pub fn Bracket.has_begun(self, now: Moment) -> Bool {
   claim result == any game in @matches { game.fixture.starts <= now or game.result is not none }
 
   // A ranking is never free once a result may have put someone out.
-  claim every code: Text { result or not @decided().has(code) }
+  claim if @decided() returns decided {
+    every code: Text { result or not decided.has(code) }
+  }
 
   @matches.any(game => game.fixture.starts <= now or game.result is not none)
 }

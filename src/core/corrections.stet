@@ -73,6 +73,19 @@ pub fn reversing_restarts_no_grace(
   other.enter(at, right, other_time)
   before = start.progress().standing(team)
   (first, second) = (one.progress().standing(team), other.progress().standing(team))
+  prove one.matches[at].result is some(a)
+    and other.matches[at].result is some(b)
+    and (a.first_entered else a.at) == (b.first_entered else b.at)
+  prove if before is :out(_) {
+    one.matches[at].result is some(a)
+      and other.matches[at].result is some(b)
+      and a.group_exits.get(team) == b.group_exits.get(team)
+  }
+
+  prove if before is :out(_) {
+    progress.agree_for(team, one.matches[at].result, other.matches[at].result)
+  }
+
   prove if is_in_order(start.fixtures()) and before is :out(_) { first == second } by {
     progress.only_own_times_matter(
       team, one.matches, other.matches, start.dropped, start.dropped, start.groups,

@@ -53,6 +53,8 @@ pub fn Fixture.takes(self, source: Source) -> Bool { @home.has(source) or @away.
 
 // The places in groups that the match takes or may choose.
 pub fn Fixture.places(self) -> List<Place> {
+  claim every place: Place { result.has(place) == @takes(:place(place)) }
+
   @home.filter_map(source => source.as_place()) + @away.filter_map(source => source.as_place())
 }
 

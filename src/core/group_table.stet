@@ -1,4 +1,6 @@
 // A group's table, and the places that each of its teams can still finish in.
+part spans
+
 import json { Json }
 
 pub type Award = Int where 0 <= it <= 100
@@ -69,6 +71,12 @@ pub type Table {
   is_finished: Bool,
   pub readonly is_ordered: Bool,  // whether the group's order counts
 }
+  // No two teams fill one place. In fact, a place that's filled is out of every other team's reach.
+  claim every team, row in @rows {
+    every other, rival in @rows {
+      team == other or row.best != row.worst or not (rival.best <= row.best <= rival.worst)
+    }
+  }
 
 pub fn Table.new(all: Scores, points: Points, order: read Order?) -> Table {
   is_finished = all.all((_, score) => score.left == 0)
@@ -77,6 +85,16 @@ pub fn Table.new(all: Scores, points: Points, order: read Order?) -> Table {
   var rows = Map<Text, Row>()
   others = all.values()
   for team, own in all {
+    invariant every code: Text { rows.has(code) == (all.has(code) and not _rest.has(code)) }
+    invariant every code, row in rows {
+      is_row_of(row, code, all[code])
+        and if fixed is some(given) {
+          row.best == row.worst and given.teams.get(row.best - 1) == code
+        } else {
+          has_span(row, all[code], others, points)
+        }
+    }
+
     (best, worst) = if fixed is some(given) {
       rank = 1 + (given.teams.find(team) else panic("an order lists each of its teams"))
       (rank, rank)
@@ -87,11 +105,24 @@ pub fn Table.new(all: Scores, points: Points, order: read Order?) -> Table {
     rows[team] = Row { team, played: own.played, points: own.points, best, worst }
   }
 
+  prove every team, row in rows {
+    every other, rival in rows {
+      if fixed is none and team != other and row.best == row.worst {
+        not (rival.best <= row.best <= rival.worst)
+      }
+    }
+  } by {
+    sure_place_is_unshared(others, position(all.keys(), team), position(all.keys(), other), points)
+  }
+
   Table { rows, is_finished, is_ordered: fixed is not none }
 }
 
 // The best and worst place among these scores, which include this one.
 fn Score.span(self, all: [Score], points: Points) -> (Int, Int) {
+  claim result.0 == 1 + count_above(self, all, points)
+  claim result.1 == all.size - count_below(self, all, points)
+
   above = all.count(other => other.is_surely_above(self, points))
   below = all.count(other => @is_surely_above(other, points))
   (1 + above, all.size - below)
@@ -120,9 +151,25 @@ pub fn Row.may_finish(self, rank: Int) -> Bool { @best <= rank <= @worst }
 
 // The team that's sure to finish at this rank.
 pub fn Table.holder(self, rank: Int) -> Str? {
+  claim every team: Text {
+    (result == team) == (@rows.get(team) is some(row) and row.best == rank and row.worst == rank)
+  }
+
   for team, row in @rows {
     if row.best == rank and row.worst == rank { return team }
   }
 
   none
+}
+
+// Adds the teams that may finish at this rank.
+pub fn Table.add_candidates(self, edit teams: Set<Text>, rank: Int) {
+  claim every team: Text {
+    teams.has(team)
+      == ((old teams).has(team) or (@rows.get(team) is some(row) and row.best <= rank <= row.worst))
+  }
+
+  for team, row in @rows {
+    if row.may_finish(rank) { teams.add(team) }
+  }
 }

@@ -2,7 +2,7 @@
 import ./draw { Place }
 import ./group_history { History }
 import ./group_table { Award, Game, Order, Outcome, Points, Scores, Table, add_game }
-import ./progress { Decided, Match, Result, with_later }
+import ./progress { Decided, Match, Result, keep_all_latest }
 
 pub data Groups {
   points: Points = Points {},
@@ -16,6 +16,8 @@ pub data Groups {
 
 // The order that a group's last correction replaced, and when.
 pub data Overturned { order: Order, at: Moment }
+
+pub fn has_groups(matches: [Match]) -> Bool { matches.any(game => game.fixture.group is not none) }
 
 // The matches that are in groups. These name their teams, so no other result affects them.
 pub fn Groups.games(self, matches: [Match]) -> List<Game> {
@@ -55,7 +57,10 @@ pub fn Groups.due_ends(self, games: [Game]) -> Map<Text, Moment> {
   var ends = Map<Text, Moment>()
   by_group = games.group_by(game => game.group)
   for group, history in @histories {
-    ends = with_later(ends, history.ends(by_group.get(group) else [], @points, @orders.get(group)))
+    keep_all_latest(
+      edit ends,
+      history.ends(by_group.get(group) else [], @points, @orders.get(group)),
+    )
   }
 
   ends
@@ -65,7 +70,7 @@ pub fn Groups.due_ends(self, games: [Game]) -> Map<Text, Moment> {
 pub fn Groups.order_exits(self, tables: Map<Text, Table>) -> Map<Text, Moment> {
   var exits = copy @kept_exits
   for group, order in @orders {
-    if is_ordered(tables, group) { exits = with_later(exits, order.exits) }
+    if is_ordered(tables, group) { keep_all_latest(edit exits, order.exits) }
   }
 
   exits
@@ -73,6 +78,25 @@ pub fn Groups.order_exits(self, tables: Map<Text, Table>) -> Map<Text, Moment> {
 
 fn is_ordered(tables: Map<Text, Table>, group: Str) -> Bool {
   tables.get(group)?.is_ordered == true
+}
+
+// A new draw may stop an order counting, or leave its group with no matches.
+pub fn Groups.end_orders(edit self, was: [Match], matches: [Match], now: Moment) {
+  claim if not has_groups(was) { identical(self, old self) }
+
+  if not has_groups(was) { return }
+
+  (before, after) = (@tables(@games(was)), @tables(@games(matches)))
+  for group, order in @orders {
+    if is_ordered(before, group) and not is_ordered(after, group) {
+      keep_all_latest(edit @kept_exits, order.exits)
+    }
+
+    if not after.has(group) { @histories[group].retire(order, now) }
+  }
+
+  @orders.retain((group, _) => after.has(group))
+  @overturned.retain((group, _) => after.has(group))
 }
 
 // A new draw replaces the matches in `was`, which had left things as `decided`.
@@ -84,11 +108,13 @@ pub fn Groups.note_draw(
   passed_over: Set<Place>,
   now: Moment,
 ) {
-  before = @games(was).group_by(game => game.group)
-  games = @games(matches)
-  after = games.group_by(game => game.group)
-  if before.is_empty() and after.is_empty() { return }
+  claim identical(self, Groups { ..old self, histories: @histories })
+  claim if not has_groups(was) and not has_groups(matches) { identical(self, old self) }
 
+  if not has_groups(was) and not has_groups(matches) { return }
+
+  before = @games(was).group_by(game => game.group)
+  after = @games(matches).group_by(game => game.group)
   taken = Set.of(matches.flat_map(game => game.fixture.places()))
   for place in passed_over { @histories[place.group].release(place.rank, now) }
 
@@ -105,17 +131,7 @@ pub fn Groups.note_draw(
   }
 
   for place in taken { @histories[place.group].offer(place.rank, now) }
-
-  tables = @tables(games)
-  for group, order in @orders {
-    if is_ordered(decided.tables, group) and not is_ordered(tables, group) {
-      @kept_exits = with_later(@kept_exits, order.exits)
-    }
-  }
-
   @histories.retain((_, history) => not history.is_empty())
-  @orders.retain((group, _) => @histories.has(group))
-  @overturned.retain((group, _) => @histories.has(group))
 }
 
 // For each place, when the last result was first entered of a match that took it.

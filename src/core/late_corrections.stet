@@ -50,8 +50,8 @@ pub fn correcting_late_leaves_no_trace(
   }
 
   twins.mended.enter(twins.at, right, corrected)
-  prove if start.has_unique_codes() { have_same_drops(twins.clean, twins.mended) }
-  prove if start.has_unique_codes() { twins.clean.matches == twins.mended.matches }
+  prove if start.has_unique_codes() { have_same_records(twins.clean, twins.mended) }
+  prove if start.has_unique_codes() { identical(twins.clean.matches, twins.mended.matches) }
   twins.outcomes()
 }
 
@@ -73,8 +73,8 @@ pub fn reinstating_late_leaves_no_trace(
   twins.mended.enter(at, wrong, mistaken)
   twins.make_all(changes)
   twins.mended.enter(twins.at, right, corrected)
-  prove if start.has_unique_codes() { have_same_drops(twins.clean, twins.mended) }
-  prove if start.has_unique_codes() { twins.clean.matches == twins.mended.matches }
+  prove if start.has_unique_codes() { have_same_records(twins.clean, twins.mended) }
+  prove if start.has_unique_codes() { identical(twins.clean.matches, twins.mended.matches) }
   twins.outcomes()
 }
 
@@ -93,8 +93,8 @@ pub fn withdrawing_late_leaves_no_trace(
   twins.mended.enter(at, wrong, wrong.at)
   twins.make_all(changes)
   twins.mended.withdraw(twins.at)
-  prove if start.has_unique_codes() { have_same_drops(twins.clean, twins.mended) }
-  prove if start.has_unique_codes() { twins.clean.matches == twins.mended.matches }
+  prove if start.has_unique_codes() { have_same_records(twins.clean, twins.mended) }
+  prove if start.has_unique_codes() { identical(twins.clean.matches, twins.mended.matches) }
   twins.outcomes()
 }
 
@@ -113,7 +113,7 @@ spec fn Outcomes.spare_other_teams(self) -> Bool {
 }
 
 fn Twins.outcomes(self) -> Outcomes {
-  claim if @clean.matches == @mended.matches and have_same_drops(@clean, @mended) {
+  claim if identical(@clean.matches, @mended.matches) and have_same_records(@clean, @mended) {
     give_same_access(result.clean, result.mended)
   }
 
@@ -121,7 +121,7 @@ fn Twins.outcomes(self) -> Outcomes {
 
   (clean, mended, plain) = (@clean.progress(), @mended.progress(), @plain.progress())
   prove every team: Text {
-    if @clean.matches == @mended.matches and have_same_drops(@clean, @mended) {
+    if identical(@clean.matches, @mended.matches) and have_same_records(@clean, @mended) {
       clean.standing(team) == mended.standing(team)
         and clean.due_standing(team) == mended.due_standing(team)
     }
@@ -144,8 +144,9 @@ fn Twins.outcomes(self) -> Outcomes {
   Outcomes { clean, mended, plain, kept: @kept }
 }
 
-spec fn have_same_drops(one: Bracket, other: Bracket) -> Bool {
-  every source: Source { one.dropped.get(source) == other.dropped.get(source) }
+spec fn have_same_records(one: Bracket, other: Bracket) -> Bool {
+  identical(one.groups, other.groups)
+    and every source: Source { one.dropped.get(source) == other.dropped.get(source) }
 }
 
 spec fn Bracket.has_unique_codes(self) -> Bool {
@@ -158,10 +159,10 @@ spec fn Twins.differ_only_in_mistake(self) -> Bool {
   @at < @clean.matches.size
     and @clean.matches.size == @mended.matches.size
     and @clean.has_unique_codes()
-    and have_same_drops(@clean, @mended)
+    and have_same_records(@clean, @mended)
     and every code: Text {
       code == @clean.matches[@at].fixture.code
-        or @clean.overturned.get(code) == @mended.overturned.get(code)
+        or identical(@clean.overturned.get(code), @mended.overturned.get(code))
     }
     and every at, game in @clean.matches {
       game.fixture == @mended.matches[at].fixture
@@ -175,14 +176,14 @@ spec fn same_history(one: Bracket, i: Int, other: Bracket, j: Int) -> Bool {
   second = other.matches.get(j) else return false
   code = first.fixture.code
   code == second.fixture.code
-    and first.result == second.result
-    and one.overturned.get(code) == other.overturned.get(code)
+    and identical(first.result, second.result)
+    and identical(one.overturned.get(code), other.overturned.get(code))
 }
 
 spec fn Twins.differ_only_in_kept_exits(self) -> Bool {
   is_in_order(@clean.matches.map(game => game.fixture))
     and @clean.matches.size == @plain.matches.size
-    and have_same_drops(@clean, @plain)
+    and have_same_records(@clean, @plain)
     and every code: Text {
       @agree(@clean.overturned.get(code), @plain.overturned.get(code))
     }
@@ -238,22 +239,34 @@ fn Twins.record(edit self, at: Size, fresh: Result) {
 
   if at == @at { fail NotCovered {} }
 
-  real = @mended.heard_late(at, fresh, fresh.at, fresh.at)
-  if @clean.is_heard_late(at, fresh) {
-    add_differing(edit @kept, real, @plain.heard_late(at, fresh, fresh.at, fresh.at))
+  is_heard_late = @clean.is_heard_late(at, fresh)
+  real = @mended.record_hearing(at, fresh)
+  plain = @plain.record_hearing(at, fresh)
+  @clean.record_keeping_exits(at, real)
+  if is_heard_late { add_differing(edit @kept, real, plain) }
+
+  prove if (old self).differ_only_in_kept_exits() {
+    (old self).clean.leads_on((old self).clean.matches[at].fixture)
+      == (old self).plain.leads_on((old self).plain.matches[at].fixture)
   }
 
-  @clean.record_keeping_exits(at, real)
-  @mended.enter(at, fresh, fresh.at)
-  @plain.enter(at, fresh, fresh.at)
+  prove if (old self).differ_only_in_mistake() {
+    (old self).clean.leads_on((old self).clean.matches[at].fixture)
+      == (old self).mended.leads_on((old self).mended.matches[at].fixture)
+  }
+
+  prove if (old self).differ_only_in_kept_exits() {
+    @agree((old self).clean.matches[at].result, (old self).plain.matches[at].result)
+  }
+
   prove every i, game in @clean.matches {
     game.fixture == (old self).clean.matches[i].fixture
-      and (i == at or game.result == (old self).clean.matches[i].result)
+      and (i == at or identical(game.result, (old self).clean.matches[i].result))
   }
 
   prove every i, game in @plain.matches {
     game.fixture == (old self).plain.matches[i].fixture
-      and (i == at or game.result == (old self).plain.matches[i].result)
+      and (i == at or identical(game.result, (old self).plain.matches[i].result))
   }
 
   prove if (old self).differ_only_in_kept_exits() {
@@ -265,6 +278,8 @@ fn Twins.record(edit self, at: Size, fresh: Result) {
   prove if (old self).differ_only_in_kept_exits() {
     @agree(@clean.matches[at].result, @plain.matches[at].result)
   }
+
+  prove if (old self).differ_only_in_mistake() { same_history(@clean, at, @mended, at) }
 }
 
 // Whether this corrects a result, and doesn't go back to old deadlines.
@@ -276,7 +291,24 @@ fn Bracket.is_heard_late(self, at: Size, fresh: Result) -> Bool {
     and not @puts_back(fixture.code, fresh)
 }
 
+// Returns the result with the exits that it has if it's heard late.
+fn Bracket.record_hearing(edit self, at: Size, fresh: Result) -> Result {
+  claim if succeeds { @has_entered(old self, at, result) }
+  claim if succeeds {
+    (result.winner, result.loser, result.is_tie, result.at)
+      == (fresh.winner, fresh.loser, fresh.is_tie, fresh.at)
+  }
+
+  heard = @heard_late(at, fresh, fresh.at, fresh.at)
+  @enter(at, fresh, fresh.at)
+  prove @matches[at].result is some(saved)
+    and identical(saved, (old self).saved_as((old @matches)[at], heard))
+  heard
+}
+
 fn Bracket.record_keeping_exits(edit self, at: Size, real: Result) {
+  claim if succeeds { @has_entered(old self, at, real) }
+
   is_heard_late = @is_heard_late(at, real)
   @enter(at, real, real.at)
   if is_heard_late and edit @matches[at].result is some(saved) {
@@ -286,6 +318,41 @@ fn Bracket.record_keeping_exits(edit self, at: Size, real: Result) {
   }
 }
 
+// Whether this is `earlier` with that result entered.
+spec fn Bracket.has_entered(self, earlier: Bracket, at: Int, heard: Result) -> Bool {
+  game = earlier.matches.get(at) else return false
+  saved = @matches.get(at)?.result else return false
+  code = game.fixture.code
+  is_repeat = game.result is some(was) and heard.repeats(was)
+  identical(saved, earlier.saved_as(game, heard))
+    and identical(@dropped, earlier.dropped)
+    and identical(@groups, earlier.groups)
+    and @matches.size == earlier.matches.size
+    and every i, other in @matches {
+      other.fixture == earlier.matches[i].fixture
+        and (i == at or identical(other.result, earlier.matches[i].result))
+    }
+    and every other: Text {
+      identical(
+        @overturned.get(other),
+        if other == code and not is_repeat { game.result } else { earlier.overturned.get(other) },
+      )
+    }
+}
+
+spec fn Bracket.saved_as(self, game: Match, heard: Result) -> Result {
+  fresh = Result { winner: heard.winner, loser: heard.loser, at: heard.at, is_tie: heard.is_tie }
+  was = game.result else return fresh
+  if heard.repeats(was) { return was }
+  if @overturned.get(game.fixture.code) is some(earlier) and heard.repeats(earlier) {
+    return earlier
+  }
+
+  if not heard.corrects(was) { return fresh }
+  if not @leads_on(game.fixture) { return fresh.dated_as(was) }
+  Result { ..heard, first_entered: was.first_entered else was.at }
+}
+
 // Adds the teams to which these give different exits.
 fn add_differing(edit teams: Set<Text>, one: Result, other: Result) {
   claim every team in old teams { teams.has(team) }
@@ -293,13 +360,8 @@ fn add_differing(edit teams: Set<Text>, one: Result, other: Result) {
 
   if one.winner_exit != other.winner_exit { teams.add(one.winner) }
   if one.loser_exit != other.loser_exit { teams.add(one.loser) }
-  for team, at in one.group_exits {
-    if other.group_exits.get(team) != at { teams.add(team) }
-  }
-
-  for team, _ in other.group_exits {
-    if not one.group_exits.has(team) { teams.add(team) }
-  }
+  dated = one.group_exits.keys() + other.group_exits.keys()
+  teams.extend(dated.filter(team => one.group_exits.get(team) != other.group_exits.get(team)))
 }
 
 fn Twins.withdraw(edit self, at: Size) {
@@ -313,7 +375,8 @@ fn Twins.withdraw(edit self, at: Size) {
 }
 
 // The draw may add, move, settle or cancel any unplayed match. It has to leave alone those whose
-// results count in either bracket, and can't make a suspended result count.
+// results count in either bracket, and can't make a suspended result count. Draws with groups are
+// only tested.
 fn Twins.redrawn(self, fixtures: [Fixture], now: Moment) -> Twins {
   claim if succeeds and @differ_only_in_mistake() { result.follow(self) }
   claim if succeeds and @differ_only_in_kept_exits() { result.differ_only_in_kept_exits() }
@@ -326,6 +389,8 @@ fn Twins.redrawn(self, fixtures: [Fixture], now: Moment) -> Twins {
     fail NotCovered {}
   }
 
+  if has_groups(@clean.matches) or has_groups(clean.matches) { fail NotCovered {} }
+
   at = clean.position(@clean.matches[@at].fixture.code) else fail NotCovered {}
   prove if @differ_only_in_mistake() {
     every source: Source {
@@ -333,14 +398,14 @@ fn Twins.redrawn(self, fixtures: [Fixture], now: Moment) -> Twins {
     }
   }
 
-  prove if @differ_only_in_mistake() { have_same_drops(clean, mended) }
+  prove if @differ_only_in_mistake() { have_same_records(clean, mended) }
   prove if @differ_only_in_kept_exits() {
     every source: Source {
       is_removed(@clean.matches, fixtures, source) == is_removed(@plain.matches, fixtures, source)
     }
   }
 
-  prove if @differ_only_in_kept_exits() { have_same_drops(clean, plain) }
+  prove if @differ_only_in_kept_exits() { have_same_records(clean, plain) }
   Twins { clean, mended, plain, kept: copy @kept, at }
 }
 

@@ -43,6 +43,12 @@ fn Bracket.takes_place_in(self, group: Str) -> Bool {
 // The times that this correction of the result at this position gives its group's teams, if any.
 fn Bracket.result_exits(self, at: Size, fresh: Result, mistaken: Progress) -> Map<Text, Moment> {
   require at < @matches.size
+  claim every team: Text {
+    if mistaken.exit(team) is some(since) {
+      is_member = @matches[at].fixture.group is some(group) and is_in_group(mistaken, group, team)
+      result.get(team) == if is_member { since } else { none }
+    }
+  }
 
   group = @matches[at].fixture.group else return Map()
   group_exits(@matches, group, mistaken, @progress_with(at, fresh), fresh.at)
@@ -57,6 +63,12 @@ fn group_exits(
   corrected: Progress,
   now: Moment,
 ) -> Map<Text, Moment> {
+  claim every team: Text {
+    if mistaken.exit(team) is some(since) {
+      result.get(team) == if is_in_group(mistaken, group, team) { since } else { none }
+    }
+  }
+
   var exits = Map<Text, Moment>()
   for team, _ in mistaken.decided.tables[group].rows {
     if mistaken.exit(team) is some(since) {
@@ -77,4 +89,8 @@ fn is_suspended(matches: [Match], decided: Decided, team: Str) -> Bool {
       and (played.winner == team or played.loser == team)
       and not decided.has(game.fixture.code)
   })
+}
+
+spec fn is_in_group(reached: Progress, group: Str, team: Text) -> Bool {
+  reached.decided.tables.get(group) is some(standings) and standings.rows.has(team)
 }

@@ -77,12 +77,15 @@ pub fn Progress.new(matches: [Match], dropped: Map<Source, Moment>, stage: Group
 
   decided = decide(matches, stage)
   due_ends = stage.due_ends(stage.games(matches))
-  ends = with_later(stage.order_exits(decided.tables), due_ends)
+  var exits = exit_times(decided, dropped), due_exits = exit_times(backdated(decided), dropped)
+  keep_all_latest(edit exits, stage.order_exits(decided.tables))
+  keep_all_latest(edit exits, due_ends)
+  keep_all_latest(edit due_exits, due_ends)
   Progress {
     decided,
     contenders: find_contenders(matches, decided),
-    exits: with_later(exit_times(decided, dropped), ends),
-    due_exits: with_later(exit_times(backdated(decided), dropped), due_ends),
+    exits,
+    due_exits,
     venues: venues_reached(matches, decided),
   }
 }
@@ -133,11 +136,25 @@ pub fn Result.corrects(self, other: Result) -> Bool {
   @has_teams(other.winner, other.loser) and not @repeats(other)
 }
 
+// This outcome, with the times of the result that it corrects.
+pub fn Result.dated_as(self, other: Result) -> Result {
+  Result {
+    ..self,
+    at: other.at,
+    winner_exit: other.group_exits.get(@winner),
+    loser_exit: other.group_exits.get(@loser),
+    first_entered: other.first_entered,
+    group_exits: other.group_exits,
+  }
+}
+
 pub fn Result.has_teams(self, one: Str, other: Str) -> Bool {
   (@winner == one and @loser == other) or (@winner == other and @loser == one)
 }
 
 fn entrant(source: Source, decided: Decided) -> Str? {
+  claim every team: Text { (result == team) == sends(source, decided, team) }
+
   match source {
     :team(team) => team
     :winner_of(code) | :loser_of(code) => {
@@ -169,7 +186,9 @@ fn counted_results(matches: [Match], take tables: Map<Text, Table>) -> Decided {
 
   // A result counts just if the results that count have put its two teams in its match.
   claim every code, counted in result.results {
-    any game in matches { game.fixture.code == code and game.result == counted }
+    any game in matches {
+      game.fixture.code == code and game.result is some(saved) and identical(saved, counted)
+    }
   }
 
   claim if is_in_order(matches.map(game => game.fixture)) {
@@ -182,7 +201,9 @@ fn counted_results(matches: [Match], take tables: Map<Text, Table>) -> Decided {
   for at, game in matches {
     invariant every code, counted in decided.results {
       any i in 0..at {
-        matches[i].fixture.code == code and matches[i].result == counted
+        matches[i].fixture.code == code
+          and matches[i].result is some(saved)
+          and identical(saved, counted)
       }
     }
 
@@ -209,18 +230,30 @@ fn find_contenders(matches: [Match], decided: Decided) -> Set<Text> {
   claim every team in result { is_awaited(matches, decided, team) }
 
   var contenders = Set<Text>()
-  for game in matches {
+  for at, game in matches {
+    invariant every earlier in matches[..at] {
+      decided.has(earlier.fixture.code)
+        or (has_entrants(contenders, earlier.fixture.home, decided)
+          and has_entrants(contenders, earlier.fixture.away, decided))
+    }
+
     if decided.has(game.fixture.code) { continue }
     add_entrants(edit contenders, game.fixture.home, decided)
     add_entrants(edit contenders, game.fixture.away, decided)
   }
 
   if decided.tables.is_empty() { return contenders }
-  for place in awaited_places(matches, decided) { add_candidates(edit contenders, place, decided) }
+  add_candidates(edit contenders, awaited_places(matches, decided), decided)
   contenders
 }
 
 fn awaited_places(matches: [Match], decided: Decided) -> Set<Place> {
+  claim every place: Place {
+    result.has(place) == any game in matches {
+      not decided.has(game.fixture.code) and game.fixture.takes(:place(place))
+    }
+  }
+
   var places = Set<Place>()
   for game in matches {
     if not decided.has(game.fixture.code) { places.extend(game.fixture.places()) }
@@ -229,10 +262,22 @@ fn awaited_places(matches: [Match], decided: Decided) -> Set<Place> {
   places
 }
 
-fn add_candidates(edit teams: Set<Text>, place: Place, decided: Decided) {
-  standings = decided.tables.get(place.group) else return
-  for team, row in standings.rows {
-    if row.may_finish(place.rank) { teams.add(team) }
+fn add_candidates(edit teams: Set<Text>, places: Set<Place>, decided: Decided) {
+  claim every team: Text {
+    teams.has(team)
+      == ((old teams).has(team) or any place in places { may_take(place, decided, team) })
+  }
+
+  for place in places {
+    invariant every team: Text {
+      teams.has(team)
+        == ((old teams).has(team)
+          or any done in places { not _rest.has(done) and may_take(done, decided, team) })
+    }
+
+    if decided.tables.get(place.group) is some(standings) {
+      standings.add_candidates(edit teams, place.rank)
+    }
   }
 }
 
@@ -253,37 +298,32 @@ fn exit_times(decided: Decided, dropped: Map<Source, Moment>) -> Map<Text, Momen
     if entrant(source, decided) is some(team) { stays_until(result, team, at) }
   }
 
-  claim every _, played in decided.results {
-    stays_until(result, played.winner, played.winner_exit else played.at)
-      and stays_until(result, played.loser, played.loser_exit else played.at)
-  }
-
-  claim every _, played in decided.results {
-    every team, at in played.group_exits { stays_until(result, team, at) }
-  }
+  claim every _, played in decided.results { outlasts(result, played) }
 
   var exits = Map<Text, Moment>()
   for source, at in dropped {
     if entrant(source, decided) is some(team) { keep_latest(edit exits, team, at) }
   }
 
+  spec from_drops = exits
   for _, played in decided.results {
+    invariant every team, at in from_drops { stays_until(exits, team, at) }
+    invariant every other, done in decided.results { _rest.has(other) or outlasts(exits, done) }
+
     keep_latest(edit exits, played.winner, played.winner_exit else played.at)
     keep_latest(edit exits, played.loser, played.loser_exit else played.at)
-    for team, at in played.group_exits { keep_latest(edit exits, team, at) }
+    keep_all_latest(edit exits, played.group_exits)
   }
 
   exits
 }
 
-// Each team's later time.
-pub fn with_later(take exits: Map<Text, Moment>, others: Map<Text, Moment>) -> Map<Text, Moment> {
+pub fn keep_all_latest(edit exits: Map<Text, Moment>, others: Map<Text, Moment>) {
   claim every team: Text {
-    result.get(team) == later((old exits).get(team), others.get(team))
+    exits.get(team) == later((old exits).get(team), others.get(team))
   }
 
   for team, at in others { keep_latest(edit exits, team, at) }
-  exits
 }
 
 fn keep_latest(edit exits: Map<Text, Moment>, team: Str, at: Moment) {
@@ -339,12 +379,13 @@ pub proof fn nobody_is_out_while_a_match_is_possible(
   at: Int,
   team: Text,
 ) {
-  claim if may_play(matches, Progress(matches, dropped, stage).decided, at, team) {
-    Progress(matches, dropped, stage).standing(team) is :competing
+  claim if Progress(matches, dropped, stage) returns reached {
+    if may_play(matches, reached.decided, at, team) { reached.standing(team) is :competing }
   }
 
-  progress = Progress(matches, dropped, stage)
-  possible_teams_contend(progress.contenders, matches, progress.decided, at + 1, team)
+  if Progress(matches, dropped, stage) returns reached {
+    possible_teams_contend(reached.contenders, matches, reached.decided, at + 1, team)
+  }
 }
 
 proof fn possible_teams_contend(

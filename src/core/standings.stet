@@ -104,3 +104,9 @@ spec fn later(one: Moment?, other: Moment?) -> Moment? {
   second = other else return one
   max(first, second)
 }
+
+spec fn outlasts(exits: Map<Text, Moment>, played: Result) -> Bool {
+  stays_until(exits, played.winner, played.winner_exit else played.at)
+    and stays_until(exits, played.loser, played.loser_exit else played.at)
+    and every team, at in played.group_exits { stays_until(exits, team, at) }
+}
