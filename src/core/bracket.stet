@@ -1,5 +1,5 @@
 // A championship's matches and results, and the ways that they can change.
-part corrections, drops, late_corrections, orders
+part corrections, drops, group_corrections, late_corrections, orders
 
 import server/store
 import ./absences { Absences, note_absences, was_in }

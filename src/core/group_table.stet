@@ -18,7 +18,26 @@ pub data Score { played: Size = 0, left: Size = 0, points: Size = 0 }
 
 pub type Scores = Map<Text, Score>  // by team
 
+pub fn scores(games: [Game]) -> Scores {
+  claim every team: Text { is_score_of(result, team, games) }
+
+  var all: Scores = Map()
+  for at, game in games {
+    invariant every team: Text { is_score_of(all, team, games[..at]) }
+
+    add_game(edit all, game)
+  }
+
+  all
+}
+
 pub fn add_game(edit all: Scores, game: Game) {
+  claim every team: Text {
+    (before, after) = (score_in(old all, team), score_in(all, team))
+    after.points == before.points + game.points_for(team)
+      and after.left == before.left + game.left_for(team)
+  }
+
   add_side(edit all, game.home, game.outcome?.home)
   add_side(edit all, game.away, game.outcome?.away)
 }
@@ -79,6 +98,23 @@ pub type Table {
   }
 
 pub fn Table.new(all: Scores, points: Points, order: read Order?) -> Table {
+  claim every team: Text { result.rows.has(team) == all.has(team) }
+  claim every team, row in result.rows {
+    is_row_of(row, team, all[team])
+      and if result.is_ordered {
+        row.best == row.worst and order is some(given) and given.teams.get(row.best - 1) == team
+      } else {
+        has_span(row, all[team], all.values(), points)
+      }
+  }
+
+  // An order counts just while the group is finished, with the same teams and points.
+  claim result.is_ordered
+    == (order is some(given) and every team: Text {
+      given.points.get(team) == all.get(team)?.points
+        and not (all.get(team) is some(own) and own.left > 0)
+    })
+
   is_finished = all.all((_, score) => score.left == 0)
   fixed = if is_finished and order is some(given) and given.fits(all) { order } else { none }
 
@@ -129,11 +165,26 @@ fn Score.span(self, all: [Score], points: Points) -> (Int, Int) {
 }
 
 fn Order.fits(self, all: Scores) -> Bool {
-  @points.size == all.size and all.all((team, score) => @points.get(team) == score.points)
+  @points.all((team, _) => all.has(team))
+    and all.all((team, score) => @points.get(team) == score.points)
 }
 
 // Checks an order against this table.
 pub fn Table.order(self, teams: [Text], now: Moment) -> Order {
+  claim if succeeds {
+    @is_finished and result.teams == teams and teams.size == @rows.size
+  }
+
+  claim if succeeds {
+    every team, _ in @rows { teams.has(team) }
+  }
+
+  claim if succeeds {
+    every i in 0..teams.size {
+      every j in 0..i { @rows[teams[i]].points <= @rows[teams[j]].points }
+    }
+  }
+
   if not @is_finished { fail OrderRefusal.group_unfinished }
   if teams.size != @rows.size or @rows.any((team, _) => not teams.has(team)) {
     fail OrderRefusal.wrong_order

@@ -1,7 +1,7 @@
 // What a championship's groups need, apart from their matches.
 import ./draw { Place }
 import ./group_history { History }
-import ./group_table { Award, Game, Order, Outcome, Points, Scores, Table, add_game }
+import ./group_table { Award, Game, Order, Outcome, Points, Table, scores }
 import ./progress { Decided, Match, Result, keep_all_latest }
 
 pub data Groups {
@@ -43,11 +43,11 @@ fn award(played: Result, team: Str, points: Points) -> Award {
 
 // By group. One that has no matches has no table.
 pub fn Groups.tables(self, games: [Game]) -> Map<Text, Table> {
-  var all = Map<Text, Scores>()
-  for game in games { add_game(edit all.get_or_insert(game.group, Map()), game) }
-
   var tables = Map<Text, Table>()
-  for group, scores in all { tables[group] = Table(scores, @points, @orders.get(group)) }
+  for group, own in games.group_by(game => game.group) {
+    tables[group] = Table(scores(own), @points, @orders.get(group))
+  }
+
   tables
 }
 

@@ -1,4 +1,4 @@
-import ./bracket { Bracket }
+import ./bracket { Bracket, Change }
 import ./draw { Fixture }
 import ./samples { drawn, fixture, hour, in_group, place, round_robin, with_final }
 
@@ -163,4 +163,20 @@ test "an order that was replaced has no effect after that" {
 
   cup.give_order("g", ["x", "y", "n", "z"], hour(95))
   expect cup.exits() == "95 in in 50"
+}
+
+test "the proofs of late corrections cover ties, and date a group's teams by their real exits" {
+  var cup = after_g5(with_final())
+  cup.record(5, "y", "x", hour(60))
+  right = Result { winner: "y", loser: "x", at: hour(60) }
+  wrong = Result { ..right, is_tie: true }
+  changes: List<Change> = [:tie(3, "x", "z", hour(75)), :entry(3, "x", "z", hour(76))]
+  undone =
+    bracket.reinstating_late_leaves_no_trace(cup, 5, right, wrong, hour(70), changes, hour(90))
+  expect undone.mended.exit("n") == hour(60)
+
+  // n was really in when another result was corrected, as the first question in NOTES.md says.
+  second: List<Change> = [:entry(4, "z", "n", hour(80))]
+  kept = bracket.reinstating_late_leaves_no_trace(cup, 5, right, wrong, hour(70), second, hour(90))
+  expect kept.kept.keys() == ["n"] and kept.mended.exit("n") == hour(80)
 }

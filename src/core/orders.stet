@@ -50,6 +50,14 @@ fn Bracket.result_exits(self, at: Size, fresh: Result, mistaken: Progress) -> Ma
     }
   }
 
+  claim every team: Text {
+    if @matches[at].fixture.group is some(group)
+        and is_in_group(mistaken, group, team)
+        and not is_suspended(@matches, mistaken.decided, team) {
+      result.get(team) == (mistaken.exit(team) else fresh.at)
+    }
+  }
+
   group = @matches[at].fixture.group else return Map()
   group_exits(@matches, group, mistaken, @progress_with(at, fresh), fresh.at)
 }
@@ -66,6 +74,12 @@ fn group_exits(
   claim every team: Text {
     if mistaken.exit(team) is some(since) {
       result.get(team) == if is_in_group(mistaken, group, team) { since } else { none }
+    }
+  }
+
+  claim every team: Text {
+    if is_in_group(mistaken, group, team) and not is_suspended(matches, mistaken.decided, team) {
+      result.get(team) == (mistaken.exit(team) else now)
     }
   }
 
