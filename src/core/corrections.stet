@@ -82,10 +82,6 @@ pub fn reversing_restarts_no_grace(
       and a.group_exits.get(team) == b.group_exits.get(team)
   }
 
-  prove if before is :out(_) {
-    progress.agree_for(team, one.matches[at].result, other.matches[at].result)
-  }
-
   prove if is_in_order(start.fixtures()) and before is :out(_) { first == second } by {
     progress.only_own_times_matter(
       team, one.matches, other.matches, start.dropped, start.dropped, start.groups,

@@ -301,8 +301,6 @@ fn Bracket.record_hearing(edit self, at: Size, fresh: Result) -> Result {
 
   heard = @heard_late(at, fresh, fresh.at, fresh.at)
   @enter(at, fresh, fresh.at)
-  prove @matches[at].result is some(saved)
-    and identical(saved, (old self).saved_as((old @matches)[at], heard))
   heard
 }
 

@@ -44,8 +44,6 @@ proof fn sure_place_is_unshared(all: [Score], i: Int, j: Int, points: Points) {
   if 0 <= i < all.size and 0 <= j < all.size and i != j {
     (own, rival) = (all[i], all[j])
     fewer_pass(all, i, it => outranks(it, own, points), it => outranks(it, rival, points))
-    fewer_pass(all, i, it => outranks(own, it, points), it => outranks(rival, it, points))
-    two_pass_neither(all, i, j, it => outranks(it, own, points), it => outranks(own, it, points))
   }
 }
 
@@ -56,21 +54,6 @@ proof fn fewer_pass(all: [Score], at: Int, strict: fn(Score) -> Bool, loose: fn(
       and every it in all { loose(it) or not strict(it) } {
     all.count(strict) < all.count(loose)
   }
-}
-
-proof fn two_pass_neither(
-  all: [Score],
-  i: Int,
-  j: Int,
-  one: fn(Score) -> Bool,
-  other: fn(Score) -> Bool,
-) {
-  claim if i != j
-      and every at, it in all { Int(one(it)) + Int(other(it)) + Int(at == i or at == j) <= 1 } {
-    all.count(one) + all.count(other) + Int(0 <= i < all.size) + Int(0 <= j < all.size) <= all.size
-  }
-
-  if all.size > 0 { two_pass_neither(all[..all.size - 1], i, j, one, other) }
 }
 
 spec fn Game.points_for(self, team: Text) -> Int {

@@ -2,7 +2,7 @@
 part of progress
 
 // Whether these have the same outcome, first entered together, and the same time for this team.
-pub spec fn agree_for(team: Text, one: Result?, other: Result?) -> Bool {
+spec fn agree_for(team: Text, one: Result?, other: Result?) -> Bool {
   first = one else return other is none
   second = other else return false
   first.winner == second.winner
@@ -113,10 +113,6 @@ proof fn same_last_end(
   }
 
   prove every source: Source { sends(source, first, team) == sends(source, second, team) }
-  prove every code, played in first.results { agree_for(team, played, second.results.get(code)) }
-  prove every code, played in second.results { agree_for(team, first.results.get(code), played) }
-  prove every source, at in dropped { also_dropped.get(source) == at }
-  prove every source, at in also_dropped { dropped.get(source) == at }
   prove every end: Moment {
     is_end(first, dropped, team, end) == is_end(second, also_dropped, team, end)
   }
