@@ -36,6 +36,8 @@ fn set_up_customer(name: Str) -> Customer {
   nor.set("/athletes/{squad.athlete}", json.object().put("name", name).put("teams", teams).finish())
   nor.set("/staff/{squad.coach}", json.object().put("name", name).finish())
   expect cup.by(manager).rank([squad.physio, squad.coach, squad.cook]).status() == 200
+  booked = cup.by(manager).transfer(squad.physio, squad.cook).text_at("id")
+  expect nor.by(manager).delete("/transfers/{booked}").status() == 204
   expect cup.by(manager).transfer(squad.physio, squad.cook).status() == 201
   for guess in ["win", "lose", "tie"] { expect nor.get("/preview?{guess}=nor").status() == 200 }
 

@@ -329,3 +329,20 @@ test "a preview follows the table, and can be of a tie" with scenarios {
     expect refusal(cup.get("/delegations/den/preview?tie=w")) == "400 contradiction"
   })
 }
+
+test "a championship can be founded with its points" with scenarios {
+  with_server(() => {
+    client = scenes.sign_up("olga")
+    id = client.post("/championships", `{"name":"Cup","points":{"win":5,"tie":0}}`).text_at("id")
+    cup = Desk { client, path: "/championships/{id}" }
+    cup.set("/sites/hall", `{"name":"Hall","kind":"venue"}`)
+    cup.set("/delegations/nor", `{"name":"Norway"}`)
+    for team in ["n", "x"] {
+      cup.set("/delegations/nor/teams/{team}", `{"name":"Team","sites":[]}`)
+    }
+
+    cup.set("/matches", draw_body(round_robin()[..1]))
+    cup.enter_at(10, "g1", "x", "n")
+    expect cup.rows() == ["x 1 5 1 1", "n 1 0 2 2"]
+  })
+}

@@ -21,12 +21,17 @@ pub fn add_routes(edit router: http.Router<Text>) {
 // The loser is named too, so that a result can't land on a team that a correction has just put in
 // the match.
 data SentResult is Json { winner: Code?, loser: Code?, tied: (Code, Code)? }
-  where (winner is none) == (loser is none) and (winner is none) != (tied is none),
-    "must have either a winner and a loser, or two tied teams"
 
 fn SentResult.teams(self) -> (Code, Code) {
-  if @winner is some(winner) and @loser is some(loser) { return (winner, loser) }
-  @tied else panic("a result with no winner is a tie")
+  if @tied is some(teams) {
+    error.check(@winner is none and @loser is none, "a tie has no winner or loser")
+    return teams
+  }
+
+  (
+    error.check_field("winner", @winner, "is needed"),
+    error.check_field("loser", @loser, "is needed"),
+  )
 }
 
 fn record(
@@ -36,10 +41,10 @@ fn record(
   code: Code,
   sent: SentResult,
 ) -> Response {
+  (winner, loser) = sent.teams()
   database.write(request, caller, (state, tx) => {
     var drawn = access.organizer(state, tx, championship).bracket(state)
     at = error.found(drawn.position(code))
-    (winner, loser) = sent.teams()
     drawn.record(at, winner, loser, tx.now, is_tie: sent.tied is not none) catch refusal {
       fail explain(refusal)
     }

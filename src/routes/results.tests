@@ -44,6 +44,8 @@ test "a group match can end in a tie, and no other can" with scenarios {
     ] {
       expect cup.put("/matches/semi1/result", bad).status() == 400
     }
+
+    expect cup.put("/matches/semi2/result", `{"winner":"fra"}`).text_at("field") == "loser"
   })
 }
 
