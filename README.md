@@ -1,6 +1,6 @@
 # Accreditation Until Elimination
 
-An HTTP service for championship passes. Organizers enter the bracket, the results and a scale that links staff to athletes. Venues open as teams advance, access winds down after elimination, and each delegation's ranked list decides which staff stay. Delegations can transfer passes overnight, and preview a win or a loss. [NOTES.md](NOTES.md) has the finer rules.
+An HTTP service for championship passes. Organizers enter the groups and the bracket, the results and a scale that links staff to athletes. Venues open as teams advance, access winds down after elimination, and each delegation's ranked list decides which staff stay. Delegations can transfer passes overnight, and preview a win, a loss or a tie. [NOTES.md](NOTES.md) has the finer rules.
 
 ## Running it
 
@@ -45,6 +45,7 @@ api GET $C/sites/village/passes/$COACH
 | `scale` | `[]` | Rising steps. `{"athletes":4,"staff":3}` allows 3 staff while at least 4 athletes compete |
 | `grace_hours` | `{"venue":4,"training_hall":24,"housing":48}` | How long each kind of site stays open after elimination |
 | `time_zone`, `changeover_hour` | `"UTC"`, `4` | When transfers take effect each night |
+| `points` | `{"win":3,"tie":1}` | What a group match gives: whole numbers, with 0 ≤ tie < win ≤ 100. They can't change while a group match has a result (409 `in_use`) |
 
 The other routes are below `/championships/ID`, and `D` stands for `/delegations/CODE`. Organizers may use them all. You choose each code, from lower-case letters, digits, `-` and `_`. A person's id is their pass.
 
@@ -58,26 +59,38 @@ The other routes are below `/championships/ID`, and `D` stands for `/delegations
 | `GET`, `POST D/athletes`; `PUT`, `DELETE D/athletes/ID` | `name`, `teams` | its managers, to read |
 | `GET`, `POST D/staff`; `PUT`, `DELETE D/staff/ID` | `name`, `transferable` | its managers, to read |
 | `GET`, `PUT`, `PATCH /matches` | `matches`. PUT replaces the draw; PATCH replaces or appends some | any role, to read |
-| `PUT`, `DELETE /matches/CODE/result` | `winner`, `loser`. PUT again to correct it | |
+| `PUT`, `DELETE /matches/CODE/result` | `winner` and `loser`, or in a group, two teams that `tied`. PUT again to correct it | |
+| `GET /groups/CODE` | Its `table`, and any `order` | any role |
+| `PUT`, `DELETE /groups/CODE/order` | `teams`: the final order. PUT again to correct it | |
 | `GET D/passes` | The allowance, and each pass's `status` (`active`, `grace`, `inactive`) and `doors` | its managers |
 | `PUT D/ranking` | `staff`: every id, with those who stay longest first | its managers |
 | `GET`, `POST D/transfers`; `DELETE D/transfers/ID` | `from`, `to` | its managers |
-| `GET D/preview?win=TEAM&lose=TEAM` | The passes `before` and `after` those teams' next matches, and which `changed` | its managers |
+| `GET D/preview?win=TEAM&lose=TEAM&tie=TEAM` | The passes `before` and `after` those teams' next matches, and which `changed` | its managers |
 | `GET /sites/CODE/passes/ID` | Whether to `admit` the holder now | gates |
 
-A match's `home` and `away` each list sources: `{"team":CODE}`, or `{"winner_of":CODE}` or `{"loser_of":CODE}` for a match listed earlier. So a bronze match takes the `loser_of` each semifinal. Several sources on a side are an open choice, such as a lucky loser or a group's winner. They all stay in until you PATCH that side down to one.
+A match's `home` and `away` each list sources: `{"team":CODE}`, or `{"winner_of":CODE}` or `{"loser_of":CODE}` for a match listed earlier. So a bronze match takes the `loser_of` each semifinal. Several sources on a side are an open choice, such as a lucky loser. They all stay in until you PATCH that side down to one.
 
 A refusal is `{"error":CODE,"message":TEXT}`.
+
+### Groups
+
+A match with `"group":"g"` is in group g, and names one team on each side. A group has up to 32 teams. A match that's listed after all of the group's can take a source such as `{"place":{"group":"g","rank":2}}`, which is whoever finishes second. A draw that breaks those rules gets 400 `bad_group`, and a tie outside a group gets 409 `no_tie`.
+
+The table has each `team`, with `played`, `points`, and its `best` and `worst` place. One team is surely above another if it has more points than the other would have by winning all its remaining group matches. `best` is 1 plus the number surely above the team, and `worst` is the group's size less the number that it's surely above. A team is in while an undecided match takes any place from its best to its worst, and gets that match's venue once the place is both. **This can keep a hopeless team in a little longer,** since teams are compared two at a time, and the points that its rivals have yet to share between them aren't counted.
+
+Level teams share their places until an organizer gives the final order. That needs a result for every match in the group (409 `group_unfinished`), and each team once, with none above one that has more points (409 `wrong_order`). The group shows it as `order`, with `teams` and `counts`. It counts only while the group is finished with the teams and points that it was given for.
 
 ## What's proved, and what isn't
 
 Proved, of the functions in src/core:
-- **Who is in.** A team is never out while any run of results and choices could still give it a match. Once it has none left, it's out from its last result or from when a new draw passed it over, whichever is later. A corrected result is dated as below. A result counts just if its two teams are the ones in its match. A new draw that's accepted undoes no result that counts. Which draws are accepted is only tested.
+- **Who is in.** A team is never out while any run of results and choices could still give it a match. For a place in a group, that goes by its best and worst. Once it has none left, it's out from its last result, from when a new draw passed it over, or from the time that its groups give it, whichever is latest. That a group's time is that of the result, order or draw that left it no place is only tested. A corrected result is dated as below. A result counts just if its two teams are the ones in its match, and it isn't a tie outside a group. A new draw that's accepted undoes no result that counts. Which draws are accepted is only tested.
+- **Groups.** However a group's remaining matches and its order turn out, each team finishes between its best and worst place, which are as defined above. No two teams fill one place, and a place that's filled is out of every other team's reach. An order counts just while the group is finished with the same teams and points, and then fixes every place. One is accepted only if it lists each team once, and none above one with more points. Gathering a group's matches and giving each its points, the `played` column, the order of the rows, and when else an order is accepted are only tested.
 - **Athletes.** A pass is active just while one of its holder's teams is in. It opens a site just if one of those teams has that site, and is in or within that site's grace. A team has its own housing and training halls, and the venue of each match that it has played or is sure to.
 - **Staff.** The allowance is the scale's number for the athletes still competing, and the active passes are exactly that many from the top of the list, or all of a shorter one. A pass opens a site just if that's open to one of the delegation's teams, and its place is within the allowance or was less than that site's grace ago, either as the results really stood or with each corrected result dated from when its match was first entered. So once the athletes' grace at a site has ended, it admits nobody below the allowance.
 - **Gates.** Each door's `until` is exactly when it shuts, unless there's a transfer or another change first. An inactive pass opens nothing. A lookup in a delegation finds each of its passes, as its list has them. Whether a pass that isn't active is called `grace` or `inactive` is otherwise only tested.
-- **Corrections.** A result that counts can always be reversed. Reversing a wrong result leaves every team's standing, venues and time of exit as if only the right one had been entered: at the mistake if the match leads nowhere, and otherwise at the correction or, for a team that was out by then, when it went out. So how late a result is reversed makes no difference to a team that's already out. Putting back a result that was wrongly reversed, or withdrawing one that was wrongly entered, leaves them as if there had been no mistake. Any number of other results, corrections, withdrawals and new draws may come in between, such as one that settles an open choice, if each would be accepted both with the mistake and without. If one of those reverses another result, for a team whose exit the mistake had changed, that result is dated for that team by the exit that it really had, and no other team is affected. The proof leaves out a draw that changes a played match or makes a suspended result count, and a result that only the mistake made possible. Those are only tested. All of this is about teams.
-- **Staff after a correction.** However many mistakes overlap, reversing a result lets no staff place be held for longer than it would have been without the correction, unless the right results give it that long. The proof leaves out putting a result back, and a clock that has been set back. If a result is wrongly reversed and put back with nothing in between, each team counts for staff as it did up to the mistake. That each place gets exactly the time that NOTES.md says, and so all that's due to it, is only tested.
+- **Corrections.** A result that counts can always be reversed. Correcting a wrong result, to or from a tie too, leaves every team's standing, venues and time of exit as if only the right one had been entered: at the mistake if the match leads nowhere, and otherwise at the correction or, for a team that was out by then, when it went out. So how late a result is corrected makes no difference to a team that's already out. Putting back a result that was wrongly changed, or withdrawing one that was wrongly entered, leaves them as if there had been no mistake. Any number of other results, corrections, withdrawals and new draws may come in between, such as one that settles an open choice, if each would be accepted both with the mistake and without. If one of those corrects another result, for a team whose exit the mistake had changed, that result is dated for that team by the exit that it really had, and no other team is affected. The proof leaves out an order, a draw that has groups, changes a played match or makes a suspended result count, and a result that only the mistake made possible. Those are only tested. All of this is about teams.
+- **Corrections in a group.** Unless it goes back to old deadlines, correcting a group's result shortens the grace of none of its teams that stays out, and one that it puts out gets all of its grace, if it has no suspended result. An order that's wrongly changed and put back, with nothing in between, leaves every team as it was. What other corrections of an order do, to teams and to staff, is only tested.
+- **Staff after a correction.** However many mistakes overlap, correcting a result lets no staff place be held for longer than it would have been without the correction, unless the right results give it that long. The proof leaves out putting a result back, and a clock that has been set back. If a result or an order is wrongly changed and put back with nothing in between, each team counts for staff as it did up to the mistake. That each place gets exactly the time that NOTES.md says, and so all that's due to it, is only tested.
 - **Transfers.** Applying them adds and loses nobody, moves only transferable passes, and moves nobody before their transfer is due. One is booked only from a transferable pass within the allowance to one outside it, if neither has another waiting. That a fair one is booked, that it's due at the changeover, and that the two then swap are only tested.
 - **Rankings.** Play has begun just if a match has started or has a result. A ranking adds and loses nobody. One that passes the check for managers changes nobody's doors, and takes nobody across the allowance, as it is now or as it was before any place went out. That the route makes that check, accepts a harmless ranking and saves the order that was sent is only tested.
 - **Previews.** A team's next match is the earliest undecided one that it's sure to play, and a preview is as of the start of the last of those, or now if that's later. That it shows what the results would do is only tested.
@@ -90,4 +103,4 @@ Proved, of the server:
 
 Checked on every write, and not proved: a championship keeps an organizer, and the quotas on championships, roles, sites and delegations.
 
-Only tested: the routes that feed the core and send its answers, the other quotas, taking results when memory is nearly full, and surviving crashes and simultaneous requests. The core is also compared with a plain model on random tournaments, which have several delegations, wide steps in the scale, corrections, new draws, rankings, transfers and previews.
+Only tested: the routes that feed the core and send its answers, the other quotas, taking results and orders when memory is nearly full, and surviving crashes and simultaneous requests. The core is also compared with a plain model on random tournaments, which have several delegations, wide steps in the scale, groups, ties, orders, corrections, new draws, rankings, transfers and previews.
