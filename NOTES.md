@@ -49,7 +49,7 @@
 - A group's teams are those in its matches, each of whose sides is one named team. A match can take only a place that a group has, and is listed after all of that group's matches.
 - A team is in while an undecided match takes any place from its best to its worst. It fills a place once that's both, and only then is it sure to play there.
 - The points can't change while a group match has a result. Sending the same ones again is no change.
-- An order is kept until it's withdrawn or replaced, or all of its group's matches are canceled. It counts only while the group is finished, with the teams and points that it was given for.
+- An order is kept until it's withdrawn or replaced, or its group has no matches. It counts only while the group is finished, with the teams and points that it was given for.
 - A new draw undoes a result, and so is refused, if it takes a tie out of every group, or leaves a team unsure of the place that it played a match in.
 - Changing a group result, or an order that counts, is a correction for all of the group's teams and their staff, and every rule above applies to it. It leads somewhere if any match takes one of the group's places. An order that replaces one that doesn't count is a new one, and gives fresh grace.
 - If a mistake put a team out sooner than the right result or order would have, correcting it gives the team that later time.
