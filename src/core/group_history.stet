@@ -6,11 +6,14 @@ import ./group_table { Game, Order, Points, Row, Scores, Table, add_game, remove
 
 data Spell<T> { item: T, from: Moment, until: Moment }
 
+// A place that a draw let go. If its match had been played, that put nobody out.
+data Release { rank: Int, was_played: Bool }
+
 pub type History {
   joined: Map<Text, Moment> = Map(),  // when each of its matches was drawn, by code
-  former: List<Spell<Game>> = [],     // the matches that have left it, as they were then
-  taken: Map<Int, Moment> = Map(),    // since when a match has taken each place, by rank
-  released: List<Spell<Int>> = [],    // the earlier times that a place was taken
+  former: List<Spell<Game>> = [],  // the matches that have left it, as they were then
+  taken: Map<Int, Moment> = Map(),  // since when a match has taken each place, by rank
+  released: List<Spell<Release>> = [],  // the earlier times that a place was taken
   replaced: List<Spell<Order>> = [],  // the orders that had stopped counting when another was given
 }
 
@@ -21,9 +24,9 @@ pub fn History.new() -> History { History {} }
 // A match takes the place at this rank, if none did already.
 pub fn History.offer(edit self, rank: Int, now: Moment) { _ = @taken.get_or_insert(rank, now) }
 
-pub fn History.release(edit self, rank: Int, until: Moment) {
+pub fn History.release(edit self, rank: Int, until: Moment, was_played: Bool = false) {
   from = @taken.swap_remove(rank) else panic("only a place that was taken is released")
-  @released.push(Spell { item: rank, from, until })
+  @released.push(Spell { item: Release { rank, was_played }, from, until })
 }
 
 pub fn History.retire(edit self, order: Order, now: Moment) {
@@ -57,10 +60,10 @@ pub fn History.forget_team(edit self, team: Str) {
   }
 }
 
-type Step = add(Game) | remove(Game) | open(rank: Int) | close(rank: Int) | give(Order?)
+type Step = add(Game) | remove(Game) | open(rank: Int) | close(Release) | give(Order?)
 
 // By team, the last time that it was in line for a place that a match took, with none of its own
-// group matches left, and then lost its last such place or had one released.
+// group matches left, and then lost its last such place or had one passed over.
 pub fn History.ends(self, games: [Game], points: Points, order: read Order?) -> Map<Text, Moment> {
   var ends = Map<Text, Moment>()
   var scores: Scores = Map(), ranks = List<Int>(), given: Order? = none, in_line = Map<Text, Row>()
@@ -71,15 +74,17 @@ pub fn History.ends(self, games: [Game], points: Points, order: read Order?) -> 
         :add(game) => add_game(edit scores, game)
         :remove(game) => remove_game(edit scores, game)
         :open(rank) => ranks.push(rank)
-        :close(rank) => _ = ranks.remove(ranks.find(rank) else panic("a place opens first"))
+        :close(it) => _ = ranks.remove(ranks.find(it.rank) else panic("a place opens first"))
         :give(next) => given = next
       }
     }
 
     still = teams_in_line(scores, ranks, points, given)
+    closed = together.filter_map(((_, step)) => if step is :close(it) { it } else { none })
     for team, row in in_line {
-      is_released = together.any(((_, step)) => step is :close(rank) and row.may_finish(rank))
-      if is_released or not still.has(team) { ends[team] = together[0].0 }
+      is_passed_over = closed.any(it => not it.was_played and row.may_finish(it.rank))
+      has_played = closed.any(it => it.was_played and row.best == it.rank and row.worst == it.rank)
+      if is_passed_over or not (still.has(team) or has_played) { ends[team] = together[0].0 }
     }
 
     in_line = still
@@ -112,7 +117,7 @@ fn History.steps(self, games: [Game], order: read Order?) -> List<(Moment, Step)
 
   for rank, from in @taken { steps.push((from, :open(rank))) }
   for spell in @released {
-    steps.push((spell.from, :open(spell.item)))
+    steps.push((spell.from, :open(spell.item.rank)))
     steps.push((max(spell.from, spell.until), :close(spell.item)))
   }
 

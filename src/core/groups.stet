@@ -2,7 +2,7 @@
 import ./draw { Place }
 import ./group_history { History }
 import ./group_table { Award, Game, Order, Outcome, Points, Table, scores }
-import ./progress { Decided, Match, Result, keep_all_latest }
+import ./progress { Decided, Match, Result, awaited_places, keep_all_latest }
 
 pub data Groups {
   points: Points = Points {},
@@ -105,7 +105,7 @@ pub fn Groups.note_draw(
   was: [Match],
   decided: Decided,
   matches: [Match],
-  passed_over: Set<Place>,
+  take passed_over: Set<Place>,
   now: Moment,
 ) {
   claim identical(self, Groups { ..old self, histories: @histories })
@@ -115,13 +115,24 @@ pub fn Groups.note_draw(
 
   before = @games(was).group_by(game => game.group)
   after = @games(matches).group_by(game => game.group)
+
+  // Moving a played match in or out can put a team in quite another place, so the places that
+  // undecided matches were waiting for are taken afresh.
+  reshuffled = Set.of(
+    before.keys()
+      .filter(group => played_games(before[group]) != played_games(after.get(group) else []))
+  )
+  passed_over.extend(
+    awaited_places(was, decided).keys().filter(place => reshuffled.has(place.group))
+  )
+
   taken = Set.of(matches.flat_map(game => game.fixture.places()))
   for place in passed_over { @histories[place.group].release(place.rank, now) }
 
-  // Naming the team that has played in a place mustn't start its grace again.
-  for place, at in last_played(was, decided) {
+  // Any others that are let go were only in matches that have been played.
+  for place in Set.of(was.flat_map(game => game.fixture.places())) {
     if not taken.has(place) and not passed_over.has(place) {
-      @histories[place.group].release(place.rank, at)
+      @histories[place.group].release(place.rank, now, was_played: true)
     }
   }
 
@@ -134,16 +145,8 @@ pub fn Groups.note_draw(
   @histories.retain((_, history) => not history.is_empty())
 }
 
-// For each place, when the last result was first entered of a match that took it.
-fn last_played(matches: [Match], decided: Decided) -> Map<Place, Moment> {
-  var times = Map<Place, Moment>()
-  for game in matches {
-    played = decided.get(game.fixture.code) else continue
-    at = played.first_entered else played.at
-    for place in game.fixture.places() { times[place] = max(times.get(place) else at, at) }
-  }
-
-  times
+fn played_games(games: [Game]) -> List<Game> {
+  games.filter(game => game.outcome is not none).sorted_by(game => game.code[..])
 }
 
 pub fn Groups.forget_team(edit self, team: Str) {

@@ -55,6 +55,17 @@ test "naming the teams of a final that has been played gives them no new grace" 
   expect cup.redrawn(round_robin() + [final], hour(200)).exits() == "70 70 60 50"
 }
 
+test "nor does it cut the grace of a team that went out after that final" {
+  var cup = after_g5(with_final())
+  cup.record(5, "x", "y", hour(60), is_tie: true)
+  cup.give_order("g", ["x", "n", "y", "z"], hour(65))
+  cup.record(6, "x", "n", hour(70))
+  cup.withdraw_order("g")
+  cup.give_order("g", ["x", "n", "y", "z"], hour(90))
+  final = fixture("final", "arena", 900, [:team("x")], [:team("n")])
+  expect cup.redrawn(round_robin() + [final], hour(100)).exits() == "70 70 90 50"
+}
+
 test "a withdrawn result puts nobody out, and gives fresh grace when it's entered again" {
   var cup = after_g5(with_final())
   cup.record(5, "y", "x", hour(60))
@@ -179,4 +190,25 @@ test "the proofs of late corrections cover ties, and date a group's teams by the
   second: List<Change> = [:entry(4, "z", "n", hour(80))]
   kept = bracket.reinstating_late_leaves_no_trace(cup, 5, right, wrong, hour(70), second, hour(90))
   expect kept.kept.keys() == ["n"] and kept.mended.exit("n") == hour(80)
+}
+
+test "a draw puts a team out if it moves it to a place whose match has been played" {
+  pool = [in_group("g1", 10, "x", "n"), in_group("g2", 20, "x", "n")]
+  final = fixture("final", "arena", 900, [place(1)], [:team("w")])
+  var cup = drawn(pool + [final])
+  cup.record(0, "x", "n", hour(10))
+  cup.record(1, "n", "x", hour(20))
+  playoff = fixture("g2", "hall", 20, [place(1)], [place(2)])
+  expect cup.redrawn([pool[0], playoff, final], hour(30)).exits() == "30 in in in"
+}
+
+test "a draw that swaps the places of two who have played the final gives them no new grace" {
+  pool = [in_group("g1", 10, "x", "n"), Fixture { ..in_group("g2", 20, "x", "n"), group: "h" }]
+  final = with_final()[6]
+  var cup = drawn(pool + [final])
+  cup.record(0, "x", "n", hour(10))
+  cup.record(1, "n", "x", hour(20))
+  cup.record(2, "n", "x", hour(30))
+  swapped = [Fixture { ..pool[0], group: "h" }, Fixture { ..pool[1], group: "g" }, final]
+  expect cup.redrawn(swapped, hour(200)).exits() == "30 30 in in"
 }

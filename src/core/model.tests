@@ -34,7 +34,12 @@ pub data Ruling {
 }
 
 // A draw that has been replaced, with the last results of the matches that have left its groups.
-pub data OldDraw { draw: List<Fixture>, until: Moment, left: Map<Text, List<Entry>> = Map() }
+pub data OldDraw {
+  draw: List<Fixture>,
+  played: List<Fixture>,
+  until: Moment,
+  left: Map<Text, List<Entry>> = Map(),
+}
 
 pub data Model {
   now: Moment,
@@ -94,6 +99,13 @@ fn Model.possible(self, game: Fixture) -> List<Text> {
 pub fn Model.unplayed(self) -> List<Fixture> { @draw.filter(game => @outcome(game) is none) }
 
 fn Model.games(self, group: Str) -> List<Fixture> { @draw.filter(game => game.group == group) }
+
+fn Model.played(self, group: Str) -> Map<Text, List<Text>> {
+  Map.of(
+    @games(group).filter(game => @outcome(game) is not none),
+    game => (game.code, @players(game)),
+  )
+}
 
 fn Model.members(self, group: Str) -> List<Text> {
   Set.of(@games(group).flat_map(game => @players(game))).keys()
@@ -277,11 +289,19 @@ pub fn Model.redraw(edit self, draw: List<Fixture>) -> Bool {
 
     kept = next.unplayed().filter(it => it.code == game.code).flat_map(it => it.home + it.away)
     for source in game.home + game.away {
-      if not kept.has(source) { next.passed_over.push((source, @now)) }
+      is_reshuffled = source is :place(place) and @played(place.group) != next.played(place.group)
+      if is_reshuffled or not kept.has(source) { next.passed_over.push((source, @now)) }
     }
   }
 
-  next.old_draws.push(OldDraw { draw: @draw, until: @now })
+  // Teams keep the times that they had from an order that the draw ends.
+  for group in @rulings.keys().filter(it => next.ruling(it) is none) {
+    ended = @ruling(group) else continue
+    for team, at in ended.heard { next.passed_over.push((:team(team), at)) }
+  }
+
+  played = @draw.filter(game => @outcome(game) is not none)
+  next.old_draws.push(OldDraw { draw: @draw, played, until: @now })
   for game in @draw.filter(it => it.group is not none) {
     if next.game(game.code) is some(it)
         and (it.group, it.home, it.away) == (game.group, game.home, game.away) {
@@ -383,8 +403,15 @@ fn Model.lost_places(self, team: Str) -> List<Moment> {
     + @old_draws.map(it => it.until)
   Set.of(times).keys().filter(time => groups.any(group => {
     before = @as_at(time - 1ms)
+    takers = before.takers(group, team)
+    has_played = takers.any(game => {
+      before.players(game).has(team)
+        and @old_draws.any(it => it.until == time and it.played.has(game))
+    })
+
     before.remaining(group, team) == 0
-      and before.takers(group, team).any(game => before.outcome(game) is none)
+      and not takers.is_empty()
+      and not has_played
       and @as_at(time).takers(group, team).is_empty()
   }))
 }

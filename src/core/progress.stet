@@ -247,7 +247,7 @@ fn find_contenders(matches: [Match], decided: Decided) -> Set<Text> {
   contenders
 }
 
-fn awaited_places(matches: [Match], decided: Decided) -> Set<Place> {
+pub fn awaited_places(matches: [Match], decided: Decided) -> Set<Place> {
   claim every place: Place {
     result.has(place) == any game in matches {
       not decided.has(game.fixture.code) and game.fixture.takes(:place(place))
