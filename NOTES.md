@@ -1,8 +1,7 @@
 # Notes
 
 ## Open questions
-- **Should a group correction date a team that's only in by another mistake?** Say that a wrong correction brings n back at hour 70, another of its group's results is corrected at 80, and the first is put back at 90. Here n is out from 80, when it was really still in, just as a team is whose own knockout match is reversed during a mistake. The alternative is its exit from before 70, but then a team that the second correction would have put out gets no grace from it.
-- **Should a match be able to take the winner or loser of a group match?** The ticket doesn't forbid it, so it can. After a tie that source gives nobody, and keeps nobody in.
+- **Once play has begun, may a manager's removal hand a pass to someone else?** The ticket asks for the same removal as an organizer's, which moves up those below. But with three passes and five staff, removing the second would give the fourth a pass at once, transferable or not. Rule 5 forbids that, and the ticket doesn't name it. So here that removal gets 409 `needs_transfer`, and the absent person's pass works until an organizer removes them or it's transferred. The alternatives are to exempt removals from rule 5, or to end the pass and leave its place empty, which changes rule 4.
 
 ## Rules that must always hold
 1. Nobody is treated as eliminated while a placement match, or any other, remains possible for them.
@@ -15,6 +14,8 @@
 8. With `FOUNDERS` set, nobody else founds a championship.
 9. However a group's remaining matches and its order turn out, each team finishes between its best and worst place.
 10. No two teams fill one place in a group.
+11. A removed person's pass never opens a door again, even after a restart or a correction.
+12. A manager removes only their own delegation's staff.
 
 ## Other rules
 - A venue opens to a team once it's sure to play a particular match there, and stays open until the team is out. Staff get every site that one of their delegation's teams has.
@@ -35,6 +36,7 @@
 - A new draw is refused if it would undo a result that counts.
 - New staff join the bottom of the list. Deleting someone ends their pass at once, and moves up those below.
 - Once the first match has started or has a result, a manager can only reorder staff within a group: those who are active, those whose places went out at the same time, or those whom even the full delegation's allowance doesn't reach. An organizer can rank freely.
+- From then on, a manager's removal is refused too if it would move anyone up into another of those groups. That includes a place whose grace has ended, since a correction may restore it. An organizer can remove anyone.
 - Organizers mark staff passes as transferable. A delegation asks for a transfer at any hour, and at the next nightly changeover two such people swap places on its ranked list.
 - A transfer goes from an active pass to one that isn't, and each person can have one waiting. Its time is fixed when it's booked. It's dropped if either person is deleted or stops being transferable, and does nothing if the receiver ranks higher by then. If the giver's place has gone out meanwhile, the receiver gets what's left of its grace.
 - A correction doesn't undo rankings or transfers that were made meanwhile. The restored places go to whoever holds them now.
@@ -42,15 +44,17 @@
 - A site can't change its kind. Sites, teams and delegations can't be deleted while in use. Team codes are unique in a championship.
 - Someone who isn't a founder gets 403 for founding a championship even if its settings are invalid.
 - A member has one role in a championship, and a championship always has an organizer. A member's name can't be an email address.
-- When the server's memory is nearly full, other changes get 507, but a small reserve still lets organizers enter, correct and withdraw results and orders, and delete people and roles.
+- When the server's memory is nearly full, other changes get 507, but a small reserve still lets organizers enter, correct and withdraw results and orders, and delete people and roles, and lets managers remove staff.
 - Quotas: a member founds 50 championships. Each has 5,000 roles, 100 sites, 300 delegations, 1,000 steps in its scale and 2,000 matches, with 32 sources a side and 32 teams a group. A delegation has 200 teams, 1,000 athletes and 1,000 staff. A team has 10 sites, and an athlete 20 teams. Grace is at most a year.
 
 ### Groups
 - A group's teams are those in its matches, each of whose sides is one named team. A match can take only a place that a group has, and is listed after all of that group's matches.
 - A team is in while an undecided match takes any place from its best to its worst. It fills a place once that's both, and only then is it sure to play there.
+- A match may take the winner or loser of a group match. After a tie, that source gives nobody, and keeps nobody in.
 - The points can't change while a group match has a result. Sending the same ones again is no change.
 - An order is kept until it's withdrawn or replaced, or its group has no matches. It counts only while the group is finished, with the teams and points that it was given for.
 - A new draw undoes a result, and so is refused, if it takes a tie out of every group, or leaves a team unsure of the place that it played a match in.
 - Changing a group result, or an order that counts, is a correction for all of the group's teams and their staff, and every rule above applies to it. It leads somewhere if any match takes one of the group's places. An order that replaces one that doesn't count is a new one, and gives fresh grace.
 - If a mistake put a team out sooner than the right result or order would have, correcting it gives the team that later time.
+- A team that's in only by one mistake is dated by a second correction in its group, even after the first is put back.
 - If a new draw passes over a place, that applies to whichever teams could still take it then, even after a correction. A draw that takes a new place, or changes a group's matches, leaves the deadlines of those who stay out.
