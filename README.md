@@ -1,6 +1,6 @@
 # Accreditation Until Elimination
 
-An HTTP service for championship passes. Organizers enter the groups and the bracket, the results and a scale that links staff to athletes. Venues open as teams advance, access winds down after elimination, and each delegation's ranked list decides which staff stay. Delegations can transfer passes overnight, and preview a win, a loss or a tie. [NOTES.md](NOTES.md) has the finer rules.
+An HTTP service for championship passes. Organizers enter the groups and the bracket, the results and a scale that links staff to athletes. Venues open as teams advance, access winds down after elimination, and each delegation's ranked list decides which staff stay. Delegations can remove their own staff, transfer passes overnight, and preview a win, a loss or a tie. [NOTES.md](NOTES.md) has the finer rules.
 
 ## Running it
 
@@ -57,7 +57,7 @@ The other routes are below `/championships/ID`, and `D` stands for `/delegations
 | `GET /delegations`; `PUT`, `DELETE D` | `name` | its managers, to read |
 | `PUT`, `DELETE D/teams/CODE` | `name`, and `sites`: its training halls and housing | |
 | `GET`, `POST D/athletes`; `PUT`, `DELETE D/athletes/ID` | `name`, `teams` | its managers, to read |
-| `GET`, `POST D/staff`; `PUT`, `DELETE D/staff/ID` | `name`, `transferable` | its managers, to read |
+| `GET`, `POST D/staff`; `PUT`, `DELETE D/staff/ID` | `name`, `transferable` | its managers, to read and to delete |
 | `GET`, `PUT`, `PATCH /matches` | `matches`. PUT replaces the draw; PATCH replaces or appends some | any role, to read |
 | `PUT`, `DELETE /matches/CODE/result` | `winner` and `loser`, or in a group, two teams that `tied`. PUT again to correct it | |
 | `GET /groups/CODE` | Its `table`, and any `order` | any role |
@@ -71,6 +71,12 @@ The other routes are below `/championships/ID`, and `D` stands for `/delegations
 A match's `home` and `away` each list sources: `{"team":CODE}`, or `{"winner_of":CODE}` or `{"loser_of":CODE}` for a match listed earlier. So a bronze match takes the `loser_of` each semifinal. Several sources on a side are an open choice, such as a lucky loser. They all stay in until you PATCH that side down to one.
 
 A refusal is `{"error":CODE,"message":TEXT}`.
+
+### Removing staff
+
+A manager may remove their own delegation's staff, transferable or not, by `DELETE D/staff/ID`. As with an organizer's removal, the answer is 204, the pass ends at once with no grace, any transfer waiting for that person is dropped, and those below move up. An id that isn't on that staff list gets 404. Adding or changing staff, and any change to athletes, are for organizers only.
+
+**Once the first match has started or has a result, a manager's removal can't hand a pass to someone else.** It gets 409 `needs_transfer`, and changes nothing, if moving up would give anyone an active pass, longer grace, or a better place in case of a correction. So with three passes and five staff, a manager can remove the fourth or the fifth, but not the second. For that, ask an organizer, or transfer the pass first.
 
 ### Groups
 
@@ -98,7 +104,7 @@ Proved, of the functions in src/core:
 Proved, of the server:
 - With `FOUNDERS` set, no route founds a championship for a member whom none of its names finds. Reading the setting, matching a name as login does, and that a founder is let through are only tested.
 - A championship's rows are opened only for someone with a role in it.
-- No route lets anyone but its organizers change a championship, apart from managers changing their own delegation. That a manager can change only its ranking and transfers is tested, on every route.
+- No route lets anyone but its organizers change a championship, apart from managers changing their own delegation. That a manager can only rank and remove its staff, and book and cancel its transfers, is tested, on every route.
 - The lookup of a delegation refuses all but organizers and its own managers. For a manager, neither that lookup nor a gate's depends on what's saved for another delegation, even in a refusal. That whole replies don't is tested, by running the server with another delegation's people and without. Neither covers how long a reply takes.
 
 Checked on every write, and not proved: a championship keeps an organizer, and the quotas on championships, roles, sites and delegations.

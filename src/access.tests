@@ -24,6 +24,8 @@ test "a manager can't tell whom another delegation has brought" with scenarios {
     })
 
     expect dane.transfer(staffer.text_at("id"), staffer.text_at("id")).status() == 403
+    expect dane.delete("/delegations/nor/staff/{staffer.text_at("id")}").status() == 403
+    expect dane.delete("/delegations/den/staff/{staffer.text_at("id")}").status() == 404
     for path in ["/sites/nor", "/delegations/nor", "/delegations/nor/teams/nor"] {
       expect dane.delete(path).status() == 403
     }

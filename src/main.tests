@@ -39,6 +39,8 @@ fn set_up_customer(name: Str) -> Customer {
   booked = cup.by(manager).transfer(squad.physio, squad.cook).text_at("id")
   expect nor.by(manager).delete("/transfers/{booked}").status() == 204
   expect cup.by(manager).transfer(squad.physio, squad.cook).status() == 201
+  absent = nor.post("/staff", json.object().put("name", name).finish()).text_at("id")
+  expect nor.by(manager).delete("/staff/{absent}").status() == 204
   for guess in ["win", "lose", "tie"] { expect nor.get("/preview?{guess}=nor").status() == 200 }
 
   // Only what isn't in use can be deleted.
@@ -57,10 +59,8 @@ fn set_up_customer(name: Str) -> Customer {
       (gate, "POST PUT PATCH DELETE {below}/*"),
       (gate, "GET {delegation}/*"),
       (gate, "GET {below}/roles"),
-      (
-        manager,
-        "POST PUT PATCH DELETE {below}/* except {delegation}/ranking {delegation}/transfers/*",
-      ),
+      (manager, "POST PUT PATCH {below}/* except {delegation}/ranking {delegation}/transfers/*"),
+      (manager, "DELETE {below}/* except {delegation}/staff/:id {delegation}/transfers/*"),
       (manager, "GET {below}/roles"),
     ],
     leavers: [(spare, cup.client.new_request("DELETE", "{cup.path}/roles/{name}spare", ""))],

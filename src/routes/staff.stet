@@ -1,13 +1,13 @@
-// Organizers accredit a delegation's staff, and the delegation ranks them.
+// Organizers accredit a delegation's staff, and the delegation ranks and removes them.
 import error
 import json { Json }
 import server/http { Created, Reply, Request, Response, SignedIn }
 import server/verbs { Verbs }
-import ../access
-import ../core/delegation { max_staff }
+import ../access { Viewer }
+import ../core/delegation { Delegation, max_staff }
 import ../core/names { Code, Name }
 import ../core/staff_list { Staffer }
-import ../state { database }
+import ../state { State, database }
 
 pub fn add_routes(edit router: http.Router<Text>) {
   router.read("GET /championships/:championship/delegations/:delegation/staff", list)
@@ -85,9 +85,18 @@ fn delete(
   id: Str,
 ) -> Response {
   database.write(request, caller, (state, tx) => {
-    var entry = access.organizer(state, tx, championship).delegation(state, delegation)
-    _ = error.found(entry.staff.get(id))
+    writer = access.writer(state, tx, championship)
+    before = writer.delegation(state, delegation)
+    _ = error.found(before.staff.get(id))
+    var entry = before
     entry.staff.remove(id, tx.now)
+    if needs_transfer(state, writer, before, entry.staff.ranking(tx.now), tx.now) {
+      fail error.conflict(
+        "once play has begun, only an organizer's removal can hand one person's pass to another",
+        code: "needs_transfer",
+      )
+    }
+
     state.save_delegation(championship, delegation, entry)
     tx.allow_when_full()
     http.empty(204)
@@ -113,10 +122,8 @@ fn rank(
       code: "incomplete_ranking",
     )
 
-    // Otherwise a new ranking would transfer any pass, at any hour.
     order = entry.staff.ranking(tx.now)
-    is_free = writer.may(:organize) or not writer.bracket(state).has_begun(tx.now)
-    if not is_free and writer.situation(state, tx.now).moves_passes(before, order) {
+    if needs_transfer(state, writer, before, order, tx.now) {
       fail error.conflict(
         "once play has begun, a ranking can't hand one person's pass to another",
         code: "needs_transfer",
@@ -126,4 +133,17 @@ fn rank(
     state.save_delegation(championship, delegation, entry)
     http.json_of(200, RankingView { staff: order.map(view) })
   })
+}
+
+// Whether the writer is barred from leaving the staff in this order. Without this check, a ranking
+// or a removal would let a manager transfer any pass, at any hour.
+fn needs_transfer(
+  state: State,
+  writer: Viewer,
+  before: Delegation,
+  order: [Staffer],
+  now: Moment,
+) -> Bool {
+  is_free = writer.may(:organize) or not writer.bracket(state).has_begun(now)
+  not is_free and writer.situation(state, now).moves_passes(before, order)
 }
