@@ -132,10 +132,7 @@ fn Tournament.change_staff(edit self, edit rng: Rng, at: Size) {
       staff.put(staffer, now)
       @model.parties[at].put(staffer)
     }
-    2 => {
-      staff.remove(id, now)
-      @model.parties[at].remove(id)
-    }
+    2 => @remove(at, id)
     3 | 4 => @rank(edit rng, at)
     5..=12 => {
       expect staff.cancel(booking, now) == @model.parties[at].waiting.any(it => it.id == booking)
@@ -145,6 +142,20 @@ fn Tournament.change_staff(edit self, edit rng: Rng, at: Size) {
       @book(at, Transfer { id: booking, from: id, to: other, due: now + 4h * (1 + rng.below(6)) })
     }
   }
+}
+
+fn Tournament.remove(edit self, at: Size, id: Str) {
+  (before, party) = (@delegations[at], @model.parties[at])
+  @delegations[at].staff.remove(id, @model.now)
+  @model.parties[at].remove(id)
+
+  (real, order) = (@situation(), @model.parties[at].staff)
+  moves_passes = real.moves_passes(before, order)
+  expect moves_passes == @model.moves_passes(party, order)
+
+  // A removal that a manager may make during play changes no other pass.
+  others = real.passes(before).staff.filter(pass => pass.id != id)
+  expect moves_passes or real.passes(@delegations[at]).staff == others
 }
 
 fn Tournament.rank(edit self, edit rng: Rng, at: Size) {

@@ -1,5 +1,6 @@
 // Norway's manager removes its staff.
 import json
+import tasks
 import server/scenarios { Reply, power_loss, start }
 import ../core/samples { fixture }
 import ../scenes { Desk, draw_body, enter_teams, sign_up, stays, wait_until, with_server }
@@ -179,5 +180,35 @@ test "nor does it give an active pass to someone who is in grace" with scenarios
     nor.cup.enter_at(10, "semi", "x", "m")
     expect nor.remove("s2").text_at("error") == "needs_transfer"
     expect nor.staff() == "s1 active, s2 active, s3 58"
+  })
+}
+
+test "someone whose pass has been transferred can be removed, but not its receiver" with scenarios {
+  with_server(() => {
+    nor = norway(staff: 5)
+    wait_until(12)
+    expect nor.manager.transfer(nor.ids["s1"], nor.ids["s5"]).status() == 201
+    wait_until(19)
+    expect nor.remove("s5").status() == 409 and nor.remove("s1").status() == 204
+    expect nor.staff() == "s5 active, s2 active, s3 active, s4 inactive"
+  })
+}
+
+test "a ranking, a transfer or an edit that's sent along with a removal doesn't undo it"
+    with scenarios {
+  with_server(() => {
+    nor = norway(staff: 5)
+    order = ["s1", "s3", "s2", "s5", "s4"].map(name => nor.ids[name])
+    replies = simulate(() => tasks.map_index(4, i => match i {
+      0 => nor.manager.transfer(nor.ids["s1"], nor.ids["s5"])
+      1 => nor.remove("s5")
+      2 => nor.manager.rank(order)
+      else => nor.cup.put(nor.path("s5"), `{"name":"s5","transferable":true}`)
+    }))
+
+    is_gone = nor.at_gate("s5").status() == 404
+    expect is_gone == not nor.staff().contains("s5")
+    if replies[1].end is :status(204) { expect is_gone }
+    if is_gone { expect nor.waiting() == 0 }
   })
 }
