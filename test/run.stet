@@ -173,6 +173,16 @@ fn play_largest_group(api: web.Client, cup: Str) {
   if passes.at("staff").item(0).at("status").text() != "active" { panic("the staff are out") }
 }
 
+fn expect_removal(api: web.Client, cup: Str, id: Str, status: Int) {
+  path: Url = "/championships/{cup}/delegations/big/staff/{id}"
+  began = Clock.monotonic()
+  sent = api.send(path, web.Request { method: "DELETE" })
+  Console.print("a removal took {Clock.monotonic() - began}")
+  if not (sent is :response(reply) and reply.status == status) {
+    panic("a removal got the wrong answer")
+  }
+}
+
 fn main() {
   url = settings.url("URL") else panic("URL isn't set")
   var server = start()
@@ -237,7 +247,14 @@ fn main() {
   )
 
   correct_every_team(api, cup)
+  expect_removal(nina, cup, staff[1], 409)
   play_largest_group(api, cup)
+  expect_removal(nina, cup, staff[1], 409)
+
+  // The changeover may have come while this ran, so ask who the one reserve is.
+  ranking = call(nina, "GET", "/championships/{cup}/delegations/big/staff")
+  expect_removal(nina, cup, ranking.at("staff").item(people - 1).at("id").text(), 204)
+  expect_removal(nina, cup, staff[1], 204)
   _ = api.request("/championships/{cup}", web.Request { method: "DELETE" })
 
   // On Windows, :term is a kill.
