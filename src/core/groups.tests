@@ -1,5 +1,5 @@
 import ./bracket { Bracket, Change }
-import ./draw { Fixture }
+import ./draw { Fixture, Source }
 import ./samples { drawn, fixture, hour, in_group, place, round_robin, with_final }
 
 fn after_g5(draw: [Fixture]) -> Bracket {
@@ -190,6 +190,14 @@ test "the proofs of late corrections cover ties, and date a group's teams by the
   second: List<Change> = [:entry(4, "z", "n", hour(80))]
   kept = bracket.reinstating_late_leaves_no_trace(cup, 5, right, wrong, hour(70), second, hour(90))
   expect kept.kept.keys() == ["n"] and kept.mended.exit("n") == hour(80)
+}
+
+test "a tied match gives no winner and no loser, and so keeps neither team in" {
+  source: Source = each(:winner_of("g1"), :loser_of("g1"))
+  var cup =
+    drawn([in_group("g1", 10, "x", "n"), fixture("next", "hall", 90, [source], [:team("y")])])
+  cup.record(0, "x", "n", hour(10), is_tie: true)
+  expect cup.exits() == "10 10 in in"
 }
 
 test "a draw puts a team out if it moves it to a place whose match has been played" {
