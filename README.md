@@ -99,6 +99,7 @@ Proved, of the functions in src/core:
 - **Staff after a correction.** However many mistakes overlap, correcting a result lets no staff place be held for longer than it would have been without the correction, unless the right results give it that long. The proof leaves out putting a result back, and a clock that has been set back. If a result or an order is wrongly changed and put back with nothing in between, each team counts for staff as it did up to the mistake. That each place gets exactly the time that NOTES.md says, and so all that's due to it, is only tested.
 - **Transfers.** Applying them adds and loses nobody, moves only transferable passes, and moves nobody before their transfer is due. One is booked only from a transferable pass within the allowance to one outside it, if neither has another waiting. That a fair one is booked, that it's due at the changeover, and that the two then swap are only tested.
 - **Rankings.** Play has begun just if a match has started or has a result. A ranking adds and loses nobody. One that passes the check for managers changes nobody's doors, and takes nobody across the allowance, as it is now or as it was before any place went out. That the route makes that check, accepts a harmless ranking and saves the order that was sent is only tested.
+- **Removals.** Removing one of the staff takes just that person and their waiting transfers off the list, and the rest keep their order. A gate's lookup in that delegation then doesn't find the pass, whatever the results and the time are, given that no athlete has the same id. A removal that passes the check for managers changes nobody else's doors. That the route makes that check, accepts a harmless removal and saves it, and that no later request or restart puts the person back, are only tested.
 - **Previews.** A team's next match is the earliest undecided one that it's sure to play, and a preview is as of the start of the last of those, or now if that's later. That it shows what the results would do is only tested.
 
 Proved, of the server:

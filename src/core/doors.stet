@@ -131,6 +131,20 @@ spec fn lodges_at(delegation: Delegation, team: Text, code: Text) -> Bool {
   delegation.teams.has(team) and delegation.teams[team].sites.has(code)
 }
 
+// `later` has any results, corrections, settings and time.
+pub fn no_gate_finds_a_removed_pass(
+  edit delegation: Delegation,
+  id: Str,
+  now: Moment,
+  later: Situation,
+) -> Bool {
+  require not delegation.athletes.any(athlete => athlete.id == id)
+  claim result
+
+  delegation.staff.remove(id, now)
+  later.pass(delegation, id) is none
+}
+
 // This holds once the site's own grace has ended, even if another kind of site's hasn't.
 pub proof fn no_site_admits_staff_beyond_the_allowance(
   situation: Situation,

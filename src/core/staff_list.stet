@@ -78,6 +78,10 @@ pub fn StaffList.put(edit self, take staffer: Staffer, now: Moment) {
 }
 
 pub fn StaffList.remove(edit self, id: Str, now: Moment) {
+  // Only that person and their waiting transfers go, and the rest keep their order.
+  claim @ranking(now) == (old self).ranking(now).filter(staffer => staffer.id != id)
+  claim @pending(now) == (old self).pending(now).filter(it => it.from != id and it.to != id)
+
   @settle(now)
   @transfers.retain(transfer => not transfer.involves(id))
   @ranked.retain(staffer => staffer.id != id)
