@@ -110,4 +110,4 @@ Proved, of the server:
 
 Checked on every write, and not proved: a championship keeps an organizer, and the quotas on championships, roles, sites and delegations.
 
-Only tested: the routes that feed the core and send its answers, the other quotas, taking results and orders when memory is nearly full, and surviving crashes and simultaneous requests. The core is also compared with a plain model on random tournaments, which have several delegations, wide steps in the scale, groups, ties, orders, corrections, new draws, rankings, transfers and previews.
+Only tested: the routes that feed the core and send its answers, the other quotas, taking results, orders and a manager's removals when memory is nearly full, and surviving crashes and simultaneous requests. The core is also compared with a plain model on random tournaments, which have several delegations, wide steps in the scale, groups, ties, orders, corrections, new draws, rankings, transfers and previews.

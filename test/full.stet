@@ -1,5 +1,5 @@
-// One member fills the built server's memory, and another's results and orders still have to get
-// through.
+// One member fills the built server's memory, and others' results, orders and removals still have
+// to get through.
 import exec
 import settings
 import web
@@ -57,6 +57,10 @@ fn main() {
   cup = found(olga)
   if draw(olga, cup, 1, 1) != 200 { panic("the draw was refused") }
 
+  nina = sign_up(url, "nina")
+  _ = call(olga, "PUT", "/championships/{cup}/roles/nina", `{"role":{"manager":"all"}}`)
+  cook = call(olga, "POST", "/championships/{cup}/delegations/all/staff", `{"name":"Cook"}`)
+
   fill_memory(sign_up(url, "eve"))
 
   // A smaller request needs less memory to run, so a little room may be left for one.
@@ -73,5 +77,7 @@ fn main() {
   _ = call(olga, "PUT", order, `{"teams":["nor","den"]}`)
   _ = olga.request(order, web.Request { method: "DELETE" })
   _ = olga.request(path, web.Request { method: "DELETE" })
+  staffer: Url = "/championships/{cup}/delegations/all/staff/{cook.at("id").text()}"
+  _ = nina.request(staffer, web.Request { method: "DELETE" })
   _ = exec.stop(server, :term, 10s)
 }
