@@ -88,26 +88,58 @@ Level teams share their places until an organizer gives the final order. That ne
 
 ## What's proved, and what isn't
 
-Proved, of the functions in src/core:
-- **Who is in.** A team is never out while any run of results and choices could still give it a match. For a place in a group, that goes by its best and worst. Once it has none left, it's out from its last result, from when a new draw passed it over, or from the time that its groups give it, whichever is latest. That a group's time is that of the result, order or draw that left it no place is only tested. A corrected result is dated as below. A result counts just if its two teams are the ones in its match, and it isn't a tie outside a group. A new draw that's accepted undoes no result that counts. Which draws are accepted is only tested.
-- **Groups.** However a group's remaining matches and its order turn out, each team finishes between its best and worst place, which are as defined above. No two teams fill one place, and a place that's filled is out of every other team's reach. An order counts just while the group is finished with the same teams and points, and then fixes every place. One is accepted only if it lists each team once, and none above one with more points. Gathering a group's matches and giving each its points, the `played` column, the order of the rows, and when else an order is accepted are only tested.
-- **Athletes.** A pass is active just while one of its holder's teams is in. It opens a site just if one of those teams has that site, and is in or within that site's grace. A team has its own housing and training halls, and the venue of each match that it has played or is sure to.
-- **Staff.** The allowance is the scale's number for the athletes still competing, and the active passes are exactly that many from the top of the list, or all of a shorter one. A pass opens a site just if that's open to one of the delegation's teams, and its place is within the allowance or was less than that site's grace ago, either as the results really stood or with each corrected result dated from when its match was first entered. So once the athletes' grace at a site has ended, it admits nobody below the allowance.
-- **Gates.** Each door's `until` is exactly when it shuts, unless there's a transfer or another change first. An inactive pass opens nothing. A lookup in a delegation finds each of its passes, as its list has them. Whether a pass that isn't active is called `grace` or `inactive` is otherwise only tested.
-- **Corrections.** A result that counts can always be reversed. Correcting a wrong result, to or from a tie too, leaves every team's standing, venues and time of exit as if only the right one had been entered: at the mistake if the match leads nowhere, and otherwise at the correction or, for a team that was out by then, when it went out. So how late a result is corrected makes no difference to a team that's already out. Putting back a result that was wrongly changed, or withdrawing one that was wrongly entered, leaves them as if there had been no mistake. Any number of other results, corrections, withdrawals and new draws may come in between, such as one that settles an open choice, if each would be accepted both with the mistake and without. If one of those corrects another result, for a team whose exit the mistake had changed, that result is dated for that team by the exit that it really had, and no other team is affected. The proof leaves out an order, a draw that has groups, changes a played match or makes a suspended result count, and a result that only the mistake made possible. Those are only tested. All of this is about teams.
-- **Corrections in a group.** Unless it goes back to old deadlines, correcting a group's result shortens the grace of none of its teams that stays out, and one that it puts out gets all of its grace, if it has no suspended result. An order that's wrongly changed and put back, with nothing in between, leaves every team as it was. What other corrections of an order do, to teams and to staff, is only tested.
-- **Staff after a correction.** However many mistakes overlap, correcting a result lets no staff place be held for longer than it would have been without the correction, unless the right results give it that long. The proof leaves out putting a result back, and a clock that has been set back. If a result or an order is wrongly changed and put back with nothing in between, each team counts for staff as it did up to the mistake. That each place gets exactly the time that NOTES.md says, and so all that's due to it, is only tested.
-- **Transfers.** Applying them adds and loses nobody, moves only transferable passes, and moves nobody before their transfer is due. One is booked only from a transferable pass within the allowance to one outside it, if neither has another waiting. That a fair one is booked, that it's due at the changeover, and that the two then swap are only tested.
-- **Rankings.** Play has begun just if a match has started or has a result. A ranking adds and loses nobody. One that passes the check for managers changes nobody's doors, and takes nobody across the allowance, as it is now or as it was before any place went out. That the route makes that check, accepts a harmless ranking and saves the order that was sent is only tested.
-- **Removals.** Removing one of the staff takes just that person and their waiting transfers off the list, and the rest keep their order. A gate's lookup in that delegation then doesn't find the pass, whatever the results and the time are, given that no athlete has the same id. A removal that passes the check for managers changes nobody else's doors. That the route makes that check, accepts a harmless removal and saves it, and that no later request or restart puts the person back, are only tested.
-- **Previews.** A team's next match is the earliest undecided one that it's sure to play, and a preview is as of the start of the last of those, or now if that's later. That it shows what the results would do is only tested.
+[REVIEWS.md](REVIEWS.md) lists the known bugs.
 
-Proved, of the server:
-- With `FOUNDERS` set, no route founds a championship for a member whom none of its names finds. Reading the setting, matching a name as login does, and that a founder is let through are only tested.
-- A championship's rows are opened only for someone with a role in it.
-- No route lets anyone but its organizers change a championship, apart from managers changing their own delegation. That a manager can only rank and remove its staff, and book and cancel its transfers, is tested, on every route.
-- The lookup of a delegation refuses all but organizers and its own managers. For a manager, neither that lookup nor a gate's depends on what's saved for another delegation, even in a refusal. That whole replies don't is tested, by running the server with another delegation's people and without. Neither covers how long a reply takes.
+Some words used below:
+- A *staff place* is a position on a delegation's ranked list.
+- A match *leads on* if another match takes its winner, its loser or a place in its group.
+- To *put back* a result is to enter the one that the last correction replaced.
+- A result is *suspended* while a correction has put another team in its match.
 
-Checked on every write, and not proved: a championship keeps an organizer, and the quotas on championships, roles, sites and delegations.
+### Proved of the rules
 
-Only tested: the routes that feed the core and send its answers, the other quotas, taking results, orders and a manager's removals when memory is nearly full, and surviving crashes and simultaneous requests. The core is also compared with a plain model on random tournaments, which have several delegations, wide steps in the scale, groups, ties, orders, corrections, new draws, rankings, transfers and previews.
+These are proved of the functions in src/core. Two gaps run through them all:
+- **The routes are only tested.** That covers giving those functions the right data, making their checks, and saving and sending their answers.
+- **The time at which a team loses its last chance of a place in a group is only tested.** The proofs take that time as given, with a mistake and without. So they don't show that grace starts at the right time for such a team, or for its staff.
+
+**Who is in.** A team is never out while any run of results and choices could still give it a match. For a place in a group, that goes by its best and worst. Once it has no match left, it's out from the latest of its last result, a new draw that passed it over, and the time that its groups give it. A result counts just if its two teams are the ones in its match, and it isn't a tie outside a group. A new draw that's accepted undoes no result that counts. Which draws are accepted is only tested.
+
+**Groups.** However a group's remaining matches and its order turn out, each team finishes between its best and worst place, as defined above. No two teams fill one place, and no other team can reach a place that's filled. An order counts just while the group is finished with the same teams and points, and then fixes every place. One is accepted only if it lists each team once, and none above one with more points. Only tested: finding a group's matches and the points that each gives, the `played` column, the order of the rows, and that a good order is accepted.
+
+**Athletes.** A pass is active just while one of its holder's teams is in. It opens a site just if one of those teams has that site, and is in or within that site's grace. A team has its own housing and training halls, and the venue of each match that it has played or is sure to.
+
+**Staff.** The allowance is the scale's number for the athletes still competing. The active passes are exactly that many from the top of the list, or all of a shorter one. A pass opens a site just if the site is open to one of the delegation's teams, and the staff place is within the allowance or left it less than that site's grace ago. After a correction, the place left at the later of two times: when it really did, and when it would have if each corrected result had been right when first entered. Once the athletes' grace at a site has ended, that site admits no staff below the allowance.
+
+**Gates.** Each door's `until` is exactly when it shuts, unless a transfer or another change comes first. An inactive pass opens nothing. Looking up a pass in its delegation finds it, with the same doors as the delegation's list shows. It's only tested that a pass changes from `grace` to `inactive` on time.
+
+**Corrections, for teams.**
+- A result that counts can always be reversed.
+- Correcting a result, to or from a tie too, leaves the same teams in, with the same venues, as if only the right one had been entered. If the match doesn't lead on, the right result is dated at the mistake. If it does, it's dated at the correction, or for a team that was already out, at the time that it went out. So how late a correction comes makes no difference to such a team.
+- Putting back a result that was wrongly changed, or withdrawing one that was wrongly entered, leaves every team as if there had been no mistake.
+- The last two rules hold with any number of other results, corrections, withdrawals and new draws in between, if each would be accepted both with the mistake and without. There's one exception: if the mistake changed when a team went out, a second correction meanwhile goes by how that team really stood. No other team is affected.
+- The proof doesn't cover these coming in between: a group's order, **any new draw in a championship that has groups,** a draw that changes a played match or makes a suspended result count, and a result that only the mistake made possible. Those are only tested.
+
+**Corrections in a group.** Correcting a group's result shortens the grace of none of its teams that stays out. A team that it puts out gets all of its grace, unless it has a suspended result. Neither applies to putting a result back, or to a match that doesn't lead on. An order that's wrongly changed and put back, with nothing in between, leaves every team as it was. What other corrections of an order do, to teams and to staff, is only tested.
+
+**Corrections, for staff.** However many mistakes overlap, correcting a result makes no staff place last longer than it would have without the correction, unless the right results give it that long. The proof leaves out putting a result back, and a clock that has been set back. If a result or an order is wrongly changed and put back with nothing in between, each team counts toward staff passes as it did up to the mistake. It's only tested that each place gets all the time that NOTES.md says it's due.
+
+**Transfers.** They add and lose nobody, move only transferable passes, and move nobody before their transfer is due. One is booked only from a transferable pass within the allowance to one outside it, and only if neither has another waiting. Only tested: that a fair one is booked, that it's due at the changeover, and that the two then swap.
+
+**Rankings.** Play has begun just if a match has started or has a result. A ranking adds and loses nobody. One that passes the check for managers changes nobody's doors, and takes nobody across the allowance, as it is now or as it was before any staff place went out. Only tested: that a harmless ranking is accepted, and that the list ends up in the order that was sent.
+
+**Removals.** Removing one of the staff takes just that person and their waiting transfers off the list, and the rest keep their order. Looking up the pass in that delegation then finds nothing, whatever the results and the time, so long as no athlete has the same id. A removal that passes the check for managers changes nobody else's doors, apart from dropping those transfers. Only tested: that a harmless removal is accepted, and that no later request or restart puts the person back.
+
+**Previews.** A team's next match is the earliest undecided one that it's sure to play. A preview is as of the start of the last match that it plays, or now if that's later. That it shows what the results would do is only tested.
+
+### Proved of the server
+
+- With `FOUNDERS` set, no route founds a championship for a member who isn't named in it. Only tested: reading the setting, matching a name as login does, and that a founder is let through.
+- A championship's settings, sites, delegations, people and matches can be opened only for someone with a role in it. The proof doesn't cover its list of roles. That only organizers can read that list is only tested.
+- No route lets anyone but its organizers change a championship, apart from managers changing their own delegation. It's only tested, on every route, that a manager can do no more there than rank and remove staff, and book and cancel transfers.
+- Only organizers and a delegation's own managers can look it up. When a manager looks up a delegation or a pass, neither the answer nor a refusal depends on what's saved for another delegation. For whole replies that's only tested, by running the server with another delegation's people and without. Neither covers how long a reply takes.
+
+### Not proved
+
+Checked on every write: a championship keeps an organizer, and the quotas on championships, roles, sites and delegations.
+
+Only tested: the other quotas, surviving crashes and simultaneous requests, and taking results, orders and a manager's removals when memory is nearly full. The core is also compared with a plain model on random tournaments, which have several delegations, wide steps in the scale, groups, ties, orders, corrections, new draws, rankings, transfers and previews.
