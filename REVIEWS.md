@@ -58,3 +58,67 @@ README.md or NOTES.md gives each of these, and each was seen. They aren't bugs, 
 - **Withdrawing a result and entering it again gives the loser fresh grace,** however long ago it went out.
 - **Deleting an athlete can shut staff out of their housing at once.** With two athletes and three passes, deleting one made the third pass `inactive`, with no grace.
 - **A transfer's giver gets no warning from their pass.** Its village door shows no `until` while the transfer waits. If the receiver was a reserve, the giver is `inactive` from the changeover, which is 04:00 by default.
+
+## 2027-01-08, a second review, at d8f4dd9
+
+This looked where the first review didn't, again on the built server. Four more bugs were found, numbered on from its two, which are still open.
+
+Tried, with nothing else wrong:
+- A real hour of grace, in a knockout and in a group, with the server down over a transfer's changeover. Gates admitted a second before the end and refused a second after. A correction then restored the passes.
+- 600 championships that three earlier releases had saved. Each kept its passes, transfers and results, and then took corrections and a group.
+- About 2,300 tournaments played twice, with harmless new draws and without. New start times, listing a group's matches in another order, and swapping sides (outside bug 1's case) changed nothing. A new code for an unplayed match moved one staff deadline in 778 runs, among overlapping corrections, and I didn't judge that one. A new code for a group gave bug 3.
+- 45,000 random steps that moved matches between groups, changed the points, deleted teams and previewed. None got a 5xx.
+- Full memory. Disk writes that fail, by a limit on file size, which lost nothing that had been accepted. Data files cut short, damaged or missing, a linked folder, and two servers on one folder.
+- Look-alikes of a founder's name. The next changeover in about 600 time zones. It matched Python's except in parts of Canada, Cuba, Morocco and Western Sahara. The program's zone data is newer (2026f against 2025b), so I couldn't check those.
+- 50 gates at once on the largest groups, at 210 checks a second or more, and a championship with 300,000 people.
+
+Not tried: a disk that's really full, and a clock that's set back.
+
+### Bug 3: changing a group's code before correcting its result gives wrong deadlines
+
+These are bug 1's two cases, with no sides swapped. In each, replace step 2 with this: at t4, `PUT /matches` sends the same draw, with `h` for `g` in the group's matches and in the final's places.
+
+| Case | Right, for the reasons in bug 1, and given without step 2 | Seen |
+|-|-|-|
+| A team and its staff are locked out early | b's athlete and staff have the village until t3 + 48 h | t2 + 48 h |
+| Staff who were already out get new grace | s2 keeps t3 + 48 h | t4 + 48 h |
+
+155 of 752 random tournaments differed after such a draw. So a cure for swapped sides alone won't be enough.
+
+### Bug 4: results are refused when memory is nearly full
+
+1. Start with `STET_MEMORY=512M` and no `FOUNDERS`. Found a championship with 200 matches.
+2. As other members, fill the memory as test/full.stet does: give each of many championships the largest draw that's accepted, with 32 sources a side. I used team codes of 40 characters.
+3. In the first championship, enter the 200 results and then correct each, one request after another.
+
+Right: each gets 200. NOTES.md says that "a small reserve still lets organizers enter, correct and withdraw results and orders".
+
+Seen: 160 of the 400 got 507. It varies from run to run, and others at 512M and 256M had no refusal. With a championship of 2,000 matches:
+- At 64M, the size in test/full.stet, 40 of 50 results sent a second apart got 503 or 500, as did all five withdrawals. A restart didn't help. Every login got 503 too.
+- At 256M, a result got 500 after about 1,100 had been entered, and again 10 s later. It worked after 20 s.
+
+### Bug 5: deleting one delegation's team moves another's deadline
+
+Group g has matches ab, ac, bc and ax, and the final is its first place against d. Norway has b, with one athlete and one of the staff. Sweden has x.
+1. At t1, a beats b. At t2, b beats c. At t3, a beats x, so b is out. At t4, a beats c.
+2. Draw ax again with no `group`, withdraw its result, and draw again without it. b still has the village until t3 + 48 h.
+3. Delete x's athlete, and then team x.
+
+Right: step 3 changes nothing for Norway. NOTES.md counts grace "from the result, the order or the change to the draw that put a team out", and deleting a team that isn't drawn changes none of those.
+
+Seen: b's athlete and staff now have the village until t4 + 48 h.
+
+### Bug 6: a very large championship can't be deleted
+
+Right: its organizer's `DELETE` gets 204, since it's within the quotas. Both cases are far larger than a real event.
+- **Many people.** With 300 delegations, each of about 500 athletes and 500 staff, all three tries got 422 `over_cpu`. With half as many people it worked, in 0.85 s.
+- **The one that filled the memory.** At `STET_MEMORY=256M`, filled as in bug 4, deleting a championship with 1,000 or 2,000 of those matches got 507 `memory`, even after a restart. So did emptying the largest one's draw. It worked once the smaller ones were deleted, or with more memory.
+
+### For the owner to decide
+
+Each was seen. They aren't bugs, but they could hurt someone.
+- **Clearing a draft draw eliminates its teams.** After `PUT /matches` with no matches, before any play, they and their staff are in `grace`, and their housing shuts in 48 h unless they're drawn again.
+- **Mending a staff member's name can drop their transfer.** `PUT D/staff/ID` with only `name` makes the pass not transferable, and the waiting transfer is gone, with no word of it in the reply.
+- **Changing a group's code drops its order.** A team that the order had put out is `active` again.
+- **More than 20 gates can't share an account.** Each further login ends another's session, and that one gets 401. It's the server library's default, which README.md doesn't mention.
+- **A data file that's cut short after a crash can bring back someone who was removed.** The server starts without the lost changes, and says so only in its log. After a clean shutdown, it refuses such a file.
