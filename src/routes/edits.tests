@@ -1,0 +1,101 @@
+// An organizer mends a slip, and nothing else changes. Every team has one athlete, housed in the
+// village, and the scale gives one staff pass for each athlete.
+import json
+import server/scenarios
+import ../core/draw { Fixture, Side }
+import ../core/names { Code }
+import ../core/samples { fixture, in_group, place }
+import ../scenes { Desk, draw_body, found, stays, wait_until, with_server }
+
+// Sweden has the teams that Norway doesn't.
+fn open_cup(draw: List<Fixture>, norwegian: [Str], staff: Size) -> Desk {
+  cup = found("olga")
+  expect cup.patch("", `{"scale":[{"athletes":1,"staff":1},{"athletes":2,"staff":2}]}`).status()
+    == 200
+  cup.set("/sites/hall", `{"name":"Hall","kind":"venue"}`)
+  cup.set("/sites/village", `{"name":"Village","kind":"housing"}`)
+  for nation in ["nor", "swe"] { cup.set("/delegations/{nation}", `{"name":"Nation"}`) }
+  for team in ["a", "b", "c", "d", "x"] {
+    cup.add_team(if norwegian.has(team) { "nor" } else { "swe" }, team)
+  }
+
+  for n in 1..=staff {
+    expect cup.post("/delegations/nor/staff", "\{\"name\":\"s{n}\"}").status() == 201
+  }
+
+  cup.set("/matches", draw_body(draw))
+  cup
+}
+
+fn Desk.add_team(self, nation: Str, team: Str) {
+  own = @below("/delegations/{nation}")
+  own.set("/teams/{team}", `{"name":"Team","sites":["village"]}`)
+  expect own.post("/athletes", "\{\"name\":\"{team}\",\"teams\":[\"{team}\"]}").status() == 201
+}
+
+// A match that's named for its home and away teams.
+fn game(code: Code, group: Code = "g") -> Fixture {
+  Fixture { ..in_group(code, 0, code[..1], code[1..]), group }
+}
+
+fn final(home: Side, away: Side) -> Fixture { fixture("final", "hall", 900, home, away) }
+
+fn swapped(drawn: Fixture) -> Fixture { Fixture { ..drawn, home: drawn.away, away: drawn.home } }
+
+fn Desk.draw_at(self, at: Int, draw: List<Fixture>) {
+  wait_until(at)
+  @set("/matches", draw_body(draw))
+}
+
+// How long the delegation's athletes stay, and then its staff.
+fn Desk.stays(self, nation: Str = "nor") -> Text {
+  all = json.parse(@get("/delegations/{nation}/passes").body)
+  (stays(all.at("athletes")) + stays(all.at("staff"))).join(" ")
+}
+
+// Three teams play each other, and the winner meets d.
+fn one_goes_on(group: Code = "g") -> List<Fixture> {
+  [game("ab", group), game("ac", group), game("bc", group), final([place(1, group)], [:team("d")])]
+}
+
+fn two_go_on(group: Code = "g") -> List<Fixture> {
+  one_goes_on(group)[..3] + [final([place(1, group)], [place(2, group)])]
+}
+
+// A mistake puts b out at hour 2, though it could have come first until hour 3.
+fn expect_right_time_after(draw: List<Fixture>) {
+  cup = open_cup(one_goes_on(), ["b"], staff: 1)
+  cup.enter_at(1, "ab", "a", "b")
+  wait_until(2)
+  is_put_back = each(false, true)
+  if is_put_back { expect cup.enter("bc", "b", "c").status() == 200 }
+  expect cup.enter("bc", "c", "b").status() == 200
+  cup.enter_at(3, "ac", "a", "c")
+  cup.draw_at(4, draw)
+  cup.enter_at(5, "bc", "b", "c")
+  expect cup.stays() == "51 51"
+}
+
+// Norway has one athlete in from hour 3, with the mistake or without.
+fn expect_no_new_grace_after(draw: List<Fixture>) {
+  cup = open_cup(two_go_on(), ["a", "c"], staff: 2)
+  wait_until(1)
+  expect cup.tie("ab", "a", "b").status() == 200
+  cup.enter_at(2, "bc", "b", "c")
+  cup.enter_at(3, "ac", "a", "c")
+  cup.draw_at(4, draw)
+  cup.enter_at(5, "ac", "c", "a")
+  expect cup.stays() == "53 active active 51"
+}
+
+fn with_swap(draw: [Fixture], code: Str) -> List<Fixture> {
+  draw.map(it => if it.code == code { swapped(it) } else { it })
+}
+
+test "swapping a match's sides before its correction cuts nobody's grace" with scenarios {
+  with_server(() => expect_right_time_after(with_swap(one_goes_on(), each("none", "bc"))))
+}
+
+test "swapping a match's sides before its correction gives no new grace" with scenarios {
+  with_server(() => expect_no_new_grace_after(with_swap(two_go_on(), each("none", "ac"))))
+}
