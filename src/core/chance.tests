@@ -94,6 +94,14 @@ pub fn changed_draw(edit rng: Rng, take draw: List<Fixture>) -> List<Fixture> {
   draw
 }
 
+pub fn with_random_sides(edit rng: Rng, take draw: List<Fixture>) -> List<Fixture> {
+  for edit game in draw {
+    if rng.below(2) == 0 { swap(edit game.home, edit game.away) }
+  }
+
+  draw
+}
+
 // A winner and a loser for the match at this position, if its teams are known.
 pub fn pick_result(edit rng: Rng, cup: Bracket, at: Size) -> (Text, Text)? {
   (game, decided) = (cup.matches[at].fixture, cup.decided())

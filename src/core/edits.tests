@@ -4,7 +4,7 @@ import random { Rng }
 import ./bracket { Bracket }
 import ./chance {
   changed_draw, changed_group_draw, groups, one_of, pick_result, random_draw, random_group_draw,
-  teams, venues,
+  teams, venues, with_random_sides,
 }
 import ./draw { Fixture }
 import ./progress { Standing }
@@ -79,14 +79,6 @@ fn Twins.make_both(edit self, plain: Change?, edited: Change) {
   is_accepted = if plain is some(change) { make(edit @plain, change, @now) } else { true }
   expect make(edit @edited, edited, @now) == is_accepted
   expect @access(@edited) == @access(@plain)
-}
-
-fn with_random_sides(edit rng: Rng, take draw: List<Fixture>) -> List<Fixture> {
-  for edit game in draw {
-    if rng.below(2) == 0 { swap(edit game.home, edit game.away) }
-  }
-
-  draw
 }
 
 test "which side is home never changes anyone's access" (seed: u64) {

@@ -10,6 +10,7 @@ pub data Points is Json { win: Award = 3, tie: Award = 1 }
   where tie < win, "must give more for a win than for a tie"
 
 // A group match. Its outcome has each side's points, and when its result was first entered.
+// `home` is just the team whose code sorts first, so a draw that swaps the sides has the same Game.
 pub data Game { group: Text, code: Text, home: Text, away: Text, outcome: Outcome? }
 pub data Outcome { home: Award, away: Award, at: Moment }
 

@@ -26,7 +26,8 @@ pub fn Groups.games(self, matches: [Match]) -> List<Game> {
 
 fn as_game(game: Match, points: Points) -> Game? {
   group = try game.fixture.group
-  (home, away) = try game.fixture.named_teams()
+  (one, other) = try game.fixture.named_teams()
+  (home, away) = if one < other { (one, other) } else { (other, one) }
   outcome: Outcome? = if game.result is some(played) and played.has_teams(home, away) {
     at = played.first_entered else played.at
     Outcome { home: award(played, home, points), away: award(played, away, points), at }

@@ -100,10 +100,10 @@ pub fn Model.unplayed(self) -> List<Fixture> { @draw.filter(game => @outcome(gam
 
 fn Model.games(self, group: Str) -> List<Fixture> { @draw.filter(game => game.group == group) }
 
-fn Model.played(self, group: Str) -> Map<Text, List<Text>> {
+fn Model.played(self, group: Str) -> Map<Text, Set<Text>> {
   Map.of(
     @games(group).filter(game => @outcome(game) is not none),
-    game => (game.code, @players(game)),
+    game => (game.code, Set.of(@players(game))),
   )
 }
 
@@ -304,7 +304,8 @@ pub fn Model.redraw(edit self, draw: List<Fixture>) -> Bool {
   next.old_draws.push(OldDraw { draw: @draw, played, until: @now })
   for game in @draw.filter(it => it.group is not none) {
     if next.game(game.code) is some(it)
-        and (it.group, it.home, it.away) == (game.group, game.home, game.away) {
+        and it.group == game.group
+        and Set.of(it.home + it.away) == Set.of(game.home + game.away) {
       continue
     }
 

@@ -3,7 +3,7 @@ import random { Rng }
 import ./bracket { Bracket }
 import ./chance {
   changed_draw, changed_group_draw, one_of, random_draw, random_group_draw, random_party,
-  random_scale, random_staffer, teams,
+  random_scale, random_staffer, teams, with_random_sides,
 }
 import ./delegation { Delegation }
 import ./draw { Fixture }
@@ -179,13 +179,13 @@ fn Tournament.step(edit self, edit rng: Rng) {
   }
 
   if rng.below(4) == 0 {
-    @redraw(
-      if @has_groups {
-        changed_group_draw(edit rng, @model.draw)
-      } else {
-        changed_draw(edit rng, @model.draw)
-      }
-    )
+    draw = if @has_groups {
+      changed_group_draw(edit rng, @model.draw)
+    } else {
+      changed_draw(edit rng, @model.draw)
+    }
+
+    @redraw(with_random_sides(edit rng, draw))
   } else if @has_groups and rng.below(3) == 0 {
     for group in chance.groups { @change_order(edit rng, group) }
   } else {
