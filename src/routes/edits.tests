@@ -99,3 +99,33 @@ test "swapping a match's sides before its correction cuts nobody's grace" with s
 test "swapping a match's sides before its correction gives no new grace" with scenarios {
   with_server(() => expect_no_new_grace_after(with_swap(two_go_on(), each("none", "ac"))))
 }
+
+test "changing a group's code before a correction cuts nobody's grace" with scenarios {
+  with_server(() => expect_right_time_after(with_swap(one_goes_on("h"), each("none", "bc"))))
+}
+
+test "changing a group's code before a correction gives no new grace" with scenarios {
+  with_server(() => expect_no_new_grace_after(with_swap(two_go_on("h"), each("none", "ac"))))
+}
+
+fn two_groups(one: Code, other: Code) -> List<Fixture> {
+  [game("ab", one), game("cd", other), final([place(1, one)], [place(1, other)])]
+}
+
+test "a group keeps its order under a new code, or under another group's" with scenarios {
+  with_server(() => {
+    cup = open_cup(two_groups("g", "k"), ["b"], staff: 1)
+    wait_until(1)
+    expect cup.tie("ab", "a", "b").status() == 200
+    wait_until(2)
+    expect cup.order(["a", "b"]).status() == 200
+
+    is_exchange = each(false, true)
+    (code, other): (Code, Code) = if is_exchange { ("k", "g") } else { ("h", "k") }
+    cup.draw_at(3, two_groups(code, other))
+    expect cup.stays() == "50 50"
+    expect cup.get("/groups/{code}").json_at("order") == `{"teams":["a","b"],"counts":true}`
+    expect not cup.get("/groups/{other}").body.contains("order")
+    expect cup.get("/groups/g").status() == if is_exchange { 200 } else { 404 }
+  })
+}
