@@ -4,9 +4,10 @@ import random { Rng }
 import ./bracket { Bracket }
 import ./chance {
   changed_draw, changed_group_draw, groups, one_of, pick_result, random_draw, random_group_draw,
-  teams, venues, with_random_sides,
+  teams, venues, with_codes, with_random_sides,
 }
-import ./draw { Fixture }
+import ./draw { Fixture, Source }
+import ./names { Code }
 import ./progress { Standing }
 import ./samples { drawn, hour }
 import ./staff_grace { Nation, random_nation }
@@ -14,85 +15,135 @@ import ./staff_grace { Nation, random_nation }
 type Change =
   | result(at: Size, winner: Text, loser: Text, is_tie: Bool)
   | withdrawal(at: Size)
-  | order(group: Text, List<Text>)
-  | no_order(group: Text)
+  | order(group: Code, List<Text>)
+  | no_order(group: Code)
   | draw(List<Fixture>)
 
+// One of the twins, with its own code for any that changes have.
+data Twin { cup: Bracket, codes: Map<Text, Code> = Map() }
+
+fn Twin.code(self, code: Code) -> Code { @codes.get(code) else code }
+
 // Returns false if the change is refused.
-fn make(edit cup: Bracket, change: Change, now: Moment) -> Bool {
+fn Twin.make(edit self, change: Change, now: Moment) -> Bool {
   match change {
-    :result(at, winner, loser, is_tie) => cup.record(at, winner, loser, now, is_tie) catch _ {
+    :result(at, winner, loser, is_tie) => @cup.record(at, winner, loser, now, is_tie) catch _ {
       return false
     }
-    :withdrawal(at) => cup.withdraw(at)
-    :order(group, order) => cup.give_order(group, order, now) catch _ { return false }
-    :no_order(group) => cup.withdraw_order(group)
-    :draw(draw) => cup = cup.redrawn(draw, now) catch _ { return false }
+    :withdrawal(at) => @cup.withdraw(at)
+    :order(group, order) => @cup.give_order(@code(group), order, now) catch _ { return false }
+    :no_order(group) => @cup.withdraw_order(@code(group))
+    :draw(draw) => @cup = @cup.redrawn(with_codes(draw, @codes), now) catch _ { return false }
   }
 
   true
 }
 
-data Twins { plain: Bracket, edited: Bracket, nation: Nation, has_groups: Bool, now: Moment }
+// Each team's standing and venues, each staff place's standing, and each group's order.
+data Access { teams: List<(Standing, List<Bool>)>, places: List<Standing>, orders: List<Moment?> }
 
-fn random_twins(edit rng: Rng) -> Twins {
-  has_groups = rng.below(4) > 0
-  start = drawn(if has_groups { random_group_draw(edit rng) } else { random_draw(edit rng) })
+fn Twin.access(self, nation: Nation, now: Moment) -> Access {
+  reached = @cup.progress()
+  Access {
+    teams: teams.map(
+      team => (reached.standing(team), venues.map(venue => reached.has_reached(team, venue)))
+    ),
+    places: nation.places(@cup, now),
+    orders: groups.map(group => @cup.groups.orders.get(@code(group))?.at),
+  }
+}
+
+data Twins { plain: Twin, edited: Twin, nation: Nation, has_groups: Bool, now: Moment }
+
+fn random_twins(edit rng: Rng, has_groups: Bool) -> Twins {
+  draw = if has_groups { random_group_draw(edit rng) } else { random_draw(edit rng) }
+  start = Twin { cup: drawn(draw) }
   Twins { plain: start, edited: start, nation: random_nation(edit rng), has_groups, now: hour(0) }
 }
 
+fn Twins.draw(self) -> List<Fixture> { @plain.cup.fixtures() }
+
 fn Twins.random_change(self, edit rng: Rng) -> Change? {
-  (at, group) = (rng.below(@plain.matches.size), one_of(edit rng, groups))
+  (at, group) = (rng.below(@plain.cup.matches.size), one_of(edit rng, groups))
   match rng.below(20) {
-    0..=2 if @has_groups => :draw(changed_group_draw(edit rng, @plain.fixtures()))
-    0..=2 => :draw(changed_draw(edit rng, @plain.fixtures()))
+    0..=2 if @has_groups => :draw(changed_group_draw(edit rng, @draw()))
+    0..=2 => :draw(changed_draw(edit rng, @draw()))
     3 => :withdrawal(at)
     4 => :no_order(group)
     5..=9 => {
-      var rows = (try @plain.table(group)).ranked()
+      var rows = (try @plain.cup.table(group)).ranked()
       rng.shuffle(edit rows)
       :order(group, rows.sorted_by(row => -row.points).map(row => row.team))
     }
     else => {
-      (winner, loser) = try pick_result(edit rng, @plain, at)
+      (winner, loser) = try pick_result(edit rng, @plain.cup, at)
       :result(at, winner, loser, @has_groups and rng.below(3) == 0)
     }
   }
 }
 
-// Each team's standing and venues, and each staff place's standing.
-data Access { teams: List<(Standing, List<Bool>)>, places: List<Standing> }
+// Makes each twin's change, an hour after the last. Returns false if they're refused.
+fn Twins.make(edit self, plain: Change?, edited: Change) -> Bool {
+  @now += 1h
+  is_accepted = if plain is some(change) { @plain.make(change, @now) } else { true }
+  expect @edited.make(edited, @now) == is_accepted
+  is_accepted
+}
 
-fn Twins.access(self, cup: Bracket) -> Access {
-  reached = cup.progress()
-  Access {
-    teams: teams.map(
-      team => (reached.standing(team), venues.map(venue => reached.has_reached(team, venue)))
-    ),
-    places: @nation.places(cup, @now),
+fn Twins.expect_same_access(self) {
+  expect @edited.access(@nation, @now) == @plain.access(@nation, @now)
+}
+
+// Makes random changes in both. `redraw` makes each draw, and also some that change nothing, which
+// the plain twin doesn't get.
+fn Twins.play(edit self, edit rng: Rng, redraw: fn(edit Twins, edit Rng, Change?, List<Fixture>)) {
+  for _ in 0..80 {
+    if rng.below(5) == 0 {
+      redraw(edit self, edit rng, none, @draw())
+    } else if @random_change(edit rng) is some(change) {
+      if change is :draw(draw) {
+        redraw(edit self, edit rng, change, draw)
+      } else {
+        _ = @make(change, change)
+      }
+    }
+
+    @expect_same_access()
   }
 }
 
-// Makes the change in each, an hour after the last.
-fn Twins.make_both(edit self, plain: Change?, edited: Change) {
-  @now += 1h
-  is_accepted = if plain is some(change) { make(edit @plain, change, @now) } else { true }
-  expect make(edit @edited, edited, @now) == is_accepted
-  expect @access(@edited) == @access(@plain)
+fn Twins.swap_sides(edit self, edit rng: Rng, plain: Change?, draw: List<Fixture>) {
+  _ = @make(plain, :draw(with_random_sides(edit rng, draw)))
 }
 
 test "which side is home never changes anyone's access" (seed: u64) {
   var rng = random.new(seed)
-  var twins = random_twins(edit rng)
-  for _ in 0..60 {
-    match twins.random_change(edit rng) {
-      some(:draw(draw)) => twins.make_both(:draw(draw), :draw(with_random_sides(edit rng, draw)))
-      some(change) => twins.make_both(change, change)
-      none => {}
-    }
+  var twins = random_twins(edit rng, has_groups: rng.below(4) > 0)
+  twins.play(edit rng, (both, dice, plain, draw) => both.swap_sides(edit dice, plain, draw))
+}
 
-    if rng.below(4) == 0 {
-      twins.make_both(none, :draw(with_random_sides(edit rng, twins.edited.fixtures())))
-    }
+fn lineup(draw: [Fixture], group: Str) -> Map<Text, Set<Source>> {
+  games = draw.filter(game => game.group == group)
+  Map.of(games, game => (game.code, Set.of(game.home + game.away)))
+}
+
+// If the draw leaves a group's matches alone, that group exchanges codes with another. That may be
+// one that the draw leaves alone too, begins or ends, or that it doesn't have.
+fn Twins.change_codes(edit self, edit rng: Rng, plain: Change?, draw: List<Fixture>) {
+  (one, other) = (one_of(edit rng, groups), one_of(edit rng, groups + ["k", "0"]))
+  (before, after) = (lineup(@draw(), other), lineup(draw, other))
+  codes = copy @edited.codes
+  if not lineup(draw, one).is_empty()
+      and lineup(@draw(), one) == lineup(draw, one)
+      and (before == after or before.is_empty() or after.is_empty()) {
+    (@edited.codes[one], @edited.codes[other]) = (@edited.code(other), @edited.code(one))
   }
+
+  if not @make(plain, :draw(with_random_sides(edit rng, draw))) { @edited.codes = codes }
+}
+
+test "a group's code never changes anyone's access, whatever else its draw changes" (seed: u64) {
+  var rng = random.new(seed)
+  var twins = random_twins(edit rng, has_groups: true)
+  twins.play(edit rng, (both, dice, plain, draw) => both.change_codes(edit dice, plain, draw))
 }
