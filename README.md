@@ -82,6 +82,8 @@ A manager may remove their own delegation's staff, transferable or not, by `DELE
 
 A match with `"group":"g"` is in group g, and names one team on each side. A group has up to 32 teams. A match that's listed after all of the group's can take a source such as `{"place":{"group":"g","rank":2}}`, which is whoever finishes second. A draw that breaks those rules gets 400 `bad_group`, and a tie outside a group gets 409 `no_tie`.
 
+**To change a group's code,** draw exactly its matches, with the same match codes and teams, under the new code, and use that in the places too. It's then the same group: it keeps its order and its deadlines, and later corrections go as if it had always had that code. Two groups can exchange codes in this way, and whatever else the draw changes counts as it would without the new code. **Any other move of matches between groups isn't a change of code,** even if it only adds, drops or renames one match in the same draw. The order doesn't move with the matches, so a team that it put out may be in again. And a later correction doesn't reach the time that a match spent in its old group, so a deadline may come early or late. Change the code in a draw of its own.
+
 The table has each `team`, with `played`, `points`, and its `best` and `worst` place. One team is surely above another if it has more points than the other would have by winning all its remaining group matches. `best` is 1 plus the number surely above the team, and `worst` is the group's size less the number that it's surely above. A team is in while an undecided match takes any place from its best to its worst, and gets that match's venue once the place is both. **This can keep a hopeless team in a little longer,** since teams are compared two at a time, and the points that its rivals have yet to share between them aren't counted.
 
 Level teams share their places until an organizer gives the final order. That needs a result for every match in the group (409 `group_unfinished`), and each team once, with none above one that has more points (409 `wrong_order`). The group shows it as `order`, with `teams` and `counts`. It counts only while the group is finished with the teams and points that it was given for.

@@ -4,6 +4,7 @@ part corrections, drops, group_corrections, late_corrections, orders
 import server/store
 import ./absences { Absences, note_absences, was_in }
 import ./draw { Fixture, Flaw, Side, Source, first_flaw, is_in_order, max_sources }
+import ./group_codes { follow_new_codes }
 import ./group_table { Points, Table }
 import ./groups { Groups, Overturned, has_groups }
 import ./progress { Decided, Match, Progress, Result, Standing, decide, is_between, seated }
@@ -109,17 +110,19 @@ pub fn Bracket.redrawn(self, fixtures: [Fixture], now: Moment) -> Bracket {
 
   earlier = Map.of(@matches, game => (game.fixture.code, game))
   matches = fixtures.map(fixture => Match { fixture, result: earlier.get(fixture.code)?.result })
-  var next = Bracket { ..copy self, matches }
-  next.groups.end_orders(@matches, next.matches, now)
+  var next = copy self
+  var was = replace(edit next.matches, matches)
+  follow_new_codes(edit next.groups, edit was, next.matches)
+  next.groups.end_orders(was, next.matches, now)
   (before, after) = (@decided(), next.decided())
   if before.results.any((code, _) => not after.has(code)) { fail DrawRefusal.undoes_result }
 
-  note_drops(edit next.dropped, @matches, before, fixtures, after, now)
+  note_drops(edit next.dropped, was, before, fixtures, after, now)
 
   // Whom a place kept in depends on the table at the time, so its group keeps track of that.
   passed_over = Set.of(next.dropped.keys().filter_map(source => source.as_place()))
   next.dropped.retain((source, _) => source is not :place(_))
-  next.groups.note_draw(@matches, before, next.matches, passed_over, now)
+  next.groups.note_draw(was, before, next.matches, passed_over, now)
 
   next.overturned.retain((code, _) => fixtures.any(fixture => fixture.code == code))
   next.reversed.retain((code, _) => fixtures.any(fixture => fixture.code == code))

@@ -176,18 +176,3 @@ pub fn changed_group_draw(edit rng: Rng, take draw: List<Fixture>) -> List<Fixtu
 
   draw
 }
-
-// The same draw, with another code for each group that's listed.
-pub fn with_codes(take draw: List<Fixture>, codes: Map<Text, Code>) -> List<Fixture> {
-  for edit game in draw {
-    game.group = game.group.map(group => codes.get(group) else group)
-    game.home = game.home.map(source => source_with_codes(source, codes))
-    game.away = game.away.map(source => source_with_codes(source, codes))
-  }
-
-  draw
-}
-
-fn source_with_codes(source: Source, codes: Map<Text, Code>) -> Source {
-  if source is :place(it) { place(it.rank, codes.get(it.group) else it.group) } else { source }
-}

@@ -4,12 +4,12 @@ import random { Rng }
 import ./bracket { Bracket }
 import ./chance {
   changed_draw, changed_group_draw, groups, one_of, pick_result, random_draw, random_group_draw,
-  teams, venues, with_codes, with_random_sides,
+  teams, venues, with_random_sides,
 }
 import ./draw { Fixture, Source }
 import ./names { Code }
 import ./progress { Standing }
-import ./samples { drawn, hour }
+import ./samples { drawn, hour, with_codes }
 import ./staff_grace { Nation, random_nation }
 
 type Change =

@@ -1,6 +1,6 @@
 import ./bracket { Bracket, Change }
 import ./draw { Fixture, Source }
-import ./samples { drawn, fixture, hour, in_group, place, round_robin, with_final }
+import ./samples { drawn, fixture, hour, in_group, place, round_robin, with_codes, with_final }
 
 fn after_g5(draw: [Fixture]) -> Bracket {
   var cup = drawn(draw)
@@ -44,7 +44,8 @@ test "a new draw leaves the deadlines of those who stay out" {
   replay = round_robin() + [in_group("g7", 80, "x", "y"), with_final()[6]]
   renamed = round_robin().map(game => Fixture { ..game, group: "h" })
     + [fixture("final", "arena", 900, [:team("x")], [:team("y")])]
-  expect cup.redrawn(each(replay, renamed), hour(70)).exits() == "60 in in 50"
+  moved = [Fixture { ..in_group("g7", 80, "x", "y"), group: "h" }] + renamed
+  expect cup.redrawn(each(replay, renamed, moved), hour(70)).exits() == "60 in in 50"
 }
 
 test "naming the teams of a final that has been played gives them no new grace" {
@@ -80,7 +81,8 @@ test "a group leaves nothing behind if it's canceled unplayed, or for a deleted 
   expect drawn(with_final()).redrawn([], hour(1)).groups == Groups {}
 
   var cup = after_g5(with_final())
-  cup = cup.redrawn(round_robin().map(game => Fixture { ..game, group: "h" }), hour(55))
+  pool = round_robin() + [in_group("g7", 80, "x", "y")][..each(0, 1)]
+  cup = cup.redrawn(pool.map(game => Fixture { ..game, group: "h" }), hour(55))
   for at in 0..5 { cup.withdraw(at) }
   cup = cup.redrawn([], hour(56))
   cup.forget_team("n")
@@ -213,10 +215,43 @@ test "a draw puts a team out if it moves it to a place whose match has been play
 test "a draw that swaps the places of two who have played the final gives them no new grace" {
   pool = [in_group("g1", 10, "x", "n"), Fixture { ..in_group("g2", 20, "x", "n"), group: "h" }]
   final = with_final()[6]
-  var cup = drawn(pool + [final])
+
+  // With a match that stays in h, the two groups don't just exchange codes.
+  rest = [Fixture { ..in_group("g3", 20, "y", "z"), group: "h" }][..each(0, 1)]
+  var cup = drawn(pool + rest + [final])
   cup.record(0, "x", "n", hour(10))
   cup.record(1, "n", "x", hour(20))
-  cup.record(2, "n", "x", hour(30))
-  swapped = [Fixture { ..pool[0], group: "h" }, Fixture { ..pool[1], group: "g" }, final]
-  expect cup.redrawn(swapped, hour(200)).exits() == "30 30 in in"
+  cup.record(2 + rest.size, "n", "x", hour(30))
+  swapped = [Fixture { ..pool[0], group: "h" }, Fixture { ..pool[1], group: "g" }]
+  expect cup.redrawn(swapped + rest + [final], hour(200)).exits() == "30 30 in in"
+}
+
+// x and y tie at hour 60, and y is put above n at hour 70.
+fn ordered() -> Bracket {
+  var cup = after_g5(with_final())
+  cup.record(5, "x", "y", hour(60), is_tie: true)
+  cup.give_order("g", ["x", "y", "n", "z"], hour(70))
+  cup
+}
+
+fn as_group_h(draw: List<Fixture>) -> List<Fixture> { with_codes(draw, Map.of_pairs([("g", "h")])) }
+
+test "a group can get a new code after a final that its order filled" {
+  var cup = ordered()
+  cup.record(6, "x", "y", hour(80))
+  expect cup.redrawn(as_group_h(with_final()), hour(90)).exits() == "70 80 80 50"
+}
+
+test "a group whose matches change along with its code is a new one, with no order" {
+  cup = ordered().redrawn(as_group_h([in_group("g7", 80, "x", "z")] + with_final()), hour(80))
+  expect cup.groups.orders.is_empty() and cup.exits() == "in in in in"
+}
+
+test "a group that loses its code to another still dates its teams" {
+  other = Fixture { ..in_group("h1", 10, "v", "w"), group: "h" }
+  var cup = after_g5(with_final() + [other])
+  cup.record(5, "y", "x", hour(60))
+  moved = round_robin().map(game => Fixture { ..game, group: "k" })
+  split = [Fixture { ..moved[0], group: none }] + moved[1..]
+  expect cup.redrawn(split + [Fixture { ..other, group: "g" }], hour(70)).exits() == "60 70 70 50"
 }

@@ -3,8 +3,9 @@
 import ./delegation { Athlete, Team }
 import ./draw { Fixture, Source }
 import ./group_table { Points, Row }
+import ./names { Code }
 import ./passes { Door, Pass, Passes, Status }
-import ./samples { hour }
+import ./samples { hour, source_with_codes, with_codes }
 import ./scale { Step }
 import ./staff_list { Staffer, Transfer }
 
@@ -280,6 +281,43 @@ pub fn Model.redraw(edit self, draw: List<Fixture>) -> Bool {
   var next = Model { ..self, draw }
   if not next.is_well_drawn() { return false }
 
+  var recoded = copy self
+  recoded.take_codes(next)
+  if not recoded.replace_draw(draw) { return false }
+  self = recoded
+  true
+}
+
+// Each of the group's matches, with its teams.
+fn Model.lineup(self, group: Str) -> Map<Text, Set<Text>> {
+  Map.of(@games(group), game => (game.code, Set.of(@players(game))))
+}
+
+// A group whose matches `next` has under another code has always had that code, and no other has.
+fn Model.take_codes(edit self, next: Model) {
+  var codes = Map<Text, Code>()
+  for group in @draw.filter_map(game => game.group) {
+    for code in next.draw.filter_map(game => game.group) {
+      if @lineup(group) == next.lineup(code) { codes[group] = code }
+    }
+  }
+
+  for code in codes.values() { _ = codes.get_or_insert(code, "{code}-{@old_draws.size}") }
+
+  @draw = with_codes(@draw, codes)
+  for edit earlier in @old_draws {
+    earlier.draw = with_codes(earlier.draw, codes)
+    earlier.played = with_codes(earlier.played, codes)
+  }
+
+  for edit drop in @passed_over { drop.0 = source_with_codes(drop.0, codes) }
+  for edit ruling in @old_rulings { ruling.0 = codes.get(ruling.0) else ruling.0 }
+  @rulings = Map.of_pairs(@rulings.map((key, it) => (Text(codes.get(key) else key), it)))
+  @corrected = Map.of_pairs(@corrected.map((key, at) => (Text(codes.get(key) else key), at)))
+}
+
+fn Model.replace_draw(edit self, draw: List<Fixture>) -> Bool {
+  var next = Model { ..self, draw }
   next.entered.retain((code, _) => draw.any(game => game.code == code))
   for game in @draw {
     if @outcome(game) is not none {

@@ -59,6 +59,21 @@ pub fn with_final() -> List<Fixture> {
   round_robin() + [fixture("final", "arena", 900, [place(1)], [place(2)])]
 }
 
+// The same draw, with another code for each group that's listed.
+pub fn with_codes(take draw: List<Fixture>, codes: Map<Text, Code>) -> List<Fixture> {
+  for edit game in draw {
+    game.group = game.group.map(group => codes.get(group) else group)
+    game.home = game.home.map(source => source_with_codes(source, codes))
+    game.away = game.away.map(source => source_with_codes(source, codes))
+  }
+
+  draw
+}
+
+pub fn source_with_codes(source: Source, codes: Map<Text, Code>) -> Source {
+  if source is :place(it) { place(it.rank, codes.get(it.group) else it.group) } else { source }
+}
+
 pub fn drawn(fixtures: [Fixture]) -> Bracket { Bracket().redrawn(fixtures, hour(0)) }
 
 // One delegation with two of the teams. Ada plays for "nor", Bea for "fra" and Cleo for both. Of

@@ -11,7 +11,7 @@ import ./group_table { Points }
 import ./model { Model }
 import ./passes { Situation }
 import ./preview { Ending, Guess }
-import ./samples { hour }
+import ./samples { hour, with_codes }
 import ./site { GraceHours, Kind, Site }
 import ./staff_list { StaffList, Transfer }
 
@@ -185,7 +185,9 @@ fn Tournament.step(edit self, edit rng: Rng) {
       changed_draw(edit rng, @model.draw)
     }
 
-    @redraw(with_random_sides(edit rng, draw))
+    is_exchange = rng.below(3) == 0
+    codes = Map.of_pairs([(Text("g"), chance.groups[1]), (Text("h"), chance.groups[0])])
+    @redraw(with_random_sides(edit rng, if is_exchange { with_codes(draw, codes) } else { draw }))
   } else if @has_groups and rng.below(3) == 0 {
     for group in chance.groups { @change_order(edit rng, group) }
   } else {

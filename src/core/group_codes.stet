@@ -1,0 +1,82 @@
+// A draw that has exactly one group's matches under another code has the same group.
+import ./draw { Fixture, Place, Side, Source }
+import ./groups { Groups, has_groups }
+import ./names { Code }
+import ./progress { Match }
+
+type NewCodes = Map<Text, Code>  // by the code that the group had
+
+// Gives each such group the code that it has in `matches`, as if it had always had that.
+pub fn follow_new_codes(edit stage: Groups, edit was: List<Match>, matches: [Match]) {
+  claim if not has_groups(old was) { identical(stage, old stage) and identical(was, old was) }
+  claim was.size == (old was).size
+    and every at, game in was { differ_only_in_groups(game.fixture, (old was)[at].fixture) }
+
+  if not has_groups(was) { return }
+  codes = new_codes(stage, was, matches)
+  if codes.is_empty() { return }
+
+  for edit game in was { game.fixture = recoded(game.fixture, codes) }
+  stage = Groups {
+    points: stage.points,
+    kept_exits: stage.kept_exits,
+    histories: rekeyed(stage.histories, codes),
+    orders: rekeyed(stage.orders, codes),
+    overturned: rekeyed(stage.overturned, codes),
+  }
+}
+
+spec fn differ_only_in_groups(one: Fixture, other: Fixture) -> Bool {
+  one.code == other.code and every source: Source {
+    source is :place(_) or one.takes(source) == other.takes(source)
+  }
+}
+
+fn new_codes(stage: Groups, was: [Match], matches: [Match]) -> NewCodes {
+  var codes: NewCodes = Map()
+  drawn = by_lineup(stage, matches)
+  for lineup, group in by_lineup(stage, was) {
+    if drawn.get(lineup) is some(code) and code != group { codes[group] = code }
+  }
+
+  // A group that has ended, or ends with this draw, may lose its code to one of those. Its history
+  // still dates its teams, so that moves to a spare code.
+  var used = Set.of(stage.histories.keys() + drawn.values()), spare = 0
+  for code in codes.values() {
+    if not stage.histories.has(code) or codes.has(code) { continue }
+    while used.has("{spare}") { spare += 1 }
+    codes[code] = "{spare}"
+    used.add("{spare}")
+  }
+
+  codes
+}
+
+// Each group's code, by its matches' codes and teams.
+fn by_lineup(stage: Groups, matches: [Match]) -> Map<List<(Text, Text, Text)>, Text> {
+  by_group = stage.games(matches).group_by(game => game.group)
+  Map.of_pairs(by_group.map((group, games) => {
+    (games.map(game => (game.code, game.home, game.away)).sorted(), group)
+  }))
+}
+
+fn recoded(fixture: Fixture, codes: NewCodes) -> Fixture {
+  Fixture {
+    ..fixture,
+    home: recoded_side(fixture.home, codes),
+    away: recoded_side(fixture.away, codes),
+    group: fixture.group.map(group => codes.get(group) else group),
+  }
+}
+
+fn recoded_side(side: Side, codes: NewCodes) -> Side {
+  side.map(source => if source is :place(place) and codes.get(place.group) is some(group) {
+    Source.place(Place { ..place, group })
+  } else {
+    source
+  })
+}
+
+fn rekeyed<T: Copy>(by_group: Map<Text, T>, codes: NewCodes) -> Map<Text, T> {
+  Map.of_pairs(by_group.map((group, item) => (Text(codes.get(group) else group), item)))
+}
