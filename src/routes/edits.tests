@@ -129,3 +129,34 @@ test "a group keeps its order under a new code, or under another group's" with s
     expect cup.get("/groups/g").status() == if is_exchange { 200 } else { 404 }
   })
 }
+
+fn Desk.delete_team(self, nation: Str, team: Str) {
+  own = @below("/delegations/{nation}")
+  for athlete in json.parse(own.get("/athletes").body).at("athletes").items() {
+    if athlete.at("name").text() == team {
+      expect own.delete("/athletes/{athlete.at("id").text()}").status() == 204
+    }
+  }
+
+  expect own.delete("/teams/{team}").status() == 204
+}
+
+test "deleting one delegation's team leaves another's deadline" with scenarios {
+  with_server(() => {
+    cup = open_cup([game("ax")] + one_goes_on(), ["b"], staff: 1)
+    cup.enter_at(1, "ab", "a", "b")
+    cup.enter_at(2, "bc", "b", "c")
+    cup.enter_at(3, "ax", "a", "x")
+    cup.enter_at(4, "ac", "a", "c")
+    cup.draw_at(5, [Fixture { ..game("ax"), group: none }] + one_goes_on())
+    expect cup.delete("/matches/ax/result").status() == 204
+    cup.draw_at(6, one_goes_on())
+    expect cup.stays() == "51 51"
+
+    cup.delete_team("swe", "x")
+    expect cup.stays() == "51 51"
+
+    cup.add_team("swe", "x")
+    expect cup.stays() == "51 51" and cup.stays("swe").words().last() == "active"
+  })
+}
