@@ -59,7 +59,7 @@ pub fn with_final() -> List<Fixture> {
   round_robin() + [fixture("final", "arena", 900, [place(1)], [place(2)])]
 }
 
-// The same draw, with another code for each group that's listed.
+// The same draw, with another code for each group or team that's listed.
 pub fn with_codes(take draw: List<Fixture>, codes: Map<Text, Code>) -> List<Fixture> {
   for edit game in draw {
     game.group = game.group.map(group => codes.get(group) else group)
@@ -71,7 +71,11 @@ pub fn with_codes(take draw: List<Fixture>, codes: Map<Text, Code>) -> List<Fixt
 }
 
 pub fn source_with_codes(source: Source, codes: Map<Text, Code>) -> Source {
-  if source is :place(it) { place(it.rank, codes.get(it.group) else it.group) } else { source }
+  match source {
+    :team(team) => :team(codes.get(team) else team)
+    :place(it) => place(it.rank, codes.get(it.group) else it.group)
+    :winner_of(_) | :loser_of(_) => source
+  }
 }
 
 pub fn drawn(fixtures: [Fixture]) -> Bracket { Bracket().redrawn(fixtures, hour(0)) }
