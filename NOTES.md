@@ -17,6 +17,7 @@
 11. A removed person's pass never opens a door again, even after a restart or a correction.
 12. A manager removes only their own delegation's staff.
 13. Swapping a match's sides, or changing a group's code, never changes anyone's access, then or later.
+14. Deleting a team changes nobody else's access, then or later.
 
 ## Other rules
 - A venue opens to a team once it's sure to play a particular match there, and stays open until the team is out. Staff get every site that one of their delegation's teams has.

@@ -8,7 +8,7 @@ import ./group_codes { follow_new_codes }
 import ./group_table { Points, Table }
 import ./groups { Groups, Overturned, has_groups }
 import ./progress { Decided, Match, Progress, Result, Standing, decide, is_between, seated }
-import ./names { Code }
+import ./names { Code, deleted_name }
 
 pub type Bracket {
   pub readonly matches: List<Match> = [],
@@ -262,11 +262,12 @@ pub fn Bracket.has_team(self, team: Str) -> Bool {
   @matches.any(game => game.fixture.has_source(source => source is :team(code) and code == team))
 }
 
-// For a team that's deleted, so that a new one with its code doesn't start as out.
-pub fn Bracket.forget_team(edit self, team: Code) {
+// For a team that's deleted, so that a new one with its code doesn't start as out. What other
+// teams' times depend on is kept under another name. Each call needs a new `id`.
+pub fn Bracket.forget_team(edit self, team: Code, id: Str) {
   @dropped.swap_remove(:team(team))
   @absences.swap_remove(team)
-  @groups.forget_team(team)
+  @groups.forget_team(team, deleted_name(team, id))
 }
 
 pub fn Bracket.has_begun(self, now: Moment) -> Bool {

@@ -217,14 +217,14 @@ fn Twins.play_with_new_teams(edit self, edit rng: Rng, replace_team: fn(edit Twi
   }
 }
 
-fn Twin.delete(edit self, team: Code) { @cup.forget_team(@code(team)) }
+fn Twin.delete(edit self, team: Code, now: Moment) { @cup.forget_team(@code(team), "{now}") }
 
 test "deleting a team changes nobody else's access, then or later" (seed: u64) {
   var rng = random.new(seed)
   for _ in 0..5 {
     var twins = random_twins(edit rng, has_groups: rng.below(4) > 0)
     twins.play_with_new_teams(edit rng, (both, team, new_code) => {
-      both.edited.delete(team)
+      both.edited.delete(team, both.now)
       both.edited.codes[team] = new_code
       both.plain.codes[team] = new_code
     })

@@ -53,11 +53,14 @@ pub fn History.change_games(edit self, was: [Game], games: [Game], now: Moment) 
 
 pub fn History.is_empty(self) -> Bool { @joined.is_empty() and @former.is_empty() }
 
-// A team that has no outcome here gets no time from this.
-pub fn History.forget_team(edit self, team: Str) {
+// The team's matches and orders stay, under `alias`, since they date the others.
+pub fn History.forget_team(edit self, team: Str, alias: Str) {
   for edit spell in @former {
-    if spell.item.home == team or spell.item.away == team { spell.item.outcome = none }
+    if spell.item.home == team { spell.item.home = alias }
+    if spell.item.away == team { spell.item.away = alias }
   }
+
+  for edit spell in @replaced { spell.item.forget_team(team, alias) }
 }
 
 type Step = add(Game) | remove(Game) | open(rank: Int) | close(Release) | give(Order?)

@@ -84,6 +84,12 @@ pub data Order {
   exits: Map<Text, Moment> = Map(),  // if it's a correction, the time that it gives each team
 }
 
+pub fn Order.forget_team(edit self, team: Str, alias: Str) {
+  if @teams.find(team) is some(at) { @teams[at] = alias }
+  if @points.swap_remove(team) is some(points) { @points[alias] = points }
+  @exits.swap_remove(team)
+}
+
 pub type OrderRefusal = group_unfinished | wrong_order
 
 pub type Table {

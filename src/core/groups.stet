@@ -150,7 +150,9 @@ fn played_games(games: [Game]) -> List<Game> {
   games.filter(game => game.outcome is not none).sorted_by(game => game.code[..])
 }
 
-pub fn Groups.forget_team(edit self, team: Str) {
+pub fn Groups.forget_team(edit self, team: Str, alias: Str) {
   @kept_exits.swap_remove(team)
-  for _, edit history in @histories { history.forget_team(team) }
+  for _, edit history in @histories { history.forget_team(team, alias) }
+  for _, edit order in @orders { order.forget_team(team, alias) }
+  for _, edit earlier in @overturned { earlier.order.forget_team(team, alias) }
 }

@@ -131,7 +131,7 @@ fn delete_team(
       fail error.conflict("the team is in the draw", code: "in_use")
     }
 
-    bracket.forget_team(team)
+    bracket.forget_team(team, tx.new_id())
     state.save_bracket(championship, bracket)
     entry.teams.retain((code, _) => code != team)
     state.save_delegation(championship, delegation, entry)

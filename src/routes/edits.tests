@@ -160,3 +160,16 @@ test "deleting one delegation's team leaves another's deadline" with scenarios {
     expect cup.stays() == "51 51" and cup.stays("swe").words().last() == "active"
   })
 }
+
+test "an order that has stopped counting still shows a deleted team" with scenarios {
+  with_server(() => {
+    cup = open_cup([game("ab"), game("ax")], ["b"], staff: 1)
+    cup.enter_at(1, "ab", "a", "b")
+    cup.enter_at(2, "ax", "a", "x")
+    expect cup.order(["a", "x", "b"]).status() == 200
+    expect cup.delete("/matches/ax/result").status() == 204
+    cup.draw_at(3, [game("ab")])
+    cup.delete_team("swe", "x")
+    expect cup.get("/groups/g").json_at("order") == `{"teams":["a","x","b"],"counts":false}`
+  })
+}

@@ -6,7 +6,7 @@ import server/verbs { Verbs }
 import ../access
 import ../core/bracket { Bracket }
 import ../core/group_table { OrderRefusal, Row }
-import ../core/names { Code }
+import ../core/names { Code, shown_code }
 import ../state { database }
 
 pub fn add_routes(edit router: http.Router<Text>) {
@@ -23,7 +23,10 @@ fn view(drawn: Bracket, group: Str) -> GroupView {
   given = drawn.groups.orders.get(group)
   GroupView {
     table: standings.ranked(),
-    order: given.map(it => OrderView { teams: it.teams, counts: standings.is_ordered }),
+    order: given.map(it => OrderView {
+      teams: it.teams.map(team => shown_code(team)),
+      counts: standings.is_ordered,
+    }),
   }
 }
 
