@@ -1,7 +1,7 @@
 // An organizer mends a slip, and nothing else changes. Every team has one athlete, housed in the
 // village, and the scale gives one staff pass for each athlete.
 import json
-import server/scenarios
+import server/scenarios { power_loss, start }
 import ../core/draw { Fixture, Side }
 import ../core/names { Code }
 import ../core/samples { fixture, in_group, place }
@@ -171,5 +171,42 @@ test "an order that has stopped counting still shows a deleted team" with scenar
     cup.draw_at(3, [game("ab")])
     cup.delete_team("swe", "x")
     expect cup.get("/groups/g").json_at("order") == `{"teams":["a","x","b"],"counts":false}`
+  })
+}
+
+test "a team that's moved to another delegation starts as competing" with scenarios {
+  with_server(() => {
+    cup = open_cup([game("ax")] + two_go_on(), [], staff: 1)
+    cup.enter_at(1, "ab", "a", "b")
+    cup.enter_at(2, "ab", "b", "a")
+    cup.draw_at(3, two_go_on())
+    cup.delete_team("swe", "x")
+    cup.add_team("nor", "x")
+    expect cup.stays() == "active active"
+
+    power_loss()
+    start([])
+    expect cup.stays() == "active active"
+  })
+}
+
+test "a deleted team's suspended result never counts for a new one with its code" with scenarios {
+  with_server(() => {
+    heat = Fixture { ..game("ax"), group: none }
+    last = final([:winner_of("ax")], [:team("d")])
+    cup = open_cup([heat, last], [], staff: 1)
+    cup.enter_at(1, "ax", "x", "a")
+    cup.enter_at(2, "final", "d", "x")
+    expect cup.delete("/matches/ax/result").status() == 204
+    cup.draw_at(3, [Fixture { ..heat, away: [:team("b")] }, last])
+    cup.delete_team("swe", "x")
+    cup.add_team("nor", "x")
+    cup.draw_at(4, [heat, last])
+    cup.enter_at(5, "ax", "x", "a")
+    expect cup.stays() == "active active"
+
+    shown = cup.get("/matches")
+    expect shown.text_at("matches.1.result.loser") == "x"
+    expect shown.json_at("matches.1.result.counts") == "false"
   })
 }
