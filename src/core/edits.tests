@@ -230,3 +230,14 @@ test "deleting a team changes nobody else's access, then or later" (seed: u64) {
     })
   }
 }
+
+test "a new team fares the same with a deleted team's code as with a code of its own" (seed: u64) {
+  var rng = random.new(seed)
+  for _ in 0..5 {
+    var twins = random_twins(edit rng, has_groups: rng.below(4) > 0)
+    twins.play_with_new_teams(edit rng, (both, team, new_code) => {
+      both.edited.delete(team, both.now)
+      both.plain.codes[team] = new_code
+    })
+  }
+}
