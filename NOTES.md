@@ -17,7 +17,7 @@
 11. A removed person's pass never opens a door again, even after a restart or a correction.
 12. A manager removes only their own delegation's staff.
 13. Swapping a match's sides, or changing a group's code, never changes anyone's access, then or later.
-14. Deleting a team changes nobody else's access, then or later.
+14. Deleting a team changes nobody else's access, then or later, and a new team with its code starts afresh.
 
 ## Other rules
 - A venue opens to a team once it's sure to play a particular match there, and stays open until the team is out. Staff get every site that one of their delegation's teams has.
@@ -44,6 +44,7 @@
 - A correction doesn't undo rankings or transfers that were made meanwhile. The restored places go to whoever holds them now.
 - A preview plays each team's earliest unplayed match, even against an unknown opponent, as if the result came at its start. The real deadlines are later by the length of the match.
 - A site can't change its kind. Sites, teams and delegations can't be deleted while in use. Team codes are unique in a championship.
+- A suspended result or an order that names a deleted team is still shown with its code, but never counts again, even for a new team with that code.
 - Someone who isn't a founder gets 403 for founding a championship even if its settings are invalid.
 - A member has one role in a championship, and a championship always has an organizer. A member's name can't be an email address.
 - When the server's memory is nearly full, other changes get 507, but a small reserve still lets organizers enter, correct and withdraw results and orders, and delete people and roles, and lets managers remove staff.

@@ -262,12 +262,20 @@ pub fn Bracket.has_team(self, team: Str) -> Bool {
   @matches.any(game => game.fixture.has_source(source => source is :team(code) and code == team))
 }
 
-// For a team that's deleted, so that a new one with its code doesn't start as out. What other
-// teams' times depend on is kept under another name. Each call needs a new `id`.
+// For a team that's deleted, so that a new one with its code takes nothing from it. What
+// other teams' times depend on is kept under another name. Each call needs a new `id`.
 pub fn Bracket.forget_team(edit self, team: Code, id: Str) {
+  // A new field won't compile until it's listed here.
+  Bracket { matches: _, dropped: _, overturned: _, reversed: _, absences: _, groups: _ } = self
+  alias = deleted_name(team, id)
+  for edit game in @matches {
+    if edit game.result is some(played) { played.forget_team(team, alias) }
+  }
+
+  for _, edit replaced in @overturned { replaced.forget_team(team, alias) }
   @dropped.swap_remove(:team(team))
   @absences.swap_remove(team)
-  @groups.forget_team(team, deleted_name(team, id))
+  @groups.forget_team(team, alias)
 }
 
 pub fn Bracket.has_begun(self, now: Moment) -> Bool {

@@ -152,6 +152,12 @@ pub fn Result.has_teams(self, one: Str, other: Str) -> Bool {
   (@winner == one and @loser == other) or (@winner == other and @loser == one)
 }
 
+pub fn Result.forget_team(edit self, team: Str, alias: Str) {
+  if @winner == team { @winner = alias }
+  if @loser == team { @loser = alias }
+  @group_exits.swap_remove(team)
+}
+
 fn entrant(source: Source, decided: Decided) -> Str? {
   claim every team: Text { (result == team) == sends(source, decided, team) }
 

@@ -97,8 +97,15 @@ fn put_team(
       code: "unknown_site",
     )
 
-    if not entry.teams.has(team) and organizer.has_team(state, team) {
-      fail error.conflict("another delegation has a team with that code", code: "taken")
+    if not entry.teams.has(team) {
+      if organizer.has_team(state, team) {
+        fail error.conflict("another delegation has a team with that code", code: "taken")
+      }
+
+      // Earlier releases left a deleted team's code in the bracket.
+      var bracket = organizer.bracket(state)
+      bracket.forget_team(team, tx.new_id())
+      if bracket != organizer.bracket(state) { state.save_bracket(championship, bracket) }
     }
 
     entry.teams[team] = Team { name: sent.name, sites: sent.sites }

@@ -7,7 +7,8 @@ import server/verbs { Verbs }
 import ../access { Viewer }
 import ../core/bracket { Bracket, DrawRefusal, max_matches }
 import ../core/draw { Fixture, max_group_size }
-import ../core/progress { Decided, Match, seated }
+import ../core/names { shown_code }
+import ../core/progress { Decided, Match, Result, seated }
 import ../state { State, database }
 
 pub fn add_routes(edit router: http.Router<Text>) {
@@ -44,11 +45,16 @@ pub fn view(game: Match, decided: Decided) -> MatchView {
     fixture: Flat(game.fixture),
     home_team: seated(game.fixture.home, decided),
     away_team: seated(game.fixture.away, decided),
-    result: game.result.map(it => if it.is_tie {
-      ResultView { tied: (it.winner, it.loser), at: it.at, counts }
-    } else {
-      ResultView { winner: it.winner, loser: it.loser, at: it.at, counts }
-    }),
+    result: game.result.map(played => view_result(played, counts)),
+  }
+}
+
+fn view_result(played: Result, counts: Bool) -> ResultView {
+  (winner, loser) = (shown_code(played.winner), shown_code(played.loser))
+  if played.is_tie {
+    ResultView { tied: (winner, loser), at: played.at, counts }
+  } else {
+    ResultView { winner, loser, at: played.at, counts }
   }
 }
 
