@@ -210,3 +210,25 @@ test "a deleted team's suspended result never counts for a new one with its code
     expect shown.json_at("matches.1.result.counts") == "false"
   })
 }
+
+test "mending a staff member's name keeps their mark and their transfer" with scenarios {
+  with_server(() => {
+    cup = open_cup(two_go_on(), ["a"], staff: 0)
+    nor = cup.below("/delegations/nor")
+    ids = ["s1", "s2"].map(
+      name => nor.post("/staff", "\{\"name\":\"{name}\",\"transferable\":true}").text_at("id")
+    )
+    expect cup.transfer(ids[0], ids[1]).status() == 201
+    (s2, waiting) = ("/staff/{ids[1]}", nor.get("/transfers").body)
+
+    mended = nor.put(s2, `{"name":"Kari"}`)
+    expect mended.status() == 200 and mended.json_at("transferable") == "true"
+    expect nor.put(s2, `{"name":"Kari","transferable":null}`).status() == 400
+    expect nor.get("/transfers").body == waiting
+
+    nor.set(s2, `{"name":"Kari","transferable":false}`)
+    expect nor.get("/transfers").int_at("transfers.size") == 0
+    expect nor.put(s2, `{"name":"Kari N."}`).json_at("transferable") == "false"
+    expect nor.post("/staff", `{"name":"Ola"}`).json_at("transferable") == "false"
+  })
+}
