@@ -5,7 +5,7 @@ import server/scenarios { power_loss, start }
 import ../core/draw { Fixture, Side }
 import ../core/names { Code }
 import ../core/samples { fixture, in_group, place }
-import ../scenes { Desk, draw_body, found, stays, wait_until, with_server }
+import ../scenes { Desk, Squad, draw_body, enter_teams, found, stays, wait_until, with_server }
 
 // Sweden has the teams that Norway doesn't.
 fn open_cup(draw: List<Fixture>, norwegian: [Str], staff: Size) -> Desk {
@@ -230,5 +230,36 @@ test "mending a staff member's name keeps their mark and their transfer" with sc
     expect nor.get("/transfers").int_at("transfers.size") == 0
     expect nor.put(s2, `{"name":"Kari N."}`).json_at("transferable") == "false"
     expect nor.post("/staff", `{"name":"Ola"}`).json_at("transferable") == "false"
+  })
+}
+
+// All that's shown of Norway's people.
+fn Desk.people(self) -> Text {
+  lists = ["athletes", "staff", "transfers", "passes"]
+  lists.map(list => @get("/delegations/nor/{list}").body).join("\n")
+}
+
+test "changing only a person's name changes nothing else" with scenarios {
+  with_server(() => {
+    cup = enter_teams("olga")
+    Squad { athlete, coach, physio, cook } = cup.open_tournament()
+    expect cup.transfer(physio, cook).status() == 201
+    is_out = each(false, true)
+    if is_out { cup.enter_at(10, "semi1", "den", "nor") }
+    wait_until(each(11, 20))  // before the changeover, and after it
+
+    people = [(athlete, "Ada"), (coach, "Coach"), (physio, "Physio"), (cook, "Cook")]
+    for (id, name) in people {
+      expected = cup.people().replace("\"{name}\"", "\"{name} N.\"")
+      sent = json.object().put("name", "{name} N.")
+      if id == athlete {
+        teams: List<Text> = ["nor"]
+        cup.set("/delegations/nor/athletes/{id}", sent.put("teams", teams).finish())
+      } else {
+        cup.set("/delegations/nor/staff/{id}", sent.finish())
+      }
+
+      expect cup.people() == expected
+    }
   })
 }
