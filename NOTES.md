@@ -18,6 +18,7 @@
 12. A manager removes only their own delegation's staff.
 13. Swapping a match's sides, or changing a group's code, never changes anyone's access, then or later.
 14. Deleting a team changes nobody else's access, then or later, and a new team with its code starts afresh.
+15. Changing only a person's name changes nothing else.
 
 ## Other rules
 - A venue opens to a team once it's sure to play a particular match there, and stays open until the team is out. Staff get every site that one of their delegation's teams has.

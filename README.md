@@ -57,7 +57,7 @@ The other routes are below `/championships/ID`, and `D` stands for `/delegations
 | `GET /delegations`; `PUT`, `DELETE D` | `name` | its managers, to read |
 | `PUT`, `DELETE D/teams/CODE` | `name`, and `sites`: its training halls and housing | |
 | `GET`, `POST D/athletes`; `PUT`, `DELETE D/athletes/ID` | `name`, `teams` | its managers, to read |
-| `GET`, `POST D/staff`; `PUT`, `DELETE D/staff/ID` | `name`, `transferable` | its managers, to read and to delete |
+| `GET`, `POST D/staff`; `PUT`, `DELETE D/staff/ID` | `name`, `transferable`. If that's left out, new staff aren't, and a PUT leaves it as it was | its managers, to read and to delete |
 | `GET`, `PUT`, `PATCH /matches` | `matches`. PUT replaces the draw; PATCH replaces or appends some | any role, to read |
 | `PUT`, `DELETE /matches/CODE/result` | `winner` and `loser`, or in a group, two teams that `tied`. PUT again to correct it | |
 | `GET /groups/CODE` | Its `table`, and any `order` | any role |

@@ -37,7 +37,8 @@ fn list(
   })
 }
 
-data SentStaffer is Json { name: Name, transferable: Bool = false }
+data SentStaffer { name: Name, transferable: Bool? }
+SentStaffer is Json { null_is_none = false }
 
 fn add(
   caller: SignedIn<Text>,
@@ -52,7 +53,8 @@ fn add(
       fail error.conflict("a delegation has at most {max_staff} staff", code: "full")
     }
 
-    staffer = Staffer { id: tx.new_id(), name: sent.name, transferable: sent.transferable }
+    transferable = sent.transferable else false
+    staffer = Staffer { id: tx.new_id(), name: sent.name, transferable }
     entry.staff.put(staffer, tx.now)
     state.save_delegation(championship, delegation, entry)
     Created(view(staffer)).respond()
@@ -69,8 +71,8 @@ fn change(
 ) -> Response {
   database.write(request, caller, (state, tx) => {
     var entry = access.organizer(state, tx, championship).delegation(state, delegation)
-    _ = error.found(entry.staff.get(id))
-    staffer = Staffer { id, name: sent.name, transferable: sent.transferable }
+    was = error.found(entry.staff.get(id))
+    staffer = Staffer { id, name: sent.name, transferable: sent.transferable else was.transferable }
     entry.staff.put(staffer, tx.now)
     state.save_delegation(championship, delegation, entry)
     http.json_of(200, view(staffer))

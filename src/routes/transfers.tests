@@ -61,7 +61,7 @@ test "a transfer goes by the current changeover hour, allowance and transferable
     cup = enter_teams("olga")
     Squad { coach, physio, cook, .. } = cup.open_tournament()
     expect cup.patch("", `{"changeover_hour":23}`).status() == 200
-    cup.set("/delegations/nor/staff/{physio}", `{"name":"Physio"}`)
+    cup.set("/delegations/nor/staff/{physio}", `{"name":"Physio","transferable":false}`)
     cup.set("/delegations/nor/staff/{coach}", `{"name":"Coach","transferable":true}`)
     expect cup.transfer(physio, cook).text_at("error") == "not_transferable"
     expect cup.transfer(coach, cook).text_at("due") == "2027-03-01T23:00:00.000Z"
