@@ -120,8 +120,9 @@ fn fixture(code: Str, home: Str, away: Str) -> Text {
     """
 }
 
-// Plays out a group of the largest size, in which every match is a tie, and orders and corrects it.
-// The rest of the draw is filled with matches that take its first two places.
+// Plays out a group of the largest size, in which every match is a tie, and orders it, changes
+// its code and corrects it. The rest of the draw is filled with matches that take its first two
+// places.
 fn play_largest_group(api: web.Client, cup: Str) {
   for i in 0..teams / 2 {
     _ = api.request("/championships/{cup}/matches/m{i}/result", web.Request { method: "DELETE" })
@@ -139,12 +140,8 @@ fn play_largest_group(api: web.Client, cup: Str) {
     fixture("f{i}", places[0], places[1])
   })
 
-  _ = call(
-    api,
-    "PUT",
-    "/championships/{cup}/matches",
-    "\{\"matches\":[\{{fixtures.join("},\{")}}]}",
-  )
+  drawn = "\{\"matches\":[\{{fixtures.join("},\{")}}]}"
+  _ = call(api, "PUT", "/championships/{cup}/matches", drawn)
   _ = call(api, "GET", "/championships/{cup}/delegations/big/preview?tie=t0&win=t31")
   for i, (home, away) in pairs {
     _ = call(
@@ -165,8 +162,12 @@ fn play_largest_group(api: web.Client, cup: Str) {
     )
   }
 
+  _ = call(api, "PUT", "/championships/{cup}/matches", drawn.replace(`"group":"g"`, `"group":"h"`))
+  recoded = call(api, "GET", "/championships/{cup}/groups/h")
+  if not recoded.at("order").at("counts").bool() { panic("a new code ended the order") }
+
   _ = call(api, "PUT", "/championships/{cup}/matches/g0/result", `{"winner":"t1","loser":"t0"}`)
-  top = call(api, "GET", "/championships/{cup}/groups/g")
+  top = call(api, "GET", "/championships/{cup}/groups/h")
   if top.at("table").item(0).at("team").text() != "t1" { panic("the winner doesn't lead") }
 
   passes = call(api, "GET", "/championships/{cup}/delegations/big/passes")
@@ -209,6 +210,12 @@ fn main() {
     _ = call(api, "GET", "/championships/{cup}/delegations/big/preview?lose=t2&win=t4")
     _ = call(api, "PUT", "/championships/{cup}/matches/m0/result", `{"winner":"t0","loser":"t1"}`)
   }
+
+  // Entering a team and deleting one both look through the whole bracket.
+  _ = call(api, "PUT", "/championships/{cup}/delegations/small", named().finish())
+  spare: Url = "/championships/{cup}/delegations/small/teams/spare"
+  _ = call(api, "PUT", spare, `{"name":"n","sites":[]}`)
+  _ = api.request(spare, web.Request { method: "DELETE" })
 
   var every_team: Url = "/championships/{cup}/delegations/big/preview"
   for i in 2..teams by 2 {
