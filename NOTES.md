@@ -1,7 +1,7 @@
 # Notes
 
 ## Open questions
-- **Once play has begun, may a manager's removal hand a pass to someone else?** The ticket asks for the same removal as an organizer's, which moves up those below. But with three passes and five staff, removing the second would give the fourth a pass at once, transferable or not. Rule 5 forbids that, and the ticket doesn't name it. So here that removal gets 409 `needs_transfer`, and the absent person's pass works until an organizer removes them or it's transferred. The alternatives are to exempt removals from rule 5, or to end the pass and leave its place empty, which changes rule 4.
+- **When a team is deleted, should its own delegation's staff keep a site that only that team had?** The ticket says that deleting a team must change nobody's pass. But staff get every site that one of their delegation's teams has, even a team with no athletes, and the ticket doesn't name that rule. So here they lose that site with the team, as they did before, and nothing else changes. The alternatives are to give staff no site from a team without athletes, which would shut out staff who arrive first, or to let them keep a site that none of their teams has.
 
 ## Rules that must always hold
 1. Nobody is treated as eliminated while a placement match, or any other, remains possible for them.
@@ -17,7 +17,7 @@
 11. A removed person's pass never opens a door again, even after a restart or a correction.
 12. A manager removes only their own delegation's staff.
 13. Swapping a match's sides, or changing a group's code, never changes anyone's access, then or later.
-14. Deleting a team changes nobody else's access, then or later, and a new team with its code starts afresh.
+14. Deleting a team changes nobody else's access, then or later, and a new team with its code starts afresh. Its delegation's staff do lose a site that only it had.
 15. Changing only a person's name changes nothing else.
 
 ## Other rules
@@ -48,7 +48,7 @@
 - A suspended result or an order that names a deleted team is still shown with its code, but never counts again, even for a new team with that code.
 - Someone who isn't a founder gets 403 for founding a championship even if its settings are invalid.
 - A member has one role in a championship, and a championship always has an organizer. A member's name can't be an email address.
-- When the server's memory is nearly full, other changes get 507, but a small reserve still lets organizers enter, correct and withdraw results and orders, and delete people and roles, and lets managers remove staff.
+- When the server's memory is nearly full, other changes get 507, but a small reserve still lets organizers enter, correct and withdraw results and orders, and delete people and roles, and lets managers remove staff. The reserve can run out, and then those are refused too, and so may a login be.
 - Quotas: a member founds 50 championships. Each has 5,000 roles, 100 sites, 300 delegations, 1,000 steps in its scale and 2,000 matches, with 32 sources a side and 32 teams a group. A delegation has 200 teams, 1,000 athletes and 1,000 staff. A team has 10 sites, and an athlete 20 teams. Grace is at most a year.
 
 ### Groups

@@ -10,6 +10,8 @@ It listens on `HOST` (127.0.0.1) and `PORT` (8080), and saves to the folder `DAT
 
 `FOUNDERS` names the members who may found a championship, with commas between them, as in `FOUNDERS="olga, petra"`. Spaces around a name are ignored, and so is its case, as at login. Anyone else gets 403 `not_allowed`, and if it's set but names nobody, everyone does. If it's unset, any member may, and one of them can then fill the server's memory in seconds. **Have the founders sign up before anyone else can reach the server,** since a name goes to whoever takes it first.
 
+When memory is nearly full, most changes get 507. A small reserve is kept for results, orders and removing people and roles, but **the reserve can run out.** On a 64M server that another member had filled, 160 of 200 corrections got 507, and a login got 503.
+
 With it running:
 
 ```sh
@@ -72,6 +74,8 @@ A match's `home` and `away` each list sources: `{"team":CODE}`, or `{"winner_of"
 
 A refusal is `{"error":CODE,"message":TEXT}`.
 
+A team can be deleted once it's out of the draw and has no athletes. That moves nobody's deadline, though its delegation's staff lose any site that only it had. A new team with its code starts afresh, so that's how to move a team to another delegation.
+
 ### Removing staff
 
 A manager may remove their own delegation's staff, transferable or not, by `DELETE D/staff/ID`. As with an organizer's removal, the answer is 204, the pass ends at once with no grace, any transfer waiting for that person is dropped, and those below move up. An id that isn't on that staff list gets 404. Adding or changing staff, and any change to athletes, are for organizers only.
@@ -90,7 +94,7 @@ Level teams share their places until an organizer gives the final order. That ne
 
 ## What's proved, and what isn't
 
-[REVIEWS.md](REVIEWS.md) lists the known bugs.
+[REVIEWS.md](REVIEWS.md) lists the known bugs, and says which have been fixed.
 
 Some words used below:
 - A *staff place* is a position on a delegation's ranked list.
@@ -144,4 +148,6 @@ These are proved of the functions in src/core. Two gaps run through them all:
 
 Checked on every write: a championship keeps an organizer, and the quotas on championships, roles, sites and delegations.
 
-Only tested: the other quotas, surviving crashes and simultaneous requests, and taking results, orders and a manager's removals when memory is nearly full. The core is also compared with a plain model on random tournaments, which have several delegations, wide steps in the scale, groups, ties, orders, corrections, new draws, rankings, transfers and previews.
+Only tested: the other quotas, surviving crashes and simultaneous requests, and taking a few results, orders and a manager's removals from the reserve when memory is nearly full. The core is also compared with a plain model on random tournaments, which have several delegations, wide steps in the scale, groups, ties, orders, corrections, new draws, rankings, transfers and previews.
+
+It's also only tested that swapping sides, changing a group's code or deleting a team changes nobody else's access, and that a new team takes nothing from a deleted one. For those, random tournaments are played with the edits and without. That changing a person's name changes nothing else is tested on the routes.

@@ -1,5 +1,7 @@
 # Reviews
 
+Bugs 1, 2, 3 and 5 below have been fixed, and so have two of the second review's points for the owner: a staff member's new name keeps their transfer, and a group's new code keeps its order. The owner has chosen to leave the rest as they are, including bugs 4 and 6, and the refusal of a manager's removal that would hand on a pass.
+
 ## 2027-01-08, at 6686e56
 
 All of this was run against the built server. Two bugs were found.
