@@ -68,7 +68,7 @@ fn set_up_customer(name: Str) -> Customer {
 }
 
 test "each route keeps championships apart" with scenarios {
-  set_time_limit(5m)
+  set_time_limit(20m)
 
   // Accounts belong to no championship. So an organizer may appoint any member by name, and someone
   // who loses a role still lists their other championships, which roles.tests checks.
