@@ -110,9 +110,9 @@ pub fn Bracket.redrawn(self, fixtures: [Fixture], now: Moment) -> Bracket {
 
   earlier = Map.of(@matches, game => (game.fixture.code, game))
   matches = fixtures.map(fixture => Match { fixture, result: earlier.get(fixture.code)?.result })
-  var next = copy self
-  var was = replace(edit next.matches, matches)
-  follow_new_codes(edit next.groups, edit was, next.matches)
+  var next = Bracket { ..copy self, matches }
+  recoded = follow_new_codes(edit next.groups, @matches, next.matches)
+  was: [Match] = if recoded is some(games) { games } else { @matches }
   next.groups.end_orders(was, next.matches, now)
   (before, after) = (@decided(), next.decided())
   if before.results.any((code, _) => not after.has(code)) { fail DrawRefusal.undoes_result }
@@ -262,8 +262,8 @@ pub fn Bracket.has_team(self, team: Str) -> Bool {
   @matches.any(game => game.fixture.has_source(source => source is :team(code) and code == team))
 }
 
-// For a team that's deleted, so that a new one with its code takes nothing from it. What
-// other teams' times depend on is kept under another name. Each call needs a new `id`.
+// For a team that's deleted, so that a new one with its code takes nothing from it. What other
+// teams' times depend on is kept under another name. Each call needs a new `id`.
 pub fn Bracket.forget_team(edit self, team: Code, id: Str) {
   // A new field won't compile until it's listed here.
   Bracket { matches: _, dropped: _, overturned: _, reversed: _, absences: _, groups: _ } = self

@@ -6,17 +6,19 @@ import ./progress { Match }
 
 type NewCodes = Map<Text, Code>  // by the code that the group had
 
-// Gives each such group the code that it has in `matches`, as if it had always had that.
-pub fn follow_new_codes(edit stage: Groups, edit was: List<Match>, matches: [Match]) {
-  claim if not has_groups(old was) { identical(stage, old stage) and identical(was, old was) }
-  claim was.size == (old was).size
-    and every at, game in was { differ_only_in_groups(game.fixture, (old was)[at].fixture) }
+// Gives each such group the code that it has in `matches`, as if it had always had that. Returns
+// the old draw with those codes, or none if there are no new ones.
+pub fn follow_new_codes(edit stage: Groups, was: [Match], matches: [Match]) -> List<Match>? {
+  claim if not has_groups(was) { identical(stage, old stage) and result is none }
+  claim if result is some(games) {
+    games.size == was.size
+      and every at, game in games { differ_only_in_groups(game.fixture, was[at].fixture) }
+  }
 
-  if not has_groups(was) { return }
+  if not has_groups(was) { return none }
   codes = new_codes(stage, was, matches)
-  if codes.is_empty() { return }
+  if codes.is_empty() { return none }
 
-  for edit game in was { game.fixture = recoded(game.fixture, codes) }
   stage = Groups {
     points: stage.points,
     kept_exits: stage.kept_exits,
@@ -24,6 +26,8 @@ pub fn follow_new_codes(edit stage: Groups, edit was: List<Match>, matches: [Mat
     orders: rekeyed(stage.orders, codes),
     overturned: rekeyed(stage.overturned, codes),
   }
+
+  was.map(game => Match { ..game, fixture: recoded(game.fixture, codes) })
 }
 
 spec fn differ_only_in_groups(one: Fixture, other: Fixture) -> Bool {
