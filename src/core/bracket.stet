@@ -1,5 +1,5 @@
 // A championship's matches and results, and the ways that they can change.
-part corrections, drops, group_corrections, late_corrections, orders
+part drops, orders, proofs/group_grace, proofs/late_mistakes, proofs/mistakes
 
 import server/store
 import ./absences { Absences, note_absences, was_in }

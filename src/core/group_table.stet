@@ -1,5 +1,5 @@
 // A group's table, and the places that each of its teams can still finish in.
-part spans
+part proofs/table_places
 
 import json { Json }
 

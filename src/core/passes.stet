@@ -1,6 +1,6 @@
 // What each pass opens. This is worked out whenever it's asked for, so no job has to close a door,
 // and nothing has to be undone after a correction.
-part doors, staff_corrections, tallies
+part tallies, proofs/doors, proofs/staff_grace
 
 import json { Json }
 import ./absences { Absences, was_in }
@@ -69,7 +69,8 @@ pub fn Situation.passes(self, delegation: Delegation) -> Passes {
     every rank, pass in result.staff { rank < result.allowance or pass.doors.is_empty() }
   }
 
-  // Each pass opens exactly the doors that doors.stet gives it, and says truly when they shut.
+  // Each pass opens exactly the doors that proofs/doors.stet gives it, and says truly when they
+  // shut.
   claim every at, athlete in delegation.athletes {
     @has_athlete_doors(result.athletes[at], delegation, athlete)
   }

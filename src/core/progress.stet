@@ -1,6 +1,6 @@
 // How far each team has come. It's worked out from the results every time and never stored, so a
 // mistaken result leaves nothing behind.
-part standings, timing
+part proofs/own_times, proofs/progress_terms
 
 import ./draw { Fixture, Place, Source, is_in_order }
 import ./group_table { Table }

@@ -1,4 +1,4 @@
-// The terms that progress.stet's claims use. They share no code with what they describe.
+// The terms that the claims of progress.stet use. They share no code with what they describe.
 part of progress
 
 spec fn sends(source: Source, decided: Decided, team: Text) -> Bool {
