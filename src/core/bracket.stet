@@ -7,7 +7,8 @@ import ./draw { Fixture, Flaw, Side, Source, first_flaw, is_in_order, max_source
 import ./group_codes { follow_new_codes }
 import ./group_table { Points, Table }
 import ./groups { Groups, Overturned, has_groups }
-import ./progress { Decided, Match, Progress, Result, Standing, decide, is_between, seated }
+import ./match_result { Match, Result }
+import ./progress { Decided, Progress, Standing, decide, is_between, seated }
 import ./names { Code, deleted_name }
 
 pub type Bracket {

@@ -1,8 +1,8 @@
 // A draw that has exactly one group's matches under another code has the same group.
 import ./draw { Fixture, Place, Side, Source }
 import ./groups { Groups, has_groups }
+import ./match_result { Match }
 import ./names { Code }
-import ./progress { Match }
 
 type NewCodes = Map<Text, Code>  // by the code that the group had
 

@@ -4,7 +4,8 @@ import random { Rng }
 import ./bracket { Bracket }
 import ./chance { changed_group_draw, pick_result, random_group_draw, teams }
 import ./draw { Fixture }
-import ./progress { Result, Standing }
+import ./match_result { Result }
+import ./progress { Standing }
 import ./samples { drawn, hour }
 import ./staff_grace { Nation, after_correction, random_nation }
 

@@ -2,7 +2,9 @@
 import ./draw { Place }
 import ./group_history { History }
 import ./group_table { Award, Game, Order, Outcome, Points, Table, scores }
-import ./progress { Decided, Match, Result, awaited_places, keep_all_latest }
+import ./latest_times { keep_all_latest }
+import ./match_result { Match, Result }
+import ./progress { Decided, awaited_places }
 
 pub data Groups {
   points: Points = Points {},

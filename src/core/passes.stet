@@ -6,7 +6,8 @@ import json { Json }
 import ./absences { Absences, was_in }
 import ./bracket { Bracket }
 import ./delegation { Athlete, Delegation }
-import ./progress { Progress, Result, Standing }
+import ./match_result { Result }
+import ./progress { Progress, Standing }
 import ./scale { Headcount, Scale, allowance, athletes_needed }
 import ./site { GraceHours, Kind, Site }
 import ./staff_list { Staffer }

@@ -1,5 +1,5 @@
 import ./bracket { Bracket }
-import ./progress { Result }
+import ./match_result { Result }
 import ./samples { drawn, fixture, hour, knockout, situation, union, with_bronze }
 
 // A pass's status and doors, each with the hour that it closes.

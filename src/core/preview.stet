@@ -1,8 +1,9 @@
 // Plays teams' next matches on a copy of the bracket.
 import ./bracket { Bracket }
 import ./draw { Fixture }
+import ./match_result { Match, Result }
 import ./names { Code }
-import ./progress { Decided, Match, Result, seated }
+import ./progress { Decided, seated }
 
 pub type Ending = win | loss | tie
 pub data Guess { team: Text, ending: Ending }

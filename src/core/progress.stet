@@ -5,23 +5,8 @@ part proofs/own_times, proofs/progress_terms
 import ./draw { Fixture, Place, Source, is_in_order }
 import ./group_table { Table }
 import ./groups { Groups }
-
-// Grace periods count from `at`, except for a team that was already out when this reversed another
-// result. That team keeps the exit that it had. If this did reverse another, `first_entered` is
-// when it should have been entered in the first place.
-pub data Result {
-  winner: Text,
-  loser: Text,
-  at: Moment,
-  winner_exit: Moment? = none,
-  loser_exit: Moment? = none,
-  first_entered: Moment? = none,
-  is_tie: Bool = false,  // If so, `winner` and `loser` are just its two teams.
-  // If this corrected a group's result, the time that it gives each of the group's teams.
-  group_exits: Map<Text, Moment> = Map(),
-}
-
-pub data Match { fixture: Fixture, result: Result? }
+import ./latest_times { keep_all_latest, keep_latest, later }
+import ./match_result { Match, Result }
 
 pub type Standing = competing | out(since: Moment)
 
@@ -113,50 +98,11 @@ fn backdated(decided: Decided) -> Decided {
   Decided { results, tables: decided.tables }
 }
 
-fn Result.backdated(self) -> Result {
-  at = @first_entered else return self
-  Result { winner: @winner, loser: @loser, at, is_tie: @is_tie, group_exits: Map() }
-}
-
 pub fn Progress.exit(self, team: Str) -> Moment? {
   if @standing(team) is :out(since) { since } else { none }
 }
 
 pub fn Progress.has_reached(self, team: Str, venue: Str) -> Bool { @venues.has((team, venue)) }
-
-// Whether the two say the same, whenever they were entered.
-pub fn Result.repeats(self, other: Result) -> Bool {
-  @has_teams(other.winner, other.loser)
-    and @is_tie == other.is_tie
-    and (@is_tie or @winner == other.winner)
-}
-
-// Whether this is another outcome for the same two teams.
-pub fn Result.corrects(self, other: Result) -> Bool {
-  @has_teams(other.winner, other.loser) and not @repeats(other)
-}
-
-// This outcome, with the times of the result that it corrects.
-pub fn Result.dated_as(self, other: Result) -> Result {
-  Result {
-    ..self,
-    at: other.at,
-    winner_exit: other.group_exits.get(@winner),
-    loser_exit: other.group_exits.get(@loser),
-    first_entered: other.first_entered,
-    group_exits: other.group_exits,
-  }
-}
-
-pub fn Result.has_teams(self, one: Str, other: Str) -> Bool {
-  (@winner == one and @loser == other) or (@winner == other and @loser == one)
-}
-
-pub fn Result.forget_team(edit self, team: Str, alias: Str) {
-  if @winner == team { @winner = alias }
-  if @loser == team { @loser = alias }
-  @group_exits.swap_remove(team)
-}
 
 fn entrant(source: Source, decided: Decided) -> Str? {
   claim every team: Text { (result == team) == sends(source, decided, team) }
@@ -322,18 +268,6 @@ fn exit_times(decided: Decided, dropped: Map<Source, Moment>) -> Map<Text, Momen
   }
 
   exits
-}
-
-pub fn keep_all_latest(edit exits: Map<Text, Moment>, others: Map<Text, Moment>) {
-  claim every team: Text {
-    exits.get(team) == later((old exits).get(team), others.get(team))
-  }
-
-  for team, at in others { keep_latest(edit exits, team, at) }
-}
-
-fn keep_latest(edit exits: Map<Text, Moment>, team: Str, at: Moment) {
-  exits[team] = max(exits.get(team) else at, at)
 }
 
 fn venues_reached(matches: [Match], decided: Decided) -> Set<(Text, Text)> {

@@ -7,8 +7,9 @@ import server/verbs { Verbs }
 import ../access { Viewer }
 import ../core/bracket { Bracket, DrawRefusal, max_matches }
 import ../core/draw { Fixture, max_group_size }
+import ../core/match_result { Match, Result }
 import ../core/names { shown_code }
-import ../core/progress { Decided, Match, Result, seated }
+import ../core/progress { Decided, seated }
 import ../state { State, database }
 
 pub fn add_routes(edit router: http.Router<Text>) {

@@ -99,12 +99,6 @@ spec fn stays_until(exits: Map<Text, Moment>, team: Str, at: Moment) -> Bool {
   exits.get(team) is some(last) and at <= last
 }
 
-spec fn later(one: Moment?, other: Moment?) -> Moment? {
-  first = one else return other
-  second = other else return one
-  max(first, second)
-}
-
 spec fn outlasts(exits: Map<Text, Moment>, played: Result) -> Bool {
   stays_until(exits, played.winner, played.winner_exit else played.at)
     and stays_until(exits, played.loser, played.loser_exit else played.at)

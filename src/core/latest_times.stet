@@ -1,0 +1,19 @@
+// Maps that keep the latest of each team's times.
+
+pub fn keep_all_latest(edit times: Map<Text, Moment>, others: Map<Text, Moment>) {
+  claim every team: Text {
+    times.get(team) == later((old times).get(team), others.get(team))
+  }
+
+  for team, at in others { keep_latest(edit times, team, at) }
+}
+
+pub fn keep_latest(edit times: Map<Text, Moment>, team: Str, at: Moment) {
+  times[team] = max(times.get(team) else at, at)
+}
+
+pub spec fn later(one: Moment?, other: Moment?) -> Moment? {
+  first = one else return other
+  second = other else return one
+  max(first, second)
+}
