@@ -263,20 +263,21 @@ pub fn Bracket.has_team(self, team: Str) -> Bool {
   @matches.any(game => game.fixture.has_source(source => source is :team(code) and code == team))
 }
 
-// For a team that's deleted, so that a new one with its code takes nothing from it. What other
-// teams' times depend on is kept under another name. Each call needs a new `id`.
-pub fn Bracket.forget_team(edit self, team: Code, id: Str) {
+// Frees a deleted team's code, so that a new team with it takes nothing from the old one. Its own
+// times go. Its results, group matches and orders stay under an alias, since they date other teams.
+// Each call needs a new `id`.
+pub fn Bracket.free_team_code(edit self, team: Code, id: Str) {
   // A new field won't compile until it's listed here.
   Bracket { matches: _, dropped: _, overturned: _, reversed: _, absences: _, groups: _ } = self
   alias = deleted_name(team, id)
   for edit game in @matches {
-    if edit game.result is some(played) { played.forget_team(team, alias) }
+    if edit game.result is some(played) { played.free_team_code(team, alias) }
   }
 
-  for _, edit replaced in @overturned { replaced.forget_team(team, alias) }
+  for _, edit replaced in @overturned { replaced.free_team_code(team, alias) }
   @dropped.swap_remove(:team(team))
   @absences.swap_remove(team)
-  @groups.forget_team(team, alias)
+  @groups.free_team_code(team, alias)
 }
 
 pub fn Bracket.has_begun(self, now: Moment) -> Bool {
@@ -314,10 +315,10 @@ internal fn Bracket.seat_stand_in(edit self, at: Size, stand_in: Code, team: Str
 // A source may give the team itself, but that can't be its own opponent.
 fn rivals(source: Source, decided: Decided, team: Str) -> List<Source> {
   if source is :place(place)
-      and decided.tables.get(place.group) is some(standings)
-      and standings.rows.get(team) is some(own)
+      and decided.tables.get(place.group) is some(table)
+      and table.rows.get(team) is some(own)
       and own.may_finish(place.rank) {
-    others = standings.rows.values().filter(row => row.team != team and row.may_finish(place.rank))
+    others = table.rows.values().filter(row => row.team != team and row.may_finish(place.rank))
     return others.map(row => Source.team(row.team))
   }
 

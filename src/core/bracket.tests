@@ -95,7 +95,7 @@ test "a result that was entered too early and withdrawn doesn't use up anyone's 
 
 test "a deleted team's code starts afresh" {
   var cup = drawn(knockout()).redrawn([], hour(3))
-  cup.forget_team("nor", "1")
+  cup.free_team_code("nor", "1")
   expect cup.progress().standing("nor") == :competing
 }
 

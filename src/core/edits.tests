@@ -217,7 +217,7 @@ fn Twins.play_with_new_teams(edit self, edit rng: Rng, replace_team: fn(edit Twi
   }
 }
 
-fn Twin.delete(edit self, team: Code, now: Moment) { @cup.forget_team(@code(team), "{now}") }
+fn Twin.delete(edit self, team: Code, now: Moment) { @cup.free_team_code(@code(team), "{now}") }
 
 test "deleting a team changes nobody else's access, then or later" (seed: u64) {
   var rng = random.new(seed)

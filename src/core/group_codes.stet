@@ -60,7 +60,7 @@ fn new_codes(stage: Groups, was: [Match], matches: [Match]) -> NewCodes {
 fn by_lineup(stage: Groups, matches: [Match]) -> Map<List<(Text, Text, Text)>, Text> {
   by_group = stage.games(matches).group_by(game => game.group)
   Map.of_pairs(by_group.map((group, games) => {
-    (games.map(game => (game.code, game.home, game.away)).sorted(), group)
+    (games.map(game => (game.code, game.first, game.second)).sorted(), group)
   }))
 }
 

@@ -54,13 +54,13 @@ pub fn History.change_games(edit self, was: [Game], games: [Game], now: Moment) 
 pub fn History.is_empty(self) -> Bool { @joined.is_empty() and @former.is_empty() }
 
 // The team's matches and orders stay, under `alias`, since they date the others.
-pub fn History.forget_team(edit self, team: Str, alias: Str) {
+pub fn History.free_team_code(edit self, team: Str, alias: Str) {
   for edit spell in @former {
-    if spell.item.home == team { spell.item.home = alias }
-    if spell.item.away == team { spell.item.away = alias }
+    if spell.item.first == team { spell.item.first = alias }
+    if spell.item.second == team { spell.item.second = alias }
   }
 
-  for edit spell in @replaced { spell.item.forget_team(team, alias) }
+  for edit spell in @replaced { spell.item.free_team_code(team, alias) }
 }
 
 type Step = add(Game) | remove(Game) | open(rank: Int) | close(Release) | give(Order?)

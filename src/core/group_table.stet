@@ -2,6 +2,7 @@
 part proofs/table_places
 
 import json { Json }
+import server/store
 
 pub type Award = Int where 0 <= it <= 100
 
@@ -9,10 +10,21 @@ pub type Award = Int where 0 <= it <= 100
 pub data Points is Json { win: Award = 3, tie: Award = 1 }
   where tie < win, "must give more for a win than for a tie"
 
-// A group match. Its outcome has each side's points, and when its result was first entered.
-// `home` is just the team whose code sorts first, so a draw that swaps the sides has the same Game.
-pub data Game { group: Text, code: Text, home: Text, away: Text, outcome: Outcome? }
-pub data Outcome { home: Award, away: Award, at: Moment }
+// A group match. Its teams are in the order of their codes, so a draw that swaps the sides has the
+// same Game. Its outcome has each team's points, and when its result was first entered.
+pub data Game { group: Text, code: Text, first: Text, second: Text, outcome: Outcome? }
+pub data Outcome { first: Award, second: Award, at: Moment }
+
+// Saved brackets have these fields under their earlier names.
+pub Game is store.Row {
+  first as "home"
+  second as "away"
+}
+
+pub Outcome is store.Row {
+  first as "home"
+  second as "away"
+}
 
 // One team's matches, and its points from those that it has played.
 pub data Score { played: Size = 0, left: Size = 0, points: Size = 0 }
@@ -39,11 +51,11 @@ pub fn add_game(edit all: Scores, game: Game) {
       and after.left == before.left + game.left_for(team)
   }
 
-  add_side(edit all, game.home, game.outcome?.home)
-  add_side(edit all, game.away, game.outcome?.away)
+  add_team(edit all, game.first, game.outcome?.first)
+  add_team(edit all, game.second, game.outcome?.second)
 }
 
-fn add_side(edit all: Scores, team: Str, award: Award?) {
+fn add_team(edit all: Scores, team: Str, award: Award?) {
   edit score = all.get_or_insert(team, Score {})
   if award is some(points) {
     score.played += 1
@@ -54,11 +66,11 @@ fn add_side(edit all: Scores, team: Str, award: Award?) {
 }
 
 pub fn remove_game(edit all: Scores, game: Game) {
-  remove_side(edit all, game.home, game.outcome?.home)
-  remove_side(edit all, game.away, game.outcome?.away)
+  remove_team(edit all, game.first, game.outcome?.first)
+  remove_team(edit all, game.second, game.outcome?.second)
 }
 
-fn remove_side(edit all: Scores, team: Str, award: Award?) {
+fn remove_team(edit all: Scores, team: Str, award: Award?) {
   edit score = all[team]
   if award is some(points) {
     score.played -= 1
@@ -84,7 +96,7 @@ pub data Order {
   exits: Map<Text, Moment> = Map(),  // if it's a correction, the time that it gives each team
 }
 
-pub fn Order.forget_team(edit self, team: Str, alias: Str) {
+pub fn Order.free_team_code(edit self, team: Str, alias: Str) {
   if @teams.find(team) is some(at) { @teams[at] = alias }
   if @points.swap_remove(team) is some(points) { @points[alias] = points }
   @exits.swap_remove(team)

@@ -28,16 +28,16 @@ pub fn Groups.games(self, matches: [Match]) -> List<Game> {
 
 fn as_game(game: Match, points: Points) -> Game? {
   group = try game.fixture.group
-  (one, other) = try game.fixture.named_teams()
-  (home, away) = if one < other { (one, other) } else { (other, one) }
-  outcome: Outcome? = if game.result is some(played) and played.has_teams(home, away) {
+  (home, away) = try game.fixture.named_teams()
+  (first, second) = if home < away { (home, away) } else { (away, home) }
+  outcome: Outcome? = if game.result is some(played) and played.has_teams(first, second) {
     at = played.first_entered else played.at
-    Outcome { home: award(played, home, points), away: award(played, away, points), at }
+    Outcome { first: award(played, first, points), second: award(played, second, points), at }
   } else {
     none
   }
 
-  Game { group, code: game.fixture.code, home, away, outcome }
+  Game { group, code: game.fixture.code, first, second, outcome }
 }
 
 fn award(played: Result, team: Str, points: Points) -> Award {
@@ -152,9 +152,9 @@ fn played_games(games: [Game]) -> List<Game> {
   games.filter(game => game.outcome is not none).sorted_by(game => game.code[..])
 }
 
-pub fn Groups.forget_team(edit self, team: Str, alias: Str) {
+pub fn Groups.free_team_code(edit self, team: Str, alias: Str) {
   @kept_exits.swap_remove(team)
-  for _, edit history in @histories { history.forget_team(team, alias) }
-  for _, edit order in @orders { order.forget_team(team, alias) }
-  for _, edit earlier in @overturned { earlier.order.forget_team(team, alias) }
+  for _, edit history in @histories { history.free_team_code(team, alias) }
+  for _, edit order in @orders { order.free_team_code(team, alias) }
+  for _, edit earlier in @overturned { earlier.order.free_team_code(team, alias) }
 }

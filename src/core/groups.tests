@@ -85,7 +85,7 @@ test "a group leaves nothing behind if it's canceled unplayed, or for a deleted 
   cup = cup.redrawn(pool.map(game => Fixture { ..game, group: "h" }), hour(55))
   for at in 0..5 { cup.withdraw(at) }
   cup = cup.redrawn([], hour(56))
-  cup.forget_team("n", "1")
+  cup.free_team_code("n", "1")
   expect cup.exits() == "in 56 56 56"
 }
 

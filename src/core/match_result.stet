@@ -52,7 +52,7 @@ pub fn Result.has_teams(self, one: Str, other: Str) -> Bool {
   (@winner == one and @loser == other) or (@winner == other and @loser == one)
 }
 
-pub fn Result.forget_team(edit self, team: Str, alias: Str) {
+pub fn Result.free_team_code(edit self, team: Str, alias: Str) {
   if @winner == team { @winner = alias }
   if @loser == team { @loser = alias }
   @group_exits.swap_remove(team)

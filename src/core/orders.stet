@@ -3,9 +3,9 @@ part of bracket
 
 // Gives or corrects the final order of a group that's in the draw.
 pub fn Bracket.give_order(edit self, group: Str, teams: [Text], now: Moment) {
-  standings = @table(group) else panic("the group is in the draw")
-  fresh = standings.order(teams, now)
-  if not standings.is_ordered {
+  table = @table(group) else panic("the group is in the draw")
+  fresh = table.order(teams, now)
+  if not table.is_ordered {
     if @groups.orders.get(group) is some(stale) { @groups.histories[group].retire(stale, now) }
     @groups.overturned.swap_remove(group)
     @groups.orders[group] = fresh
@@ -106,5 +106,5 @@ fn is_suspended(matches: [Match], decided: Decided, team: Str) -> Bool {
 }
 
 spec fn is_in_group(reached: Progress, group: Str, team: Text) -> Bool {
-  reached.decided.tables.get(group) is some(standings) and standings.rows.has(team)
+  reached.decided.tables.get(group) is some(table) and table.rows.has(team)
 }

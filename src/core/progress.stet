@@ -227,8 +227,8 @@ fn add_candidates(edit teams: Set<Text>, places: Set<Place>, decided: Decided) {
           or any done in places { not _rest.has(done) and may_take(done, decided, team) })
     }
 
-    if decided.tables.get(place.group) is some(standings) {
-      standings.add_candidates(edit teams, place.rank)
+    if decided.tables.get(place.group) is some(table) {
+      table.add_candidates(edit teams, place.rank)
     }
   }
 }

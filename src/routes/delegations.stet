@@ -104,7 +104,7 @@ fn put_team(
 
       // Earlier releases left a deleted team's code in the bracket.
       var bracket = organizer.bracket(state)
-      bracket.forget_team(team, tx.new_id())
+      bracket.free_team_code(team, tx.new_id())
       if bracket != organizer.bracket(state) { state.save_bracket(championship, bracket) }
     }
 
@@ -138,7 +138,7 @@ fn delete_team(
       fail error.conflict("the team is in the draw", code: "in_use")
     }
 
-    bracket.forget_team(team, tx.new_id())
+    bracket.free_team_code(team, tx.new_id())
     state.save_bracket(championship, bracket)
     entry.teams.retain((code, _) => code != team)
     state.save_delegation(championship, delegation, entry)

@@ -19,13 +19,13 @@ data OrderView { teams: List<Text>, counts: Bool }
 data GroupView is Json { table: List<Row>, order: OrderView? }
 
 fn view(drawn: Bracket, group: Str) -> GroupView {
-  standings = error.found(drawn.table(group))
+  table = error.found(drawn.table(group))
   given = drawn.groups.orders.get(group)
   GroupView {
-    table: standings.ranked(),
+    table: table.ranked(),
     order: given.map(it => OrderView {
       teams: it.teams.map(team => shown_code(team)),
-      counts: standings.is_ordered,
+      counts: table.is_ordered,
     }),
   }
 }

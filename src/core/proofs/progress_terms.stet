@@ -8,16 +8,16 @@ spec fn sends(source: Source, decided: Decided, team: Text) -> Bool {
       decided.get(code) is some(played) and not played.is_tie and played.winner == team
     :loser_of(code) =>
       decided.get(code) is some(played) and not played.is_tie and played.loser == team
-    :place(place) => decided.tables.get(place.group) is some(standings)
-      and standings.rows.get(team) is some(row)
+    :place(place) => decided.tables.get(place.group) is some(table)
+      and table.rows.get(team) is some(row)
       and row.best == place.rank
       and row.worst == place.rank
   }
 }
 
 spec fn may_take(place: Place, decided: Decided, team: Text) -> Bool {
-  standings = decided.tables.get(place.group) else return false
-  standings.rows.get(team) is some(row) and row.best <= place.rank <= row.worst
+  table = decided.tables.get(place.group) else return false
+  table.rows.get(team) is some(row) and row.best <= place.rank <= row.worst
 }
 
 spec fn may_send(source: Source, decided: Decided, team: Text) -> Bool {

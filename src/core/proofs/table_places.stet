@@ -58,11 +58,12 @@ proof fn fewer_pass(all: [Score], at: Int, strict: fn(Score) -> Bool, loose: fn(
 
 spec fn Game.points_for(self, team: Text) -> Int {
   outcome = @outcome else return 0
-  (if @home == team { outcome.home } else { 0 }) + (if @away == team { outcome.away } else { 0 })
+  (if @first == team { outcome.first } else { 0 })
+    + (if @second == team { outcome.second } else { 0 })
 }
 
 spec fn Game.left_for(self, team: Text) -> Int {
-  if @outcome is none { Int(@home == team) + Int(@away == team) } else { 0 }
+  if @outcome is none { Int(@first == team) + Int(@second == team) } else { 0 }
 }
 
 spec fn score_in(all: Scores, team: Text) -> Score { all.get(team) else Score {} }
@@ -80,12 +81,12 @@ spec fn is_score_of(all: Scores, team: Text, games: [Game]) -> Bool {
 spec fn plays_out(games: [Game], finished: [Game], points: Points) -> Bool {
   games.size == finished.size and every at, game in games {
     end = finished[at]
-    end.home == game.home
-      and end.away == game.away
+    end.first == game.first
+      and end.second == game.second
       and (game.outcome is none or game.outcome == end.outcome)
       and end.outcome is some(outcome)
-      and outcome.home <= points.win
-      and outcome.away <= points.win
+      and outcome.first <= points.win
+      and outcome.second <= points.win
   }
 }
 
@@ -105,14 +106,14 @@ pub fn every_team_finishes_within_its_places(
   }
 
   all = scores(games)
-  standings = Table(all, points, none)
+  table = Table(all, points, none)
   spec is_possible =
-    plays_out(games, finished, points) and is_final_order(order, standings.rows.keys(), finished)
+    plays_out(games, finished, points) and is_final_order(order, table.rows.keys(), finished)
   spec ranked = order.map(team => score_in(all, team))
-  prove is_permutation(standings.rows.keys(), all.keys())
+  prove is_permutation(table.rows.keys(), all.keys())
   prove identical(all.keys().map(team => score_in(all, team)), all.values())
   prove if is_possible { is_permutation(ranked, all.values()) } by {
-    permutation_transitive(order, standings.rows.keys(), all.keys())
+    permutation_transitive(order, table.rows.keys(), all.keys())
     permutation_map(order, all.keys(), team => score_in(all, team))
   }
 
@@ -133,7 +134,7 @@ pub fn every_team_finishes_within_its_places(
   }
 
   proof position_is_bounded(ranked, all.values(), at, points)
-  standings
+  table
 }
 
 spec fn is_final_order(order: [Text], teams: [Text], finished: [Game]) -> Bool {
