@@ -1,5 +1,6 @@
 // A championship's matches and results, and the ways that they can change.
-part drops, orders, proofs/group_grace, proofs/late_mistakes, proofs/mistakes
+part corrections, drops
+part proofs/group_grace, proofs/late_mistakes, proofs/mistakes
 
 import server/store
 import ./absences { Absences, note_absences, was_in }
@@ -182,74 +183,13 @@ pub fn Bracket.record(
     fail ResultRefusal.wrong_teams
   }
 
-  entered = @dated_result(at, Result { winner, loser, at: now, is_tie })
-  @note_reversal(at, entered, now)
-  match game.result {
-    none => @overturned.swap_remove(game.fixture.code)  // A withdrawn result's history is over.
-    some(replaced) => if not entered.repeats(replaced) { @overturned[game.fixture.code] = replaced }
+  fresh = Result { winner, loser, at: now, is_tie }
+  if game.result is none {
+    @overturned.swap_remove(game.fixture.code)  // A withdrawn result's history is over.
+    @matches[at].result = fresh
+  } else if game.result is some(current) and not fresh.repeats(current) {
+    @correct_result(at, current, fresh)
   }
-
-  @matches[at].result = entered
-}
-
-// If `entered` is about to correct the result at this position, notes whom that one had out.
-fn Bracket.note_reversal(edit self, at: Size, entered: Result, now: Moment) {
-  require at < @matches.size
-
-  if not (@matches[at].result is some(was) and entered.corrects(was)) { return }
-
-  code = @matches[at].fixture.code
-  began = if @puts_back(code, entered) { @reversed.get(code) } else { none }
-  note_absences(edit @absences, @progress(), @progress_with(at, entered), began, now)
-  @reversed[code] = now
-}
-
-fn Bracket.progress_with(self, at: Size, entered: Result) -> Progress {
-  require at < @matches.size
-
-  var corrected = copy @matches
-  corrected[at].result = entered
-  Progress(corrected, @dropped, @groups)
-}
-
-// Whether this is the result that the match's last correction replaced.
-pub fn Bracket.puts_back(self, code: Str, entered: Result) -> Bool {
-  @overturned.get(code) is some(earlier) and entered.repeats(earlier)
-}
-
-// A result starts new grace periods only if it's news to a team that it puts out. Otherwise a
-// correction would reopen doors that the mistake never closed.
-fn Bracket.dated_result(self, at: Size, fresh: Result) -> Result {
-  require at < @matches.size
-
-  game = @matches[at]
-  current = game.result else return fresh
-  code = game.fixture.code
-  if fresh.repeats(current) { return current }
-  if @puts_back(code, fresh) { return @overturned[code] }
-  if not fresh.corrects(current) { return fresh }
-  if not @leads_on(game.fixture) { return fresh.dated_as(current) }
-
-  mistaken = @progress()
-  Result {
-    ..fresh,
-    winner_exit: mistaken.exit(fresh.winner),
-    loser_exit: mistaken.exit(fresh.loser),
-    first_entered: current.first_entered else current.at,
-    group_exits: @result_exits(at, fresh, mistaken),
-  }
-}
-
-// Whether another match takes this one's winner or loser, or a place in its group.
-pub fn Bracket.leads_on(self, feeder: Fixture) -> Bool {
-  claim result == any game in @matches {
-    game.fixture.has_source(
-      source => source is :winner_of(fed) | :loser_of(fed) and fed == feeder.code
-    ) or game.fixture.has_source(source => source is :place(place) and feeder.group == place.group)
-  }
-
-  @fixtures().any(fixture => fixture.has_source(source => source.feeder() == feeder.code))
-    or (feeder.group is some(group) and @takes_place_in(group))
 }
 
 // Makes the match at this position unplayed again.
@@ -258,6 +198,21 @@ pub fn Bracket.withdraw(edit self, at: Size) {
 
   @matches[at].result = none
 }
+
+// Gives or corrects the final order of a group that's in the draw.
+pub fn Bracket.give_order(edit self, group: Str, teams: [Text], now: Moment) {
+  table = @table(group) else panic("the group is in the draw")
+  fresh = table.order(teams, now)
+  if not table.is_ordered {
+    if @groups.orders.get(group) is some(stale) { @groups.histories[group].retire(stale, now) }
+    @groups.overturned.swap_remove(group)
+    @groups.orders[group] = fresh
+  } else if @groups.orders[group].teams != teams {
+    @correct_order(group, teams, now)
+  }
+}
+
+pub fn Bracket.withdraw_order(edit self, group: Str) { @groups.orders.swap_remove(group) }
 
 pub fn Bracket.has_team(self, team: Str) -> Bool {
   @matches.any(game => game.fixture.has_source(source => source is :team(code) and code == team))

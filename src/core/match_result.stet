@@ -36,18 +36,6 @@ pub fn Result.corrects(self, other: Result) -> Bool {
   @has_teams(other.winner, other.loser) and not @repeats(other)
 }
 
-// This outcome, with the times of the result that it corrects.
-pub fn Result.dated_as(self, other: Result) -> Result {
-  Result {
-    ..self,
-    at: other.at,
-    winner_exit: other.group_exits.get(@winner),
-    loser_exit: other.group_exits.get(@loser),
-    first_entered: other.first_entered,
-    group_exits: other.group_exits,
-  }
-}
-
 pub fn Result.has_teams(self, one: Str, other: Str) -> Bool {
   (@winner == one and @loser == other) or (@winner == other and @loser == one)
 }

@@ -347,7 +347,7 @@ spec fn Bracket.saved_as(self, game: Match, heard: Result) -> Result {
   }
 
   if not heard.corrects(was) { return fresh }
-  if not @leads_on(game.fixture) { return fresh.dated_as(was) }
+  if not @leads_on(game.fixture) { return dated_as(fresh, was) }
   Result { ..heard, first_entered: was.first_entered else was.at }
 }
 
