@@ -1,5 +1,5 @@
 // A championship's matches and results, and the ways that they can change.
-part corrections, drops
+part corrections, drops, old_brackets
 part proofs/group_grace, proofs/late_mistakes, proofs/mistakes
 
 import server/store
@@ -7,7 +7,7 @@ import ./absences { Absences, note_absences, was_in }
 import ./draw { Fixture, Flaw, Side, Source, first_flaw, is_in_order, max_sources }
 import ./group_codes { follow_new_codes }
 import ./group_table { Points, Table }
-import ./groups { Groups, Overturned, has_groups }
+import ./groups { Groups, has_groups }
 import ./match_result { Match, Result }
 import ./progress { Decided, Progress, Standing, decide, is_between, seated }
 import ./names { Code, deleted_name }
@@ -17,30 +17,10 @@ pub type Bracket {
   // When a new draw last took each source out of an undecided match. It isn't kept by team, since
   // a correction may change which team that was.
   dropped: Map<Source, Moment> = Map(),
-  overturned: Map<Text, Result> = Map(),  // by match, the result that its last correction replaced
-  reversed: Map<Text, Moment> = Map(),    // by match, when its result was last reversed
+  corrections: Map<Text, Correction<Result>> = Map(),  // by match, its last one
   pub readonly absences: Absences = Map(),
   pub readonly groups: Groups = Groups {},
 }
-
-pub Bracket is store.Row {
-  version = 2
-
-  fn upgrade(take old: BracketV1) -> Bracket {
-    // Each of these teams came from a draw, so it has a Code.
-    dropped = old.dropped.filter_map((team, at) => (Source.team(try Code.of(team)), at))
-    Bracket { matches: old.matches, dropped: Map.of_pairs(dropped), overturned: old.overturned }
-  }
-}
-
-// The first version kept `dropped` by team.
-data BracketV1 {
-  matches: List<Match> = [],
-  dropped: Map<Text, Moment> = Map(),
-  overturned: Map<Text, Result> = Map(),
-}
-
-pub BracketV1 is store.Row
 
 pub const max_matches = 2_000
 
@@ -80,7 +60,7 @@ pub fn Bracket.redrawn(self, fixtures: [Fixture], now: Moment) -> Bracket {
   }
 
   claim if succeeds {
-    every code, _ in result.overturned {
+    every code, _ in result.corrections {
       any fixture in fixtures { fixture.code == code }
     }
   }
@@ -126,8 +106,7 @@ pub fn Bracket.redrawn(self, fixtures: [Fixture], now: Moment) -> Bracket {
   next.dropped.retain((source, _) => source is not :place(_))
   next.groups.note_draw(was, before, next.matches, passed_over, now)
 
-  next.overturned.retain((code, _) => fixtures.any(fixture => fixture.code == code))
-  next.reversed.retain((code, _) => fixtures.any(fixture => fixture.code == code))
+  next.corrections.retain((code, _) => fixtures.any(fixture => fixture.code == code))
   next
 }
 
@@ -142,7 +121,7 @@ spec fn Bracket.carries_over(self, next: Bracket, fixtures: [Fixture]) -> Bool {
     is_new = game.result is none and every was in @matches { was.fixture.code != code }
     game.fixture == fixtures[at]
       and (is_kept or is_new)
-      and identical(next.overturned.get(code), @overturned.get(code))
+      and identical(next.corrections.get(code), @corrections.get(code))
   }
 }
 
@@ -185,7 +164,7 @@ pub fn Bracket.record(
 
   fresh = Result { winner, loser, at: now, is_tie }
   if game.result is none {
-    @overturned.swap_remove(game.fixture.code)  // A withdrawn result's history is over.
+    @corrections.swap_remove(game.fixture.code)  // A withdrawn result's history is over.
     @matches[at].result = fresh
   } else if game.result is some(current) and not fresh.repeats(current) {
     @correct_result(at, current, fresh)
@@ -205,7 +184,7 @@ pub fn Bracket.give_order(edit self, group: Str, teams: [Text], now: Moment) {
   fresh = table.order(teams, now)
   if not table.is_ordered {
     if @groups.orders.get(group) is some(stale) { @groups.histories[group].retire(stale, now) }
-    @groups.overturned.swap_remove(group)
+    @groups.corrections.swap_remove(group)
     @groups.orders[group] = fresh
   } else if @groups.orders[group].teams != teams {
     @correct_order(group, teams, now)
@@ -223,13 +202,13 @@ pub fn Bracket.has_team(self, team: Str) -> Bool {
 // Each call needs a new `id`.
 pub fn Bracket.free_team_code(edit self, team: Code, id: Str) {
   // A new field won't compile until it's listed here.
-  Bracket { matches: _, dropped: _, overturned: _, reversed: _, absences: _, groups: _ } = self
+  Bracket { matches: _, dropped: _, corrections: _, absences: _, groups: _ } = self
   alias = deleted_name(team, id)
   for edit game in @matches {
     if edit game.result is some(played) { played.free_team_code(team, alias) }
   }
 
-  for _, edit replaced in @overturned { replaced.free_team_code(team, alias) }
+  for _, edit last in @corrections { last.replaced.free_team_code(team, alias) }
   @dropped.swap_remove(:team(team))
   @absences.swap_remove(team)
   @groups.free_team_code(team, alias)

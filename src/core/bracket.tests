@@ -139,7 +139,23 @@ test "a draw that makes a suspended result count again puts its teams out from t
 
 test "a team that the first version dropped is still out" {
   saved = BracketV1 { dropped: Map.of_pairs([("nor", hour(3))]) }
-  expect Bracket.upgrade(saved).progress().standing("nor") == :out(hour(3))
+  expect Bracket.upgrade(BracketV2.upgrade(saved)).progress().standing("nor") == :out(hour(3))
+}
+
+test "a correction that the second version saved can be put back, with its time or without" {
+  var cup = played_out()
+  cup.record(0, "den", "nor", hour(50))
+  has_time = each(false, true)
+  var upgraded = Bracket.upgrade(BracketV2 {
+    matches: cup.matches,
+    overturned: Map.of_pairs([("semi1", Result { winner: "nor", loser: "den", at: hour(11) })]),
+    reversed: if has_time { Map.of_pairs([("semi1", hour(50))]) } else { Map() },
+    absences: cup.absences,
+  })
+
+  expect (upgraded == cup) == has_time
+  upgraded.record(0, "nor", "den", hour(60))
+  expect upgraded.progress() == played_out().progress()
 }
 
 fn reversed(right: Result) -> Result {

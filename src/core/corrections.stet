@@ -8,23 +8,28 @@
 // notes whom the mistake had out, as absences.stet explains.
 part of bracket
 
+// The last correction of a match's result or a group's order. An early release didn't save `at`.
+pub data Correction<T> { replaced: T, at: Moment? }
+
+// Groups have been saved with that name for it.
+pub Correction<T: store.Row> is store.Row { replaced as "order" }
+
 // `current` is the result at this position. It may be a suspended one, between other teams.
 fn Bracket.correct_result(edit self, at: Size, take current: Result, fresh: Result) {
   require at < @matches.size
 
   code = @matches[at].fixture.code
   (entered, began): (Result, Moment?) = if @puts_back(code, fresh) {
-    (@overturned[code], @reversed.get(code))
+    (@corrections[code].replaced, @corrections[code].at)
   } else {
     (@dated_result(at, current, fresh), none)
   }
 
   if fresh.corrects(current) {
     note_absences(edit @absences, @progress(), @progress_with(at, entered), began, fresh.at)
-    @reversed[code] = fresh.at
   }
 
-  @overturned[code] = current
+  @corrections[code] = Correction { replaced: current, at: fresh.at }
   @matches[at].result = entered
 }
 
@@ -32,9 +37,9 @@ fn Bracket.correct_result(edit self, at: Size, take current: Result, fresh: Resu
 fn Bracket.correct_order(edit self, group: Str, teams: [Text], now: Moment) {
   (current, mistaken) = (copy @groups.orders[group], @progress())
   var began: Moment? = none
-  if @groups.overturned.get(group) is some(earlier) and earlier.order.teams == teams {
-    began = earlier.at
-    @groups.orders[group] = earlier.order
+  if @groups.corrections.get(group) is some(last) and last.replaced.teams == teams {
+    began = last.at
+    @groups.orders[group] = last.replaced
   } else {
     @groups.orders[group].teams = teams
     if @takes_place_in(group) {
@@ -43,12 +48,12 @@ fn Bracket.correct_order(edit self, group: Str, teams: [Text], now: Moment) {
   }
 
   note_absences(edit @absences, mistaken, @progress(), began, now)
-  @groups.overturned[group] = Overturned { order: current, at: now }
+  @groups.corrections[group] = Correction { replaced: current, at: now }
 }
 
 // Whether this is the result that the match's last correction replaced.
 pub fn Bracket.puts_back(self, code: Str, entered: Result) -> Bool {
-  @overturned.get(code) is some(earlier) and entered.repeats(earlier)
+  @corrections.get(code) is some(last) and entered.repeats(last.replaced)
 }
 
 // `fresh` with the times that it gets for replacing `current`, if it doesn't put a result back.

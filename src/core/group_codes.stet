@@ -24,7 +24,7 @@ pub fn follow_new_codes(edit stage: Groups, was: [Match], matches: [Match]) -> L
     kept_exits: stage.kept_exits,
     histories: rekeyed(stage.histories, codes),
     orders: rekeyed(stage.orders, codes),
-    overturned: rekeyed(stage.overturned, codes),
+    corrections: rekeyed(stage.corrections, codes),
   }
 
   was.map(game => Match { ..game, fixture: recoded(game.fixture, codes) })

@@ -1,4 +1,6 @@
 // What a championship's groups need, apart from their matches.
+import server/store
+import ./bracket { Correction }
 import ./draw { Place }
 import ./group_history { History }
 import ./group_table { Award, Game, Order, Outcome, Points, Table, scores }
@@ -13,11 +15,11 @@ pub data Groups {
   // The rest are by group.
   histories: Map<Text, History> = Map(),
   orders: Map<Text, Order> = Map(),
-  overturned: Map<Text, Overturned> = Map(),
+  corrections: Map<Text, Correction<Order>> = Map(),
 }
 
-// The order that a group's last correction replaced, and when.
-pub data Overturned { order: Order, at: Moment }
+// Saved brackets have that field under its earlier name.
+pub Groups is store.Row { corrections as "overturned" }
 
 pub fn has_groups(matches: [Match]) -> Bool { matches.any(game => game.fixture.group is not none) }
 
@@ -99,7 +101,7 @@ pub fn Groups.end_orders(edit self, was: [Match], matches: [Match], now: Moment)
   }
 
   @orders.retain((group, _) => after.has(group))
-  @overturned.retain((group, _) => after.has(group))
+  @corrections.retain((group, _) => after.has(group))
 }
 
 // A new draw replaces the matches in `was`, which had left things as `decided`.
@@ -156,5 +158,5 @@ pub fn Groups.free_team_code(edit self, team: Str, alias: Str) {
   @kept_exits.swap_remove(team)
   for _, edit history in @histories { history.free_team_code(team, alias) }
   for _, edit order in @orders { order.free_team_code(team, alias) }
-  for _, edit earlier in @overturned { earlier.order.free_team_code(team, alias) }
+  for _, edit last in @corrections { last.replaced.free_team_code(team, alias) }
 }

@@ -162,13 +162,16 @@ spec fn Twins.differ_only_in_mistake(self) -> Bool {
     and have_same_records(@clean, @mended)
     and every code: Text {
       code == @clean.matches[@at].fixture.code
-        or identical(@clean.overturned.get(code), @mended.overturned.get(code))
+        or identical(@clean.replaced(code), @mended.replaced(code))
     }
     and every at, game in @clean.matches {
       game.fixture == @mended.matches[at].fixture
         and (at == @at or same_history(@clean, at, @mended, at))
     }
 }
+
+// The result that the match's last correction replaced.
+spec fn Bracket.replaced(self, code: Text) -> Result? { @corrections.get(code)?.replaced }
 
 // Whether these are the same match, with the same result and the same one before it.
 spec fn same_history(one: Bracket, i: Int, other: Bracket, j: Int) -> Bool {
@@ -177,16 +180,14 @@ spec fn same_history(one: Bracket, i: Int, other: Bracket, j: Int) -> Bool {
   code = first.fixture.code
   code == second.fixture.code
     and identical(first.result, second.result)
-    and identical(one.overturned.get(code), other.overturned.get(code))
+    and identical(one.replaced(code), other.replaced(code))
 }
 
 spec fn Twins.differ_only_in_kept_exits(self) -> Bool {
   is_in_order(@clean.matches.map(game => game.fixture))
     and @clean.matches.size == @plain.matches.size
     and have_same_records(@clean, @plain)
-    and every code: Text {
-      @agree(@clean.overturned.get(code), @plain.overturned.get(code))
-    }
+    and every code: Text { @agree(@clean.replaced(code), @plain.replaced(code)) }
     and every at, game in @clean.matches {
       game.fixture == @plain.matches[at].fixture and @agree(game.result, @plain.matches[at].result)
     }
@@ -270,9 +271,7 @@ fn Twins.record(edit self, at: Size, fresh: Result) {
   }
 
   prove if (old self).differ_only_in_kept_exits() {
-    every code: Text {
-      @agree(@clean.overturned.get(code), @plain.overturned.get(code))
-    }
+    every code: Text { @agree(@clean.replaced(code), @plain.replaced(code)) }
   }
 
   prove if (old self).differ_only_in_kept_exits() {
@@ -332,8 +331,8 @@ spec fn Bracket.has_entered(self, earlier: Bracket, at: Int, heard: Result) -> B
     }
     and every other: Text {
       identical(
-        @overturned.get(other),
-        if other == code and not is_repeat { game.result } else { earlier.overturned.get(other) },
+        @replaced(other),
+        if other == code and not is_repeat { game.result } else { earlier.replaced(other) },
       )
     }
 }
@@ -342,9 +341,7 @@ spec fn Bracket.saved_as(self, game: Match, heard: Result) -> Result {
   fresh = Result { winner: heard.winner, loser: heard.loser, at: heard.at, is_tie: heard.is_tie }
   was = game.result else return fresh
   if heard.repeats(was) { return was }
-  if @overturned.get(game.fixture.code) is some(earlier) and heard.repeats(earlier) {
-    return earlier
-  }
+  if @replaced(game.fixture.code) is some(earlier) and heard.repeats(earlier) { return earlier }
 
   if not heard.corrects(was) { return fresh }
   if not @leads_on(game.fixture) { return dated_as(fresh, was) }
