@@ -2,6 +2,7 @@
 
 ## Open questions
 - **When a team is deleted, should its own delegation's staff keep a site that only that team had?** The ticket says that deleting a team must change nobody's pass. But staff get every site that one of their delegation's teams has, even a team with no athletes, and the ticket doesn't name that rule. So here they lose that site with the team, as they did before, and nothing else changes. The alternatives are to give staff no site from a team without athletes, which would shut out staff who arrive first, or to let them keep a site that none of their teams has.
+- **Should a knockout match that no longer leads on keep the deadlines from its last correction?** Suppose that a semifinal is corrected, and a team that was already out keeps its old deadline. A new draw then cancels the final and moves the semifinal into a group, and it's corrected again, to a tie. That team's grace now counts from the first correction, which is against rule 3. A group's match keeps such deadlines. It's left as it is, since the ticket that found it was to change no answer. To mend it, have `dated_as` in src/core/corrections.stet always keep `exits`, and drop `Result.is_for_group`.
 
 ## Rules that must always hold
 1. Nobody is treated as eliminated while a placement match, or any other, remains possible for them.

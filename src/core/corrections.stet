@@ -63,25 +63,23 @@ fn Bracket.dated_result(self, at: Size, current: Result, fresh: Result) -> Resul
   if not fresh.corrects(current) { return fresh }
   if not @leads_on(@matches[at].fixture) { return dated_as(fresh, current) }
 
-  mistaken = @progress()
   Result {
     ..fresh,
-    winner_exit: mistaken.exit(fresh.winner),
-    loser_exit: mistaken.exit(fresh.loser),
     first_entered: current.first_entered else current.at,
-    group_exits: @result_exits(at, fresh, mistaken),
+    exits: @result_exits(at, fresh, @progress()),
+    is_for_group: @matches[at].fixture.group is not none,
   }
 }
 
-// This outcome, with the times of the result that it corrects.
+// This outcome, with the times of the result that it corrects. Exits that weren't worked out for a
+// group are lost, which is an open question in NOTES.md.
 fn dated_as(fresh: Result, current: Result) -> Result {
   Result {
     ..fresh,
     at: current.at,
-    winner_exit: current.group_exits.get(fresh.winner),
-    loser_exit: current.group_exits.get(fresh.loser),
     first_entered: current.first_entered,
-    group_exits: current.group_exits,
+    exits: if current.is_for_group { current.exits } else { Map() },
+    is_for_group: current.is_for_group,
   }
 }
 
@@ -111,13 +109,14 @@ fn Bracket.progress_with(self, at: Size, entered: Result) -> Progress {
   Progress(corrected, @dropped, @groups)
 }
 
-// The times that this correction of the result at this position gives its group's teams, if any.
+// The times that this correction of the result at this position gives its teams and its group's.
 fn Bracket.result_exits(self, at: Size, fresh: Result, mistaken: Progress) -> Map<Text, Moment> {
   require at < @matches.size
   claim every team: Text {
     if mistaken.exit(team) is some(since) {
       is_member = @matches[at].fixture.group is some(group) and is_in_group(mistaken, group, team)
-      result.get(team) == if is_member { since } else { none }
+      is_own = team == fresh.winner or team == fresh.loser
+      result.get(team) == if is_member or is_own { since } else { none }
     }
   }
 
@@ -129,8 +128,14 @@ fn Bracket.result_exits(self, at: Size, fresh: Result, mistaken: Progress) -> Ma
     }
   }
 
-  group = @matches[at].fixture.group else return Map()
-  group_exits(@matches, group, mistaken, @progress_with(at, fresh), fresh.at)
+  var exits = match @matches[at].fixture.group {
+    some(group) => group_exits(@matches, group, mistaken, @progress_with(at, fresh), fresh.at)
+    none => Map<Text, Moment>()
+  }
+
+  if mistaken.exit(fresh.winner) is some(since) { exits[fresh.winner] = since }
+  if mistaken.exit(fresh.loser) is some(since) { exits[fresh.loser] = since }
+  exits
 }
 
 // A team that's out keeps its exit, and the others count from now. But one with a suspended result

@@ -138,6 +138,20 @@ test "correcting a group that leads nowhere lets nobody back in, even after an e
   expect cup.exits() == "110 110 60 50"
 }
 
+// This is how it is today. NOTES.md asks whether n should keep hour 20.
+test "a knockout match's exits are lost if it's moved to a group that leads nowhere, and tied" {
+  semi = Fixture { ..in_group("g1", 10, "n", "x"), group: none }
+  var cup = drawn([semi, fixture("final", "arena", 20, [:winner_of("g1")], [:team("y")])])
+  cup.record(0, "n", "x", hour(10))
+  cup.record(1, "y", "n", hour(20))
+  cup.record(0, "x", "n", hour(500))
+  cup = cup.redrawn([Fixture { ..semi, group: "g" }], hour(510))
+  expect cup.exits() == "20 510 510 in"
+
+  cup.record(0, "n", "x", hour(520), is_tie: true)
+  expect cup.exits() == "500 500 510 in"
+}
+
 test "a place that was passed over gives nothing to a team that a later draw moves into it" {
   var cup = after_g5(with_final())
   cup.record(5, "x", "y", hour(60))

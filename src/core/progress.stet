@@ -262,9 +262,9 @@ fn exit_times(decided: Decided, dropped: Map<Source, Moment>) -> Map<Text, Momen
     invariant every team, at in from_drops { stays_until(exits, team, at) }
     invariant every other, done in decided.results { _rest.has(other) or outlasts(exits, done) }
 
-    keep_latest(edit exits, played.winner, played.winner_exit else played.at)
-    keep_latest(edit exits, played.loser, played.loser_exit else played.at)
-    keep_all_latest(edit exits, played.group_exits)
+    keep_latest(edit exits, played.winner, played.exit(played.winner))
+    keep_latest(edit exits, played.loser, played.exit(played.loser))
+    keep_all_latest(edit exits, played.exits)
   }
 
   exits

@@ -24,8 +24,7 @@ pub fn correcting_a_group_cuts_no_grace(
   (before, after) = (start.progress(), cup.progress())
   prove if is_in_group(before, group, team)
       and (before.exit(team) is not none or not is_suspended(start.matches, before.decided, team)) {
-    cup.matches[at].result is some(saved)
-      and saved.group_exits.get(team) == (before.exit(team) else now)
+    cup.matches[at].result is some(saved) and saved.exits.get(team) == (before.exit(team) else now)
   }
 
   prove if is_in_order(start.fixtures())

@@ -200,15 +200,14 @@ spec fn Twins.agree(self, one: Result?, other: Result?) -> Bool {
   (first.winner, first.loser, first.is_tie) == (second.winner, second.loser, second.is_tie)
     and first.at == second.at
     and first.first_entered == second.first_entered
+    and first.is_for_group == second.is_for_group
     and have_same_exits(@kept, first, second)
 }
 
 spec fn have_same_exits(except: Set<Text>, one: Result, other: Result) -> Bool {
-  (except.has(one.winner) or one.winner_exit == other.winner_exit)
-    and (except.has(one.loser) or one.loser_exit == other.loser_exit)
-    and every team: Text {
-      except.has(team) or one.group_exits.get(team) == other.group_exits.get(team)
-    }
+  every team: Text {
+    except.has(team) or one.exits.get(team) == other.exits.get(team)
+  }
 }
 
 spec fn Twins.follow(self, earlier: Twins) -> Bool {
@@ -308,11 +307,7 @@ fn Bracket.record_keeping_exits(edit self, at: Size, real: Result) {
 
   is_heard_late = @is_heard_late(at, real)
   @enter(at, real, real.at)
-  if is_heard_late and edit @matches[at].result is some(saved) {
-    saved.winner_exit = real.winner_exit
-    saved.loser_exit = real.loser_exit
-    saved.group_exits = real.group_exits
-  }
+  if is_heard_late and edit @matches[at].result is some(saved) { saved.exits = real.exits }
 }
 
 // Whether this is `earlier` with that result entered.
@@ -345,7 +340,11 @@ spec fn Bracket.saved_as(self, game: Match, heard: Result) -> Result {
 
   if not heard.corrects(was) { return fresh }
   if not @leads_on(game.fixture) { return dated_as(fresh, was) }
-  Result { ..heard, first_entered: was.first_entered else was.at }
+  Result {
+    ..heard,
+    first_entered: was.first_entered else was.at,
+    is_for_group: game.fixture.group is not none,
+  }
 }
 
 // Adds the teams to which these give different exits.
@@ -353,10 +352,8 @@ fn add_differing(edit teams: Set<Text>, one: Result, other: Result) {
   claim every team in old teams { teams.has(team) }
   claim have_same_exits(teams, one, other)
 
-  if one.winner_exit != other.winner_exit { teams.add(one.winner) }
-  if one.loser_exit != other.loser_exit { teams.add(one.loser) }
-  dated = one.group_exits.keys() + other.group_exits.keys()
-  teams.extend(dated.filter(team => one.group_exits.get(team) != other.group_exits.get(team)))
+  dated = one.exits.keys() + other.exits.keys()
+  teams.extend(dated.filter(team => one.exits.get(team) != other.exits.get(team)))
 }
 
 fn Twins.withdraw(edit self, at: Size) {

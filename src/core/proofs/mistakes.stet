@@ -40,13 +40,11 @@ fn Bracket.heard_late(self, at: Size, right: Result, first: Moment, corrected: M
 
   Result { winner, loser, is_tie, .. } = right
   fresh = Result { winner, loser, at: corrected, is_tie }
-  mistaken = @progress()
   Result {
     ..fresh,
-    winner_exit: mistaken.exit(winner),
-    loser_exit: mistaken.exit(loser),
     first_entered: first,
-    group_exits: @result_exits(at, fresh, mistaken),
+    exits: @result_exits(at, fresh, @progress()),
+    is_for_group: @matches[at].fixture.group is not none,
   }
 }
 
@@ -79,7 +77,7 @@ pub fn reversing_restarts_no_grace(
   prove if before is :out(_) {
     one.matches[at].result is some(a)
       and other.matches[at].result is some(b)
-      and a.group_exits.get(team) == b.group_exits.get(team)
+      and a.exits.get(team) == b.exits.get(team)
   }
 
   prove if is_in_order(start.fixtures()) and before is :out(_) { first == second } by {

@@ -9,11 +9,7 @@ spec fn agree_for(team: Text, one: Result?, other: Result?) -> Bool {
     and first.loser == second.loser
     and first.is_tie == second.is_tie
     and (first.first_entered else first.at) == (second.first_entered else second.at)
-    and first.group_exits.get(team) == second.group_exits.get(team)
-    and (first.winner != team
-      or (first.winner_exit else first.at) == (second.winner_exit else second.at))
-    and (first.loser != team
-      or (first.loser_exit else first.at) == (second.loser_exit else second.at))
+    and time_for(first, team) == time_for(second, team)
 }
 
 pub spec fn all_agree_for(team: Text, one: [Match], other: [Match]) -> Bool {

@@ -59,6 +59,12 @@ spec fn is_awaited(matches: [Match], decided: Decided, team: Text) -> Bool {
   }
 }
 
+// The time that a result gives a team, if any.
+spec fn time_for(played: Result, team: Text) -> Moment? {
+  if played.exits.get(team) is some(exit) { return exit }
+  if team == played.winner or team == played.loser { played.at } else { none }
+}
+
 // Whether `end` is the last time that the team had a result, was passed over or was `unplaced` in a
 // group, or none if it never has.
 spec fn is_last_end(
@@ -68,12 +74,7 @@ spec fn is_last_end(
   team: Text,
   end: Moment?,
 ) -> Bool {
-  follows_results = every _, played in decided.results {
-    (played.winner != team or (end is some(last) and (played.winner_exit else played.at) <= last))
-      and (played.loser != team
-        or (end is some(last) and (played.loser_exit else played.at) <= last))
-      and later(end, played.group_exits.get(team)) == end
-  }
+  follows_results = every _, played in decided.results { later(end, time_for(played, team)) == end }
 
   follows_drops = every source, at in dropped {
     if sends(source, decided, team) { end is some(last) and at <= last }
@@ -86,12 +87,7 @@ spec fn is_last_end(
 }
 
 spec fn is_end(decided: Decided, dropped: Map<Source, Moment>, team: Text, end: Moment) -> Bool {
-  is_result = any _, played in decided.results {
-    (played.winner == team and end == (played.winner_exit else played.at))
-      or (played.loser == team and end == (played.loser_exit else played.at))
-      or played.group_exits.get(team) == end
-  }
-
+  is_result = any _, played in decided.results { time_for(played, team) == end }
   is_result or any source, at in dropped { sends(source, decided, team) and end == at }
 }
 
@@ -100,7 +96,7 @@ spec fn stays_until(exits: Map<Text, Moment>, team: Str, at: Moment) -> Bool {
 }
 
 spec fn outlasts(exits: Map<Text, Moment>, played: Result) -> Bool {
-  stays_until(exits, played.winner, played.winner_exit else played.at)
-    and stays_until(exits, played.loser, played.loser_exit else played.at)
-    and every team, at in played.group_exits { stays_until(exits, team, at) }
+  every team: Text {
+    if time_for(played, team) is some(at) { stays_until(exits, team, at) }
+  }
 }
