@@ -1,11 +1,11 @@
 // A championship's matches and results, and the ways that they can change.
-part corrections, drops, old_brackets
+part corrections, drops, old_brackets, redraw, stand_ins
 part proofs/group_grace, proofs/late_mistakes, proofs/mistakes
 
 import server/store
 import ./absences { Absences, note_absences, was_in }
 import ./draw { Fixture, Flaw, Side, Source, first_flaw, is_in_order, max_sources }
-import ./group_codes { follow_new_codes }
+import ./group_codes { new_codes, recode_groups, recoded_matches }
 import ./group_table { Points, Table }
 import ./groups { Groups, has_groups }
 import ./match_result { Match, Result }
@@ -15,7 +15,7 @@ import ./names { Code, deleted_name }
 pub type Bracket {
   pub readonly matches: List<Match> = [],
   // When a new draw last took each source out of an undecided match. It isn't kept by team, since
-  // a correction may change which team that was.
+  // a correction may change which team that was. Places are left to `groups`.
   dropped: Map<Source, Moment> = Map(),
   corrections: Map<Text, Correction<Result>> = Map(),  // by match, its last one
   pub readonly absences: Absences = Map(),
@@ -50,79 +50,6 @@ pub fn Bracket.change_points(edit self, points: Points) {
   }
 
   @groups.points = points
-}
-
-// Returns this bracket with another draw. Each match keeps the result that its code had.
-pub fn Bracket.redrawn(self, fixtures: [Fixture], now: Moment) -> Bracket {
-  claim if succeeds { is_in_order(fixtures) and @carries_over(result, fixtures) }
-  claim if succeeds {
-    every code, _ in @decided().results { result.decided().has(code) }
-  }
-
-  claim if succeeds {
-    every code, _ in result.corrections {
-      any fixture in fixtures { fixture.code == code }
-    }
-  }
-
-  claim if succeeds and not has_groups(@matches) and not has_groups(result.matches) {
-    identical(result.groups, @groups)
-  }
-
-  // Grace begins now for each source that an undecided match has lost, and for no other. That
-  // leaves out places in groups.
-  claim if succeeds {
-    every source: Source {
-      is_lost = loses(@matches, @decided(), fixtures, result.decided(), source)
-      result.dropped.get(source)
-        == if source is :place(_) {
-          none
-        } else if is_lost {
-          now
-        } else if is_drawn(source, fixtures) {
-          @dropped.get(source)
-        } else {
-          none
-        }
-    }
-  }
-
-  if fixtures.size > max_matches { fail DrawRefusal.too_many_matches }
-  if first_flaw(fixtures) is some((at, flaw)) { fail DrawRefusal.flawed(at, flaw) }
-
-  earlier = Map.of(@matches, game => (game.fixture.code, game))
-  matches = fixtures.map(fixture => Match { fixture, result: earlier.get(fixture.code)?.result })
-  var next = Bracket { ..copy self, matches }
-  recoded = follow_new_codes(edit next.groups, @matches, next.matches)
-  was: [Match] = if recoded is some(games) { games } else { @matches }
-  next.groups.end_orders(was, next.matches, now)
-  (before, after) = (@decided(), next.decided())
-  if before.results.any((code, _) => not after.has(code)) { fail DrawRefusal.undoes_result }
-
-  note_drops(edit next.dropped, was, before, fixtures, after, now)
-
-  // Whom a place kept in depends on the table at the time, so its group keeps track of that.
-  passed_over = Set.of(next.dropped.keys().filter_map(source => source.as_place()))
-  next.dropped.retain((source, _) => source is not :place(_))
-  next.groups.note_draw(was, before, next.matches, passed_over, now)
-
-  next.corrections.retain((code, _) => fixtures.any(fixture => fixture.code == code))
-  next
-}
-
-// Whether `next` has these fixtures, each with the result and the history that its code has here.
-spec fn Bracket.carries_over(self, next: Bracket, fixtures: [Fixture]) -> Bool {
-  next.matches.size == fixtures.size and every at, game in next.matches {
-    code = game.fixture.code
-    is_kept = any was in @matches {
-      was.fixture.code == code and identical(was.result, game.result)
-    }
-
-    is_new = game.result is none and every was in @matches { was.fixture.code != code }
-    game.fixture == fixtures[at]
-      and (is_kept or is_new)
-      and identical(next.corrections.get(code), @corrections.get(code))
-  }
 }
 
 // Enters or corrects the result of the match at this position.
@@ -223,38 +150,4 @@ pub fn Bracket.has_begun(self, now: Moment) -> Bool {
   }
 
   @matches.any(game => game.fixture.starts <= now or game.result is not none)
-}
-
-// For a preview. Puts a stand-in opposite `team` in the match at this position. Those who might
-// have been there get a match of their own against it, so that they stay in.
-internal fn Bracket.seat_stand_in(edit self, at: Size, stand_in: Code, team: Str) {
-  require at < @matches.size
-
-  decided = @decided()
-  edit fixture = @matches[at].fixture
-  alone: Side = [:team(stand_in)]
-  displaced = if seated(fixture.home, decided) == team {
-    replace(edit fixture.away, alone)
-  } else {
-    replace(edit fixture.home, alone)
-  }
-
-  waiting = Fixture { ..fixture, code: stand_in, home: alone }
-  others = Set.of(displaced.flat_map(source => rivals(source, decided, team))).keys()
-  for away in others.chunks(max_sources) {
-    @matches.push(Match { fixture: Fixture { ..waiting, away }, result: none })
-  }
-}
-
-// A source may give the team itself, but that can't be its own opponent.
-fn rivals(source: Source, decided: Decided, team: Str) -> List<Source> {
-  if source is :place(place)
-      and decided.tables.get(place.group) is some(table)
-      and table.rows.get(team) is some(own)
-      and own.may_finish(place.rank) {
-    others = table.rows.values().filter(row => row.team != team and row.may_finish(place.rank))
-    return others.map(row => Source.team(row.team))
-  }
-
-  if seated([source], decided) == team { [] } else { [source] }
 }

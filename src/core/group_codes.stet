@@ -4,40 +4,15 @@ import ./groups { Groups, has_groups }
 import ./match_result { Match }
 import ./names { Code }
 
-type NewCodes = Map<Text, Code>  // by the code that the group had
+pub type NewCodes = Map<Text, Code>  // by the code that the group had
 
-// Gives each such group the code that it has in `matches`, as if it had always had that. Returns
-// the old draw with those codes, or none if there are no new ones.
-pub fn follow_new_codes(edit stage: Groups, was: [Match], matches: [Match]) -> List<Match>? {
-  claim if not has_groups(was) { identical(stage, old stage) and result is none }
-  claim if result is some(games) {
-    games.size == was.size
-      and every at, game in games { differ_only_in_groups(game.fixture, was[at].fixture) }
-  }
+// The groups in `was` that have another code in `matches`.
+pub fn new_codes(stage: Groups, was: [Match], matches: [Match]) -> NewCodes {
+  claim if not has_groups(was) { result.is_empty() }
 
-  if not has_groups(was) { return none }
-  codes = new_codes(stage, was, matches)
-  if codes.is_empty() { return none }
-
-  stage = Groups {
-    points: stage.points,
-    kept_exits: stage.kept_exits,
-    histories: rekeyed(stage.histories, codes),
-    orders: rekeyed(stage.orders, codes),
-    corrections: rekeyed(stage.corrections, codes),
-  }
-
-  was.map(game => Match { ..game, fixture: recoded(game.fixture, codes) })
-}
-
-spec fn differ_only_in_groups(one: Fixture, other: Fixture) -> Bool {
-  one.code == other.code and every source: Source {
-    source is :place(_) or one.takes(source) == other.takes(source)
-  }
-}
-
-fn new_codes(stage: Groups, was: [Match], matches: [Match]) -> NewCodes {
   var codes: NewCodes = Map()
+  if not has_groups(was) { return codes }
+
   drawn = by_lineup(stage, matches)
   for lineup, group in by_lineup(stage, was) {
     if drawn.get(lineup) is some(code) and code != group { codes[group] = code }
@@ -62,6 +37,31 @@ fn by_lineup(stage: Groups, matches: [Match]) -> Map<List<(Text, Text, Text)>, T
   Map.of_pairs(by_group.map((group, games) => {
     (games.map(game => (game.code, game.first, game.second)).sorted(), group)
   }))
+}
+
+// Moves all that's saved for each group to its new code.
+pub fn recode_groups(edit stage: Groups, codes: NewCodes) {
+  stage = Groups {
+    points: stage.points,
+    kept_exits: stage.kept_exits,
+    histories: rekeyed(stage.histories, codes),
+    orders: rekeyed(stage.orders, codes),
+    corrections: rekeyed(stage.corrections, codes),
+  }
+}
+
+// The old draw, as if its groups had always had their new codes.
+pub fn recoded_matches(was: [Match], codes: NewCodes) -> List<Match> {
+  claim result.size == was.size
+    and every at, game in result { differ_only_in_groups(game.fixture, was[at].fixture) }
+
+  was.map(game => Match { ..game, fixture: recoded(game.fixture, codes) })
+}
+
+spec fn differ_only_in_groups(one: Fixture, other: Fixture) -> Bool {
+  one.code == other.code and every source: Source {
+    source is :place(_) or one.takes(source) == other.takes(source)
+  }
 }
 
 fn recoded(fixture: Fixture, codes: NewCodes) -> Fixture {
