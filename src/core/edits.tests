@@ -8,9 +8,9 @@ import ./chance {
 }
 import ./draw { Fixture, Source }
 import ./names { Code }
+import ./nations { Nation, random_nation }
 import ./progress { Standing }
 import ./samples { drawn, hour, with_codes }
-import ./staff_grace { Nation, random_nation }
 
 type Change =
   | result(at: Size, winner: Text, loser: Text, is_tie: Bool)

@@ -5,9 +5,9 @@ import ./bracket { Bracket }
 import ./chance { changed_group_draw, pick_result, random_group_draw, teams }
 import ./draw { Fixture }
 import ./match_result { Result }
+import ./nations { Nation, after_correction, random_nation }
 import ./progress { Standing }
 import ./samples { drawn, hour }
-import ./staff_grace { Nation, after_correction, random_nation }
 
 type Change = result(at: Size, Result) | order(List<Text>) | draw(List<Fixture>)
 
