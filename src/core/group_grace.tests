@@ -2,52 +2,30 @@
 // after a change, or with a mistake and without, and know nothing of how the times are worked out.
 import random { Rng }
 import ./bracket { Bracket }
-import ./chance { changed_group_draw, pick_result, random_group_draw, teams }
+import ./chance { changed_group_draw, random_group_draw, teams }
 import ./draw { Fixture }
-import ./match_result { Result }
 import ./nations { Nation, after_correction, random_nation }
 import ./progress { Standing }
 import ./samples { drawn, hour }
-
-type Change = result(at: Size, Result) | order(List<Text>) | draw(List<Fixture>)
-
-// Returns none if the change is refused.
-fn Bracket.after(self, change: Change, now: Moment) -> Bracket? {
-  var cup = copy self
-  match change {
-    :result(at, it) => cup.record(at, it.winner, it.loser, now, it.is_tie) catch _ { return none }
-    :order(order) => cup.give_order("g", order, now) catch _ { return none }
-    :draw(draw) => cup = cup.redrawn(draw, now) catch _ { return none }
-  }
-
-  cup
-}
+import ./twins { Change, Mistake, Twins, random_order, random_result }
 
 fn Bracket.random_change(self, edit rng: Rng) -> Change? {
   match rng.below(6) {
     0 => :draw(changed_group_draw(edit rng, @fixtures()))
-    1 => @random_order(edit rng)
-    else => @random_result(edit rng, rng.below(@matches.size))
+    1 => random_order(edit rng, self, "g")
+    else => {
+      at = rng.below(@matches.size)
+      random_result(edit rng, self, at, may_tie: true)
+    }
   }
-}
-
-fn Bracket.random_result(self, edit rng: Rng, at: Size) -> Change? {
-  (winner, loser) = try pick_result(edit rng, self, at)
-  :result(at, Result { winner, loser, at: hour(0), is_tie: rng.below(3) == 0 })
-}
-
-fn Bracket.random_order(self, edit rng: Rng) -> Change? {
-  var rows = (try @table("g")).ranked()
-  rng.shuffle(edit rows)
-  :order(rows.sorted_by(row => -row.points).map(row => row.team))
 }
 
 // Whether the change would repeat or replace a result, or an order that counts.
 fn Bracket.has_had(self, change: Change) -> Bool {
   match change {
-    :result(at, _) => @matches[at].result is not none
-    :order(_) => @table("g")?.is_ordered == true
-    :draw(_) => false
+    :result(at, _, _, _) => @matches[at].result is not none
+    :order(_, _) => @table("g")?.is_ordered == true
+    :withdrawal(_) | :no_order(_) | :draw(_) => false
   }
 }
 
@@ -70,7 +48,7 @@ test "grace counts from what put a team out, and no change starts it for anyone 
     now = hour(step)
     if rng.below(6) == 0 { cup.withdraw(rng.below(cup.matches.size)) }
     change = cup.random_change(edit rng) else continue
-    next = cup.after(change, now) else continue
+    next = change.made_in(cup, now) else continue
     (before, after) = (cup.progress(), next.progress())
     for team in teams {
       exit = after.exit(team) else continue
@@ -92,31 +70,21 @@ test "grace counts from what put a team out, and no change starts it for anyone 
   }
 }
 
-// One tournament, with a mistake and without.
-data Twins { clean: Bracket, real: Bracket, now: Moment }
-
 // Enters first results and orders, and changes the draw, so long as that can be done in both.
 fn Twins.play(edit self, edit rng: Rng, steps: Int) {
   for _ in 0..steps {
     @now += 1h
     change = @real.random_change(edit rng) else continue
     if @real.has_had(change) or @clean.has_had(change) { continue }
-    if change is :order(_) and @real.groups.orders.has("g") { continue }
-
-    // Drawing a played match again starts grace periods of its own, as NOTES.md says.
-    if change is :draw(draw)
-        and @real.matches.any(it => it.result is not none and not draw.has(it.fixture)) {
-      continue
-    }
+    if change is :order(_, _) and @real.groups.orders.has("g") { continue }
+    if change is :draw(draw) and @redraws_played(draw) { continue }
 
     // An order that was given for the mistaken points stops counting with them.
-    if change is :order(_) and @real.table("g")?.ranked() != @clean.table("g")?.ranked() {
+    if change is :order(_, _) and @real.table("g")?.ranked() != @clean.table("g")?.ranked() {
       continue
     }
 
-    real = @real.after(change, @now) else continue
-    @clean = @clean.after(change, @now) else continue
-    @real = real
+    _ = @make(change)
   }
 
   @now += 1h
@@ -128,27 +96,25 @@ fn standings(cup: Bracket, nation: Nation, now: Moment) -> List<Standing> {
   teams.map(team => reached.standing(team)) + nation.places(cup, now)
 }
 
-type Mistake = entered_wrongly | changed_later | entered_early
-
 fn try_mistake(edit rng: Rng, mistake: Mistake, is_order: Bool) {
-  (nation, start) = (random_nation(edit rng), drawn(random_group_draw(edit rng)))
-  var twins = Twins { clean: start, real: start, now: hour(0) }
+  nation = random_nation(edit rng)
+  var twins = Twins(drawn(random_group_draw(edit rng)))
   twins.play(edit rng, if is_order { 25 } else { rng.below(12) })
 
   at = rng.below(twins.real.matches.size)
   game = copy twins.real.matches[at].fixture
   picks = [0, 1].map(_ => if is_order {
-    twins.real.random_order(edit rng)
+    random_order(edit rng, twins.real, "g")
   } else {
-    twins.real.random_result(edit rng, at)
+    random_result(edit rng, twins.real, at, may_tie: true)
   })
 
   [some(right), some(wrong)] = picks else return
   if game.group != "g" or twins.real.has_had(right) { return }
   if is_order and twins.real.groups.orders.has("g") { return }
 
-  rightly = twins.real.after(right, twins.now) else return
-  if rightly.after(wrong, twins.now) == rightly { return }
+  rightly = right.made_in(twins.real, twins.now) else return
+  if wrong.made_in(rightly, twins.now) == rightly { return }
   if mistake is not :entered_early { twins.clean = rightly }
   if mistake is :changed_later {
     twins.real = rightly
@@ -156,15 +122,15 @@ fn try_mistake(edit rng: Rng, mistake: Mistake, is_order: Bool) {
     if is_order and not twins.real.has_had(wrong) { return }
   }
 
-  twins.real = twins.real.after(wrong.moved(twins.real, game), twins.now) else return
+  twins.real = wrong.moved(twins.real, game).made_in(twins.real, twins.now) else return
   twins.play(edit rng, rng.below(12))
   twins.expect_mended(mistake, right.moved(twins.real, game), game, nation)
 }
 
 // A new draw may have listed the match elsewhere.
 fn Change.moved(self, cup: Bracket, game: Fixture) -> Change {
-  :result(_, entered) = self else return self
-  :result(cup.position(game.code) else panic("a played match stays drawn"), entered)
+  :result(_, winner, loser, is_tie) = self else return self
+  :result(cup.position(game.code) else panic("a played match stays drawn"), winner, loser, is_tie)
 }
 
 fn Twins.expect_mended(self, mistake: Mistake, right: Change, game: Fixture, nation: Nation) {
@@ -172,9 +138,9 @@ fn Twins.expect_mended(self, mistake: Mistake, right: Change, game: Fixture, nat
 
   var mended = copy @real
   match (mistake, right) {
-    (:entered_early, :result(at, _)) => mended.withdraw(at)
+    (:entered_early, :result(at, _, _, _)) => mended.withdraw(at)
     (:entered_early, _) => mended.withdraw_order("g")
-    else => mended = mended.after(right, @now) else panic("a correction is never refused")
+    else => mended = right.made_in(mended, @now) else panic("a correction is never refused")
   }
 
   (before, due) = (standings(@real, nation, @now), standings(@clean, nation, @now))

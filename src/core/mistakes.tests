@@ -2,54 +2,40 @@
 // been put right. Unlike the model, this knows nothing of how a correction is worked out.
 import random { Rng }
 import ./bracket { Bracket }
-import ./chance { changed_draw, pick_result, random_draw, teams, venues }
+import ./chance { pick_result, random_draw, teams, venues }
 import ./progress { Progress, Standing }
-import ./samples { drawn, hour }
+import ./samples { drawn }
+import ./twins { Mistake, Twins }
 
-// If another result is reversed meanwhile, its teams keep the exits that they really have then,
-// which the mistake may have changed. `reversals` has how they stood, by the time and the winner.
-data Twins {
-  clean: Bracket,
-  mended: Bracket,
-  now: Moment,
-  reversals: Map<(Moment, Text), Progress> = Map(),
-}
+// If another result is corrected meanwhile, its teams keep the exits that they really have then,
+// which the mistake may have changed. This has how they stood, by the time and the new winner.
+type Corrections = Map<(Moment, Text), Progress>
 
 // Makes one random change in both, unless either refuses it or it's to the result at `spared`.
-fn Twins.step(edit self, edit rng: Rng, spared: Size?) {
+fn Twins.step(edit self, edit rng: Rng, spared: Size?, edit corrections: Corrections) {
   @now += 20h
-  (at, now) = (rng.below(@clean.matches.size), @now)
-  var clean = copy @clean, mended = copy @mended
-  if rng.below(3) == 0 {
-    draw = changed_draw(edit rng, clean.fixtures())
-
-    // Drawing a played match again starts grace periods of its own, as NOTES.md says.
-    if mended.matches.any(game => game.result is not none and not draw.has(game.fixture)) { return }
-    clean = clean.redrawn(draw, now) catch _ { return }
-    mended = mended.redrawn(draw, now)
-  } else if at == spared {
+  at = rng.below(@clean.matches.size)
+  if rng.below(3) == 0 { return @change_draw(edit rng) }
+  if at == spared { return }
+  if rng.below(8) == 0 {
+    expect @make(:withdrawal(at)) is :made
     return
-  } else if rng.below(8) == 0 {
-    clean.withdraw(at)
-    mended.withdraw(at)
-  } else {
-    (winner, loser) = pick_result(edit rng, clean, at) else return
-    clean.record(at, winner, loser, now)
-    mended.record(at, winner, loser, now) catch _ { return }
-    if @clean.matches[at].result is some(was) and was.winner == loser and was.loser == winner {
-      @reversals[(now, winner)] = @mended.progress()
-    }
   }
 
-  self = Twins { ..self, clean, mended }
+  (winner, loser) = pick_result(edit rng, @clean, at) else return
+  was = copy @clean.matches[at].result
+  stood = if was?.winner == loser and was?.loser == winner { some(@real.progress()) } else { none }
+  answer = @make(:result(at, winner, loser, false))
+  expect answer is :made | :refused_by_real
+  if answer is :made and stood is some(real) { corrections[(@now, winner)] = real }
 }
 
-// The team's standing without the mistake, if each of its reversals is dated from the exit that it
-// really had then, or from the reversal if it was still in.
-fn Twins.expected(self, team: Str) -> Standing {
+// The team's standing without the mistake, if each of its corrections is dated from the exit that
+// it really had then, or from the correction if it was still in.
+fn Twins.expected(self, team: Str, corrections: Corrections) -> Standing {
   var cup = copy @clean
   for code, played in @clean.decided().results {
-    real = @reversals.get((played.at, played.winner)) else continue
+    real = corrections.get((played.at, played.winner)) else continue
     at = cup.position(code) else panic("a result that counts has a match")
     cup.withdraw(at)
     cup.record(at, played.winner, played.loser, real.exit(team) else played.at)
@@ -58,43 +44,40 @@ fn Twins.expected(self, team: Str) -> Standing {
   cup.progress().standing(team)
 }
 
-type Mistake = entered_backward | reversed_later | entered_unplayed
-
 fn try_mistake(edit rng: Rng, mistake: Mistake) {
-  start = drawn(random_draw(edit rng))
-  var twins = Twins { clean: start, mended: start, now: hour(0) }
-  for _ in 0..rng.below(10) { twins.step(edit rng, none) }
-  twins.reversals.clear()  // No mistake has touched these.
+  var twins = Twins(drawn(random_draw(edit rng))), corrections: Corrections = Map()
+  for _ in 0..rng.below(10) { twins.step(edit rng, none, edit corrections) }
+  corrections.clear()  // No mistake has touched these.
 
   (at, played) = (rng.below(twins.clean.matches.size), twins.now)
   (winner, loser) = pick_result(edit rng, twins.clean, at) else return
   twins.clean.withdraw(at)
-  twins.mended.withdraw(at)
-  if mistake is not :entered_unplayed { twins.clean.record(at, winner, loser, played) }
-  if mistake is :reversed_later {
-    twins.mended.record(at, winner, loser, played)
-    for _ in 0..=rng.below(6) { twins.step(edit rng, at) }
+  twins.real.withdraw(at)
+  if mistake is not :entered_early { twins.clean.record(at, winner, loser, played) }
+  if mistake is :changed_later {
+    twins.real.record(at, winner, loser, played)
+    for _ in 0..=rng.below(6) { twins.step(edit rng, at, edit corrections) }
   }
 
-  twins.mended.record(at, loser, winner, twins.now) catch _ { return }
-  for _ in 0..rng.below(10) { twins.step(edit rng, at) }
+  twins.real.record(at, loser, winner, twins.now) catch _ { return }
+  for _ in 0..rng.below(10) { twins.step(edit rng, at, edit corrections) }
 
-  (mistaken, corrected) = (twins.mended.progress(), twins.now + 1h)
-  if mistake is :entered_unplayed {
-    twins.mended.withdraw(at)
+  (mistaken, corrected) = (twins.real.progress(), twins.now + 1h)
+  if mistake is :entered_early {
+    twins.real.withdraw(at)
   } else if twins.clean.decided().has(twins.clean.matches[at].fixture.code) {
-    twins.mended.record(at, winner, loser, corrected)
+    twins.real.record(at, winner, loser, corrected)
   }
 
-  (clean, mended) = (twins.clean.progress(), twins.mended.progress())
+  (clean, mended) = (twins.clean.progress(), twins.real.progress())
   for team in teams {
     expect venues.all(venue => mended.has_reached(team, venue) == clean.has_reached(team, venue))
-    expected = twins.expected(team)
+    expected = twins.expected(team, corrections)
     if mended.standing(team) == expected { continue }
 
     // All else that may differ is that a team's grace begins when it first hears that it's out.
     heard = mistaken.exit(team) else corrected
-    expect mistake is :entered_backward and (team == winner or team == loser)
+    expect mistake is :entered_wrongly and (team == winner or team == loser)
     expect expected is :out(since) and since < heard and mended.standing(team) == :out(heard)
   }
 }
@@ -106,14 +89,13 @@ test "a mistake leaves no trace, whatever was entered or settled before it was f
   }
 }
 
-test "however many mistakes overlap, a reversal starts no grace for a team that was out" (
+test "however many mistakes overlap, a correction starts no grace for a team that was out" (
   seed: u64,
 ) {
   var rng = random.new(seed)
-  start = drawn(random_draw(edit rng))
-  var twins = Twins { clean: start, mended: start, now: hour(0) }
+  var twins = Twins(drawn(random_draw(edit rng))), corrections: Corrections = Map()
   for _ in 0..20 {
-    twins.step(edit rng, none)
+    twins.step(edit rng, none, edit corrections)
     (before, corrected) = (twins.clean.progress(), twins.now + 1h)
     for at, game in twins.clean.matches {
       wrong = before.decided.get(game.fixture.code) else continue

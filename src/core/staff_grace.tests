@@ -2,22 +2,17 @@
 // from the passes, and know nothing of how they're worked out.
 import random { Rng }
 import ./bracket { Bracket }
-import ./chance { changed_draw, pick_result, random_draw }
+import ./chance { pick_result, random_draw }
 import ./nations { Nation, after_correction, random_nation }
 import ./samples { drawn, hour }
-
-// One tournament, with a mistake and without.
-data Twins { clean: Bracket, real: Bracket, now: Moment }
+import ./twins { Twins }
 
 // Enters a first result, in the real bracket and if it fits in the clean one, or changes the draw.
 fn Twins.play(edit self, edit rng: Rng, spared: Size?) {
   @now += 10h
   (at, now) = (rng.below(@real.matches.size), @now)
   if rng.below(5) == 0 {
-    draw = changed_draw(edit rng, @real.fixtures())
-    if @real.matches.any(game => game.result is not none and not draw.has(game.fixture)) { return }
-    @clean = @clean.redrawn(draw, now) catch _ { return }
-    @real = @real.redrawn(draw, now)
+    @change_draw(edit rng)
   } else if at != spared and not @real.decided().has(@real.matches[at].fixture.code) {
     (winner, loser) = pick_result(edit rng, @real, at) else return
     if @clean.decided().has(@clean.matches[at].fixture.code) { return }
@@ -46,7 +41,7 @@ fn Twins.try_wrong_entry(edit self, edit rng: Rng, nation: Nation, at: Size) {
 }
 
 // Reverses a right result, and later puts it back.
-fn Twins.try_wrong_reversal(edit self, edit rng: Rng, nation: Nation, at: Size) {
+fn Twins.try_wrong_change(edit self, edit rng: Rng, nation: Nation, at: Size) {
   right = @real.decided().get(@real.matches[at].fixture.code) else return
   @real.record(at, right.loser, right.winner, @now)
   @now += 10h * (1 + rng.below(3))
@@ -59,15 +54,15 @@ test "one mistake after another, staff get just the grace that they had or shoul
 ) {
   var rng = random.new(seed)
   for _ in 0..4 {
-    (nation, start) = (random_nation(edit rng), drawn(random_draw(edit rng)))
-    var twins = Twins { clean: start, real: start, now: hour(0) }
+    nation = random_nation(edit rng)
+    var twins = Twins(drawn(random_draw(edit rng)))
     for _ in 0..10 {
       twins = Twins { clean: twins.real, real: twins.real, now: twins.now + 10h }
       at = rng.below(twins.real.matches.size)
       if twins.real.matches[at].result is none {
         twins.try_wrong_entry(edit rng, nation, at)
       } else {
-        twins.try_wrong_reversal(edit rng, nation, at)
+        twins.try_wrong_change(edit rng, nation, at)
       }
     }
   }
