@@ -4,6 +4,7 @@ import time
 import server/scenarios { Reply, TestClient, anonymous, as_user, move_clock }
 import ./core/draw { Fixture }
 import ./core/samples { hour, knockout }
+import ./core/scale { Step }
 import ./main
 
 pub fn with_server(scene: fn()) { scenarios.run(main.main, scene) }
@@ -12,8 +13,9 @@ pub fn sign_up(name: Str) -> TestClient {
   as_user(name).with_login(anonymous().post("/join", "name={name}&password={name}+password", :form))
 }
 
-// One member's calls to one championship. The paths that its methods take are below `path`.
-pub data Desk { client: TestClient, path: Text }
+// One member's calls to one championship. The paths that its methods take are below `path`. `ids`
+// has the passes that `open_cup` issued, by their holders' names.
+pub data Desk { client: TestClient, path: Text, ids: Map<Text, Text> = Map() }
 
 // Signs someone up, and has them found a championship.
 pub fn found(name: Str) -> Desk {
@@ -22,7 +24,7 @@ pub fn found(name: Str) -> Desk {
   Desk { client, path: "/championships/{id}" }
 }
 
-pub fn Desk.by(self, client: TestClient) -> Desk { Desk { client, path: @path } }
+pub fn Desk.by(self, client: TestClient) -> Desk { Desk { ..self, client } }
 pub fn Desk.below(self, path: Str) -> Desk { Desk { ..self, path: @path + path } }
 pub fn Desk.post(self, below: Str, body: Str) -> Reply { @client.post(@path + below, body) }
 pub fn Desk.get(self, below: Str) -> Reply { @client.get(@path + below) }
@@ -32,6 +34,13 @@ pub fn Desk.delete(self, below: Str) -> Reply { @client.delete(@path + below) }
 
 // A PUT that has to succeed.
 pub fn Desk.set(self, below: Str, body: Str) { expect @put(below, body).status() == 200 }
+
+// A POST that has to succeed. Returns the new id.
+pub fn Desk.add(self, below: Str, body: Str) -> Text {
+  reply = @post(below, body)
+  expect reply.status() == 201
+  reply.text_at("id")
+}
 
 // Signs someone up, and gives them a role, which is JSON.
 pub fn Desk.appoint(self, name: Str, role: Str) -> Desk {
@@ -72,6 +81,46 @@ pub fn enter_teams(organizer: Str) -> Desk {
   cup
 }
 
+// Enters a team that's housed in the village, or finds it, and gives it an athlete of the same
+// name. Returns the athlete's id.
+pub fn Desk.add_team(self, nation: Str, team: Str) -> Text {
+  own = @below("/delegations/{nation}")
+  own.set("/teams/{team}", `{"name":"Team","sites":["village"]}`)
+  teams: List<Text> = [team]
+  own.add("/athletes", json.object().put("name", team).put("teams", teams).finish())
+}
+
+// Adds to `enter_teams`, and makes the draw. Norway gets these teams, with an athlete for each time
+// that one is listed, and staff who are named s1 and on. Sweden gets the draw's other new teams,
+// with one athlete each. `allowances` is the scale: the staff for one athlete, for two, and so on.
+pub fn open_cup(
+  draw: List<Fixture>,
+  norway: [Str],
+  staff: Size,
+  transferable: [Str] = [],
+  allowances: [Int] = [1, 2, 3, 4],
+) -> Desk {
+  var cup = enter_teams("olga")
+  scale = List.filled_by(allowances.size, at => Step { athletes: at + 1, staff: allowances[at] })
+  expect cup.patch("", json.object().put("scale", scale).finish()).status() == 200
+  for team in norway { cup.ids[team] = cup.add_team("nor", team) }
+
+  sources = draw.flat_map(game => game.home + game.away)
+  drawn =
+    Set.of(sources.filter_map(source => if source is :team(team) { Text(team) } else { none }))
+  for team in drawn.keys().sorted() {
+    if not cup.ids.has(team) and not nations.has(team) { cup.ids[team] = cup.add_team("swe", team) }
+  }
+
+  for n in 1..=staff {
+    staffer = json.object().put("name", "s{n}").put("transferable", transferable.has("s{n}"))
+    cup.ids["s{n}"] = cup.add("/delegations/nor/staff", staffer.finish())
+  }
+
+  cup.set("/matches", draw_body(draw))
+  cup
+}
+
 pub fn draw_body(fixtures: List<Fixture>) -> Text {
   json.object().put("matches", fixtures).finish()
 }
@@ -93,9 +142,25 @@ pub fn Desk.order(self, teams: List<Text>) -> Reply {
 // Goes to half past, clear of the hour's edges.
 pub fn wait_until(at: Int) { move_clock(hour(at) + 30m - Clock.now()) }
 
+// Each of these waits until that hour, and has to succeed.
 pub fn Desk.enter_at(self, at: Int, code: Str, winner: Str, loser: Str) {
   wait_until(at)
   expect @enter(code, winner, loser).status() == 200
+}
+
+pub fn Desk.tie_at(self, at: Int, code: Str, one: Str, other: Str) {
+  wait_until(at)
+  expect @tie(code, one, other).status() == 200
+}
+
+pub fn Desk.order_at(self, at: Int, teams: List<Text>) {
+  wait_until(at)
+  expect @order(teams).status() == 200
+}
+
+pub fn Desk.draw_at(self, at: Int, draw: List<Fixture>) {
+  wait_until(at)
+  @set("/matches", draw_body(draw))
 }
 
 // Each pass's status, or for one in grace, the hour at which the village shuts.

@@ -4,23 +4,7 @@ import server/scenarios { move_clock, power_loss, start }
 import ../core/draw { Fixture }
 import ../core/names { Code }
 import ../core/samples { fixture }
-import ../scenes { Desk, draw_body, enter_teams, stays, with_server }
-
-// Gives Norway these teams, each with this many athletes, and four staff, whose ids it returns.
-fn Desk.field(self, teams: [(Str, Size)], draw: List<Fixture>) -> List<Text> {
-  scale = [1, 2, 3, 4].map(n => "\{\"athletes\":{n},\"staff\":{n}}").join(",")
-  expect @patch("", "\{\"scale\":[{scale}]}").status() == 200
-  nor = @below("/delegations/nor")
-  for (team, athletes) in teams {
-    nor.set("/teams/{team}", `{"name":"Norway","sites":["village"]}`)
-    for _ in 0..athletes {
-      expect nor.post("/athletes", "\{\"name\":\"Ada\",\"teams\":[\"{team}\"]}").status() == 201
-    }
-  }
-
-  @set("/matches", draw_body(draw))
-  [1, 2, 3, 4].map(n => nor.post("/staff", "\{\"name\":\"s{n}\"}").text_at("id"))
-}
+import ../scenes { Desk, draw_body, open_cup, stays, with_server }
 
 fn Desk.stays(self, people: Str) -> List<Text> {
   stays(json.parse(@get("/delegations/nor/passes").body).at(people))
@@ -37,20 +21,18 @@ fn only_match() -> List<Fixture> { [fixture("only", "hall", 10, [:team("c")], [:
 
 test "a correction that swaps two teams lets in no staff who had left" with scenarios {
   with_server(() => {
-    cup = enter_teams("olga")
-    staff = cup.field([("a", 1), ("b", 1)], semifinal("a", "b"))
+    cup = open_cup(semifinal("a", "b"), ["a", "b"], staff: 4)
     cup.enter_at(0, "semi", "b", "a")
     cup.enter_at(100, "semi", "a", "b")
     expect cup.stays("athletes") == ["active", "148"]
     expect cup.stays("staff") == ["active", "inactive", "inactive", "inactive"]
-    expect cup.admits(staff[0], "village") and not cup.admits(staff[1], "village")
+    expect cup.admits(cup.ids["s1"], "village") and not cup.admits(cup.ids["s2"], "village")
   })
 }
 
 test "staff who are in grace at such a correction keep their deadline" with scenarios {
   with_server(() => {
-    cup = enter_teams("olga")
-    _ = cup.field([("a", 1), ("b", 1)], semifinal("a", "b"))
+    cup = open_cup(semifinal("a", "b"), ["a", "b"], staff: 4)
     cup.enter_at(0, "semi", "b", "a")
     cup.enter_at(1, "semi", "a", "b")
     expect cup.stays("athletes") == ["active", "49"]
@@ -61,8 +43,7 @@ test "staff who are in grace at such a correction keep their deadline" with scen
 test "staff get the deadlines of the right result where those are later, even after a restart"
     with scenarios {
   with_server(() => {
-    cup = enter_teams("olga")
-    _ = cup.field([("a", 2), ("b", 1), ("c", 1)], semifinal("a", "b") + only_match())
+    cup = open_cup(semifinal("a", "b") + only_match(), ["a", "a", "b", "c"], staff: 4)
     cup.enter_at(0, "semi", "b", "a")
     cup.enter_at(10, "only", "swe", "c")
     cup.enter_at(20, "semi", "a", "b")
@@ -77,8 +58,7 @@ test "staff get the deadlines of the right result where those are later, even af
 test "only a place that a correction puts out counts from it, in rankings and previews too"
     with scenarios {
   with_server(() => {
-    cup = enter_teams("olga")
-    staff = cup.field([("a", 1), ("b", 2), ("c", 1)], semifinal("a", "b") + only_match())
+    cup = open_cup(semifinal("a", "b") + only_match(), ["a", "b", "b", "c"], staff: 4)
     nina = cup.appoint("nina", `{"manager":"nor"}`)
     cup.enter_at(0, "semi", "b", "a")
     cup.enter_at(10, "only", "swe", "c")
@@ -86,7 +66,7 @@ test "only a place that a correction puts out counts from it, in rankings and pr
     expect cup.stays("staff") == ["active", "68", "58", "48"]
 
     move_clock(1h)
-    refused = nina.rank([staff[0], staff[2], staff[1], staff[3]])
+    refused = nina.rank(["s1", "s3", "s2", "s4"].map(name => cup.ids[name]))
     expect refused.status() == 409 and refused.text_at("error") == "needs_transfer"
 
     final = fixture("final", "hall", 30, [:winner_of("semi")], [:team("den")])
@@ -100,15 +80,12 @@ test "only a place that a correction puts out counts from it, in rankings and pr
 test "a correction that brings a team back from a later round lets in no staff who had left"
     with scenarios {
   with_server(() => {
-    cup = enter_teams("olga")
-    _ = cup.field(
-      [("b", 1), ("d", 1)],
-      [
-        fixture("quarter", "hall", 0, [:team("b")], [:team("fra")]),
-        fixture("semi", "hall", 10, [:winner_of("quarter")], [:team("d")]),
-        fixture("final", "hall", 900, [:winner_of("semi")], [:team("den")]),
-      ],
-    )
+    draw = [
+      fixture("quarter", "hall", 0, [:team("b")], [:team("fra")]),
+      fixture("semi", "hall", 10, [:winner_of("quarter")], [:team("d")]),
+      fixture("final", "hall", 900, [:winner_of("semi")], [:team("den")]),
+    ]
+    cup = open_cup(draw, ["b", "d"], staff: 4)
     cup.enter_at(0, "quarter", "b", "fra")
     cup.enter_at(10, "semi", "b", "d")
     cup.enter_at(100, "quarter", "fra", "b")
@@ -119,8 +96,7 @@ test "a correction that brings a team back from a later round lets in no staff w
 
 test "a correction gives back the grace that the mistake cut short" with scenarios {
   with_server(() => {
-    cup = enter_teams("olga")
-    _ = cup.field([("a", 1), ("c", 1)], semifinal("a", "fra") + only_match())
+    cup = open_cup(semifinal("a", "fra") + only_match(), ["a", "c"], staff: 4)
     cup.enter_at(0, "semi", "fra", "a")
     cup.enter_at(10, "only", "swe", "c")
     cup.enter_at(20, "semi", "a", "fra")
@@ -130,8 +106,7 @@ test "a correction gives back the grace that the mistake cut short" with scenari
 
 test "later changes to the scale and the athletes apply at once to those deadlines" with scenarios {
   with_server(() => {
-    cup = enter_teams("olga")
-    _ = cup.field([("a", 1), ("b", 1)], semifinal("a", "b"))
+    cup = open_cup(semifinal("a", "b"), ["a", "b"], staff: 4)
     cup.enter_at(0, "semi", "b", "a")
     cup.enter_at(20, "semi", "a", "b")
     _ = cup.post("/delegations/nor/athletes", `{"name":"Bea","teams":["b"]}`)

@@ -5,33 +5,7 @@ import server/scenarios { power_loss, start }
 import ../core/draw { Fixture, Side }
 import ../core/names { Code }
 import ../core/samples { fixture, in_group, place }
-import ../scenes { Desk, Squad, draw_body, enter_teams, found, stays, wait_until, with_server }
-
-// Sweden has the teams that Norway doesn't.
-fn open_cup(draw: List<Fixture>, norwegian: [Str], staff: Size) -> Desk {
-  cup = found("olga")
-  expect cup.patch("", `{"scale":[{"athletes":1,"staff":1},{"athletes":2,"staff":2}]}`).status()
-    == 200
-  cup.set("/sites/hall", `{"name":"Hall","kind":"venue"}`)
-  cup.set("/sites/village", `{"name":"Village","kind":"housing"}`)
-  for nation in ["nor", "swe"] { cup.set("/delegations/{nation}", `{"name":"Nation"}`) }
-  for team in ["a", "b", "c", "d", "x"] {
-    cup.add_team(if norwegian.has(team) { "nor" } else { "swe" }, team)
-  }
-
-  for n in 1..=staff {
-    expect cup.post("/delegations/nor/staff", "\{\"name\":\"s{n}\"}").status() == 201
-  }
-
-  cup.set("/matches", draw_body(draw))
-  cup
-}
-
-fn Desk.add_team(self, nation: Str, team: Str) {
-  own = @below("/delegations/{nation}")
-  own.set("/teams/{team}", `{"name":"Team","sites":["village"]}`)
-  expect own.post("/athletes", "\{\"name\":\"{team}\",\"teams\":[\"{team}\"]}").status() == 201
-}
+import ../scenes { Desk, Squad, draw_body, enter_teams, open_cup, stays, wait_until, with_server }
 
 // A match that's named for its home and away teams.
 fn game(code: Code, group: Code = "g") -> Fixture {
@@ -41,11 +15,6 @@ fn game(code: Code, group: Code = "g") -> Fixture {
 fn final(home: Side, away: Side) -> Fixture { fixture("final", "hall", 900, home, away) }
 
 fn swapped(drawn: Fixture) -> Fixture { Fixture { ..drawn, home: drawn.away, away: drawn.home } }
-
-fn Desk.draw_at(self, at: Int, draw: List<Fixture>) {
-  wait_until(at)
-  @set("/matches", draw_body(draw))
-}
 
 // How long the delegation's athletes stay, and then its staff.
 fn Desk.stays(self, nation: Str = "nor") -> Text {
@@ -79,8 +48,7 @@ fn expect_right_time_after(draw: List<Fixture>) {
 // Norway has one athlete in from hour 3, with the mistake or without.
 fn expect_no_new_grace_after(draw: List<Fixture>) {
   cup = open_cup(two_go_on(), ["a", "c"], staff: 2)
-  wait_until(1)
-  expect cup.tie("ab", "a", "b").status() == 200
+  cup.tie_at(1, "ab", "a", "b")
   cup.enter_at(2, "bc", "b", "c")
   cup.enter_at(3, "ac", "a", "c")
   cup.draw_at(4, draw)
@@ -115,10 +83,8 @@ fn two_groups(one: Code, other: Code) -> List<Fixture> {
 test "a group keeps its order under a new code, or under another group's" with scenarios {
   with_server(() => {
     cup = open_cup(two_groups("g", "k"), ["b"], staff: 1)
-    wait_until(1)
-    expect cup.tie("ab", "a", "b").status() == 200
-    wait_until(2)
-    expect cup.order(["a", "b"]).status() == 200
+    cup.tie_at(1, "ab", "a", "b")
+    cup.order_at(2, ["a", "b"])
 
     is_exchange = each(false, true)
     (code, other): (Code, Code) = if is_exchange { ("k", "g") } else { ("h", "k") }
@@ -132,12 +98,7 @@ test "a group keeps its order under a new code, or under another group's" with s
 
 fn Desk.delete_team(self, nation: Str, team: Str) {
   own = @below("/delegations/{nation}")
-  for athlete in json.parse(own.get("/athletes").body).at("athletes").items() {
-    if athlete.at("name").text() == team {
-      expect own.delete("/athletes/{athlete.at("id").text()}").status() == 204
-    }
-  }
-
+  expect own.delete("/athletes/{@ids[team]}").status() == 204
   expect own.delete("/teams/{team}").status() == 204
 }
 
@@ -156,7 +117,7 @@ test "deleting one delegation's team leaves another's deadline" with scenarios {
     cup.delete_team("swe", "x")
     expect cup.stays() == "51 51"
 
-    cup.add_team("swe", "x")
+    _ = cup.add_team("swe", "x")
     expect cup.stays() == "51 51" and cup.stays("swe").words().last() == "active"
   })
 }
@@ -181,7 +142,7 @@ test "a team that's moved to another delegation starts as competing" with scenar
     cup.enter_at(2, "ab", "b", "a")
     cup.draw_at(3, two_go_on())
     cup.delete_team("swe", "x")
-    cup.add_team("nor", "x")
+    _ = cup.add_team("nor", "x")
     expect cup.stays() == "active active"
 
     power_loss()
@@ -195,12 +156,13 @@ test "a deleted team's suspended result never counts for a new one with its code
     heat = Fixture { ..game("ax"), group: none }
     last = final([:winner_of("ax")], [:team("d")])
     cup = open_cup([heat, last], [], staff: 1)
+    _ = cup.add_team("swe", "b")
     cup.enter_at(1, "ax", "x", "a")
     cup.enter_at(2, "final", "d", "x")
     expect cup.delete("/matches/ax/result").status() == 204
     cup.draw_at(3, [Fixture { ..heat, away: [:team("b")] }, last])
     cup.delete_team("swe", "x")
-    cup.add_team("nor", "x")
+    _ = cup.add_team("nor", "x")
     cup.draw_at(4, [heat, last])
     cup.enter_at(5, "ax", "x", "a")
     expect cup.stays() == "active active"
@@ -213,13 +175,10 @@ test "a deleted team's suspended result never counts for a new one with its code
 
 test "mending a staff member's name keeps their mark and their transfer" with scenarios {
   with_server(() => {
-    cup = open_cup(two_go_on(), ["a"], staff: 0)
+    cup = open_cup(two_go_on(), ["a"], staff: 2, transferable: ["s1", "s2"])
     nor = cup.below("/delegations/nor")
-    ids = ["s1", "s2"].map(
-      name => nor.post("/staff", "\{\"name\":\"{name}\",\"transferable\":true}").text_at("id")
-    )
-    expect cup.transfer(ids[0], ids[1]).status() == 201
-    (s2, waiting) = ("/staff/{ids[1]}", nor.get("/transfers").body)
+    expect cup.transfer(cup.ids["s1"], cup.ids["s2"]).status() == 201
+    (s2, waiting) = ("/staff/{cup.ids["s2"]}", nor.get("/transfers").body)
 
     mended = nor.put(s2, `{"name":"Kari"}`)
     expect mended.status() == 200 and mended.json_at("transferable") == "true"

@@ -1,30 +1,11 @@
-// Group g has n, which is Norway's, and x, y and z. Each team has one athlete, and the scale gives
-// one staff pass for each athlete.
+// Group g has n, which is Norway's, and Sweden's x, y and z. Each team has one athlete, and the
+// scale gives one staff pass for each athlete.
 import json
 import tasks
 import server/scenarios { power_loss, start }
 import ../core/draw { Fixture }
 import ../core/samples { fixture, in_group, place, round_robin, with_final }
-import ../scenes { Desk, draw_body, enter_teams, stays, wait_until, with_server }
-
-// Denmark has the teams that Norway doesn't.
-fn open_group(draw: List<Fixture>, norwegian: [Str] = ["n"]) -> Desk {
-  cup = enter_teams("olga")
-  expect cup.patch("", `{"scale":[{"athletes":1,"staff":1},{"athletes":2,"staff":2}]}`).status()
-    == 200
-  for team in ["n", "x", "y", "z", "w"] {
-    nation = cup.below(if norwegian.has(team) { "/delegations/nor" } else { "/delegations/den" })
-    nation.set("/teams/{team}", `{"name":"Team","sites":["village"]}`)
-    expect nation.post("/athletes", "\{\"name\":\"{team}\",\"teams\":[\"{team}\"]}").status() == 201
-  }
-
-  for name in ["s1", "s2"] {
-    expect cup.post("/delegations/nor/staff", "\{\"name\":\"{name}\"}").status() == 201
-  }
-
-  cup.set("/matches", draw_body(draw))
-  cup
-}
+import ../scenes { Desk, draw_body, open_cup, stays, wait_until, with_server }
 
 fn Desk.play_to_g4(self) {
   @enter_at(10, "g1", "x", "n")
@@ -33,13 +14,8 @@ fn Desk.play_to_g4(self) {
   @enter_at(40, "g4", "x", "z")
 }
 
-fn Desk.tie_at(self, at: Int, code: Str, one: Str, other: Str) {
-  wait_until(at)
-  expect @tie(code, one, other).status() == 200
-}
-
 fn after_g5(draw: List<Fixture>, norwegian: [Str] = ["n"]) -> Desk {
-  cup = open_group(draw, norwegian)
+  cup = open_cup(draw, norwegian, staff: 2)
   cup.play_to_g4()
   cup.tie_at(50, "g5", "n", "z")
   cup
@@ -56,7 +32,7 @@ fn Desk.rows(self) -> List<Text> {
 // How long n, x, y, z, s1 and s2 stay.
 fn Desk.stays(self) -> Text {
   var shown = Map<Text, Text>()
-  for nation in ["nor", "den"] {
+  for nation in ["nor", "swe"] {
     all = json.parse(@get("/delegations/{nation}/passes").body)
     for people in ["athletes", "staff"] {
       for at, stay in stays(all.at(people)) {
@@ -71,7 +47,7 @@ fn Desk.stays(self) -> Text {
 // Those whom the site's gate admits.
 fn Desk.admitted(self, site: Str) -> Text {
   var names = List<Text>()
-  for nation in ["nor", "den"] {
+  for nation in ["nor", "swe", "den"] {
     all = json.parse(@get("/delegations/{nation}/passes").body)
     for pass in all.at("athletes").items().list() + all.at("staff").items().list() {
       if @admits(pass.at("id").text(), site) { names.push(pass.at("name").text()) }
@@ -96,7 +72,7 @@ test "any role can read a group's table" with scenarios {
 
 test "the points can be set until a group match has a result" with scenarios {
   with_server(() => {
-    cup = open_group(round_robin())
+    cup = open_cup(round_robin(), ["n"], staff: 2)
     expect cup.get("").json_at("points") == `{"win":3,"tie":1}`
     for bad in [`{"win":1}`, `{"win":101}`, `{"tie":-1}`, `{"tie":0.5}`] {
       expect cup.patch("", "\{\"points\":{bad}}").status() == 400
@@ -176,8 +152,7 @@ test "that may be a result between two other teams" with scenarios {
 test "or it may be the draw that cancels a group match" with scenarios {
   with_server(() => {
     cup = after_g5(with_final())
-    wait_until(55)
-    cup.set("/matches", draw_body(with_final().filter(game => game.code != "g6")))
+    cup.draw_at(55, with_final().filter(game => game.code != "g6"))
     expect cup.stays() == "active active 103 98 active inactive"
     expect cup.admitted("arena") == "n s1 x"
   })
@@ -200,6 +175,7 @@ test "a place in an open choice keeps its team in until it's passed over" with s
 test "an organizer orders level teams once their group has finished" with scenarios {
   with_server(() => {
     cup = after_g5(with_final())
+    _ = cup.add_team("den", "w")
     wait_until(55)
     expect refusal(cup.order(["x", "y", "n", "z"])) == "409 group_unfinished"
 
@@ -232,11 +208,6 @@ fn ordered(norwegian: [Str] = ["n"]) -> Desk {
   cup.tie_at(60, "g6", "x", "y")
   cup.order_at(70, ["x", "y", "n", "z"])
   cup
-}
-
-fn Desk.order_at(self, at: Int, teams: List<Text>) {
-  wait_until(at)
-  expect @order(teams).status() == 200
 }
 
 test "an order gives fresh grace only if it's withdrawn before it's given again" with scenarios {
@@ -297,6 +268,7 @@ test "a correction suspends an order, putting it back restores it, and an order 
 test "a late correction in a group lets in nobody who had left" with scenarios {
   with_server(() => {
     cup = after_g5(with_final(), ["n", "y"])
+    _ = cup.add_team("den", "w")
     cup.enter_at(60, "g6", "y", "x")
     expect cup.stays() == "108 active active 98 active 108"
 
@@ -316,7 +288,11 @@ test "nor does a late correction of its order" with scenarios {
 
 test "a preview follows the table, and can be of a tie" with scenarios {
   with_server(() => {
-    cup = open_group(round_robin() + [fixture("final", "arena", 900, [place(1)], [:team("w")])])
+    cup = open_cup(
+      round_robin() + [fixture("final", "arena", 900, [place(1)], [:team("w")])],
+      ["n"],
+      staff: 2,
+    )
     cup.play_to_g4()
     wait_until(45)
     for guess in ["lose", "tie"] {
@@ -326,7 +302,7 @@ test "a preview follows the table, and can be of a tie" with scenarios {
     }
 
     expect cup.get("/delegations/nor/preview?win=n").json_at("changed") == "[]"
-    expect refusal(cup.get("/delegations/den/preview?tie=w")) == "400 contradiction"
+    expect refusal(cup.get("/delegations/swe/preview?tie=w")) == "400 contradiction"
   })
 }
 

@@ -3,45 +3,29 @@ import json
 import tasks
 import server/scenarios { Reply, power_loss, start }
 import ../core/samples { fixture }
-import ../scenes { Desk, draw_body, enter_teams, sign_up, stays, wait_until, with_server }
+import ../scenes { Desk, open_cup, sign_up, stays, wait_until, with_server }
 
-// `cup` is an organizer's desk. `ids` has each of Norway's passes, by its holder's name.
-data Norway { cup: Desk, manager: Desk, gate: Desk, ids: Map<Text, Text> }
+// `cup` is an organizer's desk.
+data Norway { cup: Desk, manager: Desk, gate: Desk }
 
-// Norway's teams m and w have an athlete each, of the same name. Its staff are s1 and on, of whom
-// s1 and s5 are transferable. It's allowed three, or two once m is out. Play begins at hour 10.
+// Norway has teams m and w, and s1 and s5 are transferable. It's allowed three staff, or two once m
+// is out. Play begins at hour 10.
 fn norway(staff: Size) -> Norway {
-  cup = enter_teams("olga")
-  scale = `{"scale":[{"athletes":1,"staff":2},{"athletes":2,"staff":3}]}`
-  expect cup.patch("", scale).status() == 200
-  nor = cup.below("/delegations/nor")
-  var ids = Map<Text, Text>()
-  for team in ["m", "w"] {
-    nor.set("/teams/{team}", `{"name":"Norway","sites":["village"]}`)
-    ids[team] = nor.post("/athletes", "\{\"name\":\"{team}\",\"teams\":[\"{team}\"]}").text_at("id")
-  }
-
-  for n in 1..=staff {
-    staffer = json.object().put("name", "s{n}").put("transferable", n == 1 or n == 5)
-    ids["s{n}"] = nor.post("/staff", staffer.finish()).text_at("id")
-  }
-
-  for team in ["x", "y"] {
-    cup.set("/delegations/den/teams/{team}", `{"name":"Den","sites":[]}`)
-  }
-
   draw = [
     fixture("semi", "hall", 10, [:team("m")], [:team("x")]),
     fixture("final", "hall", 100, [:winner_of("semi")], [:team("y")]),
   ]
-  cup.set("/matches", draw_body(draw))
-  manager = cup.appoint("nina", `{"manager":"nor"}`)
-  Norway { cup, manager, gate: cup.appoint("gus", `"gate"`), ids }
+  cup = open_cup(draw, ["m", "w"], staff, transferable: ["s1", "s5"], allowances: [2, 3])
+  Norway {
+    cup,
+    manager: cup.appoint("nina", `{"manager":"nor"}`),
+    gate: cup.appoint("gus", `"gate"`),
+  }
 }
 
-fn Norway.path(self, name: Str) -> Text { "/delegations/nor/staff/{@ids[name]}" }
+fn Norway.path(self, name: Str) -> Text { "/delegations/nor/staff/{@cup.ids[name]}" }
 fn Norway.remove(self, name: Str) -> Reply { @manager.delete(@path(name)) }
-fn Norway.at_gate(self, name: Str) -> Reply { @gate.get("/sites/village/passes/{@ids[name]}") }
+fn Norway.at_gate(self, name: Str) -> Reply { @gate.get("/sites/village/passes/{@cup.ids[name]}") }
 
 fn Norway.waiting(self) -> Int {
   @manager.get("/delegations/nor/transfers").int_at("transfers.size")
@@ -109,7 +93,7 @@ test "a removal drops the person's waiting transfer" with scenarios {
   with_server(() => {
     nor = norway(staff: 5)
     wait_until(1)
-    expect nor.manager.transfer(nor.ids["s1"], nor.ids["s5"]).status() == 201
+    expect nor.manager.transfer(nor.cup.ids["s1"], nor.cup.ids["s5"]).status() == 201
     expect nor.remove("s5").status() == 204 and nor.waiting() == 0
 
     wait_until(19)
@@ -130,8 +114,8 @@ test "a manager removes only their own staff, and can't add or change anyone" wi
       dane.delete(nor.path("s5")),
       nor.gate.delete(nor.path("s5")),
       own.post("/staff", `{"name":"s6"}`),
-      own.put("/staff/{nor.ids["s2"]}", `{"name":"s2","transferable":true}`),
-      own.delete("/athletes/{nor.ids["m"]}"),
+      own.put("/staff/{nor.cup.ids["s2"]}", `{"name":"s2","transferable":true}`),
+      own.delete("/athletes/{nor.cup.ids["m"]}"),
     ] {
       expect refused.status() == 403 and refused.text_at("error") == "not_allowed"
     }
@@ -145,7 +129,7 @@ test "a manager removes only their own staff, and can't add or change anyone" wi
 test "once play has begun, only an organizer's removal gives a reserve a pass" with scenarios {
   with_server(() => {
     nor = norway(staff: 5)
-    expect nor.manager.transfer(nor.ids["s1"], nor.ids["s5"]).status() == 201
+    expect nor.manager.transfer(nor.cup.ids["s1"], nor.cup.ids["s5"]).status() == 201
     is_walkover = each(false, true)
     if is_walkover { nor.cup.enter_at(1, "semi", "m", "x") } else { wait_until(10) }
     for name in ["s1", "s2", "s3"] {
@@ -187,7 +171,7 @@ test "someone whose pass has been transferred can be removed, but not its receiv
   with_server(() => {
     nor = norway(staff: 5)
     wait_until(12)
-    expect nor.manager.transfer(nor.ids["s1"], nor.ids["s5"]).status() == 201
+    expect nor.manager.transfer(nor.cup.ids["s1"], nor.cup.ids["s5"]).status() == 201
     wait_until(19)
     expect nor.remove("s5").status() == 409 and nor.remove("s1").status() == 204
     expect nor.staff() == "s5 active, s2 active, s3 active, s4 inactive"
@@ -198,9 +182,9 @@ test "a ranking, a transfer or an edit that's sent along with a removal doesn't 
     with scenarios {
   with_server(() => {
     nor = norway(staff: 5)
-    order = ["s1", "s3", "s2", "s5", "s4"].map(name => nor.ids[name])
+    order = ["s1", "s3", "s2", "s5", "s4"].map(name => nor.cup.ids[name])
     replies = simulate(() => tasks.map_index(4, i => match i {
-      0 => nor.manager.transfer(nor.ids["s1"], nor.ids["s5"])
+      0 => nor.manager.transfer(nor.cup.ids["s1"], nor.cup.ids["s5"])
       1 => nor.remove("s5")
       2 => nor.manager.rank(order)
       else => nor.cup.put(nor.path("s5"), `{"name":"s5","transferable":true}`)
