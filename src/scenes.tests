@@ -163,19 +163,37 @@ pub fn Desk.draw_at(self, at: Int, draw: List<Fixture>) {
   @set("/matches", draw_body(draw))
 }
 
-// Each pass's status, or for one in grace, the hour at which the village shuts.
-pub fn stays(passes: json.Node) -> List<Text> {
-  passes.items().map(pass => {
-    (status, doors) = (pass.at("status").text(), pass.at("doors").items().list())
-    village = doors.first_where(door => door.at("site").text() == "village")
-    expect (status == "inactive") == doors.is_empty()
-    if status == "grace" and village is some(door) {
-      until = time.parse(door.at("until").text()) else panic("that isn't a time")
-      "{(until - hour(0)) / 1h}"
-    } else {
-      Text(status)
-    }
-  })
+// How long a delegation's people stay, as in "a active, s1 58". It lists the athletes and then the
+// staff, or `only` one of those. Each has their status, or if in grace, the hour at which the village
+// shuts.
+pub fn Desk.stays(self, nation: Str = "nor", only: Str? = none) -> Text {
+  passes = json.parse(@get("/delegations/{nation}/passes").body)
+
+  // The staff list has to show the same people, in the same order.
+  listed = json.parse(@get("/delegations/{nation}/staff").body)
+  expect names_in(listed.at("staff")) == names_in(passes.at("staff"))
+  stays_in(passes.root(), only)
+}
+
+// The same, for the passes in a reply, such as a preview.
+pub fn stays_in(passes: json.Node, only: Str? = none) -> Text {
+  lists = ["athletes", "staff"].filter(people => only is none or only == people)
+  lists.flat_map(people => passes.at(people).items().map(pass => stay(pass))).join(", ")
+}
+
+fn names_in(people: json.Node) -> List<Text> { people.items().map(it => Text(it.at("name").text())) }
+
+fn stay(pass: json.Node) -> Text {
+  (name, status) = (pass.at("name").text(), pass.at("status").text())
+  doors = pass.at("doors").items().list()
+  village = doors.first_where(door => door.at("site").text() == "village")
+  expect (status == "inactive") == doors.is_empty()
+  if status == "grace" and village is some(door) {
+    until = time.parse(door.at("until").text()) else panic("that isn't a time")
+    "{name} {(until - hour(0)) / 1h}"
+  } else {
+    "{name} {status}"
+  }
 }
 
 // The ids of Norway's passes, with its staff in rank order.

@@ -4,11 +4,7 @@ import server/scenarios { move_clock, power_loss, start }
 import ../core/draw { Fixture }
 import ../core/names { Code }
 import ../core/samples { fixture }
-import ../scenes { Desk, draw_body, open_cup, stays, with_server }
-
-fn Desk.stays(self, people: Str) -> List<Text> {
-  stays(json.parse(@get("/delegations/nor/passes").body).at(people))
-}
+import ../scenes { draw_body, open_cup, stays_in, with_server }
 
 fn semifinal(home: Code, away: Code) -> List<Fixture> {
   [
@@ -24,8 +20,8 @@ test "a correction that swaps two teams lets in no staff who had left" with scen
     cup = open_cup(semifinal("a", "b"), ["a", "b"], staff: 4)
     cup.enter_at(0, "semi", "b", "a")
     cup.enter_at(100, "semi", "a", "b")
-    expect cup.stays("athletes") == ["active", "148"]
-    expect cup.stays("staff") == ["active", "inactive", "inactive", "inactive"]
+    expect cup.stays(only: "athletes") == "a active, b 148"
+    expect cup.stays(only: "staff") == "s1 active, s2 inactive, s3 inactive, s4 inactive"
     expect cup.admits(cup.ids["s1"], "village") and not cup.admits(cup.ids["s2"], "village")
   })
 }
@@ -35,8 +31,8 @@ test "staff who are in grace at such a correction keep their deadline" with scen
     cup = open_cup(semifinal("a", "b"), ["a", "b"], staff: 4)
     cup.enter_at(0, "semi", "b", "a")
     cup.enter_at(1, "semi", "a", "b")
-    expect cup.stays("athletes") == ["active", "49"]
-    expect cup.stays("staff") == ["active", "48", "inactive", "inactive"]
+    expect cup.stays(only: "athletes") == "a active, b 49"
+    expect cup.stays(only: "staff") == "s1 active, s2 48, s3 inactive, s4 inactive"
   })
 }
 
@@ -47,11 +43,11 @@ test "staff get the deadlines of the right result where those are later, even af
     cup.enter_at(0, "semi", "b", "a")
     cup.enter_at(10, "only", "swe", "c")
     cup.enter_at(20, "semi", "a", "b")
-    expect cup.stays("staff") == ["active", "active", "58", "48"]
+    expect cup.stays(only: "staff") == "s1 active, s2 active, s3 58, s4 48"
 
     power_loss()
     start([])
-    expect cup.stays("staff") == ["active", "active", "58", "48"]
+    expect cup.stays(only: "staff") == "s1 active, s2 active, s3 58, s4 48"
   })
 }
 
@@ -63,7 +59,7 @@ test "only a place that a correction puts out counts from it, in rankings and pr
     cup.enter_at(0, "semi", "b", "a")
     cup.enter_at(10, "only", "swe", "c")
     cup.enter_at(20, "semi", "a", "b")
-    expect cup.stays("staff") == ["active", "68", "58", "48"]
+    expect cup.stays(only: "staff") == "s1 active, s2 68, s3 58, s4 48"
 
     move_clock(1h)
     refused = nina.rank(["s1", "s3", "s2", "s4"].map(name => cup.ids[name]))
@@ -72,8 +68,8 @@ test "only a place that a correction puts out counts from it, in rankings and pr
     final = fixture("final", "hall", 30, [:winner_of("semi")], [:team("den")])
     expect cup.patch("/matches", draw_body([final])).status() == 200
     shown = json.parse(nina.get("/delegations/nor/preview?lose=a").body)
-    expect stays(shown.at("before").at("staff")) == ["active", "68", "58", "48"]
-    expect stays(shown.at("after").at("staff")) == ["78", "68", "58", "48"]
+    expect stays_in(shown.at("before"), only: "staff") == "s1 active, s2 68, s3 58, s4 48"
+    expect stays_in(shown.at("after"), only: "staff") == "s1 78, s2 68, s3 58, s4 48"
   })
 }
 
@@ -89,8 +85,8 @@ test "a correction that brings a team back from a later round lets in no staff w
     cup.enter_at(0, "quarter", "b", "fra")
     cup.enter_at(10, "semi", "b", "d")
     cup.enter_at(100, "quarter", "fra", "b")
-    expect cup.stays("athletes") == ["148", "active"]
-    expect cup.stays("staff") == ["active", "inactive", "inactive", "inactive"]
+    expect cup.stays(only: "athletes") == "b 148, d active"
+    expect cup.stays(only: "staff") == "s1 active, s2 inactive, s3 inactive, s4 inactive"
   })
 }
 
@@ -100,7 +96,7 @@ test "a correction gives back the grace that the mistake cut short" with scenari
     cup.enter_at(0, "semi", "fra", "a")
     cup.enter_at(10, "only", "swe", "c")
     cup.enter_at(20, "semi", "a", "fra")
-    expect cup.stays("staff") == ["active", "58", "inactive", "inactive"]
+    expect cup.stays(only: "staff") == "s1 active, s2 58, s3 inactive, s4 inactive"
   })
 }
 
@@ -110,9 +106,9 @@ test "later changes to the scale and the athletes apply at once to those deadlin
     cup.enter_at(0, "semi", "b", "a")
     cup.enter_at(20, "semi", "a", "b")
     _ = cup.post("/delegations/nor/athletes", `{"name":"Bea","teams":["b"]}`)
-    expect cup.stays("staff") == ["active", "68", "48", "inactive"]
+    expect cup.stays(only: "staff") == "s1 active, s2 68, s3 48, s4 inactive"
 
     _ = cup.patch("", `{"scale":[{"athletes":1,"staff":1},{"athletes":3,"staff":4}]}`)
-    expect cup.stays("staff") == ["active", "48", "48", "48"]
+    expect cup.stays(only: "staff") == "s1 active, s2 48, s3 48, s4 48"
   })
 }

@@ -5,7 +5,7 @@ import server/scenarios { power_loss, start }
 import ../core/draw { Fixture, Side }
 import ../core/names { Code }
 import ../core/samples { fixture, in_group, place }
-import ../scenes { Desk, Squad, draw_body, enter_teams, open_cup, stays, wait_until, with_server }
+import ../scenes { Desk, Squad, draw_body, enter_teams, open_cup, wait_until, with_server }
 
 // A match that's named for its home and away teams.
 fn game(code: Code, group: Code = "g") -> Fixture {
@@ -15,12 +15,6 @@ fn game(code: Code, group: Code = "g") -> Fixture {
 fn final(home: Side, away: Side) -> Fixture { fixture("final", "hall", 900, home, away) }
 
 fn swapped(drawn: Fixture) -> Fixture { Fixture { ..drawn, home: drawn.away, away: drawn.home } }
-
-// How long the delegation's athletes stay, and then its staff.
-fn Desk.stays(self, nation: Str = "nor") -> Text {
-  all = json.parse(@get("/delegations/{nation}/passes").body)
-  (stays(all.at("athletes")) + stays(all.at("staff"))).join(" ")
-}
 
 // Three teams play each other, and the winner meets d.
 fn one_goes_on(group: Code = "g") -> List<Fixture> {
@@ -42,7 +36,7 @@ fn expect_right_time_after(draw: List<Fixture>) {
   cup.enter_at(3, "ac", "a", "c")
   cup.draw_at(4, draw)
   cup.enter_at(5, "bc", "b", "c")
-  expect cup.stays() == "51 51"
+  expect cup.stays() == "b 51, s1 51"
 }
 
 // Norway has one athlete in from hour 3, with the mistake or without.
@@ -53,7 +47,7 @@ fn expect_no_new_grace_after(draw: List<Fixture>) {
   cup.enter_at(3, "ac", "a", "c")
   cup.draw_at(4, draw)
   cup.enter_at(5, "ac", "c", "a")
-  expect cup.stays() == "53 active active 51"
+  expect cup.stays() == "a 53, c active, s1 active, s2 51"
 }
 
 fn with_swap(draw: [Fixture], code: Str) -> List<Fixture> {
@@ -89,7 +83,7 @@ test "a group keeps its order under a new code, or under another group's" with s
     is_exchange = each(false, true)
     (code, other): (Code, Code) = if is_exchange { ("k", "g") } else { ("h", "k") }
     cup.draw_at(3, two_groups(code, other))
-    expect cup.stays() == "50 50"
+    expect cup.stays() == "b 50, s1 50"
     expect cup.get("/groups/{code}").json_at("order") == `{"teams":["a","b"],"counts":true}`
     expect not cup.get("/groups/{other}").body.contains("order")
     expect cup.get("/groups/g").status() == if is_exchange { 200 } else { 404 }
@@ -112,13 +106,13 @@ test "deleting one delegation's team leaves another's deadline" with scenarios {
     cup.draw_at(5, [Fixture { ..game("ax"), group: none }] + one_goes_on())
     expect cup.delete("/matches/ax/result").status() == 204
     cup.draw_at(6, one_goes_on())
-    expect cup.stays() == "51 51"
+    expect cup.stays() == "b 51, s1 51"
 
     cup.delete_team("swe", "x")
-    expect cup.stays() == "51 51"
+    expect cup.stays() == "b 51, s1 51"
 
     _ = cup.add_team("swe", "x")
-    expect cup.stays() == "51 51" and cup.stays("swe").words().last() == "active"
+    expect cup.stays() == "b 51, s1 51" and cup.stays("swe").ends_with("x active")
   })
 }
 
@@ -143,11 +137,11 @@ test "a team that's moved to another delegation starts as competing" with scenar
     cup.draw_at(3, two_go_on())
     cup.delete_team("swe", "x")
     _ = cup.add_team("nor", "x")
-    expect cup.stays() == "active active"
+    expect cup.stays() == "x active, s1 active"
 
     power_loss()
     start([])
-    expect cup.stays() == "active active"
+    expect cup.stays() == "x active, s1 active"
   })
 }
 
@@ -165,7 +159,7 @@ test "a deleted team's suspended result never counts for a new one with its code
     _ = cup.add_team("nor", "x")
     cup.draw_at(4, [heat, last])
     cup.enter_at(5, "ax", "x", "a")
-    expect cup.stays() == "active active"
+    expect cup.stays() == "x active, s1 active"
 
     shown = cup.get("/matches")
     expect shown.text_at("matches.1.result.loser") == "x"

@@ -5,7 +5,7 @@ import tasks
 import server/scenarios { power_loss, start }
 import ../core/draw { Fixture }
 import ../core/samples { fixture, in_group, place, round_robin, with_final }
-import ../scenes { Desk, draw_body, open_cup, stays, wait_until, with_server }
+import ../scenes { Desk, draw_body, open_cup, stays_in, wait_until, with_server }
 
 fn Desk.play_to_g4(self) {
   @enter_at(10, "g1", "x", "n")
@@ -27,21 +27,6 @@ fn Desk.rows(self) -> List<Text> {
     numbers = ["played", "points", "best", "worst"].map(name => "{row.at(name).int()}")
     "{row.at("team").text()} {numbers.join(" ")}"
   })
-}
-
-// How long n, x, y, z, s1 and s2 stay.
-fn Desk.stays(self) -> Text {
-  var shown = Map<Text, Text>()
-  for nation in ["nor", "swe"] {
-    all = json.parse(@get("/delegations/{nation}/passes").body)
-    for people in ["athletes", "staff"] {
-      for at, stay in stays(all.at(people)) {
-        shown[all.at(people).item(at).at("name").text()] = stay
-      }
-    }
-  }
-
-  ["n", "x", "y", "z", "s1", "s2"].map(name => shown[name]).join(" ")
 }
 
 // Those whom the site's gate admits.
@@ -92,11 +77,13 @@ test "a team is in while a match takes one of its places, and has the venue once
     with scenarios {
   with_server(() => {
     cup = after_g5(with_final() + [fixture("bronze", "annex", 800, [place(3)], [place(4)])])
-    expect cup.stays() == "active active active active active inactive"
+    expect cup.stays("nor") == "n active, s1 active, s2 inactive"
+    expect cup.stays("swe") == "x active, y active, z active"
     expect cup.admitted("annex") == "z"
 
     cup.enter_at(60, "g6", "y", "x")
-    expect cup.stays() == "active active active active active inactive"
+    expect cup.stays("nor") == "n active, s1 active, s2 inactive"
+    expect cup.stays("swe") == "x active, y active, z active"
     expect cup.admitted("annex") == "n s1 z" and cup.admitted("arena") == ""
     expect refusal(cup.enter("final", "x", "y")) == "409 wrong_teams"
   })
@@ -128,13 +115,16 @@ test "a draw takes only places that a group has, after its matches, and can't un
 test "grace counts from the result that leaves a team no place" with scenarios {
   with_server(() => {
     cup = after_g5(with_final())
-    expect cup.stays() == "active active active 98 active inactive" and cup.admitted("arena") == ""
+    expect cup.stays("nor") == "n active, s1 active, s2 inactive"
+    expect cup.stays("swe") == "x active, y active, z 98"
+    expect cup.admitted("arena") == ""
 
     cup.enter_at(60, "g6", "x", "y")
     shown = cup.get("/matches")
     expect (shown.text_at("matches.6.home_team"), shown.text_at("matches.6.away_team"))
       == ("x", "n")
-    expect cup.stays() == "active active 108 98 active inactive"
+    expect cup.stays("nor") == "n active, s1 active, s2 inactive"
+    expect cup.stays("swe") == "x active, y 108, z 98"
     expect cup.admitted("arena") == "n s1 x"
   })
 }
@@ -143,7 +133,9 @@ test "that may be a result between two other teams" with scenarios {
   with_server(() => {
     cup = after_g5(with_final())
     cup.enter_at(60, "g6", "y", "x")
-    expect cup.stays() == "108 active active 98 108 inactive" and cup.admitted("arena") == ""
+    expect cup.stays("nor") == "n 108, s1 108, s2 inactive"
+    expect cup.stays("swe") == "x active, y active, z 98"
+    expect cup.admitted("arena") == ""
     expect cup.rows()[..2] == ["x 3 6 1 2", "y 3 6 1 2"]
     expect refusal(cup.enter("final", "x", "y")) == "409 wrong_teams"
   })
@@ -153,7 +145,8 @@ test "or it may be the draw that cancels a group match" with scenarios {
   with_server(() => {
     cup = after_g5(with_final())
     cup.draw_at(55, with_final().filter(game => game.code != "g6"))
-    expect cup.stays() == "active active 103 98 active inactive"
+    expect cup.stays("nor") == "n active, s1 active, s2 inactive"
+    expect cup.stays("swe") == "x active, y 103, z 98"
     expect cup.admitted("arena") == "n s1 x"
   })
 }
@@ -163,12 +156,15 @@ test "a place in an open choice keeps its team in until it's passed over" with s
     playoff = fixture("playoff", "annex", 800, [:team("swe")], [place(3), :team("w")])
     cup = after_g5(with_final() + [playoff])
     cup.enter_at(60, "g6", "x", "y")
-    expect cup.stays() == "active active active 98 active inactive" and cup.admitted("annex") == ""
+    expect cup.stays("nor") == "n active, s1 active, s2 inactive"
+    expect cup.stays("swe") == "w active, x active, y active, z 98"
+    expect cup.admitted("annex") == ""
 
     wait_until(70)
     expect cup.patch("/matches", draw_body([Fixture { ..playoff, away: [:team("w")] }])).status()
       == 200
-    expect cup.stays() == "active active 118 98 active inactive"
+    expect cup.stays("nor") == "n active, s1 active, s2 inactive"
+    expect cup.stays("swe") == "w active, x active, y 118, z 98"
   })
 }
 
@@ -181,7 +177,9 @@ test "an organizer orders level teams once their group has finished" with scenar
 
     cup.tie_at(60, "g6", "x", "y")
     expect cup.rows() == ["x 3 7 1 1", "n 3 4 2 3", "y 3 4 2 3", "z 3 1 4 4"]
-    expect cup.stays() == "active active active 98 active inactive" and cup.admitted("arena") == "x"
+    expect cup.stays("nor") == "n active, s1 active, s2 inactive"
+    expect cup.stays("swe") == "x active, y active, z 98"
+    expect cup.admitted("arena") == "x"
     for bad in ["x z n y", "x y n", "x y y z", "x y n w", "x y n z z", ""] {
       expect refusal(cup.order(bad.words().map(team => Text(team)))) == "409 wrong_order"
     }
@@ -195,7 +193,9 @@ test "an organizer orders level teams once their group has finished" with scenar
     for _ in 0..2 {
       expect cup.get("/groups/g").json_at("order") == `{"teams":["x","y","n","z"],"counts":true}`
       expect cup.rows() == ["x 3 7 1 1", "y 3 4 2 2", "n 3 4 3 3", "z 3 1 4 4"]
-      expect cup.stays() == "118 active active 98 118 inactive" and cup.admitted("arena") == "x y"
+      expect cup.stays("nor") == "n 118, s1 118, s2 inactive"
+      expect cup.stays("swe") == "x active, y active, z 98"
+      expect cup.admitted("arena") == "x y"
       power_loss()
       start([])
     }
@@ -214,14 +214,18 @@ test "an order gives fresh grace only if it's withdrawn before it's given again"
   with_server(() => {
     cup = ordered()
     cup.order_at(75, ["x", "y", "n", "z"])
-    expect cup.stays() == "118 active active 98 118 inactive"
+    expect cup.stays("nor") == "n 118, s1 118, s2 inactive"
+    expect cup.stays("swe") == "x active, y active, z 98"
 
     expect cup.delete("/groups/g/order").status() == 204
       and not cup.get("/groups/g").body.contains("order")
-    expect cup.stays() == "active active active 98 active inactive" and cup.admitted("arena") == "x"
+    expect cup.stays("nor") == "n active, s1 active, s2 inactive"
+    expect cup.stays("swe") == "x active, y active, z 98"
+    expect cup.admitted("arena") == "x"
 
     cup.order_at(80, ["x", "y", "n", "z"])
-    expect cup.stays() == "128 active active 98 128 inactive"
+    expect cup.stays("nor") == "n 128, s1 128, s2 inactive"
+    expect cup.stays("swe") == "x active, y active, z 98"
   })
 }
 
@@ -247,21 +251,26 @@ test "a correction suspends an order, putting it back restores it, and an order 
     cup = ordered()
     cup.tie_at(80, "g2", "y", "z")
     expect cup.get("/groups/g").json_at("order") == `{"teams":["x","y","n","z"],"counts":false}`
-    expect cup.stays() == "active active 128 98 active inactive"
-      and cup.admitted("arena") == "n s1 x"
+    expect cup.stays("nor") == "n active, s1 active, s2 inactive"
+    expect cup.stays("swe") == "x active, y 128, z 98"
+    expect cup.admitted("arena") == "n s1 x"
 
     cup.enter_at(90, "g2", "y", "z")
     expect cup.get("/groups/g").json_at("order.counts") == "true"
-    expect cup.stays() == "118 active active 98 118 inactive"
+    expect cup.stays("nor") == "n 118, s1 118, s2 inactive"
+    expect cup.stays("swe") == "x active, y active, z 98"
 
     cup.order_at(95, ["x", "n", "y", "z"])
-    expect cup.stays() == "active active 143 98 active inactive"
+    expect cup.stays("nor") == "n active, s1 active, s2 inactive"
+    expect cup.stays("swe") == "x active, y 143, z 98"
 
     power_loss()
     start([])
-    expect cup.stays() == "active active 143 98 active inactive"
+    expect cup.stays("nor") == "n active, s1 active, s2 inactive"
+    expect cup.stays("swe") == "x active, y 143, z 98"
     cup.order_at(97, ["x", "y", "n", "z"])
-    expect cup.stays() == "118 active active 98 118 inactive"
+    expect cup.stays("nor") == "n 118, s1 118, s2 inactive"
+    expect cup.stays("swe") == "x active, y active, z 98"
   })
 }
 
@@ -270,10 +279,12 @@ test "a late correction in a group lets in nobody who had left" with scenarios {
     cup = after_g5(with_final(), ["n", "y"])
     _ = cup.add_team("den", "w")
     cup.enter_at(60, "g6", "y", "x")
-    expect cup.stays() == "108 active active 98 active 108"
+    expect cup.stays("nor") == "n 108, y active, s1 active, s2 108"
+    expect cup.stays("swe") == "x active, z 98"
 
     cup.enter_at(200, "g6", "x", "y")
-    expect cup.stays() == "active active 248 inactive active inactive"
+    expect cup.stays("nor") == "n active, y 248, s1 active, s2 inactive"
+    expect cup.stays("swe") == "x active, z inactive"
     expect cup.admitted("arena") == "n s1 x" and cup.admitted("village") == "n s1 w x y"
   })
 }
@@ -282,7 +293,8 @@ test "nor does a late correction of its order" with scenarios {
   with_server(() => {
     cup = ordered(["n", "y"])
     cup.order_at(200, ["x", "n", "y", "z"])
-    expect cup.stays() == "active active 248 inactive active inactive"
+    expect cup.stays("nor") == "n active, y 248, s1 active, s2 inactive"
+    expect cup.stays("swe") == "x active, z inactive"
   })
 }
 
@@ -297,8 +309,7 @@ test "a preview follows the table, and can be of a tie" with scenarios {
     wait_until(45)
     for guess in ["lose", "tie"] {
       after = json.parse(cup.get("/delegations/nor/preview?{guess}=n").json_at("after"))
-      expect stays(after.at("athletes")) == ["98"]
-        and stays(after.at("staff")) == ["98", "inactive"]
+      expect stays_in(after.root()) == "n 98, s1 98, s2 inactive"
     }
 
     expect cup.get("/delegations/nor/preview?win=n").json_at("changed") == "[]"

@@ -1,9 +1,8 @@
 // Norway's manager removes its staff.
-import json
 import tasks
 import server/scenarios { Reply, power_loss, start }
 import ../core/samples { fixture }
-import ../scenes { Desk, open_cup, sign_up, stays, wait_until, with_server }
+import ../scenes { Desk, open_cup, sign_up, wait_until, with_server }
 
 // `cup` is an organizer's desk.
 data Norway { cup: Desk, manager: Desk, gate: Desk }
@@ -31,14 +30,6 @@ fn Norway.waiting(self) -> Int {
   @manager.get("/delegations/nor/transfers").int_at("transfers.size")
 }
 
-// The staff in order, each with their status, or if in grace, the hour at which the village shuts.
-fn Norway.staff(self) -> Text {
-  passes = json.parse(@manager.get("/delegations/nor/passes").body)
-  (list, ends) = (@manager.get("/delegations/nor/staff"), stays(passes.at("staff")))
-  expect list.int_at("staff.size") == ends.size
-  List.filled_by(ends.size, at => "{list.text_at("staff.{at}.name")} {ends[at]}").join(", ")
-}
-
 test "before play, a removal ends the pass and moves up those below, even after a restart"
     with scenarios {
   with_server(() => {
@@ -50,7 +41,7 @@ test "before play, a removal ends the pass and moves up those below, even after 
       start([])
     }
 
-    expect nor.staff() == "s1 active, s3 active, s4 active, s5 inactive"
+    expect nor.manager.stays(only: "staff") == "s1 active, s3 active, s4 active, s5 inactive"
     expect nor.at_gate("s2").status() == 404 and nor.remove("s2").status() == 404
   })
 }
@@ -61,7 +52,7 @@ test "removing a reserve during play leaves everyone else's pass as it was" with
     nor.cup.enter_at(10, "semi", "x", "m")
     wait_until(12)
     expect nor.remove("s4").status() == 204
-    expect nor.staff() == "s1 active, s2 active, s3 58, s5 inactive"
+    expect nor.manager.stays(only: "staff") == "s1 active, s2 active, s3 58, s5 inactive"
   })
 }
 
@@ -75,7 +66,8 @@ test "a removal cuts grace short, and a correction doesn't bring the pass back" 
 
     nor.cup.enter_at(14, "semi", "m", "x")
     expect nor.manager.get("/delegations/nor/passes").int_at("allowance") == 3
-    expect nor.staff() == "s1 active, s2 active" and nor.at_gate("s3").status() == 404
+    expect nor.manager.stays(only: "staff") == "s1 active, s2 active"
+      and nor.at_gate("s3").status() == 404
   })
 }
 
@@ -85,7 +77,7 @@ test "an active pass can be removed during play if nobody is waiting for one" wi
     nor.cup.enter_at(10, "semi", "m", "x")
     wait_until(12)
     expect nor.remove("s1").status() == 204
-    expect nor.staff() == "s2 active, s3 active"
+    expect nor.manager.stays(only: "staff") == "s2 active, s3 active"
   })
 }
 
@@ -97,7 +89,7 @@ test "a removal drops the person's waiting transfer" with scenarios {
     expect nor.remove("s5").status() == 204 and nor.waiting() == 0
 
     wait_until(19)
-    expect nor.staff() == "s1 active, s2 active, s3 active, s4 inactive"
+    expect nor.manager.stays(only: "staff") == "s1 active, s2 active, s3 active, s4 inactive"
   })
 }
 
@@ -137,11 +129,12 @@ test "once play has begun, only an organizer's removal gives a reserve a pass" w
       expect refused.status() == 409 and refused.text_at("error") == "needs_transfer"
     }
 
-    expect nor.staff() == "s1 active, s2 active, s3 active, s4 inactive, s5 inactive"
+    expect nor.manager.stays(only: "staff")
+      == "s1 active, s2 active, s3 active, s4 inactive, s5 inactive"
     expect nor.waiting() == 1
 
     expect nor.cup.delete(nor.path("s2")).status() == 204
-    expect nor.staff() == "s1 active, s3 active, s4 active, s5 inactive"
+    expect nor.manager.stays(only: "staff") == "s1 active, s3 active, s4 active, s5 inactive"
   })
 }
 
@@ -154,7 +147,8 @@ test "a manager's removal hands on neither grace nor a place that a correction r
     expect nor.remove("s3").text_at("error") == "needs_transfer"
 
     nor.cup.enter_at(70, "semi", "m", "x")
-    expect nor.staff() == "s1 active, s2 active, s3 active, s4 inactive, s5 inactive"
+    expect nor.manager.stays(only: "staff")
+      == "s1 active, s2 active, s3 active, s4 inactive, s5 inactive"
   })
 }
 
@@ -163,7 +157,7 @@ test "nor does it give an active pass to someone who is in grace" with scenarios
     nor = norway(staff: 3)
     nor.cup.enter_at(10, "semi", "x", "m")
     expect nor.remove("s2").text_at("error") == "needs_transfer"
-    expect nor.staff() == "s1 active, s2 active, s3 58"
+    expect nor.manager.stays(only: "staff") == "s1 active, s2 active, s3 58"
   })
 }
 
@@ -174,7 +168,7 @@ test "someone whose pass has been transferred can be removed, but not its receiv
     expect nor.manager.transfer(nor.cup.ids["s1"], nor.cup.ids["s5"]).status() == 201
     wait_until(19)
     expect nor.remove("s5").status() == 409 and nor.remove("s1").status() == 204
-    expect nor.staff() == "s5 active, s2 active, s3 active, s4 inactive"
+    expect nor.manager.stays(only: "staff") == "s5 active, s2 active, s3 active, s4 inactive"
   })
 }
 
@@ -191,7 +185,7 @@ test "a ranking, a transfer or an edit that's sent along with a removal doesn't 
     }))
 
     is_gone = nor.at_gate("s5").status() == 404
-    expect is_gone == not nor.staff().contains("s5")
+    expect is_gone == not nor.manager.stays(only: "staff").contains("s5")
     if replies[1].end is :status(204) { expect is_gone }
     if is_gone { expect nor.waiting() == 0 }
   })
