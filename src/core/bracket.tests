@@ -191,7 +191,7 @@ test "the proofs of late corrections cover other results and a settled choice" {
   expect reinstated.standing("den") == :out(hour(20))
 }
 
-test "a team that only a mistake kept in is out from when another of its results was reversed" {
+test "a team that only a mistake kept in is out from when another of its results was corrected" {
   var cup = drawn(two_ways())
   cup.record(0, "b", "a", hour(0))
   cup.record(0, "a", "b", hour(5))
@@ -203,7 +203,7 @@ test "a team that only a mistake kept in is out from when another of its results
   expect cup.progress().standing(each("b", "c", "d")) == :competing
 }
 
-test "the proofs of late corrections cover that, and make an exception of no other team" {
+test "the proofs of late corrections make an exception only of a team that a mistake kept in" {
   var cup = drawn(two_ways())
   cup.record(0, "b", "a", hour(0))
   right = Result { winner: "b", loser: "a", at: hour(0) }

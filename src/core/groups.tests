@@ -56,7 +56,7 @@ test "naming the teams of a final that has been played gives them no new grace" 
   expect cup.redrawn(round_robin() + [final], hour(200)).exits() == "70 70 60 50"
 }
 
-test "nor does it cut the grace of a team that went out after that final" {
+test "naming a played final's teams cuts no grace of a team that went out after it" {
   var cup = after_g5(with_final())
   cup.record(5, "x", "y", hour(60), is_tie: true)
   cup.give_order("g", ["x", "n", "y", "z"], hour(65))

@@ -56,7 +56,7 @@ test "a team isn't kept in as a candidate to be its own opponent" {
   expect after.standing("nor") == :out(hour(30))
 }
 
-test "nor is it kept in as a candidate for its opponent's place, though the others are" {
+test "a team isn't kept in as a candidate for its opponent's place, though the others are" {
   var cup = drawn([
     in_group("g1", 10, "nor", "den"),
     fixture("final", "arena", 30, [:team("nor")], [place(1)]),

@@ -217,7 +217,7 @@ test "passes agree with the model through results, corrections, new draws and tr
   compare_passes(seed, has_groups: false)
 }
 
-test "so do passes and tables with groups, ties and orders" (seed: u64) {
+test "passes and tables agree with the model through groups, ties and orders" (seed: u64) {
   compare_passes(seed, has_groups: true)
 }
 
@@ -301,7 +301,7 @@ test "a preview of one match or several shows what playing them does" (seed: u64
   compare_previews(seed, has_groups: false)
 }
 
-test "so does a preview with groups and ties" (seed: u64) {
+test "a preview with groups and ties shows what playing its matches does" (seed: u64) {
   compare_previews(seed, has_groups: true)
 }
 

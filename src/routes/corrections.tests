@@ -1,10 +1,73 @@
-// What a correction does to Norway's staff. The scale gives one pass for each athlete.
+// What a correction does to passes. groups.tests has the corrections that are in a group.
 import json
 import server/scenarios { move_clock, power_loss, start }
 import ../core/draw { Fixture }
 import ../core/names { Code }
 import ../core/samples { fixture }
-import ../scenes { draw_body, open_cup, stays_in, with_server }
+import ../scenes { draw_body, enter_teams, open_cup, stays_in, with_server }
+
+test "a correction restores every pass, even after grace has run out and the power has failed"
+    with scenarios {
+  with_server(() => {
+    cup = enter_teams("olga")
+    squad = cup.open_tournament()
+    _ = cup.below("/delegations/den").post("/athletes", `{"name":"Dan","teams":["den"]}`)
+    _ = cup.enter("semi1", "nor", "den")
+    move_clock(50h)
+    before = ["nor", "den"].map(code => cup.get("/delegations/{code}/passes").body)
+
+    _ = cup.enter("semi1", "den", "nor")
+    move_clock(50h)
+    expect not cup.admits(squad.coach, "village")
+    power_loss()
+    start([])
+
+    _ = cup.enter("semi1", "nor", "den")
+    expect ["nor", "den"].map(code => cup.get("/delegations/{code}/passes").body) == before
+  })
+}
+
+test "a correction after a choice was settled gives the grace to the team that was passed over"
+    with scenarios {
+  with_server(() => {
+    cup = enter_teams("olga")
+    squad = cup.open_tournament()
+    var final = fixture("final", "arena", 200, [:team("fra")], [:winner_of("semi1"), :team("swe")])
+    expect cup.patch("/matches", draw_body([final])).status() == 200
+    _ = cup.enter("semi1", "den", "nor")
+    move_clock(100h)
+    final.away = [:team("swe")]
+    expect cup.patch("/matches", draw_body([final])).status() == 200
+    expect not cup.admits(squad.coach, "village")
+    power_loss()
+    start([])
+
+    _ = cup.enter("semi1", "nor", "den")
+    move_clock(47h)
+    expect cup.admits(squad.coach, "village")
+    move_clock(1h)
+    expect not cup.admits(squad.coach, "village")
+  })
+}
+
+test "a correction doesn't let in a team that had already gone out in a later round"
+    with scenarios {
+  with_server(() => {
+    cup = enter_teams("olga")
+    squad = cup.open_tournament()
+    _ = cup.enter("semi1", "nor", "den")
+    _ = cup.enter("semi2", "fra", "swe")
+    _ = cup.enter("final", "fra", "nor")
+    move_clock(500h)
+    expect cup.enter("semi1", "den", "nor").status() == 200
+    power_loss()
+    start([])
+
+    for id in [squad.athlete, squad.coach] {
+      expect not cup.admits(id, "hall") and not cup.admits(id, "village")
+    }
+  })
+}
 
 fn semifinal(home: Code, away: Code) -> List<Fixture> {
   [
@@ -26,7 +89,7 @@ test "a correction that swaps two teams lets in no staff who had left" with scen
   })
 }
 
-test "staff who are in grace at such a correction keep their deadline" with scenarios {
+test "staff who are in grace when a correction swaps two teams keep their deadline" with scenarios {
   with_server(() => {
     cup = open_cup(semifinal("a", "b"), ["a", "b"], staff: 4)
     cup.enter_at(0, "semi", "b", "a")
@@ -100,7 +163,8 @@ test "a correction gives back the grace that the mistake cut short" with scenari
   })
 }
 
-test "later changes to the scale and the athletes apply at once to those deadlines" with scenarios {
+test "changes to the scale and the athletes apply at once to a correction's deadlines"
+    with scenarios {
   with_server(() => {
     cup = open_cup(semifinal("a", "b"), ["a", "b"], staff: 4)
     cup.enter_at(0, "semi", "b", "a")

@@ -129,6 +129,19 @@ test "an order that has stopped counting still shows a deleted team" with scenar
   })
 }
 
+test "a team that's deleted and entered again isn't still out" with scenarios {
+  with_server(() => {
+    cup = enter_teams("olga")
+    _ = cup.open_tournament()
+    cup.set("/matches", draw_body([]))
+    den = cup.below("/delegations/den")
+    expect den.delete("/teams/den").status() == 204
+    den.set("/teams/den", `{"name":"Denmark","sites":[]}`)
+    _ = den.post("/athletes", `{"name":"Dora","teams":["den"]}`)
+    expect den.get("/passes").text_at("athletes.0.status") == "active"
+  })
+}
+
 test "a team that's moved to another delegation starts as competing" with scenarios {
   with_server(() => {
     cup = open_cup([game("ax")] + two_go_on(), [], staff: 1)

@@ -129,7 +129,8 @@ test "grace counts from the result that leaves a team no place" with scenarios {
   })
 }
 
-test "that may be a result between two other teams" with scenarios {
+test "a result between two other teams can leave a team no place, and start its grace"
+    with scenarios {
   with_server(() => {
     cup = after_g5(with_final())
     cup.enter_at(60, "g6", "y", "x")
@@ -141,7 +142,8 @@ test "that may be a result between two other teams" with scenarios {
   })
 }
 
-test "or it may be the draw that cancels a group match" with scenarios {
+test "a draw that cancels a group match can leave a team no place, and start its grace"
+    with scenarios {
   with_server(() => {
     cup = after_g5(with_final())
     cup.draw_at(55, with_final().filter(game => game.code != "g6"))
@@ -289,7 +291,7 @@ test "a late correction in a group lets in nobody who had left" with scenarios {
   })
 }
 
-test "nor does a late correction of its order" with scenarios {
+test "a late correction of a group's order lets in nobody who had left" with scenarios {
   with_server(() => {
     cup = ordered(["n", "y"])
     cup.order_at(200, ["x", "n", "y", "z"])

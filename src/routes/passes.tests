@@ -1,6 +1,5 @@
-import server/scenarios { move_clock, power_loss, start }
-import ../core/samples { fixture }
-import ../scenes { draw_body, enter_teams, with_server }
+import server/scenarios { move_clock }
+import ../scenes { enter_teams, with_server }
 
 test "the gates follow a team through a win and a loss" with scenarios {
   with_server(() => {
@@ -19,27 +18,6 @@ test "the gates follow a team through a win and a loss" with scenarios {
     expect travelers.all(id => gate.admits(id, "village") and not gate.admits(id, "gym"))
     move_clock(1h)
     expect not travelers.any(id => gate.admits(id, "village"))
-  })
-}
-
-test "a correction restores every pass, even after grace has run out and the power has failed"
-    with scenarios {
-  with_server(() => {
-    cup = enter_teams("olga")
-    squad = cup.open_tournament()
-    _ = cup.below("/delegations/den").post("/athletes", `{"name":"Dan","teams":["den"]}`)
-    _ = cup.enter("semi1", "nor", "den")
-    move_clock(50h)
-    before = ["nor", "den"].map(code => cup.get("/delegations/{code}/passes").body)
-
-    _ = cup.enter("semi1", "den", "nor")
-    move_clock(50h)
-    expect not cup.admits(squad.coach, "village")
-    power_loss()
-    start([])
-
-    _ = cup.enter("semi1", "nor", "den")
-    expect ["nor", "den"].map(code => cup.get("/delegations/{code}/passes").body) == before
   })
 }
 
@@ -78,29 +56,6 @@ test "a pass doesn't open another team's housing or training hall" with scenario
   })
 }
 
-test "a correction after a choice was settled gives the grace to the team that was passed over"
-    with scenarios {
-  with_server(() => {
-    cup = enter_teams("olga")
-    squad = cup.open_tournament()
-    var final = fixture("final", "arena", 200, [:team("fra")], [:winner_of("semi1"), :team("swe")])
-    expect cup.patch("/matches", draw_body([final])).status() == 200
-    _ = cup.enter("semi1", "den", "nor")
-    move_clock(100h)
-    final.away = [:team("swe")]
-    expect cup.patch("/matches", draw_body([final])).status() == 200
-    expect not cup.admits(squad.coach, "village")
-    power_loss()
-    start([])
-
-    _ = cup.enter("semi1", "nor", "den")
-    move_clock(47h)
-    expect cup.admits(squad.coach, "village")
-    move_clock(1h)
-    expect not cup.admits(squad.coach, "village")
-  })
-}
-
 test "changes to the scale, the athletes and the grace hours reach the gates at once"
     with scenarios {
   with_server(() => {
@@ -122,37 +77,5 @@ test "changes to the scale, the athletes and the grace hours reach the gates at 
     expect cup.admits(squad.coach, "village") and not cup.admits(squad.coach, "hall")
     expect cup.patch("", `{"grace_hours":{"venue":6,"housing":5}}`).status() == 200
     expect cup.admits(squad.coach, "hall") and not cup.admits(squad.coach, "village")
-  })
-}
-
-test "a team that's deleted and entered again isn't still out" with scenarios {
-  with_server(() => {
-    cup = enter_teams("olga")
-    _ = cup.open_tournament()
-    cup.set("/matches", draw_body([]))
-    den = cup.below("/delegations/den")
-    expect den.delete("/teams/den").status() == 204
-    den.set("/teams/den", `{"name":"Denmark","sites":[]}`)
-    _ = den.post("/athletes", `{"name":"Dora","teams":["den"]}`)
-    expect den.get("/passes").text_at("athletes.0.status") == "active"
-  })
-}
-
-test "a correction doesn't let in a team that had already gone out in a later round"
-    with scenarios {
-  with_server(() => {
-    cup = enter_teams("olga")
-    squad = cup.open_tournament()
-    _ = cup.enter("semi1", "nor", "den")
-    _ = cup.enter("semi2", "fra", "swe")
-    _ = cup.enter("final", "fra", "nor")
-    move_clock(500h)
-    expect cup.enter("semi1", "den", "nor").status() == 200
-    power_loss()
-    start([])
-
-    for id in [squad.athlete, squad.coach] {
-      expect not cup.admits(id, "hall") and not cup.admits(id, "village")
-    }
   })
 }

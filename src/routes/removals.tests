@@ -152,7 +152,7 @@ test "a manager's removal hands on neither grace nor a place that a correction r
   })
 }
 
-test "nor does it give an active pass to someone who is in grace" with scenarios {
+test "a manager's removal gives no active pass to someone who is in grace" with scenarios {
   with_server(() => {
     nor = norway(staff: 3)
     nor.cup.enter_at(10, "semi", "x", "m")
