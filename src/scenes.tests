@@ -42,6 +42,9 @@ pub fn Desk.add(self, below: Str, body: Str) -> Text {
   reply.text_at("id")
 }
 
+// A reply's status and error, as in "409 in_use".
+pub fn refusal(reply: Reply) -> Text { "{reply.status()} {reply.text_at("error")}" }
+
 // Signs someone up, and gives them a role, which is JSON.
 pub fn Desk.appoint(self, name: Str, role: Str) -> Desk {
   client = sign_up(name)
@@ -118,6 +121,15 @@ pub fn open_cup(
   }
 
   cup.set("/matches", draw_body(draw))
+  cup
+}
+
+// Norway has just team a, and s1 and s2, who are both transferable and share one pass. Sweden has b,
+// c and d. There's no draw yet.
+pub fn open_small_cup() -> Desk {
+  cup = open_cup([], ["a"], staff: 2, transferable: ["s1", "s2"], allowances: [1])
+  for code in nations { expect cup.delete("/delegations/{code}/teams/{code}").status() == 204 }
+  for team in ["b", "c", "d"] { _ = cup.add_team("swe", team) }
   cup
 }
 

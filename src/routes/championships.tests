@@ -1,7 +1,7 @@
 import json
 import server/scenarios { TestClient, anonymous, as_user, start, stored_rows }
 import ../main
-import ../scenes { enter_teams, found, sign_up, with_server }
+import ../scenes { Desk, enter_teams, found, sign_up, with_server }
 
 test "a championship is renamed, and deleted with all of its rows" with scenarios {
   with_server(() => {
@@ -33,6 +33,26 @@ test "organizers set the scale and the grace periods" with scenarios {
 
     expect cup.get("").json_at("scale") == `[{"athletes":1,"staff":2}]`
     expect cup.get("").json_at("grace_hours") == `{"venue":1,"training_hall":24,"housing":72}`
+  })
+}
+
+test "a member's championships are listed 100 at a time" with scenarios {
+  with_server(() => {
+    (gus, founders) = (sign_up("gus"), ["olga", "otto", "petra"].map(name => sign_up(name)))
+    ids = List.filled_by(101, n => {
+      all = Desk { client: founders[n % 3], path: "/championships" }
+      id = all.add("", `{"name":"Cup"}`)
+      all.set("/{id}/roles/gus", `{"role":"gate"}`)
+      id
+    })
+
+    first = gus.get("/championships")
+    expect first.int_at("championships.size") == 100
+    second = gus.get("/championships?from={first.text_at("next").percent_encode()}")
+    expect second.int_at("championships.size") == 1 and not second.body.contains(`"next"`)
+
+    listed = List.filled_by(100, at => first.text_at("championships.{at}.id"))
+    expect Set.of(listed + [second.text_at("championships.0.id")]) == Set.of(ids)
   })
 }
 

@@ -1,5 +1,5 @@
 import server/scenarios
-import ../scenes { enter_teams, sign_up, with_server }
+import ../scenes { enter_teams, open_small_cup, refusal, sign_up, with_server }
 
 test "a manager sees only their own delegation, and can't change its teams" with scenarios {
   with_server(() => {
@@ -35,5 +35,17 @@ test "nothing is deleted while it's in use" with scenarios {
     expect cup.delete("/delegations/nor").status() == 409
     expect cup.delete("/roles/nina").status() == 204
     expect cup.delete("/delegations/nor").status() == 204
+  })
+}
+
+test "a delegation that has only staff can't be deleted until they're removed" with scenarios {
+  with_server(() => {
+    iceland = open_small_cup().below("/delegations/isl")
+    iceland.set("", `{"name":"Iceland"}`)
+    id = iceland.add("/staff", `{"name":"Inga"}`)
+    expect refusal(iceland.delete("")) == "409 in_use"
+
+    expect iceland.delete("/staff/{id}").status() == 204
+    expect iceland.delete("").status() == 204
   })
 }

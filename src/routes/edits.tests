@@ -5,7 +5,9 @@ import server/scenarios { power_loss, start }
 import ../core/draw { Fixture, Side }
 import ../core/names { Code }
 import ../core/samples { fixture, in_group, place }
-import ../scenes { Desk, Squad, draw_body, enter_teams, open_cup, wait_until, with_server }
+import ../scenes {
+  Desk, Squad, draw_body, enter_teams, open_cup, open_small_cup, wait_until, with_server,
+}
 
 // A match that's named for its home and away teams.
 fn game(code: Code, group: Code = "g") -> Fixture {
@@ -129,6 +131,20 @@ test "an order that has stopped counting still shows a deleted team" with scenar
   })
 }
 
+test "staff lose a site that only a deleted team had, and keep the others" with scenarios {
+  with_server(() => {
+    cup = open_small_cup()
+    s1 = cup.ids["s1"]
+    cup.set("/sites/hotel", `{"name":"Hotel","kind":"housing"}`)
+    cup.set("/delegations/nor/teams/spare", `{"name":"Spare","sites":["hotel"]}`)
+    expect cup.admits(s1, "hotel") and not cup.admits(cup.ids["a"], "hotel")
+
+    expect cup.delete("/delegations/nor/teams/spare").status() == 204
+    expect not cup.admits(s1, "hotel") and cup.admits(s1, "village")
+    expect cup.get("/sites/hotel/passes/{s1}").text_at("status") == "active"
+  })
+}
+
 test "a team that's deleted and entered again isn't still out" with scenarios {
   with_server(() => {
     cup = enter_teams("olga")
@@ -227,5 +243,18 @@ test "changing only a person's name changes nothing else" with scenarios {
 
       expect cup.people() == expected
     }
+  })
+}
+
+test "renaming a delegation keeps its teams, people, transfers and passes" with scenarios {
+  with_server(() => {
+    cup = open_small_cup()
+    expect cup.transfer(cup.ids["s1"], cup.ids["s2"]).status() == 201
+    before = cup.people()
+
+    renamed = cup.put("/delegations/nor", `{"name":"Norge"}`)
+    expect renamed.status() == 200 and renamed.text_at("name") == "Norge"
+    expect renamed.json_at("teams") == `[{"code":"a","name":"Team","sites":["village"]}]`
+    expect cup.people() == before
   })
 }

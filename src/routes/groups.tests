@@ -5,7 +5,7 @@ import tasks
 import server/scenarios { power_loss, start }
 import ../core/draw { Fixture }
 import ../core/samples { fixture, in_group, place, round_robin, with_final }
-import ../scenes { Desk, draw_body, open_cup, stays_in, wait_until, with_server }
+import ../scenes { Desk, draw_body, open_cup, refusal, stays_in, wait_until, with_server }
 
 fn Desk.play_to_g4(self) {
   @enter_at(10, "g1", "x", "n")
@@ -41,8 +41,6 @@ fn Desk.admitted(self, site: Str) -> Text {
 
   names.sorted().join(" ")
 }
-
-fn refusal(reply: scenarios.Reply) -> Text { "{reply.status()} {reply.text_at("error")}" }
 
 test "any role can read a group's table" with scenarios {
   with_server(() => {

@@ -1,6 +1,6 @@
 import server/scenarios
 import ../core/samples { fixture, knockout }
-import ../scenes { draw_body, enter_teams, with_server }
+import ../scenes { draw_body, enter_teams, open_small_cup, refusal, with_server }
 
 test "a draw is saved, and can be changed a match at a time" with scenarios {
   with_server(() => {
@@ -28,6 +28,25 @@ test "a draw can only name venues, teams and matches that exist" with scenarios 
       (fixture("a", "hall", 0, [:team("nor")], [:loser_of("b")]), "unknown_match"),
     ] {
       expect cup.put("/matches", draw_body([bad])).text_at("error") == code
+    }
+  })
+}
+
+test "a draw can't list a match twice, or have a team play itself" with scenarios {
+  with_server(() => {
+    cup = open_small_cup()
+    cup.set("/matches", draw_body([fixture("ab", "hall", 10, [:team("a")], [:team("b")])]))
+    before = cup.get("/matches").body
+
+    cd = fixture("cd", "hall", 10, [:team("c")], [:team("d")])
+    cc = fixture("cc", "hall", 10, [:team("c")], [:team("c")])
+    for (body, code) in [
+      (draw_body([cd, cd]), "repeated_code"),
+      (draw_body([cc]), "plays_itself"),
+    ] {
+      expect refusal(cup.put("/matches", body)) == "400 {code}"
+      expect refusal(cup.patch("/matches", body)) == "400 {code}"
+      expect cup.get("/matches").body == before
     }
   })
 }

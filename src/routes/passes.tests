@@ -1,5 +1,6 @@
 import server/scenarios { move_clock }
-import ../scenes { enter_teams, with_server }
+import ../core/samples { fixture }
+import ../scenes { draw_body, enter_teams, open_small_cup, with_server }
 
 test "the gates follow a team through a win and a loss" with scenarios {
   with_server(() => {
@@ -77,5 +78,15 @@ test "changes to the scale, the athletes and the grace hours reach the gates at 
     expect cup.admits(squad.coach, "village") and not cup.admits(squad.coach, "hall")
     expect cup.patch("", `{"grace_hours":{"venue":6,"housing":5}}`).status() == 200
     expect cup.admits(squad.coach, "hall") and not cup.admits(squad.coach, "village")
+  })
+}
+
+test "a pass can't be checked at a site that the championship hasn't got" with scenarios {
+  with_server(() => {
+    cup = open_small_cup()
+    cup.set("/matches", draw_body([fixture("ab", "hall", 10, [:team("a")], [:team("b")])]))
+    cup.enter_at(10, "ab", "b", "a")
+    expect cup.admits(cup.ids["s1"], "village")
+    expect cup.get("/sites/moon/passes/{cup.ids["s1"]}").status() == 404
   })
 }

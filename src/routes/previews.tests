@@ -1,6 +1,6 @@
 import server/scenarios { move_clock }
 import ../core/samples { fixture }
-import ../scenes { draw_body, enter_teams, with_server }
+import ../scenes { draw_body, enter_teams, open_small_cup, refusal, with_server }
 
 test "a preview of tomorrow's loss has tonight's transfer, and changes nothing" with scenarios {
   with_server(() => {
@@ -52,5 +52,14 @@ test "a preview of two matches is as of the later, when the first loser's grace 
     expect losses.text_at("at") == "2027-03-01T19:00:00.000Z"
     expect losses.json_at("after.athletes.1.doors")
       == `[{"site":"village","until":"2027-03-03T11:00:00.000Z"}]`
+  })
+}
+
+test "a team with no match left can't be previewed" with scenarios {
+  with_server(() => {
+    cup = open_small_cup()
+    cup.set("/matches", draw_body([fixture("ab", "hall", 10, [:team("a")], [:team("b")])]))
+    cup.enter_at(10, "ab", "b", "a")
+    expect refusal(cup.get("/delegations/nor/preview?win=a")) == "409 no_next_match"
   })
 }

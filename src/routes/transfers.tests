@@ -1,6 +1,6 @@
 import tasks
 import server/scenarios { kill, move_clock, start }
-import ../scenes { Squad, enter_teams, with_server }
+import ../scenes { Squad, enter_teams, open_small_cup, with_server }
 
 test "a pass changes hands at the local changeover, even if the server is down then"
     with scenarios {
@@ -70,5 +70,20 @@ test "a transfer goes by the current changeover hour, allowance and transferable
     expect cup.get("/delegations/nor/staff").text_at("staff.0.id") == cook
     _ = cup.enter("semi1", "den", "nor")
     expect cup.transfer(cook, coach).text_at("error") == "not_active"
+  })
+}
+
+test "a waiting transfer keeps its time when the changeover moves" with scenarios {
+  with_server(() => {
+    cup = open_small_cup()
+    (s1, s2) = (cup.ids["s1"], cup.ids["s2"])
+    booked = cup.transfer(s1, s2)
+    expect booked.text_at("due") == "2027-03-02T04:00:00.000Z"
+
+    expect cup.patch("", `{"changeover_hour":23,"time_zone":"Asia/Tokyo"}`).status() == 200
+    expect cup.get("/delegations/nor/transfers").json_at("transfers") == "[{booked.body}]"
+
+    expect cup.delete("/delegations/nor/transfers/{booked.text_at("id")}").status() == 204
+    expect cup.transfer(s1, s2).text_at("due") == "2027-03-01T14:00:00.000Z"
   })
 }
