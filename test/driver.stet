@@ -13,15 +13,32 @@ pub fn start(env: List<exec.Variable> = []) -> exec.Child {
   server
 }
 
-// Fails unless the reply is a 2xx. Slow calls are printed.
-pub fn call(api: web.Client, method: Str, path: Url, body: Str = "") -> json.Doc {
+// Slow calls are printed.
+fn send(api: web.Client, method: Str, path: Url, body: Str) -> web.Response {
   began = Clock.monotonic()
-  reply = api.request(path, web.Request { method, body: :bytes("application/json", body) })
+  sent = api.send(path, web.Request { method, body: :bytes("application/json", body) })
   took = Clock.monotonic() - began
-  if took > 100ms {
-    Console.print("{method} {Str(path).first_bytes(100)} took {took}")
-  }
+  if took > 100ms { Console.print("{describe(method, path)} took {took}") }
 
+  :response(reply) = sent else panic("{describe(method, path)} got no reply")
+  reply
+}
+
+fn describe(method: Str, path: Url) -> Text { "{method} {Str(path).first_bytes(100)}" }
+
+pub fn status_of(api: web.Client, method: Str, path: Url, body: Str = "") -> Int {
+  send(api, method, path, body).status
+}
+
+pub fn expect_status(status: Int, api: web.Client, method: Str, path: Url, body: Str = "") {
+  got = status_of(api, method, path, body)
+  if got != status { panic("{describe(method, path)} got {got}, and not {status}") }
+}
+
+// Returns the reply's JSON, which has to come with a 2xx.
+pub fn call(api: web.Client, method: Str, path: Url, body: Str = "") -> json.Doc {
+  reply = send(api, method, path, body)
+  if reply.status / 100 != 2 { panic("{describe(method, path)} got {reply.status}") }
   json.parse(reply.body)
 }
 

@@ -1,8 +1,7 @@
 // Restarts the built server with FOUNDERS set but empty, which has to name nobody.
 import exec
 import settings
-import web
-import ./driver { call, sign_up, start }
+import ./driver { call, expect_status, sign_up, start }
 
 fn main() {
   url = settings.url("URL") else panic("URL isn't set")
@@ -13,13 +12,9 @@ fn main() {
 
   server = start([exec.Variable { name: "FOUNDERS", value: "" }])
   _ = call(eve, "PUT", "/championships/{cup}/sites/hall", `{"name":"Hall","kind":"venue"}`)
-  expect_refusal(eve)
-  expect_refusal(olga)
-  _ = exec.stop(server, :term, 10s)
-}
+  for api in [eve, olga] {
+    expect_status(403, api, "POST", "/championships", `{"name":"Cup"}`)
+  }
 
-fn expect_refusal(api: web.Client) {
-  request = web.Request { method: "POST", body: :bytes("application/json", `{"name":"Cup"}`) }
-  sent = api.send("/championships", request)
-  if not (sent is :response(reply) and reply.status == 403) { panic("founding wasn't refused") }
+  _ = exec.stop(server, :term, 10s)
 }

@@ -3,18 +3,19 @@
 import exec
 import settings
 import web
-import ./driver { call, sign_up, start }
+import ./bodies { fixture, team, win }
+import ./driver { call, expect_status, sign_up, start, status_of }
 
 // Returns the id of a new championship, which has a venue and two teams.
 fn found(api: web.Client) -> Text {
   cup: Text = call(api, "POST", "/championships", `{"name":"Cup"}`).at("id").text()
   _ = call(api, "PUT", "/championships/{cup}/sites/hall", `{"name":"Hall","kind":"venue"}`)
   _ = call(api, "PUT", "/championships/{cup}/delegations/all", `{"name":"All"}`)
-  for team in ["nor", "den"] {
+  for code in ["nor", "den"] {
     _ = call(
       api,
       "PUT",
-      "/championships/{cup}/delegations/all/teams/{team}",
+      "/championships/{cup}/delegations/all/teams/{code}",
       `{"name":"Team","sites":[]}`,
     )
   }
@@ -25,21 +26,12 @@ fn found(api: web.Client) -> Text {
 // Draws this many matches, with `width` sources a side, and returns the reply's status. If the
 // first can be, it's in a group.
 fn draw(api: web.Client, cup: Str, matches: Size, width: Size) -> Int {
-  home = List.filled(width, `{"team":"nor"}`).join(",")
-  away = List.filled(width, `{"team":"den"}`).join(",")
+  (home, away) = (List.filled(width, team("nor")), List.filled(width, team("den")))
   fixtures = List.filled_by(matches, i => {
-    group = if i == 0 and width == 1 { `"group":"g",` } else { "" }
-    """
-      \{"code":"m{i}",{group}"venue":"hall","starts":"2020-01-01T00:00:00Z",
-      "home":[{home}],"away":[{away}]}
-      """
+    fixture("m{i}", "hall", home, away, group: if i == 0 and width == 1 { "g" } else { none })
   })
 
-  body = "\{\"matches\":[{fixtures.join(",")}]}"
-  request = web.Request { method: "PUT", body: :bytes("application/json", body) }
-  :response(reply) =
-    api.send("/championships/{cup}/matches", request) else panic("there's no reply")
-  reply.status
+  status_of(api, "PUT", "/championships/{cup}/matches", bodies.draw(fixtures))
 }
 
 // Gives each of a member's championships about the largest draw that there's room for.
@@ -71,13 +63,13 @@ fn main() {
   }
 
   path: Url = "/championships/{cup}/matches/m0/result"
-  _ = call(olga, "PUT", path, `{"winner":"den","loser":"nor"}`)
-  _ = call(olga, "PUT", path, `{"winner":"nor","loser":"den"}`)
+  _ = call(olga, "PUT", path, win("den", "nor"))
+  _ = call(olga, "PUT", path, win("nor", "den"))
   order: Url = "/championships/{cup}/groups/g/order"
   _ = call(olga, "PUT", order, `{"teams":["nor","den"]}`)
-  _ = olga.request(order, web.Request { method: "DELETE" })
-  _ = olga.request(path, web.Request { method: "DELETE" })
+  expect_status(204, olga, "DELETE", order)
+  expect_status(204, olga, "DELETE", path)
   staffer: Url = "/championships/{cup}/delegations/all/staff/{cook.at("id").text()}"
-  _ = nina.request(staffer, web.Request { method: "DELETE" })
+  expect_status(204, nina, "DELETE", staffer)
   _ = exec.stop(server, :term, 10s)
 }

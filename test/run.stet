@@ -4,7 +4,8 @@ import json
 import settings
 import unix
 import web
-import ./driver { call, sign_up, start }
+import ./bodies { fixture, place, team, win, winner_of }
+import ./driver { call, expect_status, sign_up, start }
 
 const venues = 50
 const lodgings = 50
@@ -26,8 +27,8 @@ fn accredit(api: web.Client, cup: Str) -> List<Text> {
 
   _ = call(api, "PUT", "/championships/{cup}/delegations/big", named().finish())
   for i in 0..teams {
-    team = named().put("sites", List.filled_by(10, n => "h{(i + n) % lodgings}")).finish()
-    _ = call(api, "PUT", "/championships/{cup}/delegations/big/teams/t{i}", team)
+    sent = named().put("sites", List.filled_by(10, n => "h{(i + n) % lodgings}")).finish()
+    _ = call(api, "PUT", "/championships/{cup}/delegations/big/teams/t{i}", sent)
   }
 
   var staff = List<Text>()
@@ -40,92 +41,71 @@ fn accredit(api: web.Client, cup: Str) -> List<Text> {
     )
   }
 
-  expect_full(
+  expect_status(
+    409,
     api,
     "PUT",
     "/championships/{cup}/delegations/big/teams/extra",
     `{"name":"n","sites":[]}`,
   )
-  expect_full(
+  expect_status(
+    409,
     api,
     "POST",
     "/championships/{cup}/delegations/big/athletes",
     `{"name":"n","teams":["t0"]}`,
   )
-  expect_full(api, "POST", "/championships/{cup}/delegations/big/staff", `{"name":"n"}`)
+  expect_status(409, api, "POST", "/championships/{cup}/delegations/big/staff", `{"name":"n"}`)
   staff
-}
-
-fn expect_full(api: web.Client, method: Str, path: Url, body: Str) {
-  sent = api.send(path, web.Request { method, body: :bytes("application/json", body) })
-  if not (sent is :response(reply) and reply.status == 409) { panic("a full delegation took more") }
 }
 
 // Each team has one sure match. Every side of the rest is a choice of `width` sources.
 fn draw(width: Int) -> Text {
-  fixtures = List.filled_by(matches, i => {
+  bodies.draw(List.filled_by(matches, i => {
     sides = [0, 1].map(side => {
-      sources = List.filled_by(if i < teams / 2 { 1 } else { width }, n => {
-        json.object().put("team", "t{(i * 2 + side + n) % teams}").finish()
-      })
-
-      sources.join(",")
+      List.filled_by(
+        if i < teams / 2 { 1 } else { width },
+        n => team("t{(i * 2 + side + n) % teams}"),
+      )
     })
 
-    """
-      \{"code":"m{i}","venue":"v{i / 7 % venues}","starts":"2020-01-01T00:00:00Z",
-      "home":[{sides[0]}],"away":[{sides[1]}]}
-      """
-  })
-
-  "\{\"matches\":[{fixtures.join(",")}]}"
+    fixture("m{i}", "v{i / 7 % venues}", sides[0], sides[1])
+  }))
 }
 
 // Enters and then reverses a match for each team, and cancels the round that those led to. Every
 // staff place has then gone out, in a delegation whose every team a correction has touched.
 fn correct_every_team(api: web.Client, cup: Str) {
-  venue = `"venue":"v0","starts":"2020-01-01T00:00:00Z"`
   heats = List.filled_by(teams / 2, i => {
-    """
-      \{"code":"m{i}",{venue},"home":[\{"team":"t{i * 2}"}],"away":[\{"team":"t{i * 2 + 1}"}]}
-      """
+    fixture("m{i}", "v0", [team("t{i * 2}")], [team("t{i * 2 + 1}")])
   })
 
   finals = List.filled_by(teams / 4, i => {
-    """
-      \{"code":"f{i}",{venue},
-      "home":[\{"winner_of":"m{i * 2}"}],"away":[\{"winner_of":"m{i * 2 + 1}"}]}
-      """
+    fixture("f{i}", "v0", [winner_of("m{i * 2}")], [winner_of("m{i * 2 + 1}")])
   })
 
   path: Url = "/championships/{cup}/matches"
-  _ = call(api, "PUT", path, "\{\"matches\":[{(heats + finals).join(",")}]}")
+  _ = call(api, "PUT", path, bodies.draw(heats + finals))
   for side in [0, 1] {
     for i in 0..teams / 2 {
-      sent = json.object().put("winner", "t{i * 2 + side}").put("loser", "t{i * 2 + 1 - side}")
-      _ = call(api, "PUT", "/championships/{cup}/matches/m{i}/result", sent.finish())
+      sent = win("t{i * 2 + side}", "t{i * 2 + 1 - side}")
+      _ = call(api, "PUT", "/championships/{cup}/matches/m{i}/result", sent)
     }
   }
 
-  _ = call(api, "PUT", path, "\{\"matches\":[{heats.join(",")}]}")
+  _ = call(api, "PUT", path, bodies.draw(heats))
   passes = call(api, "GET", "/championships/{cup}/delegations/big/passes")
   if passes.at("staff").item(0).at("status").text() != "grace" { panic("the staff have no grace") }
 }
 
 const group_size = 32
 
-fn fixture(code: Str, home: Str, away: Str) -> Text {
-  """
-    "code":"{code}","venue":"v0","starts":"2020-01-01T00:00:00Z","home":[{home}],"away":[{away}]
-    """
-}
-
 // Plays out a group of the largest size, in which every match is a tie, and orders it, changes
 // its code and corrects it. The rest of the draw is filled with matches that take its first two
 // places.
 fn play_largest_group(api: web.Client, cup: Str) {
   for i in 0..teams / 2 {
-    _ = api.request("/championships/{cup}/matches/m{i}/result", web.Request { method: "DELETE" })
+    expect_status(204, api, "DELETE", "/championships/{cup}/matches/m{i}/result")
   }
 
   var pairs = List<(Text, Text)>()
@@ -133,14 +113,12 @@ fn play_largest_group(api: web.Client, cup: Str) {
     for j in 0..i { pairs.push(("t{j}", "t{i}")) }
   }
 
-  places = [1, 2].map(rank => "\{\"place\":\{\"group\":\"g\",\"rank\":{rank}}}")
-  fixtures = List.filled_by(matches, i => if pairs.get(i) is some((home, away)) {
-    `"group":"g",` + fixture("g{i}", "\{\"team\":\"{home}\"}", "\{\"team\":\"{away}\"}")
+  drawn = bodies.draw(List.filled_by(matches, i => if pairs.get(i) is some((home, away)) {
+    fixture("g{i}", "v0", [team(home)], [team(away)], group: "g")
   } else {
-    fixture("f{i}", places[0], places[1])
-  })
+    fixture("f{i}", "v0", [place("g", 1)], [place("g", 2)])
+  }))
 
-  drawn = "\{\"matches\":[\{{fixtures.join("},\{")}}]}"
   _ = call(api, "PUT", "/championships/{cup}/matches", drawn)
   _ = call(api, "GET", "/championships/{cup}/delegations/big/preview?tie=t0&win=t31")
   for i, (home, away) in pairs {
@@ -166,22 +144,12 @@ fn play_largest_group(api: web.Client, cup: Str) {
   recoded = call(api, "GET", "/championships/{cup}/groups/h")
   if not recoded.at("order").at("counts").bool() { panic("a new code ended the order") }
 
-  _ = call(api, "PUT", "/championships/{cup}/matches/g0/result", `{"winner":"t1","loser":"t0"}`)
+  _ = call(api, "PUT", "/championships/{cup}/matches/g0/result", win("t1", "t0"))
   top = call(api, "GET", "/championships/{cup}/groups/h")
   if top.at("table").item(0).at("team").text() != "t1" { panic("the winner doesn't lead") }
 
   passes = call(api, "GET", "/championships/{cup}/delegations/big/passes")
   if passes.at("staff").item(0).at("status").text() != "active" { panic("the staff are out") }
-}
-
-fn expect_removal(api: web.Client, cup: Str, id: Str, status: Int) {
-  path: Url = "/championships/{cup}/delegations/big/staff/{id}"
-  began = Clock.monotonic()
-  sent = api.send(path, web.Request { method: "DELETE" })
-  Console.print("a removal took {Clock.monotonic() - began}")
-  if not (sent is :response(reply) and reply.status == status) {
-    panic("a removal got the wrong answer")
-  }
 }
 
 fn main() {
@@ -208,14 +176,14 @@ fn main() {
     _ = call(api, "PUT", "/championships/{cup}/matches", draw(width))
     _ = call(api, "PATCH", "/championships/{cup}/matches", draw(width))
     _ = call(api, "GET", "/championships/{cup}/delegations/big/preview?lose=t2&win=t4")
-    _ = call(api, "PUT", "/championships/{cup}/matches/m0/result", `{"winner":"t0","loser":"t1"}`)
+    _ = call(api, "PUT", "/championships/{cup}/matches/m0/result", win("t0", "t1"))
   }
 
   // Entering a team and deleting one both look through the whole bracket.
   _ = call(api, "PUT", "/championships/{cup}/delegations/small", named().finish())
   spare: Url = "/championships/{cup}/delegations/small/teams/spare"
   _ = call(api, "PUT", spare, `{"name":"n","sites":[]}`)
-  _ = api.request(spare, web.Request { method: "DELETE" })
+  expect_status(204, api, "DELETE", spare)
 
   var every_team: Url = "/championships/{cup}/delegations/big/preview"
   for i in 2..teams by 2 {
@@ -254,15 +222,20 @@ fn main() {
   )
 
   correct_every_team(api, cup)
-  expect_removal(nina, cup, staff[1], 409)
+  expect_status(409, nina, "DELETE", "/championships/{cup}/delegations/big/staff/{staff[1]}")
   play_largest_group(api, cup)
-  expect_removal(nina, cup, staff[1], 409)
+  expect_status(409, nina, "DELETE", "/championships/{cup}/delegations/big/staff/{staff[1]}")
 
   // The changeover may have come while this ran, so ask who the one reserve is.
   ranking = call(nina, "GET", "/championships/{cup}/delegations/big/staff")
-  expect_removal(nina, cup, ranking.at("staff").item(people - 1).at("id").text(), 204)
-  expect_removal(nina, cup, staff[1], 204)
-  _ = api.request("/championships/{cup}", web.Request { method: "DELETE" })
+  expect_status(
+    204,
+    nina,
+    "DELETE",
+    "/championships/{cup}/delegations/big/staff/{ranking.at("staff").item(people - 1).at("id").text()}",
+  )
+  expect_status(204, nina, "DELETE", "/championships/{cup}/delegations/big/staff/{staff[1]}")
+  expect_status(204, api, "DELETE", "/championships/{cup}")
 
   // On Windows, :term is a kill.
   stopped = exec.stop(server, :term, 10s)
