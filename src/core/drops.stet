@@ -93,7 +93,18 @@ fn note_drops(
     :place(_) => false
   })
 
+  spec kept = dropped
+  prove every source: Source {
+    is_kept = source is not :place(_) and is_drawn(source, fixtures)
+    kept.get(source) == if is_kept { (old dropped).get(source) } else { none }
+  }
+
   for source in lost {
+    invariant every other: Source {
+      is_dated = lost.has(other) and not _rest.has(other) and other is not :place(_)
+      dropped.get(other) == if is_dated { now } else { kept.get(other) }
+    }
+
     if source is not :place(_) { dropped[source] = now }
   }
 }

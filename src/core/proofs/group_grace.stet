@@ -27,12 +27,27 @@ pub fn correcting_a_group_cuts_no_grace(
     cup.matches[at].result is some(saved) and saved.exits.get(team) == (before.exit(team) else now)
   }
 
-  prove if is_in_order(start.fixtures())
-      and after.decided.get(start.matches[at].fixture.code) is some(counted) {
-    cup.matches[at].result is some(saved) and identical(saved, counted)
+  proof exit_follows_result(cup, at, team)
+  (before, after)
+}
+
+// A team is out no sooner than a result that counts says.
+proof fn exit_follows_result(cup: Bracket, at: Size, team: Text) {
+  require at < cup.matches.size
+  claim if is_in_order(cup.fixtures())
+      and cup.progress() returns reached
+      and reached.decided.has(cup.matches[at].fixture.code)
+      and cup.matches[at].result is some(saved)
+      and saved.exits.get(team) is some(given)
+      and reached.exit(team) is some(exit) {
+    given <= exit
   }
 
-  (before, after)
+  if is_in_order(cup.fixtures())
+      and cup.progress() returns reached
+      and reached.decided.get(cup.matches[at].fixture.code) is some(counted) {
+    prove cup.matches[at].result is some(saved) and identical(saved, counted)
+  }
 }
 
 // A team that was out loses none of its grace. One that's put out gets all of it, unless it goes

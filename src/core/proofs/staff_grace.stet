@@ -45,9 +45,24 @@ pub fn correcting_starts_no_staff_grace(
     if after.has_no_exit_ahead() and end > setting.now {
       after.count_real(athletes, end) <= after.count_due(athletes, grace, time)
     }
+  } by {
+    only_competitors_count_ahead(after, athletes, end, grace, time)
   }
 
   (before, after)
+}
+
+// Whoever counts at a time that's still to come is competing now.
+proof fn only_competitors_count_ahead(
+  situation: Situation,
+  athletes: [Athlete],
+  end: Moment,
+  grace: Duration,
+  time: Moment,
+) {
+  claim if situation.has_no_exit_ahead() and end > situation.now {
+    situation.count_real(athletes, end) <= situation.count_due(athletes, grace, time)
+  }
 }
 
 // This is so unless the clock has been set back.
