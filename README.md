@@ -1,18 +1,20 @@
 # Accreditation Until Elimination
 
-An HTTP service for championship passes. Organizers enter the groups and the bracket, the results and a scale that links staff to athletes. Venues open as teams advance, access winds down after elimination, and each delegation's ranked list decides which staff stay. Delegations can remove their own staff, transfer passes overnight, and preview a win, a loss or a tie. [NOTES.md](NOTES.md) has the finer rules.
+This is an HTTP service that decides who may enter the venues, training halls and housing of an international championship.
+
+Organizers enter the delegations, the draw, the results, and a scale that says how many staff a delegation may have for the athletes who are still competing. The service opens venues as teams advance. When a team is out, its doors close after a grace period, and its delegation's allowance of staff shrinks. Each delegation's ranked list decides which staff stay. Its managers can transfer passes overnight, remove their own staff, and preview a win, a loss or a tie. A gate asks the service whether to admit a pass.
+
+[SPEC.md](SPEC.md) is the owner's brief, [NOTES.md](NOTES.md) has the finer rules, and [AGENTS.md](AGENTS.md) says how the code is laid out.
 
 ## Running it
+
+Build the server and start it:
 
     stet build && tmp/main
 
 It listens on `HOST` (127.0.0.1) and `PORT` (8080), and saves to the folder `DATA` (data). Anyone who can reach it can sign up.
 
-`FOUNDERS` names the members who may found a championship, with commas between them, as in `FOUNDERS="olga, petra"`. Spaces around a name are ignored, and so is its case, as at login. Anyone else gets 403 `not_allowed`, and if it's set but names nobody, everyone does. If it's unset, any member may, and one of them can then fill the server's memory in seconds. **Have the founders sign up before anyone else can reach the server,** since a name goes to whoever takes it first.
-
-When memory is nearly full, most changes get 507. A small reserve is kept for results, orders and removing people and roles, but **the reserve can run out.** On a 64M server that another member had filled, 160 of 200 corrections got 507, and a login got 503.
-
-With it running:
+With the server running on an empty folder, paste this into another shell, which needs curl and Python 3. It founds a championship with one match, previews a loss for Norway, enters that loss, and asks whether Norway's coach may still enter the village.
 
 ```sh
 field() { python3 -c "import json,sys; print(json.load(sys.stdin)['$1'])"; }
@@ -36,6 +38,12 @@ api PUT $C/matches/final/result '{"winner":"den-women","loser":"nor-women"}'
 api GET $C/sites/village/passes/$COACH
 # {"admit":true,"name":"Kari","delegation":"nor","status":"grace"}
 ```
+
+The last answer shows that the coach is admitted, but only until the grace period ends.
+
+### Who may found a championship
+
+`FOUNDERS` names the members who may found a championship, with commas between them, as in `FOUNDERS="olga, petra"`. Spaces around a name are ignored, and so is its case, as at login. Anyone else gets 403 `not_allowed`, and if it's set but names nobody, everyone does. If it's unset, any member may, and one of them can then fill the server's memory in seconds. **Have the founders sign up before anyone else can reach the server,** since a name goes to whoever takes it first.
 
 ## The API
 
@@ -92,62 +100,84 @@ The table has each `team`, with `played`, `points`, and its `best` and `worst` p
 
 Level teams share their places until an organizer gives the final order. That needs a result for every match in the group (409 `group_unfinished`), and each team once, with none above one that has more points (409 `wrong_order`). The group shows it as `order`, with `teams` and `counts`. It counts only while the group is finished with the teams and points that it was given for.
 
-## What's proved, and what isn't
+## Limits
 
-[REVIEWS.md](REVIEWS.md) lists the known bugs, and says which have been fixed.
+These are known, and the owner has chosen to leave them.
 
-Some words used below:
-- A *staff place* is a position on a delegation's ranked list.
-- A match *leads on* if another match takes its winner, its loser or a place in its group.
-- To *put back* a result is to enter the one that the last correction replaced.
-- A result is *suspended* while a correction has put another team in its match.
+Some changes affect passes in ways that an organizer may not expect:
+- Leaving a team out of a draw starts its grace, even before play has begun.
+- A second group stage can't be drawn ahead, since a group match has to name its teams. Unless some other match takes the first stage's places, even its winners are out until the second is drawn.
+- A transfer, putting back a result or deleting an athlete can shut someone out with no grace.
 
-### Proved of the rules
+The others concern the server:
+- When memory is nearly full, most changes get 507. A small reserve is kept for results, orders and removing people and roles, but **the reserve can run out.** On a 64M server that another member had filled, results were refused, and so were logins.
+- A championship of 300,000 people can't be deleted (422), nor can the largest one on a server whose memory is full (507).
+- An account has 20 sessions, so more gates than that can't share one. Each further login ends another session.
+- A data file that's cut short after a crash can bring back someone who was removed. The server starts without the lost changes, and says so only in its log.
 
-These are proved of the functions in src/core. Two gaps run through them all:
-- **The routes are only tested.** That covers giving those functions the right data, making their checks, and saving and sending their answers.
-- **The time at which a team loses its last chance of a place in a group is only tested.** The proofs take that time as given, with a mistake and without. So they don't show that grace starts at the right time for such a team, or for its staff.
+The server opens data that an earlier release saved, but an earlier release may refuse it afterward. So take a backup before you upgrade.
 
-**Who is in.** A team is never out while any run of results and choices could still give it a match. For a place in a group, that goes by its best and worst. Once it has no match left, it's out from the latest of its last result, a new draw that passed it over, and the time that its groups give it. A result counts just if its two teams are the ones in its match, and it isn't a tie outside a group. A new draw that's accepted undoes no result that counts. Which draws are accepted is only tested.
+## What's proved, and what's only tested
 
-**Groups.** However a group's remaining matches and its order turn out, each team finishes between its best and worst place, as defined above. No two teams fill one place, and no other team can reach a place that's filled. An order counts just while the group is finished with the same teams and points, and then fixes every place. One is accepted only if it lists each team once, and none above one with more points. Only tested: finding a group's matches and the points that each gives, the `played` column, the order of the rows, and that a good order is accepted.
+`stet prove --thorough` checks the proofs, and `stet test --thorough --scripts` runs the tests.
 
-**Athletes.** A pass is active just while one of its holder's teams is in. It opens a site just if one of those teams has that site, and is in or within that site's grace. A team has its own housing and training halls, and the venue of each match that it has played or is sure to.
+The rules are proved of the functions in src/core. **The routes around them are only tested,** which covers giving those functions the right data, making their checks, and saving and sending their answers. It's also only tested when a team loses its last chance of a place in a group. The proofs take that time as given, so they don't show that grace starts at the right time for such a team or its staff.
 
-**Staff.** The allowance is the scale's number for the athletes still competing. The active passes are exactly that many from the top of the list, or all of a shorter one. A pass opens a site just if the site is open to one of the delegation's teams, and the staff place is within the allowance or left it less than that site's grace ago. After a correction, the place left at the later of two times: when it really did, and when it would have if each corrected result had been right when first entered. Once the athletes' grace at a site has ended, that site admits no staff below the allowance.
+### The brief's three promises
 
-**Gates.** Each door's `until` is exactly when it shuts, unless a transfer or another change comes first. An inactive pass opens nothing. Looking up a pass in its delegation finds it, with the same doors as the delegation's list shows. It's only tested that a pass changes from `grace` to `inactive` on time.
+**1. Nobody is treated as eliminated while a placement match remains possible for them.** This is proved. A team is never out while any run of results and choices could still give it a match, and an athlete's pass is active just while one of their teams is in. However a group turns out, each team finishes between the best and the worst place that keep it in. Finding a group's matches, and the points that each gives, is only tested.
 
-**Corrections, for teams.**
-- A result that counts can always be reversed.
-- Correcting a result, to or from a tie too, leaves the same teams in, with the same venues, as if only the right one had been entered. If the match doesn't lead on, the right result is dated at the mistake. If it does, it's dated at the correction, or for a team that was already out, at the time that it went out. So how late a correction comes makes no difference to such a team.
-- Putting back a result that was wrongly changed, or withdrawing one that was wrongly entered, leaves every team as if there had been no mistake.
-- The last two rules hold with any number of other results, corrections, withdrawals and new draws in between, if each would be accepted both with the mistake and without. There's one exception: if the mistake changed when a team went out, a second correction meanwhile goes by how that team really stood. No other team is affected.
-- The proof doesn't cover these coming in between: a group's order, **any new draw in a championship that has groups,** a draw that changes a played match or makes a suspended result count, and a result that only the mistake made possible. Those are only tested.
+**2. Outside grace periods, active staff passes never exceed the allowance.** This is proved. The allowance is the scale's number for the athletes who are still competing. The active passes are exactly that many from the top of the list, or all of a shorter list. Once the athletes' grace at a site has ended, that site admits none of the other staff.
 
-**Corrections in a group.** Correcting a group's result shortens the grace of none of its teams that stays out. A team that it puts out gets all of its grace, unless it has a suspended result. Neither applies to putting a result back, or to a match that doesn't lead on. An order that's wrongly changed and put back, with nothing in between, leaves every team as it was. What other corrections of an order do, to teams and to staff, is only tested.
+**3. Correcting a result restores exactly the access that the mistake removed.** This is largely proved for teams and their athletes, and only partly for staff.
 
-**Corrections, for staff.** However many mistakes overlap, correcting a result makes no staff place last longer than it would have without the correction, unless the right results give it that long. The proof leaves out putting a result back, and a clock that has been set back. If a result or an order is wrongly changed and put back with nothing in between, each team counts toward staff passes as it did up to the mistake. It's only tested that each place gets all the time that NOTES.md says it's due.
+For teams, it's proved that a correction leaves the same teams in, with the same venues, as if only the right result had been entered. Putting back a result that was wrongly changed, or withdrawing one that was wrongly entered, restores their deadlines too. Both hold with any number of other results in between, and with most new draws if there are no groups.
 
-**Transfers.** They add and lose nobody, move only transferable passes, and move nobody before their transfer is due. One is booked only from a transferable pass within the allowance to one outside it, and only if neither has another waiting. Only tested: that a fair one is booked, that it's due at the changeover, and that the two then swap.
+For staff, it's proved that a correction gives no place on the list more time than it would have had without the correction, or with the right results. It's only tested that each place gets all the time that it's due.
 
-**Rankings.** Play has begun just if a match has started or has a result. A ranking adds and loses nobody. One that passes the check for managers changes nobody's doors, and takes nobody across the allowance, as it is now or as it was before any staff place went out. Only tested: that a harmless ranking is accepted, and that the list ends up in the order that was sent.
+The next section says exactly where these proofs stop.
 
-**Removals.** Removing one of the staff takes just that person and their waiting transfers off the list, and the rest keep their order. Looking up the pass in that delegation then finds nothing, whatever the results and the time, so long as no athlete has the same id. A removal that passes the check for managers changes nobody else's doors, apart from dropping those transfers. Only tested: that a harmless removal is accepted, and that no later request or restart puts the person back.
+### More about corrections
 
-**Previews.** A team's next match is the earliest undecided one that it's sure to play. A preview is as of the start of the last match that it plays, or now if that's later. That it shows what the results would do is only tested.
+A match *leads on* if another match takes its winner, its loser or a place in its group. To *put back* a result is to enter the one that the last correction replaced. A result is *suspended* while a correction has put another team in its match.
 
-### Proved of the server
+These are proved too:
+- A result that counts can always be corrected to a win for the other team.
+- If the match doesn't lead on, correcting its first result dates the right one at the mistake. If it does, the right one is dated at the correction, or for a team that was already out, at the time that it went out.
+- Correcting a group's result shortens the grace of none of its teams that stays out. A team that it puts out gets all of its grace, unless it has a suspended result. This leaves out putting a result back, and a match that doesn't lead on.
+- If a result or a group's order is wrongly changed and put back with nothing in between, every team is as it was, and counts toward staff passes as it did up to the mistake.
 
-- With `FOUNDERS` set, no route founds a championship for a member who isn't named in it. Only tested: reading the setting, matching a name as login does, and that a founder is let through.
-- A championship's settings, sites, delegations, people and matches can be opened only for someone with a role in it. The proof doesn't cover its list of roles. That only organizers can read that list is only tested.
-- No route lets anyone but its organizers change a championship, apart from managers changing their own delegation. It's only tested, on every route, that a manager can do no more there than rank and remove staff, and book and cancel transfers.
-- Only organizers and a delegation's own managers can look it up. When a manager looks up a delegation or a pass, neither the answer nor a refusal depends on what's saved for another delegation. For whole replies that's only tested, by running the server with another delegation's people and without. Neither covers how long a reply takes.
+The proofs for teams assume that each change in between would be accepted both with the mistake and without. They make one exception: if the mistake changed when a team went out, a second correction meanwhile goes by how that team really stood. The proof for staff leaves out putting a result back, and a clock that has been set back.
 
-### Not proved
+Other corrections of an order are only tested. So is a correction when one of these has come since the mistake:
+- a group's order, or **any new draw in a championship that has groups**
+- a draw that changes a played match, or makes a suspended result count
+- a result that only the mistake made possible
 
-Checked on every write: a championship keeps an organizer, and the quotas on championships, roles, sites and delegations.
+### The other rules
 
-Only tested: the other quotas, surviving crashes and simultaneous requests, and taking a few results, orders and a manager's removals from the reserve when memory is nearly full. The core is also compared with a plain model on random tournaments, which have several delegations, wide steps in the scale, groups, ties, orders, corrections, new draws, rankings, transfers and previews.
+| Subject | What's proved | What's only tested |
+|-|-|-|
+| Results and draws | A result counts just if its two teams are the ones in its match, and it isn't a tie outside a group. An accepted draw undoes no result that counts. A team with no match left is out from the latest of its last result, a draw that passed it over, and the time that its groups give it. | Which draws are accepted. |
+| Groups | No other team can reach a place that's filled. An order counts just while its group is finished with the same teams and points, and then fixes every place. An order is accepted only if it lists each team once, and none above one with more points. | That a good order is accepted, the `played` column, and the order of the rows. |
+| Athletes' doors | A pass opens a site just if one of its holder's teams has that site, and is in or within that site's grace. A team has its own housing and training halls, and the venue of each match that it has played or is sure to. | |
+| Staff's doors | A pass opens a site just if that's open to one of the delegation's teams, and its place on the list is within the allowance or left it less than that site's grace ago. After a correction, the place left when it really did or when it would have with the right results, whichever is later. | |
+| Gates | Each door's `until` is exactly when it shuts, unless a transfer or another change comes first. An inactive pass opens nothing. Looking up one pass gives the same doors as its delegation's list. | That a pass changes from `grace` to `inactive` on time. |
+| Transfers | They add and lose nobody, move only transferable passes, and move nobody early. One is booked only from a transferable pass within the allowance to one outside it, and only if neither has another waiting. | That a fair one is booked, that it's due at the changeover, and that the two then swap. |
+| Rankings | Play has begun just if a match has started or has a result. A ranking adds and loses nobody. One that passes the check for managers changes nobody's doors, and takes nobody across the allowance, as it is now or as it was before any place went out. | That a harmless ranking is accepted, and that the list ends up as it was sent. |
+| Removals | Only that person and their waiting transfers go, and the rest keep their order. Their delegation then has no such pass, whatever the results and the time, unless an athlete has the same id. A removal that passes the check for managers changes nobody else's doors, apart from dropping those transfers. | That a harmless removal is accepted, and that no later request or restart puts the person back. |
+| Previews | A team's next match is the earliest undecided one that it's sure to play. A preview is as of the start of the last match that it plays, or now if that's later. | That it shows what the results would do. |
+| Small edits | | That swapping sides, changing a name or a group's code, or deleting a team changes no more than this page and NOTES.md say. |
 
-It's also only tested that swapping sides, changing a group's code or deleting a team changes nobody else's access, and that a new team takes nothing from a deleted one. For those, random tournaments are played with the edits and without. That changing a person's name changes nothing else is tested on the routes.
+### The server
+
+| What's proved | What's only tested |
+|-|-|
+| With `FOUNDERS` set, no route founds a championship for a member who isn't named in it. | Reading that setting, matching a name as login does, and that a founder is let through. |
+| A championship's settings, sites, delegations, people and matches can be opened only for someone with a role in it. | That only organizers can read its list of roles. |
+| No route lets anyone but its organizers change a championship, apart from managers changing their own delegation. | That a manager can do no more there than rank and remove staff, and book and cancel transfers. |
+| Only organizers and a delegation's own managers can look it up. When a manager looks up a delegation or a pass, neither the answer nor a refusal depends on what's saved for another delegation. | That whole replies don't depend on it either. How long a reply takes isn't checked at all. |
+
+Every write is checked to leave a championship an organizer, and to keep within the quotas on championships, roles, sites and delegations. The other quotas are only tested. So are crashes, simultaneous requests and the reserve of memory.
+
+The tests also play random tournaments. Some compare the rules with a plain model, and others play each tournament twice, with a mistake or an edit and without.
