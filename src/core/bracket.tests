@@ -179,7 +179,7 @@ test "the proofs of late corrections cover other results and a settled choice" {
   expect withdrawing_late_leaves_no_trace(cup, 0, right, changes) succeeds
 
   cup.record(0, "nor", "den", hour(11))
-  reinstated = reinstating_late_leaves_no_trace(
+  put_back = putting_back_late_leaves_no_trace(
     cup,
     0,
     right,
@@ -188,7 +188,7 @@ test "the proofs of late corrections cover other results and a settled choice" {
     changes,
     hour(38),
   ).mended
-  expect reinstated.standing("den") == :out(hour(20))
+  expect put_back.standing("den") == :out(hour(20))
 }
 
 test "a team that only a mistake kept in is out from when another of its results was corrected" {
@@ -214,7 +214,7 @@ test "the proofs of late corrections make an exception only of a team that a mis
   ]
 
   outcomes =
-    reinstating_late_leaves_no_trace(cup, 0, right, reversed(right), hour(5), changes, hour(40))
+    putting_back_late_leaves_no_trace(cup, 0, right, reversed(right), hour(5), changes, hour(40))
   expect outcomes.kept.keys() == ["a"]
   expect outcomes.clean.exit("a") == hour(30) and outcomes.plain.exit("a") == hour(20)
 }

@@ -1,17 +1,18 @@
 // Correcting a result or a group's order. Who is in follows from the new one alone, so what's left
 // to decide here is each team's exit, which is the time that its grace counts from:
-// - A correction that puts back what the last one replaced goes back to the exits that had.
+// - A correction that puts back what the last one replaced goes back to its old exits.
 // - One in a match or a group that doesn't lead on keeps the times of what it replaces.
 // - Otherwise a team that was already out keeps its exit, and any other counts from the correction.
 //
-// So a correction never reopens doors that the mistake didn't close. For the staff's sake, it also
-// notes whom the mistake had out, as absences.stet explains.
+// Fresh grace would reopen doors that the mistake never closed. For the staff's sake, a correction
+// also notes whom the mistake had out, as absences.stet explains.
 part of bracket
 
-// The last correction of a match's result or a group's order. An early release didn't save `at`.
+// The last correction of a match's result or a group's order. `at` is none only if an early release
+// saved it, since that didn't keep the time.
 pub data Correction<T> { replaced: T, at: Moment? }
 
-// Groups have been saved with that name for it.
+// Orders' corrections were saved with this field as `order`, so that stays its saved name.
 pub Correction<T: store.Row> is store.Row { replaced as "order" }
 
 // `current` is the result at this position. It may be a suspended one, between other teams.

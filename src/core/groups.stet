@@ -18,7 +18,7 @@ pub data Groups {
   corrections: Map<Text, Correction<Order>> = Map(),
 }
 
-// Saved brackets have that field under its earlier name.
+// Saved brackets have `corrections` under its earlier name.
 pub Groups is store.Row { corrections as "overturned" }
 
 pub fn has_groups(matches: [Match]) -> Bool { matches.any(game => game.fixture.group is not none) }

@@ -199,12 +199,12 @@ test "the proofs of late corrections cover ties, and date a group's teams by the
   wrong = Result { ..right, is_tie: true }
   changes: List<Change> = [:tie(3, "x", "z", hour(75)), :entry(3, "x", "z", hour(76))]
   undone =
-    bracket.reinstating_late_leaves_no_trace(cup, 5, right, wrong, hour(70), changes, hour(90))
+    bracket.putting_back_late_leaves_no_trace(cup, 5, right, wrong, hour(70), changes, hour(90))
   expect undone.mended.exit("n") == hour(60)
 
   // n was really in when another result was corrected, so that correction dates it.
   second: List<Change> = [:entry(4, "z", "n", hour(80))]
-  kept = bracket.reinstating_late_leaves_no_trace(cup, 5, right, wrong, hour(70), second, hour(90))
+  kept = bracket.putting_back_late_leaves_no_trace(cup, 5, right, wrong, hour(70), second, hour(90))
   expect kept.kept.keys() == ["n"] and kept.mended.exit("n") == hour(80)
 }
 

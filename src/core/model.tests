@@ -247,13 +247,13 @@ pub fn Model.give_order(edit self, group: Str, teams: List<Text>) -> Bool {
   true
 }
 
-// A team that a correction gives more time was wrongly out until now, but not before a mistaken
-// reversal was made.
-fn Model.note_returns(edit self, before: Model, reversed: Moment?) {
+// A team that a correction gives more time was wrongly out until now, but not before the mistake
+// was made.
+fn Model.note_returns(edit self, before: Model, mistaken: Moment?) {
   for team in @parties.flat_map(party => party.teams.keys()) {
     exit = before.exit(team) else continue
     if (@exit(team) else @now) > exit {
-      @wrongly_out.push((team, max(exit, reversed else exit), @now))
+      @wrongly_out.push((team, max(exit, mistaken else exit), @now))
     }
   }
 }

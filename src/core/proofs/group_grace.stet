@@ -70,7 +70,7 @@ spec fn Bracket.keeps_grace(
 }
 
 // An order that counts is changed by mistake, and then put back.
-pub fn reinstating_an_order_leaves_no_trace(
+pub fn putting_back_an_order_leaves_no_trace(
   start: Bracket,
   group: Text,
   wrong: [Text],

@@ -56,7 +56,7 @@ pub fn correcting_late_leaves_no_trace(
 }
 
 // A right result is changed by mistake, and put back after any number of other changes.
-pub fn reinstating_late_leaves_no_trace(
+pub fn putting_back_late_leaves_no_trace(
   start: Bracket,
   at: Size,
   right: Result,

@@ -51,7 +51,7 @@ fn Bracket.heard_late(self, at: Size, right: Result, first: Moment, corrected: M
 // A result is corrected at one time or at another. That makes no difference to a team that was
 // already out, so a late correction can't let it in again. Returns its standing before, and after
 // each.
-pub fn reversing_restarts_no_grace(
+pub fn correcting_restarts_no_grace(
   start: Bracket,
   at: Size,
   right: Result,
@@ -90,7 +90,7 @@ pub fn reversing_restarts_no_grace(
 }
 
 // A right result is changed by mistake, and then put back.
-pub fn reinstating_leaves_no_trace(
+pub fn putting_back_leaves_no_trace(
   start: Bracket,
   at: Size,
   right: Result,
