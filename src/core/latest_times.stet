@@ -9,7 +9,7 @@ pub fn keep_all_latest(edit times: Map<Text, Moment>, others: Map<Text, Moment>)
 }
 
 pub fn keep_latest(edit times: Map<Text, Moment>, team: Str, at: Moment) {
-  times[team] = max(times.get(team) else at, at)
+  if edit times.get(team) is some(latest) { latest = max(latest, at) } else { times[team] = at }
 }
 
 pub spec fn later(one: Moment?, other: Moment?) -> Moment? {

@@ -15,9 +15,6 @@ pub data Result {
 
 pub data Match { fixture: Fixture, result: Result? }
 
-// The time that this gives one of its own two teams.
-pub fn Result.exit(self, team: Str) -> Moment { @exits.get(team) else @at }
-
 // The same result, if it had been right when it was first entered.
 pub fn Result.backdated(self) -> Result {
   at = @first_entered else return self

@@ -10,7 +10,7 @@ test "a corrected result that the first version saved gives each team the time t
   }
 
   knockout = Result.upgrade(old_result)
-  expect knockout.exit("a") == hour(9) and knockout.exit("b") == hour(2)
+  expect knockout.at == hour(9) and knockout.exits == Map.of_pairs([("b", hour(2))])
   expect knockout.backdated().at == hour(1) and not knockout.is_for_group
 
   group_exits = Map.of_pairs([(Text("a"), hour(9)), (Text("b"), hour(2)), (Text("c"), hour(3))])

@@ -94,7 +94,9 @@ pub fn Progress.due_standing(self, team: Str) -> Standing {
 }
 
 fn backdated(decided: Decided) -> Decided {
-  results = Map.of_pairs(decided.results.map((code, played) => (code, played.backdated())))
+  var results = Map<Text, Result>()
+  results.reserve(decided.results.size)
+  for code, played in decided.results { results[code] = played.backdated() }
   Decided { results, tables: decided.tables }
 }
 
@@ -262,8 +264,8 @@ fn exit_times(decided: Decided, dropped: Map<Source, Moment>) -> Map<Text, Momen
     invariant every team, at in from_drops { stays_until(exits, team, at) }
     invariant every other, done in decided.results { _rest.has(other) or outlasts(exits, done) }
 
-    keep_latest(edit exits, played.winner, played.exit(played.winner))
-    keep_latest(edit exits, played.loser, played.exit(played.loser))
+    if not played.exits.has(played.winner) { keep_latest(edit exits, played.winner, played.at) }
+    if not played.exits.has(played.loser) { keep_latest(edit exits, played.loser, played.at) }
     keep_all_latest(edit exits, played.exits)
   }
 
