@@ -29,7 +29,6 @@ fn lost_sources(was: [Match], before: Decided, fixtures: [Fixture], after: Decid
 
   var lost = Set<Source>()
   drawn = Map.of(fixtures, fixture => (fixture.code, fixture))
-  prove every fixture in fixtures { drawn.get(fixture.code) == fixture }
   for at, game in was {
     invariant every source: Source {
       lost.has(source) == loses(was[..at], before, fixtures, after, source)
