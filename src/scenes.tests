@@ -124,11 +124,14 @@ pub fn open_cup(
   cup
 }
 
-// Norway has just team a, and s1 and s2, who are both transferable and share one pass. Sweden has b,
-// c and d. There's no draw yet.
+// Norway has just team a, and s1 and s2, who are both transferable and share one pass. Sweden has
+// b, c and d. There's no draw yet.
 pub fn open_small_cup() -> Desk {
   cup = open_cup([], ["a"], staff: 2, transferable: ["s1", "s2"], allowances: [1])
-  for code in nations { expect cup.delete("/delegations/{code}/teams/{code}").status() == 204 }
+  for code in nations {
+    expect cup.delete("/delegations/{code}/teams/{code}").status() == 204
+  }
+
   for team in ["b", "c", "d"] { _ = cup.add_team("swe", team) }
   cup
 }
@@ -176,8 +179,8 @@ pub fn Desk.draw_at(self, at: Int, draw: List<Fixture>) {
 }
 
 // How long a delegation's people stay, as in "a active, s1 58". It lists the athletes and then the
-// staff, or `only` one of those. Each has their status, or if in grace, the hour at which the village
-// shuts.
+// staff, or `only` one of those. Each has their status, or if in grace, the hour at which the
+// village shuts.
 pub fn Desk.stays(self, nation: Str = "nor", only: Str? = none) -> Text {
   passes = json.parse(@get("/delegations/{nation}/passes").body)
 
@@ -193,7 +196,9 @@ pub fn stays_in(passes: json.Node, only: Str? = none) -> Text {
   lists.flat_map(people => passes.at(people).items().map(pass => stay(pass))).join(", ")
 }
 
-fn names_in(people: json.Node) -> List<Text> { people.items().map(it => Text(it.at("name").text())) }
+fn names_in(people: json.Node) -> List<Text> {
+  people.items().map(it => Text(it.at("name").text()))
+}
 
 fn stay(pass: json.Node) -> Text {
   (name, status) = (pass.at("name").text(), pass.at("status").text())

@@ -32,7 +32,9 @@ pub fn status_of(api: web.Client, method: Str, path: Url, body: Str = "") -> Int
 
 pub fn expect_status(status: Int, api: web.Client, method: Str, path: Url, body: Str = "") {
   got = status_of(api, method, path, body)
-  if got != status { panic("{describe(method, path)} got {got}, and not {status}") }
+  if got != status {
+    panic("{describe(method, path)} got {got}, and not {status}")
+  }
 }
 
 // Returns the reply's JSON, which has to come with a 2xx.
